@@ -12,3 +12,81 @@ pub data Rates { over: Rate, target: Rate, short: Rate }
   where over < target < short, "must have over < target < short"
 
 pub Rates is Json
+
+pub type Units = Int where 0 <= it <= 100_000_000
+pub type Bonus = Money where 0 <= it <= 100_000_000_000
+
+// How many days the month has, and on how many of them the product was out of stock.
+pub data Stock { days: Int where 28 <= it <= 31, days_out: Int where 0 <= it <= 31 }
+  where days_out <= days
+
+// The target in proportion to the days with stock, rounded down in the salesperson's favor.
+pub fn reduced_target(target: Units, stock: Stock) -> Units {
+  claim result * stock.days <= target * (stock.days - stock.days_out) < (result + 1) * stock.days
+  claim result <= target
+
+  target * (stock.days - stock.days_out) / stock.days
+}
+
+// The target that the bonus is worked out from. A smaller target pays less, so a shortage only
+// reduces it as far as the sales.
+pub fn counted_target(target: Units, stock: Stock, sales: Units) -> Units {
+  claim if sales >= target { result == target }
+  claim if sales < target { result == max(sales, reduced_target(target, stock)) }
+
+  sales.clamp(reduced_target(target, stock), target)
+}
+
+pub fn bonus(rates: Rates, target: Units, stock: Stock, sales: Units) -> Bonus {
+  spec goal = counted_target(target, stock, sales)
+  claim if sales >= goal { result == rates.target * goal + rates.over * (sales - goal) }
+  claim if sales < goal {
+    result == max(rates.target * goal - rates.short * (goal - sales), 0)
+  }
+
+  counted = counted_target(target, stock, sales)
+  met = min(sales, counted)
+  earned = rates.target * counted + rates.over * (sales - met) - rates.short * (counted - met)
+  max(earned, 0)
+}
+
+pub proof fn no_target_beats_the_matching_one(
+  rates: Rates,
+  target: Units,
+  stock: Stock,
+  sales: Units,
+) {
+  claim bonus(rates, target, stock, sales) <= bonus(rates, sales, stock, sales)
+}
+
+// A formula that ignored the target would meet the claim above, but wouldn't reward a forecast.
+pub proof fn a_wrong_target_pays_less(rates: Rates, target: Units, stock: Stock, sales: Units) {
+  require sales > 0
+  require target < sales or reduced_target(target, stock) > sales
+
+  claim bonus(rates, target, stock, sales) < bonus(rates, sales, stock, sales)
+}
+
+pub proof fn selling_more_never_pays_less(
+  rates: Rates,
+  target: Units,
+  stock: Stock,
+  fewer: Units,
+  more: Units,
+) {
+  require fewer <= more
+
+  claim bonus(rates, target, stock, fewer) <= bonus(rates, target, stock, more)
+}
+
+pub proof fn a_shortage_never_costs_money(
+  rates: Rates,
+  target: Units,
+  better: Stock,
+  worse: Stock,
+  sales: Units,
+) {
+  require better.days == worse.days and better.days_out <= worse.days_out
+
+  claim bonus(rates, target, better, sales) <= bonus(rates, target, worse, sales)
+}
