@@ -1,17 +1,73 @@
-// Logging in and out.
-import server/http { Anyone, NoLimit, Request, Response, SignedIn }
-import server/members
+// Accounts. Nobody joins by themselves: a manager invites them, and they choose a password.
+import error
+import json { Json }
+import server/account { Password }
+import server/auth
+import server/http { Anyone, NoLimit, Request, Response, SignedIn, Staff }
+import server/members { Member, Members }
+import server/password_reset
 import server/verbs { Verbs }
-import ./state { database }
+import ./state { Code, database, manager_role }
 
 pub fn add_routes(edit router: http.Router<Text>) {
   router.write("POST /logout", log_out)
+  router.write("POST /people", invite)
+  router.write("DELETE /people/:name", lock_out)
 
   // These hash a password, so they get a longer time limit.
-  router.with(members.slow, group => { group.write("POST /login", log_in) })
+  router.with(members.slow, group => {
+    group.write("POST /join", join)
+    group.write("POST /login", log_in)
+  })
 }
 
-// server/members limits the rate of this itself.
+// Everyone who isn't a manager is a salesperson.
+pub fn find_salesperson(people: Members, name: Str) -> Member? {
+  member = try people.by_name(name)
+  if member.role < manager_role { member } else { none }
+}
+
+data Invitation is Json { name: Code }
+
+// Inviting someone again ends their password and their sessions, and lifts a lock-out. That's the
+// cure for a forgotten password, since the service sends no mail.
+fn invite(manager: Staff<Text>, request: Request, invitation: Invitation) -> Response {
+  code = auth.new_token()
+  database.write(request, manager, (_, tx) => {
+    permission = members.as_staff(manager)
+    if find_salesperson(tx.members, invitation.name) is some(known) {
+      members.set_password(edit tx, known.id, members.no_password(), permission, database)
+      members.enable(edit tx, known.id, permission, database)
+    }
+
+    _ = password_reset.invite_by_hand(edit tx, invitation.name, code, permission, database)
+    tx.mark_response_secret()
+    http.json_with_token(201, "code", code)
+  })
+}
+
+// Their targets and bonuses stay, since they may still be owed money.
+fn lock_out(manager: Staff<Text>, request: Request, name: Str) -> Response {
+  database.write(request, manager, (_, tx) => {
+    leaver = error.found(find_salesperson(tx.members, name))
+    members.disable(edit tx, leaver.id, members.as_staff(manager), database)
+    http.empty(204)
+  })
+}
+
+data Joining is Json { code: Text, password: Password }
+
+// The library limits the rate of this and of logging in.
+fn join(_: Anyone<NoLimit>, request: Request, joining: Joining) -> Response {
+  password_reset.finish(
+    request,
+    joining.code,
+    joining.password,
+    database,
+    (_, _) => http.empty(204),
+  )
+}
+
 fn log_in(_: Anyone<NoLimit>, request: Request) -> Response {
   members.log_in_by_name(request, database)
 }

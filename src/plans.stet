@@ -6,7 +6,10 @@ import server/verbs { Verbs }
 import ./formula { Rates }
 import ./state { Code, database }
 
-pub fn add_routes(edit router: http.Router<Text>) { router.write("PUT /months/:month", publish) }
+pub fn add_routes(edit router: http.Router<Text>) {
+  // allow(mass-assignment): the manager is meant to set all three rates.
+  router.write("PUT /months/:month", publish)
+}
 
 type Products = Map<Code, Rates> where 1 <= it.size <= 200, "must have 1 to 200 products"
 data NewPlan is Json { products: Products }
