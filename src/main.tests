@@ -50,18 +50,69 @@ test "a leaver is locked out until they're invited again" with scenarios {
 }
 
 const april = "/months/2027-04"
-const plan = `{"products":{"soap":{"over":0.50,"target":1.00,"short":1.50}}}`
 
-test "a manager publishes rates, but only ones that reward honesty" with scenarios {
+const plan = `
+  {
+    "products": {
+      "soap": {"over": 0.50, "target": 1.00, "short": 1.50},
+      "tea": {"over": 0.10, "target": 0.40, "short": 2.00}
+    },
+    "territories": {
+      "north": {"salespeople": ["ann", "bo"], "goals": {"soap": 601, "tea": 50}},
+      "south": {"salespeople": ["cy"], "goals": {"soap": 100}}
+    }
+  }
+  `
+
+// Meg is the manager, and the others sell.
+data Team { meg: TestClient, ann: TestClient, bo: TestClient, cy: TestClient }
+
+// Starts a scene with April's plan published.
+fn with_plan(scene: fn(Team)) {
   with_server(() => {
     meg = log_in("meg")
+    team = Team { meg, ann: hire(meg, "ann"), bo: hire(meg, "bo"), cy: hire(meg, "cy") }
+    expect meg.put(april, plan).status() == 200
+    scene(team)
+  })
+}
+
+test "a manager publishes rates, but only ones that reward honesty" with scenarios {
+  with_plan(team => {
     expect anonymous().put(april, plan).status() == 401
-    expect meg.put(april, plan).json_at("products.soap.target") == "1.00"
+    expect team.ann.put(april, plan).status() == 403
+    expect team.ann.get(april).json_at("products.soap.target") == "1.00"
     for rate in ["0.50", "0.20", "1.50", "2", "1.005"] {
-      expect meg.put(april, plan.replace("1.00", rate)).status() == 400
+      expect team.meg.put(april, plan.replace("1.00", rate)).status() == 400
     }
 
-    expect meg.put(april, plan.replace("soap", "a/b")).status() == 400
-    expect meg.put("/months/2027-13", plan).status() == 404
+    expect team.meg.put(april, plan.replace("soap", "a/b")).status() == 400
+    expect team.meg.put("/months/2027-13", plan).status() == 404
+  })
+}
+
+test "a plan has each salesperson once, and goals only for its products" with scenarios {
+  with_plan(team => {
+    for name in [`"ann"`, `"ANN"`, `"meg"`, `"nobody"`] {
+      refusal = team.meg.put(april, plan.replace(`"cy"`, name))
+      expect refusal.status() == 400
+      expect refusal.text_at("field") == "territories.south.salespeople[0]"
+    }
+
+    expect team.meg.put(april, plan.replace(`["cy"]`, "[]")).status() == 400
+    expect team.meg.put(april, plan.replace(`"tea": 50`, `"rice": 50`)).status() == 400
+    expect team.meg.get(april).int_at("revision") == 1
+  })
+}
+
+test "a revised plan replaces the old one, and a salesperson sees their own part" with scenarios {
+  with_plan(team => {
+    expect team.cy.get(april).json_at("territories")
+      == `{"south":{"salespeople":["cy"],"goals":{"soap":100}}}`
+    expect team.cy.get(april).text_at("seal_by") == "2027-04-01T00:00:00.000Z"
+
+    _ = hire(team.meg, "di")
+    expect team.meg.put(april, plan.replace("cy", "di")).int_at("revision") == 2
+    expect team.cy.get(april).status() == 404
   })
 }

@@ -1,23 +1,112 @@
-// Publishing the company's plan for a month.
+// The company's plan for a month: the rates for each product, and each territory's salespeople and
+// goals.
+import error
 import json { Json }
 import time { YearMonth }
-import server/http { Request, Response, Staff }
+import server/http { MaybeStaff, Request, Response, Staff }
+import server/members { Members }
 import server/verbs { Verbs }
-import ./formula { Rates }
-import ./state { Code, database }
+import ./access
+import ./accounts
+import ./formula { Rates, Units }
+import ./state { Code, database, Month, Seat, State, Territory }
 
 pub fn add_routes(edit router: http.Router<Text>) {
-  // allow(mass-assignment): the manager is meant to set all three rates.
-  router.write("PUT /months/:month", publish)
+  router.read("GET /months/:month", show)
+  router.with(http.Options { max_body: 2 << 20 }, group => {
+    // allow(mass-assignment): the manager is meant to set all three rates.
+    group.write("PUT /months/:month", publish)
+  })
 }
 
+const max_salespeople = 1_000
+
 type Products = Map<Code, Rates> where 1 <= it.size <= 200, "must have 1 to 200 products"
-data NewPlan is Json { products: Products }
+type Names = List<Code> where not it.is_empty(), "must have at least one salesperson"
+data NewTerritory { salespeople: Names, goals: Map<Code, Units> }
+
+type Territories = Map<Code, NewTerritory>
+  where 1 <= it.size <= 100, "must have 1 to 100 territories"
+
+data NewPlan is Json { products: Products, territories: Territories, seal_by: Moment? }
+
+data Published is Json { revision: Int, seal_by: Moment }
 
 fn publish(manager: Staff<Text>, request: Request, month: YearMonth, plan: NewPlan) -> Response {
-  database.write(request, manager, (state, _) => {
+  // Someone who sealed during the month would already know some of their sales.
+  seal_by = plan.seal_by else month.first_day().start_of_day()
+  database.write(request, manager, (state, tx) => {
+    revision = (state.months.get(month)?.revision else 0) + 1
+    state.months.put(month, Month { revision, seal_by })
     _ = state.rates.remove_range(:under(month))
+    _ = state.territories.remove_range(:under(month))
+    _ = state.seats.remove_range(:under(month))
     for product, rates in plan.products { state.rates.insert((month, product), rates) }
-    http.json_of(200, plan)
+    for name, territory in plan.territories {
+      add_territory(edit state, tx.members, month, name, territory)
+    }
+
+    http.json_of(200, Published { revision, seal_by })
+  })
+}
+
+fn add_territory(
+  edit state: State,
+  people: Members,
+  month: YearMonth,
+  name: Str,
+  new: NewTerritory,
+) {
+  var territory = Territory { salespeople: [], goals: Map() }
+  for product, goal in new.goals {
+    if not state.rates.has((month, product)) {
+      fail bad_field("territories.{name}.goals.{product}", "isn't one of the plan's products")
+    }
+
+    territory.goals[product] = goal
+  }
+
+  for at, given_name in new.salespeople {
+    field = "territories.{name}.salespeople[{at}]"
+    member = accounts.find_salesperson(people, given_name)
+      else fail bad_field(field, "isn't a salesperson's name")
+    if state.seats.has((month, member.name)) { fail bad_field(field, "is already in the plan") }
+    if state.seats.count_under(month) >= max_salespeople {
+      fail bad_field(field, "is over the limit of 1,000 salespeople")
+    }
+
+    state.seats.insert((month, member.name), Seat { member: member.id, territory: name })
+    territory.salespeople.push(member.name)
+  }
+
+  state.territories.insert((month, name), territory)
+}
+
+fn bad_field(field: Str, problem: error.Sentence) -> error.Error {
+  error.with_field(error.bad_request(problem), field)
+}
+
+data TerritoryView { salespeople: List<Text>, goals: Map<Text, Units> }
+
+data PlanView is Json {
+  revision: Int,
+  seal_by: Moment,
+  products: Map<Text, Rates>,
+  territories: Map<Text, TerritoryView>,
+}
+
+fn show(by: MaybeStaff<Text>, request: Request, month: YearMonth) -> PlanView {
+  viewer = access.viewer_for(by)
+  database.read(request, state => {
+    Month { revision, seal_by } = error.found(state.months.get(month))
+    var view = PlanView { revision, seal_by, products: Map(), territories: Map() }
+    for row in state.rates.all().under(month) { view.products[row.key().1] = row.value() }
+    for name in viewer.visible_territories(state, month) {
+      Territory { salespeople, goals } =
+        state.territories.get((month, name)) else panic("a seat's territory is in the plan")
+      view.territories[name] = TerritoryView { salespeople, goals }
+    }
+
+    view
   })
 }

@@ -2,7 +2,7 @@
 import time { YearMonth }
 import server/saved_state { Tx }
 import server/store
-import ./formula { Rates }
+import ./formula { Rates, Units }
 
 // The name of a product or a territory. It appears in paths, so it needs no escaping.
 pub type Code = Text
@@ -16,7 +16,26 @@ fn is_code(text: Str) -> Bool {
 
 pub const manager_role = 1
 
-pub type State { pub rates: store.Table<(YearMonth, Text), Rates> = store.Table() }
+pub data Month {
+  revision: Int,    // How many times the plan has been published.
+  seal_by: Moment,  // Targets are refused from this moment on.
+}
+
+// `goals` has the company's plan for each product that it has one for.
+pub data Territory { salespeople: List<Text>, goals: Map<Text, Units> }
+
+// A salesperson's place in one month's plan. `member` is the id of their account.
+pub data Seat { member: Text, territory: Text }
+
+// Each month has a plan of its own, so moving someone or changing a rate leaves earlier months as
+// they were. Salespeople are keyed by name, since an account is never renamed or removed.
+pub type State {
+  pub months: store.Table<YearMonth, Month> = store.Table(),
+  pub rates: store.Table<(YearMonth, Text), Rates> = store.Table(),
+  pub territories: store.Table<(YearMonth, Text), Territory> = store.Table(),
+  pub seats: store.Table<(YearMonth, Text), Seat> = store.Table(),
+}
+
 pub State is store.Tables
 
 pub const database = saved_state.Database<State>.new()
@@ -25,9 +44,16 @@ pub State is saved_state.Stored {
   keeps_members = true
 
   fn rules(before: State, after: State, edit tx: Tx) {
-    State { rates } = after  // A new table won't compile until it's listed here.
+    // A new table won't compile until it's listed here.
+    State { months: _, rates: _, territories: _, seats: _ } = after
 
-    by_manager = rates.all_changes(before.rates, (_, _, _) => tx.role >= manager_role)
-    tx.guard_rule("only a manager sets rates", by_manager)
+    by_manager = plans_change_only_if(before, after, _ => tx.role >= manager_role)
+    tx.guard_rule("only a manager changes a plan", by_manager)
   }
+}
+
+fn plans_change_only_if(before: State, after: State, may_change: fn(YearMonth) -> Bool) -> Bool {
+  after.rates.all_changes(before.rates, ((month, _), _, _) => may_change(month))
+    and after.territories.all_changes(before.territories, ((month, _), _, _) => may_change(month))
+    and after.seats.all_changes(before.seats, ((month, _), _, _) => may_change(month))
 }
