@@ -2,7 +2,7 @@
 import error
 import time { YearMonth }
 import server/http { MaybeStaff }
-import ./state { database, State }
+import ./state { database, Month, State }
 
 // A manager, or else a salesperson with this name.
 pub check Viewer { name: Text, is_manager: Bool }
@@ -13,6 +13,11 @@ pub fn viewer_for(by: MaybeStaff<Text>) -> Viewer {
 }
 
 // A month whose plan leaves a salesperson out gets 404, as if it didn't exist.
+pub fn Viewer.month(self, state: State, month: YearMonth) -> Month {
+  if not @is_manager { _ = error.found(state.seats.get((month, @name))) }
+  error.found(state.months.get(month))
+}
+
 pub fn Viewer.visible_territories(self, state: State, month: YearMonth) -> List<Text> {
   if @is_manager {
     return state.territories.all().under(month).keys().map(key => key.1)

@@ -90,3 +90,12 @@ pub proof fn a_shortage_never_costs_money(
 
   claim bonus(rates, target, better, sales) <= bonus(rates, target, worse, sales)
 }
+
+// Amounts from half of `units` to one and a half times it, for a table of what each would pay.
+// Those that are too large to be a target or a month's sales are left out.
+pub fn amounts_around(units: Units) -> List<Units> {
+  var amounts =
+    [50, 80, 90, 100, 110, 120, 150].filter_map(percent => Units.of(units * percent / 100))
+  amounts.dedup()
+  amounts
+}

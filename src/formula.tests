@@ -36,3 +36,9 @@ test "the largest rates and amounts fit" {
   expect bonus(rates, 100_000_000, stock, 100_000_000) == 99_999_000_000
   expect bonus(rates, 100_000_000, stock, 0) == 0
 }
+
+test "a table's amounts are distinct and in range" {
+  expect amounts_around(300) == [150, 240, 270, 300, 330, 360, 450]
+  expect amounts_around(0) == [0]
+  expect amounts_around(100_000_000) == [50_000_000, 80_000_000, 90_000_000, 100_000_000]
+}

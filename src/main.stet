@@ -12,10 +12,12 @@ import server/saved_state
 import ./accounts
 import ./plans
 import ./state { database, manager_role }
+import ./targets
 
 fn add_routes(edit router: http.Router<Text>) {
   accounts.add_routes(edit router)
   plans.add_routes(edit router)
+  targets.add_routes(edit router)
   router.health("/healthz", () => true)
 }
 

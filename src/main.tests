@@ -116,3 +116,19 @@ test "a revised plan replaces the old one, and a salesperson sees their own part
     expect team.cy.get(april).status() == 404
   })
 }
+
+test "a preview shows what a target would pay, beside the most that any would" with scenarios {
+  with_plan(team => {
+    preview = "{april}/preview/soap?target=300"
+    expect team.ann.get(preview).int_at("outcomes.size") == 7
+    expect team.ann.get("{preview}&sales=250&sales=400").json_at("outcomes")
+      == `[{"sales":250,"bonus":225.00,"best_bonus":250.00},`
+        + `{"sales":400,"bonus":350.00,"best_bonus":400.00}]`
+
+    short = team.ann.get("{preview}&sales=250&days_without_stock=3")
+    expect short.int_at("reduced_target") == 270 and short.json_at("outcomes.0.bonus") == "240.00"
+    expect team.ann.get("{preview}&days_without_stock=31").status() == 400
+    expect team.ann.get("{april}/preview/rice?target=1").status() == 404
+    expect hire(team.meg, "di").get(preview).status() == 404
+  })
+}

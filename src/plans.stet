@@ -98,7 +98,7 @@ data PlanView is Json {
 fn show(by: MaybeStaff<Text>, request: Request, month: YearMonth) -> PlanView {
   viewer = access.viewer_for(by)
   database.read(request, state => {
-    Month { revision, seal_by } = error.found(state.months.get(month))
+    Month { revision, seal_by } = viewer.month(state, month)
     var view = PlanView { revision, seal_by, products: Map(), territories: Map() }
     for row in state.rates.all().under(month) { view.products[row.key().1] = row.value() }
     for name in viewer.visible_territories(state, month) {
