@@ -1,7 +1,9 @@
-// Who may see what.
+// Who may see what. A stored line can only be read through a Sheet, and only this module makes one.
 import error
 import time { YearMonth }
 import server/http { MaybeStaff }
+import server/private_rows { Reader }
+import ./line { Line }
 import ./state { database, Month, State }
 
 // A manager, or else a salesperson with this name.
@@ -24,4 +26,22 @@ pub fn Viewer.visible_territories(self, state: State, month: YearMonth) -> List<
   }
 
   [error.found(state.seats.get((month, @name))).territory]
+}
+
+// Permission to read one salesperson's lines for one month.
+pub check Sheet { pub readonly month: YearMonth, pub readonly name: Text, reader: Reader }
+
+// Someone else's sheet gets 404, as if it didn't exist.
+pub fn own_sheet(state: State, caller: http.SignedIn<Text>, month: YearMonth, name: Str) -> Sheet {
+  claim if succeeds { result.reader.owner == caller.id }
+
+  seat = error.found(state.seats.get((month, name)))
+  if seat.member != caller.id { fail error.not_found() }
+  Sheet { month, name, reader: private_rows.read_as(caller.id) }
+}
+
+// Returns none if nothing has been sealed or sold.
+pub fn Sheet.line(self, state: State, product: Str) -> Line? {
+  stored = try state.lines.get((@month, @name, product))
+  stored.read(@reader) else panic("a line belongs to the member in its seat")
 }

@@ -8,11 +8,17 @@ import server/auth
 import server/config
 import server/http
 import server/members
+import server/private_rows
 import server/saved_state
+import ./access
 import ./accounts
 import ./plans
 import ./state { database, manager_role }
 import ./targets
+
+// A target or a bonus can only be read for its owner. That takes this claim and those in
+// access.stet. The rules look inside every line, but show nothing.
+claim never uses private_rows.read_as except [access.own_sheet, state.State.rules]
 
 fn add_routes(edit router: http.Router<Text>) {
   accounts.add_routes(edit router)

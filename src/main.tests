@@ -1,7 +1,8 @@
 // These tests run the real server on a simulated network, disk and clock, which starts on
 // 2027-03-01.
 import json
-import server/scenarios { Reply, TestClient, anonymous, as_user }
+import tasks
+import server/scenarios { Reply, TestClient, anonymous, as_user, day, wait }
 
 fn with_server(scene: fn()) {
   scenarios.run(main, settings: ["MANAGER_NAME=meg", "MANAGER_PASSWORD=meg password"], scene)
@@ -67,15 +68,14 @@ const plan = `
 // Meg is the manager, and the others sell.
 data Team { meg: TestClient, ann: TestClient, bo: TestClient, cy: TestClient }
 
-// Starts a scene with April's plan published.
-fn with_plan(scene: fn(Team)) {
-  with_server(() => {
-    meg = log_in("meg")
-    team = Team { meg, ann: hire(meg, "ann"), bo: hire(meg, "bo"), cy: hire(meg, "cy") }
-    expect meg.put(april, plan).status() == 200
-    scene(team)
-  })
+fn publish_plan() -> Team {
+  meg = log_in("meg")
+  team = Team { meg, ann: hire(meg, "ann"), bo: hire(meg, "bo"), cy: hire(meg, "cy") }
+  expect meg.put(april, plan).status() == 200
+  team
 }
+
+fn with_plan(scene: fn(Team)) { with_server(() => scene(publish_plan())) }
 
 test "a manager publishes rates, but only ones that reward honesty" with scenarios {
   with_plan(team => {
@@ -108,7 +108,7 @@ test "a plan has each salesperson once, and goals only for its products" with sc
 test "a revised plan replaces the old one, and a salesperson sees their own part" with scenarios {
   with_plan(team => {
     expect team.cy.get(april).json_at("territories")
-      == `{"south":{"salespeople":["cy"],"goals":{"soap":100}}}`
+      == `{"south":{"salespeople":["cy"],"not_sealed":["cy"],"goals":{"soap":100}}}`
     expect team.cy.get(april).text_at("seal_by") == "2027-04-01T00:00:00.000Z"
 
     _ = hire(team.meg, "di")
@@ -130,5 +130,69 @@ test "a preview shows what a target would pay, beside the most that any would" w
     expect team.ann.get("{preview}&days_without_stock=31").status() == 400
     expect team.ann.get("{april}/preview/rice?target=1").status() == 404
     expect hire(team.meg, "di").get(preview).status() == 404
+  })
+}
+
+fn seal(person: TestClient, soap: Int, tea: Int = 0, revision: Int = 1) -> Reply {
+  targets = json.object().put("soap", soap).put("tea", tea)
+  choice = json.object().put("revision", revision).object("targets", targets).finish()
+  person.put("{april}/people/{person.name}/targets", choice)
+}
+
+test "targets are sealed once, and then neither they nor the plan can change" with scenarios {
+  with_plan(team => {
+    expect seal(team.ann, soap: 300, tea: 20).status() == 201
+    expect seal(team.ann, soap: 200).text_at("error") == "already_sealed"
+    expect team.meg.put(april, plan).text_at("error") == "plan_fixed"
+    expect team.ann.get("{april}/people/ann/targets").json_at("targets") == `{"soap":300,"tea":20}`
+    expect team.meg.get(april).json_at("territories.north.not_sealed") == `["bo"]`
+  })
+}
+
+test "a seal has to be one's own, and cover just the plan's products" with scenarios {
+  with_plan(team => {
+    path = "{april}/people/ann/targets"
+    choice = `{"revision":1,"targets":{"soap":1,"tea":2}}`
+    for other in [team.bo, team.meg] { expect other.put(path, choice).status() == 404 }
+    for wrong in ["", `,"rice":2`, `,"tea":-1`, `,"tea":100000001`, `,"tea":2,"rice":2`] {
+      expect team.ann.put(path, choice.replace(`,"tea":2`, wrong)).status() == 400
+    }
+
+    expect team.ann.get(path).status() == 404
+  })
+}
+
+test "sealing ends when the month begins" with scenarios {
+  with_plan(team => {
+    wait(day * 30 + 14h)  // It's now an hour before April.
+    expect seal(log_in("ann"), soap: 300).status() == 201
+    wait(1h)
+    expect seal(log_in(team.bo.name), soap: 300).text_at("error") == "too_late"
+  })
+}
+
+test "when a seal races a revision, nobody seals under rates they didn't see" with scenarios {
+  with_plan(team => {
+    statuses = simulate(only: [], () => tasks.map_index(3, i => {
+      reply = if i == 0 {
+        team.meg.put(april, plan.replace("1.00", "0.60"))
+      } else {
+        seal(team.ann, soap: i)
+      }
+
+      reply.status()
+    }))
+
+    expect statuses.sorted() == [200, 409, 409] or statuses.sorted() == [201, 409, 409]
+  })
+}
+
+test "before closing, nobody else sees a sealed target" with scenarios {
+  with_plan(team => {
+    expect seal(team.ann, soap: 31_337_123).status() == 201
+    for outsider in [team.meg, team.bo, team.cy] {
+      expect outsider.get("{april}/people/ann/targets").status() == 404
+      expect not outsider.get(april).contains("31337123")
+    }
   })
 }

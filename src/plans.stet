@@ -9,6 +9,7 @@ import server/verbs { Verbs }
 import ./access
 import ./accounts
 import ./formula { Rates, Units }
+import ./refusals { bad_field }
 import ./state { Code, database, Month, Seat, State, Territory }
 
 pub fn add_routes(edit router: http.Router<Text>) {
@@ -36,6 +37,10 @@ fn publish(manager: Staff<Text>, request: Request, month: YearMonth, plan: NewPl
   // Someone who sealed during the month would already know some of their sales.
   seal_by = plan.seal_by else month.first_day().start_of_day()
   database.write(request, manager, (state, tx) => {
+    if state.is_plan_fixed(month) {
+      fail error.conflict("Targets have been sealed under this plan.", code: "plan_fixed")
+    }
+
     revision = (state.months.get(month)?.revision else 0) + 1
     state.months.put(month, Month { revision, seal_by })
     _ = state.rates.remove_range(:under(month))
@@ -82,11 +87,7 @@ fn add_territory(
   state.territories.insert((month, name), territory)
 }
 
-fn bad_field(field: Str, problem: error.Sentence) -> error.Error {
-  error.with_field(error.bad_request(problem), field)
-}
-
-data TerritoryView { salespeople: List<Text>, goals: Map<Text, Units> }
+data TerritoryView { salespeople: List<Text>, not_sealed: List<Text>, goals: Map<Text, Units> }
 
 data PlanView is Json {
   revision: Int,
@@ -104,7 +105,8 @@ fn show(by: MaybeStaff<Text>, request: Request, month: YearMonth) -> PlanView {
     for name in viewer.visible_territories(state, month) {
       Territory { salespeople, goals } =
         state.territories.get((month, name)) else panic("a seat's territory is in the plan")
-      view.territories[name] = TerritoryView { salespeople, goals }
+      not_sealed = salespeople.filter(person => not state.seals.has((month, person)))
+      view.territories[name] = TerritoryView { salespeople, not_sealed, goals }
     }
 
     view

@@ -1,8 +1,10 @@
 // The stored data, and the rules that every change to it has to pass.
 import time { YearMonth }
+import server/private_rows { Private }
 import server/saved_state { Tx }
 import server/store
 import ./formula { Rates, Units }
+import ./line { Line }
 
 // The name of a product or a territory. It appears in paths, so it needs no escaping.
 pub type Code = Text
@@ -21,11 +23,16 @@ pub data Month {
   seal_by: Moment,  // Targets are refused from this moment on.
 }
 
+pub fn Month.takes_targets(self, now: Moment) -> Bool { now < @seal_by }
+
 // `goals` has the company's plan for each product that it has one for.
 pub data Territory { salespeople: List<Text>, goals: Map<Text, Units> }
 
 // A salesperson's place in one month's plan. `member` is the id of their account.
 pub data Seat { member: Text, territory: Text }
+
+// A month, a salesperson and a product.
+pub type LineKey = (YearMonth, Text, Text)
 
 // Each month has a plan of its own, so moving someone or changing a rate leaves earlier months as
 // they were. Salespeople are keyed by name, since an account is never renamed or removed.
@@ -34,9 +41,13 @@ pub type State {
   pub rates: store.Table<(YearMonth, Text), Rates> = store.Table(),
   pub territories: store.Table<(YearMonth, Text), Territory> = store.Table(),
   pub seats: store.Table<(YearMonth, Text), Seat> = store.Table(),
+  pub seals: store.Table<(YearMonth, Text), Moment> = store.Table(),
+  pub lines: store.Table<LineKey, Private<Line>> = store.Table(),
 }
 
 pub State is store.Tables
+
+pub fn State.is_plan_fixed(self, month: YearMonth) -> Bool { @seals.count_under(month) > 0 }
 
 pub const database = saved_state.Database<State>.new()
 
@@ -45,10 +56,26 @@ pub State is saved_state.Stored {
 
   fn rules(before: State, after: State, edit tx: Tx) {
     // A new table won't compile until it's listed here.
-    State { months: _, rates: _, territories: _, seats: _ } = after
+    State { months: _, rates: _, territories: _, seats: _, seals, lines } = after
 
     by_manager = plans_change_only_if(before, after, _ => tx.role >= manager_role)
     tx.guard_rule("only a manager changes a plan", by_manager)
+
+    plan_kept = plans_change_only_if(before, after, month => not before.is_plan_fixed(month))
+    tx.guard_rule("a plan is fixed once a target is sealed", plan_kept)
+
+    targets_kept = seals.all_old_rows(before.seals, _ => false)
+      and lines.all_changes(before.lines, (_, was, now) => keeps_target(was, now))
+    tx.guard_rule("a sealed target and its rates never change", targets_kept)
+
+    own_targets = lines.all_changes(before.lines, (key, was, now) => {
+      was is not none or (now is some(stored) and is_fair_start(before, tx, key, stored))
+    })
+
+    tx.guard_rule(
+      "a target is sealed by its owner, once, in time, at the plan's rates",
+      own_targets,
+    )
   }
 }
 
@@ -56,4 +83,27 @@ fn plans_change_only_if(before: State, after: State, may_change: fn(YearMonth) -
   after.rates.all_changes(before.rates, ((month, _), _, _) => may_change(month))
     and after.territories.all_changes(before.territories, ((month, _), _, _) => may_change(month))
     and after.seats.all_changes(before.seats, ((month, _), _, _) => may_change(month))
+}
+
+// Only for the rules, which have to look inside everyone's lines.
+fn inspect(stored: Private<Line>) -> Line {
+  stored.read(private_rows.read_as(stored.owner)) else panic("an owner can read their own row")
+}
+
+fn keeps_target(was: Private<Line>?, now: Private<Line>?) -> Bool {
+  earlier = was else return true
+  later = now else return false
+  (a, b) = (inspect(earlier), inspect(later))
+  earlier.owner == later.owner and a.target == b.target and a.rates == b.rates
+}
+
+fn is_fair_start(before: State, tx: Tx, key: LineKey, stored: Private<Line>) -> Bool {
+  (month, name, product) = key
+  plan = before.months.get(month) else return false
+  seat = before.seats.get((month, name)) else return false
+  if stored.owner != seat.member or before.rates.get((month, product)) != inspect(stored).rates {
+    return false
+  }
+
+  tx.user_id == seat.member and plan.takes_targets(tx.now) and not before.seals.has((month, name))
 }

@@ -1,15 +1,20 @@
-// Choosing a target: previewing what it would pay.
+// Choosing a target: previewing what it would pay, and sealing it.
 import error
 import json { Json }
 import time { YearMonth }
-import server/http { MaybeStaff, Request }
+import server/http { MaybeStaff, Request, Response, SignedIn }
+import server/private_rows { Private }
 import server/verbs { Verbs }
 import ./access
 import ./formula { Bonus, Stock, Units }
-import ./state { database }
+import ./line { Line }
+import ./refusals { bad_field }
+import ./state { Code, database }
 
 pub fn add_routes(edit router: http.Router<Text>) {
   router.read("GET /months/:month/preview/:product", preview)
+  router.write("PUT /months/:month/people/:name/targets", seal)
+  router.read("GET /months/:month/people/:name/targets", show)
 }
 
 data Trial is http.Query { target: Units, sales: List<Units> = [], days_without_stock: u8 = 0 }
@@ -27,7 +32,7 @@ fn preview(
 ) -> Preview {
   (days, days_out) = (Int(month.last_day().day), Int(trial.days_without_stock))
   if days_out > days {
-    fail error.with_field(error.bad_request("is more than the month has"), "days_without_stock")
+    fail bad_field("days_without_stock", "is more than the month has")
   }
 
   stock = Stock { days, days_out }
@@ -43,5 +48,63 @@ fn preview(
     })
 
     Preview { revision, reduced_target: formula.reduced_target(trial.target, stock), outcomes }
+  })
+}
+
+// `revision` is the one that was previewed, so that nobody seals under rates that they haven't
+// seen.
+data Choice is Json { revision: Int, targets: Map<Code, Units> }
+
+data Sealed is Json { sealed_at: Moment, targets: Map<Text, Units> }
+
+fn seal(
+  caller: SignedIn<Text>,
+  request: Request,
+  month: YearMonth,
+  name: Str,
+  choice: Choice,
+) -> Response {
+  database.write(request, caller, (state, tx) => {
+    _ = access.own_sheet(state, caller, month, name)
+    plan = error.found(state.months.get(month))
+    if state.seals.has((month, name)) {
+      fail error.conflict("Your targets are already sealed.", code: "already_sealed")
+    }
+
+    if not plan.takes_targets(tx.now) {
+      fail error.conflict("The time for sealing targets is over.", code: "too_late")
+    }
+
+    if choice.revision != plan.revision {
+      fail error.conflict("The plan has changed, so preview it again.", code: "plan_revised")
+    }
+
+    if choice.targets.size != state.rates.count_under(month) {
+      fail bad_field("targets", "must have one target for each of the plan's products")
+    }
+
+    var sealed = Sealed { sealed_at: tx.now, targets: Map() }
+    for product, target in choice.targets {
+      rates = state.rates.get((month, product))
+        else fail bad_field("targets.{product}", "isn't one of the plan's products")
+      state.lines.insert((month, name, product), Private(tx.user_id, Line(rates, target)))
+      sealed.targets[product] = target
+    }
+
+    state.seals.insert((month, name), tx.now)
+    http.json_of(201, sealed)
+  })
+}
+
+fn show(caller: SignedIn<Text>, request: Request, month: YearMonth, name: Str) -> Sealed {
+  database.read(request, state => {
+    sheet = access.own_sheet(state, caller, month, name)
+    var sealed = Sealed { sealed_at: error.found(state.seals.get((month, name))), targets: Map() }
+    for (_, product) in state.rates.all().under(month).keys() {
+      sealed.targets[product] =
+        sheet.line(state, product)?.target else panic("a seal covers every product")
+    }
+
+    sealed
   })
 }

@@ -1,0 +1,59 @@
+// These tests break each rule in `State.rules` on purpose. The routes never do, so nothing else
+// would notice if a rule were weakened or removed.
+
+const april = YearMonth { year: 2027, month: 4 }
+const soap = Rates { over: 0.50, target: 1.00, short: 1.50 }
+
+// Ann and Bo sell soap, and only Ann has sealed. A member's id is their name.
+fn sample() -> State {
+  var state = State {}
+  state.months.put(april, Month { revision: 1, seal_by: Moment.epoch() + 1h })
+  state.rates.put((april, "soap"), soap)
+  for name in ["ann", "bo"] {
+    state.seats.put((april, name), Seat { member: name, territory: "north" })
+  }
+
+  seal(edit state, "ann", 300)
+  state
+}
+
+fn seal(edit state: State, name: Str, target: Units, rates: Rates = soap) {
+  state.lines.put((april, name, "soap"), Private(name, Line(rates, target)))
+  state.seals.put((april, name), Moment.epoch())
+}
+
+// Returns the name of the rule that the edit breaks, or "". Meg is the manager.
+fn broken_by(user_id: Str, before: State, make_edit: fn(edit State)) -> Text {
+  role = if user_id == "meg" { manager_role } else { 0 }
+  var after = copy before, tx = saved_state.fake_tx(user_id, Moment.epoch(), role)
+  make_edit(edit after)
+  saved_state.run_rules(before, after, edit tx)
+  if tx.broken_rule is some(broken) { "{broken.text()}" } else { "" }
+}
+
+test "only a manager changes a plan, and only until a target is sealed" {
+  expect broken_by("meg", State {}, state => state.rates.put((april, "tea"), soap)) == ""
+  expect broken_by("ann", State {}, state => state.rates.put((april, "tea"), soap))
+    .contains("only a manager")
+  expect broken_by("meg", sample(), state => state.rates.remove((april, "soap"))).contains("fixed")
+  expect broken_by("meg", sample(), state => state.seats.remove((april, "bo"))).contains("fixed")
+}
+
+test "a sealed target and its rates never change" {
+  better = Rates { ..soap, over: 0.90 }
+  expect broken_by("ann", sample(), state => seal(edit state, "ann", 200)).contains("never change")
+  expect broken_by("ann", sample(), state => seal(edit state, "ann", 300, better))
+    .contains("never change")
+  expect broken_by("meg", sample(), state => state.lines.remove((april, "ann", "soap")))
+    .contains("never change")
+}
+
+test "a target is sealed by its owner, in time, at the plan's rates" {
+  var late = sample()
+  _ = late.months.update(april, month => { month.seal_by = Moment.epoch() })
+  better = Rates { ..soap, over: 0.90 }
+  expect broken_by("bo", sample(), state => seal(edit state, "bo", 200)) == ""
+  expect broken_by("meg", sample(), state => seal(edit state, "bo", 200)).contains("by its owner")
+  expect broken_by("bo", late, state => seal(edit state, "bo", 200)).contains("in time")
+  expect broken_by("bo", sample(), state => seal(edit state, "bo", 200, better)).contains("rates")
+}
