@@ -29,7 +29,12 @@ pub fn Viewer.visible_territories(self, state: State, month: YearMonth) -> List<
 }
 
 // Permission to read one salesperson's lines for one month.
-pub check Sheet { pub readonly month: YearMonth, pub readonly name: Text, reader: Reader }
+pub check Sheet {
+  pub readonly month: YearMonth,
+  pub readonly name: Text,
+  pub readonly territory: Text,
+  reader: Reader,
+}
 
 // Someone else's sheet gets 404, as if it didn't exist.
 pub fn own_sheet(state: State, caller: http.SignedIn<Text>, month: YearMonth, name: Str) -> Sheet {
@@ -37,7 +42,29 @@ pub fn own_sheet(state: State, caller: http.SignedIn<Text>, month: YearMonth, na
 
   seat = error.found(state.seats.get((month, name)))
   if seat.member != caller.id { fail error.not_found() }
-  Sheet { month, name, reader: private_rows.read_as(caller.id) }
+  Sheet { month, name, territory: seat.territory, reader: private_rows.read_as(caller.id) }
+}
+
+// Anyone's sheet, for a manager or for a total. Closing the month is what breaks the seals.
+pub fn unsealed_sheet(state: State, month: YearMonth, name: Str) -> Sheet {
+  claim if succeeds {
+    state.months.row(result.month) is some(plan) and plan.phase is not :open
+  }
+
+  seat = error.found(state.seats.get((month, name)))
+  if not state.is_closed(month) {
+    fail error.conflict("The month's targets haven't been closed yet.", code: "not_closed")
+  }
+
+  Sheet { month, name, territory: seat.territory, reader: private_rows.read_as(seat.member) }
+}
+
+// The sheet that a caller may be shown.
+pub fn sheet_for(state: State, by: MaybeStaff<Text>, month: YearMonth, name: Str) -> Sheet {
+  claim if succeeds and by.staff is none { result.reader.owner == by.caller.id }
+
+  if by.staff is none { return own_sheet(state, by.caller, month, name) }
+  unsealed_sheet(state, month, name)
 }
 
 // Returns none if nothing has been sealed or sold.

@@ -12,18 +12,24 @@ import server/private_rows
 import server/saved_state
 import ./access
 import ./accounts
+import ./closing
 import ./plans
 import ./state { database, manager_role }
 import ./targets
 
-// A target or a bonus can only be read for its owner. That takes this claim and those in
-// access.stet. The rules look inside every line, but show nothing.
-claim never uses private_rows.read_as except [access.own_sheet, state.State.rules]
+// A target or a bonus can only be read for its owner until its month is closed. That takes this
+// claim and those in access.stet. The rules look inside every line, but show nothing.
+claim never uses private_rows.read_as except [
+  access.own_sheet,
+  access.unsealed_sheet,
+  state.State.rules,
+]
 
 fn add_routes(edit router: http.Router<Text>) {
   accounts.add_routes(edit router)
   plans.add_routes(edit router)
   targets.add_routes(edit router)
+  closing.add_routes(edit router)
   router.health("/healthz", () => true)
 }
 

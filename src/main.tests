@@ -191,8 +191,53 @@ test "before closing, nobody else sees a sealed target" with scenarios {
   with_plan(team => {
     expect seal(team.ann, soap: 31_337_123).status() == 201
     for outsider in [team.meg, team.bo, team.cy] {
-      expect outsider.get("{april}/people/ann/targets").status() == 404
       expect not outsider.get(april).contains("31337123")
     }
+
+    for page in ["targets", "shares"] {
+      expect team.bo.get("{april}/people/ann/{page}").status() == 404
+      expect team.cy.get("{april}/people/ann/{page}").status() == 404
+      expect team.meg.get("{april}/people/ann/{page}").text_at("error") == "not_closed"
+    }
+
+    for page in ["territories", "territories/north"] {
+      expect team.meg.get("{april}/{page}").text_at("error") == "not_closed"
+    }
+
+    expect team.bo.get("{april}/people/bo/shares").text_at("error") == "not_closed"
+  })
+}
+
+fn close(team: Team) { expect team.meg.post("{april}/close", "").status() == 204 }
+
+test "closing totals the targets by territory, and shares out what's missing" with scenarios {
+  with_plan(team => {
+    expect seal(team.ann, soap: 300, tea: 60).status() == 201
+    expect seal(team.cy, soap: 150).status() == 201
+    expect team.ann.post("{april}/close", "").status() == 403
+    close(team)
+    expect seal(team.bo, soap: 300).text_at("error") == "too_late"
+
+    // South's spare soap doesn't make up for the north, and nor does the north's spare tea.
+    totals = team.meg.get("{april}/territories")
+    expect totals.json_at("territories.north.soap") == `{"goal":601,"targets":300,"shortfall":301}`
+    expect totals.json_at("territories.north.tea") == `{"goal":50,"targets":60,"shortfall":0}`
+    expect totals.json_at("territories.south.soap") == `{"goal":100,"targets":150,"shortfall":0}`
+
+    expect team.meg.get("{april}/territories/north").json_at("products.soap.people")
+      == `{"ann":{"target":300,"share":151},"bo":{"target":0,"share":150}}`
+    expect team.bo.get("{april}/people/bo/shares").json_at("products")
+      == `{"soap":{"target":0,"share":150},"tea":{"target":0,"share":0}}`
+    expect team.meg.get("{april}/people/ann/targets").int_at("targets.soap") == 300
+    expect team.bo.get("{april}/people/ann/targets").status() == 404
+    expect team.bo.get("{april}/territories/north").status() == 403
+  })
+}
+
+test "a closed month can't be reopened by a new plan, even if nobody sealed" with scenarios {
+  with_plan(team => {
+    for _ in 0..2 { close(team) }
+    expect team.meg.put(april, plan).text_at("error") == "plan_fixed"
+    expect team.ann.get(april).text_at("phase") == "closed"
   })
 }

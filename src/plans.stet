@@ -10,7 +10,7 @@ import ./access
 import ./accounts
 import ./formula { Rates, Units }
 import ./refusals { bad_field }
-import ./state { Code, database, Month, Seat, State, Territory }
+import ./state { Code, database, Month, Phase, Seat, State, Territory }
 
 pub fn add_routes(edit router: http.Router<Text>) {
   router.read("GET /months/:month", show)
@@ -38,7 +38,7 @@ fn publish(manager: Staff<Text>, request: Request, month: YearMonth, plan: NewPl
   seal_by = plan.seal_by else month.first_day().start_of_day()
   database.write(request, manager, (state, tx) => {
     if state.is_plan_fixed(month) {
-      fail error.conflict("Targets have been sealed under this plan.", code: "plan_fixed")
+      fail error.conflict("The month has sealed targets, or is closed.", code: "plan_fixed")
     }
 
     revision = (state.months.get(month)?.revision else 0) + 1
@@ -90,6 +90,7 @@ fn add_territory(
 data TerritoryView { salespeople: List<Text>, not_sealed: List<Text>, goals: Map<Text, Units> }
 
 data PlanView is Json {
+  phase: Phase,
   revision: Int,
   seal_by: Moment,
   products: Map<Text, Rates>,
@@ -99,12 +100,11 @@ data PlanView is Json {
 fn show(by: MaybeStaff<Text>, request: Request, month: YearMonth) -> PlanView {
   viewer = access.viewer_for(by)
   database.read(request, state => {
-    Month { revision, seal_by } = viewer.month(state, month)
-    var view = PlanView { revision, seal_by, products: Map(), territories: Map() }
+    Month { phase, revision, seal_by } = viewer.month(state, month)
+    var view = PlanView { phase, revision, seal_by, products: Map(), territories: Map() }
     for row in state.rates.all().under(month) { view.products[row.key().1] = row.value() }
     for name in viewer.visible_territories(state, month) {
-      Territory { salespeople, goals } =
-        state.territories.get((month, name)) else panic("a seat's territory is in the plan")
+      Territory { salespeople, goals } = state.territory(month, name)
       not_sealed = salespeople.filter(person => not state.seals.has((month, person)))
       view.territories[name] = TerritoryView { salespeople, not_sealed, goals }
     }

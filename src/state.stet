@@ -18,12 +18,16 @@ fn is_code(text: Str) -> Bool {
 
 pub const manager_role = 1
 
+// Targets are sealed while a month is open, and revealed to managers once it's closed.
+pub type Phase = open | closed
+
 pub data Month {
+  phase: Phase = :open,
   revision: Int,    // How many times the plan has been published.
   seal_by: Moment,  // Targets are refused from this moment on.
 }
 
-pub fn Month.takes_targets(self, now: Moment) -> Bool { now < @seal_by }
+pub fn Month.takes_targets(self, now: Moment) -> Bool { @phase is :open and now < @seal_by }
 
 // `goals` has the company's plan for each product that it has one for.
 pub data Territory { salespeople: List<Text>, goals: Map<Text, Units> }
@@ -47,7 +51,22 @@ pub type State {
 
 pub State is store.Tables
 
-pub fn State.is_plan_fixed(self, month: YearMonth) -> Bool { @seals.count_under(month) > 0 }
+pub fn State.is_closed(self, month: YearMonth) -> Bool {
+  @months.get(month) is some(plan) and plan.phase is not :open
+}
+
+pub fn State.is_plan_fixed(self, month: YearMonth) -> Bool {
+  @seals.count_under(month) > 0 or @is_closed(month)
+}
+
+pub fn State.products(self, month: YearMonth) -> List<Text> {
+  @rates.all().under(month).keys().map(key => key.1)
+}
+
+// `name` has to come from the month's plan, as a seat's territory does.
+pub fn State.territory(self, month: YearMonth, name: Str) -> Territory {
+  @territories.get((month, name)) else panic("the territory is in the plan")
+}
 
 pub const database = saved_state.Database<State>.new()
 
@@ -56,10 +75,18 @@ pub State is saved_state.Stored {
 
   fn rules(before: State, after: State, edit tx: Tx) {
     // A new table won't compile until it's listed here.
-    State { months: _, rates: _, territories: _, seats: _, seals, lines } = after
+    State { months, rates: _, territories: _, seats: _, seals, lines } = after
 
     by_manager = plans_change_only_if(before, after, _ => tx.role >= manager_role)
     tx.guard_rule("only a manager changes a plan", by_manager)
+
+    phases_in_order = months.all_changes(before.months, (_, was, now) => {
+      now is some(later)
+        and tx.role >= manager_role
+        and Int(later.phase) >= Int(was?.phase else Phase.open)
+    })
+
+    tx.guard_rule("only a manager moves a month on, and never back", phases_in_order)
 
     plan_kept = plans_change_only_if(before, after, month => not before.is_plan_fixed(month))
     tx.guard_rule("a plan is fixed once a target is sealed", plan_kept)

@@ -57,3 +57,22 @@ test "a target is sealed by its owner, in time, at the plan's rates" {
   expect broken_by("bo", late, state => seal(edit state, "bo", 200)).contains("in time")
   expect broken_by("bo", sample(), state => seal(edit state, "bo", 200, better)).contains("rates")
 }
+
+fn set_phase(edit state: State, phase: Phase) {
+  _ = state.months.update(april, month => { month.phase = phase })
+}
+
+fn sample_in(phase: Phase) -> State {
+  var state = sample()
+  set_phase(edit state, phase)
+  state
+}
+
+test "only a manager moves a month on, and never back" {
+  closed = sample_in(:closed)
+  expect broken_by("meg", sample(), state => set_phase(edit state, :closed)) == ""
+  expect broken_by("ann", sample(), state => set_phase(edit state, :closed)).contains("manager")
+  expect broken_by("meg", closed, state => set_phase(edit state, :open)).contains("never back")
+  expect broken_by("meg", closed, state => state.months.remove(april)).contains("never back")
+  expect broken_by("bo", closed, state => seal(edit state, "bo", 200)).contains("in time")
+}

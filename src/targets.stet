@@ -96,11 +96,11 @@ fn seal(
   })
 }
 
-fn show(caller: SignedIn<Text>, request: Request, month: YearMonth, name: Str) -> Sealed {
+fn show(by: MaybeStaff<Text>, request: Request, month: YearMonth, name: Str) -> Sealed {
   database.read(request, state => {
-    sheet = access.own_sheet(state, caller, month, name)
+    sheet = access.sheet_for(state, by, month, name)
     var sealed = Sealed { sealed_at: error.found(state.seals.get((month, name))), targets: Map() }
-    for (_, product) in state.rates.all().under(month).keys() {
+    for product in state.products(month) {
       sealed.targets[product] =
         sheet.line(state, product)?.target else panic("a seal covers every product")
     }

@@ -1,0 +1,104 @@
+// Closing a month's targets, and comparing them with the company's goals.
+import error
+import json { Json }
+import time { YearMonth }
+import server/http { MaybeStaff, Request, Response, Staff }
+import server/verbs { Verbs }
+import ./access
+import ./formula { Units }
+import ./sharing
+import ./state { database, State, Territory }
+
+pub fn add_routes(edit router: http.Router<Text>) {
+  router.write("POST /months/:month/close", close)
+  router.read("GET /months/:month/territories", show_totals)
+  router.read("GET /months/:month/territories/:territory", show_territory)
+  router.read("GET /months/:month/people/:name/shares", show_shares)
+}
+
+// Closing a month again does nothing.
+fn close(manager: Staff<Text>, request: Request, month: YearMonth) -> Response {
+  database.write(request, manager, (state, _) => {
+    var plan = error.found(state.months.get(month))
+    if plan.phase is :open { plan.phase = :closed }
+    state.months.put(month, plan)
+    http.empty(204)
+  })
+}
+
+data Total { goal: Units, targets: Size, shortfall: Units }
+data Part { target: Units, share: Units }
+
+// One product in one territory, with each salesperson's part in it.
+data Coverage { total: Total, people: Map<Text, Part> }
+
+// Someone who didn't seal has a target of 0, and a product with no goal has a goal of 0.
+fn coverage(state: State, month: YearMonth, territory: Territory, product: Str) -> Coverage {
+  var targets = List<Units>()
+  for name in territory.salespeople {
+    targets.push(access.unsealed_sheet(state, month, name).line(state, product)?.target else 0)
+  }
+
+  goal = territory.goals.get(product) else 0
+  sum = targets.sum(target => Int(target))
+  total = Total { goal, targets: sum, shortfall: sharing.shortfall(goal, sum) }
+  shares = sharing.shares(total.shortfall, targets.size)
+  var people = Map<Text, Part>()
+  for at, name in territory.salespeople {
+    people[name] = Part { target: targets[at], share: shares[at] }
+  }
+
+  Coverage { total, people }
+}
+
+data Totals is Json { territories: Map<Text, Map<Text, Total>> }
+
+fn show_totals(_: Staff<Text>, request: Request, month: YearMonth) -> Totals {
+  database.read(request, state => {
+    _ = error.found(state.months.get(month))
+    var territories = Map<Text, Map<Text, Total>>()
+    for ((_, name), territory) in state.territories.all().under(month).to_list() {
+      edit totals = territories.get_or_insert(name, Map())
+      for product in state.products(month) {
+        totals[product] = coverage(state, month, territory, product).total
+      }
+    }
+
+    Totals { territories }
+  })
+}
+
+data TerritoryReport is Json { products: Map<Text, Coverage> }
+
+fn show_territory(
+  _: Staff<Text>,
+  request: Request,
+  month: YearMonth,
+  territory: Str,
+) -> TerritoryReport {
+  database.read(request, state => {
+    found = error.found(state.territories.get((month, territory)))
+    var products = Map<Text, Coverage>()
+    for product in state.products(month) {
+      products[product] = coverage(state, month, found, product)
+    }
+
+    TerritoryReport { products }
+  })
+}
+
+data Shares is Json { products: Map<Text, Part> }
+
+fn show_shares(by: MaybeStaff<Text>, request: Request, month: YearMonth, name: Str) -> Shares {
+  database.read(request, state => {
+    sheet = access.sheet_for(state, by, month, name)
+    territory = state.territory(month, sheet.territory)
+    var products = Map<Text, Part>()
+    for product in state.products(month) {
+      products[product] = coverage(state, month, territory, product).people.get(name)
+        else panic("a seat's territory lists its salesperson")
+    }
+
+    Shares { products }
+  })
+}
