@@ -4,7 +4,7 @@ import time { YearMonth }
 import server/http { MaybeStaff }
 import server/private_rows { Reader }
 import ./line { Line }
-import ./state { database, Month, State }
+import ./state { database, full_stock, Month, State }
 
 // A manager, or else a salesperson with this name.
 pub check Viewer { name: Text, is_manager: Bool }
@@ -67,8 +67,14 @@ pub fn sheet_for(state: State, by: MaybeStaff<Text>, month: YearMonth, name: Str
   unsealed_sheet(state, month, name)
 }
 
-// Returns none if nothing has been sealed or sold.
-pub fn Sheet.line(self, state: State, product: Str) -> Line? {
-  stored = try state.lines.get((@month, @name, product))
-  stored.read(@reader) else panic("a line belongs to the member in its seat")
+pub fn Sheet.member(self) -> Str { @reader.owner }
+
+// `product` has to be in the month's plan. Someone who didn't seal has a target of 0.
+pub fn Sheet.line(self, state: State, product: Str) -> Line {
+  if state.lines.get((@month, @name, product)) is some(stored) {
+    return stored.read(@reader) else panic("a line belongs to the member in its seat")
+  }
+
+  rates = state.rates.get((@month, product)) else panic("the product is in the plan")
+  Line(rates, 0, full_stock(@month))
 }

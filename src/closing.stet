@@ -36,7 +36,7 @@ data Coverage { total: Total, people: Map<Text, Part> }
 fn coverage(state: State, month: YearMonth, territory: Territory, product: Str) -> Coverage {
   var targets = List<Units>()
   for name in territory.salespeople {
-    targets.push(access.unsealed_sheet(state, month, name).line(state, product)?.target else 0)
+    targets.push(access.unsealed_sheet(state, month, name).line(state, product).target)
   }
 
   goal = territory.goals.get(product) else 0

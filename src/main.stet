@@ -14,7 +14,9 @@ import ./access
 import ./accounts
 import ./closing
 import ./plans
+import ./sales
 import ./state { database, manager_role }
+import ./statements
 import ./targets
 
 // A target or a bonus can only be read for its owner until its month is closed. That takes this
@@ -30,6 +32,8 @@ fn add_routes(edit router: http.Router<Text>) {
   plans.add_routes(edit router)
   targets.add_routes(edit router)
   closing.add_routes(edit router)
+  sales.add_routes(edit router)
+  statements.add_routes(edit router)
   router.health("/healthz", () => true)
 }
 

@@ -194,7 +194,7 @@ test "before closing, nobody else sees a sealed target" with scenarios {
       expect not outsider.get(april).contains("31337123")
     }
 
-    for page in ["targets", "shares"] {
+    for page in ["targets", "shares", "statement"] {
       expect team.bo.get("{april}/people/ann/{page}").status() == 404
       expect team.cy.get("{april}/people/ann/{page}").status() == 404
       expect team.meg.get("{april}/people/ann/{page}").text_at("error") == "not_closed"
@@ -239,5 +239,68 @@ test "a closed month can't be reopened by a new plan, even if nobody sealed" wit
     for _ in 0..2 { close(team) }
     expect team.meg.put(april, plan).text_at("error") == "plan_fixed"
     expect team.ann.get(april).text_at("phase") == "closed"
+  })
+}
+
+// Ann has sealed 300 of soap and 20 of tea, Cy 150 of soap, and Bo nothing.
+fn with_closed_month(scene: fn(Team)) {
+  with_plan(team => {
+    expect seal(team.ann, soap: 300, tea: 20).status() == 201
+    expect seal(team.cy, soap: 150).status() == 201
+    close(team)
+    scene(team)
+  })
+}
+
+fn sale(id: Str, units: Int, name: Str = "ann", product: Str = "soap") -> Text {
+  who = json.object().put("id", id).put("salesperson", name).put("product", product)
+  who.put("date", "2027-04-30").put("units", units).finish()
+}
+
+fn sell(by: TestClient, sales: [Text]) -> Reply {
+  by.post("/sales", `{"sales":[` + sales.join(",") + "]}")
+}
+
+fn statement(person: TestClient) -> Reply { person.get("{april}/people/{person.name}/statement") }
+
+test "sales earn a bonus for each product, and one that's resent counts once" with scenarios {
+  with_closed_month(team => {
+    batch = [sale("s1", 200), sale("s2", 50), sale("s1", 200), sale("s3", 30, product: "tea")]
+    expect sell(team.meg, batch).body == `{"recorded":3,"repeated":1}`
+    expect sell(team.meg, batch).body == `{"recorded":0,"repeated":4}`
+    earned = statement(team.ann)
+    expect earned.json_at("products.soap.bonus") == "225.00"
+    expect earned.json_at("products.tea.bonus") == "9.00"
+    expect earned.json_at("bonus") == "234.00"
+    expect team.meg.get("{april}/people/ann/statement").body == earned.body
+    expect team.bo.get("{april}/people/ann/statement").status() == 404
+  })
+}
+
+test "someone who didn't seal is paid on a target of 0" with scenarios {
+  with_closed_month(team => {
+    expect statement(team.bo).json_at("bonus") == "0.00"
+    expect sell(team.meg, [sale("s1", 300, "bo")]).status() == 200
+    expect statement(team.bo).json_at("bonus") == "150.00"
+  })
+}
+
+test "one bad sale refuses its whole batch, and is named" with scenarios {
+  with_closed_month(team => {
+    refusals = [
+      (sale("s1", 201), 409, "id"),
+      (sale("s2", 1).replace("04-30", "05-01"), 409, "date"),
+      (sale("s2", 1, "meg"), 400, "salesperson"),
+      (sale("s2", 1, product: "rice"), 400, "product"),
+      (sale("s2", 0), 400, "units"),
+      (sale("s2", 100_000_000), 409, "units"),
+    ]
+    for (bad, status, field) in refusals {
+      reply = sell(team.meg, [sale("s1", 200), bad])
+      expect reply.status() == status and reply.text_at("field") == "sales[1].{field}"
+    }
+
+    expect sell(team.ann, [sale("s1", 200)]).status() == 403
+    expect statement(team.ann).int_at("products.soap.sold") == 0
   })
 }

@@ -1,9 +1,9 @@
 // The stored data, and the rules that every change to it has to pass.
-import time { YearMonth }
+import time { Date, YearMonth }
 import server/private_rows { Private }
 import server/saved_state { Tx }
 import server/store
-import ./formula { Rates, Units }
+import ./formula { Rates, Stock, Units }
 import ./line { Line }
 
 // The name of a product or a territory. It appears in paths, so it needs no escaping.
@@ -38,6 +38,11 @@ pub data Seat { member: Text, territory: Text }
 // A month, a salesperson and a product.
 pub type LineKey = (YearMonth, Text, Text)
 
+pub type Quantity = Units where it >= 1
+pub data Sale { salesperson: Text, product: Text, date: Date, units: Quantity }
+
+pub fn Sale.line_key(self) -> LineKey { (@date.year_month(), @salesperson, @product) }
+
 // Each month has a plan of its own, so moving someone or changing a rate leaves earlier months as
 // they were. Salespeople are keyed by name, since an account is never renamed or removed.
 pub type State {
@@ -47,6 +52,7 @@ pub type State {
   pub seats: store.Table<(YearMonth, Text), Seat> = store.Table(),
   pub seals: store.Table<(YearMonth, Text), Moment> = store.Table(),
   pub lines: store.Table<LineKey, Private<Line>> = store.Table(),
+  pub sales: store.Table<Text, Sale> = store.Table(),
 }
 
 pub State is store.Tables
@@ -68,6 +74,8 @@ pub fn State.territory(self, month: YearMonth, name: Str) -> Territory {
   @territories.get((month, name)) else panic("the territory is in the plan")
 }
 
+pub fn full_stock(month: YearMonth) -> Stock { Stock { days: month.last_day().day, days_out: 0 } }
+
 pub const database = saved_state.Database<State>.new()
 
 pub State is saved_state.Stored {
@@ -75,7 +83,7 @@ pub State is saved_state.Stored {
 
   fn rules(before: State, after: State, edit tx: Tx) {
     // A new table won't compile until it's listed here.
-    State { months, rates: _, territories: _, seats: _, seals, lines } = after
+    State { months, rates: _, territories: _, seats: _, seals, lines, sales } = after
 
     by_manager = plans_change_only_if(before, after, _ => tx.role >= manager_role)
     tx.guard_rule("only a manager changes a plan", by_manager)
@@ -103,6 +111,19 @@ pub State is saved_state.Stored {
       "a target is sealed by its owner, once, in time, at the plan's rates",
       own_targets,
     )
+
+    sales_kept = sales.all_old_rows(before.sales, _ => false)
+    tx.guard_rule("a sale is never changed or forgotten", sales_kept)
+
+    sales_add_up = sales.totals_match(
+      before.sales,
+      key: sale => sale.line_key(),
+      amount: sale => sale.units,
+      totals: lines,
+      totals_before: before.lines,
+      total: stored => inspect(stored).figures.sold,
+    )
+    tx.guard_rule("each sale counts once, in its own month", sales_add_up)
   }
 }
 
@@ -132,5 +153,7 @@ fn is_fair_start(before: State, tx: Tx, key: LineKey, stored: Private<Line>) -> 
     return false
   }
 
+  // Someone who didn't seal gets a line with their first sale.
+  if plan.phase is not :open { return inspect(stored).target == 0 }
   tx.user_id == seat.member and plan.takes_targets(tx.now) and not before.seals.has((month, name))
 }

@@ -1,6 +1,8 @@
 // These tests break each rule in `State.rules` on purpose. The routes never do, so nothing else
 // would notice if a rule were weakened or removed.
 
+import ./line { Figures }
+
 const april = YearMonth { year: 2027, month: 4 }
 const soap = Rates { over: 0.50, target: 1.00, short: 1.50 }
 
@@ -18,7 +20,7 @@ fn sample() -> State {
 }
 
 fn seal(edit state: State, name: Str, target: Units, rates: Rates = soap) {
-  state.lines.put((april, name, "soap"), Private(name, Line(rates, target)))
+  state.lines.put((april, name, "soap"), Private(name, Line(rates, target, full_stock(april))))
   state.seals.put((april, name), Moment.epoch())
 }
 
@@ -75,4 +77,29 @@ test "only a manager moves a month on, and never back" {
   expect broken_by("meg", closed, state => set_phase(edit state, :open)).contains("never back")
   expect broken_by("meg", closed, state => state.months.remove(april)).contains("never back")
   expect broken_by("bo", closed, state => seal(edit state, "bo", 200)).contains("in time")
+}
+
+fn add_sale(edit state: State, id: Str, units: Quantity, date: Date = april.first_day()) {
+  state.sales.put(id, Sale { salesperson: "ann", product: "soap", date, units })
+}
+
+fn set_figures(edit state: State, sold: Units) {
+  var line = Line(soap, 300, full_stock(april))
+  line.record(Figures { stock: full_stock(april), sold })
+  state.lines.put((april, "ann", "soap"), Private("ann", line))
+}
+
+test "each sale counts once, in its own month, and is never forgotten" {
+  var state = sample_in(:closed)
+  for (sold, month, is_allowed) in [(5, 4, true), (0, 4, false), (10, 4, false), (5, 5, false)] {
+    broken = broken_by("meg", state, changed => {
+      add_sale(edit changed, "s1", 5, YearMonth { year: 2027, month }.first_day())
+      set_figures(edit changed, sold)
+    })
+
+    expect if is_allowed { broken == "" } else { broken.contains("counts once") }
+  }
+
+  add_sale(edit state, "s1", 5)
+  expect broken_by("meg", state, changed => changed.sales.remove("s1")).contains("forgotten")
 }

@@ -9,7 +9,7 @@ import ./access
 import ./formula { Bonus, Stock, Units }
 import ./line { Line }
 import ./refusals { bad_field }
-import ./state { Code, database }
+import ./state { Code, database, full_stock }
 
 pub fn add_routes(edit router: http.Router<Text>) {
   router.read("GET /months/:month/preview/:product", preview)
@@ -30,7 +30,7 @@ fn preview(
   product: Str,
   trial: Trial,
 ) -> Preview {
-  (days, days_out) = (Int(month.last_day().day), Int(trial.days_without_stock))
+  (days, days_out) = (full_stock(month).days, Int(trial.days_without_stock))
   if days_out > days {
     fail bad_field("days_without_stock", "is more than the month has")
   }
@@ -87,7 +87,8 @@ fn seal(
     for product, target in choice.targets {
       rates = state.rates.get((month, product))
         else fail bad_field("targets.{product}", "isn't one of the plan's products")
-      state.lines.insert((month, name, product), Private(tx.user_id, Line(rates, target)))
+      line = Line(rates, target, full_stock(month))
+      state.lines.insert((month, name, product), Private(tx.user_id, line))
       sealed.targets[product] = target
     }
 
@@ -101,8 +102,7 @@ fn show(by: MaybeStaff<Text>, request: Request, month: YearMonth, name: Str) -> 
     sheet = access.sheet_for(state, by, month, name)
     var sealed = Sealed { sealed_at: error.found(state.seals.get((month, name))), targets: Map() }
     for product in state.products(month) {
-      sealed.targets[product] =
-        sheet.line(state, product)?.target else panic("a seal covers every product")
+      sealed.targets[product] = sheet.line(state, product).target
     }
 
     sealed

@@ -1,0 +1,74 @@
+// Taking in sales. Each has the sender's own id, so sending it again never counts it twice.
+import json { Json }
+import time { Date }
+import server/http { Request, Response, Staff }
+import server/verbs { Verbs }
+import ./access
+import ./books
+import ./formula { Units }
+import ./line { Figures }
+import ./refusals { bad_field, clash }
+import ./state { Code, database, Quantity, Sale, State }
+
+pub fn add_routes(edit router: http.Router<Text>) {
+  router.with(http.Options { max_body: 1 << 20 }, group => {
+    group.write("POST /sales", add_sales)
+  })
+}
+
+type Id = Text where 1 <= it.size <= 100
+data NewSale { id: Id, salesperson: Code, product: Code, date: Date, units: Quantity }
+data NewSales is Json { sales: List<NewSale> where it.size <= 1_000 }
+
+data Receipt is Json { recorded: Size, repeated: Size }
+
+// A batch is saved whole or not at all.
+fn add_sales(manager: Staff<Text>, request: Request, batch: NewSales) -> Response {
+  database.write(request, manager, (state, _) => {
+    var recorded = 0
+    for at, sale in batch.sales {
+      if add_sale(edit state, sale, "sales[{at}]") { recorded += 1 }
+    }
+
+    http.json_of(200, Receipt { recorded, repeated: batch.sales.size - recorded })
+  })
+}
+
+// Returns false if the sale was already recorded. `field` is where it stands in the request.
+fn add_sale(edit state: State, new: NewSale, field: Str) -> Bool {
+  sale = Sale {
+    salesperson: new.salesperson,
+    product: new.product,
+    date: new.date,
+    units: new.units,
+  }
+
+  if state.sales.get(new.id) is some(known) {
+    if known != sale {
+      fail clash("{field}.id", "belongs to a different sale", "id_reused")
+    }
+
+    return false
+  }
+
+  (month, name, product) = sale.line_key()
+  if not state.is_closed(month) {
+    fail clash("{field}.date", "is in a month whose targets haven't been closed", "not_closed")
+  }
+
+  if not state.seats.has((month, name)) {
+    fail bad_field("{field}.salesperson", "isn't in that month's plan")
+  }
+
+  if not state.rates.has((month, product)) {
+    fail bad_field("{field}.product", "isn't in that month's plan")
+  }
+
+  sheet = access.unsealed_sheet(state, month, name)
+  figures = sheet.line(state, product).figures
+  sold = Units.of(figures.sold + sale.units)
+    else fail clash("{field}.units", "takes the month's sales past 100,000,000", "too_many_units")
+  state.sales.insert(new.id, sale)
+  books.record(edit state, sheet, product, Figures { ..figures, sold })
+  true
+}
