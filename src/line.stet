@@ -3,9 +3,9 @@ import server/store
 import ./formula { Bonus, Rates, Stock, Units }
 
 // What has been reported so far.
-pub data Figures { stock: Stock, sold: Units = 0 }
+pub data Figures { stock: Stock, sold: Units = 0, returned: Units = 0 } where returned <= sold
 
-pub fn Figures.net_sales(self) -> Units { @sold }
+pub fn Figures.net_sales(self) -> Units { @sold - @returned }
 
 // The line keeps the rates that its target was sealed under.
 pub type Line {

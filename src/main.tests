@@ -304,3 +304,26 @@ test "one bad sale refuses its whole batch, and is named" with scenarios {
     expect statement(team.ann).int_at("products.soap.sold") == 0
   })
 }
+
+fn give_back(by: TestClient, id: Str, sale_id: Str, units: Int) -> Reply {
+  back = json.object().put("id", id).put("sale", sale_id).put("units", units).finish()
+  by.post("/returns", `{"returns":[` + back + "]}")
+}
+
+test "a return comes off its sale once, and can't exceed it" with scenarios {
+  with_closed_month(team => {
+    expect sell(team.meg, [sale("s1", 100), sale("s2", 200)]).status() == 200
+    expect give_back(team.meg, "r1", "s1", 60).body == `{"recorded":1,"repeated":0}`
+    expect give_back(team.meg, "r1", "s1", 60).body == `{"recorded":0,"repeated":1}`
+    expect give_back(team.meg, "r1", "s2", 60).text_at("error") == "id_reused"
+    expect give_back(team.meg, "r2", "s1", 41).text_at("error") == "too_many_units"
+    expect give_back(team.meg, "r2", "s3", 1).text_at("error") == "unknown_sale"
+    expect give_back(team.ann, "r2", "s1", 40).status() == 403
+    expect give_back(team.meg, "r2", "s1", 40).status() == 200
+
+    // Sending the sale again doesn't bring its units back.
+    expect sell(team.meg, [sale("s1", 100)]).int_at("repeated") == 1
+    expect statement(team.ann).int_at("products.soap.returned") == 100
+    expect statement(team.ann).json_at("bonus") == "150.00"
+  })
+}

@@ -1,4 +1,5 @@
-// Taking in sales. Each has the sender's own id, so sending it again never counts it twice.
+// Taking in sales and returns. Each has the sender's own id, which is kept for good, so sending it
+// again never counts it twice.
 import json { Json }
 import time { Date }
 import server/http { Request, Response, Staff }
@@ -8,11 +9,12 @@ import ./books
 import ./formula { Units }
 import ./line { Figures }
 import ./refusals { bad_field, clash }
-import ./state { Code, database, Quantity, Sale, State }
+import ./state { Code, database, Quantity, Return, Sale, State }
 
 pub fn add_routes(edit router: http.Router<Text>) {
   router.with(http.Options { max_body: 1 << 20 }, group => {
     group.write("POST /sales", add_sales)
+    group.write("POST /returns", add_returns)
   })
 }
 
@@ -44,7 +46,7 @@ fn add_sale(edit state: State, new: NewSale, field: Str) -> Bool {
   }
 
   if state.sales.get(new.id) is some(known) {
-    if known != sale {
+    if not known.is_same_sale(sale) {
       fail clash("{field}.id", "belongs to a different sale", "id_reused")
     }
 
@@ -70,5 +72,53 @@ fn add_sale(edit state: State, new: NewSale, field: Str) -> Bool {
     else fail clash("{field}.units", "takes the month's sales past 100,000,000", "too_many_units")
   state.sales.insert(new.id, sale)
   books.record(edit state, sheet, product, Figures { ..figures, sold })
+  true
+}
+
+data NewReturn { id: Id, sale: Id, units: Quantity }
+data NewReturns is Json { returns: List<NewReturn> where it.size <= 1_000 }
+
+fn add_returns(manager: Staff<Text>, request: Request, batch: NewReturns) -> Response {
+  database.write(request, manager, (state, _) => {
+    var recorded = 0
+    for at, back in batch.returns {
+      if add_return(edit state, back, "returns[{at}]") { recorded += 1 }
+    }
+
+    http.json_of(200, Receipt { recorded, repeated: batch.returns.size - recorded })
+  })
+}
+
+// Returns false if the return was already recorded.
+fn add_return(edit state: State, new: NewReturn, field: Str) -> Bool {
+  if state.returns.get(new.id) is some(known) {
+    if known.sale != new.sale or known.units != new.units {
+      fail clash("{field}.id", "belongs to a different return", "id_reused")
+    }
+
+    return false
+  }
+
+  sale = state.sales.get(new.sale)
+    else fail clash("{field}.sale", "hasn't been recorded", "unknown_sale")
+  if new.units > sale.units - sale.returned {
+    fail clash("{field}.units", "is more than is left of that sale", "too_many_units")
+  }
+
+  (month, name, product) = sale.line_key()
+  sheet = access.unsealed_sheet(state, month, name)
+  figures = sheet.line(state, product).figures
+  state.returns.insert(new.id, Return {
+    sale: new.sale,
+    line_key: sale.line_key(),
+    units: new.units,
+  })
+
+  state.sales.put(new.sale, Sale { ..sale, returned: sale.returned + new.units })
+  books.record(edit state, sheet, product, Figures {
+    ..figures,
+    returned: figures.returned + new.units,
+  })
+
   true
 }

@@ -39,9 +39,19 @@ pub data Seat { member: Text, territory: Text }
 pub type LineKey = (YearMonth, Text, Text)
 
 pub type Quantity = Units where it >= 1
-pub data Sale { salesperson: Text, product: Text, date: Date, units: Quantity }
+
+pub data Sale { salesperson: Text, product: Text, date: Date, units: Quantity, returned: Units = 0 }
+  where returned <= units
 
 pub fn Sale.line_key(self) -> LineKey { (@date.year_month(), @salesperson, @product) }
+
+// This ignores what has been returned since.
+pub fn Sale.is_same_sale(self, other: Sale) -> Bool {
+  Sale { ..self, returned: 0 } == Sale { ..other, returned: 0 }
+}
+
+// A return counts against the line of its sale, whenever it comes in.
+pub data Return { sale: Text, line_key: LineKey, units: Quantity }
 
 // Each month has a plan of its own, so moving someone or changing a rate leaves earlier months as
 // they were. Salespeople are keyed by name, since an account is never renamed or removed.
@@ -53,6 +63,7 @@ pub type State {
   pub seals: store.Table<(YearMonth, Text), Moment> = store.Table(),
   pub lines: store.Table<LineKey, Private<Line>> = store.Table(),
   pub sales: store.Table<Text, Sale> = store.Table(),
+  pub returns: store.Table<Text, Return> = store.Table(),
 }
 
 pub State is store.Tables
@@ -83,7 +94,7 @@ pub State is saved_state.Stored {
 
   fn rules(before: State, after: State, edit tx: Tx) {
     // A new table won't compile until it's listed here.
-    State { months, rates: _, territories: _, seats: _, seals, lines, sales } = after
+    State { months, rates: _, territories: _, seats: _, seals, lines, sales, returns } = after
 
     by_manager = plans_change_only_if(before, after, _ => tx.role >= manager_role)
     tx.guard_rule("only a manager changes a plan", by_manager)
@@ -112,8 +123,9 @@ pub State is saved_state.Stored {
       own_targets,
     )
 
-    sales_kept = sales.all_old_rows(before.sales, _ => false)
-    tx.guard_rule("a sale is never changed or forgotten", sales_kept)
+    sales_kept = returns.all_old_rows(before.returns, _ => false)
+      and sales.all_changes(before.sales, (_, was, now) => keeps_sale(was, now))
+    tx.guard_rule("a sale or a return is never changed or forgotten", sales_kept)
 
     sales_add_up = sales.totals_match(
       before.sales,
@@ -124,6 +136,30 @@ pub State is saved_state.Stored {
       total: stored => inspect(stored).figures.sold,
     )
     tx.guard_rule("each sale counts once, in its own month", sales_add_up)
+
+    returns_add_up = returns.all_changes(before.returns, (_, _, now) => {
+      now is some(back) and sales.get(back.sale) is some(sale) and sale.line_key() == back.line_key
+    })
+      and returns.totals_match(
+        before.returns,
+        key: back => back.line_key,
+        amount: back => back.units,
+        totals: lines,
+        totals_before: before.lines,
+        total: stored => inspect(stored).figures.returned,
+      )
+    tx.guard_rule("each return counts once, in the month of its sale", returns_add_up)
+
+    // With Sale's `where`, this keeps a sale's returns within its units.
+    returns_fit = returns.totals_match(
+      before.returns,
+      key: back => back.sale,
+      amount: back => back.units,
+      totals: sales,
+      totals_before: before.sales,
+      total: sale => sale.returned,
+    )
+    tx.guard_rule("no unit is returned twice", returns_fit)
   }
 }
 
@@ -156,4 +192,9 @@ fn is_fair_start(before: State, tx: Tx, key: LineKey, stored: Private<Line>) -> 
   // Someone who didn't seal gets a line with their first sale.
   if plan.phase is not :open { return inspect(stored).target == 0 }
   tx.user_id == seat.member and plan.takes_targets(tx.now) and not before.seals.has((month, name))
+}
+
+fn keeps_sale(was: Sale?, now: Sale?) -> Bool {
+  earlier = was else return true
+  now is some(later) and later.is_same_sale(earlier)
 }

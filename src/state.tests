@@ -83,9 +83,9 @@ fn add_sale(edit state: State, id: Str, units: Quantity, date: Date = april.firs
   state.sales.put(id, Sale { salesperson: "ann", product: "soap", date, units })
 }
 
-fn set_figures(edit state: State, sold: Units) {
+fn set_figures(edit state: State, sold: Units, returned: Units = 0) {
   var line = Line(soap, 300, full_stock(april))
-  line.record(Figures { stock: full_stock(april), sold })
+  line.record(Figures { stock: full_stock(april), sold, returned })
   state.lines.put((april, "ann", "soap"), Private("ann", line))
 }
 
@@ -102,4 +102,31 @@ test "each sale counts once, in its own month, and is never forgotten" {
 
   add_sale(edit state, "s1", 5)
   expect broken_by("meg", state, changed => changed.sales.remove("s1")).contains("forgotten")
+}
+
+// Ann has sold 250 in one sale.
+fn sample_with_sale(phase: Phase) -> State {
+  var state = sample_in(phase)
+  add_sale(edit state, "s1", 250)
+  set_figures(edit state, sold: 250)
+  state
+}
+
+// Saves a return of 5, and takes the given amounts off the line and the sale.
+fn add_return(edit state: State, off_line: Units, off_sale: Units, name: Str = "ann") {
+  state.returns.put("r1", Return { sale: "s1", line_key: (april, name, "soap"), units: 5 })
+  _ = state.sales.update("s1", sale => { sale.returned = off_sale })
+  set_figures(edit state, sold: 250, returned: off_line)
+}
+
+test "each return counts once, against its own sale, and is never forgotten" {
+  var sold = sample_with_sale(:closed)
+  expect broken_by("meg", sold, state => add_return(edit state, 5, 5)) == ""
+  expect broken_by("meg", sold, state => add_return(edit state, 0, 5)).contains("return counts")
+  expect broken_by("meg", sold, state => add_return(edit state, 10, 5)).contains("return counts")
+  expect broken_by("meg", sold, state => add_return(edit state, 5, 5, "bo")).contains("its sale")
+  expect broken_by("meg", sold, state => add_return(edit state, 5, 0)).contains("returned twice")
+
+  add_return(edit sold, 5, 5)
+  expect broken_by("meg", sold, state => state.returns.remove("r1")).contains("forgotten")
 }

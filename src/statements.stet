@@ -13,10 +13,16 @@ pub fn add_routes(edit router: http.Router<Text>) {
   router.read("GET /months/:month/people/:name/statement", show_statement)
 }
 
-data LineView { target: Units, sold: Units, bonus: Bonus }
+data LineView { target: Units, sold: Units, returned: Units, bonus: Bonus }
 
 fn view(line: Line) -> LineView {
-  LineView { target: line.target, sold: line.figures.sold, bonus: line.bonus() }
+  figures = line.figures
+  LineView {
+    target: line.target,
+    sold: figures.sold,
+    returned: figures.returned,
+    bonus: line.bonus(),
+  }
 }
 
 data Statement is Json { phase: Phase, bonus: Money, products: Map<Text, LineView> }
