@@ -4,6 +4,7 @@ import time { YearMonth }
 import server/http { MaybeStaff }
 import server/private_rows { Reader }
 import ./line { Line }
+import ./refusals { not_closed }
 import ./state { database, full_stock, Month, State }
 
 // A manager, or else a salesperson with this name.
@@ -52,9 +53,7 @@ pub fn unsealed_sheet(state: State, month: YearMonth, name: Str) -> Sheet {
   }
 
   seat = error.found(state.seats.get((month, name)))
-  if not state.is_closed(month) {
-    fail error.conflict("The month's targets haven't been closed yet.", code: "not_closed")
-  }
+  if not state.is_closed(month) { fail not_closed() }
 
   Sheet { month, name, territory: seat.territory, reader: private_rows.read_as(seat.member) }
 }

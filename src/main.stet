@@ -15,6 +15,7 @@ import ./accounts
 import ./closing
 import ./plans
 import ./sales
+import ./shortages
 import ./state { database, manager_role }
 import ./statements
 import ./targets
@@ -33,6 +34,7 @@ fn add_routes(edit router: http.Router<Text>) {
   targets.add_routes(edit router)
   closing.add_routes(edit router)
   sales.add_routes(edit router)
+  shortages.add_routes(edit router)
   statements.add_routes(edit router)
   router.health("/healthz", () => true)
 }

@@ -327,3 +327,43 @@ test "a return comes off its sale once, and can't exceed it" with scenarios {
     expect statement(team.ann).json_at("bonus") == "150.00"
   })
 }
+
+fn shortage(day_of_month: Int) -> Text {
+  "/shortages/north/soap/2027-04-{day_of_month.zero_pad(2)}"
+}
+
+test "days without stock reduce the targets for that product and territory" with scenarios {
+  with_closed_month(team => {
+    expect sell(team.meg, [sale("s1", 250)]).status() == 200
+    for date in [5, 6, 7, 6] { expect team.meg.put(shortage(date), "").status() == 204 }
+    expect statement(team.ann).json_at("products.soap.days_without_stock")
+      == `["2027-04-05","2027-04-06","2027-04-07"]`
+    expect statement(team.ann).int_at("products.soap.reduced_target") == 270
+    expect statement(team.ann).json_at("bonus") == "240.00"
+    expect statement(team.ann).int_at("products.tea.reduced_target") == 20
+    expect statement(team.cy).int_at("products.soap.reduced_target") == 150
+
+    for _ in 0..2 { expect team.meg.delete(shortage(7)).status() == 204 }
+    expect statement(team.ann).json_at("bonus") == "235.00"
+
+    for date in 1..=30 { expect team.meg.put(shortage(date), "").status() == 204 }
+    expect statement(team.ann).int_at("products.soap.reduced_target") == 0
+    expect statement(team.ann).int_at("products.soap.counted_target") == 250
+    expect statement(team.ann).json_at("bonus") == "250.00"
+  })
+}
+
+test "only a manager reports a shortage, in a closed month's plan" with scenarios {
+  with_plan(team => {
+    expect team.meg.put(shortage(5), "").text_at("error") == "not_closed"
+    close(team)
+    expect team.ann.put(shortage(5), "").status() == 403
+    for path in [
+      shortage(31),
+      shortage(5).replace("north", "east"),
+      shortage(5).replace("soap", "rice"),
+    ] {
+      expect team.meg.put(path, "").status() == 404
+    }
+  })
+}

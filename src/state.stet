@@ -53,6 +53,9 @@ pub fn Sale.is_same_sale(self, other: Sale) -> Bool {
 // A return counts against the line of its sale, whenever it comes in.
 pub data Return { sale: Text, line_key: LineKey, units: Quantity }
 
+// A day without stock. Its key says it all: a month, a territory, a product and a date.
+pub data Shortage {}
+
 // Each month has a plan of its own, so moving someone or changing a rate leaves earlier months as
 // they were. Salespeople are keyed by name, since an account is never renamed or removed.
 pub type State {
@@ -64,6 +67,7 @@ pub type State {
   pub lines: store.Table<LineKey, Private<Line>> = store.Table(),
   pub sales: store.Table<Text, Sale> = store.Table(),
   pub returns: store.Table<Text, Return> = store.Table(),
+  pub shortages: store.Table<(YearMonth, Text, Text, Date), Shortage> = store.Table(),
 }
 
 pub State is store.Tables
@@ -85,6 +89,10 @@ pub fn State.territory(self, month: YearMonth, name: Str) -> Territory {
   @territories.get((month, name)) else panic("the territory is in the plan")
 }
 
+pub fn State.days_out(self, month: YearMonth, territory: Str, product: Str) -> Int {
+  @shortages.count_under((month, territory, product))
+}
+
 pub fn full_stock(month: YearMonth) -> Stock { Stock { days: month.last_day().day, days_out: 0 } }
 
 pub const database = saved_state.Database<State>.new()
@@ -94,7 +102,8 @@ pub State is saved_state.Stored {
 
   fn rules(before: State, after: State, edit tx: Tx) {
     // A new table won't compile until it's listed here.
-    State { months, rates: _, territories: _, seats: _, seals, lines, sales, returns } = after
+    State { months, rates: _, territories: _, seats: _, seals, lines, sales, returns, shortages } =
+      after
 
     by_manager = plans_change_only_if(before, after, _ => tx.role >= manager_role)
     tx.guard_rule("only a manager changes a plan", by_manager)
@@ -160,6 +169,14 @@ pub State is saved_state.Stored {
       total: sale => sale.returned,
     )
     tx.guard_rule("no unit is returned twice", returns_fit)
+
+    stock_agrees = lines.all_changes(before.lines, (key, _, _) => has_true_stock(after, key))
+      and shortages.all_changes(before.shortages, ((month, territory, product, _), _, _) => {
+        after.territories.get((month, territory)) is some(found)
+          and found.salespeople.all(name => has_true_stock(after, (month, name, product)))
+      })
+
+    tx.guard_rule("each day without stock counts once, for its whole territory", stock_agrees)
   }
 }
 
@@ -197,4 +214,17 @@ fn is_fair_start(before: State, tx: Tx, key: LineKey, stored: Private<Line>) -> 
 fn keeps_sale(was: Sale?, now: Sale?) -> Bool {
   earlier = was else return true
   now is some(later) and later.is_same_sale(earlier)
+}
+
+fn has_true_stock(state: State, key: LineKey) -> Bool {
+  (month, name, product) = key
+  seat = state.seats.get((month, name)) else return false
+  stock = if state.lines.get(key) is some(stored) {
+    inspect(stored).figures.stock
+  } else {
+    full_stock(month)
+  }
+
+  stock.days == full_stock(month).days
+    and stock.days_out == state.days_out(month, seat.territory, product)
 }

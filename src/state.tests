@@ -83,9 +83,9 @@ fn add_sale(edit state: State, id: Str, units: Quantity, date: Date = april.firs
   state.sales.put(id, Sale { salesperson: "ann", product: "soap", date, units })
 }
 
-fn set_figures(edit state: State, sold: Units, returned: Units = 0) {
+fn set_figures(edit state: State, sold: Units, returned: Units = 0, days_out: u8 = 0) {
   var line = Line(soap, 300, full_stock(april))
-  line.record(Figures { stock: full_stock(april), sold, returned })
+  line.record(Figures { stock: Stock { days: 30, days_out }, sold, returned })
   state.lines.put((april, "ann", "soap"), Private("ann", line))
 }
 
@@ -129,4 +129,23 @@ test "each return counts once, against its own sale, and is never forgotten" {
 
   add_return(edit sold, 5, 5)
   expect broken_by("meg", sold, state => state.returns.remove("r1")).contains("forgotten")
+}
+
+test "each day without stock counts once, for its whole territory" {
+  cases: List<(List<Text>, u8, Bool)> = [
+    (["ann"], 1, true),
+    (["ann"], 0, false),
+    (["ann"], 2, false),
+    (["ann", "bo"], 1, false),
+  ]
+  for (salespeople, days_out, is_allowed) in cases {
+    var closed = sample_in(:closed)
+    closed.territories.put((april, "north"), Territory { salespeople, goals: Map() })
+    broken = broken_by("meg", closed, state => {
+      state.shortages.put((april, "north", "soap", april.first_day()), Shortage {})
+      set_figures(edit state, sold: 0, days_out: days_out)
+    })
+
+    expect if is_allowed { broken == "" } else { broken.contains("without stock") }
+  }
 }

@@ -1,26 +1,37 @@
 // What a salesperson has earned, and what a different target would have paid.
 import error
 import json { Json }
-import time { YearMonth }
+import time { Date, YearMonth }
 import server/http { MaybeStaff, Request }
 import server/verbs { Verbs }
 import ./access
 import ./formula { Bonus, Money, Units }
-import ./line { Line }
+import ./line { Figures, Line }
 import ./state { database, Phase }
 
 pub fn add_routes(edit router: http.Router<Text>) {
   router.read("GET /months/:month/people/:name/statement", show_statement)
 }
 
-data LineView { target: Units, sold: Units, returned: Units, bonus: Bonus }
+data LineView {
+  target: Units,
+  days_without_stock: List<Date>,
+  reduced_target: Units,
+  sold: Units,
+  returned: Units,
+  counted_target: Units,
+  bonus: Bonus,
+}
 
-fn view(line: Line) -> LineView {
-  figures = line.figures
+fn view(line: Line, take days_without_stock: List<Date>) -> LineView {
+  Figures { stock, sold, returned } = line.figures
   LineView {
     target: line.target,
-    sold: figures.sold,
-    returned: figures.returned,
+    days_without_stock,
+    reduced_target: formula.reduced_target(line.target, stock),
+    sold,
+    returned,
+    counted_target: formula.counted_target(line.target, stock, line.figures.net_sales()),
     bonus: line.bonus(),
   }
 }
@@ -40,7 +51,8 @@ fn show_statement(
     for product in state.products(month) {
       line = sheet.line(state, product)
       statement.bonus += line.bonus()
-      statement.products[product] = view(line)
+      shortages = state.shortages.all().under((month, sheet.territory, product)).keys()
+      statement.products[product] = view(line, shortages.map(key => key.3))
     }
 
     statement

@@ -1,0 +1,54 @@
+// The days on which a territory's warehouse had none of a product. Each day is a row of its own,
+// so reports that overlap can't count it twice.
+import error
+import time { Date }
+import server/http { Request, Response, Staff }
+import server/verbs { Verbs }
+import ./access
+import ./books
+import ./refusals { not_closed }
+import ./state { database, Shortage, State }
+
+pub fn add_routes(edit router: http.Router<Text>) {
+  router.write("PUT /shortages/:territory/:product/:date", report)
+  router.write("DELETE /shortages/:territory/:product/:date", withdraw)
+}
+
+fn report(by: Staff<Text>, request: Request, territory: Str, product: Str, date: Date) -> Response {
+  database.write(request, by, (state, _) => {
+    mark_day(edit state, territory, product, date, is_out: true)
+    http.empty(204)
+  })
+}
+
+fn withdraw(
+  by: Staff<Text>,
+  request: Request,
+  territory: Str,
+  product: Str,
+  date: Date,
+) -> Response {
+  database.write(request, by, (state, _) => {
+    mark_day(edit state, territory, product, date, is_out: false)
+    http.empty(204)
+  })
+}
+
+fn mark_day(edit state: State, territory: Str, product: Str, date: Date, is_out: Bool) {
+  month = date.year_month()
+  salespeople = error.found(state.territories.get((month, territory))).salespeople
+  _ = error.found(state.rates.get((month, product)))
+  if not state.is_closed(month) { fail not_closed() }
+
+  key = (month, territory, product, date)
+  if state.shortages.has(key) == is_out { return }
+  if is_out { state.shortages.insert(key, Shortage {}) } else { state.shortages.remove(key) }
+
+  days_out = state.days_out(month, territory, product)
+  for name in salespeople {
+    sheet = access.unsealed_sheet(state, month, name)
+    var figures = copy sheet.line(state, product).figures
+    figures.stock.days_out = days_out
+    books.record(edit state, sheet, product, figures)
+  }
+}
