@@ -2,7 +2,7 @@
 import error
 import time { YearMonth }
 import server/http { MaybeStaff }
-import server/private_rows { Reader }
+import server/private_rows { Private, Reader }
 import ./line { Line }
 import ./refusals { not_closed }
 import ./state { database, full_stock, Month, State }
@@ -68,11 +68,14 @@ pub fn sheet_for(state: State, by: MaybeStaff<Text>, month: YearMonth, name: Str
 
 pub fn Sheet.member(self) -> Str { @reader.owner }
 
+// The row has to be one that's keyed by this sheet's month and name.
+pub fn Sheet.open<T: Copy + Owned>(self, stored: Private<T>) -> T {
+  stored.read(@reader) else panic("a row belongs to the member in its seat")
+}
+
 // `product` has to be in the month's plan. Someone who didn't seal has a target of 0.
 pub fn Sheet.line(self, state: State, product: Str) -> Line {
-  if state.lines.get((@month, @name, product)) is some(stored) {
-    return stored.read(@reader) else panic("a line belongs to the member in its seat")
-  }
+  if state.lines.get((@month, @name, product)) is some(stored) { return @open(stored) }
 
   rates = state.rates.get((@month, product)) else panic("the product is in the plan")
   Line(rates, 0, full_stock(@month))

@@ -1,6 +1,7 @@
 // One salesperson's month for one product.
+import json { Json }
 import server/store
-import ./formula { Bonus, Rates, Stock, Units }
+import ./formula { Bonus, Money, Rates, Stock, Units }
 
 // What has been reported so far.
 pub data Figures { stock: Stock, sold: Units = 0, returned: Units = 0 } where returned <= sold
@@ -12,6 +13,7 @@ pub type Line {
   pub readonly rates: Rates,
   pub readonly target: Units,
   pub readonly figures: Figures,
+  pub readonly on_time: Bonus = 0,  // The bonus for what came in before the month was settled.
 }
 
 pub Line is store.Row
@@ -25,4 +27,35 @@ pub fn Line.bonus(self) -> Bonus {
   formula.bonus(@rates, @target, @figures.stock, @figures.net_sales())
 }
 
-pub fn Line.record(edit self, figures: Figures) { @figures = figures }
+pub fn Line.record(edit self, figures: Figures) {
+  claim @figures == figures and @on_time == @bonus()
+
+  @figures = figures
+  @on_time = @bonus()
+}
+
+// Returns the adjustment that's owed. It's negative if the bonus fell.
+pub fn Line.record_late(edit self, figures: Figures) -> Money {
+  claim @figures == figures and @on_time == old @on_time
+  claim (old self).bonus() + result == @bonus()
+
+  earlier = @bonus()
+  @figures = figures
+  @bonus() - earlier
+}
+
+// A bonus, and the two parts that it's made of.
+pub data Pay is Json { on_time: Money, adjustments: Money, bonus: Money }
+
+pub fn Line.pay(self) -> Pay {
+  bonus = @bonus()
+  Pay { on_time: @on_time, adjustments: bonus - @on_time, bonus }
+}
+
+pub fn Pay.zero() -> Pay { Pay { on_time: 0, adjustments: 0, bonus: 0 } }
+
+pub fn Pay.add(edit self, other: Pay) {
+  @on_time += other.on_time
+  @adjustments += other.adjustments
+  @bonus += other.bonus
+}

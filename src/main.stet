@@ -13,6 +13,7 @@ import server/saved_state
 import ./access
 import ./accounts
 import ./closing
+import ./payroll
 import ./plans
 import ./sales
 import ./shortages
@@ -36,6 +37,7 @@ fn add_routes(edit router: http.Router<Text>) {
   sales.add_routes(edit router)
   shortages.add_routes(edit router)
   statements.add_routes(edit router)
+  payroll.add_routes(edit router)
   router.health("/healthz", () => true)
 }
 

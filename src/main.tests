@@ -194,13 +194,13 @@ test "before closing, nobody else sees a sealed target" with scenarios {
       expect not outsider.get(april).contains("31337123")
     }
 
-    for page in ["targets", "shares", "statement"] {
+    for page in ["targets", "shares", "statement", "adjustments"] {
       expect team.bo.get("{april}/people/ann/{page}").status() == 404
       expect team.cy.get("{april}/people/ann/{page}").status() == 404
       expect team.meg.get("{april}/people/ann/{page}").text_at("error") == "not_closed"
     }
 
-    for page in ["territories", "territories/north"] {
+    for page in ["payroll", "territories", "territories/north"] {
       expect team.meg.get("{april}/{page}").text_at("error") == "not_closed"
     }
 
@@ -271,7 +271,7 @@ test "sales earn a bonus for each product, and one that's resent counts once" wi
     earned = statement(team.ann)
     expect earned.json_at("products.soap.bonus") == "225.00"
     expect earned.json_at("products.tea.bonus") == "9.00"
-    expect earned.json_at("bonus") == "234.00"
+    expect earned.json_at("pay.bonus") == "234.00"
     expect team.meg.get("{april}/people/ann/statement").body == earned.body
     expect team.bo.get("{april}/people/ann/statement").status() == 404
   })
@@ -279,9 +279,9 @@ test "sales earn a bonus for each product, and one that's resent counts once" wi
 
 test "someone who didn't seal is paid on a target of 0" with scenarios {
   with_closed_month(team => {
-    expect statement(team.bo).json_at("bonus") == "0.00"
+    expect statement(team.bo).json_at("pay.bonus") == "0.00"
     expect sell(team.meg, [sale("s1", 300, "bo")]).status() == 200
-    expect statement(team.bo).json_at("bonus") == "150.00"
+    expect statement(team.bo).json_at("pay.bonus") == "150.00"
   })
 }
 
@@ -324,7 +324,7 @@ test "a return comes off its sale once, and can't exceed it" with scenarios {
     // Sending the sale again doesn't bring its units back.
     expect sell(team.meg, [sale("s1", 100)]).int_at("repeated") == 1
     expect statement(team.ann).int_at("products.soap.returned") == 100
-    expect statement(team.ann).json_at("bonus") == "150.00"
+    expect statement(team.ann).json_at("pay.bonus") == "150.00"
   })
 }
 
@@ -339,17 +339,17 @@ test "days without stock reduce the targets for that product and territory" with
     expect statement(team.ann).json_at("products.soap.days_without_stock")
       == `["2027-04-05","2027-04-06","2027-04-07"]`
     expect statement(team.ann).int_at("products.soap.reduced_target") == 270
-    expect statement(team.ann).json_at("bonus") == "240.00"
+    expect statement(team.ann).json_at("pay.bonus") == "240.00"
     expect statement(team.ann).int_at("products.tea.reduced_target") == 20
     expect statement(team.cy).int_at("products.soap.reduced_target") == 150
 
     for _ in 0..2 { expect team.meg.delete(shortage(7)).status() == 204 }
-    expect statement(team.ann).json_at("bonus") == "235.00"
+    expect statement(team.ann).json_at("pay.bonus") == "235.00"
 
     for date in 1..=30 { expect team.meg.put(shortage(date), "").status() == 204 }
     expect statement(team.ann).int_at("products.soap.reduced_target") == 0
     expect statement(team.ann).int_at("products.soap.counted_target") == 250
-    expect statement(team.ann).json_at("bonus") == "250.00"
+    expect statement(team.ann).json_at("pay.bonus") == "250.00"
   })
 }
 
@@ -365,5 +365,77 @@ test "only a manager reports a shortage, in a closed month's plan" with scenario
     ] {
       expect team.meg.put(path, "").status() == 404
     }
+  })
+}
+
+// Ann sold 250 of soap, for a bonus of 225.00, and it's now May. Sessions don't last that long.
+fn with_settled_month(scene: fn(Team)) {
+  with_closed_month(team => {
+    expect sell(team.meg, [sale("s1", 250)]).status() == 200
+    wait(day * 61)
+    meg = log_in("meg")
+    expect meg.post("{april}/settle", "").status() == 204
+    scene(Team { meg, ann: log_in("ann"), bo: log_in("bo"), cy: log_in("cy") })
+  })
+}
+
+fn adjustments(person: TestClient, query: Str = "") -> Reply {
+  person.get("{april}/people/{person.name}/adjustments{query}")
+}
+
+test "a month is settled only when it's closed and over" with scenarios {
+  with_plan(team => {
+    expect team.meg.post("{april}/settle", "").text_at("error") == "not_closed"
+    close(team)
+    wait(day * 60 + 14h)  // It's now an hour before May.
+    meg = log_in("meg")
+    expect meg.post("{april}/settle", "").text_at("error") == "too_early"
+    wait(1h)
+    expect log_in("ann").post("{april}/settle", "").status() == 403
+    for step in ["settle", "close"] { expect meg.post("{april}/{step}", "").status() == 204 }
+    expect meg.get(april).text_at("phase") == "settled"
+  })
+}
+
+test "a late return adjusts its sale's month once, and leaves the next alone" with scenarios {
+  with_settled_month(team => {
+    may = "/months/2027-05"
+    expect team.meg.put(may, plan).status() == 200
+    expect team.meg.post("{may}/close", "").status() == 204
+    expect sell(team.meg, [sale("s2", 100).replace("04-30", "05-01")]).status() == 200
+
+    for _ in 0..2 { expect give_back(team.meg, "r1", "s1", 20).status() == 200 }
+    expect team.meg.post("{april}/settle", "").status() == 204
+    pay = `{"on_time":225.00,"adjustments":-30.00,"bonus":195.00}`
+    expect statement(team.ann).json_at("pay") == pay
+    expect team.meg.get("{april}/payroll").json_at("people.ann") == pay
+    expect team.meg.get("{may}/payroll").json_at("total.bonus") == "50.00"
+    expect adjustments(team.ann).int_at("adjustments.size") == 1
+    expect adjustments(team.ann).json_at("adjustments.0.cause") == `{"returned":"r1"}`
+    expect adjustments(team.ann).json_at("adjustments.0.amount") == "-30.00"
+  })
+}
+
+test "late sales and shortages are adjustments too, listed in order" with scenarios {
+  with_settled_month(team => {
+    expect sell(team.meg, [sale("s2", 10), sale("s3", 10, "bo")]).status() == 200
+    for _ in 0..2 { expect team.meg.put(shortage(5), "").status() == 204 }
+    expect team.meg.delete(shortage(5)).status() == 204
+
+    var amounts = List<Text>(), cursor = ""
+    for page_number in 1..=3 {
+      page = adjustments(team.ann, "?limit=1&from={cursor}")
+      amounts.push(page.json_at("adjustments.0.amount"))
+      if page_number < 3 {
+        cursor = page.text_at("next")
+      } else {
+        expect page.json_at("next") == "null"
+      }
+    }
+
+    expect amounts == ["15.00", "5.00", "-5.00"]
+    expect team.meg.get("{april}/payroll").json_at("total")
+      == `{"on_time":225.00,"adjustments":20.00,"bonus":245.00}`
+    expect team.ann.get("{april}/payroll").status() == 403
   })
 }

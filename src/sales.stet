@@ -3,6 +3,7 @@
 import json { Json }
 import time { Date }
 import server/http { Request, Response, Staff }
+import server/saved_state { Tx }
 import server/verbs { Verbs }
 import ./access
 import ./books
@@ -26,10 +27,10 @@ data Receipt is Json { recorded: Size, repeated: Size }
 
 // A batch is saved whole or not at all.
 fn add_sales(manager: Staff<Text>, request: Request, batch: NewSales) -> Response {
-  database.write(request, manager, (state, _) => {
+  database.write(request, manager, (state, tx) => {
     var recorded = 0
     for at, sale in batch.sales {
-      if add_sale(edit state, sale, "sales[{at}]") { recorded += 1 }
+      if add_sale(edit state, edit tx, sale, "sales[{at}]") { recorded += 1 }
     }
 
     http.json_of(200, Receipt { recorded, repeated: batch.sales.size - recorded })
@@ -37,7 +38,7 @@ fn add_sales(manager: Staff<Text>, request: Request, batch: NewSales) -> Respons
 }
 
 // Returns false if the sale was already recorded. `field` is where it stands in the request.
-fn add_sale(edit state: State, new: NewSale, field: Str) -> Bool {
+fn add_sale(edit state: State, edit tx: Tx, new: NewSale, field: Str) -> Bool {
   sale = Sale {
     salesperson: new.salesperson,
     product: new.product,
@@ -71,7 +72,7 @@ fn add_sale(edit state: State, new: NewSale, field: Str) -> Bool {
   sold = Units.of(figures.sold + sale.units)
     else fail clash("{field}.units", "takes the month's sales past 100,000,000", "too_many_units")
   state.sales.insert(new.id, sale)
-  books.record(edit state, sheet, product, Figures { ..figures, sold })
+  books.record(edit state, edit tx, sheet, product, Figures { ..figures, sold }, :sale(new.id))
   true
 }
 
@@ -79,10 +80,10 @@ data NewReturn { id: Id, sale: Id, units: Quantity }
 data NewReturns is Json { returns: List<NewReturn> where it.size <= 1_000 }
 
 fn add_returns(manager: Staff<Text>, request: Request, batch: NewReturns) -> Response {
-  database.write(request, manager, (state, _) => {
+  database.write(request, manager, (state, tx) => {
     var recorded = 0
     for at, back in batch.returns {
-      if add_return(edit state, back, "returns[{at}]") { recorded += 1 }
+      if add_return(edit state, edit tx, back, "returns[{at}]") { recorded += 1 }
     }
 
     http.json_of(200, Receipt { recorded, repeated: batch.returns.size - recorded })
@@ -90,7 +91,7 @@ fn add_returns(manager: Staff<Text>, request: Request, batch: NewReturns) -> Res
 }
 
 // Returns false if the return was already recorded.
-fn add_return(edit state: State, new: NewReturn, field: Str) -> Bool {
+fn add_return(edit state: State, edit tx: Tx, new: NewReturn, field: Str) -> Bool {
   if state.returns.get(new.id) is some(known) {
     if known.sale != new.sale or known.units != new.units {
       fail clash("{field}.id", "belongs to a different return", "id_reused")
@@ -115,10 +116,7 @@ fn add_return(edit state: State, new: NewReturn, field: Str) -> Bool {
   })
 
   state.sales.put(new.sale, Sale { ..sale, returned: sale.returned + new.units })
-  books.record(edit state, sheet, product, Figures {
-    ..figures,
-    returned: figures.returned + new.units,
-  })
-
+  lowered = Figures { ..figures, returned: figures.returned + new.units }
+  books.record(edit state, edit tx, sheet, product, lowered, :returned(new.id))
   true
 }

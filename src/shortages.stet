@@ -3,11 +3,12 @@
 import error
 import time { Date }
 import server/http { Request, Response, Staff }
+import server/saved_state { Tx }
 import server/verbs { Verbs }
 import ./access
 import ./books
 import ./refusals { not_closed }
-import ./state { database, Shortage, State }
+import ./state { Cause, database, Shortage, State }
 
 pub fn add_routes(edit router: http.Router<Text>) {
   router.write("PUT /shortages/:territory/:product/:date", report)
@@ -15,8 +16,8 @@ pub fn add_routes(edit router: http.Router<Text>) {
 }
 
 fn report(by: Staff<Text>, request: Request, territory: Str, product: Str, date: Date) -> Response {
-  database.write(request, by, (state, _) => {
-    mark_day(edit state, territory, product, date, is_out: true)
+  database.write(request, by, (state, tx) => {
+    mark_day(edit state, edit tx, territory, product, date, is_out: true)
     http.empty(204)
   })
 }
@@ -28,13 +29,20 @@ fn withdraw(
   product: Str,
   date: Date,
 ) -> Response {
-  database.write(request, by, (state, _) => {
-    mark_day(edit state, territory, product, date, is_out: false)
+  database.write(request, by, (state, tx) => {
+    mark_day(edit state, edit tx, territory, product, date, is_out: false)
     http.empty(204)
   })
 }
 
-fn mark_day(edit state: State, territory: Str, product: Str, date: Date, is_out: Bool) {
+fn mark_day(
+  edit state: State,
+  edit tx: Tx,
+  territory: Str,
+  product: Str,
+  date: Date,
+  is_out: Bool,
+) {
   month = date.year_month()
   salespeople = error.found(state.territories.get((month, territory))).salespeople
   _ = error.found(state.rates.get((month, product)))
@@ -44,11 +52,12 @@ fn mark_day(edit state: State, territory: Str, product: Str, date: Date, is_out:
   if state.shortages.has(key) == is_out { return }
   if is_out { state.shortages.insert(key, Shortage {}) } else { state.shortages.remove(key) }
 
+  cause: Cause = if is_out { :shortage(date) } else { :shortage_withdrawn(date) }
   days_out = state.days_out(month, territory, product)
   for name in salespeople {
     sheet = access.unsealed_sheet(state, month, name)
     var figures = copy sheet.line(state, product).figures
     figures.stock.days_out = days_out
-    books.record(edit state, sheet, product, figures)
+    books.record(edit state, edit tx, sheet, product, figures, cause)
   }
 }

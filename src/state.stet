@@ -3,7 +3,7 @@ import time { Date, YearMonth }
 import server/private_rows { Private }
 import server/saved_state { Tx }
 import server/store
-import ./formula { Rates, Stock, Units }
+import ./formula { Money, Rates, Stock, Units }
 import ./line { Line }
 
 // The name of a product or a territory. It appears in paths, so it needs no escaping.
@@ -18,8 +18,9 @@ fn is_code(text: Str) -> Bool {
 
 pub const manager_role = 1
 
-// Targets are sealed while a month is open, and revealed to managers once it's closed.
-pub type Phase = open | closed
+// Targets are sealed while a month is open, and revealed to managers once it's closed. Its
+// on-time bonuses are final once it's settled.
+pub type Phase = open | closed | settled
 
 pub data Month {
   phase: Phase = :open,
@@ -56,6 +57,12 @@ pub data Return { sale: Text, line_key: LineKey, units: Quantity }
 // A day without stock. Its key says it all: a month, a territory, a product and a date.
 pub data Shortage {}
 
+// A sale or a return is given by its id.
+pub type Cause = sale(Text) | returned(Text) | shortage(Date) | shortage_withdrawn(Date)
+
+// A change to a bonus that was already settled.
+pub data Adjustment { line_key: LineKey, cause: Cause, amount: Money, at: Moment }
+
 // Each month has a plan of its own, so moving someone or changing a rate leaves earlier months as
 // they were. Salespeople are keyed by name, since an account is never renamed or removed.
 pub type State {
@@ -68,12 +75,17 @@ pub type State {
   pub sales: store.Table<Text, Sale> = store.Table(),
   pub returns: store.Table<Text, Return> = store.Table(),
   pub shortages: store.Table<(YearMonth, Text, Text, Date), Shortage> = store.Table(),
+  pub adjustments: store.Table<(YearMonth, Text, Text), Private<Adjustment>> = store.Table(),
 }
 
 pub State is store.Tables
 
 pub fn State.is_closed(self, month: YearMonth) -> Bool {
   @months.get(month) is some(plan) and plan.phase is not :open
+}
+
+pub fn State.is_settled(self, month: YearMonth) -> Bool {
+  @months.get(month) is some(plan) and plan.phase is :settled
 }
 
 pub fn State.is_plan_fixed(self, month: YearMonth) -> Bool {
@@ -102,8 +114,18 @@ pub State is saved_state.Stored {
 
   fn rules(before: State, after: State, edit tx: Tx) {
     // A new table won't compile until it's listed here.
-    State { months, rates: _, territories: _, seats: _, seals, lines, sales, returns, shortages } =
-      after
+    State {
+      months,
+      rates: _,
+      territories: _,
+      seats: _,
+      seals,
+      lines,
+      sales,
+      returns,
+      shortages,
+      adjustments,
+    } = after
 
     by_manager = plans_change_only_if(before, after, _ => tx.role >= manager_role)
     tx.guard_rule("only a manager changes a plan", by_manager)
@@ -177,6 +199,26 @@ pub State is saved_state.Stored {
       })
 
     tx.guard_rule("each day without stock counts once, for its whole territory", stock_agrees)
+
+    settled_kept = adjustments.all_old_rows(before.adjustments, _ => false)
+      and lines.all_changes(before.lines, ((month, _, _), was, now) => {
+        not before.is_settled(month) or on_time_bonus(was) == on_time_bonus(now)
+      })
+
+    tx.guard_rule("a settled bonus or an adjustment is never rewritten", settled_kept)
+
+    adjustments_add_up = adjustments.totals_match(
+      before.adjustments,
+      key: stored => inspect(stored).line_key,
+      amount: stored => inspect(stored).amount.units,
+      totals: lines,
+      totals_before: before.lines,
+      total: stored => inspect(stored).pay().adjustments.units,
+    )
+    tx.guard_rule(
+      "the settled bonus and its adjustments add up to the formula's",
+      adjustments_add_up,
+    )
   }
 }
 
@@ -186,8 +228,8 @@ fn plans_change_only_if(before: State, after: State, may_change: fn(YearMonth) -
     and after.seats.all_changes(before.seats, ((month, _), _, _) => may_change(month))
 }
 
-// Only for the rules, which have to look inside everyone's lines.
-fn inspect(stored: Private<Line>) -> Line {
+// Only for the rules, which have to look inside everyone's rows.
+fn inspect<T: Copy + Owned>(stored: Private<T>) -> T {
   stored.read(private_rows.read_as(stored.owner)) else panic("an owner can read their own row")
 }
 
@@ -227,4 +269,8 @@ fn has_true_stock(state: State, key: LineKey) -> Bool {
 
   stock.days == full_stock(month).days
     and stock.days_out == state.days_out(month, seat.territory, product)
+}
+
+fn on_time_bonus(row: Private<Line>?) -> Money {
+  if row is some(stored) { inspect(stored).on_time } else { 0 }
 }

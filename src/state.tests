@@ -149,3 +149,29 @@ test "each day without stock counts once, for its whole territory" {
     expect if is_allowed { broken == "" } else { broken.contains("without stock") }
   }
 }
+
+// Saves a late return that costs Ann 7.50, with the given adjustments for it.
+fn add_late_return(edit state: State, amounts: [Money]) {
+  key: LineKey = (april, "ann", "soap")
+  var line = inspect(state.lines.get(key) else panic("Ann has sealed"))
+  _ = line.record_late(Figures { ..line.figures, returned: 5 })
+  add_return(edit state, 5, 5)
+  state.lines.put(key, Private("ann", line))
+  for at, amount in amounts {
+    late = Adjustment { line_key: key, cause: :returned("r1"), amount, at: Moment.epoch() }
+    state.adjustments.put((april, "ann", "{at}"), Private("ann", late))
+  }
+}
+
+test "a settled bonus changes only by adjustments, which add up and are never rewritten" {
+  var settled = sample_with_sale(:settled)
+  expect broken_by("meg", settled, state => add_late_return(edit state, [-7.50])) == ""
+  expect broken_by("meg", settled, state => add_late_return(edit state, [])).contains("add up")
+  expect broken_by("meg", settled, state => add_late_return(edit state, [-7.50, -7.50]))
+    .contains("add up")
+  expect broken_by("meg", settled, state => add_return(edit state, 5, 5)).contains("rewritten")
+
+  add_late_return(edit settled, [-7.50])
+  expect broken_by("meg", settled, state => state.adjustments.remove((april, "ann", "0")))
+    .contains("rewritten")
+}

@@ -5,8 +5,8 @@ import time { Date, YearMonth }
 import server/http { MaybeStaff, Request }
 import server/verbs { Verbs }
 import ./access
-import ./formula { Bonus, Money, Units }
-import ./line { Figures, Line }
+import ./formula { Bonus, Units }
+import ./line { Figures, Line, Pay }
 import ./state { database, Phase }
 
 pub fn add_routes(edit router: http.Router<Text>) {
@@ -36,7 +36,7 @@ fn view(line: Line, take days_without_stock: List<Date>) -> LineView {
   }
 }
 
-data Statement is Json { phase: Phase, bonus: Money, products: Map<Text, LineView> }
+data Statement is Json { phase: Phase, pay: Pay, products: Map<Text, LineView> }
 
 fn show_statement(
   by: MaybeStaff<Text>,
@@ -47,10 +47,10 @@ fn show_statement(
   database.read(request, state => {
     sheet = access.sheet_for(state, by, month, name)
     phase = error.found(state.months.get(month)).phase
-    var statement = Statement { phase, bonus: 0, products: Map() }
+    var statement = Statement { phase, pay: Pay.zero(), products: Map() }
     for product in state.products(month) {
       line = sheet.line(state, product)
-      statement.bonus += line.bonus()
+      statement.pay.add(line.pay())
       shortages = state.shortages.all().under((month, sheet.territory, product)).keys()
       statement.products[product] = view(line, shortages.map(key => key.3))
     }

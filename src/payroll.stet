@@ -1,0 +1,85 @@
+// Settling a month, which fixes the bonuses to be paid. Whatever comes in after that is an
+// adjustment to the same month.
+import error
+import json { Json }
+import time { YearMonth }
+import server/http { MaybeStaff, Request, Response, Staff }
+import server/verbs { Verbs }
+import ./access
+import ./formula { Money }
+import ./line { Pay }
+import ./refusals { not_closed }
+import ./state { Cause, database, Phase }
+
+pub fn add_routes(edit router: http.Router<Text>) {
+  router.write("POST /months/:month/settle", settle)
+  router.read("GET /months/:month/payroll", show_payroll)
+  router.read("GET /months/:month/people/:name/adjustments", list_adjustments)
+}
+
+// Each line already holds its on-time bonus, so this takes no longer in a large company. Settling a
+// month again does nothing.
+fn settle(manager: Staff<Text>, request: Request, month: YearMonth) -> Response {
+  database.write(request, manager, (state, tx) => {
+    var plan = error.found(state.months.get(month))
+    if plan.phase is :open { fail not_closed() }
+    if time.date(tx.now) <= month.last_day() {
+      fail error.conflict("The month isn't over yet.", code: "too_early")
+    }
+
+    plan.phase = :settled
+    state.months.put(month, plan)
+    http.empty(204)
+  })
+}
+
+data Payroll is Json { phase: Phase, total: Pay, people: Map<Text, Pay> }
+
+fn show_payroll(_: Staff<Text>, request: Request, month: YearMonth) -> Payroll {
+  database.read(request, state => {
+    phase = error.found(state.months.get(month)).phase
+    products = state.products(month)
+    var payroll = Payroll { phase, total: Pay.zero(), people: Map() }
+    for (_, name) in state.seats.all().under(month).keys() {
+      sheet = access.unsealed_sheet(state, month, name)
+      var pay = Pay.zero()
+      for product in products { pay.add(sheet.line(state, product).pay()) }
+      payroll.total.add(pay)
+      payroll.people[name] = pay
+    }
+
+    payroll
+  })
+}
+
+data AdjustmentView { id: Text, at: Moment, product: Text, cause: Cause, amount: Money }
+data Adjustments { adjustments: List<AdjustmentView>, next: Text? }
+Adjustments is Json { writes_null = true }
+
+type PageSize = Int where 1 <= it <= 1_000
+data Wanted is http.Query { from: Text = "", limit: PageSize = 100 }
+
+fn list_adjustments(
+  by: MaybeStaff<Text>,
+  request: Request,
+  month: YearMonth,
+  name: Str,
+  wanted: Wanted,
+) -> Adjustments {
+  database.read(request, state => {
+    sheet = access.sheet_for(state, by, month, name)
+    rows = state.adjustments.all().under((month, name))
+    page = rows.page(wanted.from, wanted.limit, ((_, _, id), stored) => {
+      late = sheet.open(stored)
+      AdjustmentView {
+        id,
+        at: late.at,
+        product: late.line_key.2,
+        cause: late.cause,
+        amount: late.amount,
+      }
+    })
+
+    Adjustments { adjustments: page.items, next: page.next }
+  })
+}
