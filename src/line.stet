@@ -23,8 +23,13 @@ pub fn Line.new(rates: Rates, target: Units, stock: Stock) -> Line {
   Line { rates, target, figures: Figures { stock } }
 }
 
-pub fn Line.bonus(self) -> Bonus {
-  formula.bonus(@rates, @target, @figures.stock, @figures.net_sales())
+pub fn Line.bonus(self) -> Bonus { @bonus_with(@target) }
+
+// What these figures would pay with this target.
+pub fn Line.bonus_with(self, target: Units) -> Bonus {
+  claim result == formula.bonus(@rates, target, @figures.stock, @figures.sold - @figures.returned)
+
+  formula.bonus(@rates, target, @figures.stock, @figures.net_sales())
 }
 
 pub fn Line.record(edit self, figures: Figures) {

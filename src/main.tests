@@ -194,7 +194,7 @@ test "before closing, nobody else sees a sealed target" with scenarios {
       expect not outsider.get(april).contains("31337123")
     }
 
-    for page in ["targets", "shares", "statement", "adjustments"] {
+    for page in ["targets", "shares", "statement", "adjustments", "what-if/soap"] {
       expect team.bo.get("{april}/people/ann/{page}").status() == 404
       expect team.cy.get("{april}/people/ann/{page}").status() == 404
       expect team.meg.get("{april}/people/ann/{page}").text_at("error") == "not_closed"
@@ -437,5 +437,23 @@ test "late sales and shortages are adjustments too, listed in order" with scenar
     expect team.meg.get("{april}/payroll").json_at("total")
       == `{"on_time":225.00,"adjustments":20.00,"bonus":245.00}`
     expect team.ann.get("{april}/payroll").status() == 403
+  })
+}
+
+test "each person is shown what a different target would have paid" with scenarios {
+  with_settled_month(team => {
+    expect give_back(team.meg, "r1", "s1", 50).status() == 200
+    expect team.meg.put(shortage(5), "").status() == 204
+    expect statement(team.ann).json_at("products.soap.bonus") == "155.00"
+    expect statement(team.ann).json_at("products.soap.best_bonus") == "200.00"
+
+    what_if = "{april}/people/ann/what-if/soap"
+    expect team.ann.get(what_if).json_at("alternatives.3")
+      == `{"target":200,"bonus":200.00,"difference":45.00}`
+    expect team.ann.get("{what_if}?target=300&target=0").json_at("alternatives")
+      == `[{"target":300,"bonus":155.00,"difference":0.00},`
+        + `{"target":0,"bonus":100.00,"difference":-55.00}]`
+    expect team.bo.get(what_if).status() == 404
+    expect team.ann.get(what_if.replace("soap", "rice")).status() == 404
   })
 }
