@@ -457,3 +457,128 @@ test "each person is shown what a different target would have paid" with scenari
     expect team.ann.get(what_if.replace("soap", "rice")).status() == 404
   })
 }
+
+// This runs many times, with a crash, a power loss, a full disk or a failed sync at each write.
+test "whatever fails, a late return that's retried adjusts the bonus exactly once" with scenarios {
+  set_time_limit(120s)
+  with_settled_month(team => {
+    replies = simulate(() => tasks.map_index(3, i => give_back(team.meg, "r{i % 2}", "s1", 10)))
+
+    // The server is running again. What it acknowledged is still there.
+    for i, reply in replies {
+      if reply.end is :status(200) { expect adjustments(team.ann).contains("\"r{i % 2}\"") }
+    }
+
+    for id in ["r0", "r1"] { expect give_back(team.meg, id, "s1", 10).status() == 200 }
+    expect adjustments(team.ann).int_at("adjustments.size") == 2
+    expect statement(team.ann).json_at("pay")
+      == `{"on_time":225.00,"adjustments":-30.00,"bonus":195.00}`
+  })
+}
+
+test "returns that race each other and the settlement count once" with scenarios {
+  set_time_limit(120s)
+  with_closed_month(team => {
+    expect sell(team.meg, [sale("s1", 200), sale("s2", 50)]).status() == 200
+    wait(day * 61)
+    (meg, ann) = (log_in("meg"), log_in("ann"))
+    statuses = simulate(only: [], () => tasks.map_index(3, i => {
+      reply = if i == 0 { meg.post("{april}/settle", "") } else { give_back(meg, "r{i}", "s2", 30) }
+      reply.status()
+    }))
+
+    expect statuses.sorted() == [200, 204, 409]
+    expect statement(ann).json_at("pay") == match adjustments(ann).int_at("adjustments.size") {
+      0 => `{"on_time":180.00,"adjustments":0.00,"bonus":180.00}`
+      else => `{"on_time":225.00,"adjustments":-45.00,"bonus":180.00}`
+    }
+  })
+}
+
+type Slot = Int where 0 <= it <= 3
+type Amount = Int where 1 <= it <= 200
+
+// There are few ids and days, so that they're often repeated.
+type Report =
+  | sale(id: Slot, units: Amount)
+  | refund(id: Slot, sale: Slot, units: Amount)
+  | outage(day: Slot, is_out: Bool)
+  | settlement
+
+// Ann's soap, kept in the plainest way, with none of the server's code.
+data Model {
+  sales: Map<Int, Int> = Map(),
+  returns: Map<Int, (Int, Int)> = Map(),
+  days_out: Set<Int> = Set(),
+  settled_cents: Int? = none,
+}
+
+// She gets the best that any target between the reduced one and her own would pay.
+fn Model.cents(self) -> Int {
+  net = @sales.values().sum() - @returns.values().sum(back => back.1)
+  var best = 0
+  for target in 300 - 10 * @days_out.size..=300 {
+    best = max(best, 100 * target + (if net >= target { 50 } else { 150 }) * (net - target))
+  }
+
+  best
+}
+
+// Returns the status that the server should give.
+fn Model.apply(edit self, report: Report) -> Int {
+  match report {
+    :sale(id, units) => return if @sales.get_or_insert(id, units) == units { 200 } else { 409 }
+    :refund(id, sale_id, units) => {
+      if @returns.get(id) is some(known) {
+        return if known == (sale_id, units) { 200 } else { 409 }
+      }
+
+      gone = @returns.values().filter(back => back.0 == sale_id).sum(back => back.1)
+      if gone + units > (@sales.get(sale_id) else 0) { return 409 }
+      @returns[id] = (sale_id, units)
+      return 200
+    }
+    :outage(date, true) => @days_out.add(date)
+    :outage(date, false) => @days_out.retain(other => other != date)
+    :settlement => @settled_cents = @settled_cents else @cents()
+  }
+
+  204
+}
+
+fn send(manager: TestClient, report: Report) -> Reply {
+  match report {
+    :sale(id, units) => sell(manager, [sale("s{id}", units)])
+    :refund(id, sale_id, units) => give_back(manager, "r{id}", "s{sale_id}", units)
+    :outage(date, is_out) =>
+      manager.call(if is_out { "PUT" } else { "DELETE" }, shortage(date + 1), "")
+    :settlement => manager.post("{april}/settle", "")
+  }
+}
+
+fn cents_at(reply: Reply, path: Str) -> Int {
+  reply.json_at(path).replace(".", "").to_int() else panic("{path} isn't money")
+}
+
+test "any run of reports pays what a plain model does" (reports: [Report; 24]) with scenarios {
+  set_time_limit(120s)
+  with_closed_month(_ => {
+    wait(day * 61, jumps: 1)
+    (meg, ann) = (log_in("meg"), log_in("ann"))
+    var model = Model {}
+    for report in reports {
+      expect send(meg, report).status() == model.apply(report)
+      earned = statement(ann)
+      expect cents_at(earned, "pay.bonus") == model.cents()
+      expect cents_at(earned, "pay.on_time") == (model.settled_cents else model.cents())
+    }
+
+    listed = adjustments(ann)
+    var cents = model.settled_cents else model.cents()
+    for at in 0..listed.int_at("adjustments.size") {
+      cents += cents_at(listed, "adjustments.{at}.amount")
+    }
+
+    expect cents == model.cents()
+  })
+}
