@@ -12,6 +12,7 @@ import ./state { Code, database, manager_role }
 pub fn add_routes(edit router: http.Router<Text>) {
   router.write("POST /logout", log_out)
   router.write("POST /people", invite)
+  router.write("POST /people/:name/reset", reset)
   router.write("DELETE /people/:name", lock_out)
 
   // These hash a password, so they get a longer time limit.
@@ -29,18 +30,26 @@ pub fn find_salesperson(people: Members, name: Str) -> Member? {
 
 data Invitation is Json { name: Code }
 
-// Inviting someone again ends their password and their sessions, and lifts a lock-out. That's the
-// cure for a forgotten password, since the service sends no mail.
 fn invite(manager: Staff<Text>, request: Request, invitation: Invitation) -> Response {
   code = auth.new_token()
   database.write(request, manager, (_, tx) => {
     permission = members.as_staff(manager)
-    if find_salesperson(tx.members, invitation.name) is some(known) {
-      members.set_password(edit tx, known.id, members.no_password(), permission, database)
-      members.enable(edit tx, known.id, permission, database)
-    }
-
     _ = password_reset.invite_by_hand(edit tx, invitation.name, code, permission, database)
+    tx.mark_response_secret()
+    http.json_with_token(201, "code", code)
+  })
+}
+
+// Ends someone's password and sessions, lifts any lock-out, and invites them again. That's the cure
+// for a forgotten password, since the service sends no mail.
+fn reset(manager: Staff<Text>, request: Request, name: Str) -> Response {
+  code = auth.new_token()
+  database.write(request, manager, (_, tx) => {
+    permission = members.as_staff(manager)
+    known = error.found(find_salesperson(tx.members, name))
+    members.set_password(edit tx, known.id, members.no_password(), permission, database)
+    members.enable(edit tx, known.id, permission, database)
+    _ = password_reset.invite_by_hand(edit tx, known.name, code, permission, database)
     tx.mark_response_secret()
     http.json_with_token(201, "code", code)
   })

@@ -38,14 +38,24 @@ test "an invitation works once, and only a manager makes one" with scenarios {
   })
 }
 
-test "a leaver is locked out until they're invited again" with scenarios {
+test "a new hire with a taken name doesn't get the other's account" with scenarios {
+  with_server(() => {
+    meg = log_in("meg")
+    ann = hire(meg, "ann")
+    expect meg.post("/people", `{"name":"Ann"}`).status() == 409
+    expect ann.post("/logout", "").status() == 204
+  })
+}
+
+test "a leaver is locked out until their account is reset" with scenarios {
   with_server(() => {
     meg = log_in("meg")
     ann = hire(meg, "ann")
     expect meg.delete("/people/ann").status() == 204
     expect ann.post("/logout", "").status() == 401
     expect anonymous().post("/login", "name=ann&password=ann+password", :form).status() == 403
-    expect hire(meg, "ann").post("/logout", "").status() == 204
+    expect join(meg.post("/people/ann/reset", "").text_at("code"), "ann password").status() == 204
+    expect log_in("ann").post("/logout", "").status() == 204
     expect meg.delete("/people/meg").status() == 404
   })
 }
