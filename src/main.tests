@@ -2,6 +2,8 @@
 // 2027-03-01.
 import json
 import tasks
+import server/access_test { Customer }
+import server/request_search
 import server/scenarios { Reply, TestClient, anonymous, as_user, day, wait }
 
 fn with_server(scene: fn()) {
@@ -35,6 +37,16 @@ test "an invitation works once, and only a manager makes one" with scenarios {
     expect join(code, "a thief's password").status() == 403
     expect log_in("ann").post("/people", `{"name":"bo"}`).status() == 403
     expect meg.post("/people", `{"name":"meg"}`).status() == 409
+  })
+}
+
+test "locking someone out also ends a code that they haven't used" with scenarios {
+  with_server(() => {
+    meg = log_in("meg")
+    _ = hire(meg, "ann")
+    codes = [meg.post("/people/ann/reset", "").text_at("code"), invite(meg, "bo")]
+    for name in ["ann", "bo"] { expect meg.delete("/people/{name}").status() == 204 }
+    for code in codes { expect join(code, "a new password").status() == 403 }
   })
 }
 
@@ -591,4 +603,67 @@ test "any run of reports pays what a plain model does" (reports: [Report; 24]) w
 
     expect cents == model.cents()
   })
+}
+
+// A customer here is one salesperson. They have a month of their own that passes through every
+// phase, and another that's left open.
+fn set_up_customer(name: Str) -> Customer {
+  meg = log_in("meg")
+  person = hire(meg, name)
+  year = if name == access_test.names[0] { 2025 } else { 2026 }
+  month = "/months/{year}-04"
+  own_plan =
+    `{"products":{"soap":{"over":1,"target":2,"short":3}},"seal_by":"2030-01-01T00:00:00Z",`
+      + `"territories":{"north":{"salespeople":["ann"],"goals":{"soap":9}}}}`.replace("ann", name)
+  for path in [month, "/months/{year}-05"] { expect meg.put(path, own_plan).status() == 200 }
+
+  choice = `{"revision":1,"targets":{"soap":5}}`
+  expect person.put("{month}/people/{name}/targets", choice).status() == 201
+  expect person.get("{month}/preview/soap?target=5").status() == 200
+  expect meg.post("{month}/close", "").status() == 204
+  expect sell(meg, [sale("{name}-sale", 3, name).replace("2027", "{year}")]).status() == 200
+  expect meg.put("/shortages/north/soap/{year}-04-05", "").status() == 204
+  expect meg.post("{month}/settle", "").status() == 204
+  expect give_back(meg, "{name}-return", "{name}-sale", 1).status() == 200
+  expect meg.delete("/shortages/north/soap/{year}-04-05").status() == 204
+  expect person.get("{month}/people/{name}/what-if/soap").status() == 200
+
+  // The tests copy these, so they're about someone whose session isn't needed.
+  _ = hire(meg, "{name}-temp")
+  expect meg.post("/people/{name}-temp/reset", "").status() == 201
+  expect meg.delete("/people/{name}-temp").status() == 204
+
+  spare = log_in(name)
+  Customer {
+    people: [person],
+    staff: [meg],
+    staff_only: [
+      "/people/*",
+      "/sales",
+      "/returns",
+      "/shortages/*",
+      "PUT /months/:month",
+      "/months/:month/close",
+      "/months/:month/settle",
+      "/months/:month/payroll",
+      "/months/:month/territories/*",
+    ],
+    leavers: [(spare, meg.new_request("DELETE", "/people/{name}", ""))],
+  }
+}
+
+// These two find every route by themselves, including any that's added later.
+test "each route keeps salespeople apart" with scenarios {
+  set_time_limit(10m)
+
+  // A fresh invitation works for whoever is handed it. A scene above tests that a leaver's doesn't.
+  access_test.run(with_server, set_up_customer, [
+    :shared_input("POST /join", "code"),
+    :outlives_removal("POST /join"),
+  ])
+}
+
+test "no sequence of requests breaks a rule" (seed: request_search.Seed) with scenarios {
+  set_time_limit(10m)
+  request_search.run(with_server, seed, set_up_customer)
 }

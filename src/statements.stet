@@ -39,7 +39,7 @@ fn view(line: Line, take days_without_stock: List<Date>) -> LineView {
   }
 }
 
-data Statement is Json { phase: Phase, pay: Pay, products: Map<Text, LineView> }
+data Statement is Json { salesperson: Text, phase: Phase, pay: Pay, products: Map<Text, LineView> }
 
 fn show_statement(
   by: MaybeStaff<Text>,
@@ -50,7 +50,7 @@ fn show_statement(
   database.read(request, state => {
     sheet = access.sheet_for(state, by, month, name)
     phase = error.found(state.months.get(month)).phase
-    var statement = Statement { phase, pay: Pay.zero(), products: Map() }
+    var statement = Statement { salesperson: name, phase, pay: Pay.zero(), products: Map() }
     for product in state.products(month) {
       line = sheet.line(state, product)
       statement.pay.add(line.pay())
