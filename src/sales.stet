@@ -39,6 +39,11 @@ fn add_sales(manager: Staff<Text>, request: Request, batch: NewSales) -> Respons
 
 // Returns false if the sale was already recorded. `field` is where it stands in the request.
 fn add_sale(edit state: State, edit tx: Tx, new: NewSale, field: Str) -> Bool {
+  claim if (old state).sales.row(new.id) is not none { identical(state, old state) }
+  claim if succeeds {
+    state.sales.row(new.id) is some(saved) and saved.units == new.units
+  }
+
   sale = Sale {
     salesperson: new.salesperson,
     product: new.product,
@@ -92,6 +97,11 @@ fn add_returns(manager: Staff<Text>, request: Request, batch: NewReturns) -> Res
 
 // Returns false if the return was already recorded.
 fn add_return(edit state: State, edit tx: Tx, new: NewReturn, field: Str) -> Bool {
+  claim if (old state).returns.row(new.id) is not none { identical(state, old state) }
+  claim if succeeds {
+    state.returns.row(new.id) is some(saved) and saved.units == new.units
+  }
+
   if state.returns.get(new.id) is some(known) {
     if known.sale != new.sale or known.units != new.units {
       fail clash("{field}.id", "belongs to a different return", "id_reused")

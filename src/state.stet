@@ -112,6 +112,8 @@ pub const database = saved_state.Database<State>.new()
 pub State is saved_state.Stored {
   keeps_members = true
 
+  // This runs after every change, and nothing is saved if a rule is broken. Those with a `proved
+  // require` are also proved for every route.
   fn rules(before: State, after: State, edit tx: Tx) {
     // A new table won't compile until it's listed here.
     State {
@@ -128,7 +130,8 @@ pub State is saved_state.Stored {
     } = after
 
     by_manager = plans_change_only_if(before, after, _ => tx.role >= manager_role)
-    tx.guard_rule("only a manager changes a plan", by_manager)
+    is_by_manager = tx.keeps_rule("only a manager changes a plan", by_manager)
+    proved require is_by_manager
 
     phases_in_order = months.all_changes(before.months, (_, was, now) => {
       now is some(later)
@@ -136,7 +139,8 @@ pub State is saved_state.Stored {
         and Int(later.phase) >= Int(was?.phase else Phase.open)
     })
 
-    tx.guard_rule("only a manager moves a month on, and never back", phases_in_order)
+    keeps_order = tx.keeps_rule("only a manager moves a month on, and never back", phases_in_order)
+    proved require keeps_order
 
     plan_kept = plans_change_only_if(before, after, month => not before.is_plan_fixed(month))
     tx.guard_rule("a plan is fixed once a target is sealed", plan_kept)
@@ -156,7 +160,8 @@ pub State is saved_state.Stored {
 
     sales_kept = returns.all_old_rows(before.returns, _ => false)
       and sales.all_changes(before.sales, (_, was, now) => keeps_sale(was, now))
-    tx.guard_rule("a sale or a return is never changed or forgotten", sales_kept)
+    keeps_history = tx.keeps_rule("a sale or a return is never changed or forgotten", sales_kept)
+    proved require keeps_history
 
     sales_add_up = sales.totals_match(
       before.sales,
@@ -190,7 +195,8 @@ pub State is saved_state.Stored {
       totals_before: before.sales,
       total: sale => sale.returned,
     )
-    tx.guard_rule("no unit is returned twice", returns_fit)
+    keeps_within_sale = tx.keeps_rule("no unit is returned twice", returns_fit)
+    proved require keeps_within_sale
 
     stock_agrees = lines.all_changes(before.lines, (key, _, _) => has_true_stock(after, key))
       and shortages.all_changes(before.shortages, ((month, territory, product, _), _, _) => {
