@@ -11,9 +11,13 @@ import ./state { database, State, Territory }
 
 pub fn add_routes(edit router: http.Router<Text>) {
   router.write("POST /months/:month/close", close)
-  router.read("GET /months/:month/territories", show_totals)
-  router.read("GET /months/:month/territories/:territory", show_territory)
-  router.read("GET /months/:month/people/:name/shares", show_shares)
+
+  // In the largest plan these read 200,000 lines, which can take longer than the usual CPU limit.
+  router.with(http.Options { slow: :finish }, group => {
+    group.read("GET /months/:month/territories", show_totals)
+    group.read("GET /months/:month/territories/:territory", show_territory)
+    group.read("GET /months/:month/people/:name/shares", show_shares)
+  })
 }
 
 // Closing a month again does nothing.

@@ -13,8 +13,12 @@ import ./state { Cause, database, Phase }
 
 pub fn add_routes(edit router: http.Router<Text>) {
   router.write("POST /months/:month/settle", settle)
-  router.read("GET /months/:month/payroll", show_payroll)
   router.read("GET /months/:month/people/:name/adjustments", list_adjustments)
+
+  // This reads every line of the month.
+  router.with(http.Options { slow: :finish }, group => {
+    group.read("GET /months/:month/payroll", show_payroll)
+  })
 }
 
 // Each line already holds its on-time bonus, so this takes no longer in a large company. Settling a
