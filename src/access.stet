@@ -5,7 +5,7 @@ import server/http { MaybeStaff }
 import server/private_rows { Private, Reader }
 import ./line { Line }
 import ./refusals { not_closed }
-import ./state { database, full_stock, Month, State }
+import ./state { Adjustment, database, full_stock, Month, State }
 
 // A manager, or else a salesperson with this name.
 pub check Viewer { name: Text, is_manager: Bool }
@@ -68,10 +68,14 @@ pub fn sheet_for(state: State, by: MaybeStaff<Text>, month: YearMonth, name: Str
 
 pub fn Sheet.member(self) -> Str { @reader.owner }
 
-// The row has to be one that's keyed by this sheet's month and name.
-pub fn Sheet.open<T: Copy + Owned>(self, stored: Private<T>) -> T {
+// This is private because the reader would also open the same person's lines in other months, which
+// may still be sealed.
+fn Sheet.open<T: Copy + Owned>(self, stored: Private<T>) -> T {
   stored.read(@reader) else panic("a row belongs to the member in its seat")
 }
+
+// The row has to be one that's keyed by this sheet's month and name.
+pub fn Sheet.adjustment(self, stored: Private<Adjustment>) -> Adjustment { @open(stored) }
 
 // `product` has to be in the month's plan. Someone who didn't seal has a target of 0.
 pub fn Sheet.line(self, state: State, product: Str) -> Line {

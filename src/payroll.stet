@@ -74,7 +74,7 @@ fn list_adjustments(
     sheet = access.sheet_for(state, by, month, name)
     rows = state.adjustments.all().under((month, name))
     page = rows.page(wanted.from, wanted.limit, ((_, _, id), stored) => {
-      late = sheet.open(stored)
+      late = sheet.adjustment(stored)
       AdjustmentView {
         id,
         at: late.at,
