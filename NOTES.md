@@ -14,3 +14,19 @@
 5. Once I've sealed my targets, nobody can change them or the rates that they were sealed under.
 6. Nobody else sees my targets before closing, and no colleague sees my pay.
 7. The shares of an unmet goal add up to exactly what's missing, and aiming higher never raises mine.
+
+## Other rules
+- A salesperson who doesn't seal has a target of 0, so every unit earns the `over` rate.
+- A manager may close before `seal_by`, which shuts out those who haven't sealed. Closing can't be undone.
+- The first seal fixes the whole plan, including `seal_by` and who is in it. Someone hired after that starts the next month.
+- A salesperson is in one territory a month, and a manager can't be one.
+- A product with no goal has a goal of 0. A surplus in one product or territory doesn't make up for another's shortfall.
+- The odd units of a shortfall go to those who are listed first in the territory. Those who didn't seal get a share too.
+- After closing, a share tells a salesperson their territory's total target, and so in a territory of two, their colleague's.
+- Sales and shortages are refused until their month is closed, and a return until its sale is recorded. So is a sale by someone, or of a product, that isn't in the month's plan.
+- A sale's id is for one product on one invoice. An id that's sent again with other details is refused. Correct a sale with a return, and a return with a new sale.
+- Every calendar day counts toward a shortage, including weekends. Months begin and end in UTC.
+- There's no time limit on a late report. It's listed as an adjustment even if it changes the bonus by 0. The service doesn't record what payroll has paid or recovered.
+- A manager holds each code from `/people` first, so could sign in as that person and see or seal their targets. The person would then find that their code or password doesn't work.
+- A plan has at most 200 products, 100 territories and 1,000 salespeople. Their names are 1 to 64 ASCII letters, digits, dots, dashes or underscores, and don't begin with a dot.
+- Units are whole numbers, up to 100,000,000 for a target, a goal or a person's monthly sales of a product. A rate is from 0.01 to 1,000.00, in one currency.

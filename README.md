@@ -1,3 +1,109 @@
 # Choose Your Own Sales Target
 
-An HTTP service where salespeople seal their own monthly targets, under a bonus formula that pays most for an honest forecast.
+An HTTP service where salespeople seal their own monthly targets, under a bonus formula that pays most for an honest forecast. A month goes through three phases:
+
+1. **Open.** A manager publishes the plan. Each salesperson previews the formula, and seals a target for each product.
+2. **Closed.** The targets are totaled by territory, and what they leave of the company's goals is shared out. Sales, returns and shortages come in, and the bonuses follow them.
+3. **Settled.** The bonuses to be paid are fixed. Whatever comes in later is listed as an adjustment to that month.
+
+## The formula
+
+Each product has three rates a unit, with `0 < over < target < short`. Sales are counted net of returns.
+
+    reduced target = sealed target × days with stock ÷ days in the month, rounded down
+    T              = the number from the reduced target to the sealed one that's nearest to the sales
+
+    bonus = target rate × T + over rate × (sales − T)     if sales ≥ T
+    bonus = target rate × T − short rate × (T − sales)    otherwise, but never less than 0
+
+With full stock, T is just the sealed target. At rates of 0.50, 1.00 and 1.50:
+
+| | Sells 200 | Sells 300 | Sells 400 |
+|-|-:|-:|-:|
+| Target 200 | **200.00** | 250.00 | 300.00 |
+| Target 300 | 150.00 | **300.00** | 350.00 |
+| Target 400 | 100.00 | 250.00 | **400.00** |
+
+## Running it
+
+    stet build
+    MANAGER_NAME=meg MANAGER_PASSWORD='a long password' tmp/main
+
+It listens on `HOST` and `PORT` (127.0.0.1:8080), and saves its data in the folder `DATA` (data/). To add another manager, start it with another name and password.
+
+This takes one month from its plan to a late return. It uses a month that's already over, so that it can be settled, and so it has to set `seal_by`, which is otherwise the start of the month.
+
+```sh
+api() { curl -s -X "$2" "127.0.0.1:8080$3" -H "Authorization: Bearer $1" ${4:+--json "$4"}; echo; }
+field() { sed -E "s/.*\"$1\":\"([^\"]*)\".*/\1/"; }
+log_in() { curl -s 127.0.0.1:8080/login -d "name=$1&password=a+long+password" | field token; }
+
+meg=$(log_in meg)
+code=$(api $meg POST /people '{"name":"ann"}' | field code)
+curl -s 127.0.0.1:8080/join --json '{"code":"'$code'","password":"a long password"}'
+ann=$(log_in ann)
+
+api $meg PUT /months/2026-04 '{"seal_by":"2100-01-01T00:00:00Z",
+  "products":{"soap":{"over":0.50,"target":1.00,"short":1.50}},
+  "territories":{"north":{"salespeople":["ann"],"goals":{"soap":350}}}}'
+api $ann GET '/months/2026-04/preview/soap?target=300'
+api $ann PUT /months/2026-04/people/ann/targets '{"revision":1,"targets":{"soap":300}}'
+api $meg POST /months/2026-04/close
+api $meg GET /months/2026-04/territories           # 50 short of the goal
+
+api $meg POST /sales '{"sales":[
+  {"id":"inv-1","salesperson":"ann","product":"soap","date":"2026-04-20","units":280}]}'
+api $meg PUT /shortages/north/soap/2026-04-07      # reduces her target to 290
+api $meg POST /months/2026-04/settle
+api $meg POST /returns '{"returns":[{"id":"ret-1","sale":"inv-1","units":20}]}'
+api $ann GET /months/2026-04/people/ann/statement  # 275.00 on time, adjusted by -30.00
+api $ann GET /months/2026-04/people/ann/what-if/soap
+```
+
+## Routes
+
+`M` stands for `/months/2026-04`, and `P` for `M/people/NAME`. A salesperson can read only their own `P`. A manager can read anyone's, once the month is closed.
+
+| Route | Who | What it does |
+|-|-|-|
+| `POST /people`, `POST /people/NAME/reset` | manager | Returns a code for a new salesperson, or for one who has lost their password |
+| `DELETE /people/NAME` | manager | Locks a leaver out, and keeps their records |
+| `POST /join`, `/login`, `/logout` | anyone | Sets a password with a code, gets a token, or ends one |
+| `PUT M` | manager | Publishes the plan, or revises it until someone seals |
+| `GET M` | both | The phase, rates, goals and who hasn't sealed. A salesperson sees their own territory |
+| `GET M/preview/PRODUCT?target=` | both | What a target would pay. Optionally add `days_without_stock=`, and `sales=` any number of times |
+| `PUT P/targets` | salesperson | Seals a target for every product, quoting the plan's `revision` |
+| `GET P/targets` | both | The sealed targets |
+| `POST M/close` | manager | Ends the sealing |
+| `GET M/territories` | manager | Each territory's goals, total targets and shortfalls |
+| `GET M/territories/TERRITORY` | manager | The same for one territory, with each person's target and share |
+| `GET P/shares` | both | One person's shares of the shortfalls |
+| `POST /sales`, `POST /returns` | manager | Records up to 1,000, all or none. It's safe to send any of them again |
+| `PUT`, `DELETE /shortages/TERRITORY/PRODUCT/DATE` | manager | Reports a day without stock, or withdraws it |
+| `GET P/statement` | both | The bonus for each product, and the figures behind it |
+| `GET P/what-if/PRODUCT` | both | What other targets would have paid. Optionally add `target=` any number of times |
+| `POST M/settle` | manager | Fixes the on-time bonuses, once the month is over |
+| `GET M/payroll` | manager | Each person's on-time bonus, adjustments and total |
+| `GET P/adjustments` | both | Each late change and its cause. Pass a page's `next` as `from=` for the following one |
+
+A refusal looks like `{"error":"id_reused","message":"…","field":"sales[3].id"}`.
+
+## What's proved, and what isn't
+
+**Proved,** for every set of rates, target, sales result and number of days without stock:
+- A product's bonus and reduced target are those of the formula above.
+- No target pays more than the one that matches the sales. If anything was sold, a lower target pays strictly less, and so does one that's still higher after its reduction.
+- Selling more never lowers a product's bonus, and nor does another day without stock.
+
+**Also proved,** taking the store and sign-in on trust:
+- The shares of a shortfall are equal to within a unit and add up to it, and a higher total of targets never raises one. Adding up the targets is only tested.
+- A sale or a return whose id is already recorded changes nothing. No route can forget one or change its details, or return more than a sale's units.
+- No route can move a month back a phase, or change a plan for anyone but a manager.
+- Permission to read a salesperson's stored targets and bonuses is given only to them, or for a month that's closed. That the routes then show them only to that person or a manager is only tested.
+
+**Checked on every write,** which saves nothing if the check fails:
+- A target is sealed by its owner, in time, and neither it nor its rates change afterward.
+- Each sale, return and day without stock counts once, in the right month.
+- A settled bonus is never rewritten, and with its adjustments it adds up to what the formula gives.
+
+**Only tested:** the replies themselves, including against a plain model of the bonuses, and retries after crashes, disk faults and races. test/largest.py runs the largest plan, of 1,000 salespeople and 200 products, through the built server.
