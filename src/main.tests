@@ -394,7 +394,7 @@ test "only a manager reports a shortage, in a closed month's plan" with scenario
 fn with_settled_month(scene: fn(Team)) {
   with_closed_month(team => {
     expect sell(team.meg, [sale("s1", 250)]).status() == 200
-    wait(day * 61)
+    wait(day * 61, jumps: 1)
     meg = log_in("meg")
     expect meg.post("{april}/settle", "").status() == 204
     scene(Team { meg, ann: log_in("ann"), bo: log_in("bo"), cy: log_in("cy") })
@@ -502,7 +502,7 @@ test "returns that race each other and the settlement count once" with scenarios
   set_time_limit(120s)
   with_closed_month(team => {
     expect sell(team.meg, [sale("s1", 200), sale("s2", 50)]).status() == 200
-    wait(day * 61)
+    wait(day * 61, jumps: 1)  // A short run can be tried in more orders.
     (meg, ann) = (log_in("meg"), log_in("ann"))
     statuses = simulate(only: [], () => tasks.map_index(3, i => {
       reply = if i == 0 { meg.post("{april}/settle", "") } else { give_back(meg, "r{i}", "s2", 30) }
