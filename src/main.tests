@@ -375,6 +375,35 @@ test "days without stock reduce the targets for that product and territory" with
   })
 }
 
+test "a day without stock is one of as many as its month has" with scenarios {
+  with_plan(team => {
+    cases = [
+      ("2027-05", 31, 967),
+      ("2027-06", 30, 966),
+      ("2028-02", 29, 965),
+      ("2029-02", 28, 964),
+      ("2100-02", 28, 964),
+    ]
+    for (name, days, reduced) in cases {
+      month = "/months/{name}"
+      expect team.meg.put(month, plan).status() == 200
+      preview = "{month}/preview/soap?target=1000&days_without_stock="
+      expect team.ann.get("{preview}1").int_at("reduced_target") == reduced
+      expect team.ann.get("{preview}{days}").int_at("reduced_target") == 0
+      expect team.ann.get("{preview}{days + 1}").status() == 400
+
+      choice = `{"revision":1,"targets":{"soap":1000,"tea":0}}`
+      expect team.ann.put("{month}/people/ann/targets", choice).status() == 201
+      expect team.meg.post("{month}/close", "").status() == 204
+      for date in reverse 1..=days {
+        expect team.meg.put("/shortages/north/soap/{name}-{date.zero_pad(2)}", "").status() == 204
+        left = team.ann.get("{month}/people/ann/statement").int_at("products.soap.reduced_target")
+        expect left == if date == days { reduced } else { 1000 * (date - 1) / days }
+      }
+    }
+  })
+}
+
 test "only a manager reports a shortage, in a closed month's plan" with scenarios {
   with_plan(team => {
     expect team.meg.put(shortage(5), "").text_at("error") == "not_closed"

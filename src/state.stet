@@ -105,7 +105,21 @@ pub fn State.days_out(self, month: YearMonth, territory: Str, product: Str) -> I
   @shortages.count_under((month, territory, product))
 }
 
-pub fn full_stock(month: YearMonth) -> Stock { Stock { days: month.last_day().day, days_out: 0 } }
+pub fn full_stock(month: YearMonth) -> Stock {
+  claim result.days == calendar_days(month) and result.days_out == 0
+
+  Stock { days: month.last_day().day, days_out: 0 }
+}
+
+// The calendar is written out here, so that claims don't take the code's word for a month's length.
+pub spec fn calendar_days(month: YearMonth) -> Int {
+  is_leap_year = month.year % 4 == 0 and (month.year % 100 != 0 or month.year % 400 == 0)
+  match month.month {
+    2 => if is_leap_year { 29 } else { 28 }
+    4 | 6 | 9 | 11 => 30
+    else => 31
+  }
+}
 
 pub const database = saved_state.Database<State>.new()
 
