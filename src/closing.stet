@@ -38,8 +38,27 @@ data Coverage { total: Total, people: Map<Text, Part> }
 
 // Someone who didn't seal has a target of 0, and a product with no goal has a goal of 0.
 fn coverage(state: State, month: YearMonth, territory: Territory, product: Str) -> Coverage {
+  spec names = territory.salespeople
+  spec sealed = names.sum(name => state.target((month, name, product)))
+  claim if succeeds {
+    result.total.targets == sealed
+      and result.total.goal == (territory.goals.get(product) else 0)
+      and result.total.shortfall == max(result.total.goal - sealed, 0)
+  }
+
+  // A plan lists nobody twice.
+  claim if succeeds and are_distinct(names) {
+    every at, name in names {
+      result.people.get(name) is some(part)
+        and part.target == state.target((month, name, product))
+        and part.share == sharing.shares(result.total.shortfall, names.size)[at]
+    }
+  }
+
   var targets = List<Units>()
-  for name in territory.salespeople {
+  for done, name in territory.salespeople {
+    invariant targets == names[..done].map(each => state.target((month, each, product)))
+
     targets.push(access.unsealed_sheet(state, month, name).line(state, product).target)
   }
 
@@ -49,10 +68,22 @@ fn coverage(state: State, month: YearMonth, territory: Territory, product: Str) 
   shares = sharing.shares(total.shortfall, targets.size)
   var people = Map<Text, Part>()
   for at, name in territory.salespeople {
+    invariant if are_distinct(names) {
+      every i in 0..at {
+        people.get(names[i]) == Part { target: targets[i], share: shares[i] }
+      }
+    }
+
     people[name] = Part { target: targets[at], share: shares[at] }
   }
 
   Coverage { total, people }
+}
+
+spec fn are_distinct(names: [Text]) -> Bool {
+  every i in 0..names.size {
+    every j in 0..i { names[i] != names[j] }
+  }
 }
 
 data Totals is Json { territories: Map<Text, Map<Text, Total>> }

@@ -256,6 +256,33 @@ test "closing totals the targets by territory, and shares out what's missing" wi
   })
 }
 
+test "a territory's total is the sum of all that its people sealed" with scenarios {
+  with_plan(team => {
+    di = hire(team.meg, "di")
+    expect team.meg.put(april, plan.replace(`"bo"`, `"bo", "di"`)).status() == 200
+    for (person, soap, tea) in [
+      (team.ann, 300, 30),
+      (team.bo, 100, 0),
+      (di, 100, 21),
+      (team.cy, 7, 9),
+    ] {
+      expect seal(person, soap, tea, revision: 2).status() == 201
+    }
+
+    close(team)
+    expect team.meg.get("{april}/territories").json_at("territories")
+      == `{"north":{"soap":{"goal":601,"targets":500,"shortfall":101},`
+        + `"tea":{"goal":50,"targets":51,"shortfall":0}},`
+        + `"south":{"soap":{"goal":100,"targets":7,"shortfall":93},`
+        + `"tea":{"goal":0,"targets":9,"shortfall":0}}}`
+    expect team.meg.get("{april}/territories/north").json_at("products.soap.people")
+      == `{"ann":{"target":300,"share":34},"bo":{"target":100,"share":34},`
+        + `"di":{"target":100,"share":33}}`
+    expect di.get("{april}/people/di/shares").json_at("products")
+      == `{"soap":{"target":100,"share":33},"tea":{"target":21,"share":0}}`
+  })
+}
+
 test "a closed month can't be reopened by a new plan, even if nobody sealed" with scenarios {
   with_plan(team => {
     for _ in 0..2 { close(team) }

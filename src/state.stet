@@ -105,6 +105,11 @@ pub fn State.days_out(self, month: YearMonth, territory: Str, product: Str) -> I
   @shortages.count_under((month, territory, product))
 }
 
+// Someone who didn't seal has a target of 0.
+pub spec fn State.target(self, key: LineKey) -> Int {
+  if @lines.row(key) is some(stored) { inspect(stored).target } else { 0 }
+}
+
 pub fn full_stock(month: YearMonth) -> Stock {
   claim result.days == calendar_days(month) and result.days_out == 0
 
