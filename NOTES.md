@@ -5,6 +5,7 @@
 2. **May a shortage lower a bonus?** A smaller target pays less, so simply cutting it would punish someone who met it in spite of an empty warehouse. A different target would then also beat the one that matched the sales. So a shortage never takes a target below what was sold.
 3. **How is an unmet goal shared out, and does a share affect pay?** It's split equally within the territory, and has no effect on pay. Splitting it by target, or adding it to the target, would bring back the reason to understate.
 4. **Can a bonus be negative?** No: each product's bonus stops at zero. That also caps what a wild overstatement can cost.
+5. **What may a reset account see?** The service can't tell whether the salesperson or the manager used a reset code. So targets that were sealed before a reset are hidden from the account itself until their month closes. Refusing the reset would instead keep someone from sealing their next month.
 
 ## Rules that always hold
 1. Whatever I sell, no target would have paid me more than the one that matched it.
@@ -27,6 +28,7 @@
 - A sale's id is for one product on one invoice. An id that's sent again with other details is refused. Correct a sale with a return, and a return with a new sale.
 - Every calendar day counts toward a shortage, including weekends. Months begin and end in UTC.
 - There's no time limit on a late report. It's listed as an adjustment even if it changes the bonus by 0. The service doesn't record what payroll has paid or recovered.
-- A manager holds each code from `/people` first, so could sign in as that person and see or seal their targets. The person would then find that their code or password doesn't work.
+- After a reset, a salesperson's own pages for an open month that they had sealed get 409 `hidden_by_reset`. The targets still count.
+- A manager holds each code from `/people` first, so could sign in as that person and seal targets for them, if they haven't yet. The person would then find that their code or password doesn't work. Nobody should accept a password that a manager chose, since the manager could then read what they seal next.
 - A plan has at most 200 products, 100 territories and 1,000 salespeople. Their names are 1 to 64 ASCII letters, digits, dots, dashes or underscores, and don't begin with a dot.
 - Units are whole numbers, up to 100,000,000 for a target, a goal or a person's monthly sales of a product. A rate is from 0.01 to 1,000.00, in one currency.

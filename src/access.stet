@@ -5,7 +5,7 @@ import server/http { MaybeStaff }
 import server/private_rows { Private, Reader }
 import ./line { Line }
 import ./refusals { not_closed }
-import ./state { Adjustment, database, full_stock, Month, State }
+import ./state { Adjustment, database, full_stock, HiddenSeal, Month, Seat, State }
 
 // A manager, or else a salesperson with this name.
 pub check Viewer { name: Text, is_manager: Bool }
@@ -37,13 +37,49 @@ pub check Sheet {
   reader: Reader,
 }
 
-// Someone else's sheet gets 404, as if it didn't exist.
+// Someone else's seat gets 404, as if it didn't exist.
+pub fn own_seat(state: State, user_id: Str, month: YearMonth, name: Str) -> Seat {
+  seat = error.found(state.seats.get((month, name)))
+  if seat.member != user_id { fail error.not_found() }
+  seat
+}
+
 pub fn own_sheet(state: State, caller: http.SignedIn<Text>, month: YearMonth, name: Str) -> Sheet {
   claim if succeeds { result.reader.owner == caller.id }
+  claim if succeeds and state.hidden_seals.row((result.month, result.name)) is not none {
+    state.months.row(result.month) is some(plan) and plan.phase is not :open
+  }
 
-  seat = error.found(state.seats.get((month, name)))
-  if seat.member != caller.id { fail error.not_found() }
+  seat = own_seat(state, caller.id, month, name)
+  if state.hidden_seals.has((month, name)) and not state.is_closed(month) {
+    fail error.conflict(
+      "Your account was reset, so these targets are hidden until the month is closed.",
+      code: "hidden_by_reset",
+    )
+  }
+
   Sheet { month, name, territory: seat.territory, reader: private_rows.read_as(caller.id) }
+}
+
+// The manager who resets an account could be the one who signs in to it next. So what it has sealed
+// so far is hidden from the account itself, until each month is closed.
+pub fn hide_seals(edit state: State, name: Str) {
+  claim every month: YearMonth {
+    if state.seals.row((month, name)) is not none
+        and state.months.row(month)?.phase is some(:open) {
+      state.hidden_seals.row((month, name)) is not none
+    }
+  }
+
+  claim every key: (YearMonth, Text) {
+    if (old state).hidden_seals.row(key) is not none { state.hidden_seals.row(key) is not none }
+  }
+
+  for month in state.months.all().keys() {
+    if state.seals.has((month, name)) and not state.is_closed(month) {
+      state.hidden_seals.put((month, name), HiddenSeal {})
+    }
+  }
 }
 
 // Anyone's sheet, for a manager or for a total. Closing the month is what breaks the seals.

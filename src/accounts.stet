@@ -7,6 +7,7 @@ import server/http { Anyone, NoLimit, Request, Response, SignedIn, Staff }
 import server/members { Member, Members }
 import server/password_reset
 import server/verbs { Verbs }
+import ./access
 import ./state { Code, database, manager_role }
 
 pub fn add_routes(edit router: http.Router<Text>) {
@@ -44,9 +45,14 @@ fn invite(manager: Staff<Text>, request: Request, invitation: Invitation) -> Res
 // for a forgotten password, since the service sends no mail.
 fn reset(manager: Staff<Text>, request: Request, name: Str) -> Response {
   code = auth.new_token()
-  database.write(request, manager, (_, tx) => {
+  database.write(request, manager, (state, tx) => {
     permission = members.as_staff(manager)
     known = error.found(find_salesperson(tx.members, name))
+    access.hide_seals(edit state, known.name)
+
+    // A repeat of the request that sealed them would confirm a guess at the targets.
+    while tx.remove_idempotency_keys(known.id) {}
+
     members.set_password(edit tx, known.id, members.no_password(), permission, database)
     members.enable(edit tx, known.id, permission, database)
     _ = password_reset.invite_by_hand(edit tx, known.name, code, permission, database)

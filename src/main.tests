@@ -232,6 +232,76 @@ test "before closing, nobody else sees a sealed target" with scenarios {
 
 fn close(team: Team) { expect team.meg.post("{april}/close", "").status() == 204 }
 
+// Resets someone's account, and signs in with the code in their place.
+fn take_over(manager: TestClient, name: Str) -> TestClient {
+  code = manager.post("/people/{name}/reset", "").text_at("code")
+  expect join(code, "{name} password").status() == 204
+  log_in(name)
+}
+
+test "resetting an account hides what it has sealed until the month is closed" with scenarios {
+  with_plan(team => {
+    expect seal(team.ann, soap: 300).status() == 201
+    expect seal(team.cy, soap: 150).status() == 201
+    _ = take_over(team.meg, "ann")
+    thief = take_over(team.meg, "ann")
+    for page in ["targets", "shares", "statement", "adjustments", "what-if/soap"] {
+      expect thief.get("{april}/people/ann/{page}").text_at("error") == "hidden_by_reset"
+    }
+
+    expect seal(thief, soap: 300).text_at("error") == "already_sealed"
+    expect team.cy.get("{april}/people/cy/targets").int_at("targets.soap") == 150
+
+    close(team)
+    for reader in [thief, team.meg] {
+      expect reader.get("{april}/people/ann/targets").int_at("targets.soap") == 300
+    }
+  })
+}
+
+test "a reset hides every open month's seal, but not one that's made afterward" with scenarios {
+  with_plan(team => {
+    choice = `{"revision":1,"targets":{"soap":7,"tea":0}}`
+    later_months = ["/months/2027-05", "/months/2027-06"]
+    for month in later_months {
+      expect team.meg.put(month, plan).status() == 200
+      expect team.ann.put("{month}/people/ann/targets", choice).status() == 201
+    }
+
+    ann = take_over(team.meg, "ann")
+    expect seal(ann, soap: 300).status() == 201
+    expect ann.get("{april}/people/ann/targets").int_at("targets.soap") == 300
+    for month in later_months {
+      expect ann.get("{month}/people/ann/targets").text_at("error") == "hidden_by_reset"
+    }
+  })
+}
+
+test "after a reset, repeating a seal's idempotency key doesn't confirm a guess" with scenarios {
+  with_plan(team => {
+    for _ in 0..2 {
+      expect seal(team.ann.with_header("idempotency-key", "april"), soap: 300).status() == 201
+    }
+
+    thief = take_over(team.meg, "ann").with_header("idempotency-key", "april")
+    for guess in [200, 300] {
+      expect seal(thief, guess).text_at("error") == "already_sealed"
+    }
+  })
+}
+
+test "a seal that races a reset is refused or hidden" with scenarios {
+  with_plan(team => {
+    replies = simulate(only: [], () => tasks.map_index(2, i => {
+      if i == 0 { seal(team.ann, soap: 300) } else { team.meg.post("/people/ann/reset", "") }
+    }))
+
+    expect join(replies[1].text_at("code"), "ann password").status() == 204
+    seen = log_in("ann").get("{april}/people/ann/targets")
+    expect (replies[0].status(), seen.status()) is (201, 409) | (401, 404)
+  })
+}
+
 test "closing totals the targets by territory, and shares out what's missing" with scenarios {
   with_plan(team => {
     expect seal(team.ann, soap: 300, tea: 60).status() == 201

@@ -36,6 +36,9 @@ pub data Territory { salespeople: List<Text>, goals: Map<Text, Units> }
 // A salesperson's place in one month's plan. `member` is the id of their account.
 pub data Seat { member: Text, territory: Text }
 
+// Marks a seal whose owner's account was reset while its month was open. Its key is the seal's.
+pub data HiddenSeal {}
+
 // A month, a salesperson and a product.
 pub type LineKey = (YearMonth, Text, Text)
 
@@ -71,6 +74,7 @@ pub type State {
   pub territories: store.Table<(YearMonth, Text), Territory> = store.Table(),
   pub seats: store.Table<(YearMonth, Text), Seat> = store.Table(),
   pub seals: store.Table<(YearMonth, Text), Moment> = store.Table(),
+  pub hidden_seals: store.Table<(YearMonth, Text), HiddenSeal> = store.Table(),
   pub lines: store.Table<LineKey, Private<Line>> = store.Table(),
   pub sales: store.Table<Text, Sale> = store.Table(),
   pub returns: store.Table<Text, Return> = store.Table(),
@@ -141,6 +145,7 @@ pub State is saved_state.Stored {
       territories: _,
       seats: _,
       seals,
+      hidden_seals,
       lines,
       sales,
       returns,
@@ -167,6 +172,10 @@ pub State is saved_state.Stored {
     targets_kept = seals.all_old_rows(before.seals, _ => false)
       and lines.all_changes(before.lines, (_, was, now) => keeps_target(was, now))
     tx.guard_rule("a sealed target and its rates never change", targets_kept)
+
+    stays_hidden = hidden_seals.all_old_rows(before.hidden_seals, _ => false)
+    keeps_hidden = tx.keeps_rule("a seal that a reset has hidden stays hidden", stays_hidden)
+    proved require keeps_hidden
 
     own_targets = lines.all_changes(before.lines, (key, was, now) => {
       was is not none or (now is some(stored) and is_fair_start(before, tx, key, stored))

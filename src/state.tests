@@ -60,6 +60,14 @@ test "a target is sealed by its owner, in time, at the plan's rates" {
   expect broken_by("bo", sample(), state => seal(edit state, "bo", 200, better)).contains("rates")
 }
 
+test "a seal that a reset has hidden stays hidden" {
+  var state = sample()
+  key = (april, "ann")
+  expect broken_by("meg", state, changed => changed.hidden_seals.put(key, HiddenSeal {})) == ""
+  state.hidden_seals.put(key, HiddenSeal {})
+  expect broken_by("meg", state, changed => changed.hidden_seals.remove(key)).contains("hidden")
+}
+
 fn set_phase(edit state: State, phase: Phase) {
   _ = state.months.update(april, month => { month.phase = phase })
 }

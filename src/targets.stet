@@ -65,7 +65,7 @@ fn seal(
   choice: Choice,
 ) -> Response {
   database.write(request, caller, (state, tx) => {
-    _ = access.own_sheet(state, caller, month, name)
+    _ = access.own_seat(state, tx.user_id, month, name)
     plan = error.found(state.months.get(month))
     if state.seals.has((month, name)) {
       fail error.conflict("Your targets are already sealed.", code: "already_sealed")
