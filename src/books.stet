@@ -15,6 +15,14 @@ pub fn record(
   figures: Figures,
   cause: Cause,
 ) {
+  spec key = (sheet.month, sheet.name, product)
+  claim state.lines.differs_only_at((old state).lines, key)
+  claim state.line(key) is some(now) and now.figures == figures
+  claim state.target(key) == (old state).target(key)
+  claim state.line(key)?.rates
+    == ((old state).line(key)?.rates else state.rates.row((sheet.month, product)))
+  claim is_accounted_for(old state, state, key, cause)
+
   line_key: LineKey = (sheet.month, sheet.name, product)
   var line = sheet.line(state, product)
   if state.is_settled(sheet.month) {
@@ -29,4 +37,23 @@ pub fn record(
   }
 
   state.lines.put(line_key, Private(sheet.member(), line))
+}
+
+// Before a month is settled, a change to a line goes into its on-time bonus. After that, it leaves
+// the on-time bonus alone, and adds just one adjustment, for the difference that it made.
+pub spec fn is_accounted_for(before: State, after: State, key: LineKey, cause: Cause) -> Bool {
+  (month, name, _) = key
+  line = after.line(key) else return false
+  if before.months.row(month)?.phase is not some(:settled) {
+    return line.on_time == after.bonus(key) and identical(after.adjustments, before.adjustments)
+  }
+
+  line.on_time == (before.line(key)?.on_time else 0) and any id: Text {
+    after.adjustments.differs_only_at(before.adjustments, (month, name, id))
+      and before.adjustment((month, name, id)) is none
+      and after.adjustment((month, name, id)) is some(late)
+      and late.line_key == key
+      and late.cause == cause
+      and late.amount == after.bonus(key) - before.bonus(key)
+  }
 }

@@ -1,7 +1,7 @@
 // Taking in sales and returns. Each has the sender's own id, which is kept for good, so sending it
 // again never counts it twice.
 import json { Json }
-import time { Date }
+import time { Date, YearMonth }
 import server/http { Request, Response, Staff }
 import server/saved_state { Tx }
 import server/verbs { Verbs }
@@ -10,7 +10,7 @@ import ./books
 import ./formula { Units }
 import ./line { Figures }
 import ./refusals { bad_field, clash }
-import ./state { Code, database, Quantity, Return, Sale, State }
+import ./state { Code, database, LineKey, Quantity, Return, Sale, State }
 
 pub fn add_routes(edit router: http.Router<Text>) {
   router.with(http.Options { max_body: 1 << 20 }, group => {
@@ -42,6 +42,14 @@ fn add_sale(edit state: State, edit tx: Tx, new: NewSale, field: Str) -> Bool {
   claim if (old state).sales.row(new.id) is not none { identical(state, old state) }
   claim if succeeds {
     state.sales.row(new.id) is some(saved) and saved.units == new.units
+  }
+
+  // A new sale adds its units to the line for its own month, and touches no other line.
+  spec key = (month_of(new.date), new.salesperson, new.product)
+  claim if succeeds and (old state).sales.row(new.id) is none {
+    state.lines.differs_only_at((old state).lines, key)
+      and state.line(key)?.figures.sold == ((old state).line(key)?.figures.sold else 0) + new.units
+      and books.is_accounted_for(old state, state, key, :sale(new.id))
   }
 
   sale = Sale {
@@ -99,8 +107,18 @@ fn add_returns(manager: Staff<Text>, request: Request, batch: NewReturns) -> Res
 fn add_return(edit state: State, edit tx: Tx, new: NewReturn, field: Str) -> Bool {
   claim if (old state).returns.row(new.id) is not none { identical(state, old state) }
   claim if succeeds {
-    state.returns.row(new.id) is some(saved) and saved.units == new.units
+    state.returns.row(new.id) is some(saved) and saved.sale == new.sale and saved.units == new.units
   }
+
+  // A new return takes its units off the line for its sale's month, and touches no other line.
+  claim if succeeds and (old state).returns.row(new.id) is none {
+    (old state).sales.row(new.sale) is some(sale)
+      and takes_back(old state, state, line_of(sale), new.units)
+      and books.is_accounted_for(old state, state, line_of(sale), :returned(new.id))
+  }
+
+  // However late it is, it's accepted if its sale has that many units left.
+  claim if is_valid_return(old state, new) { succeeds and result }
 
   if state.returns.get(new.id) is some(known) {
     if known.sale != new.sale or known.units != new.units {
@@ -129,4 +147,49 @@ fn add_return(edit state: State, edit tx: Tx, new: NewReturn, field: Str) -> Boo
   lowered = Figures { ..figures, returned: figures.returned + new.units }
   books.record(edit state, edit tx, sheet, product, lowered, :returned(new.id))
   true
+}
+
+// Claims use these and not `Sale.line_key`, so that they'd notice a mistake in it.
+spec fn month_of(date: Date) -> YearMonth { YearMonth { year: date.year, month: date.month } }
+spec fn line_of(sale: Sale) -> LineKey { (month_of(sale.date), sale.salesperson, sale.product) }
+
+// The line has `units` more returned, and nothing else that its bonus depends on has changed.
+spec fn takes_back(before: State, after: State, key: LineKey, units: Int) -> Bool {
+  was = before.line(key) else return false
+  now = after.line(key) else return false
+  after.lines.differs_only_at(before.lines, key)
+    and (now.rates, now.target) == (was.rates, was.target)
+    and (now.figures.stock, now.figures.sold) == (was.figures.stock, was.figures.sold)
+    and now.figures.returned == was.figures.returned + units
+}
+
+spec fn is_valid_return(state: State, new: NewReturn) -> Bool {
+  sale = state.sales.row(new.sale) else return false
+  (month, name, _) = line_of(sale)
+  state.returns.row(new.id) is none
+    and new.units <= sale.units - sale.returned
+    and state.seats.row((month, name)) is not none
+    and state.months.row(month)?.phase is some(:closed | :settled)
+}
+
+// So the adjustment for a return never pays anyone.
+pub proof fn a_return_never_raises_a_bonus(
+  before: State,
+  after: State,
+  key: LineKey,
+  units: Quantity,
+) {
+  require takes_back(before, after, key, units)
+
+  claim after.bonus(key) <= before.bonus(key)
+
+  if before.line(key) is some(was) and after.line(key) is some(now) {
+    formula.selling_more_never_pays_less(
+      was.rates,
+      was.target,
+      was.figures.stock,
+      now.figures.net_sales(),
+      was.figures.net_sales(),
+    )
+  }
 }

@@ -3,8 +3,8 @@ import time { Date, YearMonth }
 import server/private_rows { Private }
 import server/saved_state { Tx }
 import server/store
-import ./formula { Money, Rates, Stock, Units }
-import ./line { Line }
+import ./formula { Bonus, Money, Rates, Stock, Units }
+import ./line { Figures, Line }
 
 // The name of a product or a territory. It appears in paths, so it needs no escaping.
 pub type Code = Text
@@ -109,9 +109,23 @@ pub fn State.days_out(self, month: YearMonth, territory: Str, product: Str) -> I
   @shortages.count_under((month, territory, product))
 }
 
+// What's stored for a salesperson's product, for claims to look at.
+pub spec fn State.line(self, key: LineKey) -> Line? {
+  if @lines.row(key) is some(stored) { inspect(stored) } else { none }
+}
+
+pub spec fn State.adjustment(self, key: (YearMonth, Text, Text)) -> Adjustment? {
+  if @adjustments.row(key) is some(stored) { inspect(stored) } else { none }
+}
+
 // Someone who didn't seal has a target of 0.
-pub spec fn State.target(self, key: LineKey) -> Int {
-  if @lines.row(key) is some(stored) { inspect(stored).target } else { 0 }
+pub spec fn State.target(self, key: LineKey) -> Int { @line(key)?.target else 0 }
+
+// What the formula gives for a stored line.
+pub spec fn State.bonus(self, key: LineKey) -> Bonus {
+  line = @line(key) else return 0
+  Figures { stock, sold, returned } = line.figures
+  formula.bonus(line.rates, line.target, stock, sold - returned)
 }
 
 pub fn full_stock(month: YearMonth) -> Stock {
@@ -264,6 +278,8 @@ fn plans_change_only_if(before: State, after: State, may_change: fn(YearMonth) -
 
 // Only for the rules, which have to look inside everyone's rows.
 fn inspect<T: Copy + Owned>(stored: Private<T>) -> T {
+  claim never panics
+
   stored.read(private_rows.read_as(stored.owner)) else panic("an owner can read their own row")
 }
 
