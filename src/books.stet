@@ -2,6 +2,7 @@
 import server/private_rows { Private }
 import server/saved_state { Tx }
 import ./access { Sheet }
+import ./invariants
 import ./line { Figures }
 import ./state { Adjustment, Cause, LineKey, State }
 
@@ -22,6 +23,11 @@ pub fn record(
   claim state.line(key)?.rates
     == ((old state).line(key)?.rates else state.rates.row((sheet.month, product)))
   claim is_accounted_for(old state, state, key, cause)
+  claim invariants.keeps_adjustments(old state, state)
+  claim if state.is_closed(sheet.month)
+      and state.seats.row((sheet.month, sheet.name))?.member == sheet.member() {
+    invariants.keeps_terms(old state, state, key)
+  }
 
   line_key: LineKey = (sheet.month, sheet.name, product)
   var line = sheet.line(state, product)

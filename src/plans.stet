@@ -9,6 +9,7 @@ import server/verbs { Verbs }
 import ./access
 import ./accounts
 import ./formula { Rates, Units }
+import ./invariants
 import ./refusals { bad_field }
 import ./state { Code, database, Month, Phase, Seat, State, Territory }
 
@@ -43,16 +44,28 @@ fn publish(manager: Staff<Text>, request: Request, month: YearMonth, plan: NewPl
 
     revision = (state.months.get(month)?.revision else 0) + 1
     state.months.put(month, Month { revision, seal_by })
-    _ = state.rates.remove_range(:under(month))
-    _ = state.territories.remove_range(:under(month))
-    _ = state.seats.remove_range(:under(month))
-    for product, rates in plan.products { state.rates.insert((month, product), rates) }
-    for name, territory in plan.territories {
-      add_territory(edit state, tx.members, month, name, territory)
-    }
-
+    replace_plan(edit state, tx.members, month, plan)
     http.json_of(200, Published { revision, seal_by })
   })
+}
+
+fn replace_plan(edit state: State, people: Members, month: YearMonth, plan: NewPlan) {
+  claim invariants.only_planned(old state, state, month)
+
+  _ = state.rates.remove_range(:under(month))
+  _ = state.territories.remove_range(:under(month))
+  _ = state.seats.remove_range(:under(month))
+  for product, rates in plan.products {
+    invariant invariants.only_planned(old state, state, month)
+
+    state.rates.insert((month, product), rates)
+  }
+
+  for name, territory in plan.territories {
+    invariant invariants.only_planned(old state, state, month)
+
+    add_territory(edit state, people, month, name, territory)
+  }
 }
 
 fn add_territory(
@@ -62,6 +75,8 @@ fn add_territory(
   name: Str,
   new: NewTerritory,
 ) {
+  claim invariants.only_planned(old state, state, month)
+
   var territory = Territory { salespeople: [], goals: Map() }
   for product, goal in new.goals {
     if not state.rates.has((month, product)) {
@@ -72,6 +87,8 @@ fn add_territory(
   }
 
   for at, given_name in new.salespeople {
+    invariant invariants.only_planned(old state, state, month)
+
     field = "territories.{name}.salespeople[{at}]"
     member = accounts.find_salesperson(people, given_name)
       else fail bad_field(field, "isn't a salesperson's name")

@@ -8,6 +8,7 @@ import server/verbs { Verbs }
 import ./access
 import ./books
 import ./formula { Units }
+import ./invariants
 import ./line { Figures }
 import ./refusals { bad_field, clash }
 import ./state { Code, database, LineKey, Quantity, Return, Sale, State }
@@ -28,11 +29,15 @@ data Receipt is Json { recorded: Size, repeated: Size }
 // A batch is saved whole or not at all.
 fn add_sales(manager: Staff<Text>, request: Request, batch: NewSales) -> Response {
   database.write(request, manager, (state, tx) => {
+    spec start = state
     var recorded = 0
     for at, sale in batch.sales {
+      invariant invariants.only_counted(start, state)
+
       if add_sale(edit state, edit tx, sale, "sales[{at}]") { recorded += 1 }
     }
 
+    proof invariants.counted_units_add_up(start, state)
     http.json_of(200, Receipt { recorded, repeated: batch.sales.size - recorded })
   })
 }
@@ -48,9 +53,11 @@ fn add_sale(edit state: State, edit tx: Tx, new: NewSale, field: Str) -> Bool {
   spec key = (month_of(new.date), new.salesperson, new.product)
   claim if succeeds and (old state).sales.row(new.id) is none {
     state.lines.differs_only_at((old state).lines, key)
-      and state.line(key)?.figures.sold == ((old state).line(key)?.figures.sold else 0) + new.units
+      and state.sold(key) == (old state).sold(key) + new.units
       and books.is_accounted_for(old state, state, key, :sale(new.id))
   }
+
+  claim invariants.only_counted(old state, state)
 
   sale = Sale {
     salesperson: new.salesperson,
@@ -94,11 +101,15 @@ data NewReturns is Json { returns: List<NewReturn> where it.size <= 1_000 }
 
 fn add_returns(manager: Staff<Text>, request: Request, batch: NewReturns) -> Response {
   database.write(request, manager, (state, tx) => {
+    spec start = state
     var recorded = 0
     for at, back in batch.returns {
+      invariant invariants.only_counted(start, state)
+
       if add_return(edit state, edit tx, back, "returns[{at}]") { recorded += 1 }
     }
 
+    proof invariants.counted_units_add_up(start, state)
     http.json_of(200, Receipt { recorded, repeated: batch.returns.size - recorded })
   })
 }
@@ -119,6 +130,7 @@ fn add_return(edit state: State, edit tx: Tx, new: NewReturn, field: Str) -> Boo
 
   // However late it is, it's accepted if its sale has that many units left.
   claim if is_valid_return(old state, new) { succeeds and result }
+  claim invariants.only_counted(old state, state)
 
   if state.returns.get(new.id) is some(known) {
     if known.sale != new.sale or known.units != new.units {

@@ -7,8 +7,9 @@ import server/saved_state { Tx }
 import server/verbs { Verbs }
 import ./access
 import ./books
+import ./invariants
 import ./refusals { not_closed }
-import ./state { Cause, database, Shortage, State }
+import ./state { Cause, database, LineKey, Shortage, State }
 
 pub fn add_routes(edit router: http.Router<Text>) {
   router.write("PUT /shortages/:territory/:product/:date", report)
@@ -43,6 +44,9 @@ fn mark_day(
   date: Date,
   is_out: Bool,
 ) {
+  claim invariants.only_reported(old state, state)
+  claim every key: LineKey { has_same_units(old state, state, key) }
+
   month = date.year_month()
   salespeople = error.found(state.territories.get((month, territory))).salespeople
   _ = error.found(state.rates.get((month, product)))
@@ -55,9 +59,16 @@ fn mark_day(
   cause: Cause = if is_out { :shortage(date) } else { :shortage_withdrawn(date) }
   days_out = state.days_out(month, territory, product)
   for name in salespeople {
+    invariant invariants.only_reported(old state, state)
+    invariant every each: LineKey { has_same_units(old state, state, each) }
+
     sheet = access.unsealed_sheet(state, month, name)
     var figures = copy sheet.line(state, product).figures
     figures.stock.days_out = days_out
     books.record(edit state, edit tx, sheet, product, figures, cause)
   }
+}
+
+spec fn has_same_units(before: State, after: State, key: LineKey) -> Bool {
+  after.sold(key) == before.sold(key) and after.returned(key) == before.returned(key)
 }

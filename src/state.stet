@@ -121,6 +121,9 @@ pub spec fn State.adjustment(self, key: (YearMonth, Text, Text)) -> Adjustment? 
 // Someone who didn't seal has a target of 0.
 pub spec fn State.target(self, key: LineKey) -> Int { @line(key)?.target else 0 }
 
+pub spec fn State.sold(self, key: LineKey) -> Int { @line(key)?.figures.sold else 0 }
+pub spec fn State.returned(self, key: LineKey) -> Int { @line(key)?.figures.returned else 0 }
+
 // What the formula gives for a stored line.
 pub spec fn State.bonus(self, key: LineKey) -> Bonus {
   line = @line(key) else return 0
@@ -181,11 +184,13 @@ pub State is saved_state.Stored {
     proved require keeps_order
 
     plan_kept = plans_change_only_if(before, after, month => not before.is_plan_fixed(month))
-    tx.guard_rule("a plan is fixed once a target is sealed", plan_kept)
+    keeps_plan = tx.keeps_rule("a plan is fixed once a target is sealed", plan_kept)
+    proved require keeps_plan
 
     targets_kept = seals.all_old_rows(before.seals, _ => false)
       and lines.all_changes(before.lines, (_, was, now) => keeps_target(was, now))
-    tx.guard_rule("a sealed target and its rates never change", targets_kept)
+    keeps_targets = tx.keeps_rule("a sealed target and its rates never change", targets_kept)
+    proved require keeps_targets
 
     stays_hidden = hidden_seals.all_old_rows(before.hidden_seals, _ => false)
     keeps_hidden = tx.keeps_rule("a seal that a reset has hidden stays hidden", stays_hidden)
@@ -195,38 +200,26 @@ pub State is saved_state.Stored {
       was is not none or (now is some(stored) and is_fair_start(before, tx, key, stored))
     })
 
-    tx.guard_rule(
+    is_sealed_fairly = tx.keeps_rule(
       "a target is sealed by its owner, once, in time, at the plan's rates",
       own_targets,
     )
+    proved require is_sealed_fairly
 
     sales_kept = returns.all_old_rows(before.returns, _ => false)
       and sales.all_changes(before.sales, (_, was, now) => keeps_sale(was, now))
     keeps_history = tx.keeps_rule("a sale or a return is never changed or forgotten", sales_kept)
     proved require keeps_history
 
-    sales_add_up = sales.totals_match(
-      before.sales,
-      key: sale => sale.line_key(),
-      amount: sale => sale.units,
-      totals: lines,
-      totals_before: before.lines,
-      total: stored => inspect(stored).figures.sold,
-    )
-    tx.guard_rule("each sale counts once, in its own month", sales_add_up)
+    counts_sales_once =
+      tx.keeps_rule("each sale counts once, in its own month", sales_add_up(before, after))
+    proved require counts_sales_once
 
-    returns_add_up = returns.all_changes(before.returns, (_, _, now) => {
-      now is some(back) and sales.get(back.sale) is some(sale) and sale.line_key() == back.line_key
-    })
-      and returns.totals_match(
-        before.returns,
-        key: back => back.line_key,
-        amount: back => back.units,
-        totals: lines,
-        totals_before: before.lines,
-        total: stored => inspect(stored).figures.returned,
-      )
-    tx.guard_rule("each return counts once, in the month of its sale", returns_add_up)
+    counts_returns_once = tx.keeps_rule(
+      "each return counts once, in the month of its sale",
+      returns_follow_sales(before, after) and returns_add_up(before, after),
+    )
+    proved require counts_returns_once
 
     // With Sale's `where`, this keeps a sale's returns within its units.
     returns_fit = returns.totals_match(
@@ -253,7 +246,9 @@ pub State is saved_state.Stored {
         not before.is_settled(month) or on_time_bonus(was) == on_time_bonus(now)
       })
 
-    tx.guard_rule("a settled bonus or an adjustment is never rewritten", settled_kept)
+    keeps_settled =
+      tx.keeps_rule("a settled bonus or an adjustment is never rewritten", settled_kept)
+    proved require keeps_settled
 
     adjustments_add_up = adjustments.totals_match(
       before.adjustments,
@@ -276,11 +271,51 @@ fn plans_change_only_if(before: State, after: State, may_change: fn(YearMonth) -
     and after.seats.all_changes(before.seats, ((month, _), _, _) => may_change(month))
 }
 
+pub fn sales_add_up(before: State, after: State) -> Bool {
+  after.sales.totals_match(
+    before.sales,
+    key: sale => sale.line_key(),
+    amount: sale => sale.units,
+    totals: after.lines,
+    totals_before: before.lines,
+    total: units_sold,
+  )
+}
+
+pub fn returns_add_up(before: State, after: State) -> Bool {
+  after.returns.totals_match(
+    before.returns,
+    key: back => back.line_key,
+    amount: back => back.units,
+    totals: after.lines,
+    totals_before: before.lines,
+    total: units_returned,
+  )
+}
+
+pub fn returns_follow_sales(before: State, after: State) -> Bool {
+  after.returns.all_changes(before.returns, (_, _, now) => {
+    now is some(back)
+      and after.sales.get(back.sale) is some(sale)
+      and sale.line_key() == back.line_key
+  })
+}
+
 // Only for the rules, which have to look inside everyone's rows.
 fn inspect<T: Copy + Owned>(stored: Private<T>) -> T {
   claim never panics
 
   stored.read(private_rows.read_as(stored.owner)) else panic("an owner can read their own row")
+}
+
+// These are for `totals_match`, where a proof can't follow `inspect` because of its `panic`. An
+// owner can read their own row, so they never get to the `else`.
+fn units_sold(stored: Private<Line>) -> Int {
+  stored.read(private_rows.read_as(stored.owner))?.figures.sold else 0
+}
+
+fn units_returned(stored: Private<Line>) -> Int {
+  stored.read(private_rows.read_as(stored.owner))?.figures.returned else 0
 }
 
 fn keeps_target(was: Private<Line>?, now: Private<Line>?) -> Bool {

@@ -7,9 +7,10 @@ import server/private_rows { Private }
 import server/verbs { Verbs }
 import ./access
 import ./formula { Bonus, Stock, Units }
+import ./invariants
 import ./line { Line }
 import ./refusals { bad_field }
-import ./state { Code, database, full_stock }
+import ./state { Code, database, full_stock, State }
 
 pub fn add_routes(edit router: http.Router<Text>) {
   router.read("GET /months/:month/preview/:product", preview)
@@ -83,18 +84,37 @@ fn seal(
       fail bad_field("targets", "must have one target for each of the plan's products")
     }
 
-    var sealed = Sealed { sealed_at: tx.now, targets: Map() }
-    for product, target in choice.targets {
-      rates = state.rates.get((month, product))
-        else fail bad_field("targets.{product}", "isn't one of the plan's products")
-      line = Line(rates, target, full_stock(month))
-      state.lines.insert((month, name, product), Private(tx.user_id, line))
-      sealed.targets[product] = target
-    }
-
+    add_lines(edit state, month, name, tx.user_id, choice.targets)
     state.seals.insert((month, name), tx.now)
+    var sealed = Sealed { sealed_at: tx.now, targets: Map() }
+    for product, target in choice.targets { sealed.targets[product] = target }
     http.json_of(201, sealed)
   })
+}
+
+fn add_lines(
+  edit state: State,
+  month: YearMonth,
+  name: Str,
+  owner: Str,
+  targets: Map<Code, Units>,
+) {
+  claim invariants.only_sealed(old state, state, month, name, owner)
+  claim if succeeds {
+    every product, target in targets { state.target((month, name, product)) == target }
+  }
+
+  for product, target in targets {
+    invariant invariants.only_sealed(old state, state, month, name, owner)
+    invariant every each, units in targets {
+      _rest.has(each) or state.target((month, name, each)) == units
+    }
+
+    rates = state.rates.get((month, product))
+      else fail bad_field("targets.{product}", "isn't one of the plan's products")
+    line = Line(rates, target, full_stock(month))
+    state.lines.insert((month, name, product), Private(owner, line))
+  }
 }
 
 fn show(by: MaybeStaff<Text>, request: Request, month: YearMonth, name: Str) -> Sealed {

@@ -1,0 +1,130 @@
+// What the loops that edit many rows keep true. The proofs of `State.rules` rest on these, and none
+// of this runs.
+import time { YearMonth }
+import ./line { Figures }
+import ./state { full_stock, LineKey, returns_add_up, returns_follow_sales, sales_add_up, State }
+
+// What any number of reports leave alone.
+pub spec fn only_reported(before: State, after: State) -> Bool {
+  keeps_adjustments(before, after)
+    and after.lines.has_same_origin(before.lines)
+    and every key: LineKey { keeps_terms(before, after, key) }
+}
+
+pub spec fn keeps_adjustments(before: State, after: State) -> Bool {
+  after.adjustments.has_same_origin(before.adjustments) and every key: (YearMonth, Text, Text) {
+    if before.adjustments.row(key) is some(was) { after.adjustments.row(key) == was }
+  }
+}
+
+// A line keeps its owner, its target, its rates and any settled bonus. One that's new belongs to
+// someone who didn't seal.
+pub spec fn keeps_terms(before: State, after: State, key: LineKey) -> Bool {
+  (month, name, product) = key
+  now = after.lines.row(key) else return before.lines.row(key) is none
+  has_same_terms = if before.lines.row(key) is some(was) {
+    now.owner == was.owner and after.line(key)?.rates == before.line(key)?.rates
+  } else {
+    before.is_closed(month)
+      and before.seats.row((month, name))?.member == now.owner
+      and after.line(key)?.rates == before.rates.row((month, product))
+  }
+
+  has_same_terms
+    and after.target(key) == before.target(key)
+    and if before.is_settled(month) {
+      after.line(key)?.on_time == (before.line(key)?.on_time else 0)
+    }
+}
+
+// What any number of sales and returns do.
+pub spec fn only_counted(before: State, after: State) -> Bool {
+  only_reported(before, after) and sales_counted(before, after) and returns_counted(before, after)
+}
+
+pub proof fn counted_units_add_up(before: State, after: State) {
+  require only_counted(before, after)
+
+  claim sales_add_up(before, after) by { counted_sales_add_up(before, after) }
+  claim returns_add_up(before, after) and returns_follow_sales(before, after) by {
+    counted_returns_add_up(before, after)
+  }
+}
+
+// Each line's units have moved by as much as the sales that belong to it.
+spec fn sales_counted(before: State, after: State) -> Bool {
+  after.sales.has_same_origin(before.sales)
+    and after.lines.has_same_origin(before.lines)
+    and every key: LineKey {
+      after.sold(key) - before.sold(key)
+        == after.sales.sum_change(before.sales, sale => if sale.line_key() == key {
+          Int(sale.units)
+        } else {
+          0
+        })
+    }
+}
+
+proof fn counted_sales_add_up(before: State, after: State) {
+  require sales_counted(before, after)
+
+  claim sales_add_up(before, after) by { unfold sales_add_up }
+}
+
+// The same for returns, each of which is also on its sale's line.
+spec fn returns_counted(before: State, after: State) -> Bool {
+  after.returns.has_same_origin(before.returns)
+    and after.lines.has_same_origin(before.lines)
+    and (every key: LineKey {
+      after.returned(key) - before.returned(key)
+        == after.returns.sum_change(before.returns, back => if back.line_key == key {
+          Int(back.units)
+        } else {
+          0
+        })
+    })
+    and every id: Text {
+      identical(after.returns.row(id), before.returns.row(id))
+        or (after.returns.row(id) is some(back)
+          and after.sales.row(back.sale) is some(sale)
+          and sale.line_key() == back.line_key)
+    }
+}
+
+proof fn counted_returns_add_up(before: State, after: State) {
+  require returns_counted(before, after)
+
+  claim returns_add_up(before, after)
+  claim returns_follow_sales(before, after)
+}
+
+// No other month's plan has changed.
+pub spec fn only_planned(before: State, after: State, month: YearMonth) -> Bool {
+  every key: (YearMonth, Text) {
+    key.0 == month
+      or (identical(after.rates.row(key), before.rates.row(key))
+        and identical(after.territories.row(key), before.territories.row(key))
+        and identical(after.seats.row(key), before.seats.row(key)))
+  }
+}
+
+// The only lines that differ are new ones for this person, at the plan's rates and with no figures.
+pub spec fn only_sealed(
+  before: State,
+  after: State,
+  month: YearMonth,
+  name: Str,
+  owner: Str,
+) -> Bool {
+  after.lines.has_same_origin(before.lines) and every key: LineKey {
+    identical(after.lines.row(key), before.lines.row(key))
+      or (before.lines.row(key) is none
+        and key.0 == month
+        and key.1 == name
+        and after.lines.row(key)?.owner == owner
+        and after.line(key) is some(line)
+        and before.rates.row((month, key.2)) == line.rates
+        and line.on_time == 0
+        and line.figures == Figures { stock: full_stock(month) })
+  }
+}
