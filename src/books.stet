@@ -23,6 +23,7 @@ pub fn record(
   claim state.line(key)?.rates
     == ((old state).line(key)?.rates else state.rates.row((sheet.month, product)))
   claim is_accounted_for(old state, state, key, cause)
+  claim if invariants.books_balance(old state) { invariants.books_balance(state) }
   claim invariants.keeps_adjustments(old state, state)
   claim if state.is_closed(sheet.month)
       and state.seats.row((sheet.month, sheet.name))?.member == sheet.member() {
@@ -54,7 +55,7 @@ pub spec fn is_accounted_for(before: State, after: State, key: LineKey, cause: C
     return line.on_time == after.bonus(key) and identical(after.adjustments, before.adjustments)
   }
 
-  line.on_time == (before.line(key)?.on_time else 0) and any id: Text {
+  line.on_time == before.on_time(key) and any id: Text {
     after.adjustments.differs_only_at(before.adjustments, (month, name, id))
       and before.adjustment((month, name, id)) is none
       and after.adjustment((month, name, id)) is some(late)

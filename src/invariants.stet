@@ -1,14 +1,26 @@
-// What the loops that edit many rows keep true. The proofs of `State.rules` rest on these, and none
-// of this runs.
+// What's true of every state that the routes can save, and what the loops that edit many rows keep
+// true. The proofs in `State.rules` rest on these, and none of this runs.
 import time { YearMonth }
 import ./line { Figures }
 import ./state { full_stock, LineKey, returns_add_up, returns_follow_sales, sales_add_up, State }
+
+// Each line's on-time bonus and its adjustments add up to what the formula gives. Until its month
+// is settled, the on-time bonus is all of it.
+pub spec fn books_balance(state: State) -> Bool {
+  every key: LineKey {
+    state.on_time(key).units + state.cents_adjusted(key) == state.bonus(key).units
+      and (state.is_settled(key.0) or state.on_time(key) == state.bonus(key))
+  }
+}
+
+pub proof fn a_new_store_balances() { claim books_balance(State {}) }
 
 // What any number of reports leave alone.
 pub spec fn only_reported(before: State, after: State) -> Bool {
   keeps_adjustments(before, after)
     and after.lines.has_same_origin(before.lines)
-    and every key: LineKey { keeps_terms(before, after, key) }
+    and (every key: LineKey { keeps_terms(before, after, key) })
+    and if books_balance(before) { books_balance(after) }
 }
 
 pub spec fn keeps_adjustments(before: State, after: State) -> Bool {
@@ -32,9 +44,7 @@ pub spec fn keeps_terms(before: State, after: State, key: LineKey) -> Bool {
 
   has_same_terms
     and after.target(key) == before.target(key)
-    and if before.is_settled(month) {
-      after.line(key)?.on_time == (before.line(key)?.on_time else 0)
-    }
+    and if before.is_settled(month) { after.on_time(key) == before.on_time(key) }
 }
 
 // What any number of sales and returns do.

@@ -4,6 +4,7 @@ import server/private_rows { Private }
 import server/saved_state { Tx }
 import server/store
 import ./formula { Bonus, Money, Rates, Stock, Units }
+import ./invariants
 import ./line { Figures, Line }
 
 // The name of a product or a territory. It appears in paths, so it needs no escaping.
@@ -123,6 +124,17 @@ pub spec fn State.target(self, key: LineKey) -> Int { @line(key)?.target else 0 
 
 pub spec fn State.sold(self, key: LineKey) -> Int { @line(key)?.figures.sold else 0 }
 pub spec fn State.returned(self, key: LineKey) -> Int { @line(key)?.figures.returned else 0 }
+pub spec fn State.on_time(self, key: LineKey) -> Bonus { @line(key)?.on_time else 0 }
+
+// The sum of all of a line's adjustments.
+pub spec fn State.cents_adjusted(self, key: LineKey) -> Int {
+  @adjustments.sum(stored => cents_toward(key, stored))
+}
+
+spec fn cents_toward(key: LineKey, stored: Private<Adjustment>) -> Int {
+  late = stored.read(private_rows.read_as(stored.owner)) else return 0
+  if late.line_key == key { late.amount.units } else { 0 }
+}
 
 // What the formula gives for a stored line.
 pub spec fn State.bonus(self, key: LineKey) -> Bonus {
@@ -262,6 +274,11 @@ pub State is saved_state.Stored {
       "the settled bonus and its adjustments add up to the formula's",
       adjustments_add_up,
     )
+
+    // That rule can't be proved from just any rows. What's proved is that the books always balance.
+    if not tx.skips_proof {
+      proved require if invariants.books_balance(before) { invariants.books_balance(after) }
+    }
   }
 }
 

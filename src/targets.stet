@@ -100,12 +100,14 @@ fn add_lines(
   targets: Map<Code, Units>,
 ) {
   claim invariants.only_sealed(old state, state, month, name, owner)
+  claim if invariants.books_balance(old state) { invariants.books_balance(state) }
   claim if succeeds {
     every product, target in targets { state.target((month, name, product)) == target }
   }
 
   for product, target in targets {
     invariant invariants.only_sealed(old state, state, month, name, owner)
+    invariant if invariants.books_balance(old state) { invariants.books_balance(state) }
     invariant every each, units in targets {
       _rest.has(each) or state.target((month, name, each)) == units
     }
