@@ -2,7 +2,9 @@
 // true. The proofs in `State.rules` rest on these, and none of this runs.
 import time { YearMonth }
 import ./line { Figures }
-import ./state { full_stock, LineKey, returns_add_up, returns_follow_sales, sales_add_up, State }
+import ./state {
+  calendar_days, full_stock, LineKey, returns_add_up, returns_follow_sales, sales_add_up, State,
+}
 
 // Each line's on-time bonus and its adjustments add up to what the formula gives. Until its month
 // is settled, the on-time bonus is all of it.
@@ -14,6 +16,42 @@ pub spec fn books_balance(state: State) -> Bool {
 }
 
 pub proof fn a_new_store_balances() { claim books_balance(State {}) }
+
+// Each line has its month's length, and the days without stock that were reported for its product
+// in its salesperson's territory. There are none until the month is closed.
+pub spec fn stock_is_true(state: State) -> Bool {
+  seats_match_territories(state)
+    and (every key: LineKey { has_reported_stock(state, key) })
+    and no_early_shortages(state)
+}
+
+pub proof fn a_new_store_has_true_stock() { claim stock_is_true(State {}) }
+
+pub spec fn has_reported_stock(state: State, key: LineKey) -> Bool {
+  (month, name, product) = key
+  days_out = state.line(key)?.figures.stock.days_out else 0
+  (if state.line(key) is some(line) { line.figures.stock.days == calendar_days(month) })
+    and (state.is_closed(month) or days_out == 0)
+    and if state.seats.row((month, name)) is some(seat) {
+      days_out == state.shortages.count_in(:under((month, seat.territory, product)))
+    }
+}
+
+spec fn no_early_shortages(state: State) -> Bool {
+  every group: (YearMonth, Text, Text) {
+    state.is_closed(group.0) or state.shortages.count_in(:under(group)) == 0
+  }
+}
+
+// A territory lists just the people whose seats are in it.
+pub spec fn seats_match_territories(state: State) -> Bool {
+  every key: (YearMonth, Text) {
+    every name: Text {
+      (state.territories.row(key) is some(found) and found.salespeople.has(name))
+        == (state.seats.row((key.0, name))?.territory == key.1)
+    }
+  }
+}
 
 // What any number of reports leave alone.
 pub spec fn only_reported(before: State, after: State) -> Bool {
@@ -49,7 +87,10 @@ pub spec fn keeps_terms(before: State, after: State, key: LineKey) -> Bool {
 
 // What any number of sales and returns do.
 pub spec fn only_counted(before: State, after: State) -> Bool {
-  only_reported(before, after) and sales_counted(before, after) and returns_counted(before, after)
+  only_reported(before, after)
+    and sales_counted(before, after)
+    and returns_counted(before, after)
+    and if stock_is_true(before) { stock_is_true(after) }
 }
 
 pub proof fn counted_units_add_up(before: State, after: State) {

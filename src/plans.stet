@@ -50,6 +50,10 @@ fn publish(manager: Staff<Text>, request: Request, month: YearMonth, plan: NewPl
 }
 
 fn replace_plan(edit state: State, people: Members, month: YearMonth, plan: NewPlan) {
+  claim if succeeds and invariants.seats_match_territories(old state) {
+    invariants.seats_match_territories(state)
+  }
+
   claim invariants.only_planned(old state, state, month)
 
   _ = state.rates.remove_range(:under(month))
@@ -62,6 +66,10 @@ fn replace_plan(edit state: State, people: Members, month: YearMonth, plan: NewP
   }
 
   for name, territory in plan.territories {
+    invariant if invariants.seats_match_territories(old state) {
+      invariants.seats_match_territories(state)
+    }
+
     invariant invariants.only_planned(old state, state, month)
 
     add_territory(edit state, people, month, name, territory)
@@ -75,6 +83,10 @@ fn add_territory(
   name: Str,
   new: NewTerritory,
 ) {
+  claim if succeeds and invariants.seats_match_territories(old state) {
+    invariants.seats_match_territories(state)
+  }
+
   claim invariants.only_planned(old state, state, month)
 
   var territory = Territory { salespeople: [], goals: Map() }
@@ -87,6 +99,14 @@ fn add_territory(
   }
 
   for at, given_name in new.salespeople {
+    invariant every key: (YearMonth, Text) {
+      if key.0 == month and territory.salespeople.has(key.1) {
+        (old state).seats.row(key) is none and state.seats.row(key)?.territory == name
+      } else {
+        identical(state.seats.row(key), (old state).seats.row(key))
+      }
+    }
+
     invariant invariants.only_planned(old state, state, month)
 
     field = "territories.{name}.salespeople[{at}]"

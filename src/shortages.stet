@@ -45,6 +45,7 @@ fn mark_day(
   is_out: Bool,
 ) {
   claim invariants.only_reported(old state, state)
+  claim if succeeds and invariants.stock_is_true(old state) { invariants.stock_is_true(state) }
   claim every key: LineKey { has_same_units(old state, state, key) }
 
   month = date.year_month()
@@ -58,8 +59,18 @@ fn mark_day(
 
   cause: Cause = if is_out { :shortage(date) } else { :shortage_withdrawn(date) }
   days_out = state.days_out(month, territory, product)
-  for name in salespeople {
+  for done, name in salespeople {
     invariant invariants.only_reported(old state, state)
+    invariant if invariants.stock_is_true(old state) {
+      every each: LineKey {
+        invariants.has_reported_stock(state, each)
+          or (each.0 == month
+            and each.2 == product
+            and salespeople[done..].has(each.1)
+            and state.line(each)?.figures.stock == (old state).line(each)?.figures.stock)
+      }
+    }
+
     invariant every each: LineKey { has_same_units(old state, state, each) }
 
     sheet = access.unsealed_sheet(state, month, name)

@@ -275,8 +275,10 @@ pub State is saved_state.Stored {
       adjustments_add_up,
     )
 
-    // That rule can't be proved from just any rows. What's proved is that the books always balance.
+    // The two rules that use `guard_rule` can't be proved from just any rows. These say the same of
+    // every state that a new store can reach.
     if not tx.skips_proof {
+      proved require if invariants.stock_is_true(before) { invariants.stock_is_true(after) }
       proved require if invariants.books_balance(before) { invariants.books_balance(after) }
     }
   }

@@ -65,6 +65,9 @@ fn seal(
   name: Str,
   choice: Choice,
 ) -> Response {
+  var targets = Map<Text, Units>()
+  for product, target in choice.targets { targets[product] = target }
+
   database.write(request, caller, (state, tx) => {
     _ = access.own_seat(state, tx.user_id, month, name)
     plan = error.found(state.months.get(month))
@@ -86,9 +89,7 @@ fn seal(
 
     add_lines(edit state, month, name, tx.user_id, choice.targets)
     state.seals.insert((month, name), tx.now)
-    var sealed = Sealed { sealed_at: tx.now, targets: Map() }
-    for product, target in choice.targets { sealed.targets[product] = target }
-    http.json_of(201, sealed)
+    http.json_of(201, Sealed { sealed_at: tx.now, targets })
   })
 }
 
@@ -101,6 +102,7 @@ fn add_lines(
 ) {
   claim invariants.only_sealed(old state, state, month, name, owner)
   claim if invariants.books_balance(old state) { invariants.books_balance(state) }
+  claim if invariants.stock_is_true(old state) { invariants.stock_is_true(state) }
   claim if succeeds {
     every product, target in targets { state.target((month, name, product)) == target }
   }
@@ -108,6 +110,7 @@ fn add_lines(
   for product, target in targets {
     invariant invariants.only_sealed(old state, state, month, name, owner)
     invariant if invariants.books_balance(old state) { invariants.books_balance(state) }
+    invariant if invariants.stock_is_true(old state) { invariants.stock_is_true(state) }
     invariant every each, units in targets {
       _rest.has(each) or state.target((month, name, each)) == units
     }
