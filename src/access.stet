@@ -3,7 +3,7 @@ import error
 import time { YearMonth }
 import server/http { MaybeStaff }
 import server/private_rows { Private, Reader }
-import ./line { Line }
+import ./line { Line, Pay }
 import ./refusals { not_closed }
 import ./state { Adjustment, database, full_stock, HiddenSeal, Month, Seat, State }
 
@@ -119,4 +119,17 @@ pub fn Sheet.line(self, state: State, product: Str) -> Line {
 
   rates = state.rates.get((@month, product)) else panic("the product is in the plan")
   Line(rates, 0, full_stock(@month))
+}
+
+pub fn Sheet.pay(self, state: State, products: [Text]) -> Pay {
+  claim state.pays(result, @month, @name, products)
+
+  var pay = Pay.zero()
+  for done, product in products {
+    invariant state.pays(pay, @month, @name, products[..done])
+
+    pay.add(@line(state, product).pay())
+  }
+
+  pay
 }

@@ -7,7 +7,7 @@ import server/verbs { Verbs }
 import ./access
 import ./formula { Units }
 import ./sharing
-import ./state { database, State, Territory }
+import ./state { are_distinct, database, State, Territory }
 
 pub fn add_routes(edit router: http.Router<Text>) {
   router.write("POST /months/:month/close", close)
@@ -78,12 +78,6 @@ fn coverage(state: State, month: YearMonth, territory: Territory, product: Str) 
   }
 
   Coverage { total, people }
-}
-
-spec fn are_distinct(names: [Text]) -> Bool {
-  every i in 0..names.size {
-    every j in 0..i { names[i] != names[j] }
-  }
 }
 
 data Totals is Json { territories: Map<Text, Map<Text, Total>> }

@@ -64,3 +64,22 @@ pub fn Pay.add(edit self, other: Pay) {
   @adjustments += other.adjustments
   @bonus += other.bonus
 }
+
+pub fn Pay.total(parts: [Pay]) -> Pay {
+  claim result.is_total_of(parts)
+
+  var total = Pay.zero()
+  for done, part in parts {
+    invariant total.is_total_of(parts[..done])
+
+    total.add(part)
+  }
+
+  total
+}
+
+pub spec fn Pay.is_total_of(self, parts: [Pay]) -> Bool {
+  @on_time.units == parts.sum(part => part.on_time.units)
+    and @adjustments.units == parts.sum(part => part.adjustments.units)
+    and @bonus.units == parts.sum(part => part.bonus.units)
+}

@@ -9,7 +9,7 @@ import ./access
 import ./formula { Money }
 import ./line { Pay }
 import ./refusals { not_closed }
-import ./state { Cause, database, Phase }
+import ./state { Cause, database, Phase, State }
 
 pub fn add_routes(edit router: http.Router<Text>) {
   router.write("POST /months/:month/settle", settle)
@@ -37,23 +37,37 @@ fn settle(manager: Staff<Text>, request: Request, month: YearMonth) -> Response 
   })
 }
 
-data Payroll is Json { phase: Phase, total: Pay, people: Map<Text, Pay> }
+pub data Payroll is Json { phase: Phase, total: Pay, people: Map<Text, Pay> }
 
 fn show_payroll(_: Staff<Text>, request: Request, month: YearMonth) -> Payroll {
-  database.read(request, state => {
-    phase = error.found(state.months.get(month)).phase
-    products = state.products(month)
-    var payroll = Payroll { phase, total: Pay.zero(), people: Map() }
-    for (_, name) in state.seats.all().under(month).keys() {
-      sheet = access.unsealed_sheet(state, month, name)
-      var pay = Pay.zero()
-      for product in products { pay.add(sheet.line(state, product).pay()) }
-      payroll.total.add(pay)
-      payroll.people[name] = pay
-    }
+  database.read(request, state => payroll(state, month))
+}
 
-    payroll
-  })
+pub fn payroll(state: State, month: YearMonth) -> Payroll {
+  claim if succeeds {
+    every name: Text {
+      result.people.has(name) == (state.seats.row((month, name)) is not none)
+    }
+  }
+
+  claim if succeeds {
+    every name, pay in result.people { state.pays(pay, month, name, state.products(month)) }
+  }
+
+  claim if succeeds { result.total.is_total_of(result.people.values()) }
+
+  phase = error.found(state.months.get(month)).phase
+  products = state.products(month)
+  seats = state.seats.all().under(month).keys()
+  var people = Map<Text, Pay>()
+  for done, (_, name) in seats {
+    invariant every each: Text { people.has(each) == seats[..done].has((month, each)) }
+    invariant every each, pay in people { state.pays(pay, month, each, products) }
+
+    people[name] = access.unsealed_sheet(state, month, name).pay(state, products)
+  }
+
+  Payroll { phase, total: Pay.total(people.values()), people }
 }
 
 data AdjustmentView { id: Text, at: Moment, product: Text, cause: Cause, amount: Money }

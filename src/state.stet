@@ -5,7 +5,7 @@ import server/saved_state { Tx }
 import server/store
 import ./formula { Bonus, Money, Rates, Stock, Units }
 import ./invariants
-import ./line { Figures, Line }
+import ./line { Figures, Line, Pay }
 
 // The name of a product or a territory. It appears in paths, so it needs no escaping.
 pub type Code = Text
@@ -98,7 +98,19 @@ pub fn State.is_plan_fixed(self, month: YearMonth) -> Bool {
 }
 
 pub fn State.products(self, month: YearMonth) -> List<Text> {
+  claim every product: Text {
+    result.has(product) == (@rates.row((month, product)) is not none)
+  }
+
+  claim are_distinct(result)
+
   @rates.all().under(month).keys().map(key => key.1)
+}
+
+pub spec fn are_distinct(names: [Text]) -> Bool {
+  every i in 0..names.size {
+    every j in 0..i { names[i] != names[j] }
+  }
 }
 
 // `name` has to come from the month's plan, as a seat's territory does.
@@ -120,7 +132,7 @@ pub spec fn State.adjustment(self, key: (YearMonth, Text, Text)) -> Adjustment? 
 }
 
 // Someone who didn't seal has a target of 0.
-pub spec fn State.target(self, key: LineKey) -> Int { @line(key)?.target else 0 }
+pub spec fn State.target(self, key: LineKey) -> Units { @line(key)?.target else 0 }
 
 pub spec fn State.sold(self, key: LineKey) -> Int { @line(key)?.figures.sold else 0 }
 pub spec fn State.returned(self, key: LineKey) -> Int { @line(key)?.figures.returned else 0 }
@@ -136,11 +148,30 @@ spec fn cents_toward(key: LineKey, stored: Private<Adjustment>) -> Int {
   if late.line_key == key { late.amount.units } else { 0 }
 }
 
+pub spec fn State.net_sales(self, key: LineKey) -> Units {
+  figures = @line(key)?.figures else return 0
+  figures.sold - figures.returned
+}
+
+pub spec fn State.stock(self, key: LineKey) -> Stock {
+  @line(key)?.figures.stock else full_stock(key.0)
+}
+
 // What the formula gives for a stored line.
-pub spec fn State.bonus(self, key: LineKey) -> Bonus {
+pub spec fn State.bonus(self, key: LineKey) -> Bonus { @bonus_with(key, @target(key)) }
+
+// Someone who has no line has sold nothing, for which no target pays anything.
+pub spec fn State.bonus_with(self, key: LineKey, target: Units) -> Bonus {
   line = @line(key) else return 0
   Figures { stock, sold, returned } = line.figures
-  formula.bonus(line.rates, line.target, stock, sold - returned)
+  formula.bonus(line.rates, target, stock, sold - returned)
+}
+
+// Whether `pay` is the total of someone's bonuses for these products.
+pub spec fn State.pays(self, pay: Pay, month: YearMonth, name: Str, products: [Text]) -> Bool {
+  pay.bonus.units == products.sum(product => @bonus((month, name, product)).units)
+    and pay.on_time.units == products.sum(product => @on_time((month, name, product)).units)
+    and pay.on_time + pay.adjustments == pay.bonus
 }
 
 pub fn full_stock(month: YearMonth) -> Stock {

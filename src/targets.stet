@@ -5,32 +5,56 @@ import time { YearMonth }
 import server/http { MaybeStaff, Request, Response, SignedIn }
 import server/private_rows { Private }
 import server/verbs { Verbs }
-import ./access
-import ./formula { Bonus, Stock, Units }
+import ./access { Viewer }
+import ./formula { Bonus, Rates, Stock, Units }
 import ./invariants
 import ./line { Line }
 import ./refusals { bad_field }
-import ./state { Code, database, full_stock, State }
+import ./state { calendar_days, Code, database, full_stock, State }
 
 pub fn add_routes(edit router: http.Router<Text>) {
-  router.read("GET /months/:month/preview/:product", preview)
+  router.read("GET /months/:month/preview/:product", show_preview)
   router.write("PUT /months/:month/people/:name/targets", seal)
   router.read("GET /months/:month/people/:name/targets", show)
 }
 
-data Trial is http.Query { target: Units, sales: List<Units> = [], days_without_stock: u8 = 0 }
+pub data Trial is http.Query { target: Units, sales: List<Units> = [], days_without_stock: u8 = 0 }
 
 // `best_bonus` is what a target that matched these sales would pay.
-data Outcome { sales: Units, bonus: Bonus, best_bonus: Bonus }
-data Preview is Json { revision: Int, reduced_target: Units, outcomes: List<Outcome> }
+pub data Outcome { sales: Units, bonus: Bonus, best_bonus: Bonus }
+pub data Preview is Json { revision: Int, reduced_target: Units, outcomes: List<Outcome> }
 
-fn preview(
+fn show_preview(
   by: MaybeStaff<Text>,
   request: Request,
   month: YearMonth,
   product: Str,
   trial: Trial,
 ) -> Preview {
+  viewer = access.viewer_for(by)
+  database.read(request, state => preview(state, viewer, month, product, trial))
+}
+
+pub fn preview(
+  state: State,
+  viewer: Viewer,
+  month: YearMonth,
+  product: Str,
+  trial: Trial,
+) -> Preview {
+  claim if succeeds {
+    trial.days_without_stock <= calendar_days(month)
+      and state.rates.row((month, product)) is some(rates)
+      and follows_formula(result, rates, trial.target, Stock {
+        days: calendar_days(month),
+        days_out: trial.days_without_stock,
+      })
+  }
+
+  claim if succeeds and trial.sales.size > 0 {
+    result.outcomes.map(each => each.sales) == trial.sales
+  }
+
   (days, days_out) = (full_stock(month).days, Int(trial.days_without_stock))
   if days_out > days {
     fail bad_field("days_without_stock", "is more than the month has")
@@ -38,18 +62,23 @@ fn preview(
 
   stock = Stock { days, days_out }
   results = if trial.sales.is_empty() { formula.amounts_around(trial.target) } else { trial.sales }
-  viewer = access.viewer_for(by)
-  database.read(request, state => {
-    revision = viewer.month(state, month).revision
-    rates = error.found(state.rates.get((month, product)))
-    outcomes = results.map(sales => Outcome {
-      sales,
-      bonus: formula.bonus(rates, trial.target, stock, sales),
-      best_bonus: formula.bonus(rates, sales, stock, sales),
-    })
-
-    Preview { revision, reduced_target: formula.reduced_target(trial.target, stock), outcomes }
+  revision = viewer.month(state, month).revision
+  rates = error.found(state.rates.get((month, product)))
+  outcomes = results.map(sales => Outcome {
+    sales,
+    bonus: formula.bonus(rates, trial.target, stock, sales),
+    best_bonus: formula.bonus(rates, sales, stock, sales),
   })
+
+  Preview { revision, reduced_target: formula.reduced_target(trial.target, stock), outcomes }
+}
+
+spec fn follows_formula(shown: Preview, rates: Rates, target: Units, stock: Stock) -> Bool {
+  shown.reduced_target == formula.reduced_target(target, stock)
+    and every outcome in shown.outcomes {
+      outcome.bonus == formula.bonus(rates, target, stock, outcome.sales)
+        and outcome.best_bonus == formula.bonus(rates, outcome.sales, stock, outcome.sales)
+    }
 }
 
 // `revision` is the one that was previewed, so that nobody seals under rates that they haven't
