@@ -5,6 +5,8 @@ import tasks
 import server/access_test { Customer }
 import server/request_search
 import server/scenarios { Reply, TestClient, anonymous, as_user, day, wait }
+import ./company_model { Area, Company, Event, Period, Person, Place, Product, Target }
+import ./formula { Money, Rates }
 
 fn with_server(scene: fn()) {
   scenarios.run(main, settings: ["MANAGER_NAME=meg", "MANAGER_PASSWORD=meg password"], scene)
@@ -155,10 +157,16 @@ test "a preview shows what a target would pay, beside the most that any would" w
   })
 }
 
-fn seal(person: TestClient, soap: Int, tea: Int = 0, revision: Int = 1) -> Reply {
+fn seal(
+  person: TestClient,
+  soap: Int,
+  tea: Int = 0,
+  revision: Int = 1,
+  month: Str = april,
+) -> Reply {
   targets = json.object().put("soap", soap).put("tea", tea)
   choice = json.object().put("revision", revision).object("targets", targets).finish()
-  person.put("{april}/people/{person.name}/targets", choice)
+  person.put("{month}/people/{person.name}/targets", choice)
 }
 
 test "targets are sealed once, and then neither they nor the plan can change" with scenarios {
@@ -729,6 +737,179 @@ test "any run of reports pays what a plain model does" (reports: [Report; 24]) w
 
     expect cents == model.cents()
   })
+}
+
+fn Team.client(self, person: Person) -> TestClient {
+  match person {
+    :ann => @ann
+    :bo => @bo
+    :cy => @cy
+  }
+}
+
+// The usual plan, at the model's rates, with time left to seal.
+fn plan_for(period: Period) -> Text {
+  var products = json.object()
+  for product in Product.all {
+    (over, target, short) = company_model.rates(period, product)
+    rates = Rates {
+      over: Money.units(over),
+      target: Money.units(target),
+      short: Money.units(short),
+    }
+
+    products = products.put(product.name, rates)
+  }
+
+  territories = json.parse(plan).at("territories").json()
+  `{"seal_by":"2030-01-01T00:00:00Z","products":`
+    + products.finish()
+    + `,"territories":`
+    + territories
+    + "}"
+}
+
+// Sends the event to the server and applies it to the model, which have to give the same answer.
+fn play(meg: TestClient, edit company: Company, event: Event) {
+  match event {
+    :sale(place, units) => {
+      sold = sale("s{company.sales.size}", units, place.person.name, place.product.name)
+      date = "{place.period.label}-{if units % 2 == 0 { "01" } else { "{place.period.days}" }}"
+      expect sell(meg, [sold.replace("2027-04-30", date)]).status() == 200
+      company.sales.push((place, units))
+    }
+    :refund(id, back, units) => {
+      number = company.sales.size - 1 - back
+      status = if company.refund(id, number, units) { 200 } else { 409 }
+      expect give_back(meg, "r{id}", "s{number}", units).status() == status
+    }
+    :outage(Place { period, person, product }, days_before_end, is_out) => {
+      date = period.days - days_before_end
+      path = "/shortages/{person.area().name}/{product.name}/{period.label}-{date}"
+      expect meg.call(if is_out { "PUT" } else { "DELETE" }, path, "").status() == 204
+      out = (period, person.area(), product, date)
+      if is_out {
+        company.days_out.add(out)
+      } else {
+        company.days_out.retain(other => other != out)
+      }
+    }
+    :settlement(period) => {
+      expect meg.post("/months/{period.label}/settle", "").status() == 204
+      company.settle(period)
+    }
+  }
+}
+
+fn expect_pay(reply: Reply, path: Str, company: Company, places: [Place]) {
+  on_time = places.sum(place => company.on_time_cents(place))
+  bonus = places.sum(place => company.cents(place))
+  shown = ["on_time", "adjustments", "bonus"].map(part => cents_at(reply, "{path}.{part}"))
+  expect shown == [on_time, bonus - on_time, bonus]
+}
+
+// The statement, the what-if and the preview for one person's product.
+fn expect_line(client: TestClient, earned: Reply, company: Company, place: Place, other: Target) {
+  (target, net) = (company.target(place), company.net_sales(place))
+  (month, product) = ("/months/{place.period.label}", place.product.name)
+  expect earned.int_at("products.{product}.reduced_target") == company.reduced(place, target)
+  expect cents_at(earned, "products.{product}.bonus") == company.cents(place)
+  expect cents_at(earned, "products.{product}.best_bonus") == company.cents_with(place, net)
+
+  what_if = client.get("{month}/people/{client.name}/what-if/{product}?target={other}")
+  expect cents_at(what_if, "alternatives.0.bonus") == company.cents_with(place, other)
+  expect cents_at(what_if, "alternatives.0.difference")
+    == company.cents_with(place, other) - company.cents(place)
+
+  trial = "target={target}&sales={net}&days_without_stock={company.days_without_stock(place)}"
+  preview = client.get("{month}/preview/{product}?{trial}")
+  expect cents_at(preview, "outcomes.0.bonus") == company.cents(place)
+}
+
+fn expect_month(team: Team, company: Company, period: Period, other: Target) {
+  month = "/months/{period.label}"
+  payroll = team.meg.get("{month}/payroll")
+  var everyone = List<Place>()
+  for person in Person.all {
+    client = team.client(person)
+    places = Product.all.map(product => Place { period, person, product })
+    earned = client.get("{month}/people/{person.name}/statement")
+    expect_pay(earned, "pay", company, places)
+    expect_pay(payroll, "people.{person.name}", company, places)
+    for place in places { expect_line(client, earned, company, place, other) }
+
+    listed = client.get("{month}/people/{person.name}/adjustments")
+    var cents = 0
+    for at in 0..listed.int_at("adjustments.size") {
+      cents += cents_at(listed, "adjustments.{at}.amount")
+    }
+
+    expect cents == cents_at(earned, "pay.adjustments")
+    everyone.extend(places)
+  }
+
+  expect_pay(payroll, "total", company, everyone)
+  totals = team.meg.get("{month}/territories")
+  for area in Area.all {
+    for product in Product.all {
+      places = everyone.filter(place => place.person.area() == area and place.product == product)
+      expect totals.int_at("territories.{area.name}.{product.name}.targets")
+        == places.sum(place => company.target(place))
+    }
+  }
+}
+
+// For each month and person, their targets for soap and tea, or none if they don't seal.
+type Seals = [[(Target, Target)?; 3]; 2]
+
+fn expect_company(seals: Seals, events: [Event], other: Target) {
+  with_plan(team => {
+    var company = Company {}
+    for period in Period.all {
+      month = "/months/{period.label}"
+      expect team.meg.put(month, plan_for(period)).status() == 200
+      for person in Person.all {
+        (soap, tea) = seals[Int(period)][Int(person)] else continue
+        expect seal(team.client(person), soap, tea, month: month).status() == 201
+        company.targets[Place { period, person, product: :soap }] = soap
+        company.targets[Place { period, person, product: :tea }] = tea
+      }
+
+      expect team.meg.post("{month}/close", "").status() == 204
+    }
+
+    for event in events { play(team.meg, edit company, event) }
+    for period in Period.all { expect_month(team, company, period, other) }
+  })
+}
+
+test "a whole company is paid what a plain model says" (
+  seals: Seals,
+  events: [Event; 40],
+  other: Target,
+) with scenarios {
+  set_time_limit(120s)
+  expect_company(seals, events, other)
+}
+
+// Drawn events may miss a line, so this one gives each of them a bonus and every kind of report.
+test "every line of a busy company agrees with the model" with scenarios {
+  var events = List<Event>(), id = 0
+  for period in Period.all {
+    for person in Person.all {
+      for product in Product.all {
+        place = Place { period, person, product }
+        events.push(:sale(place, 90 - 7 * Int(person) - 11 * Int(product)))
+        events.push(:outage(place, Int(person), true))
+      }
+
+      if person is :bo { events.push(:settlement(period)) }
+      events.push(:refund(id, id % 2, 9))
+      id += 1
+    }
+  }
+
+  expect_company([[(101, 83), (97, 59), none], [(61, 107), none, (89, 73)]], events, other: 103)
 }
 
 // A customer here is one salesperson. They have a month of their own that passes through every

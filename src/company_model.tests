@@ -1,0 +1,114 @@
+// A whole company's bonuses, kept in the plainest way, with none of the server's code.
+
+pub type Person = ann | bo | cy
+pub type Product = soap | tea
+pub type Area = north | south
+
+pub fn Person.area(self) -> Area {
+  if self is :cy { :south } else { :north }
+}
+
+// These are already over, so they can be settled.
+pub table Period | label: Str | days: Int {
+  january        | "2024-01"  | 31
+  february       | "2024-02"  | 29
+}
+
+// The rates over, on and short of the target, in cents.
+pub table rates(period: Period, product: Product) -> (Int, Int, Int) {
+  :january  | :soap => (50, 100, 150)
+  :january  | :tea  => (10, 41, 203)
+  :february | :soap => (98, 99, 100)
+  :february | :tea  => (1, 333, 334)
+}
+
+pub type Target = Int where 0 <= it <= 150
+pub type Amount = Int where 1 <= it <= 120
+pub type Slot = Int where 0 <= it <= 2
+pub type ReturnId = Int where 0 <= it <= 7
+pub type Returned = Int where 1 <= it <= 40
+
+pub data Place { period: Period, person: Person, product: Product }
+
+// Sales are numbered as they're made, and a refund's `sale` counts back from the latest. Refunds
+// have few ids, and shortages few days, so that they're often repeated.
+pub type Event =
+  | sale(place: Place, units: Amount)
+  | refund(id: ReturnId, sale: Slot, units: Returned)
+  | outage(place: Place, days_before_end: Slot, is_out: Bool)
+  | settlement(Period)
+
+pub data Company {
+  targets: Map<Place, Int> = Map(),
+  sales: List<(Place, Int)> = [],
+  returns: Map<Int, (Int, Int)> = Map(),  // By id, each with its sale's number and its units.
+  days_out: Set<(Period, Area, Product, Int)> = Set(),
+  settled_cents: Map<Place, Int> = Map(),
+}
+
+pub fn Company.target(self, place: Place) -> Int { @targets.get(place) else 0 }
+
+pub fn Company.returned(self, sale: Int) -> Int {
+  @returns.values().filter(back => back.0 == sale).sum(back => back.1)
+}
+
+pub fn Company.net_sales(self, place: Place) -> Int {
+  var net = 0
+  for number, (where_sold, units) in @sales {
+    if where_sold == place { net += units - @returned(number) }
+  }
+
+  net
+}
+
+pub fn Company.days_without_stock(self, place: Place) -> Int {
+  @days_out.count(
+    out => (out.0, out.1, out.2) == (place.period, place.person.area(), place.product)
+  )
+}
+
+// The largest whole target that asks no more for each day with stock than the sealed one did.
+pub fn Company.reduced(self, place: Place, target: Int) -> Int {
+  days = place.period.days
+  var reduced = target
+  while reduced * days > target * (days - @days_without_stock(place)) { reduced -= 1 }
+  reduced
+}
+
+// They get the best that any target between the reduced one and the sealed one would pay.
+pub fn Company.cents_with(self, place: Place, sealed: Int) -> Int {
+  (over, on_target, short) = rates(place.period, place.product)
+  net = @net_sales(place)
+  var best = 0
+  for target in @reduced(place, sealed)..=sealed {
+    best =
+      max(best, on_target * target + (if net >= target { over } else { short }) * (net - target))
+  }
+
+  best
+}
+
+pub fn Company.cents(self, place: Place) -> Int { @cents_with(place, @target(place)) }
+
+pub fn Company.on_time_cents(self, place: Place) -> Int {
+  @settled_cents.get(place) else @cents(place)
+}
+
+pub fn Company.settle(edit self, period: Period) {
+  for person in Person.all {
+    for product in Product.all {
+      place = Place { period, person, product }
+      cents = @on_time_cents(place)
+      @settled_cents[place] = cents
+    }
+  }
+}
+
+// Returns false if the server should refuse it.
+pub fn Company.refund(edit self, id: Int, sale: Int, units: Int) -> Bool {
+  if @returns.get(id) is some(known) { return known == (sale, units) }
+  (_, sold) = @sales.get(sale) else return false
+  if @returned(sale) + units > sold { return false }
+  @returns[id] = (sale, units)
+  true
+}
