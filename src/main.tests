@@ -5,6 +5,7 @@ import tasks
 import server/access_test { Customer }
 import server/request_search
 import server/scenarios { Reply, TestClient, anonymous, as_user, day, wait }
+import server/two_worlds
 import ./company_model { Area, Company, Event, Period, Person, Place, Product, Target }
 import ./formula { Money, Rates }
 
@@ -75,6 +76,7 @@ test "a leaver is locked out until their account is reset" with scenarios {
 }
 
 const april = "/months/2027-04"
+const may = "/months/2027-05"
 
 const plan = `
   {
@@ -555,7 +557,6 @@ test "a month is settled only when it's closed and over" with scenarios {
 
 test "a late return adjusts its sale's month once, and leaves the next alone" with scenarios {
   with_settled_month(team => {
-    may = "/months/2027-05"
     expect team.meg.put(may, plan).status() == 200
     expect team.meg.post("{may}/close", "").status() == 204
     expect sell(team.meg, [sale("s2", 100).replace("04-30", "05-01")]).status() == 200
@@ -912,6 +913,113 @@ test "every line of a busy company agrees with the model" with scenarios {
   expect_company([[(101, 83), (97, 59), none], [(61, 107), none, (89, 73)]], events, other: 103)
 }
 
+// All that these clients are sent for every page about April and May.
+fn pages_seen(clients: [TestClient]) -> List<Text> {
+  var paths = List<Text>()
+  for month in [april, may] {
+    for page in ["", "/payroll", "/territories", "/territories/north", "/preview/soap?target=300"] {
+      paths.push(month + page)
+    }
+
+    for name in ["ann", "bo", "cy"] {
+      for page in ["targets", "shares", "statement", "adjustments", "what-if/soap"] {
+        paths.push("{month}/people/{name}/{page}")
+      }
+    }
+  }
+
+  var seen = List<Text>()
+  for client in clients {
+    for path in paths {
+      reply = client.get(path)
+      var page = "{client.name} {path} {reply.status()} {reply.body}"
+
+      // The simulated network's delays move this by a few milliseconds from one server to the next.
+      if reply.contains("sealed_at") { page = page.replace(reply.text_at("sealed_at"), "") }
+      seen.push(page)
+    }
+  }
+
+  seen
+}
+
+// Plays a scene on two new servers, each with its own secret. Ann has to be able to tell them
+// apart, and the clients that `outsiders` returns must not. April is open, and May is closed.
+fn expect_secret(make_secret: fn(Team, Bool), outsiders: fn(Team) -> List<TestClient>) {
+  var by_ann = List<List<Text>>(), by_others = List<List<Text>>()
+  for is_first in [true, false] {
+    with_plan(team => {
+      expect team.meg.put(may, plan).status() == 200
+      for person in [team.ann, team.bo] {
+        expect seal(person, soap: 100, month: may).status() == 201
+      }
+
+      expect team.meg.post("{may}/close", "").status() == 204
+      expect seal(team.bo, soap: 300).status() == 201
+      make_secret(team, is_first)
+      by_ann.push(pages_seen([team.ann]))
+      by_others.push(pages_seen(outsiders(team)))
+    })
+  }
+
+  expect by_ann[0] != by_ann[1]
+  for at, seen in by_others[0] { expect seen == by_others[1][at] }
+}
+
+// One of these meets the north's goal for soap, and the other its goal for tea.
+fn seal_either(team: Team, is_first: Bool) {
+  (soap, tea) = if is_first { (700, 0) } else { (0, 60) }
+  expect seal(team.ann, soap, tea).status() == 201
+}
+
+test "before closing, no page for a manager or a colleague depends on a target" with scenarios {
+  expect_secret(seal_either, team => [team.meg, team.bo, team.cy, anonymous()])
+}
+
+test "nor does any page for a manager who has taken the account over" with scenarios {
+  expect_secret(seal_either, team => [take_over(team.meg, "ann")])
+}
+
+test "no page for a colleague depends on what someone has earned" with scenarios {
+  expect_secret(
+    (team, is_first) => {
+      sold = sale("s1", if is_first { 20 } else { 250 }).replace("04-30", "05-31")
+      expect sell(team.meg, [sold]).status() == 200
+    },
+    team => [team.bo, team.cy, anonymous()],
+  )
+}
+
+// This finds every route by itself. It tries each word of the scene in each part of a path, so the
+// plan has to be tiny, and the scene reports the shortage, whose path has three parts.
+test "before closing, no route lets a manager tell two targets apart" with scenarios {
+  set_time_limit(10m)
+  left_out = [
+    "POST /months/:month/close",  // Closing is meant to tell.
+    "PUT /shortages/:territory/:product/:date",
+    "DELETE /shortages/:territory/:product/:date",
+  ]
+  two_worlds.run(with_server, worlds => {
+    meg = log_in("meg")
+    ann = hire(meg, "ann")
+    tiny_plan = `{"products":{"soap":{"over":1,"target":2,"short":3}},`
+      + `"territories":{"north":{"salespeople":["ann"],"goals":{"soap":2}}}}`
+    expect meg.put(april, tiny_plan).status() == 200
+    path = "{april}/people/ann/targets"
+    _ = worlds.secretly_either(
+      owner: ann,
+      outsiders: [meg],
+      () => ann.put(path, `{"revision":1,"targets":{"soap":1}}`),
+      () => ann.put(path, `{"revision":1,"targets":{"soap":2}}`),
+    )
+
+    expect sell(meg, [sale("1", 1)]).status() == 409
+    expect give_back(meg, "1", "1", 1).status() == 409
+    expect meg.post("{april}/settle", "").status() == 409
+    for method in ["PUT", "DELETE"] { expect meg.call(method, shortage(1), "").status() == 409 }
+  }, except: left_out)
+}
+
 // A customer here is one salesperson. They have a month of their own that passes through every
 // phase, and another that's left open.
 fn set_up_customer(name: Str) -> Customer {
@@ -922,7 +1030,12 @@ fn set_up_customer(name: Str) -> Customer {
   own_plan =
     `{"products":{"soap":{"over":1,"target":2,"short":3}},"seal_by":"2030-01-01T00:00:00Z",`
       + `"territories":{"north":{"salespeople":["ann"],"goals":{"soap":9}}}}`.replace("ann", name)
-  for path in [month, "/months/{year}-05"] { expect meg.put(path, own_plan).status() == 200 }
+  expect meg.put(month, own_plan).status() == 200
+
+  // A statement has only figures, so it takes a product with their name to recognize a leak of one.
+  open_month = "/months/{year}-05"
+  expect meg.put(open_month, own_plan.replace("soap", "soap-for-{name}")).status() == 200
+  expect person.get("{open_month}/people/{name}/statement").status() == 200
 
   choice = `{"revision":1,"targets":{"soap":5}}`
   expect person.put("{month}/people/{name}/targets", choice).status() == 201
@@ -933,7 +1046,9 @@ fn set_up_customer(name: Str) -> Customer {
   expect meg.post("{month}/settle", "").status() == 204
   expect give_back(meg, "{name}-return", "{name}-sale", 1).status() == 200
   expect meg.delete("/shortages/north/soap/{year}-04-05").status() == 204
-  expect person.get("{month}/people/{name}/what-if/soap").status() == 200
+  for page in ["what-if/soap", "targets", "shares", "adjustments"] {
+    expect person.get("{month}/people/{name}/{page}").status() == 200
+  }
 
   // The tests copy these, so they're about someone whose session isn't needed.
   _ = hire(meg, "{name}-temp")
