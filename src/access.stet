@@ -50,6 +50,12 @@ pub fn own_sheet(state: State, caller: http.SignedIn<Text>, month: YearMonth, na
     state.months.row(result.month) is some(plan) and plan.phase is not :open
   }
 
+  // Refusing everyone would keep every secret too.
+  claim if state.seats.row((month, name))?.member == caller.id
+      and state.hidden_seals.row((month, name)) is none {
+    succeeds
+  }
+
   seat = own_seat(state, caller.id, month, name)
   if state.hidden_seals.has((month, name)) and not state.is_closed(month) {
     fail error.conflict(

@@ -15,6 +15,7 @@ import ./accounts
 import ./closing
 import ./payroll
 import ./plans
+import ./privacy
 import ./sales
 import ./shortages
 import ./state { database, manager_role }
@@ -22,7 +23,7 @@ import ./statements
 import ./targets
 
 // A target or a bonus can only be read for its owner until its month is closed. That takes this
-// claim and those in access.stet. The rules look inside every line, but show nothing.
+// claim and those in privacy.stet. The rules look inside every line, but show nothing.
 claim never uses private_rows.read_as except [
   access.own_sheet,
   access.unsealed_sheet,

@@ -1021,7 +1021,7 @@ test "before closing, no route lets a manager tell two targets apart" with scena
 }
 
 // A customer here is one salesperson. They have a month of their own that passes through every
-// phase, and another that's left open.
+// phase, and others that are left open.
 fn set_up_customer(name: Str) -> Customer {
   meg = log_in("meg")
   person = hire(meg, name)
@@ -1030,10 +1030,10 @@ fn set_up_customer(name: Str) -> Customer {
   own_plan =
     `{"products":{"soap":{"over":1,"target":2,"short":3}},"seal_by":"2030-01-01T00:00:00Z",`
       + `"territories":{"north":{"salespeople":["ann"],"goals":{"soap":9}}}}`.replace("ann", name)
-  expect meg.put(month, own_plan).status() == 200
+  for path in [month, "/months/{year}-05"] { expect meg.put(path, own_plan).status() == 200 }
 
   // A statement has only figures, so it takes a product with their name to recognize a leak of one.
-  open_month = "/months/{year}-05"
+  open_month = "/months/{year}-06"
   expect meg.put(open_month, own_plan.replace("soap", "soap-for-{name}")).status() == 200
   expect person.get("{open_month}/people/{name}/statement").status() == 200
 

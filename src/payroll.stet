@@ -37,13 +37,13 @@ fn settle(manager: Staff<Text>, request: Request, month: YearMonth) -> Response 
   })
 }
 
-pub data Payroll is Json { phase: Phase, total: Pay, people: Map<Text, Pay> }
+data Payroll is Json { phase: Phase, total: Pay, people: Map<Text, Pay> }
 
 fn show_payroll(_: Staff<Text>, request: Request, month: YearMonth) -> Payroll {
   database.read(request, state => payroll(state, month))
 }
 
-pub fn payroll(state: State, month: YearMonth) -> Payroll {
+fn payroll(state: State, month: YearMonth) -> Payroll {
   claim if succeeds {
     every name: Text {
       result.people.has(name) == (state.seats.row((month, name)) is not none)

@@ -14,7 +14,7 @@ pub fn add_routes(edit router: http.Router<Text>) {
   router.read("GET /months/:month/people/:name/what-if/:product", show_what_if)
 }
 
-pub data LineView {
+data LineView {
   target: Units,
   days_without_stock: List<Date>,
   reduced_target: Units,
@@ -39,12 +39,7 @@ fn view(line: Line, take days_without_stock: List<Date>) -> LineView {
   }
 }
 
-pub data Statement is Json {
-  salesperson: Text,
-  phase: Phase,
-  pay: Pay,
-  products: Map<Text, LineView>,
-}
+data Statement is Json { salesperson: Text, phase: Phase, pay: Pay, products: Map<Text, LineView> }
 
 fn show_statement(
   by: MaybeStaff<Text>,
@@ -55,7 +50,7 @@ fn show_statement(
   database.read(request, state => statement(state, by, month, name))
 }
 
-pub fn statement(state: State, by: MaybeStaff<Text>, month: YearMonth, name: Str) -> Statement {
+fn statement(state: State, by: MaybeStaff<Text>, month: YearMonth, name: Str) -> Statement {
   spec products = state.products(month)
   claim if succeeds { state.pays(result.pay, month, name, products) }
   claim if succeeds {
@@ -92,9 +87,9 @@ spec fn shows(shown: LineView, state: State, key: LineKey) -> Bool {
 }
 
 data Alternatives is http.Query { target: List<Units> = [] }
-pub data Alternative { target: Units, bonus: Bonus, difference: Money }
+data Alternative { target: Units, bonus: Bonus, difference: Money }
 
-pub data WhatIf is Json {
+data WhatIf is Json {
   target: Units,
   net_sales: Units,
   bonus: Bonus,
@@ -112,7 +107,7 @@ fn show_what_if(
   database.read(request, state => what_if(state, by, month, name, product, asked.target))
 }
 
-pub fn what_if(
+fn what_if(
   state: State,
   by: MaybeStaff<Text>,
   month: YearMonth,

@@ -18,11 +18,11 @@ pub fn add_routes(edit router: http.Router<Text>) {
   router.read("GET /months/:month/people/:name/targets", show)
 }
 
-pub data Trial is http.Query { target: Units, sales: List<Units> = [], days_without_stock: u8 = 0 }
+data Trial is http.Query { target: Units, sales: List<Units> = [], days_without_stock: u8 = 0 }
 
 // `best_bonus` is what a target that matched these sales would pay.
-pub data Outcome { sales: Units, bonus: Bonus, best_bonus: Bonus }
-pub data Preview is Json { revision: Int, reduced_target: Units, outcomes: List<Outcome> }
+data Outcome { sales: Units, bonus: Bonus, best_bonus: Bonus }
+data Preview is Json { revision: Int, reduced_target: Units, outcomes: List<Outcome> }
 
 fn show_preview(
   by: MaybeStaff<Text>,
@@ -35,13 +35,7 @@ fn show_preview(
   database.read(request, state => preview(state, viewer, month, product, trial))
 }
 
-pub fn preview(
-  state: State,
-  viewer: Viewer,
-  month: YearMonth,
-  product: Str,
-  trial: Trial,
-) -> Preview {
+fn preview(state: State, viewer: Viewer, month: YearMonth, product: Str, trial: Trial) -> Preview {
   claim if succeeds {
     trial.days_without_stock <= calendar_days(month)
       and state.rates.row((month, product)) is some(rates)
