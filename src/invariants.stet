@@ -87,10 +87,26 @@ pub spec fn keeps_terms(before: State, after: State, key: LineKey) -> Bool {
 
 // What any number of sales and returns do.
 pub spec fn only_counted(before: State, after: State) -> Bool {
+  opaque
   only_reported(before, after)
     and sales_counted(before, after)
     and returns_counted(before, after)
+    and (every id: Text {
+      if before.sales.row(id) is some(was) {
+        after.sales.row(id) is some(now) and now.line_key() == was.line_key()
+      }
+    })
     and if stock_is_true(before) { stock_is_true(after) }
+}
+
+// A batch's proof finds this by itself, but takes a minute over it.
+pub proof fn counted_in_turn(first: State, second: State, third: State) {
+  require only_counted(first, second) and only_counted(second, third)
+  require identical(first.months, second.months)
+    and identical(first.seats, second.seats)
+    and identical(first.rates, second.rates)
+
+  claim only_counted(first, third)
 }
 
 pub proof fn counted_units_add_up(before: State, after: State) {

@@ -34,7 +34,9 @@ fn add_sales(manager: Staff<Text>, request: Request, batch: NewSales) -> Respons
     for at, sale in batch.sales {
       invariant invariants.only_counted(start, state)
 
+      spec so_far = state
       if add_sale(edit state, edit tx, sale, "sales[{at}]") { recorded += 1 }
+      proof invariants.counted_in_turn(start, so_far, state)
     }
 
     proof invariants.counted_units_add_up(start, state)
@@ -106,7 +108,9 @@ fn add_returns(manager: Staff<Text>, request: Request, batch: NewReturns) -> Res
     for at, back in batch.returns {
       invariant invariants.only_counted(start, state)
 
+      spec so_far = state
       if add_return(edit state, edit tx, back, "returns[{at}]") { recorded += 1 }
+      proof invariants.counted_in_turn(start, so_far, state)
     }
 
     proof invariants.counted_units_add_up(start, state)

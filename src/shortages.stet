@@ -1,7 +1,7 @@
 // The days on which a territory's warehouse had none of a product. Each day is a row of its own,
 // so reports that overlap can't count it twice.
 import error
-import time { Date }
+import time { Date, YearMonth }
 import server/http { Request, Response, Staff }
 import server/saved_state { Tx }
 import server/verbs { Verbs }
@@ -44,6 +44,9 @@ fn mark_day(
   date: Date,
   is_out: Bool,
 ) {
+  spec day = (YearMonth { year: date.year, month: date.month }, territory, product, date)
+  claim if succeeds { (state.shortages.row(day) is not none) == is_out }
+  claim state.shortages.differs_only_at((old state).shortages, day)
   claim invariants.only_reported(old state, state)
   claim if succeeds and invariants.stock_is_true(old state) { invariants.stock_is_true(state) }
   claim every key: LineKey { has_same_units(old state, state, key) }
