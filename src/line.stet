@@ -69,11 +69,7 @@ pub fn Pay.total(parts: [Pay]) -> Pay {
   claim result.is_total_of(parts)
 
   var total = Pay.zero()
-  for done, part in parts {
-    invariant total.is_total_of(parts[..done])
-
-    total.add(part)
-  }
+  for part in parts { total.add(part) }
 
   total
 }

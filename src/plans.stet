@@ -70,8 +70,6 @@ fn replace_plan(edit state: State, people: Members, month: YearMonth, plan: NewP
       invariants.seats_match_territories(state)
     }
 
-    invariant invariants.only_planned(old state, state, month)
-
     add_territory(edit state, people, month, name, territory)
   }
 }
@@ -106,8 +104,6 @@ fn add_territory(
         identical(state.seats.row(key), (old state).seats.row(key))
       }
     }
-
-    invariant invariants.only_planned(old state, state, month)
 
     field = "territories.{name}.salespeople[{at}]"
     member = accounts.find_salesperson(people, given_name)

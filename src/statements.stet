@@ -158,6 +158,7 @@ pub proof fn no_targets_beat_the_matching_ones(
     ).units
   )
 
+  // It holds for the total because it holds for each product.
   prove every product in products {
     state.bonus((month, name, product))
       <= state.bonus_with((month, name, product), state.net_sales((month, name, product)))

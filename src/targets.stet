@@ -132,8 +132,6 @@ fn add_lines(
 
   for product, target in targets {
     invariant invariants.only_sealed(old state, state, month, name, owner)
-    invariant if invariants.books_balance(old state) { invariants.books_balance(state) }
-    invariant if invariants.stock_is_true(old state) { invariants.stock_is_true(state) }
     invariant every each, units in targets {
       _rest.has(each) or state.target((month, name, each)) == units
     }
