@@ -13,7 +13,7 @@
 3. Days without stock reduce my target by the published formula, and never cost me money.
 4. A late return changes the bonus of the month of its sale, exactly once.
 5. Once I've sealed my targets, nobody can change them or the rates that they were sealed under.
-6. Nobody else sees my targets before closing, and no colleague sees my pay.
+6. Nobody else sees my targets before closing, even by resetting my account, and no colleague sees my pay.
 7. The shares of an unmet goal add up to exactly what's missing, and aiming higher never raises mine.
 
 ## Other rules

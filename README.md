@@ -90,20 +90,42 @@ A refusal looks like `{"error":"id_reused","message":"…","field":"sales[3].id"
 
 ## What's proved, and what isn't
 
-**Proved,** for every set of rates, target, sales result and number of days without stock:
+The proofs take the store and sign-in on trust. They're about calls that return, so they don't rule out a request that panics, which saves nothing.
+
+**The formula is proved** for every set of rates, target, sales result and number of days without stock:
 - A product's bonus and reduced target are those of the formula above.
 - No target pays more than the one that matches the sales. If anything was sold, a lower target pays strictly less, and so does one that's still higher after its reduction.
 - Selling more never lowers a product's bonus, and nor does another day without stock.
+- For the total of a person's products too, no targets pay more than the matching ones, and selling more never lowers it.
 
-**Also proved,** taking the store and sign-in on trust:
-- The shares of a shortfall are equal to within a unit and add up to it, and a higher total of targets never raises one. Adding up the targets is only tested.
-- A sale or a return whose id is already recorded changes nothing. No route can forget one or change its details, or return more than a sale's units.
-- No route can move a month back a phase, or change a plan for anyone but a manager.
-- Permission to read a salesperson's stored targets and bonuses is given only to them, or for a month that's closed. That the routes then show them only to that person or a manager is only tested.
+**What people are shown is proved to follow it:**
+- A statement has the formula's reduced target and bonus for each of the plan's products, and their total. The payroll has that total for just the people in the plan, and the sum of them all.
+- A what-if applies the formula to the stored figures, and a preview to the plan's rates and the month's length in the calendar.
+- A territory's total is the sum of its people's targets, and its shortfall is what that leaves of the goal. The shares are equal to within a unit and add up to it, and a higher total never raises one.
 
-**Checked on every write,** which saves nothing if the check fails:
-- A target is sealed by its owner, in time, and neither it nor its rates change afterward.
-- Each sale, return and day without stock counts once, in the right month.
-- A settled bonus is never rewritten, and with its adjustments it adds up to what the formula gives.
+These stop at the functions that work out a reply. That a route passes them the right month, person and territory, and writes their answer as JSON, is only tested. So are the lists of adjustments and of days without stock, and refusing a plan that lists someone twice, which the shares rely on.
 
-**Only tested:** the replies themselves, including against a plain model of the bonuses, and retries after crashes, disk faults and races. test/largest.py runs the largest plan, of 1,000 salespeople and 200 products, through the built server.
+**A late return is proved to adjust its month exactly once:**
+- A new return takes its units off the figures for its sale's month, person and product, and changes no others. That never raises the bonus. A new sale likewise adds its units to its own month.
+- If the month is settled, either one leaves the on-time bonus alone, and adds just one adjustment, which names it and is for the change in the bonus. Before that, it changes the on-time bonus and adds none.
+- One whose id is already recorded changes nothing.
+- A new return isn't refused, however late, if its sale has that many units left and was made by someone in a closed month's plan. That a valid plan, seal, sale or shortage is accepted is only tested.
+
+**These are proved for every route,** including any that's added later. They're also checked on every write, which saves nothing if a check fails:
+- Only a manager changes a plan or moves a month on, and no month moves back. A plan's rates, territories and people are fixed once anyone has sealed or it's closed.
+- A target is sealed by its owner's account, once, in time, at the plan's rates. Neither it nor its rates change afterward.
+- A sale or a return is never changed or forgotten, and counts once, in the month of the sale. No more than a sale's units are returned.
+- A settled bonus or an adjustment is never rewritten.
+- A seal that a reset has hidden stays hidden.
+- An on-time bonus and its adjustments add up to what the formula gives.
+- A target is reduced by its month's length in the calendar, and by each day that was reported for its product and territory, counted once.
+
+The last two proofs start from an empty store, so for rows that an earlier version saved there's only the check.
+
+**Targets are proved to stay sealed.** Stored targets and bonuses can only be opened through one person's *sheet* for one month. What a sheet gives, or how it's refused:
+- Never depends on a target in an open month, unless the caller is its owner and no reset has hidden it. That includes the sheets behind the totals, the shares and the payroll.
+- Never depends on a colleague's figures, when a salesperson asks for a sheet.
+
+This stops at the sheet, and says nothing of timing. That whole replies give nothing away is tested, by comparing servers that differ only in the secret. It's also only tested that a reset hides the right person's seals, that no route compares a stored row with a guess, and that a closed month's totals and payroll go only to managers. NOTES.md says what a share reveals after closing, and what a manager who holds a code can do.
+
+**Also only tested:** accounts, the time at which a month can be settled, and retries after crashes, disk faults and races. Two plain models check the replies, one of them for several people, products and months. test/largest.py runs the largest plan, of 1,000 salespeople and 200 products, through the built server.
