@@ -99,12 +99,9 @@ fn show_totals(_: Staff<Text>, request: Request, month: YearMonth) -> Totals {
 
 data TerritoryReport is Json { products: Map<Text, Coverage> }
 
-fn show_territory(
-  _: Staff<Text>,
-  request: Request,
-  month: YearMonth,
-  territory: Str,
-) -> TerritoryReport {
+// This reply can be many megabytes, so it's written inside the read, which may run past the CPU
+// limit.
+fn show_territory(_: Staff<Text>, request: Request, month: YearMonth, territory: Str) -> Response {
   database.read(request, state => {
     found = error.found(state.territories.get((month, territory)))
     var products = Map<Text, Coverage>()
@@ -112,7 +109,7 @@ fn show_territory(
       products[product] = coverage(state, month, found, product)
     }
 
-    TerritoryReport { products }
+    http.json_of(200, TerritoryReport { products })
   })
 }
 
