@@ -18,10 +18,12 @@ fn log_in(name: Str) -> TestClient {
     .with_login(anonymous().post("/login", "name={name}&password={name}+password", :form))
 }
 
-// Returns the code with which they join.
-fn invite(manager: TestClient, name: Str) -> Text {
-  manager.post("/people", json.object().put("name", name).finish()).text_at("code")
+fn try_to_invite(manager: TestClient, name: Str) -> Reply {
+  manager.post("/people", json.object().put("name", name).finish())
 }
+
+// Returns the code with which they join.
+fn invite(manager: TestClient, name: Str) -> Text { try_to_invite(manager, name).text_at("code") }
 
 fn join(code: Str, password: Str) -> Reply {
   anonymous().post("/join", json.object().put("code", code).put("password", password).finish())
@@ -59,6 +61,16 @@ test "a new hire with a taken name doesn't get the other's account" with scenari
     ann = hire(meg, "ann")
     expect meg.post("/people", `{"name":"Ann"}`).status() == 409
     expect ann.post("/logout", "").status() == 204
+  })
+}
+
+test "nor do they get one whose owner has yet to use their code" with scenarios {
+  with_server(() => {
+    meg = log_in("meg")
+    _ = hire(meg, "ann")
+    codes = [meg.post("/people/ann/reset", "").text_at("code"), invite(meg, "bo")]
+    for name in ["ann", "Bo"] { expect try_to_invite(meg, name).status() == 409 }
+    for code in codes { expect join(code, "a new password").status() == 204 }
   })
 }
 
