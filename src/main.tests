@@ -87,6 +87,54 @@ test "a leaver is locked out until their account is reset" with scenarios {
   })
 }
 
+// Names that differ only in case are the same name.
+table Name    | typed: Str | account: Str {
+  ann         | "ann"      | "ann"
+  capital_ann | "Ann"      | "ann"
+  bo          | "bo"       | "bo"
+}
+
+type AccountAction = invite | join | reset | lock_out
+
+test "whatever has happened to an account, only a reset gives out another code for it" (
+  steps: [(AccountAction, Name); 16],
+) with scenarios {
+  with_server(() => {
+    meg = log_in("meg")
+    var accounts = Set<Text>(), unused_codes = Map<Text, Text>()
+    for (action, name) in steps {
+      exists = accounts.has(name.account)
+      match action {
+        :invite if exists => expect try_to_invite(meg, name.typed).text_at("error") == "taken"
+        :invite => {
+          unused_codes[name.account] = invite(meg, name.typed)
+          accounts.add(name.account)
+        }
+        :join => if unused_codes.swap_remove(name.account) is some(code) {
+          expect join(code, "a new password").status() == 204
+        }
+        :reset => {
+          reply = meg.post("/people/{name.typed}/reset", "")
+          expect reply.status() == if exists { 201 } else { 404 }
+          if exists { unused_codes[name.account] = reply.text_at("code") }
+        }
+        :lock_out => {
+          expect meg.delete("/people/{name.typed}").status() == if exists { 204 } else { 404 }
+          _ = unused_codes.swap_remove(name.account)
+        }
+      }
+    }
+  })
+}
+
+test "of two hires with one name at once, one gets the account" with scenarios {
+  with_server(() => {
+    meg = log_in("meg")
+    replies = simulate(only: [], () => tasks.map_index(2, _ => try_to_invite(meg, "ann")))
+    expect replies.map(reply => reply.status()).sorted() == [201, 409]
+  })
+}
+
 const april = "/months/2027-04"
 const may = "/months/2027-05"
 
