@@ -66,7 +66,7 @@ api $ann GET /months/2026-04/people/ann/what-if/soap
 
 | Route | Who | What it does |
 |-|-|-|
-| `POST /people`, `POST /people/NAME/reset` | manager | Returns a code for a new salesperson, or for one who has lost their password. A reset hides their sealed targets, even from them, until closing |
+| `POST /people`, `POST /people/NAME/reset` | manager | Returns a code for a new salesperson, or for one who has lost their password or code. A reset hides their sealed targets, even from them, until closing |
 | `DELETE /people/NAME` | manager | Locks a leaver out, and keeps their records |
 | `POST /join`, `/login`, `/logout` | anyone | Sets a password with a code, gets a token, or ends one |
 | `PUT M` | manager | Publishes the plan, or revises it until someone seals |

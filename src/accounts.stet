@@ -34,15 +34,18 @@ data Invitation is Json { name: Code }
 fn invite(manager: Staff<Text>, request: Request, invitation: Invitation) -> Response {
   code = auth.new_token()
   database.write(request, manager, (_, tx) => {
+    // This refuses a name that's taken. By itself, `invite_by_hand` would give out a code for a
+    // namesake's account, if that had no password.
+    hired = members.add_account(edit tx, invitation.name, members.no_password(), database)
     permission = members.as_staff(manager)
-    _ = password_reset.invite_by_hand(edit tx, invitation.name, code, permission, database)
+    _ = password_reset.invite_by_hand(edit tx, hired.name, code, permission, database)
     tx.mark_response_secret()
     http.json_with_token(201, "code", code)
   })
 }
 
 // Ends someone's password and sessions, lifts any lock-out, and invites them again. That's the cure
-// for a forgotten password, since the service sends no mail.
+// for a forgotten password or a lost code, since the service sends no mail.
 fn reset(manager: Staff<Text>, request: Request, name: Str) -> Response {
   code = auth.new_token()
   database.write(request, manager, (state, tx) => {
