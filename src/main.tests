@@ -372,6 +372,29 @@ test "a seal that races a reset is refused or hidden" with scenarios {
   })
 }
 
+// Asks for a page, and holds back the request's last byte while `meanwhile` runs. The library signs
+// a caller in as the headers arrive, and only does so again if the rest takes several seconds.
+fn read_across(reader: TestClient, path: Str, meanwhile: fn()) -> Reply {
+  head = "GET {path} HTTP/1.1\r\nhost: 127.0.0.1\r\ncontent-length: 1\r\n"
+  headers = reader.headers.map(((name, value)) => "{name}: {value}\r\n").join("")
+  _ = scenarios.write("held", "{head}{headers}\r\n", 100ms)
+  meanwhile()
+  [reply] = scenarios.write("held", " ", 1s) else panic("one request gets one reply")
+  scenarios.close("held")
+  reply
+}
+
+test "a read that began before a reset doesn't see what's sealed after it" with scenarios {
+  with_plan(team => {
+    thief = take_over(team.meg, "ann")
+    seen = read_across(thief, "{april}/people/ann/targets", () => {
+      expect seal(take_over(team.meg, "ann"), soap: 31_337).status() == 201
+    })
+
+    expect seen.status() == 401 and not seen.contains("31337")
+  })
+}
+
 test "closing totals the targets by territory, and shares out what's missing" with scenarios {
   with_plan(team => {
     expect seal(team.ann, soap: 300, tea: 60).status() == 201
