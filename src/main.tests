@@ -996,8 +996,8 @@ test "every line of a busy company agrees with the model" with scenarios {
   expect_company([[(101, 83), (97, 59), none], [(61, 107), none, (89, 73)]], events, other: 103)
 }
 
-// All that these clients are sent for every page about April and May.
-fn pages_seen(clients: [TestClient]) -> List<Text> {
+// The path of every page about April and May.
+fn all_pages() -> List<Text> {
   var paths = List<Text>()
   for month in [april, may] {
     for page in ["", "/payroll", "/territories", "/territories/north", "/preview/soap?target=300"] {
@@ -1011,9 +1011,42 @@ fn pages_seen(clients: [TestClient]) -> List<Text> {
     }
   }
 
+  paths
+}
+
+type SessionEnd = log_out | reset | lock_out
+
+test "no page is sent to a caller whose session ends while they ask for it" with scenarios {
+  set_time_limit(120s)
+  (name, end) = each(
+    ("meg", SessionEnd.log_out),
+    ("ann", SessionEnd.log_out),
+    ("ann", SessionEnd.reset),
+    ("ann", SessionEnd.lock_out),
+  )
+
+  with_closed_month(team => {
+    expect team.meg.put(may, plan).status() == 200
+    for path in all_pages() {
+      reader = if name == "meg" { log_in(name) } else { take_over(team.meg, name) }
+      if reader.get(path).status() == 403 { continue }  // Their role is refused before any read.
+
+      seen = read_across(reader, path, () => match end {
+        :log_out => expect reader.post("/logout", "").status() == 204
+        :reset => expect team.meg.post("/people/{name}/reset", "").status() == 201
+        :lock_out => expect team.meg.delete("/people/{name}").status() == 204
+      })
+
+      expect (path, seen.status()) == (path, 401)
+    }
+  })
+}
+
+// All that these clients are sent for every page.
+fn pages_seen(clients: [TestClient]) -> List<Text> {
   var seen = List<Text>()
   for client in clients {
-    for path in paths {
+    for path in all_pages() {
       reply = client.get(path)
       var page = "{client.name} {path} {reply.status()} {reply.body}"
 
