@@ -126,6 +126,6 @@ The last two proofs start from an empty store, so for rows that an earlier versi
 - Never depends on a target in an open month, unless the caller is its owner and no reset has hidden it. That includes the sheets behind the totals, the shares and the payroll.
 - Never depends on a colleague's figures, when a salesperson asks for a sheet.
 
-This stops at the sheet, and says nothing of timing. That whole replies give nothing away is tested, by comparing servers that differ only in the secret. It's also only tested that a reset hides the right person's seals, that no route compares a stored row with a guess, and that a closed month's totals and payroll go only to managers. NOTES.md says what a share reveals after closing, and what a manager who holds a code can do.
+This stops at the sheet, and says nothing of timing. That whole replies give nothing away is tested, by comparing servers that differ only in the secret. It's also only tested that a reset hides the right person's seals, that no page goes to a session which ended while it was being read, that no route compares a stored row with a guess, and that a closed month's totals and payroll go only to managers. NOTES.md says what a share reveals after closing, and what a manager who holds a code can do.
 
 **Also only tested:** accounts, the time at which a month can be settled, and retries after crashes, disk faults and races. Two plain models check the replies, one of them for several people, products and months. test/largest.py runs the largest plan, of 1,000 salespeople and 200 products, through the built server.

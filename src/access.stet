@@ -3,9 +3,34 @@ import error
 import time { YearMonth }
 import server/http { MaybeStaff }
 import server/private_rows { Private, Reader }
+import server/rules
 import ./line { Line, Pay }
 import ./refusals { not_closed }
 import ./state { Adjustment, database, full_stock, HiddenSeal, Month, Seat, State }
+
+// Every page reads the store through this. A session can end between sign-in and the read, and the
+// account may be someone else's by then. So the session is checked afterward, as the library does
+// for a write, and neither an answer nor a refusal goes to one that has ended.
+pub fn read_for<T: Copy + Owned>(
+  caller: http.SignedIn<Text>,
+  request: http.Request,
+  page: pure fn(State) -> T fails error.Error,
+) -> T {
+  answer = database.read(request, page) catch refusal {
+    check_session(caller)
+    fail refusal
+  }
+
+  check_session(caller)
+  answer
+}
+
+fn check_session(caller: http.SignedIn<Text>) {
+  sessions = database.members().list_sessions(rules.caller(caller))
+  if not sessions.any(session => session.is_current) {
+    fail error.new(401, "Your session has ended.", code: "bad_key")
+  }
+}
 
 // A manager, or else a salesperson with this name.
 pub check Viewer { name: Text, is_manager: Bool }

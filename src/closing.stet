@@ -82,8 +82,8 @@ fn coverage(state: State, month: YearMonth, territory: Territory, product: Str) 
 
 data Totals is Json { territories: Map<Text, Map<Text, Total>> }
 
-fn show_totals(_: Staff<Text>, request: Request, month: YearMonth) -> Totals {
-  database.read(request, state => {
+fn show_totals(manager: Staff<Text>, request: Request, month: YearMonth) -> Totals {
+  access.read_for(http.caller_of_staff(manager), request, state => {
     _ = error.found(state.months.get(month))
     var territories = Map<Text, Map<Text, Total>>()
     for ((_, name), territory) in state.territories.all().under(month).to_list() {
@@ -101,8 +101,13 @@ data TerritoryReport is Json { products: Map<Text, Coverage> }
 
 // This reply can be many megabytes, so it's written inside the read, which may run past the CPU
 // limit.
-fn show_territory(_: Staff<Text>, request: Request, month: YearMonth, territory: Str) -> Response {
-  database.read(request, state => {
+fn show_territory(
+  manager: Staff<Text>,
+  request: Request,
+  month: YearMonth,
+  territory: Str,
+) -> Response {
+  access.read_for(http.caller_of_staff(manager), request, state => {
     found = error.found(state.territories.get((month, territory)))
     var products = Map<Text, Coverage>()
     for product in state.products(month) {
@@ -116,7 +121,7 @@ fn show_territory(_: Staff<Text>, request: Request, month: YearMonth, territory:
 data Shares is Json { products: Map<Text, Part> }
 
 fn show_shares(by: MaybeStaff<Text>, request: Request, month: YearMonth, name: Str) -> Shares {
-  database.read(request, state => {
+  access.read_for(by.caller, request, state => {
     sheet = access.sheet_for(state, by, month, name)
     territory = state.territory(month, sheet.territory)
     var products = Map<Text, Part>()

@@ -30,6 +30,10 @@ claim never uses private_rows.read_as except [
   state.State.rules,
 ]
 
+// No route can skip the check that its reader is still signed in.
+claim never uses saved_state.Database.read except [access.read_for]
+claim never uses saved_state.Database.state except [access.read_for]
+
 fn add_routes(edit router: http.Router<Text>) {
   accounts.add_routes(edit router)
   plans.add_routes(edit router)

@@ -39,8 +39,8 @@ fn settle(manager: Staff<Text>, request: Request, month: YearMonth) -> Response 
 
 data Payroll is Json { phase: Phase, total: Pay, people: Map<Text, Pay> }
 
-fn show_payroll(_: Staff<Text>, request: Request, month: YearMonth) -> Payroll {
-  database.read(request, state => payroll(state, month))
+fn show_payroll(manager: Staff<Text>, request: Request, month: YearMonth) -> Payroll {
+  access.read_for(http.caller_of_staff(manager), request, state => payroll(state, month))
 }
 
 fn payroll(state: State, month: YearMonth) -> Payroll {
@@ -84,7 +84,7 @@ fn list_adjustments(
   name: Str,
   wanted: Wanted,
 ) -> Adjustments {
-  database.read(request, state => {
+  access.read_for(by.caller, request, state => {
     sheet = access.sheet_for(state, by, month, name)
     rows = state.adjustments.all().under((month, name))
     page = rows.page(wanted.from, wanted.limit, ((_, _, id), stored) => {

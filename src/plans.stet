@@ -132,7 +132,7 @@ data PlanView is Json {
 
 fn show(by: MaybeStaff<Text>, request: Request, month: YearMonth) -> PlanView {
   viewer = access.viewer_for(by)
-  database.read(request, state => {
+  access.read_for(by.caller, request, state => {
     Month { phase, revision, seal_by } = viewer.month(state, month)
     var view = PlanView { phase, revision, seal_by, products: Map(), territories: Map() }
     for row in state.rates.all().under(month) { view.products[row.key().1] = row.value() }

@@ -7,7 +7,7 @@ import server/verbs { Verbs }
 import ./access
 import ./formula { Bonus, Money, Units }
 import ./line { Figures, Line, Pay }
-import ./state { database, LineKey, Phase, State }
+import ./state { LineKey, Phase, State }
 
 pub fn add_routes(edit router: http.Router<Text>) {
   router.read("GET /months/:month/people/:name/statement", show_statement)
@@ -47,7 +47,7 @@ fn show_statement(
   month: YearMonth,
   name: Str,
 ) -> Statement {
-  database.read(request, state => statement(state, by, month, name))
+  access.read_for(by.caller, request, state => statement(state, by, month, name))
 }
 
 fn statement(state: State, by: MaybeStaff<Text>, month: YearMonth, name: Str) -> Statement {
@@ -104,7 +104,11 @@ fn show_what_if(
   product: Str,
   asked: Alternatives,
 ) -> WhatIf {
-  database.read(request, state => what_if(state, by, month, name, product, asked.target))
+  access.read_for(
+    by.caller,
+    request,
+    state => what_if(state, by, month, name, product, asked.target),
+  )
 }
 
 fn what_if(

@@ -32,7 +32,7 @@ fn show_preview(
   trial: Trial,
 ) -> Preview {
   viewer = access.viewer_for(by)
-  database.read(request, state => preview(state, viewer, month, product, trial))
+  access.read_for(by.caller, request, state => preview(state, viewer, month, product, trial))
 }
 
 fn preview(state: State, viewer: Viewer, month: YearMonth, product: Str, trial: Trial) -> Preview {
@@ -144,7 +144,7 @@ fn add_lines(
 }
 
 fn show(by: MaybeStaff<Text>, request: Request, month: YearMonth, name: Str) -> Sealed {
-  database.read(request, state => {
+  access.read_for(by.caller, request, state => {
     sheet = access.sheet_for(state, by, month, name)
     var sealed = Sealed { sealed_at: error.found(state.seals.get((month, name))), targets: Map() }
     for product in state.products(month) {
