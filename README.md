@@ -108,7 +108,7 @@ These stop at the functions that work out a reply. That a route passes them the 
 **A late return is proved to adjust its month exactly once:**
 - A new return takes its units off the figures for its sale's month, person and product, and changes no others. That never raises the bonus. A new sale likewise adds its units to its own month.
 - If the month is settled, either one leaves the on-time bonus alone, and adds just one adjustment, which names it and is for the change in the bonus. Before that, it changes the on-time bonus and adds none.
-- One whose id is already recorded changes nothing.
+- One whose id is already recorded changes nothing, and is refused unless all its details match.
 - A new return isn't refused, however late, if its sale has that many units left and was made by someone in a closed month's plan. That a valid plan, seal, sale or shortage is accepted is only tested.
 
 **These are proved for every route,** including any that's added later. They're also checked on every write, which saves nothing if a check fails:

@@ -501,6 +501,9 @@ test "one bad sale refuses its whole batch, and is named" with scenarios {
   with_closed_month(team => {
     refusals = [
       (sale("s1", 201), 409, "id"),
+      (sale("s1", 200, "bo"), 409, "id"),
+      (sale("s1", 200, product: "tea"), 409, "id"),
+      (sale("s1", 200).replace("04-30", "04-29"), 409, "id"),
       (sale("s2", 1).replace("04-30", "05-01"), 409, "date"),
       (sale("s2", 1, "meg"), 400, "salesperson"),
       (sale("s2", 1, product: "rice"), 400, "product"),

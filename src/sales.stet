@@ -47,8 +47,12 @@ fn add_sales(manager: Staff<Text>, request: Request, batch: NewSales) -> Respons
 // Returns false if the sale was already recorded. `field` is where it stands in the request.
 fn add_sale(edit state: State, edit tx: Tx, new: NewSale, field: Str) -> Bool {
   claim if (old state).sales.row(new.id) is not none { identical(state, old state) }
+
+  // A different sale under a used id is never passed over as a repeat.
   claim if succeeds {
-    state.sales.row(new.id) is some(saved) and saved.units == new.units
+    state.sales.row(new.id) is some(saved)
+      and (saved.salesperson, saved.product) == (new.salesperson, new.product)
+      and (saved.date, saved.units) == (new.date, new.units)
   }
 
   // A new sale adds its units to the line for its own month, and touches no other line.

@@ -390,7 +390,7 @@ fn is_fair_start(before: State, tx: Tx, key: LineKey, stored: Private<Line>) -> 
 
 fn keeps_sale(was: Sale?, now: Sale?) -> Bool {
   earlier = was else return true
-  now is some(later) and later.is_same_sale(earlier)
+  now is some(later) and later == Sale { ..earlier, returned: later.returned }
 }
 
 fn has_true_stock(state: State, key: LineKey) -> Bool {

@@ -110,6 +110,8 @@ test "each sale counts once, in its own month, and is never forgotten" {
 
   add_sale(edit state, "s1", 5)
   expect broken_by("meg", state, changed => changed.sales.remove("s1")).contains("forgotten")
+  expect broken_by("meg", state, changed => add_sale(edit changed, "s1", 5, april.last_day()))
+    .contains("never changed")
 }
 
 // Ann has sold 250 in one sale.
