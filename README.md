@@ -112,7 +112,7 @@ These stop at the functions that work out a reply. That a route passes them the 
 - A new return isn't refused, however late, if its sale has that many units left and was made by someone in a closed month's plan. That a valid plan, seal, sale or shortage is accepted is only tested.
 
 **These are proved for every route,** including any that's added later. They're also checked on every write, which saves nothing if a check fails:
-- Only a manager changes a plan or moves a month on, and no month moves back. A plan's rates, territories and people are fixed once anyone has sealed or it's closed.
+- Only a manager changes a plan or moves a month on, and no month moves back. A plan's rates, territories, people and deadline are fixed once anyone has sealed or it's closed.
 - A target is sealed by its owner's account, once, in time, at the plan's rates. Neither it nor its rates change afterward.
 - A sale or a return is never changed or forgotten, and counts once, in the month of the sale. No more than a sale's units are returned.
 - A settled bonus or an adjustment is never rewritten.

@@ -226,7 +226,11 @@ pub State is saved_state.Stored {
     keeps_order = tx.keeps_rule("only a manager moves a month on, and never back", phases_in_order)
     proved require keeps_order
 
-    plan_kept = plans_change_only_if(before, after, month => not before.is_plan_fixed(month))
+    plan_kept = plans_change_only_if(before, after, month => is_draft(before, month))
+      and months.all_changes(before.months, (month, was, now) => {
+        is_draft(before, month) or was?.seal_by == now?.seal_by
+      })
+
     keeps_plan = tx.keeps_rule("a plan is fixed once a target is sealed", plan_kept)
     proved require keeps_plan
 
@@ -240,7 +244,7 @@ pub State is saved_state.Stored {
     proved require keeps_hidden
 
     own_targets = lines.all_changes(before.lines, (key, was, now) => {
-      was is not none or (now is some(stored) and is_fair_start(before, tx, key, stored))
+      was is not none or (now is some(stored) and is_fair_start(before, after, tx, key, stored))
     })
 
     is_sealed_fairly = tx.keeps_rule(
@@ -315,6 +319,12 @@ pub State is saved_state.Stored {
   }
 }
 
+// The rules don't call `is_plan_fixed`, `takes_targets` or `is_same_sale`, which the routes decide
+// by, or a mistake there would change the rule along with the code.
+fn is_draft(state: State, month: YearMonth) -> Bool {
+  state.months.get(month)?.phase is none | some(:open) and state.seals.count_under(month) == 0
+}
+
 fn plans_change_only_if(before: State, after: State, may_change: fn(YearMonth) -> Bool) -> Bool {
   after.rates.all_changes(before.rates, ((month, _), _, _) => may_change(month))
     and after.territories.all_changes(before.territories, ((month, _), _, _) => may_change(month))
@@ -375,7 +385,7 @@ fn keeps_target(was: Private<Line>?, now: Private<Line>?) -> Bool {
   earlier.owner == later.owner and a.target == b.target and a.rates == b.rates
 }
 
-fn is_fair_start(before: State, tx: Tx, key: LineKey, stored: Private<Line>) -> Bool {
+fn is_fair_start(before: State, after: State, tx: Tx, key: LineKey, stored: Private<Line>) -> Bool {
   (month, name, product) = key
   plan = before.months.get(month) else return false
   seat = before.seats.get((month, name)) else return false
@@ -385,7 +395,10 @@ fn is_fair_start(before: State, tx: Tx, key: LineKey, stored: Private<Line>) -> 
 
   // Someone who didn't seal gets a line with their first sale.
   if plan.phase is not :open { return inspect(stored).target == 0 }
-  tx.user_id == seat.member and plan.takes_targets(tx.now) and not before.seals.has((month, name))
+
+  // It's the row in `seals` that fixes the plan, and that a reset looks for.
+  is_sealed_now = not before.seals.has((month, name)) and after.seals.has((month, name))
+  is_sealed_now and tx.user_id == seat.member and tx.now < plan.seal_by
 }
 
 fn keeps_sale(was: Sale?, now: Sale?) -> Bool {

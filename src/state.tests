@@ -39,6 +39,9 @@ test "only a manager changes a plan, and only until a target is sealed" {
     .contains("only a manager")
   expect broken_by("meg", sample(), state => state.rates.remove((april, "soap"))).contains("fixed")
   expect broken_by("meg", sample(), state => state.seats.remove((april, "bo"))).contains("fixed")
+
+  extended = Month { revision: 1, seal_by: Moment.epoch() + 2h }
+  expect broken_by("meg", sample(), state => state.months.put(april, extended)).contains("fixed")
 }
 
 test "a sealed target and its rates never change" {
@@ -58,6 +61,10 @@ test "a target is sealed by its owner, in time, at the plan's rates" {
   expect broken_by("meg", sample(), state => seal(edit state, "bo", 200)).contains("by its owner")
   expect broken_by("bo", late, state => seal(edit state, "bo", 200)).contains("in time")
   expect broken_by("bo", sample(), state => seal(edit state, "bo", 200, better)).contains("rates")
+  expect broken_by("bo", sample(), state => {
+    seal(edit state, "bo", 200)
+    state.seals.remove((april, "bo"))
+  }).contains("is sealed")
 }
 
 test "a seal that a reset has hidden stays hidden" {
