@@ -6,6 +6,13 @@
 3. **How is an unmet goal shared out, and does a share affect pay?** It's split equally within the territory, and has no effect on pay. Splitting it by target, or adding it to the target, would bring back the reason to understate.
 4. **Can a bonus be negative?** No: each product's bonus stops at zero. That also caps what a wild overstatement can cost.
 5. **What may a reset account see?** The service can't tell whether the salesperson or the manager used a reset code. So targets that were sealed before a reset are hidden from the account itself until their month closes. Refusing the reset would instead keep someone from sealing their next month.
+6. **Must a manager be unable to seal for someone?** Today a manager can use a person's code, seal a target that pays nothing, reset the account and hand over a code that works. The person only finds `already_sealed`, and it can't be undone. Preventing it takes codes that don't pass through a manager, as by mail.
+7. **How does a manager leave?** Today nobody can lock a manager out or change their password, so one who has left can still read and change everyone's pay. The alternative is an owner's account that ranks above managers.
+8. **May a month be closed before `seal_by`?** Today it may, however far off it is, and that can't be undone. Those who hadn't sealed earn only the `over` rate, and the month takes sales and shortages even for days that haven't come. The alternative is to refuse until everyone has sealed or the time is up.
+9. **May `seal_by` fall after the month begins?** Today it may, so that a late plan can be used. Whoever seals late already knows some of their sales, or all of them.
+10. **May a plan be added to once someone has sealed?** Today the first seal fixes all of it, including `seal_by`. So a wrong rate stays, and a person or a product that was left out earns nothing that month. The alternative is to allow additions, which change nobody's rates.
+11. **Should a share be shown in a small territory?** Today it is. It tells a salesperson their territory's total target, and so in a territory of two, their colleague's.
+12. **Should a leaver get a share?** Today a plan may list someone who is locked out. They can't seal, but are paid for their sales and get a share like anyone else.
 
 ## Rules that always hold
 1. Whatever I sell, no target would have paid me more than the one that matched it.
@@ -18,18 +25,17 @@
 
 ## Other rules
 - A salesperson who doesn't seal has a target of 0, so every unit earns the `over` rate.
-- A manager may close before `seal_by`, which shuts out those who haven't sealed. Closing can't be undone.
-- The first seal fixes the whole plan, including `seal_by` and who is in it. Someone hired after that starts the next month.
 - A salesperson is in one territory a month, and a manager can't be one.
 - A product with no goal has a goal of 0. A surplus in one product or territory doesn't make up for another's shortfall.
 - The odd units of a shortfall go to those who are listed first in the territory. Those who didn't seal get a share too.
-- After closing, a share tells a salesperson their territory's total target, and so in a territory of two, their colleague's.
 - Sales and shortages are refused until their month is closed, and a return until its sale is recorded. So is a sale by someone, or of a product, that isn't in the month's plan.
 - A sale's id is for one product on one invoice. An id that's sent again with other details is refused. Correct a sale with a return, and a return with a new sale.
 - Every calendar day counts toward a shortage, including weekends. Months begin and end in UTC.
 - There's no time limit on a late report. It's listed as an adjustment even if it changes the bonus by 0. The service doesn't record what payroll has paid or recovered.
 - A name is given out once. Inviting it again, in any case of letters, gets 409 `taken`, even if its owner hasn't joined or has left. A code lasts a week, and a reset replaces it.
+- Logins, plans, resets and lock-outs take a name in any case of letters. Sales and the paths under a month need it exactly as it was invited, which is how the plan shows it.
+- A `from=` that isn't a page's `next` gets the first page of adjustments.
 - After a reset, a salesperson's own pages for an open month that they had sealed get 409 `hidden_by_reset`. The targets still count.
-- A manager holds each code from `/people` first, so could sign in as that person and seal targets for them, if they haven't yet. The person would then find that their code or password doesn't work. Nobody should accept a password that a manager chose, since the manager could then read what they seal next.
+- Nobody should accept a password that a manager chose, since the manager could then read what they seal next.
 - A plan has at most 200 products, 100 territories and 1,000 salespeople. Their names are 1 to 64 ASCII letters, digits, dots, dashes or underscores, and don't begin with a dot.
-- Units are whole numbers, up to 100,000,000 for a target, a goal or a person's monthly sales of a product. A rate is from 0.01 to 1,000.00, in one currency.
+- Units are whole numbers, up to 100,000,000 for a target, a goal or a person's monthly sales of a product before returns. A rate is from 0.01 to 1,000.00, in one currency.

@@ -29,7 +29,7 @@ With full stock, T is just the sealed target. At rates of 0.50, 1.00 and 1.50:
     stet build
     MANAGER_NAME=meg MANAGER_PASSWORD='a long password' tmp/main
 
-It listens on `HOST` and `PORT` (127.0.0.1:8080), and saves its data in the folder `DATA` (data/). To add another manager, start it with another name and password.
+It listens on `HOST` and `PORT` (127.0.0.1:8080), and saves its data in the folder `DATA` (data/). To add another manager, start it with another name and password. A manager can't be removed or given a new password.
 
 This takes one month from its plan to a late return. It uses a month that's already over, so that it can be settled, and so it has to set `seal_by`, which is otherwise the start of the month.
 
@@ -67,7 +67,7 @@ api $ann GET /months/2026-04/people/ann/what-if/soap
 | Route | Who | What it does |
 |-|-|-|
 | `POST /people`, `POST /people/NAME/reset` | manager | Returns a code for a new salesperson, or for one who has lost their password or code. A reset hides their sealed targets, even from them, until closing |
-| `DELETE /people/NAME` | manager | Locks a leaver out, and keeps their records |
+| `DELETE /people/NAME` | manager | Locks out a salesperson who has left, and keeps their records |
 | `POST /join`, `/login`, `/logout` | anyone | Sets a password with a code, gets a token, or ends one |
 | `PUT M` | manager | Publishes the plan, or revises it until someone seals |
 | `GET M` | both | The phase, rates, goals and who hasn't sealed. A salesperson sees their own territory |
@@ -103,7 +103,7 @@ The proofs take the store and sign-in on trust. They're about calls that return,
 - A what-if applies the formula to the stored figures, and a preview to the plan's rates and the month's length in the calendar.
 - A territory's total is the sum of its people's targets, and its shortfall is what that leaves of the goal. The shares are equal to within a unit and add up to it, and a higher total never raises one.
 
-These stop at the functions that work out a reply. That a route passes them the right month, person and territory, and writes their answer as JSON, is only tested. So are the lists of adjustments and of days without stock, and refusing a plan that lists someone twice, which the shares rely on.
+These stop at the functions that work out a reply. That a route passes them the right month, person and territory, and writes their answer as JSON, is only tested. So are that a valid request gets an answer, the amounts that a preview or a what-if picks when it's given none, the lists of adjustments and of days without stock, and refusing a plan that lists someone twice, which the shares rely on.
 
 **A late return is proved to adjust its month exactly once:**
 - A new return takes its units off the figures for its sale's month, person and product, and changes no others. That never raises the bonus. A new sale likewise adds its units to its own month.
@@ -120,12 +120,16 @@ These stop at the functions that work out a reply. That a route passes them the 
 - An on-time bonus and its adjustments add up to what the formula gives.
 - A target is reduced by its month's length in the calendar, and by each day that was reported for its product and territory, counted once.
 
-The last two proofs start from an empty store, so for rows that an earlier version saved there's only the check.
+These judge by the stored plan. That it's saved as the manager sent it, with each name tied to the right account, is only tested. The last two proofs start from an empty store, so for rows that an earlier version saved there's only the check.
 
 **Targets are proved to stay sealed.** Stored targets and bonuses can only be opened through one person's *sheet* for one month. What a sheet gives, or how it's refused:
 - Never depends on a target in an open month, unless the caller is its owner and no reset has hidden it. That includes the sheets behind the totals, the shares and the payroll.
 - Never depends on a colleague's figures, when a salesperson asks for a sheet.
 
-This stops at the sheet, and says nothing of timing. That whole replies give nothing away is tested, by comparing servers that differ only in the secret. It's also only tested that a reset hides the right person's seals, that no page goes to a session which ended while it was being read, that no route compares a stored row with a guess, and that a closed month's totals and payroll go only to managers. NOTES.md says what a share reveals after closing, and what a manager who holds a code can do.
+This stops at the sheet, and says nothing of timing. That whole replies give nothing away is tested, by comparing servers that differ only in the secret. NOTES.md says what a share reveals after closing, and what a manager who holds a code can do. It's also only tested that:
+- A new hire never gets someone else's account, and a reset hides the right person's seals.
+- No page goes to a session that ended while it was being read.
+- No route compares a stored row with a guess.
+- A closed month's totals and payroll go only to managers.
 
 **Also only tested:** accounts, the time at which a month can be settled, and retries after crashes, disk faults and races. Two plain models check the replies, one of them for several people, products and months. test/largest.py runs the largest plan, of 1,000 salespeople and 200 products, through the built server.
