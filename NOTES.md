@@ -1,18 +1,7 @@
 # Notes
 
 ## Open questions
-1. **What is the formula?** The spec gives none. This uses three rates a unit for each product: one for the target, a lower one for selling over it, and a higher one that's taken back for falling short.
-2. **May a shortage lower a bonus?** A smaller target pays less, so simply cutting it would punish someone who met it in spite of an empty warehouse. A different target would then also beat the one that matched the sales. So a shortage never takes a target below what was sold.
-3. **How is an unmet goal shared out, and does a share affect pay?** It's split equally within the territory, and has no effect on pay. Splitting it by target, or adding it to the target, would bring back the reason to understate.
-4. **Can a bonus be negative?** No: each product's bonus stops at zero. That also caps what a wild overstatement can cost.
-5. **What may a reset account see?** The service can't tell whether the salesperson or the manager used a reset code. So targets that were sealed before a reset are hidden from the account itself until their month closes. Refusing the reset would instead keep someone from sealing their next month.
-6. **Must a manager be unable to seal for someone?** Today a manager can use a person's code, seal a target that pays nothing, reset the account and hand over a code that works. The person only finds `already_sealed`, and it can't be undone. Preventing it takes codes that don't pass through a manager, as by mail.
-7. **How does a manager leave?** Today nobody can lock a manager out or change their password, so one who has left can still read and change everyone's pay. The alternative is an owner's account that ranks above managers.
-8. **May a month be closed before `seal_by`?** Today it may, however far off it is, and that can't be undone. Those who hadn't sealed earn only the `over` rate, and the month takes sales and shortages even for days that haven't come. The alternative is to refuse until everyone has sealed or the time is up.
-9. **May `seal_by` fall after the month begins?** Today it may, so that a late plan can be used. Whoever seals late already knows some of their sales, or all of them.
-10. **May a plan be added to once someone has sealed?** Today the first seal fixes all of it, including `seal_by`. So a wrong rate stays, and a person or a product that was left out earns nothing that month. The alternative is to allow additions, which change nobody's rates.
-11. **Should a share be shown in a small territory?** Today it is. It tells a salesperson their territory's total target, and so in a territory of two, their colleague's.
-12. **Should a leaver get a share?** Today a plan may list someone who is locked out. They can't seal, but are paid for their sales and get a share like anyone else.
+None.
 
 ## Rules that always hold
 1. Whatever I sell, no target would have paid me more than the one that matched it.
@@ -22,12 +11,17 @@
 5. Once I've sealed my targets, nobody can change them or the rates that they were sealed under.
 6. Nobody else sees my targets before closing, even by resetting my account, and no colleague sees my pay.
 7. The shares of an unmet goal add up to exactly what's missing, and aiming higher never raises mine.
+8. A manager who has been locked out can never read or change anything again with that account.
 
 ## Other rules
 - A salesperson who doesn't seal has a target of 0, so every unit earns the `over` rate.
 - A salesperson is in one territory a month, and a manager can't be one.
 - A product with no goal has a goal of 0. A surplus in one product or territory doesn't make up for another's shortfall.
-- The odd units of a shortfall go to those who are listed first in the territory. Those who didn't seal get a share too.
+- A shortfall is split equally within its territory, and a share has no effect on pay. The odd units go to those who are listed first. Those who didn't seal get a share too.
+- A share is shown however small the territory is. It tells a salesperson their territory's total target, and so in a territory of two, their colleague's.
+- A plan may list someone who is locked out. They can't seal, but are paid for their sales and get a share like anyone else.
+- The first seal fixes all of a plan, including `seal_by`. So a wrong rate stays, and a person or a product that was left out earns nothing that month.
+- `seal_by` may fall after the month begins, so that a late plan can be used. Whoever seals late already knows some of their sales, or all of them.
 - Sales and shortages are refused until their month is closed, and a return until its sale is recorded. So is a sale by someone, or of a product, that isn't in the month's plan.
 - A sale's id is for one product on one invoice. An id that's sent again with other details is refused. Correct a sale with a return, and a return with a new sale.
 - Every calendar day counts toward a shortage, including weekends. Months begin and end in UTC.

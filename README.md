@@ -86,6 +86,8 @@ api $ann GET /months/2026-04/people/ann/what-if/soap
 | `GET M/payroll` | manager | Each person's on-time bonus, adjustments and total |
 | `GET P/adjustments` | both | Each late change and its cause. Pass a page's `next` as `from=` for the following one |
 
+**A manager who uses someone's code can seal for them, and the seal is final.** The service can't tell who used a code. The manager can then reset the account and hand over a code that works, and its owner only finds `already_sealed`.
+
 A refusal looks like `{"error":"id_reused","message":"…","field":"sales[3].id"}`.
 
 ## What's proved, and what isn't
@@ -126,7 +128,7 @@ These judge by the stored plan. That it's saved as the manager sent it, with eac
 - Never depends on a target in an open month, unless the caller is its owner and no reset has hidden it. That includes the sheets behind the totals, the shares and the payroll.
 - Never depends on a colleague's figures, when a salesperson asks for a sheet.
 
-This stops at the sheet, and says nothing of timing. That whole replies give nothing away is tested, by comparing servers that differ only in the secret. NOTES.md says what a share reveals after closing, and what a manager who holds a code can do. It's also only tested that:
+This stops at the sheet, and says nothing of timing. That whole replies give nothing away is tested, by comparing servers that differ only in the secret. NOTES.md says what a share reveals after closing. It's also only tested that:
 - A new hire never gets someone else's account, and a reset hides the right person's seals.
 - No page goes to a session that ended while it was being read.
 - No route compares a stored row with a guess.
