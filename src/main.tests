@@ -2,9 +2,10 @@
 // 2027-03-01.
 import json
 import tasks
+import time
 import server/access_test { Customer }
 import server/request_search
-import server/scenarios { Reply, TestClient, anonymous, as_user, day, wait }
+import server/scenarios { Reply, TestClient, anonymous, as_user, checkpoint, day, move_clock, wait }
 import server/two_worlds
 import ./company_model { Area, Company, Event, Period, Person, Place, Product, Target }
 import ./formula { Money, Rates }
@@ -16,6 +17,12 @@ fn with_server(scene: fn()) {
 fn log_in(name: Str) -> TestClient {
   as_user(name)
     .with_login(anonymous().post("/login", "name={name}&password={name}+password", :form))
+}
+
+// `when` is in UTC, as in "2027-04-30 12:00:00". A session lasts 30 days, so it may end them all.
+fn set_clock(when: Str) {
+  moment = time.parse("{when.replace(" ", "T")}Z") else panic("{when} isn't a time")
+  move_clock(moment - Moment.from_ms(checkpoint().at))
 }
 
 fn try_to_invite(manager: TestClient, name: Str) -> Reply {
@@ -135,6 +142,7 @@ test "of two hires with one name at once, one gets the account" with scenarios {
   })
 }
 
+const february = "/months/2027-02"
 const april = "/months/2027-04"
 const may = "/months/2027-05"
 
@@ -151,8 +159,16 @@ const plan = `
   }
   `
 
+fn plan_sealed_by(date: Str) -> Text {
+  plan.replace(`"products"`, "\"seal_by\": \"{date}T00:00:00Z\", \"products\"")
+}
+
 // Meg is the manager, and the others sell.
 data Team { meg: TestClient, ann: TestClient, bo: TestClient, cy: TestClient }
+
+fn log_in_team() -> Team {
+  Team { meg: log_in("meg"), ann: log_in("ann"), bo: log_in("bo"), cy: log_in("cy") }
+}
 
 fn publish_plan() -> Team {
   meg = log_in("meg")
@@ -300,7 +316,13 @@ test "before closing, nobody else sees a sealed target" with scenarios {
   })
 }
 
-fn close(team: Team) { expect team.meg.post("{april}/close", "").status() == 204 }
+// Closes April on its last day, so that any of its days can be reported. Everyone logs in again.
+fn close_april() -> Team {
+  set_clock("2027-04-30 09:00:00")
+  team = log_in_team()
+  expect team.meg.post("{april}/close", "").status() == 204
+  team
+}
 
 // Resets someone's account, and signs in with the code in their place.
 fn take_over(manager: TestClient, name: Str) -> TestClient {
@@ -322,8 +344,8 @@ test "resetting an account hides what it has sealed until the month is closed" w
     expect seal(thief, soap: 300).text_at("error") == "already_sealed"
     expect team.cy.get("{april}/people/cy/targets").int_at("targets.soap") == 150
 
-    close(team)
-    for reader in [thief, team.meg] {
+    later = close_april()
+    for reader in [later.ann, later.meg] {
       expect reader.get("{april}/people/ann/targets").int_at("targets.soap") == 300
     }
   })
@@ -396,11 +418,11 @@ test "a read that began before a reset doesn't see what's sealed after it" with 
 }
 
 test "closing totals the targets by territory, and shares out what's missing" with scenarios {
-  with_plan(team => {
-    expect seal(team.ann, soap: 300, tea: 60).status() == 201
-    expect seal(team.cy, soap: 150).status() == 201
-    expect team.ann.post("{april}/close", "").status() == 403
-    close(team)
+  with_plan(in_march => {
+    expect seal(in_march.ann, soap: 300, tea: 60).status() == 201
+    expect seal(in_march.cy, soap: 150).status() == 201
+    expect in_march.ann.post("{april}/close", "").status() == 403
+    team = close_april()
     expect seal(team.bo, soap: 300).text_at("error") == "too_late"
 
     // South's spare soap doesn't make up for the north, and nor does the north's spare tea.
@@ -432,7 +454,7 @@ test "a territory's total is the sum of all that its people sealed" with scenari
       expect seal(person, soap, tea, revision: 2).status() == 201
     }
 
-    close(team)
+    expect team.meg.post("{april}/close", "").status() == 204
     expect team.meg.get("{april}/territories").json_at("territories")
       == `{"north":{"soap":{"goal":601,"targets":500,"shortfall":101},`
         + `"tea":{"goal":50,"targets":51,"shortfall":0}},`
@@ -447,8 +469,9 @@ test "a territory's total is the sum of all that its people sealed" with scenari
 }
 
 test "a closed month can't be reopened by a new plan, even if nobody sealed" with scenarios {
-  with_plan(team => {
-    for _ in 0..2 { close(team) }
+  with_plan(_ => {
+    team = close_april()
+    expect team.meg.post("{april}/close", "").status() == 204
     expect team.meg.put(april, plan).text_at("error") == "plan_fixed"
     expect team.ann.get(april).text_at("phase") == "closed"
   })
@@ -459,8 +482,7 @@ fn with_closed_month(scene: fn(Team)) {
   with_plan(team => {
     expect seal(team.ann, soap: 300, tea: 20).status() == 201
     expect seal(team.cy, soap: 150).status() == 201
-    close(team)
-    scene(team)
+    scene(close_april())
   })
 }
 
@@ -569,7 +591,8 @@ test "days without stock reduce the targets for that product and territory" with
 }
 
 test "a day without stock is one of as many as its month has" with scenarios {
-  with_plan(team => {
+  with_server(() => {
+    var team = publish_plan()
     cases = [
       ("2027-05", 31, 967),
       ("2027-06", 30, 966),
@@ -587,6 +610,8 @@ test "a day without stock is one of as many as its month has" with scenarios {
 
       choice = `{"revision":1,"targets":{"soap":1000,"tea":0}}`
       expect team.ann.put("{month}/people/ann/targets", choice).status() == 201
+      set_clock("{name}-{days} 09:00:00")
+      team = log_in_team()
       expect team.meg.post("{month}/close", "").status() == 204
       for date in reverse 1..=days {
         expect team.meg.put("/shortages/north/soap/{name}-{date.zero_pad(2)}", "").status() == 204
@@ -598,9 +623,9 @@ test "a day without stock is one of as many as its month has" with scenarios {
 }
 
 test "only a manager reports a shortage, in a closed month's plan" with scenarios {
-  with_plan(team => {
-    expect team.meg.put(shortage(5), "").text_at("error") == "not_closed"
-    close(team)
+  with_plan(in_march => {
+    expect in_march.meg.put(shortage(5), "").text_at("error") == "not_closed"
+    team = close_april()
     expect team.ann.put(shortage(5), "").status() == 403
     for path in [
       shortage(31),
@@ -612,14 +637,13 @@ test "only a manager reports a shortage, in a closed month's plan" with scenario
   })
 }
 
-// Ann sold 250 of soap, for a bonus of 225.00, and it's now May. Sessions don't last that long.
+// Ann sold 250 of soap, for a bonus of 225.00, and it's now May.
 fn with_settled_month(scene: fn(Team)) {
   with_closed_month(team => {
     expect sell(team.meg, [sale("s1", 250)]).status() == 200
-    wait(day * 61, jumps: 1)
-    meg = log_in("meg")
-    expect meg.post("{april}/settle", "").status() == 204
-    scene(Team { meg, ann: log_in("ann"), bo: log_in("bo"), cy: log_in("cy") })
+    set_clock("2027-05-01 09:00:00")
+    expect team.meg.post("{april}/settle", "").status() == 204
+    scene(team)
   })
 }
 
@@ -630,9 +654,8 @@ fn adjustments(person: TestClient, query: Str = "") -> Reply {
 test "a month is settled only when it's closed and over" with scenarios {
   with_plan(team => {
     expect team.meg.post("{april}/settle", "").text_at("error") == "not_closed"
-    close(team)
-    wait(day * 60 + 14h)  // It's now an hour before May.
-    meg = log_in("meg")
+    meg = close_april().meg
+    set_clock("2027-04-30 23:00:00")
     expect meg.post("{april}/settle", "").text_at("error") == "too_early"
     wait(1h)
     expect log_in("ann").post("{april}/settle", "").status() == 403
@@ -723,8 +746,8 @@ test "returns that race each other and the settlement count once" with scenarios
   set_time_limit(120s)
   with_closed_month(team => {
     expect sell(team.meg, [sale("s1", 200), sale("s2", 50)]).status() == 200
-    wait(day * 61, jumps: 1)  // A short run can be tried in more orders.
-    (meg, ann) = (log_in("meg"), log_in("ann"))
+    set_clock("2027-05-01 09:00:00")
+    Team { meg, ann, .. } = team
     statuses = simulate(only: [], () => tasks.map_index(3, i => {
       reply = if i == 0 { meg.post("{april}/settle", "") } else { give_back(meg, "r{i}", "s2", 30) }
       reply.status()
@@ -805,9 +828,9 @@ fn cents_at(reply: Reply, path: Str) -> Int {
 
 test "any run of reports pays what a plain model does" (reports: [Report; 24]) with scenarios {
   set_time_limit(120s)
-  with_closed_month(_ => {
-    wait(day * 61, jumps: 1)
-    (meg, ann) = (log_in("meg"), log_in("ann"))
+  with_closed_month(team => {
+    set_clock("2027-05-01 09:00:00")
+    Team { meg, ann, .. } = team
     var model = Model {}
     for report in reports {
       expect send(meg, report).status() == model.apply(report)
@@ -999,10 +1022,10 @@ test "every line of a busy company agrees with the model" with scenarios {
   expect_company([[(101, 83), (97, 59), none], [(61, 107), none, (89, 73)]], events, other: 103)
 }
 
-// The path of every page about April and May.
-fn all_pages() -> List<Text> {
+// The path of every page about April and one other month.
+fn all_pages(other_month: Str) -> List<Text> {
   var paths = List<Text>()
-  for month in [april, may] {
+  for month in [april, other_month] {
     for page in ["", "/payroll", "/territories", "/territories/north", "/preview/soap?target=300"] {
       paths.push(month + page)
     }
@@ -1030,7 +1053,7 @@ test "no page is sent to a caller whose session ends while they ask for it" with
 
   with_closed_month(team => {
     expect team.meg.put(may, plan).status() == 200
-    for path in all_pages() {
+    for path in all_pages(may) {
       reader = if name == "meg" { log_in(name) } else { take_over(team.meg, name) }
       if reader.get(path).status() == 403 { continue }  // Their role is refused before any read.
 
@@ -1049,7 +1072,7 @@ test "no page is sent to a caller whose session ends while they ask for it" with
 fn pages_seen(clients: [TestClient]) -> List<Text> {
   var seen = List<Text>()
   for client in clients {
-    for path in all_pages() {
+    for path in all_pages(february) {
       reply = client.get(path)
       var page = "{client.name} {path} {reply.status()} {reply.body}"
 
@@ -1063,17 +1086,17 @@ fn pages_seen(clients: [TestClient]) -> List<Text> {
 }
 
 // Plays a scene on two new servers, each with its own secret. Ann has to be able to tell them
-// apart, and the clients that `outsiders` returns must not. April is open, and May is closed.
+// apart, and the clients that `outsiders` returns must not. April is open, and February is closed.
 fn expect_secret(make_secret: fn(Team, Bool), outsiders: fn(Team) -> List<TestClient>) {
   var by_ann = List<List<Text>>(), by_others = List<List<Text>>()
   for is_first in [true, false] {
     with_plan(team => {
-      expect team.meg.put(may, plan).status() == 200
+      expect team.meg.put(february, plan_sealed_by("2030-01-01")).status() == 200
       for person in [team.ann, team.bo] {
-        expect seal(person, soap: 100, month: may).status() == 201
+        expect seal(person, soap: 100, month: february).status() == 201
       }
 
-      expect team.meg.post("{may}/close", "").status() == 204
+      expect team.meg.post("{february}/close", "").status() == 204
       expect seal(team.bo, soap: 300).status() == 201
       make_secret(team, is_first)
       by_ann.push(pages_seen([team.ann]))
@@ -1102,7 +1125,7 @@ test "nor does any page for a manager who has taken the account over" with scena
 test "no page for a colleague depends on what someone has earned" with scenarios {
   expect_secret(
     (team, is_first) => {
-      sold = sale("s1", if is_first { 20 } else { 250 }).replace("04-30", "05-31")
+      sold = sale("s1", if is_first { 20 } else { 250 }).replace("04-30", "02-28")
       expect sell(team.meg, [sold]).status() == 200
     },
     team => [team.bo, team.cy, anonymous()],

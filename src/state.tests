@@ -4,12 +4,13 @@
 import ./line { Figures }
 
 const april = YearMonth { year: 2027, month: 4 }
+const today = april.last_day().start_of_day()
 const soap = Rates { over: 0.50, target: 1.00, short: 1.50 }
 
 // Ann and Bo sell soap, and only Ann has sealed. A member's id is their name.
 fn sample() -> State {
   var state = State {}
-  state.months.put(april, Month { revision: 1, seal_by: Moment.epoch() + 1h })
+  state.months.put(april, Month { revision: 1, seal_by: today + 1h })
   state.rates.put((april, "soap"), soap)
   for name in ["ann", "bo"] {
     state.seats.put((april, name), Seat { member: name, territory: "north" })
@@ -27,7 +28,7 @@ fn seal(edit state: State, name: Str, target: Units, rates: Rates = soap) {
 // Returns the name of the rule that the edit breaks, or "". Meg is the manager.
 fn broken_by(user_id: Str, before: State, make_edit: fn(edit State)) -> Text {
   role = if user_id == "meg" { manager_role } else { 0 }
-  var after = copy before, tx = saved_state.fake_tx(user_id, Moment.epoch(), role)
+  var after = copy before, tx = saved_state.fake_tx(user_id, today, role)
   make_edit(edit after)
   saved_state.run_rules(before, after, edit tx)
   if tx.broken_rule is some(broken) { "{broken.text()}" } else { "" }
@@ -40,7 +41,7 @@ test "only a manager changes a plan, and only until a target is sealed" {
   expect broken_by("meg", sample(), state => state.rates.remove((april, "soap"))).contains("fixed")
   expect broken_by("meg", sample(), state => state.seats.remove((april, "bo"))).contains("fixed")
 
-  extended = Month { revision: 1, seal_by: Moment.epoch() + 2h }
+  extended = Month { revision: 1, seal_by: today + 2h }
   expect broken_by("meg", sample(), state => state.months.put(april, extended)).contains("fixed")
 }
 
@@ -55,7 +56,7 @@ test "a sealed target and its rates never change" {
 
 test "a target is sealed by its owner, in time, at the plan's rates" {
   var late = sample()
-  _ = late.months.update(april, month => { month.seal_by = Moment.epoch() })
+  _ = late.months.update(april, month => { month.seal_by = today })
   better = Rates { ..soap, over: 0.90 }
   expect broken_by("bo", sample(), state => seal(edit state, "bo", 200)) == ""
   expect broken_by("meg", sample(), state => seal(edit state, "bo", 200)).contains("by its owner")
@@ -87,8 +88,10 @@ fn sample_in(phase: Phase) -> State {
 
 test "only a manager moves a month on, and never back" {
   closed = sample_in(:closed)
-  expect broken_by("meg", sample(), state => set_phase(edit state, :closed)) == ""
-  expect broken_by("ann", sample(), state => set_phase(edit state, :closed)).contains("manager")
+  var sealed = sample()
+  seal(edit sealed, "bo", 200)
+  expect broken_by("meg", sealed, state => set_phase(edit state, :closed)) == ""
+  expect broken_by("ann", sealed, state => set_phase(edit state, :closed)).contains("manager")
   expect broken_by("meg", closed, state => set_phase(edit state, :open)).contains("never back")
   expect broken_by("meg", closed, state => state.months.remove(april)).contains("never back")
   expect broken_by("bo", closed, state => seal(edit state, "bo", 200)).contains("in time")
