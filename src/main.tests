@@ -159,8 +159,8 @@ const plan = `
   }
   `
 
-fn plan_sealed_by(date: Str) -> Text {
-  plan.replace(`"products"`, "\"seal_by\": \"{date}T00:00:00Z\", \"products\"")
+fn sealed_by(date: Str, usual_plan: Str = plan) -> Text {
+  usual_plan.replace(`"products"`, "\"seal_by\": \"{date}T00:00:00Z\", \"products\"")
 }
 
 // Meg is the manager, and the others sell.
@@ -170,10 +170,14 @@ fn log_in_team() -> Team {
   Team { meg: log_in("meg"), ann: log_in("ann"), bo: log_in("bo"), cy: log_in("cy") }
 }
 
-fn publish_plan() -> Team {
+fn hire_team() -> Team {
   meg = log_in("meg")
-  team = Team { meg, ann: hire(meg, "ann"), bo: hire(meg, "bo"), cy: hire(meg, "cy") }
-  expect meg.put(april, plan).status() == 200
+  Team { meg, ann: hire(meg, "ann"), bo: hire(meg, "bo"), cy: hire(meg, "cy") }
+}
+
+fn publish_plan() -> Team {
+  team = hire_team()
+  expect team.meg.put(april, plan).status() == 200
   team
 }
 
@@ -474,6 +478,67 @@ test "a closed month can't be reopened by a new plan, even if nobody sealed" wit
     expect team.meg.post("{april}/close", "").status() == 204
     expect team.meg.put(april, plan).text_at("error") == "plan_fixed"
     expect team.ann.get(april).text_at("phase") == "closed"
+  })
+}
+
+const june = "/months/2027-06"
+
+const soap_plan = `
+  {
+    "products": {"soap": {"over": 0.50, "target": 1.00, "short": 1.50}},
+    "territories": {"north": {"salespeople": ["ann", "bo"], "goals": {}}}
+  }
+  `
+
+// It's January 8, and this is June's plan.
+fn with_june(june_plan: Str, scene: fn(Team)) {
+  with_server(() => {
+    set_clock("2027-01-08 09:00:00")
+    team = hire_team()
+    expect team.meg.put(june, june_plan).status() == 200
+    scene(team)
+  })
+}
+
+fn seal_june(person: TestClient) -> Reply {
+  person.put("{june}/people/{person.name}/targets", `{"revision":1,"targets":{"soap":300}}`)
+}
+
+fn close_june_at(when: Str) -> Reply {
+  set_clock(when)
+  meg = log_in("meg")
+  set_clock(when)  // Logging in took time.
+  meg.post("{june}/close", "")
+}
+
+fn is_too_early(reply: Reply) -> Bool {
+  reply.status() == 409 and reply.text_at("error") == "too_early"
+}
+
+test "a month can't be closed ahead of its deadline until everyone has sealed" with scenarios {
+  with_june(soap_plan, team => {
+    expect seal_june(team.ann).status() == 201
+    expect is_too_early(team.meg.post("{june}/close", ""))
+    expect team.meg.get(june).text_at("phase") == "open"
+    expect seal_june(team.bo).status() == 201
+    for _ in 0..2 { expect team.meg.post("{june}/close", "").status() == 204 }
+  })
+}
+
+test "someone who doesn't seal keeps it open until then, even if locked out" with scenarios {
+  is_locked_out = each(false, true)
+  with_june(soap_plan, team => {
+    expect seal_june(team.ann).status() == 201
+    if is_locked_out { expect team.meg.delete("/people/bo").status() == 204 }
+    expect is_too_early(close_june_at("2027-05-31 23:59:59"))
+    expect close_june_at("2027-06-01 00:00:00").status() == 204
+  })
+}
+
+test "a month that's over can be closed, however far off its deadline is" with scenarios {
+  with_june(sealed_by("2100-01-01", soap_plan), _ => {
+    expect is_too_early(close_june_at("2027-06-30 23:59:59"))
+    expect close_june_at("2027-07-01 00:00:00").status() == 204
   })
 }
 
@@ -1091,7 +1156,7 @@ fn expect_secret(make_secret: fn(Team, Bool), outsiders: fn(Team) -> List<TestCl
   var by_ann = List<List<Text>>(), by_others = List<List<Text>>()
   for is_first in [true, false] {
     with_plan(team => {
-      expect team.meg.put(february, plan_sealed_by("2030-01-01")).status() == 200
+      expect team.meg.put(february, sealed_by("2030-01-01")).status() == 200
       for person in [team.ann, team.bo] {
         expect seal(person, soap: 100, month: february).status() == 201
       }
