@@ -226,6 +226,15 @@ pub State is saved_state.Stored {
     keeps_order = tx.keeps_rule("only a manager moves a month on, and never back", phases_in_order)
     proved require keeps_order
 
+    nobody_cut_off = months.all_changes(before.months, (month, _, now) => {
+      now?.phase is none | some(:open)
+        or before.is_closed(month)
+        or has_had_time_to_seal(before, month, tx.now)
+    })
+
+    keeps_open = tx.keeps_rule("a month stays open for whoever may still seal", nobody_cut_off)
+    proved require keeps_open
+
     plan_kept = plans_change_only_if(before, after, month => is_draft(before, month))
       and months.all_changes(before.months, (month, was, now) => {
         is_draft(before, month) or was?.seal_by == now?.seal_by
@@ -323,6 +332,13 @@ pub State is saved_state.Stored {
 // by, or a mistake there would change the rule along with the code.
 fn is_draft(state: State, month: YearMonth) -> Bool {
   state.months.get(month)?.phase is none | some(:open) and state.seals.count_under(month) == 0
+}
+
+// Everyone has sealed, or else has had until the month's deadline or its end.
+fn has_had_time_to_seal(state: State, month: YearMonth, now: Moment) -> Bool {
+  plan = state.months.get(month) else return false
+  now >= min(plan.seal_by, month.last_day().start_of_day() + 24h)
+    or state.seats.all().under(month).keys().all(seat => state.seals.has(seat))
 }
 
 fn plans_change_only_if(before: State, after: State, may_change: fn(YearMonth) -> Bool) -> Bool {

@@ -26,9 +26,9 @@ fn seal(edit state: State, name: Str, target: Units, rates: Rates = soap) {
 }
 
 // Returns the name of the rule that the edit breaks, or "". Meg is the manager.
-fn broken_by(user_id: Str, before: State, make_edit: fn(edit State)) -> Text {
+fn broken_by(user_id: Str, before: State, make_edit: fn(edit State), now: Moment = today) -> Text {
   role = if user_id == "meg" { manager_role } else { 0 }
-  var after = copy before, tx = saved_state.fake_tx(user_id, today, role)
+  var after = copy before, tx = saved_state.fake_tx(user_id, now, role)
   make_edit(edit after)
   saved_state.run_rules(before, after, edit tx)
   if tx.broken_rule is some(broken) { "{broken.text()}" } else { "" }
@@ -95,6 +95,20 @@ test "only a manager moves a month on, and never back" {
   expect broken_by("meg", closed, state => set_phase(edit state, :open)).contains("never back")
   expect broken_by("meg", closed, state => state.months.remove(april)).contains("never back")
   expect broken_by("bo", closed, state => seal(edit state, "bo", 200)).contains("in time")
+}
+
+test "a month stays open for whoever may still seal" {
+  phase = each(Phase.closed, Phase.settled)
+  (seal_by, end) = each((today + 1h, today + 1h), (today + 25h, today + 24h))
+  var open = sample()
+  _ = open.months.update(april, month => { month.seal_by = seal_by })
+  expect broken_by("meg", open, state => set_phase(edit state, phase), end - 1ms)
+    .contains("stays open")
+  expect broken_by("meg", open, state => set_phase(edit state, phase), end) == ""
+}
+
+test "a month that was closed too soon can still be settled" {
+  expect broken_by("meg", sample_in(:closed), state => set_phase(edit state, :settled)) == ""
 }
 
 fn add_sale(edit state: State, id: Str, units: Quantity, date: Date = april.first_day()) {
