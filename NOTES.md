@@ -12,6 +12,7 @@ None.
 6. Nobody else sees my targets before closing, even by resetting my account, and no colleague sees my pay.
 7. The shares of an unmet goal add up to exactly what's missing, and aiming higher never raises mine.
 8. A manager who has been locked out can never read or change anything again with that account.
+9. If I haven't sealed, nobody can close my month before its deadline or its end, whichever is first.
 
 ## Other rules
 - A salesperson who doesn't seal has a target of 0, so every unit earns the `over` rate.
@@ -19,8 +20,9 @@ None.
 - A product with no goal has a goal of 0. A surplus in one product or territory doesn't make up for another's shortfall.
 - A shortfall is split equally within its territory, and a share has no effect on pay. The odd units go to those who are listed first. Those who didn't seal get a share too.
 - A share is shown however small the territory is. It tells a salesperson their territory's total target, and so in a territory of two, their colleague's.
-- A plan may list someone who is locked out. They can't seal, but are paid for their sales and get a share like anyone else.
+- A plan may list someone who is locked out. They can't seal, but closing waits for them, and they're paid for their sales and get a share, like anyone else.
 - The first seal fixes all of a plan, including `seal_by`. So a wrong rate stays, and a person or a product that was left out earns nothing that month.
+- Until the first seal, a revised plan may move `seal_by`, even into the past, and the month can then be closed at once.
 - `seal_by` may fall after the month begins, so that a late plan can be used. Whoever seals late already knows some of their sales, or all of them.
 - Sales and shortages are refused until their month is closed, and a return until its sale is recorded. So is a sale by someone, or of a product, that isn't in the month's plan.
 - A sale's id is for one product on one invoice. An id that's sent again with other details is refused. Correct a sale with a return, and a return with a new sale.

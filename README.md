@@ -74,7 +74,7 @@ api $ann GET /months/2026-04/people/ann/what-if/soap
 | `GET M/preview/PRODUCT?target=` | both | What a target would pay. Optionally add `days_without_stock=`, and `sales=` any number of times |
 | `PUT P/targets` | salesperson | Seals a target for every product, quoting the plan's `revision` |
 | `GET P/targets` | both | The sealed targets |
-| `POST M/close` | manager | Ends the sealing |
+| `POST M/close` | manager | Ends the sealing, once everyone in the plan has sealed, `seal_by` has come or the month is over. Until then it gets 409 `too_early` |
 | `GET M/territories` | manager | Each territory's goals, total targets and shortfalls |
 | `GET M/territories/TERRITORY` | manager | The same for one territory, with each person's target and share |
 | `GET P/shares` | both | One person's shares of the shortfalls |
@@ -115,6 +115,7 @@ These stop at the functions that work out a reply. That a route passes them the 
 
 **These are proved for every route,** including any that's added later. They're also checked on every write, which saves nothing if a check fails:
 - Only a manager changes a plan or moves a month on, and no month moves back. A plan's rates, territories, people and deadline are fixed once anyone has sealed or it's closed.
+- While anyone in a month's plan hasn't sealed, it can't be closed before its deadline or its end, whichever is first. That it can be closed from then on is only tested.
 - A target is sealed by its owner's account, once, in time, at the plan's rates. Neither it nor its rates change afterward.
 - A sale or a return is never changed or forgotten, and counts once, in the month of the sale. No more than a sale's units are returned.
 - A settled bonus or an adjustment is never rewritten.

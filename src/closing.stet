@@ -22,8 +22,13 @@ pub fn add_routes(edit router: http.Router<Text>) {
 
 // Closing a month again does nothing.
 fn close(manager: Staff<Text>, request: Request, month: YearMonth) -> Response {
-  database.write(request, manager, (state, _) => {
+  database.write(request, manager, (state, tx) => {
     var plan = error.found(state.months.get(month))
+    is_over = time.date(tx.now) > month.last_day()
+    if plan.takes_targets(tx.now) and not is_over and not state.has_everyone_sealed(month) {
+      fail error.conflict("Someone in the plan still has time to seal.", code: "too_early")
+    }
+
     if plan.phase is :open { plan.phase = :closed }
     state.months.put(month, plan)
     http.empty(204)

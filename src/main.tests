@@ -525,6 +525,19 @@ test "a month can't be closed ahead of its deadline until everyone has sealed" w
   })
 }
 
+test "the last seal is never lost to a closing that races it" with scenarios {
+  with_june(soap_plan, team => {
+    expect seal_june(team.ann).status() == 201
+    statuses = simulate(only: [], () => tasks.map_index(2, i => {
+      reply = if i == 0 { team.meg.post("{june}/close", "") } else { seal_june(team.bo) }
+      reply.status()
+    }))
+
+    expect (statuses[0], statuses[1], team.meg.get(june).text_at("phase")) is (204, 201, "closed")
+      | (409, 201, "open")
+  })
+}
+
 test "someone who doesn't seal keeps it open until then, even if locked out" with scenarios {
   is_locked_out = each(false, true)
   with_june(soap_plan, team => {
@@ -532,6 +545,20 @@ test "someone who doesn't seal keeps it open until then, even if locked out" wit
     if is_locked_out { expect team.meg.delete("/people/bo").status() == 204 }
     expect is_too_early(close_june_at("2027-05-31 23:59:59"))
     expect close_june_at("2027-06-01 00:00:00").status() == 204
+  })
+}
+
+test "closing waits for every territory, and counts only that month's seals" with scenarios {
+  with_plan(team => {
+    expect team.meg.put(may, plan).status() == 200
+    for person in [team.ann, team.bo, team.cy] {
+      expect is_too_early(team.meg.post("{april}/close", ""))
+      expect seal(person, soap: 1, month: may).status() == 201
+      expect is_too_early(team.meg.post("{april}/close", ""))
+      expect seal(person, soap: 1).status() == 201
+    }
+
+    expect team.meg.post("{april}/close", "").status() == 204
   })
 }
 

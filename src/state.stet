@@ -97,6 +97,10 @@ pub fn State.is_plan_fixed(self, month: YearMonth) -> Bool {
   @seals.count_under(month) > 0 or @is_closed(month)
 }
 
+pub fn State.has_everyone_sealed(self, month: YearMonth) -> Bool {
+  @seats.all().under(month).keys().all(seat => @seals.has(seat))
+}
+
 pub fn State.products(self, month: YearMonth) -> List<Text> {
   claim every product: Text {
     result.has(product) == (@rates.row((month, product)) is not none)
@@ -328,8 +332,8 @@ pub State is saved_state.Stored {
   }
 }
 
-// The rules don't call `is_plan_fixed`, `takes_targets` or `is_same_sale`, which the routes decide
-// by, or a mistake there would change the rule along with the code.
+// The rules don't call the functions that the routes decide by, such as `is_plan_fixed` and
+// `takes_targets`, or a mistake there would change the rule along with the code.
 fn is_draft(state: State, month: YearMonth) -> Bool {
   state.months.get(month)?.phase is none | some(:open) and state.seals.count_under(month) == 0
 }
