@@ -29,6 +29,8 @@ None.
 - Every calendar day counts toward a shortage, including weekends. Months begin and end in UTC.
 - There's no time limit on a late report. It's listed as an adjustment even if it changes the bonus by 0. The service doesn't record what payroll has paid or recovered.
 - A name is given out once. Inviting it again, in any case of letters, gets 409 `taken`, even if its owner hasn't joined or has left. A code lasts a week, and a reset replaces it.
+- `LOCK_OUT_MANAGER` has to name someone who was a manager before that start. A start that's refused for it adds no manager either. It may name the only manager.
+- A code that a manager gave out still works after they're locked out, and so does a password that they set with one. Reset anyone whose code they may have kept.
 - Logins, plans, resets and lock-outs take a name in any case of letters. Sales and the paths under a month need it exactly as it was invited, which is how the plan shows it.
 - A `from=` that isn't a page's `next` gets the first page of adjustments.
 - After a reset, a salesperson's own pages for an open month that they had sealed get 409 `hidden_by_reset`. The targets still count.

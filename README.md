@@ -29,7 +29,11 @@ With full stock, T is just the sealed target. At rates of 0.50, 1.00 and 1.50:
     stet build
     MANAGER_NAME=meg MANAGER_PASSWORD='a long password' tmp/main
 
-It listens on `HOST` and `PORT` (127.0.0.1:8080), and saves its data in the folder `DATA` (data/). To add another manager, start it with another name and password. A manager can't be removed or given a new password.
+It listens on `HOST` and `PORT` (127.0.0.1:8080), and saves its data in the folder `DATA` (data/). To add another manager, start it with another name and password.
+
+To lock out a manager for good, start it with `LOCK_OUT_MANAGER=NAME`, in any case of letters. Their tokens and their login stop working before any request is answered, and no later start or request brings them back. What they recorded stays, and their name stays taken. If the name isn't a manager's, the service says so and exits without serving. One start can add one manager and lock out another, which is also the cure for a lost or leaked password:
+
+    LOCK_OUT_MANAGER=meg MANAGER_NAME=max MANAGER_PASSWORD='a new password' tmp/main
 
 This takes one month from its plan to a late return. It uses a month that's already over, so that it can be settled, and so it has to set `seal_by`, which is otherwise the start of the month.
 
@@ -134,5 +138,7 @@ This stops at the sheet, and says nothing of timing. That whole replies give not
 - No page goes to a session that ended while it was being read.
 - No route compares a stored row with a guess.
 - A closed month's totals and payroll go only to managers.
+
+**That a locked-out manager stays out is tested,** on every route and across restarts. The compiler checks only that no route uses the permission that covers a manager's account.
 
 **Also only tested:** accounts, the time at which a month can be settled, and retries after crashes, disk faults and races. Two plain models check the replies, one of them for several people, products and months. test/largest.py runs the largest plan, of 1,000 salespeople and 200 products, through the built server.

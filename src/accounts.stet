@@ -1,11 +1,13 @@
 // Accounts. Nobody joins by themselves: a manager invites them, and they choose a password.
 import error
 import json { Json }
+import settings
 import server/account { Password }
 import server/auth
 import server/http { Anyone, NoLimit, Request, Response, SignedIn, Staff }
 import server/members { Member, Members }
 import server/password_reset
+import server/rules
 import server/verbs { Verbs }
 import ./access
 import ./state { Code, database, manager_role }
@@ -27,6 +29,11 @@ pub fn add_routes(edit router: http.Router<Text>) {
 pub fn find_salesperson(people: Members, name: Str) -> Member? {
   member = try people.by_name(name)
   if member.role < manager_role { member } else { none }
+}
+
+fn find_manager(people: Members, name: Str) -> Member? {
+  member = try people.by_name(name)
+  if member.role >= manager_role { member } else { none }
 }
 
 data Invitation is Json { name: Code }
@@ -70,6 +77,17 @@ fn lock_out(manager: Staff<Text>, request: Request, name: Str) -> Response {
     leaver = error.found(find_salesperson(tx.members, name))
     members.disable(edit tx, leaver.id, members.as_staff(manager), database)
     http.empty(204)
+  })
+}
+
+// For whoever starts the service. It can't be undone, since a manager's permission doesn't cover
+// another manager's account.
+pub fn lock_out_manager(name: Str) {
+  database.change(rules.no_caller(), (_, tx) => {
+    leaver = find_manager(tx.members, name)
+      else fail settings.invalid("LOCK_OUT_MANAGER", "{name} isn't a manager's name")
+    tx.allow_when_full()
+    members.disable(edit tx, leaver.id, members.allowed_by_app(), database)
   })
 }
 

@@ -34,7 +34,12 @@ claim never uses private_rows.read_as except [
 claim never uses saved_state.Database.read except [access.read_for]
 claim never uses saved_state.Database.state except [access.read_for]
 
+// Only this permission covers a manager's account, so no route can lock one out or bring one back.
+claim never uses members.allowed_by_app except [accounts.lock_out_manager]
+
 fn add_routes(edit router: http.Router<Text>) {
+  claim never uses accounts.lock_out_manager
+
   accounts.add_routes(edit router)
   plans.add_routes(edit router)
   targets.add_routes(edit router)
@@ -54,11 +59,14 @@ fn main() {
   system.private_file_modes()  // so that this machine's other users can't read what it saves
   host = settings.host("HOST") else "127.0.0.1"
   port = settings.port("PORT") else 8080
+  leaver = settings.text("LOCK_OUT_MANAGER") else ""
   http_config = http.Config { max_body: 65_536, staff_role: manager_role, logged_params: ["month"] }
 
   // Check the settings first, since opening the data may upgrade it, and that can't be undone.
   http_config.validate(host)
   with saved_state.Store = database.open() {
+    // This comes first, so that a start that's refused for a wrong name adds no manager either.
+    if not leaver.is_empty() { accounts.lock_out_manager(leaver) }
     members.add_admin_from_env("MANAGER_NAME", "MANAGER_PASSWORD", database, role: manager_role)
     cores.each(config.core_count(port), _ => {
       http.serve(

@@ -5,7 +5,10 @@ import tasks
 import time
 import server/access_test { Customer }
 import server/request_search
-import server/scenarios { Reply, TestClient, anonymous, as_user, checkpoint, day, move_clock, wait }
+import server/scenarios {
+  Reply, TestClient, anonymous, as_user, checkpoint, day, move_clock, power_loss, run_command,
+  send_sigterm, served_routes, start, wait,
+}
 import server/two_worlds
 import ./company_model { Area, Company, Event, Period, Person, Place, Product, Target }
 import ./formula { Money, Rates }
@@ -14,10 +17,11 @@ fn with_server(scene: fn()) {
   scenarios.run(main, settings: ["MANAGER_NAME=meg", "MANAGER_PASSWORD=meg password"], scene)
 }
 
-fn log_in(name: Str) -> TestClient {
-  as_user(name)
-    .with_login(anonymous().post("/login", "name={name}&password={name}+password", :form))
+fn try_to_log_in(name: Str) -> Reply {
+  anonymous().post("/login", "name={name}&password={name}+password", :form)
 }
+
+fn log_in(name: Str) -> TestClient { as_user(name).with_login(try_to_log_in(name)) }
 
 // `when` is in UTC, as in "2027-04-30 12:00:00". A session lasts 30 days, so it may end them all.
 fn set_clock(when: Str) {
@@ -539,10 +543,10 @@ test "the last seal is never lost to a closing that races it" with scenarios {
 }
 
 test "someone who doesn't seal keeps it open until then, even if locked out" with scenarios {
-  is_locked_out = each(false, true)
+  has_left = each(false, true)
   with_june(soap_plan, team => {
     expect seal_june(team.ann).status() == 201
-    if is_locked_out { expect team.meg.delete("/people/bo").status() == 204 }
+    if has_left { expect team.meg.delete("/people/bo").status() == 204 }
     expect is_too_early(close_june_at("2027-05-31 23:59:59"))
     expect close_june_at("2027-06-01 00:00:00").status() == 204
   })
@@ -631,6 +635,80 @@ test "one bad sale refuses its whole batch, and is named" with scenarios {
 
     expect sell(team.ann, [sale("s1", 200)]).status() == 403
     expect statement(team.ann).int_at("products.soap.sold") == 0
+  })
+}
+
+// Starts the server again. A setting that's given as "" is the same as none.
+fn restart(adding: Str = "", locking_out: Str = "") {
+  start([
+    "MANAGER_NAME={adding}",
+    "MANAGER_PASSWORD={adding} password",
+    "LOCK_OUT_MANAGER={locking_out}",
+  ])
+}
+
+fn is_locked_out(name: Str) -> Bool {
+  refusal = try_to_log_in(name)
+  refusal.status() == 403 and refusal.text_at("error") == "shut_out"
+}
+
+test "one start adds a manager and locks out another, whose work stays" with scenarios {
+  with_closed_month(team => {
+    meg = team.meg.with_header("idempotency-key", "first")
+    expect sell(meg, [sale("s1", 300)]).status() == 200
+    restart(adding: "max", locking_out: "Meg")
+
+    expect team.meg.get("{april}/payroll").status() == 401
+    expect sell(team.meg, [sale("s2", 1)]).status() == 401
+    expect sell(meg, [sale("s1", 300)]).status() == 401
+    expect is_locked_out("meg")
+
+    other = log_in("max")
+    expect other.get("{april}/payroll").json_at("people.ann.bonus") == "300.00"
+    expect statement(team.ann).status() == 200
+    expect other.post("/people/meg/reset", "").status() == 404
+    expect try_to_invite(other, "meg").text_at("error") == "taken"
+    expect other.delete("/people/max").status() == 404
+  })
+}
+
+test "a manager stays locked out through every later start" with scenarios {
+  (adding, locking_out) = (each("", "meg", "MEG"), each("", "meg"))
+  with_server(() => {
+    meg = log_in("meg")
+    restart(adding: "max", locking_out: "meg")
+    power_loss()
+    restart(adding, locking_out)
+    expect try_to_invite(meg, "ann").status() == 401
+    expect is_locked_out("meg") and try_to_log_in("MEG").status() != 200
+    expect try_to_invite(log_in("max"), "ann").status() == 201
+  })
+}
+
+test "a start that's to lock out someone who isn't a manager fails, and changes nothing"
+    with scenarios {
+  name = each("ann", "nobody", "max")
+  with_server(() => {
+    _ = hire(log_in("meg"), "ann")
+    send_sigterm()
+    adding = "MANAGER_NAME=max MANAGER_PASSWORD='max password'"
+    refused = run_command("{adding} LOCK_OUT_MANAGER={name}")
+    expect refused.exit_code == 2 and refused.stdout == ""
+    expect refused.stderr.contains("LOCK_OUT_MANAGER") and refused.stderr.contains(name)
+
+    restart()
+    expect ["ann", "meg", "max"].map(who => try_to_log_in(who).status()) == [200, 200, 401]
+  })
+}
+
+test "a code that a locked-out manager gave out works until a reset replaces it" with scenarios {
+  with_server(() => {
+    meg = log_in("meg")
+    (for_ann, for_bo) = (invite(meg, "ann"), invite(meg, "bo"))
+    restart(adding: "max", locking_out: "meg")
+    expect log_in("max").post("/people/bo/reset", "").status() == 201
+    expect join(for_ann, "ann password").status() == 204
+    expect join(for_bo, "a thief's password").status() == 403
   })
 }
 
@@ -1156,6 +1234,18 @@ test "no page is sent to a caller whose session ends while they ask for it" with
       })
 
       expect (path, seen.status()) == (path, 401)
+    }
+  })
+}
+
+test "every route refuses a locked-out manager's token" with scenarios {
+  with_closed_month(team => {
+    restart(locking_out: "meg")
+    expect served_routes().has(("POST", "/sales"))
+    for (method, pattern) in served_routes() {
+      if pattern is "/join" | "/login" | "/healthz" { continue }
+      path = pattern.replace(":month", "2027-04").replace(":date", "2027-04-05").replace(":", "")
+      expect (method, path, team.meg.call(method, path, "").status()) == (method, path, 401)
     }
   })
 }
