@@ -807,6 +807,39 @@ test "only a manager reports a shortage, in a closed month's plan" with scenario
   })
 }
 
+// June was closed as it began, and Ann has sealed 300.
+fn with_closed_june(scene: fn(Team)) {
+  with_june(soap_plan, team => {
+    expect seal_june(team.ann).status() == 201
+    expect close_june_at("2027-06-01 00:00:00").status() == 204
+    scene(log_in_team())
+  })
+}
+
+fn june_sale(id: Str, units: Int, date: Int) -> Text {
+  sale(id, units).replace("04-30", "06-{date.zero_pad(2)}")
+}
+
+fn june_shortage(date: Int) -> Text { shortage(date).replace("2027-04", "2027-06") }
+
+test "a sale or a shortage may be dated tomorrow, but no later" with scenarios {
+  with_closed_june(team => {
+    earned = "{june}/people/ann/statement"
+    batch = [june_sale("s1", 100, date: 11), june_sale("s2", 200, date: 12)]
+    set_clock("2027-06-10 23:59:59")
+    refusal = sell(team.meg, batch)
+    expect is_too_early(refusal) and refusal.text_at("field") == "sales[1].date"
+    expect is_too_early(team.meg.put(june_shortage(12), ""))
+    expect team.meg.put(june_shortage(11), "").status() == 204
+    expect team.ann.get(earned).int_at("products.soap.sold") == 0
+    expect team.ann.get(earned).int_at("products.soap.reduced_target") == 290
+
+    set_clock("2027-06-11 00:00:00")
+    expect sell(team.meg, batch).int_at("recorded") == 2
+    expect team.ann.get(earned).json_at("pay.bonus") == "300.00"
+  })
+}
+
 // Ann sold 250 of soap, for a bonus of 225.00, and it's now May.
 fn with_settled_month(scene: fn(Team)) {
   with_closed_month(team => {
