@@ -271,6 +271,17 @@ pub State is saved_state.Stored {
     keeps_history = tx.keeps_rule("a sale or a return is never changed or forgotten", sales_kept)
     proved require keeps_history
 
+    dated_in_time = sales.all_changes(before.sales, (_, was, now) => {
+      was is not none or (now is some(sale) and begins_within_a_day(sale.date, tx.now))
+    })
+      and shortages.all_changes(before.shortages, ((_, _, _, date), was, _) => {
+        was is not none or begins_within_a_day(date, tx.now)
+      })
+
+    is_dated_in_time =
+      tx.keeps_rule("no new sale or shortage is dated after tomorrow", dated_in_time)
+    proved require is_dated_in_time
+
     counts_sales_once =
       tx.keeps_rule("each sale counts once, in its own month", sales_add_up(before, after))
     proved require counts_sales_once
@@ -425,6 +436,8 @@ fn keeps_sale(was: Sale?, now: Sale?) -> Bool {
   earlier = was else return true
   now is some(later) and later == Sale { ..earlier, returned: later.returned }
 }
+
+fn begins_within_a_day(date: Date, now: Moment) -> Bool { date.start_of_day() - now <= 24h }
 
 fn has_true_stock(state: State, key: LineKey) -> Bool {
   (month, name, product) = key

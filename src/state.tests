@@ -184,6 +184,28 @@ test "each day without stock counts once, for its whole territory" {
   }
 }
 
+test "no new sale or shortage is dated after tomorrow" {
+  is_sale = each(true, false)
+  var closed = sample_in(:closed)
+  closed.territories.put((april, "north"), Territory { salespeople: ["ann"], goals: Map() })
+  for (now, is_allowed) in [(today - 24h, true), (today - 24h - 1ms, false)] {
+    broken = broken_by(
+      "meg",
+      closed,
+      state => if is_sale {
+        add_sale(edit state, "s1", 5, april.last_day())
+        set_figures(edit state, sold: 5)
+      } else {
+        state.shortages.put((april, "north", "soap", april.last_day()), Shortage {})
+        set_figures(edit state, sold: 0, days_out: 1)
+      },
+      now,
+    )
+
+    expect if is_allowed { broken == "" } else { broken.contains("after tomorrow") }
+  }
+}
+
 // Saves a late return that costs Ann 7.50, with the given adjustments for it.
 fn add_late_return(edit state: State, amounts: [Money]) {
   key: LineKey = (april, "ann", "soap")
