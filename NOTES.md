@@ -13,6 +13,7 @@ None.
 7. The shares of an unmet goal add up to exactly what's missing, and aiming higher never raises mine.
 8. A manager who has been locked out can never read or change anything again with that account.
 9. If I haven't sealed, nobody can close my month before its deadline or its end, whichever is first.
+10. No sale or shortage is newly recorded for a day after tomorrow.
 
 ## Other rules
 - A salesperson who doesn't seal has a target of 0, so every unit earns the `over` rate.
@@ -25,6 +26,7 @@ None.
 - Until the first seal, a revised plan may move `seal_by`, even into the past, and the month can then be closed at once.
 - `seal_by` may fall after the month begins, so that a late plan can be used. Whoever seals late already knows some of their sales, or all of them.
 - Sales and shortages are refused until their month is closed, and a return until its sale is recorded. So is a sale by someone, or of a product, that isn't in the month's plan.
+- A new sale or shortage that's dated after tomorrow in UTC gets 409 `too_early`, unless another refusal applies to it. One that's already recorded can be repeated, returned or withdrawn, whatever its date.
 - A sale's id is for one product on one invoice. An id that's sent again with other details is refused. Correct a sale with a return, and a return with a new sale.
 - Every calendar day counts toward a shortage, including weekends. Months begin and end in UTC.
 - There's no time limit on a late report. It's listed as an adjustment even if it changes the bonus by 0. The service doesn't record what payroll has paid or recovered.

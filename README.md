@@ -122,6 +122,7 @@ These stop at the functions that work out a reply. That a route passes them the 
 - While anyone in a month's plan hasn't sealed, it can't be closed before its deadline or its end, whichever is first. That it can be closed from then on is only tested.
 - A target is sealed by its owner's account, once, in time, at the plan's rates. Neither it nor its rates change afterward.
 - A sale or a return is never changed or forgotten, and counts once, in the month of the sale. No more than a sale's units are returned.
+- No sale or shortage is newly recorded for a day after tomorrow, in UTC by the machine's clock.
 - A settled bonus or an adjustment is never rewritten.
 - A seal that a reset has hidden stays hidden.
 - An on-time bonus and its adjustments add up to what the formula gives.

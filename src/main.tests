@@ -840,6 +840,46 @@ test "a sale or a shortage may be dated tomorrow, but no later" with scenarios {
   })
 }
 
+test "any other refusal of a sale or a shortage comes before the one for its date" with scenarios {
+  with_closed_june(team => {
+    expect sell(team.meg, [june_sale("s1", 1, date: 1)]).status() == 200
+    early = june_sale("s2", 1, date: 20)
+    for (bad, status, field) in [
+      (june_sale("s1", 1, date: 20), 409, "id"),
+      (early.replace("ann", "cy"), 400, "salesperson"),
+      (early.replace("soap", "tea"), 400, "product"),
+      (june_sale("s2", 100_000_000, date: 20), 409, "units"),
+    ] {
+      reply = sell(team.meg, [bad])
+      expect reply.status() == status and reply.text_at("field") == "sales[0].{field}"
+    }
+
+    expect team.meg.put("/months/2027-07", soap_plan).status() == 200
+    expect sell(team.meg, [early.replace("-06-", "-07-")]).text_at("error") == "not_closed"
+    expect team.meg.put(june_shortage(20).replace("-06-", "-07-"), "").text_at("error")
+      == "not_closed"
+    expect team.meg.put(june_shortage(20).replace("soap", "tea"), "").status() == 404
+  })
+}
+
+// An earlier version saved such rows. Here it takes a clock that's set back.
+test "what's already recorded for a later day can be repeated, returned or withdrawn"
+    with scenarios {
+  with_closed_june(team => {
+    batch = [june_sale("s1", 100, date: 20)]
+    set_clock("2027-06-20 09:00:00")
+    expect sell(team.meg, batch).int_at("recorded") == 1
+    expect team.meg.put(june_shortage(20), "").status() == 204
+
+    set_clock("2027-06-10 09:00:00")
+    expect sell(team.meg, batch).int_at("repeated") == 1
+    expect give_back(team.meg, "r1", "s1", 10).int_at("recorded") == 1
+    expect team.meg.put(june_shortage(20), "").status() == 204
+    for _ in 0..2 { expect team.meg.delete(june_shortage(20)).status() == 204 }
+    expect is_too_early(team.meg.put(june_shortage(20), ""))
+  })
+}
+
 // Ann sold 250 of soap, for a bonus of 225.00, and it's now May.
 fn with_settled_month(scene: fn(Team)) {
   with_closed_month(team => {

@@ -97,6 +97,10 @@ fn add_sale(edit state: State, edit tx: Tx, new: NewSale, field: Str) -> Bool {
   figures = sheet.line(state, product).figures
   sold = Units.of(figures.sold + sale.units)
     else fail clash("{field}.units", "takes the month's sales past 100,000,000", "too_many_units")
+  if books.is_after_tomorrow(sale.date, tx.now) {
+    fail clash("{field}.date", "is later than tomorrow", "too_early")
+  }
+
   state.sales.insert(new.id, sale)
   books.record(edit state, edit tx, sheet, product, Figures { ..figures, sold }, :sale(new.id))
   true

@@ -58,6 +58,10 @@ fn mark_day(
 
   key = (month, territory, product, date)
   if state.shortages.has(key) == is_out { return }
+  if is_out and books.is_after_tomorrow(date, tx.now) {
+    fail error.conflict("That day is later than tomorrow.", code: "too_early")
+  }
+
   if is_out { state.shortages.insert(key, Shortage {}) } else { state.shortages.remove(key) }
 
   cause: Cause = if is_out { :shortage(date) } else { :shortage_withdrawn(date) }
