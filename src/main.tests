@@ -949,6 +949,35 @@ test "late sales and shortages are adjustments too, listed in order" with scenar
   })
 }
 
+fn is_bad_from(reply: Reply) -> Bool { reply.status() == 400 and reply.text_at("field") == "from" }
+
+test "a mistyped `from` is refused, and doesn't list adjustments again" with scenarios {
+  with_closed_month(team => {
+    expect sell(team.meg, [sale("s1", 300)]).status() == 200
+    set_clock("2027-05-01 09:00:00")
+    expect team.meg.post("{april}/settle", "").status() == 204
+    for id in ["r1", "r2", "r3"] { expect give_back(team.meg, id, "s1", 10).status() == 200 }
+
+    first = adjustments(team.ann, "?limit=2")
+    expect first.int_at("adjustments.size") == 2
+    for at in 0..2 { expect first.json_at("adjustments.{at}.amount") == "-15.00" }
+    next = first.text_at("next")
+    for is_restarted in [false, true] {
+      if is_restarted { restart() }
+      second = adjustments(team.ann, "?limit=2&from={next}")
+      expect second.int_at("adjustments.size") == 1
+      expect second.text_at("adjustments.0.cause.returned") == "r3"
+    }
+
+    for from in [next[..next.size - 1], "junk"] {
+      expect is_bad_from(adjustments(team.ann, "?limit=2&from={from}"))
+    }
+
+    expect adjustments(team.ann, "?limit=2&from=").body == first.body
+    expect team.bo.get("{april}/people/ann/adjustments?from=junk").status() == 404
+  })
+}
+
 test "each person is shown what a different target would have paid" with scenarios {
   with_settled_month(team => {
     expect give_back(team.meg, "r1", "s1", 50).status() == 200
