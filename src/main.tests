@@ -978,6 +978,72 @@ test "a mistyped `from` is refused, and doesn't list adjustments again" with sce
   })
 }
 
+// A list of adjustments, with the late sales that caused them and the `next` that follows each.
+data Listing { path: Text, sale_ids: List<Text>, cursors: List<Text> }
+
+fn sell_late(manager: TestClient, month: Str, name: Str, sale_ids: [Text]) -> Listing {
+  sales = sale_ids.map(id => sale(id, 1, name).replace("2027-04-30", "{month}-01"))
+  expect sell(manager, sales).status() == 200
+  path = "/months/{month}/people/{name}/adjustments"
+  var cursors = List<Text>()
+  for limit in 1..sale_ids.size {
+    cursors.push(manager.get("{path}?limit={limit}").text_at("next"))
+  }
+
+  Listing { path, sale_ids, cursors }
+}
+
+fn sale_ids_in(page: Reply) -> List<Text> {
+  List.filled_by(page.int_at("adjustments.size"), at => page.text_at("adjustments.{at}.cause.sale"))
+}
+
+type Key = Char where it is 'a'..='z' | 'A'..='Z' | '0'..='9' | '-' | '_'
+type Typo = cut(at: u8) | drop(at: u8) | add(at: u8, key: Key) | miss(at: u8, key: Key)
+
+fn mistype(text: Str, typo: Typo) -> Text {
+  match typo {
+    :cut(at) => text[..at % text.size]
+    :drop(at) => text[..at % text.size] + text[at % text.size + 1..]
+    :add(at, key) => "{text[..at % (text.size + 1)]}{key}{text[at % (text.size + 1)..]}"
+    :miss(at, key) => "{text[..at % text.size]}{key}{text[at % text.size + 1..]}"
+  }
+}
+
+test "a list goes on from just the places that its own pages gave" (typos: [Typo; 6])
+    with scenarios {
+  set_time_limit(120s)
+  with_settled_month(team => {
+    meg = team.meg
+    expect meg.put(february, plan).status() == 200
+    for step in ["close", "settle"] { expect meg.post("{february}/{step}", "").status() == 204 }
+
+    listings = [
+      sell_late(meg, "2027-04", "ann", ["a", "b", "c"]),
+      sell_late(meg, "2027-04", "bo", ["d", "e", "f"]),
+      sell_late(meg, "2027-02", "ann", ["g", "h", "i"]),
+      sell_late(meg, "2027-04", "cy", []),
+    ]
+
+    var tried: List<Text> = [""]
+    for at, cursor in listings.flat_map(listing => copy listing.cursors) {
+      tried.extend([cursor, mistype(cursor, typos[at])])
+    }
+
+    for listing in listings {
+      for from in tried {
+        page = meg.get("{listing.path}?from={from}")
+        if from == "" {
+          expect sale_ids_in(page) == listing.sale_ids
+        } else if listing.cursors.find(from) is some(at) {
+          expect sale_ids_in(page) == listing.sale_ids[at + 1..]
+        } else {
+          expect is_bad_from(page)
+        }
+      }
+    }
+  })
+}
+
 test "each person is shown what a different target would have paid" with scenarios {
   with_settled_month(team => {
     expect give_back(team.meg, "r1", "s1", 50).status() == 200
