@@ -34,7 +34,7 @@ None.
 - `LOCK_OUT_MANAGER` has to name someone who was a manager before that start. A start that's refused for it adds no manager either. It may name the only manager.
 - A code that a manager gave out still works after they're locked out, and so does a password that they set with one. Reset anyone whose code they may have kept.
 - Logins, plans, resets and lock-outs take a name in any case of letters. Sales and the paths under a month need it exactly as it was invited, which is how the plan shows it.
-- A `from=` that isn't a page's `next` gets the first page of adjustments.
+- A `from=` that marks no place in that list of adjustments, such as another list's `next`, gets 400, once the caller is known to be allowed to read the list. An empty one gets the first page.
 - After a reset, a salesperson's own pages for an open month that they had sealed get 409 `hidden_by_reset`. The targets still count.
 - Nobody should accept a password that a manager chose, since the manager could then read what they seal next.
 - A plan has at most 200 products, 100 territories and 1,000 salespeople. Their names are 1 to 64 ASCII letters, digits, dots, dashes or underscores, and don't begin with a dot.

@@ -8,7 +8,7 @@ import server/verbs { Verbs }
 import ./access
 import ./formula { Money }
 import ./line { Pay }
-import ./refusals { not_closed }
+import ./refusals { bad_field, not_closed }
 import ./state { Cause, database, Phase, State }
 
 pub fn add_routes(edit router: http.Router<Text>) {
@@ -97,6 +97,13 @@ fn list_adjustments(
         amount: late.amount,
       }
     })
+
+    // `page` starts over for a cursor that isn't this list's. One that is comes after an
+    // adjustment, and those are never removed, so it can't lead to the start.
+    first = state.adjustments.all().under((month, name)).limit(1).keys().map(key => key.2)
+    if wanted.from != "" and page.items.first()?.id == first.first() {
+      fail bad_field("from", "marks no place in this list")
+    }
 
     Adjustments { adjustments: page.items, next: page.next }
   })
