@@ -15,8 +15,12 @@ territories = [f"territory-{i}".ljust(64, "x") for i in range(100)]
 slowest = {}
 
 
-def start():
-    settings = {"MANAGER_NAME": "meg", "MANAGER_PASSWORD": "a long password"}
+def start(manager, leaver=""):
+    settings = {
+        "MANAGER_NAME": manager,
+        "MANAGER_PASSWORD": "a long password",
+        "LOCK_OUT_MANAGER": leaver,
+    }
     process = subprocess.Popen(
         [os.environ["PROGRAM"]],
         env=os.environ | settings,
@@ -62,6 +66,8 @@ def publish_plan(meg):
         },
     }
     call("plan", meg, "PUT", MONTH, plan)
+    call("plan", meg, "PUT", "/months/9998-01", plan)
+    call("close", meg, "POST", "/months/9998-01/close", status=409)
     call("invite", meg, "POST", "/people", {"name": "one-too-many"}, 201)
     teams[0].append("one-too-many")
     call("plan", meg, "PUT", MONTH, plan, 400)
@@ -79,7 +85,7 @@ def sell_everything(meg):
         assert call("sales", meg, "POST", "/sales", {"sales": sales})["recorded"] == 1_000
 
 
-server = start()
+server = start("meg")
 try:
     meg = log_in("meg")
     seller = publish_plan(meg)
@@ -109,16 +115,20 @@ try:
     server.kill()
     server.wait()
     began = time.monotonic()
-    server = start()
+    server = start("mo", leaver="meg")
     slowest["restart"] = time.monotonic() - began
 
-    assert call("returns", meg, "POST", "/returns", returns)["repeated"] == 1_000
+    call("payroll", meg, "GET", f"{MONTH}/payroll", status=401)
+    mo = log_in("mo")
+    assert call("returns", mo, "POST", "/returns", returns)["repeated"] == 1_000
     on_time = 200 * 1_000 * MOST * Decimal("999.98") + 200 * (MOST // 2) * Decimal("0.01")
     late = -1_000 * Decimal("999.98")
-    total = call("payroll", meg, "GET", f"{MONTH}/payroll")["total"]
+    total = call("payroll", mo, "GET", f"{MONTH}/payroll")["total"]
     assert total == {"on_time": on_time, "adjustments": late, "bonus": on_time + late}, total
     assert len(call("statement", seller, "GET", f"{own}/statement")["products"]) == 200
     assert len(call("adjustments", seller, "GET", f"{own}/adjustments")["adjustments"]) == 31
+    junk = "A" * 8_000
+    call("adjustments", seller, "GET", f"{own}/adjustments?limit=1000&from={junk}", status=400)
     call("what if", seller, "GET", f"{own}/what-if/{products[0]}")
 
     server.terminate()
