@@ -140,6 +140,6 @@ This stops at the sheet, and says nothing of timing. That whole replies give not
 - No route compares a stored row with a guess.
 - A closed month's totals and payroll go only to managers.
 
-**That a locked-out manager stays out is tested,** on every route and across restarts. The compiler checks only that no route uses the permission that covers a manager's account.
+**That a locked-out manager stays out is tested,** on every route and across restarts. The compiler checks only that no route uses the permission that it would take to bring one back. NOTES.md says what becomes of the codes that they gave out.
 
 **Also only tested:** accounts, the time at which a month can be settled, and retries after crashes, disk faults and races. Two plain models check the replies, one of them for several people, products and months. test/largest.py runs the largest plan, of 1,000 salespeople and 200 products, through the built server.

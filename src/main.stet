@@ -34,7 +34,8 @@ claim never uses private_rows.read_as except [
 claim never uses saved_state.Database.read except [access.read_for]
 claim never uses saved_state.Database.state except [access.read_for]
 
-// Only this permission covers a manager's account, so no route can lock one out or bring one back.
+// Only this permission covers another manager's account, so no route can bring back one who's
+// locked out.
 claim never uses members.allowed_by_app except [accounts.lock_out_manager]
 
 fn add_routes(edit router: http.Router<Text>) {
