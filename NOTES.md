@@ -14,6 +14,9 @@ None.
 8. A manager who has been locked out can never read or change anything again with that account.
 9. If I haven't sealed, nobody can close my month before its deadline or its end, whichever is first.
 10. No sale or shortage is newly recorded for a day after tomorrow.
+11. After each pay run, all that I've been paid, less what I owe, is exactly my bonuses for all settled months. Nothing is missed, or paid or recovered twice.
+12. No run pays me less than 0, or less than the protected part of my new bonuses.
+13. A recorded run is never changed or forgotten.
 
 ## Other rules
 - A salesperson who doesn't seal has a target of 0, so every unit earns the `over` rate.
@@ -29,7 +32,11 @@ None.
 - A new sale or shortage that's dated after tomorrow in UTC gets 409 `too_early`, unless another refusal applies to it. One that's already recorded can be repeated, returned or withdrawn, whatever its date.
 - A sale's id is for one product on one invoice. An id that's sent again with other details is refused. Correct a sale with a return, and a return with a new sale.
 - Every calendar day counts toward a shortage, including weekends. Months begin and end in UTC.
-- There's no time limit on a late report. It's listed as an adjustment even if it changes the bonus by 0. The service doesn't record what payroll has paid or recovered.
+- There's no time limit on a late report. It's listed as an adjustment even if it changes the bonus by 0.
+- A run covers a settled month for everyone, even if it lists nobody. So a bonus that was 0 then, and rises later, is a correction, and isn't protected.
+- A run's id is matched exactly, so `r1` and `R1` are two runs. One that's badly spelled gets 404, like any path that doesn't fit. A bad total or percent gets 400 even under a recorded id.
+- Only a run's total is approved. If late reports move people's pay but leave the sum as it was, the run is recorded with the new amounts, so pay from its reply.
+- What someone owes is never written off. A leaver who owes something is listed in every later run.
 - A name is given out once. Inviting it again, in any case of letters, gets 409 `taken`, even if its owner hasn't joined or has left. A code lasts a week, and a reset replaces it.
 - `LOCK_OUT_MANAGER` has to name someone who was a manager before that start. A start that's refused for it adds no manager either. It may name the only manager.
 - A code that a manager gave out still works after they're locked out, and so does a password that they set with one. Reset anyone whose code they may have kept.
