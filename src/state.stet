@@ -6,6 +6,7 @@ import server/store
 import ./formula { Bonus, Money, Rates, Stock, Units }
 import ./invariants
 import ./line { Figures, Line, Pay }
+import ./pay_account { PayAccount, Payslip, Percent }
 
 // The name of a product or a territory. It appears in paths, so it needs no escaping.
 pub type Code = Text
@@ -67,6 +68,26 @@ pub type Cause = sale(Text) | returned(Text) | shortage(Date) | shortage_withdra
 // A change to a bonus that was already settled.
 pub data Adjustment { line_key: LineKey, cause: Cause, amount: Money, at: Moment }
 
+// Runs are keyed by number, from 1 in the order recorded.
+pub data PayRun {
+  id: Text,
+  at: Moment,
+  by: Text,
+  protect_percent: Percent,
+  total: Money,
+  months: List<YearMonth>,  // All that were settled when it was recorded.
+}
+
+pub data PayRunIndexes { id: store.Index<Text> }
+
+pub PayRunIndexes is store.Indexes<Int, PayRun> {
+  fn add_keys(edit self, _number: Int, run: PayRun) { @id.add_unique(run.id) }
+}
+
+// Its key is a run's number and a salesperson. The row has the name too, since sums over a table
+// don't see its keys.
+pub data Payment { salesperson: Text, slip: Payslip }
+
 // Each month has a plan of its own, so moving someone or changing a rate leaves earlier months as
 // they were. Salespeople are keyed by name, since an account is never renamed or removed.
 pub type State {
@@ -81,6 +102,9 @@ pub type State {
   pub returns: store.Table<Text, Return> = store.Table(),
   pub shortages: store.Table<(YearMonth, Text, Text, Date), Shortage> = store.Table(),
   pub adjustments: store.Table<(YearMonth, Text, Text), Private<Adjustment>> = store.Table(),
+  pub pay_runs: store.Table<Int, PayRun, store.InMemory, PayRunIndexes> = store.Table(),
+  pub payments: store.Table<(Int, Text), Private<Payment>> = store.Table(),
+  pub pay_accounts: store.Table<Text, Private<PayAccount>> = store.Table(),
 }
 
 pub State is store.Tables
@@ -215,6 +239,9 @@ pub State is saved_state.Stored {
       returns,
       shortages,
       adjustments,
+      pay_runs,
+      payments,
+      pay_accounts: _,
     } = after
 
     by_manager = plans_change_only_if(before, after, _ => tx.role >= manager_role)
@@ -333,6 +360,29 @@ pub State is saved_state.Stored {
       "the settled bonus and its adjustments add up to the formula's",
       adjustments_add_up,
     )
+
+    runs_kept = pay_runs.all_old_rows(before.pay_runs, _ => false)
+      and payments.all_changes(before.payments, ((number, _), was, _) => {
+        was is none and not before.pay_runs.has(number)
+      })
+
+    keeps_runs = tx.keeps_rule("a recorded run is never changed or forgotten", runs_kept)
+    proved require keeps_runs
+
+    run_by_manager = pay_runs.all_changes(before.pay_runs, (_, _, _) => tx.role >= manager_role)
+    is_run_by_manager = tx.keeps_rule("only a manager records a run", run_by_manager)
+    proved require is_run_by_manager
+
+    enough_paid = payments.all_changes(before.payments, ((number, _), _, now) => {
+      now is some(stored)
+        and pay_runs.get(number) is some(run)
+        and pays_enough(inspect(stored).slip, run.protect_percent)
+    })
+
+    is_enough_paid = tx.keeps_rule("no run pays less than 0, or than what's protected", enough_paid)
+    proved require is_enough_paid
+
+    tx.guard_rule("each payment counts once, in its own account", payments_add_up(before, after))
 
     // The two rules that use `guard_rule` can't be proved from just any rows. These say the same of
     // every state that a new store can reach.
@@ -454,4 +504,31 @@ fn has_true_stock(state: State, key: LineKey) -> Bool {
 
 fn on_time_bonus(row: Private<Line>?) -> Money {
   if row is some(stored) { inspect(stored).on_time } else { 0 }
+}
+
+pub fn pays_enough(slip: Payslip, protect_percent: Percent) -> Bool {
+  new_cents = slip.new.values().sum().units
+  slip.paid >= 0 and i128(slip.paid.units) * 100 >= i128(new_cents) * protect_percent
+}
+
+fn payments_add_up(before: State, after: State) -> Bool {
+  after.payments.totals_match(
+    before.payments,
+    key: stored => inspect(stored).salesperson,
+    amount: stored => inspect(stored).slip.paid.units,
+    totals: after.pay_accounts,
+    totals_before: before.pay_accounts,
+    total: stored => inspect(stored).paid.units,
+  )
+    and after.payments.totals_match(
+      before.payments,
+      key: stored => inspect(stored).salesperson,
+      amount: stored => {
+        slip = inspect(stored).slip
+        (slip.owes - slip.owed_before).units
+      },
+      totals: after.pay_accounts,
+      totals_before: before.pay_accounts,
+      total: stored => inspect(stored).owes.units,
+    )
 }

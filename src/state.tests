@@ -231,3 +231,62 @@ test "a settled bonus changes only by adjustments, which add up and are never re
   expect broken_by("meg", settled, state => state.adjustments.remove((april, "ann", "0")))
     .contains("rewritten")
 }
+
+const first_run = PayRun {
+  id: "r1",
+  at: today,
+  by: "meg",
+  protect_percent: 33,
+  total: 300.50,
+  months: [april],
+}
+
+// Saves a run that pays Ann 300.50 for April, with her payslip as `alter` leaves it.
+fn add_run(edit state: State, alter: fn(edit Payslip)) {
+  var account = PayAccount()
+  var slip = account.pay(Map.of_pairs([(april, first_run.total)]), [], first_run.protect_percent)
+  alter(edit slip)
+  state.pay_runs.put(1, first_run)
+  state.payments.put((1, "ann"), Private("ann", Payment { salesperson: "ann", slip }))
+  state.pay_accounts.put("ann", Private("ann", account))
+}
+
+test "only a manager records a run" {
+  expect broken_by("meg", State {}, state => add_run(edit state, _ => {})) == ""
+  expect broken_by("ann", State {}, state => add_run(edit state, _ => {})).contains("manager")
+}
+
+test "a recorded run is never changed, added to or forgotten" {
+  var paid = State {}
+  add_run(edit paid, _ => {})
+  other = PayRun { ..first_run, by: "max" }
+  expect broken_by("meg", paid, state => state.pay_runs.put(1, other)).contains("never changed")
+  expect broken_by("meg", paid, state => state.pay_runs.remove(1)).contains("forgotten")
+  expect broken_by("meg", paid, state => state.payments.remove((1, "ann"))).contains("forgotten")
+  expect broken_by("meg", paid, state => add_run(edit state, slip => slip.new = Map()))
+    .contains("never changed")
+
+  var unlisted = State {}
+  unlisted.pay_runs.put(1, first_run)
+  expect broken_by("meg", unlisted, state => add_run(edit state, _ => {})).contains("never changed")
+}
+
+test "no run pays less than 0, or than what's protected" {
+  expect broken_by("meg", State {}, state => add_run(edit state, slip => slip.paid = 99.16))
+    .contains("protected")
+  expect broken_by("meg", State {}, state => add_run(edit state, slip => {
+    slip.new[april] = -1
+    slip.paid = -0.01
+  })).contains("less than 0")
+}
+
+test "each payment counts once, in its own account" {
+  expect broken_by("meg", State {}, state => add_run(edit state, slip => slip.paid = 99.17))
+    .contains("counts once")
+  expect broken_by("meg", State {}, state => add_run(edit state, slip => slip.owes = 1))
+    .contains("counts once")
+
+  var paid = State {}
+  add_run(edit paid, _ => {})
+  expect broken_by("meg", paid, state => state.pay_accounts.remove("ann")).contains("counts once")
+}
