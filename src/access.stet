@@ -1,10 +1,13 @@
-// Who may see what. A stored line can only be read through a Sheet, and only this module makes one.
+// Who may see what. A stored line can only be read through a Sheet, and a payment through a
+// PayFile. Only this module makes them.
 import error
 import time { YearMonth }
-import server/http { MaybeStaff }
+import server/http { MaybeStaff, Staff }
+import server/members { Member }
 import server/private_rows { Private, Reader }
 import server/rules
 import ./line { Line, Pay }
+import ./pay_account { PayAccount, Payslip }
 import ./refusals { not_closed }
 import ./state { Adjustment, database, full_stock, HiddenSeal, Month, Seat, State }
 
@@ -163,4 +166,47 @@ pub fn Sheet.pay(self, state: State, products: [Text]) -> Pay {
   }
 
   pay
+}
+
+// Permission to read what runs have paid one salesperson. It opens no line.
+pub check PayFile { pub readonly name: Text, reader: Reader }
+
+// A colleague gets 404, as if there were no such person.
+pub fn pay_file_for(by: MaybeStaff<Text>, salesperson: Member) -> PayFile {
+  claim succeeds == (by.staff is not none or salesperson.id == by.caller.id)
+  claim if succeeds and by.staff is none { result.reader.owner == by.caller.id }
+
+  if by.staff is none and salesperson.id != by.caller.id { fail error.not_found() }
+  PayFile { name: salesperson.name, reader: private_rows.read_as(salesperson.id) }
+}
+
+// One for everyone who's in any month's plan, in the order of their names.
+pub fn all_pay_files(state: State, _manager: Staff<Text>) -> List<PayFile> {
+  var ids = Map<Text, Text>()
+  for ((_, name), seat) in state.seats.all().to_list() { ids[name] = seat.member }
+
+  var files = List<PayFile>()
+  for name in ids.keys().sorted() {
+    id = ids.get(name) else panic("the name is one of its keys")
+    files.push(PayFile { name, reader: private_rows.read_as(id) })
+  }
+
+  files
+}
+
+pub fn PayFile.member(self) -> Str { @reader.owner }
+
+// This is private because the reader would also open the same person's sealed lines.
+fn PayFile.open<T: Copy + Owned>(self, stored: Private<T>) -> T {
+  stored.read(@reader) else panic("a name always belongs to the same member")
+}
+
+// Someone whom no run has listed has an empty one.
+pub fn PayFile.account(self, state: State) -> PayAccount {
+  if state.pay_accounts.get(@name) is some(stored) { @open(stored) } else { PayAccount() }
+}
+
+// Returns none if that run doesn't list them.
+pub fn PayFile.payslip(self, state: State, run_number: Int) -> Payslip? {
+  @open(try state.payments.get((run_number, @name))).slip
 }

@@ -2,6 +2,7 @@
 // true. The proofs in `State.rules` rest on these, and none of this runs.
 import time { YearMonth }
 import ./line { Figures }
+import ./pay_account { Percent }
 import ./state {
   calendar_days, full_stock, LineKey, returns_add_up, returns_follow_sales, sales_add_up, State,
 }
@@ -193,5 +194,16 @@ pub spec fn only_sealed(
         and before.rates.row((month, key.2)) == line.rates
         and line.on_time == 0
         and line.figures == Figures { stock: full_stock(month) })
+  }
+}
+
+// The only payments that differ are new ones in this run, and each pays enough.
+pub spec fn only_paid(before: State, after: State, number: Int, protect_percent: Percent) -> Bool {
+  after.payments.has_same_origin(before.payments) and every key: (Int, Text) {
+    identical(after.payments.row(key), before.payments.row(key))
+      or (before.payments.row(key) is none
+        and key.0 == number
+        and after.payment(key) is some(payment)
+        and payment.slip.protects(protect_percent))
   }
 }

@@ -13,6 +13,7 @@ import server/saved_state
 import ./access
 import ./accounts
 import ./closing
+import ./pay_runs
 import ./payroll
 import ./plans
 import ./privacy
@@ -23,10 +24,13 @@ import ./statements
 import ./targets
 
 // A target or a bonus can only be read for its owner until its month is closed. That takes this
-// claim and those in privacy.stet. The rules look inside every line, but show nothing.
+// claim and those in privacy.stet. The rules look inside every line, but show nothing. A pay
+// file opens only what runs have paid.
 claim never uses private_rows.read_as except [
   access.own_sheet,
   access.unsealed_sheet,
+  access.pay_file_for,
+  access.all_pay_files,
   state.State.rules,
 ]
 
@@ -49,6 +53,7 @@ fn add_routes(edit router: http.Router<Text>) {
   shortages.add_routes(edit router)
   statements.add_routes(edit router)
   payroll.add_routes(edit router)
+  pay_runs.add_routes(edit router)
   router.health("/healthz", () => true)
 }
 

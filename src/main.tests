@@ -1360,9 +1360,246 @@ test "every line of a busy company agrees with the model" with scenarios {
   expect_company([[(101, 83), (97, 59), none], [(61, 107), none, (89, 73)]], events, other: 103)
 }
 
-// The path of every page about April and one other month.
+// Closes a month of 2026, in which each of these people sealed and sold so much soap. A sale's id
+// is like "ann-04".
+fn close_month(meg: TestClient, month: Str, results: [(TestClient, Int, Int)]) {
+  path = "/months/2026-{month}"
+  names = json.encode(results.map(each => copy each.0.name))
+  expect meg.put(path, sealed_by("2100-01-01", soap_plan.replace(`["ann", "bo"]`, names))).status()
+    == 200
+  for (person, target, _) in results {
+    choice = `{"revision":1,"targets":{"soap":TARGET}}`.replace("TARGET", "{target}")
+    expect person.put("{path}/people/{person.name}/targets", choice).status() == 201
+  }
+
+  expect meg.post("{path}/close", "").status() == 204
+  for (person, _, units) in results {
+    sell_in(meg, month, "{person.name}-{month}", units, person.name)
+  }
+}
+
+fn sell_in(meg: TestClient, month: Str, id: Str, units: Int, name: Str) {
+  expect sell(meg, [sale(id, units, name).replace("2027-04", "2026-{month}")]).status() == 200
+}
+
+fn settle_month(meg: TestClient, month: Str) {
+  expect meg.post("/months/2026-{month}/settle", "").status() == 204
+}
+
+// April 2026 is settled, with 300.00 for Ann and 220.00 for Bo.
+fn with_april_to_pay(scene: fn(Team)) {
+  with_server(() => {
+    team = hire_team()
+    close_month(team.meg, "04", [(team.ann, 300, 300), (team.bo, 200, 240)])
+    settle_month(team.meg, "04")
+    scene(team)
+  })
+}
+
+fn put_run(by: TestClient, id: Str, total: Money, percent: Int? = none) -> Reply {
+  var approval = json.object().put("total", total)
+  if percent is some(given) { approval = approval.put("protect_percent", given) }
+  by.put("/pay-runs/{id}", approval.finish())
+}
+
+// The run r1 has paid April, and then this much of Ann's sale has come back.
+fn with_return_after_r1(units: Int, scene: fn(Team)) {
+  with_april_to_pay(team => {
+    expect put_run(team.meg, "r1", 520).status() == 201
+    expect give_back(team.meg, "back", "ann-04", units).status() == 200
+    scene(team)
+  })
+}
+
+fn payslip(new: Str, corrections: Str, owed_before: Money, paid: Money, owes: Money) -> Text {
+  `{"new":`
+    + new
+    + `,"corrections":`
+    + corrections
+    + ",\"owed_before\":{owed_before},\"paid\":{paid},\"owes\":{owes}"
+    + `}`
+}
+
+fn run_ids(page: Reply) -> List<Text> {
+  List.filled_by(page.int_at("runs.size"), at => page.text_at("runs.{at}.id"))
+}
+
+fn is_conflict(reply: Reply, code: Str) -> Bool {
+  reply.status() == 409 and reply.text_at("error") == code
+}
+
+test "a run is recorded once, and only for the total that was approved" with scenarios {
+  with_april_to_pay(team => {
+    next = team.meg.get("/next-pay-run")
+    expect next.json_at("total") == "520.00"
+    expect next.json_at("people.ann")
+      == `{"new":{"2026-04":300.00},"corrections":{},"owed_before":0.00,"paid":300.00,"owes":0.00}`
+    expect next.json_at("people.bo") == payslip(`{"2026-04":220.00}`, `{}`, 0, 220, 0)
+    expect is_conflict(put_run(team.meg, "r1", 500), "total_changed")
+    expect team.meg.get("/pay-runs").body == `{"runs":[]}`
+
+    run = put_run(team.meg, "r1", 520)
+    expect run.status() == 201
+    heading =
+      `{"id":"r1","at":` + run.json_at("at") + `,"by":"meg","protect_percent":0,"total":520.00`
+    expect run.text_at("at").starts_with("2027-03-01T09:0")
+    expect run.body == heading + `,"people":` + next.json_at("people") + `}`
+    expect team.meg.get("/pay-runs").body == `{"runs":[` + heading + `}]}`
+    expect team.meg.get("/next-pay-run").body == `{"protect_percent":0,"total":0.00,"people":{}}`
+
+    expect give_back(team.meg, "back", "ann-04", 20).status() == 200
+    restart(adding: "max")
+    other = log_in("max")
+    again = put_run(other, "r1", 520)
+    expect again.status() == 200 and again.body == run.body
+    expect is_conflict(put_run(other, "r1", 0), "id_reused")
+    expect is_conflict(put_run(other, "r1", 520, percent: 50), "id_reused")
+  })
+}
+
+test "a late return is recovered once, from the next month that's settled" with scenarios {
+  with_return_after_r1(20, team => {
+    Team { meg, ann, bo, .. } = team
+    expect give_back(meg, "back", "ann-04", 20).status() == 200
+    close_month(meg, "05", [(ann, 300, 300)])
+    expect ann.get("/people/ann/pay").json_at("balance") == "-30.00"
+    expect put_run(meg, "r2", 0).json_at("people")
+      == `{"ann":` + payslip(`{}`, `{"2026-04":-30.00}`, 0, 0, 30) + `}`
+
+    settle_month(meg, "05")
+    expect ann.get("/people/ann/pay").json_at("balance") == "270.00"
+    expect put_run(meg, "r3", 270).json_at("people.ann")
+      == payslip(`{"2026-05":300.00}`, `{}`, 30, 270, 0)
+    page = ann.get("/people/ann/pay")
+    expect run_ids(page) == ["r1", "r2", "r3"] and page.json_at("balance") == "0.00"
+    expect run_ids(bo.get("/people/bo/pay")) == ["r1"]
+    expect meg.get("/months/2026-04/payroll").json_at("people.ann")
+      == `{"on_time":300.00,"adjustments":-30.00,"bonus":270.00}`
+  })
+}
+
+test "a run protects part of a new bonus, and carries forward what's still owed" with scenarios {
+  with_return_after_r1(140, team => {
+    close_month(team.meg, "05", [(team.ann, 300, 301)])
+    settle_month(team.meg, "05")
+    cases: List<(Int, Money, Money)> = [
+      (0, 90.50, 0),
+      (30, 90.50, 0),
+      (100, 300.50, 210),
+      (33, 99.17, 8.67),
+    ]
+    for (percent, paid, owes) in cases {
+      expect team.meg.get("/next-pay-run?protect_percent={percent}").json_at("people.ann")
+        == payslip(`{"2026-05":300.50}`, `{"2026-04":-210.00}`, 0, paid, owes)
+    }
+
+    expect put_run(team.meg, "r2", 99.17, percent: 33).status() == 201
+    expect team.meg.get("/next-pay-run").json_at("people.ann") == payslip(`{}`, `{}`, 8.67, 0, 8.67)
+  })
+}
+
+test "corrections pay off a debt first, and leave earlier runs as they were" with scenarios {
+  with_april_to_pay(team => {
+    meg = team.meg
+    first = put_run(meg, "r1", 520)
+    expect give_back(meg, "back", "ann-04", 20).status() == 200
+    expect put_run(meg, "r2", 0).json_at("people.ann.owes") == "30.00"
+    expect meg.put("/shortages/north/soap/2026-04-07", "").status() == 204
+    expect put_run(meg, "r3", 0, percent: 100).json_at("people")
+      == `{"ann":` + payslip(`{}`, `{"2026-04":5.00}`, 30, 0, 25) + `}`
+    sell_in(meg, "04", "late", 40, "ann")
+    expect put_run(meg, "r4", 10).json_at("people.ann")
+      == payslip(`{}`, `{"2026-04":35.00}`, 25, 10, 0)
+    expect meg.get("/pay-runs/r1").body == first.body
+  })
+}
+
+test "a month is new whenever it's settled, and a leaver is still paid" with scenarios {
+  with_april_to_pay(team => {
+    meg = team.meg
+    expect give_back(meg, "back", "ann-04", 20).status() == 200
+    expect put_run(meg, "z", 490).json_at("people.ann")
+      == payslip(`{"2026-04":270.00}`, `{}`, 0, 270, 0)
+
+    close_month(meg, "03", [(team.ann, 100, 100)])
+    settle_month(meg, "03")
+    expect meg.delete("/people/bo").status() == 204
+    sell_in(meg, "04", "late", 10, "bo")
+    run = put_run(meg, "a", 105)
+    expect run.json_at("people.ann") == payslip(`{"2026-03":100.00}`, `{}`, 0, 100, 0)
+    expect run.json_at("people.bo") == payslip(`{}`, `{"2026-04":5.00}`, 0, 5, 0)
+    expect run_ids(meg.get("/pay-runs")) == ["z", "a"]
+  })
+}
+
+test "a salesperson sees only their own part in the runs" with scenarios {
+  with_april_to_pay(team => {
+    Team { meg, ann, bo, .. } = team
+    expect put_run(ann, "r1", 520).status() == 403
+    run = put_run(meg, "r1", 520)
+    for path in ["/next-pay-run", "/pay-runs", "/pay-runs/r1"] {
+      expect ann.get(path).status() == 403
+    }
+
+    own_part = run.json_at("people.ann").trim_prefix(`{`)
+    for reader in [ann, meg] {
+      expect reader.get("/people/Ann/pay").body
+        == `{"balance":0.00,"runs":[{"id":"r1","at":` + run.json_at("at") + "," + own_part + `]}`
+    }
+
+    refusal = bo.get("/people/Ann/pay")
+    expect refusal.status() == 404 and refusal.body == bo.get("/people/nobody/pay").body
+    for path in ["/people/meg/pay", "/people/nobody/pay", "/pay-runs/r9"] {
+      expect meg.get(path).status() == 404
+    }
+
+    _ = invite(meg, "di")
+    for name in ["cy", "di"] {
+      expect meg.get("/people/{name}/pay").body == `{"balance":0.00,"runs":[]}`
+    }
+  })
+}
+
+fn is_bad(reply: Reply, field: Str) -> Bool {
+  reply.status() == 400 and reply.text_at("field") == field
+}
+
+test "a bad percent, total or id records no run" with scenarios {
+  with_april_to_pay(team => {
+    meg = team.meg
+    for percent in ["-1", "101", "12.5"] {
+      expect is_bad(meg.get("/next-pay-run?protect_percent={percent}"), "protect_percent")
+      approval = `{"total":520.00,"protect_percent":` + percent + `}`
+      expect is_bad(meg.put("/pay-runs/r1", approval), "protect_percent")
+    }
+
+    for approval in [`{}`, `{"total":-1}`, `{"total":520.001}`] {
+      expect is_bad(meg.put("/pay-runs/r1", approval), "total")
+    }
+
+    for id in [".r1", "r%201", "r".repeat(65)] { expect put_run(meg, id, 520).status() == 404 }
+    expect meg.get("/pay-runs").body == `{"runs":[]}`
+  })
+}
+
+test "of two runs that are sent at once, one pays the bonuses" with scenarios {
+  set_time_limit(120s)
+  with_april_to_pay(team => {
+    restart(adding: "max")
+    managers = [team.meg, log_in("max")]
+    replies =
+      simulate(only: [], () => tasks.map_index(2, i => put_run(managers[i], "r{i + 1}", 520)))
+    expect replies.count(reply => reply.status() == 201) == 1
+    expect replies.count(reply => is_conflict(reply, "total_changed")) == 1
+    page = team.ann.get("/people/ann/pay")
+    expect page.int_at("runs.size") == 1 and page.json_at("runs.0.paid") == "300.00"
+  })
+}
+
+// The path of every page about pay runs, April and one other month.
 fn all_pages(other_month: Str) -> List<Text> {
-  var paths = List<Text>()
+  var paths: List<Text> = ["/next-pay-run", "/pay-runs", "/pay-runs/r1"]
+  for name in ["ann", "bo", "cy"] { paths.push("/people/{name}/pay") }
   for month in [april, other_month] {
     for page in ["", "/payroll", "/territories", "/territories/north", "/preview/soap?target=300"] {
       paths.push(month + page)
@@ -1542,6 +1779,11 @@ fn set_up_customer(name: Str) -> Customer {
     expect person.get("{month}/people/{name}/{page}").status() == 200
   }
 
+  expect sell(meg, [sale("{name}-late", 3, name).replace("2027", "{year}")]).status() == 200
+  total = meg.get("/next-pay-run").json_at("total")
+  expect meg.put("/pay-runs/run-{year}", `{"total":` + total + `}`).status() == 201
+  expect person.get("/people/{name}/pay").status() == 200
+
   // The tests copy these, so they're about someone whose session isn't needed.
   _ = hire(meg, "{name}-temp")
   expect meg.post("/people/{name}-temp/reset", "").status() == 201
@@ -1552,7 +1794,9 @@ fn set_up_customer(name: Str) -> Customer {
     people: [person],
     staff: [meg],
     staff_only: [
-      "/people/*",
+      "/people",
+      "/people/:name",
+      "/people/:name/reset",
       "/sales",
       "/returns",
       "/shortages/*",
@@ -1560,6 +1804,8 @@ fn set_up_customer(name: Str) -> Customer {
       "/months/:month/close",
       "/months/:month/settle",
       "/months/:month/payroll",
+      "/next-pay-run",
+      "/pay-runs/*",
       "/months/:month/territories/*",
     ],
     leavers: [(spare, meg.new_request("DELETE", "/people/{name}", ""))],

@@ -21,6 +21,11 @@ pub fn Payslip.is_blank(self) -> Bool {
   @new.is_empty() and @corrections.is_empty() and @owed_before == 0
 }
 
+// It pays no less than 0, and no less than this part of the new bonuses.
+pub spec fn Payslip.protects(self, percent: Percent) -> Bool {
+  @paid >= 0 and @paid.units * 100 >= @new.values().sum().units * percent
+}
+
 pub type PayAccount {
   pub readonly counted: ByMonth = Map(),  // Each month's bonus, as of the last run.
   pub readonly paid: Money = 0,           // By all runs together.
@@ -42,6 +47,8 @@ pub fn PayAccount.pay(
 ) -> Payslip {
   require @counted.all((month, _) => bonuses.has(month))  // A month stays settled.
 
+  claim result.protects(protect_percent)
+
   var new = ByMonth(), corrections = ByMonth()
   for month, bonus in bonuses {
     change = bonus - (@counted.get(month) else 0)
@@ -60,5 +67,10 @@ pub fn PayAccount.pay(
 
 // This is rounded up to a cent.
 fn protected_part(amount: Money, percent: Percent) -> Money {
+  require amount >= 0
+
+  claim (result.units - 1) * 100 < amount.units * percent <= result.units * 100
+  claim result >= 0
+
   amount.mul_div(percent, 100, :ceiling) else panic("a part is no larger than the whole")
 }

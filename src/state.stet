@@ -159,6 +159,10 @@ pub spec fn State.adjustment(self, key: (YearMonth, Text, Text)) -> Adjustment? 
   if @adjustments.row(key) is some(stored) { inspect(stored) } else { none }
 }
 
+pub spec fn State.payment(self, key: (Int, Text)) -> Payment? {
+  if @payments.row(key) is some(stored) { inspect(stored) } else { none }
+}
+
 // Someone who didn't seal has a target of 0.
 pub spec fn State.target(self, key: LineKey) -> Units { @line(key)?.target else 0 }
 
@@ -506,7 +510,7 @@ fn on_time_bonus(row: Private<Line>?) -> Money {
   if row is some(stored) { inspect(stored).on_time } else { 0 }
 }
 
-pub fn pays_enough(slip: Payslip, protect_percent: Percent) -> Bool {
+fn pays_enough(slip: Payslip, protect_percent: Percent) -> Bool {
   new_cents = slip.new.values().sum().units
   slip.paid >= 0 and i128(slip.paid.units) * 100 >= i128(new_cents) * protect_percent
 }

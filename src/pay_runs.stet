@@ -1,0 +1,224 @@
+// Pay runs. Each pays what has been settled or corrected since the last, so a bonus is paid once.
+import error
+import format
+import json { Json }
+import time { YearMonth }
+import server/http { MaybeStaff, Request, Response, Staff }
+import server/private_rows { Private }
+import server/verbs { Verbs }
+import ./access { PayFile }
+import ./accounts
+import ./formula { Money }
+import ./invariants
+import ./pay_account { ByMonth, Payslip, Percent }
+import ./refusals { clash }
+import ./state { Code, database, Payment, PayRun, State }
+
+pub fn add_routes(edit router: http.Router<Text>) {
+  router.read("GET /pay-runs", list_runs)
+  router.read("GET /pay-runs/:id", show_run)
+  router.read("GET /people/:name/pay", show_pay)
+
+  // These read every line of every settled month. A time limit lifts the limit on their CPU time.
+  router.with(http.Options { time_limit: 5m }, group => {
+    group.read("GET /next-pay-run", show_next)
+    group.write("PUT /pay-runs/:id", record)
+  })
+}
+
+// Each settled month, with its products.
+type Settled = Map<YearMonth, List<Text>>
+
+fn settled_months(state: State) -> Settled {
+  var settled = Settled()
+  for month in state.months.all().keys() {
+    if state.is_settled(month) { settled[month] = state.products(month) }
+  }
+
+  settled
+}
+
+// Someone's bonus for each settled month whose plan has them, with its adjustments so far.
+fn bonuses(state: State, settled: Settled, name: Str) -> ByMonth {
+  var earned = ByMonth()
+  for month, products in settled {
+    if not state.seats.has((month, name)) { continue }
+    earned[month] = access.unsealed_sheet(state, month, name).pay(state, products).bonus
+  }
+
+  earned
+}
+
+// What a run goes by, which is the same for everyone. `covered` has the months of earlier runs.
+data Terms { settled: Settled, covered: List<YearMonth>, protect_percent: Percent }
+
+fn next_terms(state: State, protect_percent: Percent) -> Terms {
+  covered = state.pay_runs.get(state.pay_runs.size())?.months else []
+  Terms { settled: settled_months(state), covered, protect_percent }
+}
+
+// One month's payroll always fits in a Money, but five of the largest don't.
+fn total_paid(people: Map<Text, Payslip>) -> Money {
+  var total: Money = 0
+  for slip in people.values() {
+    total = total.checked_add(slip.paid)
+      else fail error.conflict("The run's total is too large to record.", code: "total_too_large")
+  }
+
+  total
+}
+
+data Trial is http.Query { protect_percent: Percent = 0 }
+data NextRun is Json { protect_percent: Percent, total: Money, people: Map<Text, Payslip> }
+
+fn show_next(manager: Staff<Text>, request: Request, trial: Trial) -> Response {
+  access.read_for(http.caller_of_staff(manager), request, state => {
+    http.json_of(200, next_run(state, manager, trial.protect_percent))
+  })
+}
+
+fn next_run(state: State, manager: Staff<Text>, protect_percent: Percent) -> NextRun {
+  terms = next_terms(state, protect_percent)
+  var people = Map<Text, Payslip>()
+  for file in access.all_pay_files(state, manager) {
+    var account = file.account(state)
+    slip = account.pay(bonuses(state, terms.settled, file.name), terms.covered, protect_percent)
+    if not slip.is_blank() { people[file.name] = slip }
+  }
+
+  NextRun { protect_percent, total: total_paid(people), people }
+}
+
+type Total = Money where it >= 0
+data Approval is Json { total: Total, protect_percent: Percent = 0 }
+
+fn record(manager: Staff<Text>, request: Request, id: Code, approval: Approval) -> Response {
+  database.write(request, manager, (state, tx) => {
+    if state.pay_runs.find(it => it.id, id) is some((number, known)) {
+      if known.total != approval.total or known.protect_percent != approval.protect_percent {
+        fail clash("id", "belongs to a different run", "id_reused")
+      }
+
+      return http.json_of(200, full_view(state, manager, number, known))
+    }
+
+    number = state.pay_runs.size() + 1
+    if state.pay_runs.has(number) { panic("runs are numbered from 1, with no gaps") }
+
+    terms = next_terms(state, approval.protect_percent)
+    files = access.all_pay_files(state, manager)
+    people = pay_everyone(edit state, files, number, terms)
+    total = total_paid(people)
+    if total != approval.total {
+      fail clash("total", "isn't what the run would pay now", "total_changed")
+    }
+
+    recorder = tx.members.get(tx.user_id) else panic("an account is never removed")
+    run = PayRun {
+      id,
+      at: tx.now,
+      by: recorder.name,
+      protect_percent: terms.protect_percent,
+      total,
+      months: terms.settled.keys(),
+    }
+
+    state.pay_runs.insert(number, run)
+    http.json_of(201, view(run, people))
+  })
+}
+
+// Returns the payslips of those whom the run lists.
+fn pay_everyone(
+  edit state: State,
+  files: [PayFile],
+  number: Int,
+  terms: Terms,
+) -> Map<Text, Payslip> {
+  claim invariants.only_paid(old state, state, number, terms.protect_percent)
+
+  var people = Map<Text, Payslip>()
+  for file in files {
+    invariant invariants.only_paid(old state, state, number, terms.protect_percent)
+
+    slip = pay(edit state, file, number, terms)
+    if not slip.is_blank() { people[file.name] = slip }
+  }
+
+  people
+}
+
+// This saves nothing if their payslip is blank.
+fn pay(edit state: State, file: PayFile, number: Int, terms: Terms) -> Payslip {
+  claim invariants.only_paid(old state, state, number, terms.protect_percent)
+
+  var account = file.account(state)
+  earned = bonuses(state, terms.settled, file.name)
+  slip = account.pay(earned, terms.covered, terms.protect_percent)
+  if not slip.is_blank() {
+    payment = Payment { salesperson: file.name, slip }
+    state.payments.insert((number, file.name), Private(file.member(), payment))
+    state.pay_accounts.put(file.name, Private(file.member(), account))
+  }
+
+  slip
+}
+
+data RunView is Json {
+  id: Text,
+  at: Moment,
+  by: Text,
+  protect_percent: Percent,
+  total: Money,
+  people: Map<Text, Payslip>?,  // The list of runs leaves this out.
+}
+
+fn view(run: PayRun, take people: Map<Text, Payslip>?) -> RunView {
+  PayRun { id, at, by, protect_percent, total, .. } = run
+  RunView { id, at, by, protect_percent, total, people }
+}
+
+fn full_view(state: State, manager: Staff<Text>, number: Int, run: PayRun) -> RunView {
+  var people = Map<Text, Payslip>()
+  for file in access.all_pay_files(state, manager) {
+    people[file.name] = file.payslip(state, number) else continue
+  }
+
+  view(run, people)
+}
+
+fn show_run(manager: Staff<Text>, request: Request, id: Code) -> Response {
+  access.read_for(http.caller_of_staff(manager), request, state => {
+    (number, run) = error.found(state.pay_runs.find(it => it.id, id))
+    http.json_of(200, full_view(state, manager, number, run))
+  })
+}
+
+data Runs is Json { runs: List<RunView> }
+
+fn list_runs(manager: Staff<Text>, request: Request) -> Runs {
+  access.read_for(http.caller_of_staff(manager), request, state => {
+    Runs { runs: state.pay_runs.all().values().map(run => view(run, none)) }
+  })
+}
+
+data OwnRun { id: Text, at: Moment, slip: format.Flat<Payslip> }
+data PayPage is Json { balance: Money, runs: List<OwnRun> }
+
+fn show_pay(by: MaybeStaff<Text>, request: Request, name: Str) -> PayPage {
+  salesperson = accounts.find_salesperson(database.members(), name)
+  access.read_for(by.caller, request, state => {
+    pay_page(state, access.pay_file_for(by, error.found(salesperson)))
+  })
+}
+
+fn pay_page(state: State, file: PayFile) -> PayPage {
+  var runs = List<OwnRun>()
+  for (number, run) in state.pay_runs.all().to_list() {
+    slip = file.payslip(state, number) else continue
+    runs.push(OwnRun { id: run.id, at: run.at, slip: format.Flat(slip) })
+  }
+
+  earned = bonuses(state, settled_months(state), file.name).values().sum()
+  PayPage { balance: earned - file.account(state).paid, runs }
+}
