@@ -1,7 +1,7 @@
 # Notes
 
 ## Open questions
-None.
+- Should a run be able to pay more than 92,233,720,368,547,758.07? That's the most that an amount can hold, and the limits allow more if five of the very largest months go unpaid. For now such a run gets 409 `total_too_large`, and can't be shown or recorded.
 
 ## Rules that always hold
 1. Whatever I sell, no target would have paid me more than the one that matched it.
@@ -35,6 +35,7 @@ None.
 - There's no time limit on a late report. It's listed as an adjustment even if it changes the bonus by 0.
 - A run covers a settled month for everyone, even if it lists nobody. So a bonus that was 0 then, and rises later, is a correction, and isn't protected.
 - A run's id is matched exactly, so `r1` and `R1` are two runs. One that's badly spelled gets 404, like any path that doesn't fit. A bad total or percent gets 400 even under a recorded id.
+- A run's `at` has a fraction of a second, like the service's other times. Its people are in the order of their names, with capitals first.
 - Only a run's total is approved. If late reports move people's pay but leave the sum as it was, the run is recorded with the new amounts, so pay from its reply.
 - What someone owes is never written off. A leaver who owes something is listed in every later run.
 - A name is given out once. Inviting it again, in any case of letters, gets 409 `taken`, even if its owner hasn't joined or has left. A code lasts a week, and a reset replaces it.

@@ -6,6 +6,8 @@ An HTTP service where salespeople seal their own monthly targets, under a bonus 
 2. **Closed.** The targets are totaled by territory, and what they leave of the company's goals is shared out. Sales, returns and shortages come in, and the bonuses follow them.
 3. **Settled.** The bonuses to be paid are fixed. Whatever comes in later is listed as an adjustment to that month.
 
+A **pay run** then pays the settled bonuses, each of them once.
+
 ## The formula
 
 Each product has three rates a unit, with `0 < over < target < short`. Sales are counted net of returns.
@@ -24,6 +26,27 @@ With full stock, T is just the sealed target. At rates of 0.50, 1.00 and 1.50:
 | Target 300 | 150.00 | **300.00** | 350.00 |
 | Target 400 | 100.00 | 250.00 | **400.00** |
 
+## Pay runs
+
+A run covers every month that's settled when it's recorded. For each person it has:
+
+| Field | What it is |
+|-|-|
+| `new` | By month, their bonus with its adjustments so far, for each month that no earlier run covered |
+| `corrections` | By month, how their bonus for each other settled month has changed since the last run |
+| `owed_before` | What they owed after the last run |
+| `paid` | The larger of what's due and what's protected |
+| `owes` | `paid` less what's due. Later runs recover it |
+
+    due       = new + corrections − owed_before
+    protected = the run's protect_percent of new, rounded up to a cent
+
+Months with an amount of 0 are left out, and so is anyone who has no month left and owed nothing. A manager reads `/next-pay-run`, records the run with the total that they approve, and pays out what the recorded run says.
+
+**If you've already paid settled months by hand, record one opening run, and don't pay it out.** Those months are new to the first run, which would otherwise pay them again. Record it before you settle another month. It counts their adjustments so far as paid too.
+
+A run reads every settled month, and other writes wait while it's recorded. That's about 0.1 s for each month of the largest plan.
+
 ## Running it
 
     stet build
@@ -35,7 +58,7 @@ To lock out a manager for good, start it with `LOCK_OUT_MANAGER=NAME`, in any ca
 
     LOCK_OUT_MANAGER=meg MANAGER_NAME=max MANAGER_PASSWORD='a new password' tmp/main
 
-This takes one month from its plan to a late return. It uses a month that's already over, so that it can be settled, and so it has to set `seal_by`, which is otherwise the start of the month.
+This takes one month from its plan to a pay run. It uses a month that's already over, so that it can be settled, and so it has to set `seal_by`, which is otherwise the start of the month.
 
 ```sh
 api() { curl -s -X "$2" "127.0.0.1:8080$3" -H "Authorization: Bearer $1" ${4:+--json "$4"}; echo; }
@@ -62,6 +85,10 @@ api $meg POST /months/2026-04/settle
 api $meg POST /returns '{"returns":[{"id":"ret-1","sale":"inv-1","units":20}]}'
 api $ann GET /months/2026-04/people/ann/statement  # 275.00 on time, adjusted by -30.00
 api $ann GET /months/2026-04/people/ann/what-if/soap
+
+api $meg GET /next-pay-run
+api $meg PUT /pay-runs/r1 '{"total":245.00}'
+api $ann GET /people/ann/pay                       # paid 245.00, with a balance of 0.00
 ```
 
 ## Routes
@@ -89,6 +116,10 @@ api $ann GET /months/2026-04/people/ann/what-if/soap
 | `POST M/settle` | manager | Fixes the on-time bonuses, once the month is over |
 | `GET M/payroll` | manager | Each person's on-time bonus, adjustments and total |
 | `GET P/adjustments` | both | Each late change and its cause. Pass a page's `next` as `from=` for the following one |
+| `GET /next-pay-run` | manager | What a run would pay now. Optionally add `protect_percent=`, from 0 (the default) to 100 |
+| `PUT /pay-runs/ID` | manager | Records a run, given its `total` and optionally a `protect_percent`. If it would pay another total, it gets 409 `total_changed`. It's safe to send again, but a recorded id with other details gets 409 `id_reused` |
+| `GET /pay-runs`, `/pay-runs/ID` | manager | The runs in the order recorded, or one of them with its people |
+| `GET /people/NAME/pay` | both | One person's part in each run, and their `balance`: their settled bonuses, less all that runs have paid. A salesperson can read only their own |
 
 **A manager who uses someone's code can seal for them, and the seal is final.** The service can't tell who used a code. The manager can then reset the account and hand over a code that works, and its owner only finds `already_sealed`.
 
@@ -130,7 +161,16 @@ These stop at the functions that work out a reply. That a route passes them the 
 
 These judge by the stored plan. That it's saved as the manager sent it, with each name tied to the right account, is only tested. The last two proofs start from an empty store, so for rows that an earlier version saved there's only the check.
 
-**Targets are proved to stay sealed.** Stored targets and bonuses can only be opened through one person's *sheet* for one month. What a sheet gives, or how it's refused:
+**Pay runs are proved to pay each bonus once.** The function that pays a run leaves the account of everyone in any plan having counted exactly their bonus for each settled month, and nothing for any other. That recording a run calls it is only tested. And for every route:
+- What an account has counted adds up to all that runs have paid its owner, less what they owe.
+- No run pays anyone less than 0, or less than the protected part of their new bonuses.
+- Only a manager records a run, and a recorded run is never changed, added to or forgotten.
+
+The last two are also checked on every write, as is that an account moves by just what its owner's part in a run says. The first starts from a store with no runs.
+
+Given someone's account and the months of earlier runs, their five fields are proved to be as the table above says, and a run's total to be the sum of what it pays. These are only tested: finding the months of earlier runs, that a valid run is accepted, refusing a changed total or a reused id, and all that the routes show, including the next run and a balance. A salesperson is proved to open only their own payments, but that whole replies give away nothing of a colleague's is only tested.
+
+**Targets are proved to stay sealed.** Stored targets, and the figures behind a bonus, can only be opened through one person's *sheet* for one month. What a sheet gives, or how it's refused:
 - Never depends on a target in an open month, unless the caller is its owner and no reset has hidden it. That includes the sheets behind the totals, the shares and the payroll.
 - Never depends on a colleague's figures, when a salesperson asks for a sheet.
 

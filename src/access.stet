@@ -182,11 +182,25 @@ pub fn pay_file_for(by: MaybeStaff<Text>, salesperson: Member) -> PayFile {
 
 // One for everyone who's in any month's plan, in the order of their names.
 pub fn all_pay_files(state: State, _manager: Staff<Text>) -> List<PayFile> {
-  var ids = Map<Text, Text>()
-  for ((_, name), seat) in state.seats.all().to_list() { ids[name] = seat.member }
+  claim every key: (YearMonth, Text) {
+    if state.seats.row(key) is not none {
+      any file in result { file.name == key.1 }
+    }
+  }
 
+  seats = state.seats.all().keys()
+  var ids = Map<Text, Text>()
+  for done, key in seats {
+    invariant every each in seats[..done] { ids.has(each.1) }
+
+    ids[key.1] = state.seats.get(key)?.member else panic("the key is the table's own")
+  }
+
+  names = ids.keys().sorted()
   var files = List<PayFile>()
-  for name in ids.keys().sorted() {
+  for done, name in names {
+    invariant files.size == done and every at in 0..done { files[at].name == names[at] }
+
     id = ids.get(name) else panic("the name is one of its keys")
     files.push(PayFile { name, reader: private_rows.read_as(id) })
   }

@@ -1,5 +1,7 @@
 // A whole company's bonuses, kept in the plainest way, with none of the server's code.
 
+import json { Json }
+
 pub type Person = ann | bo | cy
 pub type Product = soap | tea
 pub type Area = north | south
@@ -27,6 +29,7 @@ pub type Amount = Int where 1 <= it <= 120
 pub type Slot = Int where 0 <= it <= 2
 pub type ReturnId = Int where 0 <= it <= 7
 pub type Returned = Int where 1 <= it <= 40
+pub type Percent = Int where 0 <= it <= 100
 
 pub data Place { period: Period, person: Person, product: Product }
 
@@ -37,6 +40,18 @@ pub type Event =
   | refund(id: ReturnId, sale: Slot, units: Returned)
   | outage(place: Place, days_before_end: Slot, is_out: Bool)
   | settlement(Period)
+  | pay_run(Percent)
+
+pub type Cash = Decimal(2)
+
+// One person's part in a run. Months are given by their labels.
+pub data Slip is Json {
+  new: Map<Text, Cash>,
+  corrections: Map<Text, Cash>,
+  owed_before: Cash,
+  paid: Cash,
+  owes: Cash,
+}
 
 pub data Company {
   targets: Map<Place, Int> = Map(),
@@ -44,6 +59,8 @@ pub data Company {
   returns: Map<Int, (Int, Int)> = Map(),  // By id, each with its sale's number and its units.
   days_out: Set<(Period, Area, Product, Int)> = Set(),
   settled_cents: Map<Place, Int> = Map(),
+  cents_at_last_run: Map<(Person, Period), Int> = Map(),
+  slips: List<(Person, Slip)> = [],
 }
 
 pub fn Company.target(self, place: Place) -> Int { @targets.get(place) else 0 }
@@ -111,4 +128,48 @@ pub fn Company.refund(edit self, id: Int, sale: Int, units: Int) -> Bool {
   if @returned(sale) + units > sold { return false }
   @returns[id] = (sale, units)
   true
+}
+
+// Returns none until the month is settled.
+fn Company.settled_bonus(self, person: Person, period: Period) -> Int? {
+  places = Product.all.map(product => Place { period, person, product })
+  if @settled_cents.has(places[0]) { places.sum(place => @cents(place)) } else { none }
+}
+
+pub fn Company.slips_of(self, person: Person) -> List<Slip> {
+  @slips.filter(each => each.0 == person).map(each => each.1)
+}
+
+pub fn Company.balance(self, person: Person) -> Int {
+  Period.all.sum(period => @settled_bonus(person, period) else 0)
+    - @slips_of(person).sum(slip => slip.paid.units)
+}
+
+// Returns the slips of those whom the run lists, by name.
+pub fn Company.pay(edit self, percent: Int) -> Map<Text, Slip> {
+  var listed = Map<Text, Slip>()
+  for person in Person.all {
+    var new = Map<Text, Cash>(), corrections = Map<Text, Cash>()
+    for period in Period.all {
+      bonus = @settled_bonus(person, period) else continue
+      match @cents_at_last_run.get((person, period)) {
+        none => if bonus != 0 { new[period.label] = Cash.units(bonus) }
+        some(earlier) => if bonus != earlier {
+          corrections[period.label] = Cash.units(bonus - earlier)
+        }
+      }
+
+      @cents_at_last_run[(person, period)] = bonus
+    }
+
+    owed_before = @slips_of(person).last()?.owes else 0
+    if new.is_empty() and corrections.is_empty() and owed_before == 0 { continue }
+    due = new.values().sum() + corrections.values().sum() - owed_before
+    paid = max(due, Cash.units((new.values().sum().units * percent + 99) / 100))
+    slip = Slip { new, corrections, owed_before, paid, owes: paid - due }
+    @slips.push((person, slip))
+    listed[person.name] = slip
+  }
+
+  listed
 }

@@ -207,3 +207,26 @@ pub spec fn only_paid(before: State, after: State, number: Int, protect_percent:
         and payment.slip.protects(protect_percent))
   }
 }
+
+// Each account has been paid the sum of its owner's payslips.
+pub spec fn accounts_match_payments(state: State) -> Bool {
+  every name: Text {
+    (state.pay_account(name)?.paid.units else 0) == state.cents_paid(name)
+  }
+}
+
+pub proof fn a_new_store_has_paid_nothing() { claim accounts_match_payments(State {}) }
+
+// Their account has counted just their bonus for each settled month. By PayAccount's claim, those
+// add up to what they've been paid, less what they owe.
+pub spec fn is_paid_up(state: State, name: Str) -> Bool {
+  every month: YearMonth {
+    state.cents_counted(month, name) == state.cents_settled(month, name)
+  }
+}
+
+pub spec fn everyone_is_paid_up(state: State) -> Bool {
+  every seat: (YearMonth, Text) {
+    if state.seats.row(seat) is not none { is_paid_up(state, seat.1) }
+  }
+}

@@ -10,7 +10,7 @@ import server/scenarios {
   send_sigterm, served_routes, start, wait,
 }
 import server/two_worlds
-import ./company_model { Area, Company, Event, Period, Person, Place, Product, Target }
+import ./company_model { Area, Company, Event, Period, Person, Place, Product, Slip, Target }
 import ./formula { Money, Rates }
 
 fn with_server(scene: fn()) {
@@ -1246,6 +1246,33 @@ fn play(meg: TestClient, edit company: Company, event: Event) {
       expect meg.post("/months/{period.label}/settle", "").status() == 204
       company.settle(period)
     }
+    :pay_run(percent) => play_run(meg, edit company, percent)
+  }
+}
+
+fn slips_in(run: Reply) -> Map<Text, Slip> { json.decode<Map<Text, Slip>>(run.json_at("people")) }
+
+fn play_run(meg: TestClient, edit company: Company, percent: Int) {
+  for person in Person.all {
+    expect cents_at(meg.get("/people/{person.name}/pay"), "balance") == company.balance(person)
+  }
+
+  slips = company.pay(percent)
+  total = slips.values().sum(slip => slip.paid.units)
+  next = meg.get("/next-pay-run?protect_percent={percent}")
+  expect slips_in(next) == slips and cents_at(next, "total") == total
+  id = "run{meg.get("/pay-runs").int_at("runs.size")}"
+  run = put_run(meg, id, Money.units(total), percent)
+  expect run.status() == 201 and slips_in(run) == slips
+  expect meg.get("/pay-runs/{id}").body == run.body
+
+  for person in Person.all {
+    page = meg.get("/people/{person.name}/pay")
+    own = json.decode<List<Slip>>(page.json_at("runs"))
+    expect own == company.slips_of(person)
+
+    // Nothing is left to pay, and what was paid too much is just what they owe.
+    expect cents_at(page, "balance") == -(own.last()?.owes.units else 0)
   }
 }
 
@@ -1333,7 +1360,7 @@ fn expect_company(seals: Seals, events: [Event], other: Target) {
 
 test "a whole company is paid what a plain model says" (
   seals: Seals,
-  events: [Event; 40],
+  events: [Event; 50],
   other: Target,
 ) with scenarios {
   set_time_limit(120s)
@@ -1353,6 +1380,7 @@ test "every line of a busy company agrees with the model" with scenarios {
 
       if person is :bo { events.push(:settlement(period)) }
       events.push(:refund(id, id % 2, 9))
+      events.push(:pay_run(17 * id))
       id += 1
     }
   }
@@ -1596,6 +1624,58 @@ test "of two runs that are sent at once, one pays the bonuses" with scenarios {
   })
 }
 
+test "a return that races a run is counted by that run or the next" with scenarios {
+  set_time_limit(120s)
+  with_april_to_pay(team => {
+    meg = team.meg
+    replies = simulate(only: [], () => tasks.map_index(2, i => {
+      if i == 0 { put_run(meg, "r1", 520) } else { give_back(meg, "back", "ann-04", 20) }
+    }))
+
+    next = meg.get("/next-pay-run").json_at("people.ann")
+    if replies[0].status() == 201 {
+      expect next == payslip(`{}`, `{"2026-04":-30.00}`, 0, 0, 30)
+    } else {
+      expect is_conflict(replies[0], "total_changed")
+      expect next == payslip(`{"2026-04":270.00}`, `{}`, 0, 270, 0)
+    }
+  })
+}
+
+test "whatever fails, a run that's retried pays everyone exactly once" with scenarios {
+  set_time_limit(120s)
+  with_april_to_pay(team => {
+    meg = team.meg
+    replies = simulate(() => tasks.map_index(2, _ => put_run(meg, "r1", 520)))
+
+    // What was acknowledged is still there, and the run was saved whole or not at all.
+    saved = meg.get("/pay-runs/r1")
+    for reply in replies {
+      if reply.end is :status(200 | 201) { expect reply.body == saved.body }
+    }
+
+    (left, status) = if saved.status() == 200 { (0, 200) } else { (52_000, 201) }
+    expect cents_at(meg.get("/next-pay-run"), "total") == left
+    expect put_run(meg, "r1", 520).status() == status
+    for name in ["ann", "bo"] {
+      page = meg.get("/people/{name}/pay")
+      expect run_ids(page) == ["r1"] and page.json_at("balance") == "0.00"
+    }
+  })
+}
+
+test "a run that lists nobody still covers the months that are settled" with scenarios {
+  with_server(() => {
+    Team { meg, ann, .. } = hire_team()
+    close_month(meg, "04", [(ann, 300, 100)])
+    settle_month(meg, "04")
+    expect put_run(meg, "r1", 0).json_at("people") == `{}`
+    sell_in(meg, "04", "late", 10, "ann")
+    expect put_run(meg, "R1", 15).json_at("people.ann")
+      == payslip(`{}`, `{"2026-04":15.00}`, 0, 15, 0)
+  })
+}
+
 // The path of every page about pay runs, April and one other month.
 fn all_pages(other_month: Str) -> List<Text> {
   var paths: List<Text> = ["/next-pay-run", "/pay-runs", "/pay-runs/r1"]
@@ -1663,8 +1743,9 @@ fn pages_seen(clients: [TestClient]) -> List<Text> {
       reply = client.get(path)
       var page = "{client.name} {path} {reply.status()} {reply.body}"
 
-      // The simulated network's delays move this by a few milliseconds from one server to the next.
+      // The simulated network's delays move these by a few milliseconds between servers.
       if reply.contains("sealed_at") { page = page.replace(reply.text_at("sealed_at"), "") }
+      if reply.contains(`"runs":[{`) { page = page.replace(reply.text_at("runs.0.at"), "") }
       seen.push(page)
     }
   }
@@ -1714,6 +1795,19 @@ test "no page for a colleague depends on what someone has earned" with scenarios
     (team, is_first) => {
       sold = sale("s1", if is_first { 20 } else { 250 }).replace("04-30", "02-28")
       expect sell(team.meg, [sold]).status() == 200
+    },
+    team => [team.bo, team.cy, anonymous()],
+  )
+}
+
+test "nor on what a run has paid them" with scenarios {
+  expect_secret(
+    (team, is_first) => {
+      (units, total) = if is_first { (100, 200_00) } else { (200, 250_00) }
+      sold = [sale("s1", units), sale("s2", 100, "bo")].map(each => each.replace("04-30", "02-28"))
+      expect sell(team.meg, sold).status() == 200
+      expect team.meg.post("{february}/settle", "").status() == 204
+      expect put_run(team.meg, "r1", Money.units(total)).status() == 201
     },
     team => [team.bo, team.cy, anonymous()],
   )

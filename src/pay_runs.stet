@@ -10,7 +10,7 @@ import ./access { PayFile }
 import ./accounts
 import ./formula { Money }
 import ./invariants
-import ./pay_account { ByMonth, Payslip, Percent }
+import ./pay_account { ByMonth, cents_in, Payslip, Percent }
 import ./refusals { clash }
 import ./state { Code, database, Payment, PayRun, State }
 
@@ -29,9 +29,24 @@ pub fn add_routes(edit router: http.Router<Text>) {
 // Each settled month, with its products.
 type Settled = Map<YearMonth, List<Text>>
 
+spec fn lists_settled(settled: Settled, state: State) -> Bool {
+  (every month: YearMonth {
+    settled.has(month) == (state.months.row(month)?.phase is some(:settled))
+  }) and every month, products in settled { products == state.products(month) }
+}
+
 fn settled_months(state: State) -> Settled {
+  claim lists_settled(result, state)
+
+  months = state.months.all().keys()
   var settled = Settled()
-  for month in state.months.all().keys() {
+  for done, month in months {
+    invariant every each: YearMonth {
+      settled.has(each) == (months[..done].has(each) and state.is_settled(each))
+    }
+
+    invariant every each, products in settled { products == state.products(each) }
+
     if state.is_settled(month) { settled[month] = state.products(month) }
   }
 
@@ -40,8 +55,18 @@ fn settled_months(state: State) -> Settled {
 
 // Someone's bonus for each settled month whose plan has them, with its adjustments so far.
 fn bonuses(state: State, settled: Settled, name: Str) -> ByMonth {
+  proved require lists_settled(settled, state)
+
+  claim if succeeds {
+    every month: YearMonth { cents_in(result, month) == state.cents_settled(month, name) }
+  }
+
   var earned = ByMonth()
   for month, products in settled {
+    invariant every each: YearMonth {
+      cents_in(earned, each) == if _rest.has(each) { 0 } else { state.cents_settled(each, name) }
+    }
+
     if not state.seats.has((month, name)) { continue }
     earned[month] = access.unsealed_sheet(state, month, name).pay(state, products).bonus
   }
@@ -59,6 +84,8 @@ fn next_terms(state: State, protect_percent: Percent) -> Terms {
 
 // One month's payroll always fits in a Money, but five of the largest don't.
 fn total_paid(people: Map<Text, Payslip>) -> Money {
+  claim if succeeds { result.units == people.values().sum(slip => slip.paid.units) }
+
   var total: Money = 0
   for slip in people.values() {
     total = total.checked_add(slip.paid)
@@ -106,8 +133,7 @@ fn record(manager: Staff<Text>, request: Request, id: Code, approval: Approval) 
     if state.pay_runs.has(number) { panic("runs are numbered from 1, with no gaps") }
 
     terms = next_terms(state, approval.protect_percent)
-    files = access.all_pay_files(state, manager)
-    people = pay_everyone(edit state, files, number, terms)
+    people = pay_everyone(edit state, manager, number, terms)
     total = total_paid(people)
     if total != approval.total {
       fail clash("total", "isn't what the run would pay now", "total_changed")
@@ -131,14 +157,27 @@ fn record(manager: Staff<Text>, request: Request, id: Code, approval: Approval) 
 // Returns the payslips of those whom the run lists.
 fn pay_everyone(
   edit state: State,
-  files: [PayFile],
+  manager: Staff<Text>,
   number: Int,
   terms: Terms,
 ) -> Map<Text, Payslip> {
-  claim invariants.only_paid(old state, state, number, terms.protect_percent)
+  proved require lists_settled(terms.settled, state)
 
+  claim invariants.only_paid(old state, state, number, terms.protect_percent)
+  claim if succeeds { invariants.everyone_is_paid_up(state) }
+
+  claim if invariants.accounts_match_payments(old state) {
+    invariants.accounts_match_payments(state)
+  }
+
+  files = access.all_pay_files(state, manager)
   var people = Map<Text, Payslip>()
-  for file in files {
+  for done, file in files {
+    invariant every each in files[..done] { invariants.is_paid_up(state, each.name) }
+    invariant if invariants.accounts_match_payments(old state) {
+      invariants.accounts_match_payments(state)
+    }
+
     invariant invariants.only_paid(old state, state, number, terms.protect_percent)
 
     slip = pay(edit state, file, number, terms)
@@ -150,7 +189,14 @@ fn pay_everyone(
 
 // This saves nothing if their payslip is blank.
 fn pay(edit state: State, file: PayFile, number: Int, terms: Terms) -> Payslip {
+  proved require lists_settled(terms.settled, state)
+
   claim invariants.only_paid(old state, state, number, terms.protect_percent)
+  claim if succeeds { invariants.is_paid_up(state, file.name) }
+  claim state.pay_accounts.differs_only_at((old state).pay_accounts, file.name)
+  claim if invariants.accounts_match_payments(old state) {
+    invariants.accounts_match_payments(state)
+  }
 
   var account = file.account(state)
   earned = bonuses(state, terms.settled, file.name)

@@ -47,6 +47,10 @@ fn mark_day(
   spec day = (YearMonth { year: date.year, month: date.month }, territory, product, date)
   claim if succeeds { (state.shortages.row(day) is not none) == is_out }
   claim state.shortages.differs_only_at((old state).shortages, day)
+  claim if (old state).shortages.row(day) is none and date.start_of_day() - tx.now > 24h {
+    state.shortages.row(day) is none
+  }
+
   claim invariants.only_reported(old state, state)
   claim if succeeds and invariants.stock_is_true(old state) { invariants.stock_is_true(state) }
   claim every key: LineKey { has_same_units(old state, state, key) }

@@ -6,7 +6,7 @@ import server/store
 import ./formula { Bonus, Money, Rates, Stock, Units }
 import ./invariants
 import ./line { Figures, Line, Pay }
-import ./pay_account { PayAccount, Payslip, Percent }
+import ./pay_account { cents_in, PayAccount, Payslip, Percent }
 
 // The name of a product or a territory. It appears in paths, so it needs no escaping.
 pub type Code = Text
@@ -161,6 +161,35 @@ pub spec fn State.adjustment(self, key: (YearMonth, Text, Text)) -> Adjustment? 
 
 pub spec fn State.payment(self, key: (Int, Text)) -> Payment? {
   if @payments.row(key) is some(stored) { inspect(stored) } else { none }
+}
+
+pub spec fn State.pay_account(self, name: Str) -> PayAccount? {
+  if name.size > Size.max_items() { return none }  // No real text is that long.
+  if @pay_accounts.row(name) is some(stored) { inspect(stored) } else { none }
+}
+
+// How much of someone's bonus for a month the runs have counted.
+pub spec fn State.cents_counted(self, month: YearMonth, name: Str) -> Int {
+  if @pay_account(name) is some(account) { cents_in(account.counted, month) } else { 0 }
+}
+
+// Someone's bonus for a month, if it's settled and they're in its plan.
+pub spec fn State.cents_settled(self, month: YearMonth, name: Str) -> Int {
+  if @months.row(month)?.phase is not some(:settled) or @seats.row((month, name)) is none {
+    return 0
+  }
+
+  @products(month).sum(product => @bonus((month, name, product)).units)
+}
+
+// The sum of what all of someone's payslips paid.
+pub spec fn State.cents_paid(self, name: Str) -> Int {
+  @payments.sum(stored => cents_paid_to(name, stored))
+}
+
+spec fn cents_paid_to(name: Str, stored: Private<Payment>) -> Int {
+  payment = stored.read(private_rows.read_as(stored.owner)) else return 0
+  if payment.salesperson == name { payment.slip.paid.units } else { 0 }
 }
 
 // Someone who didn't seal has a target of 0.
@@ -388,11 +417,14 @@ pub State is saved_state.Stored {
 
     tx.guard_rule("each payment counts once, in its own account", payments_add_up(before, after))
 
-    // The two rules that use `guard_rule` can't be proved from just any rows. These say the same of
+    // The rules that use `guard_rule` can't be proved from just any rows. These say the same of
     // every state that a new store can reach.
     if not tx.skips_proof {
       proved require if invariants.stock_is_true(before) { invariants.stock_is_true(after) }
       proved require if invariants.books_balance(before) { invariants.books_balance(after) }
+      proved require if invariants.accounts_match_payments(before) {
+        invariants.accounts_match_payments(after)
+      }
     }
   }
 }

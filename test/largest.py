@@ -3,12 +3,14 @@
 import http.client
 import json
 import os
+import re
 import subprocess
 import time
 from decimal import Decimal
 
 MOST = 100_000_000
 MONTH = "/months/2025-04"
+RUN = "/pay-runs/" + "r" * 64
 products = [f"product-{i}".ljust(64, "x") for i in range(200)]
 people = [f"seller-{i}" for i in range(1_000)]
 territories = [f"territory-{i}".ljust(64, "x") for i in range(100)]
@@ -32,13 +34,18 @@ def start(manager, leaver=""):
     return process
 
 
+def encode(body):
+    """Writes a Decimal as a number, with all of its digits."""
+    return re.sub(r'"<([\d.]+)>"', r"\1", json.dumps(body, default=lambda exact: f"<{exact}>"))
+
+
 def call(label, token, method, path, body=None, status=200):
     headers = {"content-type": "application/json"}
     if token:
         headers["authorization"] = f"Bearer {token}"
     began = time.monotonic()
     connection = http.client.HTTPConnection("127.0.0.1", int(os.environ["PORT"]), timeout=60)
-    connection.request(method, path, None if body is None else json.dumps(body), headers)
+    connection.request(method, path, None if body is None else encode(body), headers)
     response = connection.getresponse()
     text = response.read()
     connection.close()
@@ -105,6 +112,8 @@ try:
     assert len(call("shares", seller, "GET", f"{own}/shares")["products"]) == 200
 
     call("settle", meg, "POST", f"{MONTH}/settle", status=204)
+    approval = {"total": call("next run", meg, "GET", "/next-pay-run")["total"]}
+    first_run = call("record run", meg, "PUT", RUN, approval, 201)
     for day in range(1, 31):
         path = f"/shortages/{territories[0]}/{products[0]}/2025-04-{day:02}"
         call("shortage", meg, "PUT", path, status=204)
@@ -130,6 +139,14 @@ try:
     junk = "A" * 8_000
     call("adjustments", seller, "GET", f"{own}/adjustments?limit=1000&from={junk}", status=400)
     call("what if", seller, "GET", f"{own}/what-if/{products[0]}")
+
+    assert first_run["total"] == on_time and len(first_run["people"]) == 1_000
+    assert call("record run", mo, "PUT", RUN, approval) == first_run
+    second_run = call("record run", mo, "PUT", "/pay-runs/r2", {"total": 0}, 201)
+    assert sum(slip["owes"] for slip in second_run["people"].values()) == -late
+    assert call("show run", mo, "GET", RUN) == first_run
+    assert len(call("runs", mo, "GET", "/pay-runs")["runs"]) == 2
+    assert call("pay", seller, "GET", f"/people/{people[0]}/pay")["balance"] == late / 1_000
 
     server.terminate()
     assert server.wait(30) == 0
