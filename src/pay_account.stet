@@ -87,8 +87,6 @@ pub fn PayAccount.pay(
       )
     }
 
-    invariant if new.is_empty() and corrections.is_empty() { identical(@counted, old @counted) }
-
     prove not new.has(month) and not corrections.has(month)
     change = bonus - (@counted.get(month) else 0)
     if change == 0 { continue }

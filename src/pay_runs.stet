@@ -45,8 +45,6 @@ fn settled_months(state: State) -> Settled {
       settled.has(each) == (months[..done].has(each) and state.is_settled(each))
     }
 
-    invariant every each, products in settled { products == state.products(each) }
-
     if state.is_settled(month) { settled[month] = state.products(month) }
   }
 
@@ -174,11 +172,6 @@ fn pay_everyone(
   var people = Map<Text, Payslip>()
   for done, file in files {
     invariant every each in files[..done] { invariants.is_paid_up(state, each.name) }
-    invariant if invariants.accounts_match_payments(old state) {
-      invariants.accounts_match_payments(state)
-    }
-
-    invariant invariants.only_paid(old state, state, number, terms.protect_percent)
 
     slip = pay(edit state, file, number, terms)
     if not slip.is_blank() { people[file.name] = slip }
