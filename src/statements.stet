@@ -166,6 +166,17 @@ pub proof fn no_targets_beat_the_matching_ones(
   prove every product in products {
     state.bonus((month, name, product))
       <= state.bonus_with((month, name, product), state.net_sales((month, name, product)))
+  } by {
+    // Each product follows from the lemma about the formula.
+    key = (month, name, product)
+    if state.line(key) is some(line) {
+      formula.no_target_beats_the_matching_one(
+        line.rates,
+        line.target,
+        line.figures.stock,
+        state.net_sales(key),
+      )
+    }
   }
 }
 
