@@ -1,7 +1,7 @@
 # Notes
 
 ## Open questions
-- Should a run be able to pay more than 92,233,720,368,547,758.07? That's the most that an amount can hold, and the limits allow more if five of the very largest months go unpaid. For now such a run gets 409 `total_too_large`, and can't be shown or recorded.
+- Is this how a history should show a month whose targets are still secret? The ticket lists months whatever their phase, with what was sealed, but rule 6 keeps that from a manager until closing, and from an account that has been reset. For now those readers get that month with just its `month` and `phase`, and it adds nothing to their total. It could be left out instead.
 
 ## Rules that always hold
 1. Whatever I sell, no target would have paid me more than the one that matched it.
@@ -17,6 +17,8 @@
 11. After each pay run, all that I've been paid, less what I owe, is exactly my bonuses for all settled months. Nothing is missed, or paid or recovered twice.
 12. No run pays me less than 0, or less than the protected part of my new bonuses.
 13. A recorded run is never changed or forgotten.
+14. Every figure that my history shows for a month agrees with that month's statement.
+15. Each total in a history is exactly the sum of the figures shown above it.
 
 ## Other rules
 - A salesperson who doesn't seal has a target of 0, so every unit earns the `over` rate.
@@ -44,6 +46,7 @@
 - Logins, plans, resets and lock-outs take a name in any case of letters. Sales and the paths under a month need it exactly as it was invited, which is how the plan shows it.
 - A `from=` that marks no place in that list of adjustments, such as another list's `next`, gets 400, once the caller is known to be allowed to read the list. An empty one gets the first page.
 - After a reset, a salesperson's own pages for an open month that they had sealed get 409 `hidden_by_reset`. The targets still count.
+- An open month that someone hasn't sealed has no secret, so a manager sees it in their history as they do, with figures of 0.
 - Nobody should accept a password that a manager chose, since the manager could then read what they seal next.
 - A plan has at most 200 products, 100 territories and 1,000 salespeople. Their names are 1 to 64 ASCII letters, digits, dots, dashes or underscores, and don't begin with a dot.
 - Units are whole numbers, up to 100,000,000 for a target, a goal or a person's monthly sales of a product before returns. A rate is from 0.01 to 1,000.00, in one currency.
