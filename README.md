@@ -45,6 +45,8 @@ Months with an amount of 0 are left out, and so is anyone who has no month left 
 
 **If you've already paid settled months by hand, record one opening run, and don't pay it out.** Those months are new to the first run, which would otherwise pay them again. Record it before you settle another month. It counts their adjustments so far as paid too.
 
+A run's total can be at most 92,233,720,368,547,758.07, which is the most that an amount holds. A larger one gets 409 `total_too_large`, both from `/next-pay-run` and when it's to be recorded. It takes five of the very largest months, all unpaid, to get there.
+
 A run reads every settled month, and other writes wait while it's recorded. That's about 0.1 s for each month of the largest plan.
 
 ## Running it
@@ -168,7 +170,7 @@ These judge by the stored plan. That it's saved as the manager sent it, with eac
 
 The last two are also checked on every write, as is that an account moves by just what its owner's part in a run says. The first starts from a store with no runs.
 
-Given someone's account and the months of earlier runs, their five fields are proved to be as the table above says, and a run's total to be the sum of what it pays. These are only tested: finding the months of earlier runs, that a valid run is accepted, refusing a changed total or a reused id, and all that the routes show, including the next run and a balance. A salesperson is proved to open only their own payments, but that whole replies give away nothing of a colleague's is only tested.
+Given someone's account and the months of earlier runs, their five fields are proved to be as the table above says, and a run's total to be the sum of what it pays. These are only tested: finding the months of earlier runs, that a valid run is accepted, refusing a total that has changed or is too large, or a reused id, and all that the routes show, including the next run and a balance. A salesperson is proved to open only their own payments, but that whole replies give away nothing of a colleague's is only tested.
 
 **Targets are proved to stay sealed.** Stored targets, and the figures behind a bonus, can only be opened through one person's *sheet* for one month. What a sheet gives, or how it's refused:
 - Never depends on a target in an open month, unless the caller is its owner and no reset has hidden it. That includes the sheets behind the totals, the shares and the payroll.
