@@ -115,6 +115,7 @@ api $ann GET /people/ann/pay                       # paid 245.00, with a balance
 | `PUT`, `DELETE /shortages/TERRITORY/PRODUCT/DATE` | manager | Reports a day without stock, or withdraws it |
 | `GET P/statement` | both | The bonus for each product, and the figures behind it |
 | `GET P/what-if/PRODUCT` | both | What other targets would have paid. Optionally add `target=` any number of times |
+| `GET /people/NAME/history/PRODUCT` | both | One person's target, net sales, bonus and best bonus for each month whose plan has them and that product, oldest first, and the `total` of each. A salesperson can read only their own |
 | `POST M/settle` | manager | Fixes the on-time bonuses, once the month is over |
 | `GET M/payroll` | manager | Each person's on-time bonus, adjustments and total |
 | `GET P/adjustments` | both | Each late change and its cause. Pass a page's `next` as `from=` for the following one |
@@ -122,6 +123,8 @@ api $ann GET /people/ann/pay                       # paid 245.00, with a balance
 | `PUT /pay-runs/ID` | manager | Records a run, given its `total` and optionally a `protect_percent`. If it would pay another total, it gets 409 `total_changed`. It's safe to send again, but a recorded id with other details gets 409 `id_reused` |
 | `GET /pay-runs`, `/pay-runs/ID` | manager | The runs in the order recorded, or one of them with its people |
 | `GET /people/NAME/pay` | both | One person's part in each run, and their `balance`: their settled bonuses, less all that runs have paid. A salesperson can read only their own |
+
+**A history keeps a seal secret too.** Until a month that someone has sealed is closed, a manager gets it as `{"month":"2026-05","phase":"open"}`, with no figures, and it adds nothing to the `total`. So does its owner, if a reset has hidden it.
 
 **A manager who uses someone's code can seal for them, and the seal is final.** The service can't tell who used a code. The manager can then reset the account and hand over a code that works, and its owner only finds `already_sealed`.
 

@@ -136,6 +136,12 @@ pub fn sheet_for(state: State, by: MaybeStaff<Text>, month: YearMonth, name: Str
   unsealed_sheet(state, month, name)
 }
 
+// The same, for a page that covers many months, and so isn't refused for the sake of one. Returns
+// none if the caller has to wait until the month is closed.
+pub fn sheet_if_shown(state: State, by: MaybeStaff<Text>, month: YearMonth, name: Str) -> Sheet? {
+  sheet_for(state, by, month, name) catch error.Error { status: 409, .. } { return none }
+}
+
 pub fn Sheet.member(self) -> Str { @reader.owner }
 
 // This is private because the reader would also open the same person's lines in other months, which
@@ -168,15 +174,19 @@ pub fn Sheet.pay(self, state: State, products: [Text]) -> Pay {
   pay
 }
 
+// For a page about one person. A colleague gets 404, as if there were no such person.
+pub fn refuse_colleague(by: MaybeStaff<Text>, salesperson: Member) {
+  if by.staff is none and salesperson.id != by.caller.id { fail error.not_found() }
+}
+
 // Permission to read what runs have paid one salesperson. It opens no line.
 pub check PayFile { pub readonly name: Text, reader: Reader }
 
-// A colleague gets 404, as if there were no such person.
 pub fn pay_file_for(by: MaybeStaff<Text>, salesperson: Member) -> PayFile {
   claim succeeds == (by.staff is not none or salesperson.id == by.caller.id)
   claim if succeeds and by.staff is none { result.reader.owner == by.caller.id }
 
-  if by.staff is none and salesperson.id != by.caller.id { fail error.not_found() }
+  refuse_colleague(by, salesperson)
   PayFile { name: salesperson.name, reader: private_rows.read_as(salesperson.id) }
 }
 

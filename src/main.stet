@@ -13,6 +13,7 @@ import server/saved_state
 import ./access
 import ./accounts
 import ./closing
+import ./history
 import ./pay_runs
 import ./payroll
 import ./plans
@@ -52,6 +53,7 @@ fn add_routes(edit router: http.Router<Text>) {
   sales.add_routes(edit router)
   shortages.add_routes(edit router)
   statements.add_routes(edit router)
+  history.add_routes(edit router)
   payroll.add_routes(edit router)
   pay_runs.add_routes(edit router)
   router.health("/healthz", () => true)

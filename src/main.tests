@@ -1407,7 +1407,7 @@ fn close_month(meg: TestClient, month: Str, results: [(TestClient, Int, Int)]) {
 }
 
 fn sell_in(meg: TestClient, month: Str, id: Str, units: Int, name: Str) {
-  expect sell(meg, [sale(id, units, name).replace("2027-04", "2026-{month}")]).status() == 200
+  expect sell(meg, [sale(id, units, name).replace("2027-04-30", "2026-{month}-28")]).status() == 200
 }
 
 fn settle_month(meg: TestClient, month: Str) {
@@ -1676,10 +1676,194 @@ test "a run that lists nobody still covers the months that are settled" with sce
   })
 }
 
-// The path of every page about pay runs, April and one other month.
+// March and April 2026 are settled, and April was published first. Bo is only in April's plan, and
+// didn't seal.
+fn with_history(scene: fn(Team)) {
+  with_server(() => {
+    team = hire_team()
+    meg = team.meg
+    expect meg.put("/months/2026-04", sealed_by("2100-01-01", soap_plan)).status() == 200
+    seal_one(team.ann, "2026-04", "soap", 300)
+    expect meg.post("/months/2026-04/close", "").status() == 204
+    sell_in(meg, "04", "ann-04", 280, "ann")
+    sell_in(meg, "04", "bo-04", 40, "bo")
+    close_month(meg, "03", [(team.ann, 100, 120)])
+    for month in ["04", "03"] { settle_month(meg, month) }
+    scene(team)
+  })
+}
+
+fn seal_one(person: TestClient, month: Str, product: Str, target: Int) {
+  targets = json.object().put(product, target)
+  choice = json.object().put("revision", 1).object("targets", targets).finish()
+  expect person.put("/months/{month}/people/{person.name}/targets", choice).status() == 201
+}
+
+fn plan_for_ann() -> Text { sealed_by("2100-01-01", soap_plan.replace(`, "bo"`, "")) }
+
+fn figures(target: Int, net_sales: Int, bonus: Money, best_bonus: Money) -> Text {
+  "\"target\":{target},\"net_sales\":{net_sales},\"bonus\":{bonus},\"best_bonus\":{best_bonus}"
+}
+
+fn entry(month: Str, phase: Str, shown: Str) -> Text {
+  "\{\"month\":\"{month}\",\"phase\":\"{phase}\",{shown}" + `}`
+}
+
+fn history_of(months: [Text], total: Str) -> Text {
+  `{"months":[` + months.join(",") + `],"total":{` + total + `}}`
+}
+
+fn anns_months() -> List<Text> {
+  [
+    entry("2026-03", "settled", figures(100, 120, 110, 120)),
+    entry("2026-04", "settled", figures(300, 280, 270, 280)),
+  ]
+}
+
+const anns_soap = "/people/ann/history/soap"
+
+const no_history = `{"months":[],"total":{"target":0,"net_sales":0,"bonus":0.00,"best_bonus":0.00}}`
+
+test "a history lists someone's months, oldest first, and totals them" with scenarios {
+  with_history(team => {
+    for reader in [team.ann, team.meg] {
+      expect reader.get("/people/ANN/history/soap").body
+        == `{"months":[{"month":"2026-03","phase":"settled",`
+          + `"target":100,"net_sales":120,"bonus":110.00,"best_bonus":120.00},`
+          + `{"month":"2026-04","phase":"settled",`
+          + `"target":300,"net_sales":280,"bonus":270.00,"best_bonus":280.00}],`
+          + `"total":{"target":400,"net_sales":400,"bonus":380.00,"best_bonus":400.00}}`
+    }
+  })
+}
+
+test "a history follows late reports, but not a pay run or a restart" with scenarios {
+  with_history(team => {
+    expect team.meg.put("/shortages/north/soap/2026-04-07", "").status() == 204
+    expect give_back(team.meg, "back", "ann-04", 20).status() == 200
+    months = [anns_months()[0], entry("2026-04", "settled", figures(300, 260, 245, 260))]
+    page = history_of(months, figures(400, 380, 355, 380))
+    expect team.ann.get(anns_soap).body == page
+    expect put_run(team.meg, "r1", 375).status() == 201
+    expect team.ann.get(anns_soap).body == page
+    restart()
+    expect team.ann.get(anns_soap).body == page
+  })
+}
+
+test "a history has months that are open or closed too" with scenarios {
+  with_history(team => {
+    Team { meg, ann, .. } = team
+    expect meg.put("/months/2026-05", plan_for_ann()).status() == 200
+    seal_one(ann, "2026-05", "soap", 250)
+    expect ann.get(anns_soap).body == history_of(
+      anns_months() + [entry("2026-05", "open", figures(250, 0, 0, 0))],
+      figures(650, 400, 380, 400),
+    )
+
+    expect meg.post("/months/2026-05/close", "").status() == 204
+    sell_in(meg, "05", "ann-05", 260, "ann")
+    for reader in [ann, meg] {
+      expect reader.get(anns_soap).body == history_of(
+        anns_months() + [entry("2026-05", "closed", figures(250, 260, 255, 260))],
+        figures(650, 660, 635, 660),
+      )
+    }
+  })
+}
+
+test "a history gives no figures for a month whose seal is kept from its reader" with scenarios {
+  with_history(team => {
+    meg = team.meg
+    total = figures(400, 400, 380, 400)
+    expect meg.put("/months/2026-05", plan_for_ann()).status() == 200
+    for reader in [team.ann, meg] {
+      expect reader.get(anns_soap).body
+        == history_of(anns_months() + [entry("2026-05", "open", figures(0, 0, 0, 0))], total)
+    }
+
+    seal_one(team.ann, "2026-05", "soap", 250)
+    withheld = history_of(anns_months() + [`{"month":"2026-05","phase":"open"}`], total)
+    expect meg.get(anns_soap).body == withheld
+    thief = take_over(meg, "ann")
+    expect thief.get(anns_soap).body == withheld
+
+    expect meg.post("/months/2026-05/close", "").status() == 204
+    for reader in [thief, meg] { expect reader.get(anns_soap).int_at("total.target") == 650 }
+  })
+}
+
+test "a history has a target of 0 for whoever didn't seal, and outlasts their leaving"
+    with scenarios {
+  with_history(team => {
+    page = history_of([entry("2026-04", "settled", figures(0, 40, 20, 40))], figures(0, 40, 20, 40))
+    expect team.bo.get("/people/bo/history/soap").body == page
+    expect team.meg.delete("/people/bo").status() == 204
+    expect team.meg.get("/people/bo/history/soap").body == page
+  })
+}
+
+test "a history has just the months whose plan has that very product" with scenarios {
+  with_history(team => {
+    Team { meg, ann, .. } = team
+    tea_plan = plan_for_ann().replace(
+      `"soap": {"over": 0.50, "target": 1.00, "short": 1.50}`,
+      `"tea": {"over": 0.10, "target": 0.40, "short": 2.00}`,
+    )
+    expect meg.put("/months/2025-12", tea_plan).status() == 200
+    seal_one(ann, "2025-12", "tea", 50)
+    expect meg.post("/months/2025-12/close", "").status() == 204
+    expect sell(meg, [sale("t1", 45, product: "tea").replace("2027-04", "2025-12")]).status() == 200
+
+    expect ann.get("/people/ann/history/tea").body
+      == history_of([entry("2025-12", "closed", figures(50, 45, 10, 18))], figures(50, 45, 10, 18))
+    expect ann.get(anns_soap).body == history_of(anns_months(), figures(400, 400, 380, 400))
+    for product in ["rice", "Soap", "no%20code", "x".repeat(4_096 - "/people/ann/history/".size)] {
+      expect ann.get("/people/ann/history/{product}").body == no_history
+    }
+  })
+}
+
+test "a history is only for its owner and managers, and only a salesperson has one" with scenarios {
+  with_history(team => {
+    Team { meg, bo, .. } = team
+    for path in [anns_soap, "/people/ann/history/rice", "/people/cy/history/soap"] {
+      refusal = bo.get(path)
+      expect refusal.status() == 404 and refusal.body == bo.get("/people/nobody/history/soap").body
+    }
+
+    expect anonymous().get(anns_soap).status() == 401
+    for name in ["meg", "nobody"] {
+      expect meg.get("/people/{name}/history/soap").status() == 404
+    }
+
+    _ = invite(meg, "di")
+    for name in ["cy", "di"] {
+      expect meg.get("/people/{name}/history/soap").body == no_history
+    }
+  })
+}
+
+test "a history's totals may pass the limit on one month's units" with scenarios {
+  with_history(team => {
+    for month in ["01", "02"] {
+      close_month(team.meg, month, [(team.ann, 100_000_000, 100_000_000)])
+    }
+
+    page = team.ann.get(anns_soap)
+    expect page.int_at("months.size") == 4
+    expect page.json_at("total")
+      == `{` + figures(200_000_400, 200_000_400, 200_000_380, 200_000_400) + `}`
+  })
+}
+
+// The path of every page about people, pay runs, April and one other month.
 fn all_pages(other_month: Str) -> List<Text> {
   var paths: List<Text> = ["/next-pay-run", "/pay-runs", "/pay-runs/r1"]
-  for name in ["ann", "bo", "cy"] { paths.push("/people/{name}/pay") }
+  for name in ["ann", "bo", "cy"] {
+    for page in ["pay", "history/soap"] { paths.push("/people/{name}/{page}") }
+  }
+
   for month in [april, other_month] {
     for page in ["", "/payroll", "/territories", "/territories/north", "/preview/soap?target=300"] {
       paths.push(month + page)
@@ -1876,7 +2060,7 @@ fn set_up_customer(name: Str) -> Customer {
   expect sell(meg, [sale("{name}-late", 3, name).replace("2027", "{year}")]).status() == 200
   total = meg.get("/next-pay-run").json_at("total")
   expect meg.put("/pay-runs/run-{year}", `{"total":` + total + `}`).status() == 201
-  expect person.get("/people/{name}/pay").status() == 200
+  for page in ["pay", "history/soap"] { expect person.get("/people/{name}/{page}").status() == 200 }
 
   // The tests copy these, so they're about someone whose session isn't needed.
   _ = hire(meg, "{name}-temp")
