@@ -107,6 +107,12 @@ pub fn Company.cents_with(self, place: Place, sealed: Int) -> Int {
 
 pub fn Company.cents(self, place: Place) -> Int { @cents_with(place, @target(place)) }
 
+// A month's target, net sales, bonus and best bonus, as a history lists them. Money is in cents.
+pub fn Company.history(self, place: Place) -> List<Int> {
+  net = @net_sales(place)
+  [@target(place), net, @cents(place), @cents_with(place, net)]
+}
+
 pub fn Company.on_time_cents(self, place: Place) -> Int {
   @settled_cents.get(place) else @cents(place)
 }

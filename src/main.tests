@@ -1334,6 +1334,33 @@ fn expect_month(team: Team, company: Company, period: Period, other: Target) {
   }
 }
 
+fn figures_at(page: Reply, path: Str) -> List<Int> {
+  ["target", "net_sales"].map(units => page.int_at("{path}.{units}"))
+    + ["bonus", "best_bonus"].map(money => cents_at(page, "{path}.{money}"))
+}
+
+fn expect_history(team: Team, company: Company, person: Person, product: Product) {
+  path = "/people/{person.name}/history/{product.name}"
+  page = team.client(person).get(path)
+  expect team.meg.get(path).body == page.body
+
+  // The model's months are followed by April, which nobody has sealed.
+  expect page.int_at("months.size") == 3
+  expect page.json_at("months.2") == entry("2027-04", "open", figures(0, 0, 0, 0))
+
+  var total = List.filled(4, 0)
+  for at, period in Period.all {
+    place = Place { period, person, product }
+    phase = if company.settled_cents.has(place) { "settled" } else { "closed" }
+    expect page.text_at("months.{at}.month") == period.label
+    expect page.text_at("months.{at}.phase") == phase
+    expect figures_at(page, "months.{at}") == company.history(place)
+    for column, figure in company.history(place) { total[column] += figure }
+  }
+
+  expect figures_at(page, "total") == total
+}
+
 // For each month and person, their targets for soap and tea, or none if they don't seal.
 type Seals = [[(Target, Target)?; 3]; 2]
 
@@ -1355,6 +1382,9 @@ fn expect_company(seals: Seals, events: [Event], other: Target) {
 
     for event in events { play(team.meg, edit company, event) }
     for period in Period.all { expect_month(team, company, period, other) }
+    for person in Person.all {
+      for product in Product.all { expect_history(team, company, person, product) }
+    }
   })
 }
 
@@ -1854,6 +1884,24 @@ test "a history's totals may pass the limit on one month's units" with scenarios
     expect page.int_at("months.size") == 4
     expect page.json_at("total")
       == `{` + figures(200_000_400, 200_000_400, 200_000_380, 200_000_400) + `}`
+  })
+}
+
+test "a history that races a batch of sales shows all of it or none" with scenarios {
+  set_time_limit(120s)
+  with_history(team => {
+    batch = ["03", "04"].map(month => sale("late-{month}", 20).replace("2027-04", "2026-{month}"))
+    replies = simulate(only: [], () => tasks.map_index(2, i => {
+      if i == 0 { sell(team.meg, batch) } else { team.ann.get(anns_soap) }
+    }))
+
+    later_months = [
+      entry("2026-03", "settled", figures(100, 140, 120, 140)),
+      entry("2026-04", "settled", figures(300, 300, 300, 300)),
+    ]
+    earlier = history_of(anns_months(), figures(400, 400, 380, 400))
+    later = history_of(later_months, figures(400, 440, 420, 440))
+    expect [earlier, later].has(replies[1].body) and team.ann.get(anns_soap).body == later
   })
 }
 

@@ -139,6 +139,9 @@ try:
     junk = "A" * 8_000
     call("adjustments", seller, "GET", f"{own}/adjustments?limit=1000&from={junk}", status=400)
     call("what if", seller, "GET", f"{own}/what-if/{products[0]}")
+    history = call("history", mo, "GET", f"/people/{people[0]}/history/{products[0]}")
+    assert [each["month"] for each in history["months"]] == ["2025-04", "9998-01"]
+    assert history["total"]["best_bonus"] == (MOST - 1) * Decimal("999.99")
 
     assert first_run["total"] == on_time and len(first_run["people"]) == 1_000
     assert call("record run", mo, "PUT", RUN, approval) == first_run
