@@ -142,10 +142,11 @@ The proofs take the store and sign-in on trust. They're about calls that return,
 
 **What people are shown is proved to follow it:**
 - A statement has the formula's reduced target and bonus for each of the plan's products, and their total. The payroll has that total for just the people in the plan, and the sum of them all.
+- A history lists just the months whose plan has that person and product, once each and oldest first. Each has its phase and the same figures as a statement, except that an open month's sealed target leaves it with none for a manager, or after a reset. Each total is the sum of the figures shown. No month makes it refuse a manager, or the account that the plans name.
 - A what-if applies the formula to the stored figures, and a preview to the plan's rates and the month's length in the calendar.
 - A territory's total is the sum of its people's targets, and its shortfall is what that leaves of the goal. The shares are equal to within a unit and add up to it, and a higher total never raises one.
 
-These stop at the functions that work out a reply. That a route passes them the right month, person and territory, and writes their answer as JSON, is only tested. So are that a valid request gets an answer, the amounts that a preview or a what-if picks when it's given none, the lists of adjustments and of days without stock, refusing a `from=` that marks no place, and refusing a plan that lists someone twice, which the shares rely on.
+These stop at the functions that work out a reply. That a route passes them the right month, person and territory, and writes their answer as JSON, is only tested. So are that any other valid request gets an answer, that a colleague gets 404 for a history, the amounts that a preview or a what-if picks when it's given none, the lists of adjustments and of days without stock, refusing a `from=` that marks no place, and refusing a plan that lists someone twice, which the shares rely on.
 
 **A late return is proved to adjust its month exactly once:**
 - A new return takes its units off the figures for its sale's month, person and product, and changes no others. That never raises the bonus. A new sale likewise adds its units to its own month.
