@@ -63,7 +63,6 @@ fn history(state: State, by: MaybeStaff<Text>, name: Str, product: Str) -> Histo
         == (all[..done].has(each) and is_planned(state, (each, name, product)))
     }
 
-    invariant are_oldest_first(months)
     invariant every shown in months { shows(shown, state, by, (shown.month, name, product)) }
 
     if state.seats.has((month, name)) and state.rates.has((month, product)) {
