@@ -134,6 +134,8 @@ A refusal looks like `{"error":"id_reused","message":"…","field":"sales[3].id"
 
 The proofs take the store and sign-in on trust. They're about calls that return, so they don't rule out a request that panics, which saves nothing.
 
+Unless a rule is said to be proved for every route, its proof covers just the function that does the work. That a route calls it with the right month, person and figures, and writes its answer as JSON, is only tested. So is that a valid request is accepted, except where it's said below.
+
 **The formula is proved** for every set of rates, target, sales result and number of days without stock:
 - A product's bonus and reduced target are those of the formula above.
 - No target pays more than the one that matches the sales. If anything was sold, a lower target pays strictly less, and so does one that's still higher after its reduction.
@@ -142,49 +144,61 @@ The proofs take the store and sign-in on trust. They're about calls that return,
 
 **What people are shown is proved to follow it:**
 - A statement has the formula's reduced target and bonus for each of the plan's products, and their total. The payroll has that total for just the people in the plan, and the sum of them all.
-- A history lists just the months whose plan has that person and product, once each and oldest first. Each has its phase and the same figures as a statement, except that an open month's sealed target leaves it with none for a manager, or after a reset. Each total is the sum of the figures shown. No month makes it refuse a manager, or the account that the plans name.
+- A history lists just the months whose plan has that person and product, once each and oldest first. Each has its phase and the statement's figures, and each total is the sum of the figures shown.
+- While a sealed month is open, a history has no figures for it if the reader is a manager, or if a reset has hidden the seal. No month keeps the page from a manager or from its owner.
 - A what-if applies the formula to the stored figures, and a preview to the plan's rates and the month's length in the calendar.
 - A territory's total is the sum of its people's targets, and its shortfall is what that leaves of the goal. The shares are equal to within a unit and add up to it, and a higher total never raises one.
 
-These stop at the functions that work out a reply. That a route passes them the right month, person and territory, and writes their answer as JSON, is only tested. So are that any other valid request gets an answer, that a colleague gets 404 for a history, the amounts that a preview or a what-if picks when it's given none, the lists of adjustments and of days without stock, refusing a `from=` that marks no place, and refusing a plan that lists someone twice, which the shares rely on.
+These are only tested:
+- The amounts that a preview or a what-if picks when it's given none.
+- The lists of adjustments and of days without stock, and refusing a `from=` that marks no place.
+- Refusing a plan that lists someone twice, which the shares rely on.
 
 **A late return is proved to adjust its month exactly once:**
 - A new return takes its units off the figures for its sale's month, person and product, and changes no others. That never raises the bonus. A new sale likewise adds its units to its own month.
 - If the month is settled, either one leaves the on-time bonus alone, and adds just one adjustment, which names it and is for the change in the bonus. Before that, it changes the on-time bonus and adds none.
 - One whose id is already recorded changes nothing, and is refused unless all its details match.
-- A new return isn't refused, however late, if its sale has that many units left and was made by someone in a closed month's plan. That a valid plan, seal, sale or shortage is accepted is only tested.
+- A new return isn't refused, however late, if its sale has that many units left and was made by someone in a closed month's plan.
+
+These are about one sale or return. That a batch records all of its entries or none is only tested. One bad entry refuses the good ones with it.
 
 **These are proved for every route,** including any that's added later. They're also checked on every write, which saves nothing if a check fails:
 - Only a manager changes a plan or moves a month on, and no month moves back. A plan's rates, territories, people and deadline are fixed once anyone has sealed or it's closed.
-- While anyone in a month's plan hasn't sealed, it can't be closed before its deadline or its end, whichever is first. That it can be closed from then on is only tested.
-- A target is sealed by its owner's account, once, in time, at the plan's rates. Neither it nor its rates change afterward.
+- While anyone in a month's plan hasn't sealed, it can't be closed before its deadline or its end, whichever is first. But until the first seal, a manager can move the deadline, even into the past.
+- A target is sealed by its owner's account, once, in time, at the plan's rates. Neither it nor its rates change afterward. That a seal has a target for every product is only tested.
 - A sale or a return is never changed or forgotten, and counts once, in the month of the sale. No more than a sale's units are returned.
 - No sale or shortage is newly recorded for a day after tomorrow, in UTC by the machine's clock.
 - A settled bonus or an adjustment is never rewritten.
-- A seal that a reset has hidden stays hidden.
+- A seal that a reset has hidden stays hidden until its month is closed.
 - An on-time bonus and its adjustments add up to what the formula gives.
-- A target is reduced by its month's length in the calendar, and by each day that was reported for its product and territory, counted once.
+- A target's reduction uses the true length of its month, and the days without stock that were reported for its product and territory, each counted once.
 
 These judge by the stored plan. That it's saved as the manager sent it, with each name tied to the right account, is only tested. The last two proofs start from an empty store, so for rows that an earlier version saved there's only the check.
 
-**Pay runs are proved to pay each bonus once.** The function that pays a run leaves the account of everyone in any plan having counted exactly their bonus for each settled month, and nothing for any other. That recording a run calls it is only tested. And for every route:
-- What an account has counted adds up to all that runs have paid its owner, less what they owe.
+**Pay runs are proved to pay each bonus once.** The service keeps a ledger of the bonuses that runs have counted for each person. Paying a run leaves everyone's ledger with exactly their bonus for each settled month, and nothing for any other. These are proved for every route:
+- The bonuses in a ledger add up to all that runs have paid its owner, less what they owe.
 - No run pays anyone less than 0, or less than the protected part of their new bonuses.
 - Only a manager records a run, and a recorded run is never changed, added to or forgotten.
 
-The last two are also checked on every write, as is that an account moves by just what its owner's part in a run says. The first starts from a store with no runs.
+The last two are also checked on every write, as is that a ledger's amounts paid and owed change by just what a run says. The first starts from a store with no runs.
 
-Given someone's account and the months of earlier runs, their five fields are proved to be as the table above says, and a run's total to be the sum of what it pays. These are only tested: finding the months of earlier runs, that a valid run is accepted, refusing a total that has changed or is too large, or a reused id, and all that the routes show, including the next run and a balance. A salesperson is proved to open only their own payments, but that whole replies give away nothing of a colleague's is only tested.
+A person's five fields in a run are proved to be as the table above says, and its total to be the sum for the people that it lists. These are only tested:
+- That a run lists everyone whom it records as paid, so that its total leaves nobody out.
+- Finding the months that earlier runs covered, which decides what's new and so what's protected.
+- Refusing a reused id, or a total that has changed or is too large.
+- All that the pages about pay show, including the next run and a balance.
 
-**Targets are proved to stay sealed.** Stored targets, and the figures behind a bonus, can only be opened through one person's *sheet* for one month. What a sheet gives, or how it's refused:
+**Targets are proved to stay sealed.** A person's targets and bonuses for a month can only be opened through their *sheet* for that month. What a sheet gives, or how it's refused:
 - Never depends on a target in an open month, unless the caller is its owner and no reset has hidden it. That includes the sheets behind the totals, the shares and the payroll.
-- Never depends on a colleague's figures, when a salesperson asks for a sheet.
+- Never depends on a colleague's figures, when it's opened in a salesperson's name.
 
 This stops at the sheet, and says nothing of timing. That whole replies give nothing away is tested, by comparing servers that differ only in the secret. NOTES.md says what a share reveals after closing. It's also only tested that:
 - A new hire never gets someone else's account, and a reset hides the right person's seals.
 - No page goes to a session that ended while it was being read.
 - No route compares a stored row with a guess.
 - A closed month's totals and payroll go only to managers.
+
+**That no colleague sees your pay is only partly proved.** A salesperson is proved to open only their own sheets and payments. But once a month is closed, a route can open anyone's sheet without asking who the caller is, as the shares do. Single sales and returns need no sheet at all. That no page passes your pay or your sales on to a colleague is only tested.
 
 **That a locked-out manager stays out is tested,** on every route and across restarts. The compiler checks only that no route uses the permission that it would take to bring one back. NOTES.md says what becomes of the codes that they gave out.
 
