@@ -31,3 +31,26 @@ These come from the server library, and aren't counted either.
 - A start that locks out the only manager, and gives the new one too short a password, logs a warning and serves with no manager. Another start cures it.
 - A misspelled query parameter, such as `protect_precent=100`, is ignored.
 - A run whose reply is over 1 MiB gets 409 `already_done` if it's sent again with the same `Idempotency-Key`. Without the key it gets the run.
+
+## 2027-01-09, at aa74a94
+**No bug was found.** This review looked where the one above didn't, on the built server unless it says otherwise:
+
+- Ten full years of the largest plan, with every target sealed and 24 million sales. That took 2.5 GB, a run took 6 s and a restart 30 s. Seals that came during a run waited and were saved. A kill early in a run left none of it, and a kill as it ended left it whole, with every balance 0.
+- A run of exactly 92,233,720,368,547,758.07, which was recorded, and of one cent more, which was refused.
+- Spellings of numbers, months, dates and deadlines, such as exponents, a third decimal, offsets and leap seconds, with the machine in another time zone. Half a surrogate pair and bad UTF-8 in an id.
+- Logins and joins that race a reset, joins that race a lock-out, a seal whose body arrives after a reset, and a start that names a salesperson as its manager. Nobody kept or gained access.
+- Paging through 2,400 adjustments while eight callers added them, and across a kill. Each was listed once, in order.
+- A data file that can't grow, and a memory limit of 128 MB. A batch was refused whole, a run could still be recorded, and a restart lost nothing.
+- README.md's example, as written. In scenario tests, a code just before and after its week, and a clock that's set back after closing and after settling.
+
+### For the owner to decide
+These are further gaps that README.md or NOTES.md names, so they aren't bugs either. The worst is first.
+
+1. **A manager who chose someone's password reads their seals.** Meg joined with ann's code, kept a token and gave ann the password. Ann sealed 300, and meg read it while the month was open. Ann has no route for changing her password, and only a manager can reset it.
+2. **An opening run counts adjustments that nobody paid.** Ann's month was settled at 300.00, which is what would have been paid by hand, and a late sale added 50.00. After the opening run her balance was 0.00, and the next run didn't list her. So pay such adjustments by hand too.
+
+### Also seen
+These are the server library's ways of holding off callers.
+
+- Someone who keeps sending wrong passwords for ann keeps her from logging in from the same address, with 429. In an office with one address, a colleague could do that until `seal_by`.
+- Shares take 0.1 s to read in a territory of 1,000 people with 200 products. When they all asked, 300 at a time, 724 got 503.
