@@ -1,7 +1,7 @@
 # Notes
 
 ## Open questions
-- Is this how a history should show a month whose targets are still secret? The ticket lists months whatever their phase, with what was sealed, but rule 6 keeps that from a manager until closing, and from an account that has been reset. For now those readers get that month with just its `month` and `phase`, and it adds nothing to their total. It could be left out instead.
+None.
 
 ## Rules that always hold
 1. Whatever I sell, no target would have paid me more than the one that matched it.
