@@ -573,6 +573,94 @@ test "a month that's over can be closed, however far off its deadline is" with s
   })
 }
 
+const march = "/months/2027-03"
+
+// Soap alone, with these people in the north and a goal of 1,000.
+fn north_plan(names: [Str] = ["ann", "bo"]) -> Text {
+  soap_plan.replace(`["ann", "bo"]`, json.encode(names)).replace(`{}`, `{"soap": 1000}`)
+}
+
+// It's noon on January 9, and March has that plan.
+fn with_march(scene: fn(Team)) {
+  with_server(() => {
+    set_clock("2027-01-09 12:00:00")
+    team = hire_team()
+    expect team.meg.put(march, north_plan()).status() == 200
+    scene(team)
+  })
+}
+
+fn seal_march(person: TestClient, soap: Int, revision: Int = 1) -> Reply {
+  targets = json.object().put("soap", soap)
+  choice = json.object().put("revision", revision).object("targets", targets).finish()
+  person.put("{march}/people/{person.name}/targets", choice)
+}
+
+// Records a sale on March 20, and returns their bonus.
+fn bonus_in_march(name: Str, units: Int) -> Text {
+  set_clock("2027-03-20 12:00:00")
+  meg = log_in("meg")
+  expect sell(meg, [sale("s1", units, name).replace("04-30", "03-20")]).status() == 200
+  meg.get("{march}/people/{name}/statement").json_at("pay.bonus")
+}
+
+test "someone who was left out can be added after others have sealed" with scenarios {
+  with_march(team => {
+    Team { meg, ann, bo, cy } = team
+    _ = invite(meg, "dee")
+    expect seal_march(ann, 300).status() == 201
+    revised = meg.put(march, north_plan(["Ann", "bo", "cy"]))
+    expect revised.status() == 200 and revised.int_at("revision") == 2
+    expect ann.get("{march}/people/ann/targets").int_at("targets.soap") == 300
+    expect is_conflict(seal_march(bo, 200), "plan_revised")
+    expect seal_march(bo, 200, revision: 2).status() == 201
+    expect is_too_early(meg.post("{march}/close", ""))
+    expect seal_march(cy, 100, revision: 2).status() == 201
+    expect meg.post("{march}/close", "").status() == 204
+
+    north = meg.get("{march}/territories/north")
+    expect north.int_at("products.soap.total.shortfall") == 400
+    expect north.json_at("products.soap.people")
+      == `{"ann":{"target":300,"share":134},"bo":{"target":200,"share":133},`
+        + `"cy":{"target":100,"share":133}}`
+    expect bonus_in_march("cy", 120) == "110.00"
+    with_dee = north_plan(["ann", "bo", "cy", "dee"])
+    expect is_conflict(log_in("meg").put(march, with_dee), "plan_fixed")
+  })
+}
+
+test "nothing else about a fixed plan changes, not even the deadline of a newcomer" with scenarios {
+  with_march(team => {
+    expect seal_march(team.ann, 300).status() == 201
+    with_cy = north_plan(["ann", "bo", "cy"])
+    for revised in [
+      north_plan(),
+      with_cy.replace("1.50", "1.60"),
+      with_cy.replace(`"products": {`, `"products": {"tea": {"over": 1, "target": 2, "short": 3},`),
+      with_cy.replace("1000", "999"),
+      sealed_by("2027-03-02", with_cy),
+      north_plan().replace(`"north"`, `"south": {"salespeople": ["cy"], "goals": {}}, "north"`),
+      north_plan(["cy", "ann", "bo"]),
+      north_plan(["ann", "cy"]),
+    ] {
+      expect is_conflict(team.meg.put(march, revised), "plan_fixed")
+    }
+
+    for name in ["nobody", "bo"] {
+      refusal = team.meg.put(march, north_plan(["ann", "bo", name]))
+      expect is_bad(refusal, "territories.north.salespeople[2]")
+    }
+
+    expect team.meg.get(march).int_at("revision") == 1
+    set_clock("2027-03-02 12:00:00")
+    meg = log_in("meg")
+    expect meg.put(march, with_cy).status() == 200
+    expect is_conflict(seal_march(log_in("cy"), 100, revision: 2), "too_late")
+    expect meg.post("{march}/close", "").status() == 204
+    expect bonus_in_march("cy", 120) == "60.00"
+  })
+}
+
 // Ann has sealed 300 of soap and 20 of tea, Cy 150 of soap, and Bo nothing.
 fn with_closed_month(scene: fn(Team)) {
   with_plan(team => {
