@@ -661,6 +661,107 @@ test "nothing else about a fixed plan changes, not even the deadline of a newcom
   })
 }
 
+// What a revision of the usual plan may change, besides adding people.
+table OtherChange | from: Str     | to: Str {
+  rate            | "0.40"        | "0.41"
+  product         | `"tea"`       | `"rice"`
+  goal            | "601"         | "600"
+  dropped_goal    | `, "tea": 50` | ""
+  deadline        | `"products"`  | `"seal_by": "2027-03-31T00:00:00Z", "products"`
+  territory       | `"south"`     | `"east"`
+  order           | `"ann","bo"`  | `"bo","ann"`
+  dropped_person  | `"ann",`      | ""
+  earlier_place   | `["cy"`       | `["hal","cy"`
+}
+
+type Newcomer = di | ed | fay | gus | cy | meg | nobody
+type Addition = (Area, Newcomer)
+
+type Revision =
+  | adding(Addition)
+  | adding_two(Addition, Addition)
+  | also(Addition, OtherChange)
+  | same
+
+// The usual plan, with these people in the north and the south.
+fn plan_with(lists: [List<Text>; 2]) -> Text {
+  plan.replace(`["ann", "bo"]`, json.encode(lists[0])).replace(`["cy"]`, json.encode(lists[1]))
+}
+
+// Returns the field of the first added name that isn't a salesperson's, or is in the plan already.
+fn bad_addition(were: [List<Text>; 2], lists: [List<Text>; 2]) -> Text? {
+  var seen = were[0] + were[1]
+  for at, area in Area.all {
+    for place in were[at].size..lists[at].size {
+      name = lists[at][place]
+      if name is "meg" | "nobody" or seen.has(name) {
+        return "territories.{area.name}.salespeople[{place}]"
+      }
+
+      seen.push(name)
+    }
+  }
+
+  none
+}
+
+test "until closing anyone can be added to a fixed plan and be paid, and nothing else changes" (
+  revisions: [Revision; 12],
+) with scenarios {
+  set_time_limit(120s)
+  with_plan(team => {
+    meg = team.meg
+    for name in ["di", "ed", "fay", "gus", "hal"] { _ = invite(meg, name) }
+    expect seal(team.ann, soap: 300).status() == 201
+    first = meg.get(april)
+    var listed: [List<Text>; 2] = [["ann", "bo"], ["cy"]], number = 1
+    for revision in revisions {
+      additions: List<Addition> = match revision {
+        :adding(one) | :also(one, _) => [one]
+        :adding_two(one, other) => [one, other]
+        :same => []
+      }
+
+      var lists = copy listed
+      for (area, newcomer) in additions { lists[Int(area)].push(newcomer.name) }
+      var body = plan_with(lists)
+      if revision is :also(_, change) { body = body.replace(change.from, change.to) }
+      reply = meg.put(april, body)
+      if revision is :also(_, _) | :same {
+        expect is_conflict(reply, "plan_fixed")
+      } else if bad_addition(listed, lists) is some(field) {
+        expect is_bad(reply, field)
+      } else {
+        expect reply.status() == 200
+        listed = lists
+        number += 1
+      }
+
+      shown = meg.get(april)
+      expect shown.int_at("revision") == number
+      for part in ["seal_by", "products", "territories.north.goals", "territories.south.goals"] {
+        expect shown.json_at(part) == first.json_at(part)
+      }
+
+      for at, area in Area.all {
+        expect shown.json_at("territories.{area.name}.salespeople") == json.encode(listed[at])
+      }
+    }
+
+    manager = close_april().meg
+    for name in listed[0] + listed[1] {
+      expect sell(manager, [sale(name, 300, name)]).status() == 200
+      expect manager.get("{april}/payroll").json_at("people.{name}.bonus")
+        == if name == "ann" { "300.00" } else { "150.00" }
+    }
+
+    expect is_conflict(
+      manager.put(april, plan_with([listed[0] + ["hal"], listed[1]])),
+      "plan_fixed",
+    )
+  })
+}
+
 // Ann has sealed 300 of soap and 20 of tea, Cy 150 of soap, and Bo nothing.
 fn with_closed_month(scene: fn(Team)) {
   with_plan(team => {
