@@ -102,7 +102,7 @@ api $ann GET /people/ann/pay                       # paid 245.00, with a balance
 | `POST /people`, `POST /people/NAME/reset` | manager | Returns a code for a new salesperson, or for one who has lost their password or code. A reset hides their sealed targets, even from them, until closing |
 | `DELETE /people/NAME` | manager | Locks out a salesperson who has left, and keeps their records |
 | `POST /join`, `/login`, `/logout` | anyone | Sets a password with a code, gets a token, or ends one |
-| `PUT M` | manager | Publishes the plan, or revises it until someone seals |
+| `PUT M` | manager | Publishes the plan, or revises it. Once someone has sealed, a revision can only add salespeople |
 | `GET M` | both | The phase, rates, goals and who hasn't sealed. A salesperson sees their own territory |
 | `GET M/preview/PRODUCT?target=` | both | What a target would pay. Optionally add `days_without_stock=`, and `sales=` any number of times |
 | `PUT P/targets` | salesperson | Seals a target for every product, quoting the plan's `revision` |
@@ -123,6 +123,8 @@ api $ann GET /people/ann/pay                       # paid 245.00, with a balance
 | `PUT /pay-runs/ID` | manager | Records a run, given its `total` and optionally a `protect_percent`. If it would pay another total, it gets 409 `total_changed`. It's safe to send again, but a recorded id with other details gets 409 `id_reused` |
 | `GET /pay-runs`, `/pay-runs/ID` | manager | The runs in the order recorded, or one of them with its people |
 | `GET /people/NAME/pay` | both | One person's part in each run, and their `balance`: their settled bonuses, less all that runs have paid. A salesperson can read only their own |
+
+**Someone who was left out of a plan can be added while its month is open.** Send the same plan, with their name at the end of an existing territory's list. The revision goes up by one, the seals already made stand, and they have the same deadline as everyone else, even if it has passed. Any other revision after the first seal gets 409 `plan_fixed`. **Nobody can be added after closing,** so whoever is still left out then earns nothing that month.
 
 **A history keeps a seal secret too.** Until a month that someone has sealed is closed, a manager gets it as `{"month":"2026-05","phase":"open"}`, with no figures, and it adds nothing to the `total`. So does its owner, if a reset has hidden it.
 
@@ -163,7 +165,7 @@ These are only tested:
 These are about one sale or return. That a batch records all of its entries or none is only tested. One bad entry refuses the good ones with it.
 
 **These are proved for every route,** including any that's added later. They're also checked on every write, which saves nothing if a check fails:
-- Only a manager changes a plan or moves a month on, and no month moves back. A plan's rates, territories, people and deadline are fixed once anyone has sealed or it's closed.
+- Only a manager changes a plan or moves a month on, and no month moves back. Once anyone has sealed, a plan's rates, territories, goals and deadline are fixed, and everyone in it keeps their place. People can only be added, at the ends of its lists, and nothing in it changes after closing. That an addition is accepted, and that one before the first seal leaves the rest alone, is only tested.
 - While anyone in a month's plan hasn't sealed, it can't be closed before its deadline or its end, whichever is first. But until the first seal, a manager can move the deadline, even into the past.
 - A target is sealed by its owner's account, once, in time, at the plan's rates. Neither it nor its rates change afterward. That a seal has a target for every product is only tested.
 - A sale or a return is never changed or forgotten, and counts once, in the month of the sale. No more than a sale's units are returned.

@@ -4,7 +4,8 @@ import time { YearMonth }
 import ./line { Figures }
 import ./pay_account { Percent }
 import ./state {
-  calendar_days, full_stock, LineKey, returns_add_up, returns_follow_sales, sales_add_up, State,
+  calendar_days, full_stock, keeps_territory, LineKey, returns_add_up, returns_follow_sales,
+  sales_add_up, State,
 }
 
 // Each line's on-time bonus and its adjustments add up to what the formula gives. Until its month
@@ -174,6 +175,17 @@ pub spec fn only_planned(before: State, after: State, month: YearMonth) -> Bool 
         and identical(after.territories.row(key), before.territories.row(key))
         and identical(after.seats.row(key), before.seats.row(key)))
   }
+}
+
+// Everyone keeps their seat, and each territory keeps its goals and the start of its list.
+pub spec fn only_seated(before: State, after: State) -> Bool {
+  (every key: (YearMonth, Text) {
+    before.seats.row(key) is none or identical(after.seats.row(key), before.seats.row(key))
+  })
+    and every key: (YearMonth, Text) {
+      identical(after.territories.row(key), before.territories.row(key))
+        or keeps_territory(before.territories.row(key), after.territories.row(key))
+    }
 }
 
 // The only lines that differ are new ones for this person, at the plan's rates and with no figures.

@@ -255,7 +255,8 @@ fn seal(
   person.put("{month}/people/{person.name}/targets", choice)
 }
 
-test "targets are sealed once, and then neither they nor the plan can change" with scenarios {
+test "targets are sealed once, and then neither they nor the plan's terms can change"
+    with scenarios {
   with_plan(team => {
     expect seal(team.ann, soap: 300, tea: 20).status() == 201
     expect seal(team.ann, soap: 200).text_at("error") == "already_sealed"
@@ -658,6 +659,36 @@ test "nothing else about a fixed plan changes, not even the deadline of a newcom
     expect is_conflict(seal_march(log_in("cy"), 100, revision: 2), "too_late")
     expect meg.post("{march}/close", "").status() == 204
     expect bonus_in_march("cy", 120) == "60.00"
+  })
+}
+
+test "someone who's added as the month is being closed is refused, or gets to seal" with scenarios {
+  with_march(team => {
+    meg = team.meg
+    for person in [team.ann, team.bo] { expect seal_march(person, 300).status() == 201 }
+    with_cy = north_plan(["ann", "bo", "cy"])
+    statuses = simulate(only: [], () => tasks.map_index(2, i => {
+      reply = if i == 0 { meg.post("{march}/close", "") } else { meg.put(march, with_cy) }
+      reply.status()
+    }))
+
+    sealed = seal_march(team.cy, 100, revision: 2)
+    expect (statuses[0], statuses[1], sealed.status()) is (204, 409, 404) | (409, 200, 201)
+  })
+}
+
+test "of two people who are added to one list at once, neither replaces the other" with scenarios {
+  with_march(team => {
+    meg = team.meg
+    _ = invite(meg, "dee")
+    expect seal_march(team.ann, 300).status() == 201
+    plans = ["cy", "dee"].map(name => north_plan(["ann", "bo", name]))
+    statuses = simulate(only: [], () => tasks.map_index(2, i => meg.put(march, plans[i]).status()))
+    expect (
+      statuses[0],
+      statuses[1],
+      meg.get(march).text_at("territories.north.salespeople.2"),
+    ) is (200, 409, "cy") | (409, 200, "dee")
   })
 }
 

@@ -38,15 +38,59 @@ fn publish(manager: Staff<Text>, request: Request, month: YearMonth, plan: NewPl
   // Someone who sealed during the month would already know some of their sales.
   seal_by = plan.seal_by else month.first_day().start_of_day()
   database.write(request, manager, (state, tx) => {
-    if state.is_plan_fixed(month) {
+    current = state.months.get(month)
+    if not state.is_plan_fixed(month) {
+      replace_plan(edit state, tx.members, month, plan)
+    } else if not state.is_closed(month)
+        and current?.seal_by == seal_by
+        and only_adds_people(state, tx.members, month, plan) {
+      add_people(edit state, tx.members, month, plan)
+    } else {
       fail error.conflict("The month has sealed targets, or is closed.", code: "plan_fixed")
     }
 
-    revision = (state.months.get(month)?.revision else 0) + 1
+    revision = (current?.revision else 0) + 1
     state.months.put(month, Month { revision, seal_by })
-    replace_plan(edit state, tx.members, month, plan)
     http.json_of(200, Published { revision, seal_by })
   })
+}
+
+// Whether `plan` has the stored rates and territories, with more names at the end of some list.
+fn only_adds_people(state: State, people: Members, month: YearMonth, plan: NewPlan) -> Bool {
+  plan.products.size == state.rates.count_under(month)
+    and plan.products.all((product, rates) => state.rates.get((month, product)) == rates)
+    and plan.territories.size == state.territories.count_under(month)
+    and plan.territories.all((name, new) => {
+      state.territories.get((month, name)) is some(stored) and new.extends(stored, people)
+    })
+    and plan.territories.values().sum(new => new.salespeople.size) > state.seats.count_under(month)
+}
+
+// Whether it has the same goals, and its list begins with the same people, in any case of letters.
+fn NewTerritory.extends(self, stored: Territory, people: Members) -> Bool {
+  @goals.size == stored.goals.size
+    and @goals.all((product, goal) => stored.goals.get(product) == goal)
+    and @salespeople.first_items(stored.salespeople.size).map(name => people.by_name(name)?.name)
+      == stored.salespeople.map(name => some(name))
+}
+
+fn add_people(edit state: State, people: Members, month: YearMonth, plan: NewPlan) {
+  claim if succeeds and invariants.seats_match_territories(old state) {
+    invariants.seats_match_territories(state)
+  }
+
+  claim invariants.only_planned(old state, state, month)
+  claim invariants.only_seated(old state, state)
+
+  for name, territory in plan.territories {
+    invariant invariants.only_planned(old state, state, month)
+    invariant invariants.only_seated(old state, state)
+    invariant if invariants.seats_match_territories(old state) {
+      invariants.seats_match_territories(state)
+    }
+
+    seat_newcomers(edit state, people, month, name, territory.salespeople)
+  }
 }
 
 fn replace_plan(edit state: State, people: Members, month: YearMonth, plan: NewPlan) {
@@ -96,9 +140,24 @@ fn add_territory(
     territory.goals[product] = goal
   }
 
-  for at, given_name in new.salespeople {
+  state.territories.insert((month, name), territory)
+  seat_newcomers(edit state, people, month, name, new.salespeople)
+}
+
+// Adds those of `listed` who come after the people that the territory already has.
+fn seat_newcomers(edit state: State, people: Members, month: YearMonth, name: Str, listed: [Code]) {
+  claim if succeeds and invariants.seats_match_territories(old state) {
+    invariants.seats_match_territories(state)
+  }
+
+  claim invariants.only_planned(old state, state, month)
+  claim invariants.only_seated(old state, state)
+
+  var territory = state.territory(month, name)
+  var newcomers = List<Text>()
+  for at in territory.salespeople.size..listed.size {
     invariant every key: (YearMonth, Text) {
-      if key.0 == month and territory.salespeople.has(key.1) {
+      if key.0 == month and newcomers.has(key.1) {
         (old state).seats.row(key) is none and state.seats.row(key)?.territory == name
       } else {
         identical(state.seats.row(key), (old state).seats.row(key))
@@ -106,7 +165,7 @@ fn add_territory(
     }
 
     field = "territories.{name}.salespeople[{at}]"
-    member = accounts.find_salesperson(people, given_name)
+    member = accounts.find_salesperson(people, listed[at])
       else fail bad_field(field, "isn't a salesperson's name")
     if state.seats.has((month, member.name)) { fail bad_field(field, "is already in the plan") }
     if state.seats.count_under(month) >= max_salespeople {
@@ -114,10 +173,11 @@ fn add_territory(
     }
 
     state.seats.insert((month, member.name), Seat { member: member.id, territory: name })
-    territory.salespeople.push(member.name)
+    newcomers.push(member.name)
   }
 
-  state.territories.insert((month, name), territory)
+  territory.salespeople.append(newcomers)
+  state.territories.put((month, name), territory)
 }
 
 data TerritoryView { salespeople: List<Text>, not_sealed: List<Text>, goals: Map<Text, Units> }

@@ -262,9 +262,9 @@ pub State is saved_state.Stored {
     // A new table won't compile until it's listed here.
     State {
       months,
-      rates: _,
-      territories: _,
-      seats: _,
+      rates,
+      territories,
+      seats,
       seals,
       hidden_seals,
       lines,
@@ -277,7 +277,9 @@ pub State is saved_state.Stored {
       pay_accounts: _,
     } = after
 
-    by_manager = plans_change_only_if(before, after, _ => tx.role >= manager_role)
+    by_manager = rates.all_changes(before.rates, (_, _, _) => tx.role >= manager_role)
+      and territories.all_changes(before.territories, (_, _, _) => tx.role >= manager_role)
+      and seats.all_changes(before.seats, (_, _, _) => tx.role >= manager_role)
     is_by_manager = tx.keeps_rule("only a manager changes a plan", by_manager)
     proved require is_by_manager
 
@@ -299,12 +301,18 @@ pub State is saved_state.Stored {
     keeps_open = tx.keeps_rule("a month stays open for whoever may still seal", nobody_cut_off)
     proved require keeps_open
 
-    plan_kept = plans_change_only_if(before, after, month => is_draft(before, month))
+    plan_kept = rates.all_changes(before.rates, ((month, _), _, _) => is_draft(before, month))
+      and territories.all_changes(before.territories, ((month, _), was, now) => {
+        is_draft(before, month) or (is_open(after, month) and keeps_territory(was, now))
+      })
+      and seats.all_changes(before.seats, ((month, _), was, _) => {
+        is_draft(before, month) or (is_open(after, month) and was is none)
+      })
       and months.all_changes(before.months, (month, was, now) => {
         is_draft(before, month) or was?.seal_by == now?.seal_by
       })
 
-    keeps_plan = tx.keeps_rule("a plan is fixed once a target is sealed", plan_kept)
+    keeps_plan = tx.keeps_rule("a fixed plan only gains people, and only until closing", plan_kept)
     proved require keeps_plan
 
     targets_kept = seals.all_old_rows(before.seals, _ => false)
@@ -432,7 +440,11 @@ pub State is saved_state.Stored {
 // The rules don't call the functions that the routes decide by, such as `is_plan_fixed` and
 // `takes_targets`, or a mistake there would change the rule along with the code.
 fn is_draft(state: State, month: YearMonth) -> Bool {
-  state.months.get(month)?.phase is none | some(:open) and state.seals.count_under(month) == 0
+  is_open(state, month) and state.seals.count_under(month) == 0
+}
+
+fn is_open(state: State, month: YearMonth) -> Bool {
+  state.months.get(month)?.phase is none | some(:open)
 }
 
 // Everyone has sealed, or else has had until the month's deadline or its end.
@@ -442,10 +454,12 @@ fn has_had_time_to_seal(state: State, month: YearMonth, now: Moment) -> Bool {
     or state.seats.all().under(month).keys().all(seat => state.seals.has(seat))
 }
 
-fn plans_change_only_if(before: State, after: State, may_change: fn(YearMonth) -> Bool) -> Bool {
-  after.rates.all_changes(before.rates, ((month, _), _, _) => may_change(month))
-    and after.territories.all_changes(before.territories, ((month, _), _, _) => may_change(month))
-    and after.seats.all_changes(before.seats, ((month, _), _, _) => may_change(month))
+// It has the same goals, and any new people come last, since the order decides the odd shares.
+pub fn keeps_territory(was: Territory?, now: Territory?) -> Bool {
+  earlier = was else return false
+  later = now else return false
+  later.goals == earlier.goals
+    and later.salespeople.first_items(earlier.salespeople.size) == earlier.salespeople
 }
 
 pub fn sales_add_up(before: State, after: State) -> Bool {

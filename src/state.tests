@@ -34,7 +34,7 @@ fn broken_by(user_id: Str, before: State, make_edit: fn(edit State), now: Moment
   if tx.broken_rule is some(broken) { "{broken.text()}" } else { "" }
 }
 
-test "only a manager changes a plan, and only until a target is sealed" {
+test "only a manager changes a plan, and a seal fixes its rates, seats and deadline" {
   expect broken_by("meg", State {}, state => state.rates.put((april, "tea"), soap)) == ""
   expect broken_by("ann", State {}, state => state.rates.put((april, "tea"), soap))
     .contains("only a manager")
@@ -43,6 +43,46 @@ test "only a manager changes a plan, and only until a target is sealed" {
 
   extended = Month { revision: 1, seal_by: today + 2h }
   expect broken_by("meg", sample(), state => state.months.put(april, extended)).contains("fixed")
+}
+
+// Lists these people in the north, and gives a seat to any who have none.
+fn list_in_north(edit state: State, salespeople: List<Text>, goal: Units = 9) {
+  goals = Map<Text, Units>.of_pairs([("soap", goal)])
+  state.territories.put((april, "north"), Territory { salespeople, goals })
+  for name in salespeople {
+    state.seats.put((april, name), Seat { member: name, territory: "north" })
+  }
+}
+
+test "a fixed plan only gains people, at the end of a list, and only until closing" {
+  var open = sample()
+  list_in_north(edit open, ["ann", "bo"])
+  with_cy: List<Text> = ["ann", "bo", "cy"]
+  expect broken_by("meg", open, state => list_in_north(edit state, with_cy)) == ""
+  expect broken_by("ann", open, state => list_in_north(edit state, with_cy)).contains("manager")
+  expect broken_by("meg", open, state => list_in_north(edit state, with_cy, goal: 8))
+    .contains("fixed")
+  others: List<List<Text>> = [["cy", "ann", "bo"], ["bo", "ann", "cy"], ["ann", "cy"]]
+  for names in others {
+    expect broken_by("meg", open, state => list_in_north(edit state, names)).contains("fixed")
+  }
+
+  moved = Seat { member: "bo", territory: "south" }
+  expect broken_by("meg", open, state => state.seats.put((april, "bo"), moved)).contains("fixed")
+  south = Territory { salespeople: ["cy"], goals: Map() }
+  expect broken_by("meg", open, state => state.territories.put((april, "south"), south))
+    .contains("fixed")
+
+  // Nor may they be added by the change that closes it, which hasn't waited for their seal.
+  seal(edit open, "bo", 200)
+  var closed = copy open
+  set_phase(edit closed, :closed)
+  for before in [open, closed] {
+    expect broken_by("meg", before, state => {
+      list_in_north(edit state, with_cy)
+      set_phase(edit state, :closed)
+    }).contains("until closing")
+  }
 }
 
 test "a sealed target and its rates never change" {
