@@ -793,6 +793,58 @@ test "until closing anyone can be added to a fixed plan and be paid, and nothing
   })
 }
 
+test "a deadline that has already come is refused, and doesn't let a month close" with scenarios {
+  with_march(team => {
+    meg = team.meg
+    noon = sealed_by("2027-01-09", north_plan()).replace("T00:", "T12:")
+    for revised in [sealed_by("2026-03-01", north_plan()), noon] {
+      set_clock("2027-01-09 12:00:00")
+      expect is_bad(meg.put(march, revised), "seal_by")
+    }
+
+    expect meg.get(march).int_at("revision") == 1
+    expect is_too_early(meg.post("{march}/close", ""))
+    set_clock("2027-01-09 12:00:00")
+    expect meg.put(march, noon.replace(":00Z", ":01Z")).status() == 200
+
+    expect is_bad(meg.put(april, sealed_by("2026-04-01", north_plan())), "seal_by")
+    expect meg.get(april).status() == 404
+    expect meg.put("/months/2026-12", north_plan()).status() == 200
+  })
+}
+
+test "a month that has begun needs a deadline of its own, which a revision may keep"
+    with scenarios {
+  with_march(team => {
+    january = "/months/2027-01"
+    expect is_bad(team.meg.put(january, north_plan()), "seal_by")
+    expect team.meg.put(january, sealed_by("2027-01-15", north_plan())).status() == 200
+
+    set_clock("2027-01-20 12:00:00")
+    revised = north_plan().replace("1.50", "1.60")
+    expect team.meg.put(january, sealed_by("2027-01-15", revised)).status() == 200
+    for moved in [sealed_by("2027-01-16", revised), revised] {
+      expect is_bad(team.meg.put(january, moved), "seal_by")
+    }
+
+    set_clock("2027-01-31 23:59:59")
+    expect is_bad(team.meg.put(january, revised), "seal_by")
+    set_clock("2027-02-01 00:00:00")
+    expect team.meg.put(january, revised).status() == 200
+  })
+}
+
+test "a past deadline is refused after a fixed plan, and before a bad name" with scenarios {
+  with_march(team => {
+    mistyped = sealed_by("2026-03-01", north_plan(["ann", "bo", "nobody"]))
+    expect is_bad(team.meg.put(march, mistyped), "seal_by")
+    expect seal_march(team.ann, 300).status() == 201
+    for revised in [mistyped, mistyped.replace("nobody", "cy")] {
+      expect is_conflict(team.meg.put(march, revised), "plan_fixed")
+    }
+  })
+}
+
 // Ann has sealed 300 of soap and 20 of tea, Cy 150 of soap, and Bo nothing.
 fn with_closed_month(scene: fn(Team)) {
   with_plan(team => {
@@ -1129,7 +1181,8 @@ test "a month is settled only when it's closed and over" with scenarios {
 
 test "a late return adjusts its sale's month once, and leaves the next alone" with scenarios {
   with_settled_month(team => {
-    expect team.meg.put(may, plan).status() == 200
+    expect team.meg.put(may, sealed_by("2027-05-02")).status() == 200
+    set_clock("2027-05-02 09:00:00")
     expect team.meg.post("{may}/close", "").status() == 204
     expect sell(team.meg, [sale("s2", 100).replace("04-30", "05-01")]).status() == 200
 
