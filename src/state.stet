@@ -301,6 +301,15 @@ pub State is saved_state.Stored {
     keeps_open = tx.keeps_rule("a month stays open for whoever may still seal", nobody_cut_off)
     proved require keeps_open
 
+    deadlines_ahead = months.all_changes(before.months, (month, was, now) => {
+      later = now else return true
+      later.seal_by == was?.seal_by or tx.now < later.seal_by or tx.now >= end_of(month)
+    })
+
+    is_deadline_ahead =
+      tx.keeps_rule("until a month is over, a new deadline is still to come", deadlines_ahead)
+    proved require is_deadline_ahead
+
     plan_kept = rates.all_changes(before.rates, ((month, _), _, _) => is_draft(before, month))
       and territories.all_changes(before.territories, ((month, _), was, now) => {
         is_draft(before, month) or (is_open(after, month) and keeps_territory(was, now))
@@ -450,9 +459,11 @@ fn is_open(state: State, month: YearMonth) -> Bool {
 // Everyone has sealed, or else has had until the month's deadline or its end.
 fn has_had_time_to_seal(state: State, month: YearMonth, now: Moment) -> Bool {
   plan = state.months.get(month) else return false
-  now >= min(plan.seal_by, month.last_day().start_of_day() + 24h)
+  now >= min(plan.seal_by, end_of(month))
     or state.seats.all().under(month).keys().all(seat => state.seals.has(seat))
 }
+
+fn end_of(month: YearMonth) -> Moment { month.last_day().start_of_day() + 24h }
 
 // It has the same goals, and any new people come last, since the order decides the odd shares.
 pub fn keeps_territory(was: Territory?, now: Territory?) -> Bool {

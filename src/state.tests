@@ -147,6 +147,27 @@ test "a month stays open for whoever may still seal" {
   expect broken_by("meg", open, state => set_phase(edit state, phase), end) == ""
 }
 
+test "until a month is over, a new deadline is still to come" {
+  var draft = State {}
+  if each(false, true) {
+    draft.months.put(april, Month { revision: 1, seal_by: today + 1h })
+  }
+
+  revised = Month { revision: 2, seal_by: today }
+  for (now, is_allowed) in [
+    (today - 1ms, true),
+    (today, false),
+    (today + 24h - 1ms, false),
+    (today + 24h, true),
+  ] {
+    broken = broken_by("meg", draft, state => state.months.put(april, revised), now)
+    expect if is_allowed { broken == "" } else { broken.contains("still to come") }
+  }
+
+  draft.months.put(april, Month { revision: 1, seal_by: today })
+  expect broken_by("meg", draft, state => state.months.put(april, revised)) == ""
+}
+
 test "a month that was closed too soon can still be settled" {
   expect broken_by("meg", sample_in(:closed), state => set_phase(edit state, :settled)) == ""
 }
