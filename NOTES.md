@@ -20,6 +20,7 @@ None.
 14. Every figure that my history shows for a month agrees with that month's statement.
 15. Each total in a history is exactly the sum of the figures shown above it.
 16. Adding someone to a plan changes nobody else's targets, rates, territory or deadline.
+17. Until a month is over, it's never given a new deadline that has already come.
 
 ## Other rules
 - A salesperson who doesn't seal has a target of 0, so every unit earns the `over` rate.
@@ -30,7 +31,7 @@ None.
 - A plan may list someone who is locked out. They can't seal, but closing waits for them, and they're paid for their sales and get a share, like anyone else.
 - The first seal fixes a plan, including `seal_by`, except that people can be added. So a wrong rate stays, and a product that was left out earns nothing that month.
 - A revision that adds people to a fixed plan may give products, goals and territories in any order. A goal of 0 in place of none counts as another change, and so does leaving out a `seal_by` that isn't the default. Any other change gets `plan_fixed` before a bad name gets 400.
-- Until the first seal, a revised plan may move `seal_by`, even into the past, and the month can then be closed at once.
+- A deadline that has already come is refused before a plan's names and goals are looked up. A revision with no `seal_by` asks for the start of the month, and doesn't keep another deadline.
 - `seal_by` may fall after the month begins, so that a late plan can be used. Whoever seals late already knows some of their sales, or all of them.
 - Sales and shortages are refused until their month is closed, and a return until its sale is recorded. So is a sale by someone, or of a product, that isn't in the month's plan.
 - A new sale or shortage that's dated after tomorrow in UTC gets 409 `too_early`, unless another refusal applies to it. One that's already recorded can be repeated, returned or withdrawn, whatever its date.

@@ -126,6 +126,8 @@ api $ann GET /people/ann/pay                       # paid 245.00, with a balance
 
 **Someone who was left out of a plan can be added while its month is open.** Send the same plan, with their name at the end of an existing territory's list. The revision goes up by one, the seals already made stand, and they have the same deadline as everyone else, even if it has passed. Any other revision after the first seal gets 409 `plan_fixed`. **Nobody can be added after closing,** so whoever is still left out then earns nothing that month.
 
+**Until its month is over, a plan can't be given a deadline that has already come.** That gets 400 for `seal_by`, unless `plan_fixed` applies. The default is the start of the month, so a plan for a month that has begun has to give one. A revision may keep the deadline that the plan has. **A deadline may still be only moments away,** and the month can be closed as soon as it comes.
+
 **A history keeps a seal secret too.** Until a month that someone has sealed is closed, a manager gets it as `{"month":"2026-05","phase":"open"}`, with no figures, and it adds nothing to the `total`. So does its owner, if a reset has hidden it.
 
 **A manager who uses someone's code can seal for them, and the seal is final.** The service can't tell who used a code. The manager can then reset the account and hand over a code that works, and its owner only finds `already_sealed`.
@@ -166,7 +168,7 @@ These are about one sale or return. That a batch records all of its entries or n
 
 **These are proved for every route,** including any that's added later. They're also checked on every write, which saves nothing if a check fails:
 - Only a manager changes a plan or moves a month on, and no month moves back. Once anyone has sealed, a plan's rates, territories, goals and deadline are fixed, and everyone in it keeps their place. People can only be added, at the ends of its lists, and nothing in it changes after closing. That an addition is accepted, and that one before the first seal leaves the rest alone, is only tested.
-- While anyone in a month's plan hasn't sealed, it can't be closed before its deadline or its end, whichever is first. But until the first seal, a manager can move the deadline, even into the past.
+- While anyone in a month's plan hasn't sealed, it can't be closed before its deadline or its end, whichever is first. Until a month is over, it's never given a new deadline that has already come. But until the first seal, a manager can move the deadline to any time that's still ahead.
 - A target is sealed by its owner's account, once, in time, at the plan's rates. Neither it nor its rates change afterward. That a seal has a target for every product is only tested.
 - A sale or a return is never changed or forgotten, and counts once, in the month of the sale. No more than a sale's units are returned.
 - No sale or shortage is newly recorded for a day after tomorrow, in UTC by the machine's clock.

@@ -40,6 +40,11 @@ fn publish(manager: Staff<Text>, request: Request, month: YearMonth, plan: NewPl
   database.write(request, manager, (state, tx) => {
     current = state.months.get(month)
     if not state.is_plan_fixed(month) {
+      is_over = time.date(tx.now) > month.last_day()
+      if seal_by <= tx.now and seal_by != current?.seal_by and not is_over {
+        fail bad_field("seal_by", "has already come, so give a later one")
+      }
+
       replace_plan(edit state, tx.members, month, plan)
     } else if not state.is_closed(month)
         and current?.seal_by == seal_by
