@@ -973,14 +973,40 @@ test "a start that's to lock out someone who isn't a manager fails, and changes 
   })
 }
 
-test "a code that a locked-out manager gave out works until a reset replaces it" with scenarios {
+// Returns their new code.
+fn reset(manager: TestClient, name: Str) -> Text {
+  manager.post("/people/{name}/reset", "").text_at("code")
+}
+
+fn is_ended(code: Str) -> Bool {
+  refusal = join(code, "a thief's password")
+  refusal.status() == 403 and refusal.text_at("error") == "bad_code"
+}
+
+fn own_pay(person: TestClient) -> Reply { person.get("/people/{person.name}/pay") }
+
+// Stops the server, and starts it again after a start that's refused.
+fn restart_after_refusal() {
+  send_sigterm()
+  expect run_command("LOCK_OUT_MANAGER=nobody").exit_code == 2
+  restart()
+}
+
+test "the start that first locks out a manager ends every unused code" with scenarios {
   with_server(() => {
-    meg = log_in("meg")
-    (for_ann, for_bo) = (invite(meg, "ann"), invite(meg, "bo"))
-    restart(adding: "max", locking_out: "meg")
-    expect log_in("max").post("/people/bo/reset", "").status() == 201
-    expect join(for_ann, "ann password").status() == 204
-    expect join(for_bo, "a thief's password").status() == 403
+    restart(adding: "max")
+    (meg, other) = (log_in("meg"), log_in("max"))
+    ann = hire(meg, "ann")
+    _ = hire(meg, "bo")
+    codes = [reset(meg, "bo"), invite(meg, "cy"), invite(other, "dee")]
+    restart(locking_out: "meg")
+    for code in codes { expect is_ended(code) }
+    for client in [ann, log_in("ann")] { expect own_pay(client).status() == 200 }
+
+    for_cy = reset(other, "cy")
+    restart(locking_out: "meg")
+    restart_after_refusal()
+    expect join(for_cy, "cy password").status() == 204
   })
 }
 
