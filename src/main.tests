@@ -1010,6 +1010,81 @@ test "the start that first locks out a manager ends every unused code" with scen
   })
 }
 
+// Meg and Max may be locked out, and Mo never is.
+type Manager = meg | max | mo
+type Leaver = Manager where it is not :mo
+
+type AccountEvent =
+  | new_code(by: Manager, person: Person)
+  | joining(Person)
+  | leaving(Person)
+  | start(locking_out: Leaver?)
+  | refused_start
+
+// What should open each salesperson's account, and what no longer should.
+data Keys {
+  codes: Map<Person, Text> = Map(),
+  tokens: List<TestClient> = [],
+  ended_codes: List<Text> = [],
+  ended_tokens: List<TestClient> = [],
+}
+
+fn Keys.end(edit self, person: Person) {
+  if @codes.swap_remove(person) is some(code) { @ended_codes.push(code) }
+  @ended_tokens.append(@tokens.filter(token => token.name == person.name))
+  @tokens.retain(token => token.name != person.name)
+}
+
+fn Keys.expect_just_these(self) {
+  for code in @ended_codes { expect is_ended(code) }
+  for token in @ended_tokens { expect own_pay(token).status() == 401 }
+  for token in @tokens { expect own_pay(token).status() == 200 }
+}
+
+test "whatever has happened, an account is opened by just the codes and tokens that should" (
+  events: [AccountEvent; 12],
+) with scenarios {
+  set_time_limit(120s)
+  with_server(() => {
+    for name in ["max", "mo"] { restart(adding: name) }
+    managers = Manager.all.map(manager => log_in(manager.name))
+    var keys = Keys {}, gone = Set<Manager>()
+    for at, person in Person.all { keys.codes[person] = invite(managers[at], person.name) }
+    for event in events {
+      match event {
+        :new_code(by, person) => if not gone.has(by) {
+          keys.end(person)
+          keys.codes[person] = reset(managers[Int(by)], person.name)
+        }
+        :joining(person) => if keys.codes.get(person) is some(code) {
+          expect join(code, "{person.name} password").status() == 204
+          keys.end(person)
+          keys.tokens.push(log_in(person.name))
+        }
+        :leaving(person) => {
+          expect managers[2].delete("/people/{person.name}").status() == 204
+          keys.end(person)
+        }
+        :start(none) => restart()
+        :start(some(manager)) => {
+          restart(locking_out: manager.name)
+          if not gone.has(manager) {
+            keys.ended_codes.append(keys.codes.values())
+            keys.codes = Map()
+          }
+
+          gone.add(manager)
+        }
+        :refused_start => restart_after_refusal()
+      }
+
+      keys.expect_just_these()
+    }
+
+    for _, code in keys.codes { expect join(code, "a new password").status() == 204 }
+  })
+}
+
 fn give_back(by: TestClient, id: Str, sale_id: Str, units: Int) -> Reply {
   back = json.object().put("id", id).put("sale", sale_id).put("units", units).finish()
   by.post("/returns", `{"returns":[` + back + "]}")
