@@ -21,6 +21,7 @@ None.
 15. Each total in a history is exactly the sum of the figures shown above it.
 16. Adding someone to a plan changes nobody else's targets, rates, territory or deadline.
 17. Until a month is over, it's never given a new deadline that has already come.
+18. My account can't be opened by a code from before a manager's lock-out.
 
 ## Other rules
 - A salesperson who doesn't seal has a target of 0, so every unit earns the `over` rate.
@@ -45,7 +46,8 @@ None.
 - What someone owes is never written off. A leaver who owes something is listed in every later run.
 - A name is given out once. Inviting it again, in any case of letters, gets 409 `taken`, even if its owner hasn't joined or has left. A code lasts a week, and a reset replaces it.
 - `LOCK_OUT_MANAGER` has to name someone who was a manager before that start. A start that's refused for it adds no manager either. It may name the only manager.
-- A code that a manager gave out still works after they're locked out, and so does a password that they set with one. Reset anyone whose code they may have kept.
+- A lock-out and the end of the unused codes are saved together, before the service listens. Both stand if it then can't listen, as on a port that's in use.
+- A lock-out by an earlier version ended no codes, and naming that manager again doesn't either. Those codes last out their week, unless a reset replaces them.
 - Logins, plans, resets and lock-outs take a name in any case of letters. Sales and the paths under a month need it exactly as it was invited, which is how the plan shows it.
 - A `from=` that marks no place in that list of adjustments, such as another list's `next`, gets 400, once the caller is known to be allowed to read the list. An empty one gets the first page.
 - After a reset, a salesperson's own pages for an open month that they had sealed get 409 `hidden_by_reset`. The targets still count.

@@ -60,6 +60,8 @@ To lock out a manager for good, start it with `LOCK_OUT_MANAGER=NAME`, in any ca
 
     LOCK_OUT_MANAGER=meg MANAGER_NAME=max MANAGER_PASSWORD='a new password' tmp/main
 
+The start that first locks out a manager also ends every unused code, whoever gave it out. Such a code gets 403 `bad_code`, and a reset gives a new one. Salespeople keep their passwords and tokens, so reset anyone whose code that manager may already have used.
+
 This takes one month from its plan to a pay run. It uses a month that's already over, so that it can be settled, and so it has to set `seal_by`, which is otherwise the start of the month.
 
 ```sh
@@ -204,6 +206,6 @@ This stops at the sheet, and says nothing of timing. That whole replies give not
 
 **That no colleague sees your pay is only partly proved.** A salesperson is proved to open only their own sheets and payments. But once a month is closed, a route can open anyone's sheet without asking who the caller is, as the shares do. Single sales and returns need no sheet at all. That no page passes your pay or your sales on to a colleague is only tested.
 
-**That a locked-out manager stays out is tested,** on every route and across restarts. The compiler checks only that no route uses the permission that it would take to bring one back. NOTES.md says what becomes of the codes that they gave out.
+**That a locked-out manager stays out is tested,** on every route and across restarts. The compiler checks only that no route uses the permission that it would take to bring one back. That their lock-out ends every unused code is only tested too, against a plain model and under crashes.
 
 **Also only tested:** accounts, the time at which a month can be settled, and retries after crashes, disk faults and races. Two plain models check the replies, one of them for several people, products and months. test/largest.py runs the largest plan, of 1,000 salespeople and 200 products, through the built server.

@@ -86,8 +86,19 @@ pub fn lock_out_manager(name: Str) {
   database.change(rules.no_caller(), (_, tx) => {
     leaver = find_manager(tx.members, name)
       else fail settings.invalid("LOCK_OUT_MANAGER", "{name} isn't a manager's name")
+    if leaver.disabled { return }
+
     tx.allow_when_full()
-    members.disable(edit tx, leaver.id, members.allowed_by_app(), database)
+    permission = members.allowed_by_app()
+    members.disable(edit tx, leaver.id, permission, database)
+
+    // They may have kept or seen anyone's code. Only someone with no password has one, and ending
+    // their sessions ends it.
+    for member in tx.members.list().items {
+      if member.invited {
+        members.end_sessions(edit tx, member.id, permission, database)
+      }
+    }
   })
 }
 

@@ -1010,6 +1010,16 @@ test "the start that first locks out a manager ends every unused code" with scen
   })
 }
 
+test "whatever fails, a manager is never locked out while an earlier code works" with scenarios {
+  set_time_limit(120s)
+  with_server(() => {
+    code = invite(log_in("meg"), "ann")
+    simulate(() => restart(locking_out: "meg"))
+    restart()
+    expect is_locked_out("meg") == is_ended(code)
+  })
+}
+
 // Meg and Max may be locked out, and Mo never is.
 type Manager = meg | max | mo
 type Leaver = Manager where it is not :mo
