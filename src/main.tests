@@ -1020,6 +1020,59 @@ test "whatever fails, a manager is never locked out while an earlier code works"
   })
 }
 
+fn change_password(by: TestClient, old_password: Str, password: Str) -> Reply {
+  change = json.object().put("old_password", old_password).put("password", password)
+  by.post("/password", change.finish())
+}
+
+// Changes the usual password to "a new password", and returns a client with the new token.
+fn with_new_password(person: TestClient) -> TestClient {
+  changed = change_password(person, "{person.name} password", "a new password")
+  expect changed.status() == 200
+  as_user(person.name).with_login(changed)
+}
+
+fn log_in_with(name: Str, password: Str) -> Reply {
+  anonymous().post("/login", json.object().put("name", name).put("password", password).finish())
+}
+
+test "changing a password shuts out a manager who knew it, and isn't a reset" with scenarios {
+  with_march(team => {
+    kept_by_meg = take_over(team.meg, "ann")
+    ann = log_in("ann")
+    expect seal_march(ann, 300).status() == 201
+    targets = "{march}/people/ann/targets"
+    wrong = change_password(ann, "a wrong password", "a new password")
+    expect wrong.status() == 403 and wrong.text_at("error") == "bad_password"
+    expect change_password(ann, "ann password", "short").status() == 400
+    for token in [kept_by_meg, ann, log_in("ann")] { expect token.get(targets).status() == 200 }
+
+    renewed = with_new_password(ann)
+    for is_restarted in [false, true] {
+      if is_restarted { restart() }
+      for token in [kept_by_meg, ann] { expect token.get(targets).status() == 401 }
+      expect try_to_log_in("ann").status() == 401
+      expect renewed.get(targets).int_at("targets.soap") == 300
+    }
+
+    expect is_conflict(
+      with_new_password(take_over(team.meg, "ann")).get(targets),
+      "hidden_by_reset",
+    )
+  })
+}
+
+test "a manager's new password outlasts a start with her old one" with scenarios {
+  with_server(() => {
+    meg = with_new_password(log_in("meg"))
+    restart(adding: "meg")
+    expect try_to_log_in("meg").status() == 401
+    expect log_in_with("meg", "a new password").status() == 200
+    expect try_to_invite(meg, "ann").status() == 201
+    expect change_password(anonymous(), "a new password", "meg password").status() == 401
+  })
+}
+
 // Meg and Max may be locked out, and Mo never is.
 type Manager = meg | max | mo
 type Leaver = Manager where it is not :mo
