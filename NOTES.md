@@ -21,7 +21,7 @@ None.
 15. Each total in a history is exactly the sum of the figures shown above it.
 16. Adding someone to a plan changes nobody else's targets, rates, territory or deadline.
 17. Until a month is over, it's never given a new deadline that has already come.
-18. My account can't be opened by a code from before a manager's lock-out.
+18. My account can't be opened by a code from before a manager's lock-out, or a token from before I changed my password.
 
 ## Other rules
 - A salesperson who doesn't seal has a target of 0, so every unit earns the `over` rate.
@@ -52,6 +52,7 @@ None.
 - A `from=` that marks no place in that list of adjustments, such as another list's `next`, gets 400, once the caller is known to be allowed to read the list. An empty one gets the first page.
 - After a reset, a salesperson's own pages for an open month that they had sealed get 409 `hidden_by_reset`. The targets still count.
 - An open month that someone hasn't sealed has no secret, so a manager sees it in their history as they do, with figures of 0.
-- Nobody should accept a password that a manager chose, since the manager could then read what they seal next.
+- Whoever knows a password can change it, and its owner then needs a reset. Changing it to the same one is accepted, and only ends the earlier tokens.
+- After five wrong old passwords, further tries at changing one are held to one every 30 s, and may get 429.
 - A plan has at most 200 products, 100 territories and 1,000 salespeople. Their names are 1 to 64 ASCII letters, digits, dots, dashes or underscores, and don't begin with a dot.
 - Units are whole numbers, up to 100,000,000 for a target, a goal or a person's monthly sales of a product before returns. A rate is from 0.01 to 1,000.00, in one currency.

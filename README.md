@@ -56,7 +56,7 @@ A run reads every settled month, and other writes wait while it's recorded. That
 
 It listens on `HOST` and `PORT` (127.0.0.1:8080), and saves its data in the folder `DATA` (data/). To add another manager, start it with another name and password.
 
-To lock out a manager for good, start it with `LOCK_OUT_MANAGER=NAME`, in any case of letters. Their tokens and their login stop working before any request is answered, and no later start or request brings them back. What they recorded stays, and their name stays taken. If the name isn't a manager's, the service says so and exits without serving. One start can add one manager and lock out another, which is also the cure for a lost or leaked password:
+To lock out a manager for good, start it with `LOCK_OUT_MANAGER=NAME`, in any case of letters. Their tokens and their login stop working before any request is answered, and no later start or request brings them back. What they recorded stays, and their name stays taken. If the name isn't a manager's, the service says so and exits without serving. One start can add one manager and lock out another, which is also the cure for a manager's lost or stolen password:
 
     LOCK_OUT_MANAGER=meg MANAGER_NAME=max MANAGER_PASSWORD='a new password' tmp/main
 
@@ -104,6 +104,7 @@ api $ann GET /people/ann/pay                       # paid 245.00, with a balance
 | `POST /people`, `POST /people/NAME/reset` | manager | Returns a code for a new salesperson, or for one who has lost their password or code. A reset hides their sealed targets, even from them, until closing |
 | `DELETE /people/NAME` | manager | Locks out a salesperson who has left, and keeps their records |
 | `POST /join`, `/login`, `/logout` | anyone | Sets a password with a code, gets a token, or ends one |
+| `POST /password` | both | Changes the caller's password, given `old_password` and `password`, and returns a new `token`. The old password and all earlier tokens stop working. A wrong old one gets 403 `bad_password`. It hides no seal, and reveals none that a reset has hidden |
 | `PUT M` | manager | Publishes the plan, or revises it. Once someone has sealed, a revision can only add salespeople |
 | `GET M` | both | The phase, rates, goals and who hasn't sealed. A salesperson sees their own territory |
 | `GET M/preview/PRODUCT?target=` | both | What a target would pay. Optionally add `days_without_stock=`, and `sales=` any number of times |
@@ -131,6 +132,8 @@ api $ann GET /people/ann/pay                       # paid 245.00, with a balance
 **Until its month is over, a plan can't be given a deadline that has already come.** That gets 400 for `seal_by`, unless `plan_fixed` applies. The default is the start of the month, so a plan for a month that has begun has to give one. A revision may keep the deadline that the plan has. **A deadline may still be only moments away,** and the month can be closed as soon as it comes.
 
 **A history keeps a seal secret too.** Until a month that someone has sealed is closed, a manager gets it as `{"month":"2026-05","phase":"open"}`, with no figures, and it adds nothing to the `total`. So does its owner, if a reset has hidden it.
+
+**If someone else knows your password, change it before you seal.** Until you do, they can read your targets, as a manager can who joined with your code and gave you the password.
 
 **A manager who uses someone's code can seal for them, and the seal is final.** The service can't tell who used a code. The manager can then reset the account and hand over a code that works, and its owner only finds `already_sealed`.
 
@@ -200,6 +203,7 @@ A person's five fields in a run are proved to be as the table above says, and it
 
 This stops at the sheet, and says nothing of timing. That whole replies give nothing away is tested, by comparing servers that differ only in the secret. NOTES.md says what a share reveals after closing. It's also only tested that:
 - A new hire never gets someone else's account, and a reset hides the right person's seals.
+- A change of password ends the old one and every earlier token.
 - No page goes to a session that ended while it was being read.
 - No route compares a stored row with a guess.
 - A closed month's totals and payroll go only to managers.

@@ -22,6 +22,7 @@ pub fn add_routes(edit router: http.Router<Text>) {
   router.with(members.slow, group => {
     group.write("POST /join", join)
     group.write("POST /login", log_in)
+    group.write("POST /password", change_password)
   })
 }
 
@@ -117,6 +118,20 @@ fn join(_: Anyone<NoLimit>, request: Request, joining: Joining) -> Response {
 
 fn log_in(_: Anyone<NoLimit>, request: Request) -> Response {
   members.log_in_by_name(request, database)
+}
+
+data PasswordChange is Json { old_password: Password, password: Password }
+
+// This ends all of the account's tokens, and the library adds a new one to the reply.
+fn change_password(caller: SignedIn<Text>, request: Request, change: PasswordChange) -> Response {
+  members.new_password(
+    request,
+    caller,
+    change.old_password,
+    change.password,
+    database,
+    (_, member) => member.to_response(),
+  )
 }
 
 fn log_out(caller: SignedIn<Text>, request: Request) -> Response {

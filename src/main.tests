@@ -1073,6 +1073,67 @@ test "a manager's new password outlasts a start with her old one" with scenarios
   })
 }
 
+test "a new password is refused just when it would be on joining" with scenarios {
+  password = each("", "7 chars", "8 chars!", "password", "annabelle", "é".repeat(2_049))
+  with_server(() => {
+    meg = log_in("meg")
+    code = invite(meg, "annabelle")
+    joined = join(code, password)
+    ann = take_over(meg, "annabelle")
+    changed = change_password(ann, "annabelle password", password)
+    is_refused = joined.status() == 400
+    expect (joined.status(), changed.status()) == if is_refused { (400, 400) } else { (204, 200) }
+    expect own_pay(ann).status() == if is_refused { 200 } else { 401 }
+    expect try_to_log_in("annabelle").status() == if is_refused { 200 } else { 401 }
+  })
+}
+
+test "a login that races a change of password leaves no token that works" with scenarios {
+  with_server(() => {
+    ann = hire(log_in("meg"), "ann")
+    replies = simulate(only: [], () => tasks.map_index(2, i => {
+      if i == 0 { change_password(ann, "ann password", "a new one") } else { try_to_log_in("ann") }
+    }))
+
+    expect (replies[0].status(), replies[1].status()) is (200, 200 | 401)
+    if replies[1].status() == 200 {
+      expect own_pay(as_user("ann").with_login(replies[1])).status() == 401
+    }
+  })
+}
+
+test "of two changes of password at once, only one opens the account" with scenarios {
+  with_server(() => {
+    tokens = [hire(log_in("meg"), "ann"), log_in("ann")]
+    replies = simulate(only: [], () => tasks.map_index(2, i => {
+      change_password(tokens[i], "ann password", "new password {i}")
+    }))
+
+    expect replies.count(reply => reply.status() == 200) == 1
+    for i, reply in replies {
+      expect (log_in_with("ann", "new password {i}").status() == 200) == (reply.status() == 200)
+    }
+  })
+}
+
+test "a change of password that races a reset doesn't outlast it" with scenarios {
+  with_server(() => {
+    meg = log_in("meg")
+    ann = hire(meg, "ann")
+    replies = simulate(only: [], () => tasks.map_index(2, i => {
+      if i == 0 { return meg.post("/people/ann/reset", "") }
+      change_password(ann, "ann password", "a new password")
+    }))
+
+    expect log_in_with("ann", "a new password").status() == 401
+    if replies[1].status() == 200 {
+      expect own_pay(as_user("ann").with_login(replies[1])).status() == 401
+    }
+
+    expect join(replies[0].text_at("code"), "ann password").status() == 204
+  })
+}
+
 // Meg and Max may be locked out, and Mo never is.
 type Manager = meg | max | mo
 type Leaver = Manager where it is not :mo
@@ -1080,6 +1141,7 @@ type Leaver = Manager where it is not :mo
 type AccountEvent =
   | new_code(by: Manager, person: Person)
   | joining(Person)
+  | new_password(Person)
   | leaving(Person)
   | start(locking_out: Leaver?)
   | refused_start
@@ -1123,6 +1185,17 @@ test "whatever has happened, an account is opened by just the codes and tokens t
           expect join(code, "{person.name} password").status() == 204
           keys.end(person)
           keys.tokens.push(log_in(person.name))
+        }
+        :new_password(person) => if keys.tokens.first_where(it => it.name == person.name)
+            is some(token) {
+          renewed = with_new_password(token)
+          expect try_to_log_in(person.name).status() == 401
+          keys.end(person)
+
+          // They change it back, which mustn't revive any token.
+          back = change_password(renewed, "a new password", "{person.name} password")
+          keys.ended_tokens.push(renewed)
+          keys.tokens.extend([as_user(person.name).with_login(back), log_in(person.name)])
         }
         :leaving(person) => {
           expect managers[2].delete("/people/{person.name}").status() == 204
@@ -2364,7 +2437,7 @@ fn all_pages(other_month: Str) -> List<Text> {
   paths
 }
 
-type SessionEnd = log_out | reset | lock_out
+type SessionEnd = log_out | reset | lock_out | new_password
 
 test "no page is sent to a caller whose session ends while they ask for it" with scenarios {
   set_time_limit(120s)
@@ -2373,6 +2446,7 @@ test "no page is sent to a caller whose session ends while they ask for it" with
     ("ann", SessionEnd.log_out),
     ("ann", SessionEnd.reset),
     ("ann", SessionEnd.lock_out),
+    ("ann", SessionEnd.new_password),
   )
 
   with_closed_month(team => {
@@ -2385,6 +2459,7 @@ test "no page is sent to a caller whose session ends while they ask for it" with
         :log_out => expect reader.post("/logout", "").status() == 204
         :reset => expect team.meg.post("/people/{name}/reset", "").status() == 201
         :lock_out => expect team.meg.delete("/people/{name}").status() == 204
+        :new_password => _ = with_new_password(reader)
       })
 
       expect (path, seen.status()) == (path, 401)
@@ -2548,7 +2623,7 @@ fn set_up_customer(name: Str) -> Customer {
   for page in ["pay", "history/soap"] { expect person.get("/people/{name}/{page}").status() == 200 }
 
   // The tests copy these, so they're about someone whose session isn't needed.
-  _ = hire(meg, "{name}-temp")
+  _ = with_new_password(hire(meg, "{name}-temp"))
   expect meg.post("/people/{name}-temp/reset", "").status() == 201
   expect meg.delete("/people/{name}-temp").status() == 204
 
