@@ -2216,6 +2216,34 @@ test "a run that lists nobody still covers the months that are settled" with sce
   })
 }
 
+test "returning a huge mistyped sale frees its units" with scenarios {
+  with_server(() => {
+    Team { meg, ann, .. } = hire_team()
+    own = "/months/2026-04/people/ann"
+    close_month(meg, "04", [(ann, 100, 100_000_000)])
+    settle_month(meg, "04")
+    expect ann.get("{own}/statement").json_at("pay.on_time") == "50000050.00"
+    expect give_back(meg, "back", "ann-04", 100_000_000).status() == 200
+    sell_in(meg, "04", "real", 100, "ann")
+    restart()
+
+    earned = ann.get("{own}/statement")
+    expect earned.int_at("products.soap.sold") == 100_000_100
+    expect earned.int_at("products.soap.returned") == 100_000_000
+    expect earned.json_at("pay.bonus") == "100.00"
+    listed = ann.get("{own}/adjustments")
+    expect listed.int_at("adjustments.size") == 2
+    expect [0, 1].map(at => listed.json_at("adjustments.{at}.amount")) == ["-50000050.00", "100.00"]
+    expect ann.get(anns_soap).int_at("months.0.net_sales") == 100
+
+    too_many = sale("more", 99_999_901).replace("2027", "2026")
+    expect is_conflict(sell(meg, [too_many]), "too_many_units")
+    sell_in(meg, "04", "more", 99_999_900, "ann")
+    expect ann.get("{own}/statement").json_at("pay.bonus") == "50000050.00"
+    expect is_bad(sell(meg, [too_many.replace("99999901", "100000001")]), "sales[0].units")
+  })
+}
+
 // March and April 2026 are settled, and April was published first. Bo is only in April's plan, and
 // didn't seal.
 fn with_history(scene: fn(Team)) {
