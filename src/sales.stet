@@ -63,6 +63,8 @@ fn add_sale(edit state: State, edit tx: Tx, new: NewSale, field: Str) -> Bool {
       and books.is_accounted_for(old state, state, key, :sale(new.id))
   }
 
+  // Whatever was sold and returned before, it's accepted if the month's net sales have room for it.
+  claim if is_valid_sale(old state, new, (old tx).now) { succeeds and result }
   claim invariants.only_counted(old state, state)
 
   sale = Sale {
@@ -185,6 +187,17 @@ spec fn takes_back(before: State, after: State, key: LineKey, units: Int) -> Boo
     and (now.rates, now.target) == (was.rates, was.target)
     and (now.figures.stock, now.figures.sold) == (was.figures.stock, was.figures.sold)
     and now.figures.returned == was.figures.returned + units
+}
+
+spec fn is_valid_sale(state: State, new: NewSale, now: Moment) -> Bool {
+  month = month_of(new.date)
+  key = (month, new.salesperson, new.product)
+  state.sales.row(new.id) is none
+    and state.sold(key) - state.returned(key) + new.units <= 100_000_000
+    and state.seats.row((month, new.salesperson)) is not none
+    and state.rates.row((month, new.product)) is not none
+    and state.months.row(month)?.phase is some(:closed | :settled)
+    and new.date.start_of_day() - now <= 24h
 }
 
 spec fn is_valid_return(state: State, new: NewReturn) -> Bool {
