@@ -55,4 +55,4 @@ None.
 - Whoever knows a password can change it, and its owner then needs a reset. Changing it to the same one is accepted, and only ends the earlier tokens.
 - After five wrong old passwords, further tries at changing one are held to one every 30 s, and may get 429.
 - A plan has at most 200 products, 100 territories and 1,000 salespeople. Their names are 1 to 64 ASCII letters, digits, dots, dashes or underscores, and don't begin with a dot.
-- Units are whole numbers, up to 100,000,000 for a target, a goal or a person's monthly sales of a product before returns. A rate is from 0.01 to 1,000.00, in one currency.
+- Units are whole numbers, up to 100,000,000 for a target, a goal, a single sale, or a person's monthly sales of a product net of returns. A statement's `sold` and `returned` are the full sums, and may be larger. A rate is from 0.01 to 1,000.00, in one currency.

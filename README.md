@@ -168,6 +168,7 @@ These are only tested:
 - If the month is settled, either one leaves the on-time bonus alone, and adds just one adjustment, which names it and is for the change in the bonus. Before that, it changes the on-time bonus and adds none.
 - One whose id is already recorded changes nothing, and is refused unless all its details match.
 - A new return isn't refused, however late, if its sale has that many units left and was made by someone in a closed month's plan.
+- A new sale isn't refused if its person and product are in a closed month's plan, it's dated no later than tomorrow, and it leaves their sales of that product within 100,000,000 for the month, net of returns.
 
 These are about one sale or return. That a batch records all of its entries or none is only tested. One bad entry refuses the good ones with it.
 

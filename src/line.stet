@@ -3,8 +3,9 @@ import json { Json }
 import server/store
 import ./formula { Bonus, Money, Rates, Stock, Units }
 
-// What has been reported so far.
-pub data Figures { stock: Stock, sold: Units = 0, returned: Units = 0 } where returned <= sold
+// What has been reported so far. Only the net sales have a limit, so a return frees its units.
+pub data Figures { stock: Stock, sold: Int = 0, returned: Int = 0 }
+  where 0 <= returned <= sold and Units.of(sold - returned) is not none
 
 pub fn Figures.net_sales(self) -> Units { @sold - @returned }
 

@@ -2244,6 +2244,17 @@ test "returning a huge mistyped sale frees its units" with scenarios {
   })
 }
 
+test "of two sales at once that each fit in what a return freed, one is recorded" with scenarios {
+  with_closed_month(team => {
+    meg = team.meg
+    expect sell(meg, [sale("s1", 100_000_000)]).status() == 200
+    expect give_back(meg, "r1", "s1", 60).status() == 200
+    replies = simulate(only: [], () => tasks.map_index(2, i => sell(meg, [sale("t{i}", 60)])))
+    expect replies.count(reply => is_conflict(reply, "too_many_units")) == 1
+    expect statement(team.ann).int_at("products.soap.sold") == 100_000_060
+  })
+}
+
 // March and April 2026 are settled, and April was published first. Bo is only in April's plan, and
 // didn't seal.
 fn with_history(scene: fn(Team)) {

@@ -97,14 +97,17 @@ fn add_sale(edit state: State, edit tx: Tx, new: NewSale, field: Str) -> Bool {
 
   sheet = access.unsealed_sheet(state, month, name)
   figures = sheet.line(state, product).figures
-  sold = Units.of(figures.sold + sale.units)
-    else fail clash("{field}.units", "takes the month's sales past 100,000,000", "too_many_units")
+  if Units.of(figures.net_sales() + sale.units) is none {
+    fail clash("{field}.units", "takes the month's net sales past 100,000,000", "too_many_units")
+  }
+
   if books.is_after_tomorrow(sale.date, tx.now) {
     fail clash("{field}.date", "is later than tomorrow", "too_early")
   }
 
   state.sales.insert(new.id, sale)
-  books.record(edit state, edit tx, sheet, product, Figures { ..figures, sold }, :sale(new.id))
+  raised = Figures { ..figures, sold: figures.sold + sale.units }
+  books.record(edit state, edit tx, sheet, product, raised, :sale(new.id))
   true
 }
 

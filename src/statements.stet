@@ -18,8 +18,8 @@ data LineView {
   target: Units,
   days_without_stock: List<Date>,
   reduced_target: Units,
-  sold: Units,
-  returned: Units,
+  sold: Int,
+  returned: Int,
   counted_target: Units,
   bonus: Bonus,
   best_bonus: Bonus,  // What a target that matched the sales would have paid.
