@@ -10,6 +10,7 @@ from decimal import Decimal
 
 MOST = 100_000_000
 MONTH = "/months/2025-04"
+FAR_MONTH = "/months/9998-01"
 RUN = "/pay-runs/" + "r" * 64
 products = [f"product-{i}".ljust(64, "x") for i in range(200)]
 people = [f"seller-{i}" for i in range(1_000)]
@@ -60,7 +61,7 @@ def log_in(name):
 
 
 def publish_plan(meg):
-    """Returns the first salesperson's token. Their territory has 901 people."""
+    """Returns the first salesperson's token, and an unused code. Their territory has 901 people."""
     codes = [call("invite", meg, "POST", "/people", {"name": name}, 201)["code"] for name in people]
     call("join", None, "POST", "/join", {"code": codes[0], "password": "a long password"}, 204)
     teams = [people[:901]] + [[name] for name in people[901:]]
@@ -73,12 +74,23 @@ def publish_plan(meg):
         },
     }
     call("plan", meg, "PUT", MONTH, plan)
-    call("plan", meg, "PUT", "/months/9998-01", plan)
-    call("close", meg, "POST", "/months/9998-01/close", status=409)
+
+    # In another month, 900 of them are added once the first has sealed.
+    seller = log_in(people[0])
+    del teams[0][1:]
+    call("plan", meg, "PUT", FAR_MONTH, plan)
+    choice = {"revision": 1, "targets": dict.fromkeys(products, MOST)}
+    call("seal", seller, "PUT", f"{FAR_MONTH}/people/{people[0]}/targets", choice, 201)
+    teams[0] += people[1:901]
+    assert call("add people", meg, "PUT", FAR_MONTH, plan)["revision"] == 2
+    call("close", meg, "POST", f"{FAR_MONTH}/close", status=409)
+
     call("invite", meg, "POST", "/people", {"name": "one-too-many"}, 201)
     teams[0].append("one-too-many")
     call("plan", meg, "PUT", MONTH, plan, 400)
-    return log_in(people[0])
+    refusal = call("add people", meg, "PUT", FAR_MONTH, plan, 400)
+    assert refusal["field"] == f"territories.{territories[0]}.salespeople[901]"
+    return seller, codes[-1]
 
 
 def sale_id(person, product):
@@ -91,11 +103,19 @@ def sell_everything(meg):
         sales = [sale | {"id": sale_id(name, product), "salesperson": name} for name in people]
         assert call("sales", meg, "POST", "/sales", {"sales": sales})["recorded"] == 1_000
 
+    # The last product's sales all come back, and are made again.
+    returns = [{"id": each["id"], "sale": each["id"], "units": MOST} for each in sales]
+    assert call("returns", meg, "POST", "/returns", {"returns": returns})["recorded"] == 1_000
+    again = [each | {"id": each["id"][:-1] + "1"} for each in sales]
+    assert call("sales", meg, "POST", "/sales", {"sales": again})["recorded"] == 1_000
+
 
 server = start("meg")
 try:
     meg = log_in("meg")
-    seller = publish_plan(meg)
+    old_token, unused_code = publish_plan(meg)
+    change = {"old_password": "a long password", "password": "p" * 4_095 + "q"}
+    seller = call("password", old_token, "POST", "/password", change)["token"]
     own = f"{MONTH}/people/{people[0]}"
     call("show plan", meg, "GET", MONTH)
     many = "&".join(f"sales={n}" for n in range(500))
@@ -128,13 +148,16 @@ try:
     slowest["restart"] = time.monotonic() - began
 
     call("payroll", meg, "GET", f"{MONTH}/payroll", status=401)
+    call("show plan", old_token, "GET", MONTH, status=401)
+    call("join", None, "POST", "/join", {"code": unused_code, "password": "a long password"}, 403)
     mo = log_in("mo")
     assert call("returns", mo, "POST", "/returns", returns)["repeated"] == 1_000
     on_time = 200 * 1_000 * MOST * Decimal("999.98") + 200 * (MOST // 2) * Decimal("0.01")
     late = -1_000 * Decimal("999.98")
     total = call("payroll", mo, "GET", f"{MONTH}/payroll")["total"]
     assert total == {"on_time": on_time, "adjustments": late, "bonus": on_time + late}, total
-    assert len(call("statement", seller, "GET", f"{own}/statement")["products"]) == 200
+    lines = call("statement", seller, "GET", f"{own}/statement")["products"]
+    assert len(lines) == 200 and lines[products[-1]]["sold"] == 2 * MOST
     assert len(call("adjustments", seller, "GET", f"{own}/adjustments")["adjustments"]) == 31
     junk = "A" * 8_000
     call("adjustments", seller, "GET", f"{own}/adjustments?limit=1000&from={junk}", status=400)
