@@ -53,6 +53,6 @@ None.
 - After a reset, a salesperson's own pages for an open month that they had sealed get 409 `hidden_by_reset`. The targets still count.
 - An open month that someone hasn't sealed has no secret, so a manager sees it in their history as they do, with figures of 0.
 - Whoever knows a password can change it, and its owner then needs a reset. Changing it to the same one is accepted, and only ends the earlier tokens.
-- After five wrong old passwords, further tries at changing one are held to one every 30 s, and may get 429.
+- After a few wrong old passwords, further tries at changing one are slowed down, and may get 429. A new password that's too short gets 400 even if the old one is wrong too.
 - A plan has at most 200 products, 100 territories and 1,000 salespeople. Their names are 1 to 64 ASCII letters, digits, dots, dashes or underscores, and don't begin with a dot.
 - Units are whole numbers, up to 100,000,000 for a target, a goal, a single sale, or a person's monthly sales of a product net of returns. A statement's `sold` and `returned` are the full sums, and may be larger. A rate is from 0.01 to 1,000.00, in one currency.

@@ -11,7 +11,7 @@
 - Data saved by the first version, a second server on the same data, a linked folder, and a damaged, shortened or missing data file.
 
 ### For the owner to decide
-README.md or NOTES.md names each of these gaps, so none counts as a bug. Each was tried, and could hurt someone. The worst is first.
+README.md or NOTES.md names each of these gaps, so none counts as a bug. Each was tried, and could hurt someone. The worst is first. Numbers 2, 3, 4 and 9 have since been mended.
 
 1. **A manager can seal for someone, for good.** Meg reset ann, used the code, sealed 100,000,000 and reset her again. Ann's own seal got `already_sealed`, and she couldn't see the target until closing. Her 300 units paid 0.00, where a target of 300 pays 300.00.
 2. **A locked-out manager can come back as a salesperson.** With a code that she'd kept for bo, meg joined after her lock-out, read his pay and sealed his next month. No route lists whose codes she gave out, so the only sure cure is to reset everyone.
@@ -44,7 +44,7 @@ These come from the server library, and aren't counted either.
 - README.md's example, as written. In scenario tests, a code just before and after its week, and a clock that's set back after closing and after settling.
 
 ### For the owner to decide
-These are further gaps that README.md or NOTES.md names, so they aren't bugs either. The worst is first.
+These are further gaps that README.md or NOTES.md names, so they aren't bugs either. The worst is first. Number 1 has since been mended.
 
 1. **A manager who chose someone's password reads their seals.** Meg joined with ann's code, kept a token and gave ann the password. Ann sealed 300, and meg read it while the month was open. Ann has no route for changing her password, and only a manager can reset it.
 2. **An opening run counts adjustments that nobody paid.** Ann's month was settled at 300.00, which is what would have been paid by hand, and a late sale added 50.00. After the opening run her balance was 0.00, and the next run didn't list her. So pay such adjustments by hand too.
