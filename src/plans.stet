@@ -88,12 +88,6 @@ fn add_people(edit state: State, people: Members, month: YearMonth, plan: NewPla
   claim invariants.only_seated(old state, state)
 
   for name, territory in plan.territories {
-    invariant invariants.only_planned(old state, state, month)
-    invariant invariants.only_seated(old state, state)
-    invariant if invariants.seats_match_territories(old state) {
-      invariants.seats_match_territories(state)
-    }
-
     seat_newcomers(edit state, people, month, name, territory.salespeople)
   }
 }
