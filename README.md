@@ -173,7 +173,7 @@ These are only tested:
 These are about one sale or return. That a batch records all of its entries or none is only tested. One bad entry refuses the good ones with it.
 
 **These are proved for every route,** including any that's added later. They're also checked on every write, which saves nothing if a check fails:
-- Only a manager changes a plan or moves a month on, and no month moves back. Once anyone has sealed, a plan's rates, territories, goals and deadline are fixed, and everyone in it keeps their place. People can only be added, at the ends of its lists, and only until closing.
+- Only a manager changes a plan or moves a month on, and no month moves back. Once anyone has sealed or it's closed, a plan's rates, territories, goals and deadline are fixed, and everyone in it keeps their place. People can only be added, at the ends of its lists, and only until closing.
 - While anyone in a month's plan hasn't sealed, it can't be closed before its deadline or its end, whichever is first. Until a month is over, it's never given a new deadline that has already come. But until the first seal, a manager can move the deadline to any time that's still ahead.
 - A target is sealed by its owner's account, once, in time, at the plan's rates. Neither it nor its rates change afterward. That a seal has a target for every product is only tested.
 - A sale or a return is never changed or forgotten, and counts once, in the month of the sale. No more than a sale's units are returned.
