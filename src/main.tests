@@ -17,6 +17,18 @@ fn with_server(scene: fn()) {
   scenarios.run(main, settings: ["MANAGER_NAME=meg", "MANAGER_PASSWORD=meg password"], scene)
 }
 
+fn is_bad(reply: Reply, field: Str) -> Bool {
+  reply.status() == 400 and reply.text_at("field") == field
+}
+
+fn is_forbidden(reply: Reply, error: Str) -> Bool {
+  reply.status() == 403 and reply.text_at("error") == error
+}
+
+fn is_conflict(reply: Reply, error: Str) -> Bool {
+  reply.status() == 409 and reply.text_at("error") == error
+}
+
 fn try_to_log_in(name: Str) -> Reply {
   anonymous().post("/login", "name={name}&password={name}+password", :form)
 }
@@ -35,6 +47,13 @@ fn try_to_invite(manager: TestClient, name: Str) -> Reply {
 
 // Returns the code with which they join.
 fn invite(manager: TestClient, name: Str) -> Text { try_to_invite(manager, name).text_at("code") }
+
+fn try_to_reset(manager: TestClient, name: Str) -> Reply {
+  manager.post("/people/{name}/reset", "")
+}
+
+// Returns their new code.
+fn reset(manager: TestClient, name: Str) -> Text { try_to_reset(manager, name).text_at("code") }
 
 fn join(code: Str, password: Str) -> Reply {
   anonymous().post("/join", json.object().put("code", code).put("password", password).finish())
@@ -60,7 +79,7 @@ test "locking someone out also ends a code that they haven't used" with scenario
   with_server(() => {
     meg = log_in("meg")
     _ = hire(meg, "ann")
-    codes = [meg.post("/people/ann/reset", "").text_at("code"), invite(meg, "bo")]
+    codes = [reset(meg, "ann"), invite(meg, "bo")]
     for name in ["ann", "bo"] { expect meg.delete("/people/{name}").status() == 204 }
     for code in codes { expect join(code, "a new password").status() == 403 }
   })
@@ -79,7 +98,7 @@ test "nor do they get one whose owner has yet to use their code" with scenarios 
   with_server(() => {
     meg = log_in("meg")
     _ = hire(meg, "ann")
-    codes = [meg.post("/people/ann/reset", "").text_at("code"), invite(meg, "bo")]
+    codes = [reset(meg, "ann"), invite(meg, "bo")]
     for name in ["ann", "Bo"] { expect try_to_invite(meg, name).status() == 409 }
     for code in codes { expect join(code, "a new password").status() == 204 }
   })
@@ -92,7 +111,7 @@ test "a leaver is locked out until their account is reset" with scenarios {
     expect meg.delete("/people/ann").status() == 204
     expect ann.post("/logout", "").status() == 401
     expect anonymous().post("/login", "name=ann&password=ann+password", :form).status() == 403
-    expect join(meg.post("/people/ann/reset", "").text_at("code"), "ann password").status() == 204
+    expect join(reset(meg, "ann"), "ann password").status() == 204
     expect log_in("ann").post("/logout", "").status() == 204
     expect meg.delete("/people/meg").status() == 404
   })
@@ -116,7 +135,7 @@ test "whatever has happened to an account, only a reset gives out another code f
     for (action, name) in steps {
       exists = accounts.has(name.account)
       match action {
-        :invite if exists => expect try_to_invite(meg, name.typed).text_at("error") == "taken"
+        :invite if exists => expect is_conflict(try_to_invite(meg, name.typed), "taken")
         :invite => {
           unused_codes[name.account] = invite(meg, name.typed)
           accounts.add(name.account)
@@ -125,7 +144,7 @@ test "whatever has happened to an account, only a reset gives out another code f
           expect join(code, "a new password").status() == 204
         }
         :reset => {
-          reply = meg.post("/people/{name.typed}/reset", "")
+          reply = try_to_reset(meg, name.typed)
           expect reply.status() == if exists { 201 } else { 404 }
           if exists { unused_codes[name.account] = reply.text_at("code") }
         }
@@ -205,8 +224,7 @@ test "a plan has each salesperson once, and goals only for its products" with sc
   with_plan(team => {
     for name in [`"ann"`, `"ANN"`, `"meg"`, `"nobody"`] {
       refusal = team.meg.put(april, plan.replace(`"cy"`, name))
-      expect refusal.status() == 400
-      expect refusal.text_at("field") == "territories.south.salespeople[0]"
+      expect is_bad(refusal, "territories.south.salespeople[0]")
     }
 
     expect team.meg.put(april, plan.replace(`["cy"]`, "[]")).status() == 400
@@ -259,8 +277,8 @@ test "targets are sealed once, and then neither they nor the plan's terms can ch
     with scenarios {
   with_plan(team => {
     expect seal(team.ann, soap: 300, tea: 20).status() == 201
-    expect seal(team.ann, soap: 200).text_at("error") == "already_sealed"
-    expect team.meg.put(april, plan).text_at("error") == "plan_fixed"
+    expect is_conflict(seal(team.ann, soap: 200), "already_sealed")
+    expect is_conflict(team.meg.put(april, plan), "plan_fixed")
     expect team.ann.get("{april}/people/ann/targets").json_at("targets") == `{"soap":300,"tea":20}`
     expect team.meg.get(april).json_at("territories.north.not_sealed") == `["bo"]`
   })
@@ -284,7 +302,7 @@ test "sealing ends when the month begins" with scenarios {
     wait(day * 30 + 14h)  // It's now an hour before April.
     expect seal(log_in("ann"), soap: 300).status() == 201
     wait(1h)
-    expect seal(log_in(team.bo.name), soap: 300).text_at("error") == "too_late"
+    expect is_conflict(seal(log_in(team.bo.name), soap: 300), "too_late")
   })
 }
 
@@ -314,14 +332,14 @@ test "before closing, nobody else sees a sealed target" with scenarios {
     for page in ["targets", "shares", "statement", "adjustments", "what-if/soap"] {
       expect team.bo.get("{april}/people/ann/{page}").status() == 404
       expect team.cy.get("{april}/people/ann/{page}").status() == 404
-      expect team.meg.get("{april}/people/ann/{page}").text_at("error") == "not_closed"
+      expect is_conflict(team.meg.get("{april}/people/ann/{page}"), "not_closed")
     }
 
     for page in ["payroll", "territories", "territories/north"] {
-      expect team.meg.get("{april}/{page}").text_at("error") == "not_closed"
+      expect is_conflict(team.meg.get("{april}/{page}"), "not_closed")
     }
 
-    expect team.bo.get("{april}/people/bo/shares").text_at("error") == "not_closed"
+    expect is_conflict(team.bo.get("{april}/people/bo/shares"), "not_closed")
   })
 }
 
@@ -335,8 +353,7 @@ fn close_april() -> Team {
 
 // Resets someone's account, and signs in with the code in their place.
 fn take_over(manager: TestClient, name: Str) -> TestClient {
-  code = manager.post("/people/{name}/reset", "").text_at("code")
-  expect join(code, "{name} password").status() == 204
+  expect join(reset(manager, name), "{name} password").status() == 204
   log_in(name)
 }
 
@@ -347,10 +364,10 @@ test "resetting an account hides what it has sealed until the month is closed" w
     _ = take_over(team.meg, "ann")
     thief = take_over(team.meg, "ann")
     for page in ["targets", "shares", "statement", "adjustments", "what-if/soap"] {
-      expect thief.get("{april}/people/ann/{page}").text_at("error") == "hidden_by_reset"
+      expect is_conflict(thief.get("{april}/people/ann/{page}"), "hidden_by_reset")
     }
 
-    expect seal(thief, soap: 300).text_at("error") == "already_sealed"
+    expect is_conflict(seal(thief, soap: 300), "already_sealed")
     expect team.cy.get("{april}/people/cy/targets").int_at("targets.soap") == 150
 
     later = close_april()
@@ -373,7 +390,7 @@ test "a reset hides every open month's seal, but not one that's made afterward" 
     expect seal(ann, soap: 300).status() == 201
     expect ann.get("{april}/people/ann/targets").int_at("targets.soap") == 300
     for month in later_months {
-      expect ann.get("{month}/people/ann/targets").text_at("error") == "hidden_by_reset"
+      expect is_conflict(ann.get("{month}/people/ann/targets"), "hidden_by_reset")
     }
   })
 }
@@ -385,16 +402,14 @@ test "after a reset, repeating a seal's idempotency key doesn't confirm a guess"
     }
 
     thief = take_over(team.meg, "ann").with_header("idempotency-key", "april")
-    for guess in [200, 300] {
-      expect seal(thief, guess).text_at("error") == "already_sealed"
-    }
+    for guess in [200, 300] { expect is_conflict(seal(thief, guess), "already_sealed") }
   })
 }
 
 test "a seal that races a reset is refused or hidden" with scenarios {
   with_plan(team => {
     replies = simulate(only: [], () => tasks.map_index(2, i => {
-      if i == 0 { seal(team.ann, soap: 300) } else { team.meg.post("/people/ann/reset", "") }
+      if i == 0 { seal(team.ann, soap: 300) } else { try_to_reset(team.meg, "ann") }
     }))
 
     expect join(replies[1].text_at("code"), "ann password").status() == 204
@@ -432,7 +447,7 @@ test "closing totals the targets by territory, and shares out what's missing" wi
     expect seal(in_march.cy, soap: 150).status() == 201
     expect in_march.ann.post("{april}/close", "").status() == 403
     team = close_april()
-    expect seal(team.bo, soap: 300).text_at("error") == "too_late"
+    expect is_conflict(seal(team.bo, soap: 300), "too_late")
 
     // South's spare soap doesn't make up for the north, and nor does the north's spare tea.
     totals = team.meg.get("{april}/territories")
@@ -481,7 +496,7 @@ test "a closed month can't be reopened by a new plan, even if nobody sealed" wit
   with_plan(_ => {
     team = close_april()
     expect team.meg.post("{april}/close", "").status() == 204
-    expect team.meg.put(april, plan).text_at("error") == "plan_fixed"
+    expect is_conflict(team.meg.put(april, plan), "plan_fixed")
     expect team.ann.get(april).text_at("phase") == "closed"
   })
 }
@@ -516,14 +531,10 @@ fn close_june_at(when: Str) -> Reply {
   meg.post("{june}/close", "")
 }
 
-fn is_too_early(reply: Reply) -> Bool {
-  reply.status() == 409 and reply.text_at("error") == "too_early"
-}
-
 test "a month can't be closed ahead of its deadline until everyone has sealed" with scenarios {
   with_june(soap_plan, team => {
     expect seal_june(team.ann).status() == 201
-    expect is_too_early(team.meg.post("{june}/close", ""))
+    expect is_conflict(team.meg.post("{june}/close", ""), "too_early")
     expect team.meg.get(june).text_at("phase") == "open"
     expect seal_june(team.bo).status() == 201
     for _ in 0..2 { expect team.meg.post("{june}/close", "").status() == 204 }
@@ -548,7 +559,7 @@ test "someone who doesn't seal keeps it open until then, even if locked out" wit
   with_june(soap_plan, team => {
     expect seal_june(team.ann).status() == 201
     if has_left { expect team.meg.delete("/people/bo").status() == 204 }
-    expect is_too_early(close_june_at("2027-05-31 23:59:59"))
+    expect is_conflict(close_june_at("2027-05-31 23:59:59"), "too_early")
     expect close_june_at("2027-06-01 00:00:00").status() == 204
   })
 }
@@ -557,9 +568,9 @@ test "closing waits for every territory, and counts only that month's seals" wit
   with_plan(team => {
     expect team.meg.put(may, plan).status() == 200
     for person in [team.ann, team.bo, team.cy] {
-      expect is_too_early(team.meg.post("{april}/close", ""))
+      expect is_conflict(team.meg.post("{april}/close", ""), "too_early")
       expect seal(person, soap: 1, month: may).status() == 201
-      expect is_too_early(team.meg.post("{april}/close", ""))
+      expect is_conflict(team.meg.post("{april}/close", ""), "too_early")
       expect seal(person, soap: 1).status() == 201
     }
 
@@ -569,7 +580,7 @@ test "closing waits for every territory, and counts only that month's seals" wit
 
 test "a month that's over can be closed, however far off its deadline is" with scenarios {
   with_june(sealed_by("2100-01-01", soap_plan), _ => {
-    expect is_too_early(close_june_at("2027-06-30 23:59:59"))
+    expect is_conflict(close_june_at("2027-06-30 23:59:59"), "too_early")
     expect close_june_at("2027-07-01 00:00:00").status() == 204
   })
 }
@@ -615,7 +626,7 @@ test "someone who was left out can be added after others have sealed" with scena
     expect ann.get("{march}/people/ann/targets").int_at("targets.soap") == 300
     expect is_conflict(seal_march(bo, 200), "plan_revised")
     expect seal_march(bo, 200, revision: 2).status() == 201
-    expect is_too_early(meg.post("{march}/close", ""))
+    expect is_conflict(meg.post("{march}/close", ""), "too_early")
     expect seal_march(cy, 100, revision: 2).status() == 201
     expect meg.post("{march}/close", "").status() == 204
 
@@ -803,7 +814,7 @@ test "a deadline that has already come is refused, and doesn't let a month close
     }
 
     expect meg.get(march).int_at("revision") == 1
-    expect is_too_early(meg.post("{march}/close", ""))
+    expect is_conflict(meg.post("{march}/close", ""), "too_early")
     set_clock("2027-01-09 12:00:00")
     expect meg.put(march, noon.replace(":00Z", ":01Z")).status() == 200
 
@@ -919,10 +930,7 @@ fn restart(adding: Str = "", locking_out: Str = "") {
   ])
 }
 
-fn is_locked_out(name: Str) -> Bool {
-  refusal = try_to_log_in(name)
-  refusal.status() == 403 and refusal.text_at("error") == "shut_out"
-}
+fn is_locked_out(name: Str) -> Bool { is_forbidden(try_to_log_in(name), "shut_out") }
 
 test "one start adds a manager and locks out another, whose work stays" with scenarios {
   with_closed_month(team => {
@@ -938,8 +946,8 @@ test "one start adds a manager and locks out another, whose work stays" with sce
     other = log_in("max")
     expect other.get("{april}/payroll").json_at("people.ann.bonus") == "300.00"
     expect statement(team.ann).status() == 200
-    expect other.post("/people/meg/reset", "").status() == 404
-    expect try_to_invite(other, "meg").text_at("error") == "taken"
+    expect try_to_reset(other, "meg").status() == 404
+    expect is_conflict(try_to_invite(other, "meg"), "taken")
     expect other.delete("/people/max").status() == 404
   })
 }
@@ -973,15 +981,7 @@ test "a start that's to lock out someone who isn't a manager fails, and changes 
   })
 }
 
-// Returns their new code.
-fn reset(manager: TestClient, name: Str) -> Text {
-  manager.post("/people/{name}/reset", "").text_at("code")
-}
-
-fn is_ended(code: Str) -> Bool {
-  refusal = join(code, "a thief's password")
-  refusal.status() == 403 and refusal.text_at("error") == "bad_code"
-}
+fn is_ended(code: Str) -> Bool { is_forbidden(join(code, "a thief's password"), "bad_code") }
 
 fn own_pay(person: TestClient) -> Reply { person.get("/people/{person.name}/pay") }
 
@@ -1043,7 +1043,7 @@ test "changing a password shuts out a manager who knew it, and isn't a reset" wi
     expect seal_march(ann, 300).status() == 201
     targets = "{march}/people/ann/targets"
     wrong = change_password(ann, "a wrong password", "a new password")
-    expect wrong.status() == 403 and wrong.text_at("error") == "bad_password"
+    expect is_forbidden(wrong, "bad_password")
     expect change_password(ann, "ann password", "short").status() == 400
     for token in [kept_by_meg, ann, log_in("ann")] { expect token.get(targets).status() == 200 }
 
@@ -1121,7 +1121,7 @@ test "a change of password that races a reset doesn't outlast it" with scenarios
     meg = log_in("meg")
     ann = hire(meg, "ann")
     replies = simulate(only: [], () => tasks.map_index(2, i => {
-      if i == 0 { return meg.post("/people/ann/reset", "") }
+      if i == 0 { return try_to_reset(meg, "ann") }
       change_password(ann, "ann password", "a new password")
     }))
 
@@ -1231,9 +1231,9 @@ test "a return comes off its sale once, and can't exceed it" with scenarios {
     expect sell(team.meg, [sale("s1", 100), sale("s2", 200)]).status() == 200
     expect give_back(team.meg, "r1", "s1", 60).body == `{"recorded":1,"repeated":0}`
     expect give_back(team.meg, "r1", "s1", 60).body == `{"recorded":0,"repeated":1}`
-    expect give_back(team.meg, "r1", "s2", 60).text_at("error") == "id_reused"
-    expect give_back(team.meg, "r2", "s1", 41).text_at("error") == "too_many_units"
-    expect give_back(team.meg, "r2", "s3", 1).text_at("error") == "unknown_sale"
+    expect is_conflict(give_back(team.meg, "r1", "s2", 60), "id_reused")
+    expect is_conflict(give_back(team.meg, "r2", "s1", 41), "too_many_units")
+    expect is_conflict(give_back(team.meg, "r2", "s3", 1), "unknown_sale")
     expect give_back(team.ann, "r2", "s1", 40).status() == 403
     expect give_back(team.meg, "r2", "s1", 40).status() == 200
 
@@ -1303,7 +1303,7 @@ test "a day without stock is one of as many as its month has" with scenarios {
 
 test "only a manager reports a shortage, in a closed month's plan" with scenarios {
   with_plan(in_march => {
-    expect in_march.meg.put(shortage(5), "").text_at("error") == "not_closed"
+    expect is_conflict(in_march.meg.put(shortage(5), ""), "not_closed")
     team = close_april()
     expect team.ann.put(shortage(5), "").status() == 403
     for path in [
@@ -1337,8 +1337,8 @@ test "a sale or a shortage may be dated tomorrow, but no later" with scenarios {
     batch = [june_sale("s1", 100, date: 11), june_sale("s2", 200, date: 12)]
     set_clock("2027-06-10 23:59:59")
     refusal = sell(team.meg, batch)
-    expect is_too_early(refusal) and refusal.text_at("field") == "sales[1].date"
-    expect is_too_early(team.meg.put(june_shortage(12), ""))
+    expect is_conflict(refusal, "too_early") and refusal.text_at("field") == "sales[1].date"
+    expect is_conflict(team.meg.put(june_shortage(12), ""), "too_early")
     expect team.meg.put(june_shortage(11), "").status() == 204
     expect team.ann.get(earned).int_at("products.soap.sold") == 0
     expect team.ann.get(earned).int_at("products.soap.reduced_target") == 290
@@ -1364,9 +1364,8 @@ test "any other refusal of a sale or a shortage comes before the one for its dat
     }
 
     expect team.meg.put("/months/2027-07", soap_plan).status() == 200
-    expect sell(team.meg, [early.replace("-06-", "-07-")]).text_at("error") == "not_closed"
-    expect team.meg.put(june_shortage(20).replace("-06-", "-07-"), "").text_at("error")
-      == "not_closed"
+    expect is_conflict(sell(team.meg, [early.replace("-06-", "-07-")]), "not_closed")
+    expect is_conflict(team.meg.put(june_shortage(20).replace("-06-", "-07-"), ""), "not_closed")
     expect team.meg.put(june_shortage(20).replace("soap", "tea"), "").status() == 404
   })
 }
@@ -1385,7 +1384,7 @@ test "what's already recorded for a later day can be repeated, returned or withd
     expect give_back(team.meg, "r1", "s1", 10).int_at("recorded") == 1
     expect team.meg.put(june_shortage(20), "").status() == 204
     for _ in 0..2 { expect team.meg.delete(june_shortage(20)).status() == 204 }
-    expect is_too_early(team.meg.put(june_shortage(20), ""))
+    expect is_conflict(team.meg.put(june_shortage(20), ""), "too_early")
   })
 }
 
@@ -1405,10 +1404,10 @@ fn adjustments(person: TestClient, query: Str = "") -> Reply {
 
 test "a month is settled only when it's closed and over" with scenarios {
   with_plan(team => {
-    expect team.meg.post("{april}/settle", "").text_at("error") == "not_closed"
+    expect is_conflict(team.meg.post("{april}/settle", ""), "not_closed")
     meg = close_april().meg
     set_clock("2027-04-30 23:00:00")
-    expect meg.post("{april}/settle", "").text_at("error") == "too_early"
+    expect is_conflict(meg.post("{april}/settle", ""), "too_early")
     wait(1h)
     expect log_in("ann").post("{april}/settle", "").status() == 403
     for step in ["settle", "close"] { expect meg.post("{april}/{step}", "").status() == 204 }
@@ -1459,8 +1458,6 @@ test "late sales and shortages are adjustments too, listed in order" with scenar
   })
 }
 
-fn is_bad_from(reply: Reply) -> Bool { reply.status() == 400 and reply.text_at("field") == "from" }
-
 test "a mistyped `from` is refused, and doesn't list adjustments again" with scenarios {
   with_closed_month(team => {
     expect sell(team.meg, [sale("s1", 300)]).status() == 200
@@ -1480,7 +1477,7 @@ test "a mistyped `from` is refused, and doesn't list adjustments again" with sce
     }
 
     for from in [next[..next.size - 1], "junk"] {
-      expect is_bad_from(adjustments(team.ann, "?limit=2&from={from}"))
+      expect is_bad(adjustments(team.ann, "?limit=2&from={from}"), "from")
     }
 
     expect adjustments(team.ann, "?limit=2&from=").body == first.body
@@ -1547,7 +1544,7 @@ test "a list goes on from just the places that its own pages gave" (typos: [Typo
         } else if listing.cursors.find(from) is some(at) {
           expect sale_ids_in(page) == listing.sale_ids[at + 1..]
         } else {
-          expect is_bad_from(page)
+          expect is_bad(page, "from")
         }
       }
     }
@@ -1992,10 +1989,6 @@ fn run_ids(page: Reply) -> List<Text> {
   List.filled_by(page.int_at("runs.size"), at => page.text_at("runs.{at}.id"))
 }
 
-fn is_conflict(reply: Reply, code: Str) -> Bool {
-  reply.status() == 409 and reply.text_at("error") == code
-}
-
 test "a run is recorded once, and only for the total that was approved" with scenarios {
   with_april_to_pay(team => {
     next = team.meg.get("/next-pay-run")
@@ -2126,10 +2119,6 @@ test "a salesperson sees only their own part in the runs" with scenarios {
       expect meg.get("/people/{name}/pay").body == `{"balance":0.00,"runs":[]}`
     }
   })
-}
-
-fn is_bad(reply: Reply, field: Str) -> Bool {
-  reply.status() == 400 and reply.text_at("field") == field
 }
 
 test "a bad percent, total or id records no run" with scenarios {
@@ -2496,7 +2485,7 @@ test "no page is sent to a caller whose session ends while they ask for it" with
 
       seen = read_across(reader, path, () => match end {
         :log_out => expect reader.post("/logout", "").status() == 204
-        :reset => expect team.meg.post("/people/{name}/reset", "").status() == 201
+        :reset => expect try_to_reset(team.meg, name).status() == 201
         :lock_out => expect team.meg.delete("/people/{name}").status() == 204
         :new_password => _ = with_new_password(reader)
       })
@@ -2663,7 +2652,7 @@ fn set_up_customer(name: Str) -> Customer {
 
   // The tests copy these, so they're about someone whose session isn't needed.
   _ = with_new_password(hire(meg, "{name}-temp"))
-  expect meg.post("/people/{name}-temp/reset", "").status() == 201
+  expect try_to_reset(meg, "{name}-temp").status() == 201
   expect meg.delete("/people/{name}-temp").status() == 204
 
   spare = log_in(name)
