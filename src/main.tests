@@ -165,9 +165,14 @@ test "of two hires with one name at once, one gets the account" with scenarios {
   })
 }
 
-const february = "/months/2027-02"
-const april = "/months/2027-04"
-const may = "/months/2027-05"
+// A month is always given in this form.
+const january = "2027-01"
+const february = "2027-02"
+const march = "2027-03"
+const april = "2027-04"
+const may = "2027-05"
+const june = "2027-06"
+const july = "2027-07"
 
 const plan = `
   {
@@ -186,6 +191,14 @@ fn sealed_by(date: Str, usual_plan: Str = plan) -> Text {
   usual_plan.replace(`"products"`, "\"seal_by\": \"{date}T00:00:00Z\", \"products\"")
 }
 
+fn publish(by: TestClient, month: Str, new_plan: Str) -> Reply {
+  by.put("/months/{month}", new_plan)
+}
+
+fn read_plan(by: TestClient, month: Str) -> Reply { by.get("/months/{month}") }
+fn close(by: TestClient, month: Str) -> Reply { by.post("/months/{month}/close", "") }
+fn settle(by: TestClient, month: Str) -> Reply { by.post("/months/{month}/settle", "") }
+
 // Meg is the manager, and the others sell.
 data Team { meg: TestClient, ann: TestClient, bo: TestClient, cy: TestClient }
 
@@ -200,7 +213,7 @@ fn hire_team() -> Team {
 
 fn publish_plan() -> Team {
   team = hire_team()
-  expect team.meg.put(april, plan).status() == 200
+  expect publish(team.meg, april, plan).status() == 200
   team
 }
 
@@ -208,46 +221,46 @@ fn with_plan(scene: fn(Team)) { with_server(() => scene(publish_plan())) }
 
 test "a manager publishes rates, but only ones that reward honesty" with scenarios {
   with_plan(team => {
-    expect anonymous().put(april, plan).status() == 401
-    expect team.ann.put(april, plan).status() == 403
-    expect team.ann.get(april).json_at("products.soap.target") == "1.00"
+    expect publish(anonymous(), april, plan).status() == 401
+    expect publish(team.ann, april, plan).status() == 403
+    expect read_plan(team.ann, april).json_at("products.soap.target") == "1.00"
     for rate in ["0.50", "0.20", "1.50", "2", "1.005"] {
-      expect team.meg.put(april, plan.replace("1.00", rate)).status() == 400
+      expect publish(team.meg, april, plan.replace("1.00", rate)).status() == 400
     }
 
-    expect team.meg.put(april, plan.replace("soap", "a/b")).status() == 400
-    expect team.meg.put("/months/2027-13", plan).status() == 404
+    expect publish(team.meg, april, plan.replace("soap", "a/b")).status() == 400
+    expect publish(team.meg, "2027-13", plan).status() == 404
   })
 }
 
 test "a plan has each salesperson once, and goals only for its products" with scenarios {
   with_plan(team => {
     for name in [`"ann"`, `"ANN"`, `"meg"`, `"nobody"`] {
-      refusal = team.meg.put(april, plan.replace(`"cy"`, name))
+      refusal = publish(team.meg, april, plan.replace(`"cy"`, name))
       expect is_bad(refusal, "territories.south.salespeople[0]")
     }
 
-    expect team.meg.put(april, plan.replace(`["cy"]`, "[]")).status() == 400
-    expect team.meg.put(april, plan.replace(`"tea": 50`, `"rice": 50`)).status() == 400
-    expect team.meg.get(april).int_at("revision") == 1
+    expect publish(team.meg, april, plan.replace(`["cy"]`, "[]")).status() == 400
+    expect publish(team.meg, april, plan.replace(`"tea": 50`, `"rice": 50`)).status() == 400
+    expect read_plan(team.meg, april).int_at("revision") == 1
   })
 }
 
 test "a revised plan replaces the old one, and a salesperson sees their own part" with scenarios {
   with_plan(team => {
-    expect team.cy.get(april).json_at("territories")
+    expect read_plan(team.cy, april).json_at("territories")
       == `{"south":{"salespeople":["cy"],"not_sealed":["cy"],"goals":{"soap":100}}}`
-    expect team.cy.get(april).text_at("seal_by") == "2027-04-01T00:00:00.000Z"
+    expect read_plan(team.cy, april).text_at("seal_by") == "2027-04-01T00:00:00.000Z"
 
     _ = hire(team.meg, "di")
-    expect team.meg.put(april, plan.replace("cy", "di")).int_at("revision") == 2
-    expect team.cy.get(april).status() == 404
+    expect publish(team.meg, april, plan.replace("cy", "di")).int_at("revision") == 2
+    expect read_plan(team.cy, april).status() == 404
   })
 }
 
 test "a preview shows what a target would pay, beside the most that any would" with scenarios {
   with_plan(team => {
-    preview = "{april}/preview/soap?target=300"
+    preview = "/months/{april}/preview/soap?target=300"
     expect team.ann.get(preview).int_at("outcomes.size") == 7
     expect team.ann.get("{preview}&sales=250&sales=400").json_at("outcomes")
       == `[{"sales":250,"bonus":225.00,"best_bonus":250.00},`
@@ -256,7 +269,7 @@ test "a preview shows what a target would pay, beside the most that any would" w
     short = team.ann.get("{preview}&sales=250&days_without_stock=3")
     expect short.int_at("reduced_target") == 270 and short.json_at("outcomes.0.bonus") == "240.00"
     expect team.ann.get("{preview}&days_without_stock=31").status() == 400
-    expect team.ann.get("{april}/preview/rice?target=1").status() == 404
+    expect team.ann.get("/months/{april}/preview/rice?target=1").status() == 404
     expect hire(team.meg, "di").get(preview).status() == 404
   })
 }
@@ -270,7 +283,7 @@ fn seal(
 ) -> Reply {
   targets = json.object().put("soap", soap).put("tea", tea)
   choice = json.object().put("revision", revision).object("targets", targets).finish()
-  person.put("{month}/people/{person.name}/targets", choice)
+  person.put("/months/{month}/people/{person.name}/targets", choice)
 }
 
 test "targets are sealed once, and then neither they nor the plan's terms can change"
@@ -278,15 +291,16 @@ test "targets are sealed once, and then neither they nor the plan's terms can ch
   with_plan(team => {
     expect seal(team.ann, soap: 300, tea: 20).status() == 201
     expect is_conflict(seal(team.ann, soap: 200), "already_sealed")
-    expect is_conflict(team.meg.put(april, plan), "plan_fixed")
-    expect team.ann.get("{april}/people/ann/targets").json_at("targets") == `{"soap":300,"tea":20}`
-    expect team.meg.get(april).json_at("territories.north.not_sealed") == `["bo"]`
+    expect is_conflict(publish(team.meg, april, plan), "plan_fixed")
+    expect team.ann.get("/months/{april}/people/ann/targets").json_at("targets")
+      == `{"soap":300,"tea":20}`
+    expect read_plan(team.meg, april).json_at("territories.north.not_sealed") == `["bo"]`
   })
 }
 
 test "a seal has to be one's own, and cover just the plan's products" with scenarios {
   with_plan(team => {
-    path = "{april}/people/ann/targets"
+    path = "/months/{april}/people/ann/targets"
     choice = `{"revision":1,"targets":{"soap":1,"tea":2}}`
     for other in [team.bo, team.meg] { expect other.put(path, choice).status() == 404 }
     for wrong in ["", `,"rice":2`, `,"tea":-1`, `,"tea":100000001`, `,"tea":2,"rice":2`] {
@@ -310,7 +324,7 @@ test "when a seal races a revision, nobody seals under rates they didn't see" wi
   with_plan(team => {
     statuses = simulate(only: [], () => tasks.map_index(3, i => {
       reply = if i == 0 {
-        team.meg.put(april, plan.replace("1.00", "0.60"))
+        publish(team.meg, april, plan.replace("1.00", "0.60"))
       } else {
         seal(team.ann, soap: i)
       }
@@ -326,20 +340,20 @@ test "before closing, nobody else sees a sealed target" with scenarios {
   with_plan(team => {
     expect seal(team.ann, soap: 31_337_123).status() == 201
     for outsider in [team.meg, team.bo, team.cy] {
-      expect not outsider.get(april).contains("31337123")
+      expect not read_plan(outsider, april).contains("31337123")
     }
 
     for page in ["targets", "shares", "statement", "adjustments", "what-if/soap"] {
-      expect team.bo.get("{april}/people/ann/{page}").status() == 404
-      expect team.cy.get("{april}/people/ann/{page}").status() == 404
-      expect is_conflict(team.meg.get("{april}/people/ann/{page}"), "not_closed")
+      expect team.bo.get("/months/{april}/people/ann/{page}").status() == 404
+      expect team.cy.get("/months/{april}/people/ann/{page}").status() == 404
+      expect is_conflict(team.meg.get("/months/{april}/people/ann/{page}"), "not_closed")
     }
 
     for page in ["payroll", "territories", "territories/north"] {
-      expect is_conflict(team.meg.get("{april}/{page}"), "not_closed")
+      expect is_conflict(team.meg.get("/months/{april}/{page}"), "not_closed")
     }
 
-    expect is_conflict(team.bo.get("{april}/people/bo/shares"), "not_closed")
+    expect is_conflict(team.bo.get("/months/{april}/people/bo/shares"), "not_closed")
   })
 }
 
@@ -347,7 +361,7 @@ test "before closing, nobody else sees a sealed target" with scenarios {
 fn close_april() -> Team {
   set_clock("2027-04-30 09:00:00")
   team = log_in_team()
-  expect team.meg.post("{april}/close", "").status() == 204
+  expect close(team.meg, april).status() == 204
   team
 }
 
@@ -364,15 +378,15 @@ test "resetting an account hides what it has sealed until the month is closed" w
     _ = take_over(team.meg, "ann")
     thief = take_over(team.meg, "ann")
     for page in ["targets", "shares", "statement", "adjustments", "what-if/soap"] {
-      expect is_conflict(thief.get("{april}/people/ann/{page}"), "hidden_by_reset")
+      expect is_conflict(thief.get("/months/{april}/people/ann/{page}"), "hidden_by_reset")
     }
 
     expect is_conflict(seal(thief, soap: 300), "already_sealed")
-    expect team.cy.get("{april}/people/cy/targets").int_at("targets.soap") == 150
+    expect team.cy.get("/months/{april}/people/cy/targets").int_at("targets.soap") == 150
 
     later = close_april()
     for reader in [later.ann, later.meg] {
-      expect reader.get("{april}/people/ann/targets").int_at("targets.soap") == 300
+      expect reader.get("/months/{april}/people/ann/targets").int_at("targets.soap") == 300
     }
   })
 }
@@ -380,17 +394,17 @@ test "resetting an account hides what it has sealed until the month is closed" w
 test "a reset hides every open month's seal, but not one that's made afterward" with scenarios {
   with_plan(team => {
     choice = `{"revision":1,"targets":{"soap":7,"tea":0}}`
-    later_months = ["/months/2027-05", "/months/2027-06"]
+    later_months = [may, june]
     for month in later_months {
-      expect team.meg.put(month, plan).status() == 200
-      expect team.ann.put("{month}/people/ann/targets", choice).status() == 201
+      expect publish(team.meg, month, plan).status() == 200
+      expect team.ann.put("/months/{month}/people/ann/targets", choice).status() == 201
     }
 
     ann = take_over(team.meg, "ann")
     expect seal(ann, soap: 300).status() == 201
-    expect ann.get("{april}/people/ann/targets").int_at("targets.soap") == 300
+    expect ann.get("/months/{april}/people/ann/targets").int_at("targets.soap") == 300
     for month in later_months {
-      expect is_conflict(ann.get("{month}/people/ann/targets"), "hidden_by_reset")
+      expect is_conflict(ann.get("/months/{month}/people/ann/targets"), "hidden_by_reset")
     }
   })
 }
@@ -413,7 +427,7 @@ test "a seal that races a reset is refused or hidden" with scenarios {
     }))
 
     expect join(replies[1].text_at("code"), "ann password").status() == 204
-    seen = log_in("ann").get("{april}/people/ann/targets")
+    seen = log_in("ann").get("/months/{april}/people/ann/targets")
     expect (replies[0].status(), seen.status()) is (201, 409) | (401, 404)
   })
 }
@@ -433,7 +447,7 @@ fn read_across(reader: TestClient, path: Str, meanwhile: fn()) -> Reply {
 test "a read that began before a reset doesn't see what's sealed after it" with scenarios {
   with_plan(team => {
     thief = take_over(team.meg, "ann")
-    seen = read_across(thief, "{april}/people/ann/targets", () => {
+    seen = read_across(thief, "/months/{april}/people/ann/targets", () => {
       expect seal(take_over(team.meg, "ann"), soap: 31_337).status() == 201
     })
 
@@ -445,30 +459,30 @@ test "closing totals the targets by territory, and shares out what's missing" wi
   with_plan(in_march => {
     expect seal(in_march.ann, soap: 300, tea: 60).status() == 201
     expect seal(in_march.cy, soap: 150).status() == 201
-    expect in_march.ann.post("{april}/close", "").status() == 403
+    expect close(in_march.ann, april).status() == 403
     team = close_april()
     expect is_conflict(seal(team.bo, soap: 300), "too_late")
 
     // South's spare soap doesn't make up for the north, and nor does the north's spare tea.
-    totals = team.meg.get("{april}/territories")
+    totals = team.meg.get("/months/{april}/territories")
     expect totals.json_at("territories.north.soap") == `{"goal":601,"targets":300,"shortfall":301}`
     expect totals.json_at("territories.north.tea") == `{"goal":50,"targets":60,"shortfall":0}`
     expect totals.json_at("territories.south.soap") == `{"goal":100,"targets":150,"shortfall":0}`
 
-    expect team.meg.get("{april}/territories/north").json_at("products.soap.people")
+    expect team.meg.get("/months/{april}/territories/north").json_at("products.soap.people")
       == `{"ann":{"target":300,"share":151},"bo":{"target":0,"share":150}}`
-    expect team.bo.get("{april}/people/bo/shares").json_at("products")
+    expect team.bo.get("/months/{april}/people/bo/shares").json_at("products")
       == `{"soap":{"target":0,"share":150},"tea":{"target":0,"share":0}}`
-    expect team.meg.get("{april}/people/ann/targets").int_at("targets.soap") == 300
-    expect team.bo.get("{april}/people/ann/targets").status() == 404
-    expect team.bo.get("{april}/territories/north").status() == 403
+    expect team.meg.get("/months/{april}/people/ann/targets").int_at("targets.soap") == 300
+    expect team.bo.get("/months/{april}/people/ann/targets").status() == 404
+    expect team.bo.get("/months/{april}/territories/north").status() == 403
   })
 }
 
 test "a territory's total is the sum of all that its people sealed" with scenarios {
   with_plan(team => {
     di = hire(team.meg, "di")
-    expect team.meg.put(april, plan.replace(`"bo"`, `"bo", "di"`)).status() == 200
+    expect publish(team.meg, april, plan.replace(`"bo"`, `"bo", "di"`)).status() == 200
     for (person, soap, tea) in [
       (team.ann, 300, 30),
       (team.bo, 100, 0),
@@ -478,16 +492,16 @@ test "a territory's total is the sum of all that its people sealed" with scenari
       expect seal(person, soap, tea, revision: 2).status() == 201
     }
 
-    expect team.meg.post("{april}/close", "").status() == 204
-    expect team.meg.get("{april}/territories").json_at("territories")
+    expect close(team.meg, april).status() == 204
+    expect team.meg.get("/months/{april}/territories").json_at("territories")
       == `{"north":{"soap":{"goal":601,"targets":500,"shortfall":101},`
         + `"tea":{"goal":50,"targets":51,"shortfall":0}},`
         + `"south":{"soap":{"goal":100,"targets":7,"shortfall":93},`
         + `"tea":{"goal":0,"targets":9,"shortfall":0}}}`
-    expect team.meg.get("{april}/territories/north").json_at("products.soap.people")
+    expect team.meg.get("/months/{april}/territories/north").json_at("products.soap.people")
       == `{"ann":{"target":300,"share":34},"bo":{"target":100,"share":34},`
         + `"di":{"target":100,"share":33}}`
-    expect di.get("{april}/people/di/shares").json_at("products")
+    expect di.get("/months/{april}/people/di/shares").json_at("products")
       == `{"soap":{"target":100,"share":33},"tea":{"target":21,"share":0}}`
   })
 }
@@ -495,13 +509,11 @@ test "a territory's total is the sum of all that its people sealed" with scenari
 test "a closed month can't be reopened by a new plan, even if nobody sealed" with scenarios {
   with_plan(_ => {
     team = close_april()
-    expect team.meg.post("{april}/close", "").status() == 204
-    expect is_conflict(team.meg.put(april, plan), "plan_fixed")
-    expect team.ann.get(april).text_at("phase") == "closed"
+    expect close(team.meg, april).status() == 204
+    expect is_conflict(publish(team.meg, april, plan), "plan_fixed")
+    expect read_plan(team.ann, april).text_at("phase") == "closed"
   })
 }
-
-const june = "/months/2027-06"
 
 const soap_plan = `
   {
@@ -515,29 +527,29 @@ fn with_june(june_plan: Str, scene: fn(Team)) {
   with_server(() => {
     set_clock("2027-01-08 09:00:00")
     team = hire_team()
-    expect team.meg.put(june, june_plan).status() == 200
+    expect publish(team.meg, june, june_plan).status() == 200
     scene(team)
   })
 }
 
 fn seal_june(person: TestClient) -> Reply {
-  person.put("{june}/people/{person.name}/targets", `{"revision":1,"targets":{"soap":300}}`)
+  person.put("/months/{june}/people/{person.name}/targets", `{"revision":1,"targets":{"soap":300}}`)
 }
 
 fn close_june_at(when: Str) -> Reply {
   set_clock(when)
   meg = log_in("meg")
   set_clock(when)  // Logging in took time.
-  meg.post("{june}/close", "")
+  close(meg, june)
 }
 
 test "a month can't be closed ahead of its deadline until everyone has sealed" with scenarios {
   with_june(soap_plan, team => {
     expect seal_june(team.ann).status() == 201
-    expect is_conflict(team.meg.post("{june}/close", ""), "too_early")
-    expect team.meg.get(june).text_at("phase") == "open"
+    expect is_conflict(close(team.meg, june), "too_early")
+    expect read_plan(team.meg, june).text_at("phase") == "open"
     expect seal_june(team.bo).status() == 201
-    for _ in 0..2 { expect team.meg.post("{june}/close", "").status() == 204 }
+    for _ in 0..2 { expect close(team.meg, june).status() == 204 }
   })
 }
 
@@ -545,12 +557,15 @@ test "the last seal is never lost to a closing that races it" with scenarios {
   with_june(soap_plan, team => {
     expect seal_june(team.ann).status() == 201
     statuses = simulate(only: [], () => tasks.map_index(2, i => {
-      reply = if i == 0 { team.meg.post("{june}/close", "") } else { seal_june(team.bo) }
+      reply = if i == 0 { close(team.meg, june) } else { seal_june(team.bo) }
       reply.status()
     }))
 
-    expect (statuses[0], statuses[1], team.meg.get(june).text_at("phase")) is (204, 201, "closed")
-      | (409, 201, "open")
+    expect (statuses[0], statuses[1], read_plan(team.meg, june).text_at("phase")) is (
+      204,
+      201,
+      "closed",
+    ) | (409, 201, "open")
   })
 }
 
@@ -566,15 +581,15 @@ test "someone who doesn't seal keeps it open until then, even if locked out" wit
 
 test "closing waits for every territory, and counts only that month's seals" with scenarios {
   with_plan(team => {
-    expect team.meg.put(may, plan).status() == 200
+    expect publish(team.meg, may, plan).status() == 200
     for person in [team.ann, team.bo, team.cy] {
-      expect is_conflict(team.meg.post("{april}/close", ""), "too_early")
+      expect is_conflict(close(team.meg, april), "too_early")
       expect seal(person, soap: 1, month: may).status() == 201
-      expect is_conflict(team.meg.post("{april}/close", ""), "too_early")
+      expect is_conflict(close(team.meg, april), "too_early")
       expect seal(person, soap: 1).status() == 201
     }
 
-    expect team.meg.post("{april}/close", "").status() == 204
+    expect close(team.meg, april).status() == 204
   })
 }
 
@@ -584,8 +599,6 @@ test "a month that's over can be closed, however far off its deadline is" with s
     expect close_june_at("2027-07-01 00:00:00").status() == 204
   })
 }
-
-const march = "/months/2027-03"
 
 // Soap alone, with these people in the north and a goal of 1,000.
 fn north_plan(names: [Str] = ["ann", "bo"]) -> Text {
@@ -597,7 +610,7 @@ fn with_march(scene: fn(Team)) {
   with_server(() => {
     set_clock("2027-01-09 12:00:00")
     team = hire_team()
-    expect team.meg.put(march, north_plan()).status() == 200
+    expect publish(team.meg, march, north_plan()).status() == 200
     scene(team)
   })
 }
@@ -605,7 +618,7 @@ fn with_march(scene: fn(Team)) {
 fn seal_march(person: TestClient, soap: Int, revision: Int = 1) -> Reply {
   targets = json.object().put("soap", soap)
   choice = json.object().put("revision", revision).object("targets", targets).finish()
-  person.put("{march}/people/{person.name}/targets", choice)
+  person.put("/months/{march}/people/{person.name}/targets", choice)
 }
 
 // Records a sale on March 20, and returns their bonus.
@@ -613,7 +626,7 @@ fn bonus_in_march(name: Str, units: Int) -> Text {
   set_clock("2027-03-20 12:00:00")
   meg = log_in("meg")
   expect sell(meg, [sale("s1", units, name).replace("04-30", "03-20")]).status() == 200
-  meg.get("{march}/people/{name}/statement").json_at("pay.bonus")
+  meg.get("/months/{march}/people/{name}/statement").json_at("pay.bonus")
 }
 
 test "someone who was left out can be added after others have sealed" with scenarios {
@@ -621,23 +634,23 @@ test "someone who was left out can be added after others have sealed" with scena
     Team { meg, ann, bo, cy } = team
     _ = invite(meg, "dee")
     expect seal_march(ann, 300).status() == 201
-    revised = meg.put(march, north_plan(["Ann", "bo", "cy"]))
+    revised = publish(meg, march, north_plan(["Ann", "bo", "cy"]))
     expect revised.status() == 200 and revised.int_at("revision") == 2
-    expect ann.get("{march}/people/ann/targets").int_at("targets.soap") == 300
+    expect ann.get("/months/{march}/people/ann/targets").int_at("targets.soap") == 300
     expect is_conflict(seal_march(bo, 200), "plan_revised")
     expect seal_march(bo, 200, revision: 2).status() == 201
-    expect is_conflict(meg.post("{march}/close", ""), "too_early")
+    expect is_conflict(close(meg, march), "too_early")
     expect seal_march(cy, 100, revision: 2).status() == 201
-    expect meg.post("{march}/close", "").status() == 204
+    expect close(meg, march).status() == 204
 
-    north = meg.get("{march}/territories/north")
+    north = meg.get("/months/{march}/territories/north")
     expect north.int_at("products.soap.total.shortfall") == 400
     expect north.json_at("products.soap.people")
       == `{"ann":{"target":300,"share":134},"bo":{"target":200,"share":133},`
         + `"cy":{"target":100,"share":133}}`
     expect bonus_in_march("cy", 120) == "110.00"
     with_dee = north_plan(["ann", "bo", "cy", "dee"])
-    expect is_conflict(log_in("meg").put(march, with_dee), "plan_fixed")
+    expect is_conflict(publish(log_in("meg"), march, with_dee), "plan_fixed")
   })
 }
 
@@ -655,20 +668,20 @@ test "nothing else about a fixed plan changes, not even the deadline of a newcom
       north_plan(["cy", "ann", "bo"]),
       north_plan(["ann", "cy"]),
     ] {
-      expect is_conflict(team.meg.put(march, revised), "plan_fixed")
+      expect is_conflict(publish(team.meg, march, revised), "plan_fixed")
     }
 
     for name in ["nobody", "bo"] {
-      refusal = team.meg.put(march, north_plan(["ann", "bo", name]))
+      refusal = publish(team.meg, march, north_plan(["ann", "bo", name]))
       expect is_bad(refusal, "territories.north.salespeople[2]")
     }
 
-    expect team.meg.get(march).int_at("revision") == 1
+    expect read_plan(team.meg, march).int_at("revision") == 1
     set_clock("2027-03-02 12:00:00")
     meg = log_in("meg")
-    expect meg.put(march, with_cy).status() == 200
+    expect publish(meg, march, with_cy).status() == 200
     expect is_conflict(seal_march(log_in("cy"), 100, revision: 2), "too_late")
-    expect meg.post("{march}/close", "").status() == 204
+    expect close(meg, march).status() == 204
     expect bonus_in_march("cy", 120) == "60.00"
   })
 }
@@ -679,7 +692,7 @@ test "someone who's added as the month is being closed is refused, or gets to se
     for person in [team.ann, team.bo] { expect seal_march(person, 300).status() == 201 }
     with_cy = north_plan(["ann", "bo", "cy"])
     statuses = simulate(only: [], () => tasks.map_index(2, i => {
-      reply = if i == 0 { meg.post("{march}/close", "") } else { meg.put(march, with_cy) }
+      reply = if i == 0 { close(meg, march) } else { publish(meg, march, with_cy) }
       reply.status()
     }))
 
@@ -694,11 +707,12 @@ test "of two people who are added to one list at once, neither replaces the othe
     _ = invite(meg, "dee")
     expect seal_march(team.ann, 300).status() == 201
     plans = ["cy", "dee"].map(name => north_plan(["ann", "bo", name]))
-    statuses = simulate(only: [], () => tasks.map_index(2, i => meg.put(march, plans[i]).status()))
+    statuses =
+      simulate(only: [], () => tasks.map_index(2, i => publish(meg, march, plans[i]).status()))
     expect (
       statuses[0],
       statuses[1],
-      meg.get(march).text_at("territories.north.salespeople.2"),
+      read_plan(meg, march).text_at("territories.north.salespeople.2"),
     ) is (200, 409, "cy") | (409, 200, "dee")
   })
 }
@@ -755,7 +769,7 @@ test "until closing anyone can be added to a fixed plan and be paid, and nothing
     meg = team.meg
     for name in ["di", "ed", "fay", "gus", "hal"] { _ = invite(meg, name) }
     expect seal(team.ann, soap: 300).status() == 201
-    first = meg.get(april)
+    first = read_plan(meg, april)
     var listed: [List<Text>; 2] = [["ann", "bo"], ["cy"]], number = 1
     for revision in revisions {
       additions: List<Addition> = match revision {
@@ -768,7 +782,7 @@ test "until closing anyone can be added to a fixed plan and be paid, and nothing
       for (area, newcomer) in additions { lists[Int(area)].push(newcomer.name) }
       var body = plan_with(lists)
       if revision is :also(_, change) { body = body.replace(change.from, change.to) }
-      reply = meg.put(april, body)
+      reply = publish(meg, april, body)
       if revision is :also(_, _) | :same {
         expect is_conflict(reply, "plan_fixed")
       } else if bad_addition(listed, lists) is some(field) {
@@ -779,7 +793,7 @@ test "until closing anyone can be added to a fixed plan and be paid, and nothing
         number += 1
       }
 
-      shown = meg.get(april)
+      shown = read_plan(meg, april)
       expect shown.int_at("revision") == number
       for part in ["seal_by", "products", "territories.north.goals", "territories.south.goals"] {
         expect shown.json_at(part) == first.json_at(part)
@@ -793,12 +807,12 @@ test "until closing anyone can be added to a fixed plan and be paid, and nothing
     manager = close_april().meg
     for name in listed[0] + listed[1] {
       expect sell(manager, [sale(name, 300, name)]).status() == 200
-      expect manager.get("{april}/payroll").json_at("people.{name}.bonus")
+      expect manager.get("/months/{april}/payroll").json_at("people.{name}.bonus")
         == if name == "ann" { "300.00" } else { "150.00" }
     }
 
     expect is_conflict(
-      manager.put(april, plan_with([listed[0] + ["hal"], listed[1]])),
+      publish(manager, april, plan_with([listed[0] + ["hal"], listed[1]])),
       "plan_fixed",
     )
   })
@@ -810,48 +824,47 @@ test "a deadline that has already come is refused, and doesn't let a month close
     noon = sealed_by("2027-01-09", north_plan()).replace("T00:", "T12:")
     for revised in [sealed_by("2026-03-01", north_plan()), noon] {
       set_clock("2027-01-09 12:00:00")
-      expect is_bad(meg.put(march, revised), "seal_by")
+      expect is_bad(publish(meg, march, revised), "seal_by")
     }
 
-    expect meg.get(march).int_at("revision") == 1
-    expect is_conflict(meg.post("{march}/close", ""), "too_early")
+    expect read_plan(meg, march).int_at("revision") == 1
+    expect is_conflict(close(meg, march), "too_early")
     set_clock("2027-01-09 12:00:00")
-    expect meg.put(march, noon.replace(":00Z", ":01Z")).status() == 200
+    expect publish(meg, march, noon.replace(":00Z", ":01Z")).status() == 200
 
-    expect is_bad(meg.put(april, sealed_by("2026-04-01", north_plan())), "seal_by")
-    expect meg.get(april).status() == 404
-    expect meg.put("/months/2026-12", north_plan()).status() == 200
+    expect is_bad(publish(meg, april, sealed_by("2026-04-01", north_plan())), "seal_by")
+    expect read_plan(meg, april).status() == 404
+    expect publish(meg, "2026-12", north_plan()).status() == 200
   })
 }
 
 test "a month that has begun needs a deadline of its own, which a revision may keep"
     with scenarios {
   with_march(team => {
-    january = "/months/2027-01"
-    expect is_bad(team.meg.put(january, north_plan()), "seal_by")
-    expect team.meg.put(january, sealed_by("2027-01-15", north_plan())).status() == 200
+    expect is_bad(publish(team.meg, january, north_plan()), "seal_by")
+    expect publish(team.meg, january, sealed_by("2027-01-15", north_plan())).status() == 200
 
     set_clock("2027-01-20 12:00:00")
     revised = north_plan().replace("1.50", "1.60")
-    expect team.meg.put(january, sealed_by("2027-01-15", revised)).status() == 200
+    expect publish(team.meg, january, sealed_by("2027-01-15", revised)).status() == 200
     for moved in [sealed_by("2027-01-16", revised), revised] {
-      expect is_bad(team.meg.put(january, moved), "seal_by")
+      expect is_bad(publish(team.meg, january, moved), "seal_by")
     }
 
     set_clock("2027-01-31 23:59:59")
-    expect is_bad(team.meg.put(january, revised), "seal_by")
+    expect is_bad(publish(team.meg, january, revised), "seal_by")
     set_clock("2027-02-01 00:00:00")
-    expect team.meg.put(january, revised).status() == 200
+    expect publish(team.meg, january, revised).status() == 200
   })
 }
 
 test "a past deadline is refused after a fixed plan, and before a bad name" with scenarios {
   with_march(team => {
     mistyped = sealed_by("2026-03-01", north_plan(["ann", "bo", "nobody"]))
-    expect is_bad(team.meg.put(march, mistyped), "seal_by")
+    expect is_bad(publish(team.meg, march, mistyped), "seal_by")
     expect seal_march(team.ann, 300).status() == 201
     for revised in [mistyped, mistyped.replace("nobody", "cy")] {
-      expect is_conflict(team.meg.put(march, revised), "plan_fixed")
+      expect is_conflict(publish(team.meg, march, revised), "plan_fixed")
     }
   })
 }
@@ -874,7 +887,9 @@ fn sell(by: TestClient, sales: [Text]) -> Reply {
   by.post("/sales", `{"sales":[` + sales.join(",") + "]}")
 }
 
-fn statement(person: TestClient) -> Reply { person.get("{april}/people/{person.name}/statement") }
+fn statement(person: TestClient) -> Reply {
+  person.get("/months/{april}/people/{person.name}/statement")
+}
 
 test "sales earn a bonus for each product, and one that's resent counts once" with scenarios {
   with_closed_month(team => {
@@ -885,8 +900,8 @@ test "sales earn a bonus for each product, and one that's resent counts once" wi
     expect earned.json_at("products.soap.bonus") == "225.00"
     expect earned.json_at("products.tea.bonus") == "9.00"
     expect earned.json_at("pay.bonus") == "234.00"
-    expect team.meg.get("{april}/people/ann/statement").body == earned.body
-    expect team.bo.get("{april}/people/ann/statement").status() == 404
+    expect team.meg.get("/months/{april}/people/ann/statement").body == earned.body
+    expect team.bo.get("/months/{april}/people/ann/statement").status() == 404
   })
 }
 
@@ -938,13 +953,13 @@ test "one start adds a manager and locks out another, whose work stays" with sce
     expect sell(meg, [sale("s1", 300)]).status() == 200
     restart(adding: "max", locking_out: "Meg")
 
-    expect team.meg.get("{april}/payroll").status() == 401
+    expect team.meg.get("/months/{april}/payroll").status() == 401
     expect sell(team.meg, [sale("s2", 1)]).status() == 401
     expect sell(meg, [sale("s1", 300)]).status() == 401
     expect is_locked_out("meg")
 
     other = log_in("max")
-    expect other.get("{april}/payroll").json_at("people.ann.bonus") == "300.00"
+    expect other.get("/months/{april}/payroll").json_at("people.ann.bonus") == "300.00"
     expect statement(team.ann).status() == 200
     expect try_to_reset(other, "meg").status() == 404
     expect is_conflict(try_to_invite(other, "meg"), "taken")
@@ -1041,7 +1056,7 @@ test "changing a password shuts out a manager who knew it, and isn't a reset" wi
     kept_by_meg = take_over(team.meg, "ann")
     ann = log_in("ann")
     expect seal_march(ann, 300).status() == 201
-    targets = "{march}/people/ann/targets"
+    targets = "/months/{march}/people/ann/targets"
     wrong = change_password(ann, "a wrong password", "a new password")
     expect is_forbidden(wrong, "bad_password")
     expect change_password(ann, "ann password", "short").status() == 400
@@ -1279,22 +1294,22 @@ test "a day without stock is one of as many as its month has" with scenarios {
       ("2029-02", 28, 964),
       ("2100-02", 28, 964),
     ]
-    for (name, days, reduced) in cases {
-      month = "/months/{name}"
-      expect team.meg.put(month, plan).status() == 200
-      preview = "{month}/preview/soap?target=1000&days_without_stock="
+    for (month, days, reduced) in cases {
+      expect publish(team.meg, month, plan).status() == 200
+      preview = "/months/{month}/preview/soap?target=1000&days_without_stock="
       expect team.ann.get("{preview}1").int_at("reduced_target") == reduced
       expect team.ann.get("{preview}{days}").int_at("reduced_target") == 0
       expect team.ann.get("{preview}{days + 1}").status() == 400
 
       choice = `{"revision":1,"targets":{"soap":1000,"tea":0}}`
-      expect team.ann.put("{month}/people/ann/targets", choice).status() == 201
-      set_clock("{name}-{days} 09:00:00")
+      expect team.ann.put("/months/{month}/people/ann/targets", choice).status() == 201
+      set_clock("{month}-{days} 09:00:00")
       team = log_in_team()
-      expect team.meg.post("{month}/close", "").status() == 204
+      expect close(team.meg, month).status() == 204
       for date in reverse 1..=days {
-        expect team.meg.put("/shortages/north/soap/{name}-{date.zero_pad(2)}", "").status() == 204
-        left = team.ann.get("{month}/people/ann/statement").int_at("products.soap.reduced_target")
+        expect team.meg.put("/shortages/north/soap/{month}-{date.zero_pad(2)}", "").status() == 204
+        left = team.ann.get("/months/{month}/people/ann/statement")
+          .int_at("products.soap.reduced_target")
         expect left == if date == days { reduced } else { 1000 * (date - 1) / days }
       }
     }
@@ -1333,7 +1348,7 @@ fn june_shortage(date: Int) -> Text { shortage(date).replace("2027-04", "2027-06
 
 test "a sale or a shortage may be dated tomorrow, but no later" with scenarios {
   with_closed_june(team => {
-    earned = "{june}/people/ann/statement"
+    earned = "/months/{june}/people/ann/statement"
     batch = [june_sale("s1", 100, date: 11), june_sale("s2", 200, date: 12)]
     set_clock("2027-06-10 23:59:59")
     refusal = sell(team.meg, batch)
@@ -1363,7 +1378,7 @@ test "any other refusal of a sale or a shortage comes before the one for its dat
       expect reply.status() == status and reply.text_at("field") == "sales[0].{field}"
     }
 
-    expect team.meg.put("/months/2027-07", soap_plan).status() == 200
+    expect publish(team.meg, july, soap_plan).status() == 200
     expect is_conflict(sell(team.meg, [early.replace("-06-", "-07-")]), "not_closed")
     expect is_conflict(team.meg.put(june_shortage(20).replace("-06-", "-07-"), ""), "not_closed")
     expect team.meg.put(june_shortage(20).replace("soap", "tea"), "").status() == 404
@@ -1393,41 +1408,42 @@ fn with_settled_month(scene: fn(Team)) {
   with_closed_month(team => {
     expect sell(team.meg, [sale("s1", 250)]).status() == 200
     set_clock("2027-05-01 09:00:00")
-    expect team.meg.post("{april}/settle", "").status() == 204
+    expect settle(team.meg, april).status() == 204
     scene(team)
   })
 }
 
 fn adjustments(person: TestClient, query: Str = "") -> Reply {
-  person.get("{april}/people/{person.name}/adjustments{query}")
+  person.get("/months/{april}/people/{person.name}/adjustments{query}")
 }
 
 test "a month is settled only when it's closed and over" with scenarios {
   with_plan(team => {
-    expect is_conflict(team.meg.post("{april}/settle", ""), "not_closed")
+    expect is_conflict(settle(team.meg, april), "not_closed")
     meg = close_april().meg
     set_clock("2027-04-30 23:00:00")
-    expect is_conflict(meg.post("{april}/settle", ""), "too_early")
+    expect is_conflict(settle(meg, april), "too_early")
     wait(1h)
-    expect log_in("ann").post("{april}/settle", "").status() == 403
-    for step in ["settle", "close"] { expect meg.post("{april}/{step}", "").status() == 204 }
-    expect meg.get(april).text_at("phase") == "settled"
+    expect settle(log_in("ann"), april).status() == 403
+    expect settle(meg, april).status() == 204
+    expect close(meg, april).status() == 204
+    expect read_plan(meg, april).text_at("phase") == "settled"
   })
 }
 
 test "a late return adjusts its sale's month once, and leaves the next alone" with scenarios {
   with_settled_month(team => {
-    expect team.meg.put(may, sealed_by("2027-05-02")).status() == 200
+    expect publish(team.meg, may, sealed_by("2027-05-02")).status() == 200
     set_clock("2027-05-02 09:00:00")
-    expect team.meg.post("{may}/close", "").status() == 204
+    expect close(team.meg, may).status() == 204
     expect sell(team.meg, [sale("s2", 100).replace("04-30", "05-01")]).status() == 200
 
     for _ in 0..2 { expect give_back(team.meg, "r1", "s1", 20).status() == 200 }
-    expect team.meg.post("{april}/settle", "").status() == 204
+    expect settle(team.meg, april).status() == 204
     pay = `{"on_time":225.00,"adjustments":-30.00,"bonus":195.00}`
     expect statement(team.ann).json_at("pay") == pay
-    expect team.meg.get("{april}/payroll").json_at("people.ann") == pay
-    expect team.meg.get("{may}/payroll").json_at("total.bonus") == "50.00"
+    expect team.meg.get("/months/{april}/payroll").json_at("people.ann") == pay
+    expect team.meg.get("/months/{may}/payroll").json_at("total.bonus") == "50.00"
     expect adjustments(team.ann).int_at("adjustments.size") == 1
     expect adjustments(team.ann).json_at("adjustments.0.cause") == `{"returned":"r1"}`
     expect adjustments(team.ann).json_at("adjustments.0.amount") == "-30.00"
@@ -1452,9 +1468,9 @@ test "late sales and shortages are adjustments too, listed in order" with scenar
     }
 
     expect amounts == ["15.00", "5.00", "-5.00"]
-    expect team.meg.get("{april}/payroll").json_at("total")
+    expect team.meg.get("/months/{april}/payroll").json_at("total")
       == `{"on_time":225.00,"adjustments":20.00,"bonus":245.00}`
-    expect team.ann.get("{april}/payroll").status() == 403
+    expect team.ann.get("/months/{april}/payroll").status() == 403
   })
 }
 
@@ -1462,7 +1478,7 @@ test "a mistyped `from` is refused, and doesn't list adjustments again" with sce
   with_closed_month(team => {
     expect sell(team.meg, [sale("s1", 300)]).status() == 200
     set_clock("2027-05-01 09:00:00")
-    expect team.meg.post("{april}/settle", "").status() == 204
+    expect settle(team.meg, april).status() == 204
     for id in ["r1", "r2", "r3"] { expect give_back(team.meg, id, "s1", 10).status() == 200 }
 
     first = adjustments(team.ann, "?limit=2")
@@ -1481,7 +1497,7 @@ test "a mistyped `from` is refused, and doesn't list adjustments again" with sce
     }
 
     expect adjustments(team.ann, "?limit=2&from=").body == first.body
-    expect team.bo.get("{april}/people/ann/adjustments?from=junk").status() == 404
+    expect team.bo.get("/months/{april}/people/ann/adjustments?from=junk").status() == 404
   })
 }
 
@@ -1521,8 +1537,9 @@ test "a list goes on from just the places that its own pages gave" (typos: [Typo
   set_time_limit(120s)
   with_settled_month(team => {
     meg = team.meg
-    expect meg.put(february, plan).status() == 200
-    for step in ["close", "settle"] { expect meg.post("{february}/{step}", "").status() == 204 }
+    expect publish(meg, february, plan).status() == 200
+    expect close(meg, february).status() == 204
+    expect settle(meg, february).status() == 204
 
     listings = [
       sell_late(meg, "2027-04", "ann", ["a", "b", "c"]),
@@ -1558,7 +1575,7 @@ test "each person is shown what a different target would have paid" with scenari
     expect statement(team.ann).json_at("products.soap.bonus") == "155.00"
     expect statement(team.ann).json_at("products.soap.best_bonus") == "200.00"
 
-    what_if = "{april}/people/ann/what-if/soap"
+    what_if = "/months/{april}/people/ann/what-if/soap"
     expect team.ann.get(what_if).json_at("alternatives.3")
       == `{"target":200,"bonus":200.00,"difference":45.00}`
     expect team.ann.get("{what_if}?target=300&target=0").json_at("alternatives")
@@ -1594,7 +1611,7 @@ test "returns that race each other and the settlement count once" with scenarios
     set_clock("2027-05-01 09:00:00")
     Team { meg, ann, .. } = team
     statuses = simulate(only: [], () => tasks.map_index(3, i => {
-      reply = if i == 0 { meg.post("{april}/settle", "") } else { give_back(meg, "r{i}", "s2", 30) }
+      reply = if i == 0 { settle(meg, april) } else { give_back(meg, "r{i}", "s2", 30) }
       reply.status()
     }))
 
@@ -1663,7 +1680,7 @@ fn send(manager: TestClient, report: Report) -> Reply {
     :refund(id, sale_id, units) => give_back(manager, "r{id}", "s{sale_id}", units)
     :outage(date, is_out) =>
       manager.call(if is_out { "PUT" } else { "DELETE" }, shortage(date + 1), "")
-    :settlement => manager.post("{april}/settle", "")
+    :settlement => settle(manager, april)
   }
 }
 
@@ -1750,7 +1767,7 @@ fn play(meg: TestClient, edit company: Company, event: Event) {
       }
     }
     :settlement(period) => {
-      expect meg.post("/months/{period.label}/settle", "").status() == 204
+      expect settle(meg, period.label).status() == 204
       company.settle(period)
     }
     :pay_run(percent) => play_run(meg, edit company, percent)
@@ -1793,34 +1810,34 @@ fn expect_pay(reply: Reply, path: Str, company: Company, places: [Place]) {
 // The statement, the what-if and the preview for one person's product.
 fn expect_line(client: TestClient, earned: Reply, company: Company, place: Place, other: Target) {
   (target, net) = (company.target(place), company.net_sales(place))
-  (month, product) = ("/months/{place.period.label}", place.product.name)
+  (month, product) = (place.period.label, place.product.name)
   expect earned.int_at("products.{product}.reduced_target") == company.reduced(place, target)
   expect cents_at(earned, "products.{product}.bonus") == company.cents(place)
   expect cents_at(earned, "products.{product}.best_bonus") == company.cents_with(place, net)
 
-  what_if = client.get("{month}/people/{client.name}/what-if/{product}?target={other}")
+  what_if = client.get("/months/{month}/people/{client.name}/what-if/{product}?target={other}")
   expect cents_at(what_if, "alternatives.0.bonus") == company.cents_with(place, other)
   expect cents_at(what_if, "alternatives.0.difference")
     == company.cents_with(place, other) - company.cents(place)
 
   trial = "target={target}&sales={net}&days_without_stock={company.days_without_stock(place)}"
-  preview = client.get("{month}/preview/{product}?{trial}")
+  preview = client.get("/months/{month}/preview/{product}?{trial}")
   expect cents_at(preview, "outcomes.0.bonus") == company.cents(place)
 }
 
 fn expect_month(team: Team, company: Company, period: Period, other: Target) {
-  month = "/months/{period.label}"
-  payroll = team.meg.get("{month}/payroll")
+  month = period.label
+  payroll = team.meg.get("/months/{month}/payroll")
   var everyone = List<Place>()
   for person in Person.all {
     client = team.client(person)
     places = Product.all.map(product => Place { period, person, product })
-    earned = client.get("{month}/people/{person.name}/statement")
+    earned = client.get("/months/{month}/people/{person.name}/statement")
     expect_pay(earned, "pay", company, places)
     expect_pay(payroll, "people.{person.name}", company, places)
     for place in places { expect_line(client, earned, company, place, other) }
 
-    listed = client.get("{month}/people/{person.name}/adjustments")
+    listed = client.get("/months/{month}/people/{person.name}/adjustments")
     var cents = 0
     for at in 0..listed.int_at("adjustments.size") {
       cents += cents_at(listed, "adjustments.{at}.amount")
@@ -1831,7 +1848,7 @@ fn expect_month(team: Team, company: Company, period: Period, other: Target) {
   }
 
   expect_pay(payroll, "total", company, everyone)
-  totals = team.meg.get("{month}/territories")
+  totals = team.meg.get("/months/{month}/territories")
   for area in Area.all {
     for product in Product.all {
       places = everyone.filter(place => place.person.area() == area and place.product == product)
@@ -1875,8 +1892,8 @@ fn expect_company(seals: Seals, events: [Event], other: Target) {
   with_plan(team => {
     var company = Company {}
     for period in Period.all {
-      month = "/months/{period.label}"
-      expect team.meg.put(month, plan_for(period)).status() == 200
+      month = period.label
+      expect publish(team.meg, month, plan_for(period)).status() == 200
       for person in Person.all {
         (soap, tea) = seals[Int(period)][Int(person)] else continue
         expect seal(team.client(person), soap, tea, month: month).status() == 201
@@ -1884,7 +1901,7 @@ fn expect_company(seals: Seals, events: [Event], other: Target) {
         company.targets[Place { period, person, product: :tea }] = tea
       }
 
-      expect team.meg.post("{month}/close", "").status() == 204
+      expect close(team.meg, month).status() == 204
     }
 
     for event in events { play(team.meg, edit company, event) }
@@ -1925,38 +1942,34 @@ test "every line of a busy company agrees with the model" with scenarios {
   expect_company([[(101, 83), (97, 59), none], [(61, 107), none, (89, 73)]], events, other: 103)
 }
 
-// Closes a month of 2026, in which each of these people sealed and sold so much soap. A sale's id
-// is like "ann-04".
-fn close_month(meg: TestClient, month: Str, results: [(TestClient, Int, Int)]) {
-  path = "/months/2026-{month}"
+// Closes a past month, in which each of these people sealed and sold so much soap. A sale's id is
+// like "ann-2026-04".
+fn close_with_sales(meg: TestClient, month: Str, results: [(TestClient, Int, Int)]) {
   names = json.encode(results.map(each => copy each.0.name))
-  expect meg.put(path, sealed_by("2100-01-01", soap_plan.replace(`["ann", "bo"]`, names))).status()
+  expect publish(meg, month, sealed_by("2100-01-01", soap_plan.replace(`["ann", "bo"]`, names)))
+      .status()
     == 200
   for (person, target, _) in results {
     choice = `{"revision":1,"targets":{"soap":TARGET}}`.replace("TARGET", "{target}")
-    expect person.put("{path}/people/{person.name}/targets", choice).status() == 201
+    expect person.put("/months/{month}/people/{person.name}/targets", choice).status() == 201
   }
 
-  expect meg.post("{path}/close", "").status() == 204
+  expect close(meg, month).status() == 204
   for (person, _, units) in results {
     sell_in(meg, month, "{person.name}-{month}", units, person.name)
   }
 }
 
 fn sell_in(meg: TestClient, month: Str, id: Str, units: Int, name: Str) {
-  expect sell(meg, [sale(id, units, name).replace("2027-04-30", "2026-{month}-28")]).status() == 200
-}
-
-fn settle_month(meg: TestClient, month: Str) {
-  expect meg.post("/months/2026-{month}/settle", "").status() == 204
+  expect sell(meg, [sale(id, units, name).replace("2027-04-30", "{month}-28")]).status() == 200
 }
 
 // April 2026 is settled, with 300.00 for Ann and 220.00 for Bo.
 fn with_april_to_pay(scene: fn(Team)) {
   with_server(() => {
     team = hire_team()
-    close_month(team.meg, "04", [(team.ann, 300, 300), (team.bo, 200, 240)])
-    settle_month(team.meg, "04")
+    close_with_sales(team.meg, "2026-04", [(team.ann, 300, 300), (team.bo, 200, 240)])
+    expect settle(team.meg, "2026-04").status() == 204
     scene(team)
   })
 }
@@ -1971,7 +1984,7 @@ fn put_run(by: TestClient, id: Str, total: Money, percent: Int? = none) -> Reply
 fn with_return_after_r1(units: Int, scene: fn(Team)) {
   with_april_to_pay(team => {
     expect put_run(team.meg, "r1", 520).status() == 201
-    expect give_back(team.meg, "back", "ann-04", units).status() == 200
+    expect give_back(team.meg, "back", "ann-2026-04", units).status() == 200
     scene(team)
   })
 }
@@ -2008,7 +2021,7 @@ test "a run is recorded once, and only for the total that was approved" with sce
     expect team.meg.get("/pay-runs").body == `{"runs":[` + heading + `}]}`
     expect team.meg.get("/next-pay-run").body == `{"protect_percent":0,"total":0.00,"people":{}}`
 
-    expect give_back(team.meg, "back", "ann-04", 20).status() == 200
+    expect give_back(team.meg, "back", "ann-2026-04", 20).status() == 200
     restart(adding: "max")
     other = log_in("max")
     again = put_run(other, "r1", 520)
@@ -2021,13 +2034,13 @@ test "a run is recorded once, and only for the total that was approved" with sce
 test "a late return is recovered once, from the next month that's settled" with scenarios {
   with_return_after_r1(20, team => {
     Team { meg, ann, bo, .. } = team
-    expect give_back(meg, "back", "ann-04", 20).status() == 200
-    close_month(meg, "05", [(ann, 300, 300)])
+    expect give_back(meg, "back", "ann-2026-04", 20).status() == 200
+    close_with_sales(meg, "2026-05", [(ann, 300, 300)])
     expect ann.get("/people/ann/pay").json_at("balance") == "-30.00"
     expect put_run(meg, "r2", 0).json_at("people")
       == `{"ann":` + payslip(`{}`, `{"2026-04":-30.00}`, 0, 0, 30) + `}`
 
-    settle_month(meg, "05")
+    expect settle(meg, "2026-05").status() == 204
     expect ann.get("/people/ann/pay").json_at("balance") == "270.00"
     expect put_run(meg, "r3", 270).json_at("people.ann")
       == payslip(`{"2026-05":300.00}`, `{}`, 30, 270, 0)
@@ -2041,8 +2054,8 @@ test "a late return is recovered once, from the next month that's settled" with 
 
 test "a run protects part of a new bonus, and carries forward what's still owed" with scenarios {
   with_return_after_r1(140, team => {
-    close_month(team.meg, "05", [(team.ann, 300, 301)])
-    settle_month(team.meg, "05")
+    close_with_sales(team.meg, "2026-05", [(team.ann, 300, 301)])
+    expect settle(team.meg, "2026-05").status() == 204
     cases: List<(Int, Money, Money)> = [
       (0, 90.50, 0),
       (30, 90.50, 0),
@@ -2063,12 +2076,12 @@ test "corrections pay off a debt first, and leave earlier runs as they were" wit
   with_april_to_pay(team => {
     meg = team.meg
     first = put_run(meg, "r1", 520)
-    expect give_back(meg, "back", "ann-04", 20).status() == 200
+    expect give_back(meg, "back", "ann-2026-04", 20).status() == 200
     expect put_run(meg, "r2", 0).json_at("people.ann.owes") == "30.00"
     expect meg.put("/shortages/north/soap/2026-04-07", "").status() == 204
     expect put_run(meg, "r3", 0, percent: 100).json_at("people")
       == `{"ann":` + payslip(`{}`, `{"2026-04":5.00}`, 30, 0, 25) + `}`
-    sell_in(meg, "04", "late", 40, "ann")
+    sell_in(meg, "2026-04", "late", 40, "ann")
     expect put_run(meg, "r4", 10).json_at("people.ann")
       == payslip(`{}`, `{"2026-04":35.00}`, 25, 10, 0)
     expect meg.get("/pay-runs/r1").body == first.body
@@ -2078,14 +2091,14 @@ test "corrections pay off a debt first, and leave earlier runs as they were" wit
 test "a month is new whenever it's settled, and a leaver is still paid" with scenarios {
   with_april_to_pay(team => {
     meg = team.meg
-    expect give_back(meg, "back", "ann-04", 20).status() == 200
+    expect give_back(meg, "back", "ann-2026-04", 20).status() == 200
     expect put_run(meg, "z", 490).json_at("people.ann")
       == payslip(`{"2026-04":270.00}`, `{}`, 0, 270, 0)
 
-    close_month(meg, "03", [(team.ann, 100, 100)])
-    settle_month(meg, "03")
+    close_with_sales(meg, "2026-03", [(team.ann, 100, 100)])
+    expect settle(meg, "2026-03").status() == 204
     expect meg.delete("/people/bo").status() == 204
-    sell_in(meg, "04", "late", 10, "bo")
+    sell_in(meg, "2026-04", "late", 10, "bo")
     run = put_run(meg, "a", 105)
     expect run.json_at("people.ann") == payslip(`{"2026-03":100.00}`, `{}`, 0, 100, 0)
     expect run.json_at("people.bo") == payslip(`{}`, `{"2026-04":5.00}`, 0, 5, 0)
@@ -2158,7 +2171,7 @@ test "a return that races a run is counted by that run or the next" with scenari
   with_april_to_pay(team => {
     meg = team.meg
     replies = simulate(only: [], () => tasks.map_index(2, i => {
-      if i == 0 { put_run(meg, "r1", 520) } else { give_back(meg, "back", "ann-04", 20) }
+      if i == 0 { put_run(meg, "r1", 520) } else { give_back(meg, "back", "ann-2026-04", 20) }
     }))
 
     next = meg.get("/next-pay-run").json_at("people.ann")
@@ -2196,10 +2209,10 @@ test "whatever fails, a run that's retried pays everyone exactly once" with scen
 test "a run that lists nobody still covers the months that are settled" with scenarios {
   with_server(() => {
     Team { meg, ann, .. } = hire_team()
-    close_month(meg, "04", [(ann, 300, 100)])
-    settle_month(meg, "04")
+    close_with_sales(meg, "2026-04", [(ann, 300, 100)])
+    expect settle(meg, "2026-04").status() == 204
     expect put_run(meg, "r1", 0).json_at("people") == `{}`
-    sell_in(meg, "04", "late", 10, "ann")
+    sell_in(meg, "2026-04", "late", 10, "ann")
     expect put_run(meg, "R1", 15).json_at("people.ann")
       == payslip(`{}`, `{"2026-04":15.00}`, 0, 15, 0)
   })
@@ -2209,11 +2222,11 @@ test "returning a huge mistyped sale frees its units" with scenarios {
   with_server(() => {
     Team { meg, ann, .. } = hire_team()
     own = "/months/2026-04/people/ann"
-    close_month(meg, "04", [(ann, 100, 100_000_000)])
-    settle_month(meg, "04")
+    close_with_sales(meg, "2026-04", [(ann, 100, 100_000_000)])
+    expect settle(meg, "2026-04").status() == 204
     expect ann.get("{own}/statement").json_at("pay.on_time") == "50000050.00"
-    expect give_back(meg, "back", "ann-04", 100_000_000).status() == 200
-    sell_in(meg, "04", "real", 100, "ann")
+    expect give_back(meg, "back", "ann-2026-04", 100_000_000).status() == 200
+    sell_in(meg, "2026-04", "real", 100, "ann")
     restart()
 
     earned = ann.get("{own}/statement")
@@ -2227,7 +2240,7 @@ test "returning a huge mistyped sale frees its units" with scenarios {
 
     too_many = sale("more", 99_999_901).replace("2027", "2026")
     expect is_conflict(sell(meg, [too_many]), "too_many_units")
-    sell_in(meg, "04", "more", 99_999_900, "ann")
+    sell_in(meg, "2026-04", "more", 99_999_900, "ann")
     expect ann.get("{own}/statement").json_at("pay.bonus") == "50000050.00"
     expect is_bad(sell(meg, [too_many.replace("99999901", "100000001")]), "sales[0].units")
   })
@@ -2250,13 +2263,13 @@ fn with_history(scene: fn(Team)) {
   with_server(() => {
     team = hire_team()
     meg = team.meg
-    expect meg.put("/months/2026-04", sealed_by("2100-01-01", soap_plan)).status() == 200
+    expect publish(meg, "2026-04", sealed_by("2100-01-01", soap_plan)).status() == 200
     seal_one(team.ann, "2026-04", "soap", 300)
-    expect meg.post("/months/2026-04/close", "").status() == 204
-    sell_in(meg, "04", "ann-04", 280, "ann")
-    sell_in(meg, "04", "bo-04", 40, "bo")
-    close_month(meg, "03", [(team.ann, 100, 120)])
-    for month in ["04", "03"] { settle_month(meg, month) }
+    expect close(meg, "2026-04").status() == 204
+    sell_in(meg, "2026-04", "ann-2026-04", 280, "ann")
+    sell_in(meg, "2026-04", "bo-2026-04", 40, "bo")
+    close_with_sales(meg, "2026-03", [(team.ann, 100, 120)])
+    for month in ["2026-04", "2026-03"] { expect settle(meg, month).status() == 204 }
     scene(team)
   })
 }
@@ -2308,7 +2321,7 @@ test "a history lists someone's months, oldest first, and totals them" with scen
 test "a history follows late reports, but not a pay run or a restart" with scenarios {
   with_history(team => {
     expect team.meg.put("/shortages/north/soap/2026-04-07", "").status() == 204
-    expect give_back(team.meg, "back", "ann-04", 20).status() == 200
+    expect give_back(team.meg, "back", "ann-2026-04", 20).status() == 200
     months = [anns_months()[0], entry("2026-04", "settled", figures(300, 260, 245, 260))]
     page = history_of(months, figures(400, 380, 355, 380))
     expect team.ann.get(anns_soap).body == page
@@ -2322,15 +2335,15 @@ test "a history follows late reports, but not a pay run or a restart" with scena
 test "a history has months that are open or closed too" with scenarios {
   with_history(team => {
     Team { meg, ann, .. } = team
-    expect meg.put("/months/2026-05", plan_for_ann()).status() == 200
+    expect publish(meg, "2026-05", plan_for_ann()).status() == 200
     seal_one(ann, "2026-05", "soap", 250)
     expect ann.get(anns_soap).body == history_of(
       anns_months() + [entry("2026-05", "open", figures(250, 0, 0, 0))],
       figures(650, 400, 380, 400),
     )
 
-    expect meg.post("/months/2026-05/close", "").status() == 204
-    sell_in(meg, "05", "ann-05", 260, "ann")
+    expect close(meg, "2026-05").status() == 204
+    sell_in(meg, "2026-05", "ann-2026-05", 260, "ann")
     for reader in [ann, meg] {
       expect reader.get(anns_soap).body == history_of(
         anns_months() + [entry("2026-05", "closed", figures(250, 260, 255, 260))],
@@ -2344,7 +2357,7 @@ test "a history gives no figures for a month whose seal is kept from its reader"
   with_history(team => {
     meg = team.meg
     total = figures(400, 400, 380, 400)
-    expect meg.put("/months/2026-05", plan_for_ann()).status() == 200
+    expect publish(meg, "2026-05", plan_for_ann()).status() == 200
     for reader in [team.ann, meg] {
       expect reader.get(anns_soap).body
         == history_of(anns_months() + [entry("2026-05", "open", figures(0, 0, 0, 0))], total)
@@ -2356,7 +2369,7 @@ test "a history gives no figures for a month whose seal is kept from its reader"
     thief = take_over(meg, "ann")
     expect thief.get(anns_soap).body == withheld
 
-    expect meg.post("/months/2026-05/close", "").status() == 204
+    expect close(meg, "2026-05").status() == 204
     for reader in [thief, meg] { expect reader.get(anns_soap).int_at("total.target") == 650 }
   })
 }
@@ -2378,9 +2391,9 @@ test "a history has just the months whose plan has that very product" with scena
       `"soap": {"over": 0.50, "target": 1.00, "short": 1.50}`,
       `"tea": {"over": 0.10, "target": 0.40, "short": 2.00}`,
     )
-    expect meg.put("/months/2025-12", tea_plan).status() == 200
+    expect publish(meg, "2025-12", tea_plan).status() == 200
     seal_one(ann, "2025-12", "tea", 50)
-    expect meg.post("/months/2025-12/close", "").status() == 204
+    expect close(meg, "2025-12").status() == 204
     expect sell(meg, [sale("t1", 45, product: "tea").replace("2027-04", "2025-12")]).status() == 200
 
     expect ann.get("/people/ann/history/tea").body
@@ -2414,8 +2427,8 @@ test "a history is only for its owner and managers, and only a salesperson has o
 
 test "a history's totals may pass the limit on one month's units" with scenarios {
   with_history(team => {
-    for month in ["01", "02"] {
-      close_month(team.meg, month, [(team.ann, 100_000_000, 100_000_000)])
+    for month in ["2026-01", "2026-02"] {
+      close_with_sales(team.meg, month, [(team.ann, 100_000_000, 100_000_000)])
     }
 
     page = team.ann.get(anns_soap)
@@ -2428,7 +2441,8 @@ test "a history's totals may pass the limit on one month's units" with scenarios
 test "a history that races a batch of sales shows all of it or none" with scenarios {
   set_time_limit(120s)
   with_history(team => {
-    batch = ["03", "04"].map(month => sale("late-{month}", 20).replace("2027-04", "2026-{month}"))
+    batch =
+      ["2026-03", "2026-04"].map(month => sale("late-{month}", 20).replace("2027-04", "{month}"))
     replies = simulate(only: [], () => tasks.map_index(2, i => {
       if i == 0 { sell(team.meg, batch) } else { team.ann.get(anns_soap) }
     }))
@@ -2452,12 +2466,12 @@ fn all_pages(other_month: Str) -> List<Text> {
 
   for month in [april, other_month] {
     for page in ["", "/payroll", "/territories", "/territories/north", "/preview/soap?target=300"] {
-      paths.push(month + page)
+      paths.push("/months/{month}{page}")
     }
 
     for name in ["ann", "bo", "cy"] {
       for page in ["targets", "shares", "statement", "adjustments", "what-if/soap"] {
-        paths.push("{month}/people/{name}/{page}")
+        paths.push("/months/{month}/people/{name}/{page}")
       }
     }
   }
@@ -2478,7 +2492,7 @@ test "no page is sent to a caller whose session ends while they ask for it" with
   )
 
   with_closed_month(team => {
-    expect team.meg.put(may, plan).status() == 200
+    expect publish(team.meg, may, plan).status() == 200
     for path in all_pages(may) {
       reader = if name == "meg" { log_in(name) } else { take_over(team.meg, name) }
       if reader.get(path).status() == 403 { continue }  // Their role is refused before any read.
@@ -2531,12 +2545,12 @@ fn expect_secret(make_secret: fn(Team, Bool), outsiders: fn(Team) -> List<TestCl
   var by_ann = List<List<Text>>(), by_others = List<List<Text>>()
   for is_first in [true, false] {
     with_plan(team => {
-      expect team.meg.put(february, sealed_by("2030-01-01")).status() == 200
+      expect publish(team.meg, february, sealed_by("2030-01-01")).status() == 200
       for person in [team.ann, team.bo] {
         expect seal(person, soap: 100, month: february).status() == 201
       }
 
-      expect team.meg.post("{february}/close", "").status() == 204
+      expect close(team.meg, february).status() == 204
       expect seal(team.bo, soap: 300).status() == 201
       make_secret(team, is_first)
       by_ann.push(pages_seen([team.ann]))
@@ -2578,7 +2592,7 @@ test "nor on what a run has paid them" with scenarios {
       (units, total) = if is_first { (100, 200_00) } else { (200, 250_00) }
       sold = [sale("s1", units), sale("s2", 100, "bo")].map(each => each.replace("04-30", "02-28"))
       expect sell(team.meg, sold).status() == 200
-      expect team.meg.post("{february}/settle", "").status() == 204
+      expect settle(team.meg, february).status() == 204
       expect put_run(team.meg, "r1", Money.units(total)).status() == 201
     },
     team => [team.bo, team.cy, anonymous()],
@@ -2599,8 +2613,8 @@ test "before closing, no route lets a manager tell two targets apart" with scena
     ann = hire(meg, "ann")
     tiny_plan = `{"products":{"soap":{"over":1,"target":2,"short":3}},`
       + `"territories":{"north":{"salespeople":["ann"],"goals":{"soap":2}}}}`
-    expect meg.put(april, tiny_plan).status() == 200
-    path = "{april}/people/ann/targets"
+    expect publish(meg, april, tiny_plan).status() == 200
+    path = "/months/{april}/people/ann/targets"
     _ = worlds.secretly_either(
       owner: ann,
       outsiders: [meg],
@@ -2610,7 +2624,7 @@ test "before closing, no route lets a manager tell two targets apart" with scena
 
     expect sell(meg, [sale("1", 1)]).status() == 409
     expect give_back(meg, "1", "1", 1).status() == 409
-    expect meg.post("{april}/settle", "").status() == 409
+    expect settle(meg, april).status() == 409
     for method in ["PUT", "DELETE"] { expect meg.call(method, shortage(1), "").status() == 409 }
   }, except: left_out)
 }
@@ -2621,28 +2635,28 @@ fn set_up_customer(name: Str) -> Customer {
   meg = log_in("meg")
   person = hire(meg, name)
   year = if name == access_test.names[0] { 2025 } else { 2026 }
-  month = "/months/{year}-04"
+  month = "{year}-04"
   own_plan =
     `{"products":{"soap":{"over":1,"target":2,"short":3}},"seal_by":"2030-01-01T00:00:00Z",`
       + `"territories":{"north":{"salespeople":["ann"],"goals":{"soap":9}}}}`.replace("ann", name)
-  for path in [month, "/months/{year}-05"] { expect meg.put(path, own_plan).status() == 200 }
+  for planned in [month, "{year}-05"] { expect publish(meg, planned, own_plan).status() == 200 }
 
   // A statement has only figures, so it takes a product with their name to recognize a leak of one.
-  open_month = "/months/{year}-06"
-  expect meg.put(open_month, own_plan.replace("soap", "soap-for-{name}")).status() == 200
-  expect person.get("{open_month}/people/{name}/statement").status() == 200
+  open_month = "{year}-06"
+  expect publish(meg, open_month, own_plan.replace("soap", "soap-for-{name}")).status() == 200
+  expect person.get("/months/{open_month}/people/{name}/statement").status() == 200
 
   choice = `{"revision":1,"targets":{"soap":5}}`
-  expect person.put("{month}/people/{name}/targets", choice).status() == 201
-  expect person.get("{month}/preview/soap?target=5").status() == 200
-  expect meg.post("{month}/close", "").status() == 204
+  expect person.put("/months/{month}/people/{name}/targets", choice).status() == 201
+  expect person.get("/months/{month}/preview/soap?target=5").status() == 200
+  expect close(meg, month).status() == 204
   expect sell(meg, [sale("{name}-sale", 3, name).replace("2027", "{year}")]).status() == 200
   expect meg.put("/shortages/north/soap/{year}-04-05", "").status() == 204
-  expect meg.post("{month}/settle", "").status() == 204
+  expect settle(meg, month).status() == 204
   expect give_back(meg, "{name}-return", "{name}-sale", 1).status() == 200
   expect meg.delete("/shortages/north/soap/{year}-04-05").status() == 204
   for page in ["what-if/soap", "targets", "shares", "adjustments"] {
-    expect person.get("{month}/people/{name}/{page}").status() == 200
+    expect person.get("/months/{month}/people/{name}/{page}").status() == 200
   }
 
   expect sell(meg, [sale("{name}-late", 3, name).replace("2027", "{year}")]).status() == 200
