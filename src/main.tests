@@ -274,14 +274,17 @@ test "a preview shows what a target would pay, beside the most that any would" w
   })
 }
 
+// Sends a target for just the products that are given.
 fn seal(
   person: TestClient,
-  soap: Int,
-  tea: Int = 0,
+  month: Str,
+  soap: Int? = none,
+  tea: Int? = none,
   revision: Int = 1,
-  month: Str = april,
 ) -> Reply {
-  targets = json.object().put("soap", soap).put("tea", tea)
+  var targets = json.object()
+  if soap is some(units) { targets = targets.put("soap", units) }
+  if tea is some(units) { targets = targets.put("tea", units) }
   choice = json.object().put("revision", revision).object("targets", targets).finish()
   person.put("/months/{month}/people/{person.name}/targets", choice)
 }
@@ -289,8 +292,8 @@ fn seal(
 test "targets are sealed once, and then neither they nor the plan's terms can change"
     with scenarios {
   with_plan(team => {
-    expect seal(team.ann, soap: 300, tea: 20).status() == 201
-    expect is_conflict(seal(team.ann, soap: 200), "already_sealed")
+    expect seal(team.ann, april, soap: 300, tea: 20).status() == 201
+    expect is_conflict(seal(team.ann, april, soap: 200, tea: 0), "already_sealed")
     expect is_conflict(publish(team.meg, april, plan), "plan_fixed")
     expect team.ann.get("/months/{april}/people/ann/targets").json_at("targets")
       == `{"soap":300,"tea":20}`
@@ -314,9 +317,9 @@ test "a seal has to be one's own, and cover just the plan's products" with scena
 test "sealing ends when the month begins" with scenarios {
   with_plan(team => {
     wait(day * 30 + 14h)  // It's now an hour before April.
-    expect seal(log_in("ann"), soap: 300).status() == 201
+    expect seal(log_in("ann"), april, soap: 300, tea: 0).status() == 201
     wait(1h)
-    expect is_conflict(seal(log_in(team.bo.name), soap: 300), "too_late")
+    expect is_conflict(seal(log_in(team.bo.name), april, soap: 300, tea: 0), "too_late")
   })
 }
 
@@ -326,7 +329,7 @@ test "when a seal races a revision, nobody seals under rates they didn't see" wi
       reply = if i == 0 {
         publish(team.meg, april, plan.replace("1.00", "0.60"))
       } else {
-        seal(team.ann, soap: i)
+        seal(team.ann, april, soap: i, tea: 0)
       }
 
       reply.status()
@@ -338,7 +341,7 @@ test "when a seal races a revision, nobody seals under rates they didn't see" wi
 
 test "before closing, nobody else sees a sealed target" with scenarios {
   with_plan(team => {
-    expect seal(team.ann, soap: 31_337_123).status() == 201
+    expect seal(team.ann, april, soap: 31_337_123, tea: 0).status() == 201
     for outsider in [team.meg, team.bo, team.cy] {
       expect not read_plan(outsider, april).contains("31337123")
     }
@@ -373,15 +376,15 @@ fn take_over(manager: TestClient, name: Str) -> TestClient {
 
 test "resetting an account hides what it has sealed until the month is closed" with scenarios {
   with_plan(team => {
-    expect seal(team.ann, soap: 300).status() == 201
-    expect seal(team.cy, soap: 150).status() == 201
+    expect seal(team.ann, april, soap: 300, tea: 0).status() == 201
+    expect seal(team.cy, april, soap: 150, tea: 0).status() == 201
     _ = take_over(team.meg, "ann")
     thief = take_over(team.meg, "ann")
     for page in ["targets", "shares", "statement", "adjustments", "what-if/soap"] {
       expect is_conflict(thief.get("/months/{april}/people/ann/{page}"), "hidden_by_reset")
     }
 
-    expect is_conflict(seal(thief, soap: 300), "already_sealed")
+    expect is_conflict(seal(thief, april, soap: 300, tea: 0), "already_sealed")
     expect team.cy.get("/months/{april}/people/cy/targets").int_at("targets.soap") == 150
 
     later = close_april()
@@ -393,15 +396,14 @@ test "resetting an account hides what it has sealed until the month is closed" w
 
 test "a reset hides every open month's seal, but not one that's made afterward" with scenarios {
   with_plan(team => {
-    choice = `{"revision":1,"targets":{"soap":7,"tea":0}}`
     later_months = [may, june]
     for month in later_months {
       expect publish(team.meg, month, plan).status() == 200
-      expect team.ann.put("/months/{month}/people/ann/targets", choice).status() == 201
+      expect seal(team.ann, month, soap: 7, tea: 0).status() == 201
     }
 
     ann = take_over(team.meg, "ann")
-    expect seal(ann, soap: 300).status() == 201
+    expect seal(ann, april, soap: 300, tea: 0).status() == 201
     expect ann.get("/months/{april}/people/ann/targets").int_at("targets.soap") == 300
     for month in later_months {
       expect is_conflict(ann.get("/months/{month}/people/ann/targets"), "hidden_by_reset")
@@ -412,18 +414,22 @@ test "a reset hides every open month's seal, but not one that's made afterward" 
 test "after a reset, repeating a seal's idempotency key doesn't confirm a guess" with scenarios {
   with_plan(team => {
     for _ in 0..2 {
-      expect seal(team.ann.with_header("idempotency-key", "april"), soap: 300).status() == 201
+      expect seal(team.ann.with_header("idempotency-key", "april"), april, soap: 300, tea: 0)
+          .status()
+        == 201
     }
 
     thief = take_over(team.meg, "ann").with_header("idempotency-key", "april")
-    for guess in [200, 300] { expect is_conflict(seal(thief, guess), "already_sealed") }
+    for guess in [200, 300] {
+      expect is_conflict(seal(thief, april, soap: guess, tea: 0), "already_sealed")
+    }
   })
 }
 
 test "a seal that races a reset is refused or hidden" with scenarios {
   with_plan(team => {
     replies = simulate(only: [], () => tasks.map_index(2, i => {
-      if i == 0 { seal(team.ann, soap: 300) } else { try_to_reset(team.meg, "ann") }
+      if i == 0 { seal(team.ann, april, soap: 300, tea: 0) } else { try_to_reset(team.meg, "ann") }
     }))
 
     expect join(replies[1].text_at("code"), "ann password").status() == 204
@@ -448,7 +454,7 @@ test "a read that began before a reset doesn't see what's sealed after it" with 
   with_plan(team => {
     thief = take_over(team.meg, "ann")
     seen = read_across(thief, "/months/{april}/people/ann/targets", () => {
-      expect seal(take_over(team.meg, "ann"), soap: 31_337).status() == 201
+      expect seal(take_over(team.meg, "ann"), april, soap: 31_337, tea: 0).status() == 201
     })
 
     expect seen.status() == 401 and not seen.contains("31337")
@@ -457,11 +463,11 @@ test "a read that began before a reset doesn't see what's sealed after it" with 
 
 test "closing totals the targets by territory, and shares out what's missing" with scenarios {
   with_plan(in_march => {
-    expect seal(in_march.ann, soap: 300, tea: 60).status() == 201
-    expect seal(in_march.cy, soap: 150).status() == 201
+    expect seal(in_march.ann, april, soap: 300, tea: 60).status() == 201
+    expect seal(in_march.cy, april, soap: 150, tea: 0).status() == 201
     expect close(in_march.ann, april).status() == 403
     team = close_april()
-    expect is_conflict(seal(team.bo, soap: 300), "too_late")
+    expect is_conflict(seal(team.bo, april, soap: 300, tea: 0), "too_late")
 
     // South's spare soap doesn't make up for the north, and nor does the north's spare tea.
     totals = team.meg.get("/months/{april}/territories")
@@ -489,7 +495,7 @@ test "a territory's total is the sum of all that its people sealed" with scenari
       (di, 100, 21),
       (team.cy, 7, 9),
     ] {
-      expect seal(person, soap, tea, revision: 2).status() == 201
+      expect seal(person, april, soap, tea, revision: 2).status() == 201
     }
 
     expect close(team.meg, april).status() == 204
@@ -532,10 +538,6 @@ fn with_june(june_plan: Str, scene: fn(Team)) {
   })
 }
 
-fn seal_june(person: TestClient) -> Reply {
-  person.put("/months/{june}/people/{person.name}/targets", `{"revision":1,"targets":{"soap":300}}`)
-}
-
 fn close_june_at(when: Str) -> Reply {
   set_clock(when)
   meg = log_in("meg")
@@ -545,19 +547,19 @@ fn close_june_at(when: Str) -> Reply {
 
 test "a month can't be closed ahead of its deadline until everyone has sealed" with scenarios {
   with_june(soap_plan, team => {
-    expect seal_june(team.ann).status() == 201
+    expect seal(team.ann, june, soap: 300).status() == 201
     expect is_conflict(close(team.meg, june), "too_early")
     expect read_plan(team.meg, june).text_at("phase") == "open"
-    expect seal_june(team.bo).status() == 201
+    expect seal(team.bo, june, soap: 300).status() == 201
     for _ in 0..2 { expect close(team.meg, june).status() == 204 }
   })
 }
 
 test "the last seal is never lost to a closing that races it" with scenarios {
   with_june(soap_plan, team => {
-    expect seal_june(team.ann).status() == 201
+    expect seal(team.ann, june, soap: 300).status() == 201
     statuses = simulate(only: [], () => tasks.map_index(2, i => {
-      reply = if i == 0 { close(team.meg, june) } else { seal_june(team.bo) }
+      reply = if i == 0 { close(team.meg, june) } else { seal(team.bo, june, soap: 300) }
       reply.status()
     }))
 
@@ -572,7 +574,7 @@ test "the last seal is never lost to a closing that races it" with scenarios {
 test "someone who doesn't seal keeps it open until then, even if locked out" with scenarios {
   has_left = each(false, true)
   with_june(soap_plan, team => {
-    expect seal_june(team.ann).status() == 201
+    expect seal(team.ann, june, soap: 300).status() == 201
     if has_left { expect team.meg.delete("/people/bo").status() == 204 }
     expect is_conflict(close_june_at("2027-05-31 23:59:59"), "too_early")
     expect close_june_at("2027-06-01 00:00:00").status() == 204
@@ -584,9 +586,9 @@ test "closing waits for every territory, and counts only that month's seals" wit
     expect publish(team.meg, may, plan).status() == 200
     for person in [team.ann, team.bo, team.cy] {
       expect is_conflict(close(team.meg, april), "too_early")
-      expect seal(person, soap: 1, month: may).status() == 201
+      expect seal(person, may, soap: 1, tea: 0).status() == 201
       expect is_conflict(close(team.meg, april), "too_early")
-      expect seal(person, soap: 1).status() == 201
+      expect seal(person, april, soap: 1, tea: 0).status() == 201
     }
 
     expect close(team.meg, april).status() == 204
@@ -615,12 +617,6 @@ fn with_march(scene: fn(Team)) {
   })
 }
 
-fn seal_march(person: TestClient, soap: Int, revision: Int = 1) -> Reply {
-  targets = json.object().put("soap", soap)
-  choice = json.object().put("revision", revision).object("targets", targets).finish()
-  person.put("/months/{march}/people/{person.name}/targets", choice)
-}
-
 // Records a sale on March 20, and returns their bonus.
 fn bonus_in_march(name: Str, units: Int) -> Text {
   set_clock("2027-03-20 12:00:00")
@@ -633,14 +629,14 @@ test "someone who was left out can be added after others have sealed" with scena
   with_march(team => {
     Team { meg, ann, bo, cy } = team
     _ = invite(meg, "dee")
-    expect seal_march(ann, 300).status() == 201
+    expect seal(ann, march, soap: 300).status() == 201
     revised = publish(meg, march, north_plan(["Ann", "bo", "cy"]))
     expect revised.status() == 200 and revised.int_at("revision") == 2
     expect ann.get("/months/{march}/people/ann/targets").int_at("targets.soap") == 300
-    expect is_conflict(seal_march(bo, 200), "plan_revised")
-    expect seal_march(bo, 200, revision: 2).status() == 201
+    expect is_conflict(seal(bo, march, soap: 200), "plan_revised")
+    expect seal(bo, march, soap: 200, revision: 2).status() == 201
     expect is_conflict(close(meg, march), "too_early")
-    expect seal_march(cy, 100, revision: 2).status() == 201
+    expect seal(cy, march, soap: 100, revision: 2).status() == 201
     expect close(meg, march).status() == 204
 
     north = meg.get("/months/{march}/territories/north")
@@ -656,7 +652,7 @@ test "someone who was left out can be added after others have sealed" with scena
 
 test "nothing else about a fixed plan changes, not even the deadline of a newcomer" with scenarios {
   with_march(team => {
-    expect seal_march(team.ann, 300).status() == 201
+    expect seal(team.ann, march, soap: 300).status() == 201
     with_cy = north_plan(["ann", "bo", "cy"])
     for revised in [
       north_plan(),
@@ -680,7 +676,7 @@ test "nothing else about a fixed plan changes, not even the deadline of a newcom
     set_clock("2027-03-02 12:00:00")
     meg = log_in("meg")
     expect publish(meg, march, with_cy).status() == 200
-    expect is_conflict(seal_march(log_in("cy"), 100, revision: 2), "too_late")
+    expect is_conflict(seal(log_in("cy"), march, soap: 100, revision: 2), "too_late")
     expect close(meg, march).status() == 204
     expect bonus_in_march("cy", 120) == "60.00"
   })
@@ -689,14 +685,14 @@ test "nothing else about a fixed plan changes, not even the deadline of a newcom
 test "someone who's added as the month is being closed is refused, or gets to seal" with scenarios {
   with_march(team => {
     meg = team.meg
-    for person in [team.ann, team.bo] { expect seal_march(person, 300).status() == 201 }
+    for person in [team.ann, team.bo] { expect seal(person, march, soap: 300).status() == 201 }
     with_cy = north_plan(["ann", "bo", "cy"])
     statuses = simulate(only: [], () => tasks.map_index(2, i => {
       reply = if i == 0 { close(meg, march) } else { publish(meg, march, with_cy) }
       reply.status()
     }))
 
-    sealed = seal_march(team.cy, 100, revision: 2)
+    sealed = seal(team.cy, march, soap: 100, revision: 2)
     expect (statuses[0], statuses[1], sealed.status()) is (204, 409, 404) | (409, 200, 201)
   })
 }
@@ -705,7 +701,7 @@ test "of two people who are added to one list at once, neither replaces the othe
   with_march(team => {
     meg = team.meg
     _ = invite(meg, "dee")
-    expect seal_march(team.ann, 300).status() == 201
+    expect seal(team.ann, march, soap: 300).status() == 201
     plans = ["cy", "dee"].map(name => north_plan(["ann", "bo", name]))
     statuses =
       simulate(only: [], () => tasks.map_index(2, i => publish(meg, march, plans[i]).status()))
@@ -768,7 +764,7 @@ test "until closing anyone can be added to a fixed plan and be paid, and nothing
   with_plan(team => {
     meg = team.meg
     for name in ["di", "ed", "fay", "gus", "hal"] { _ = invite(meg, name) }
-    expect seal(team.ann, soap: 300).status() == 201
+    expect seal(team.ann, april, soap: 300, tea: 0).status() == 201
     first = read_plan(meg, april)
     var listed: [List<Text>; 2] = [["ann", "bo"], ["cy"]], number = 1
     for revision in revisions {
@@ -862,7 +858,7 @@ test "a past deadline is refused after a fixed plan, and before a bad name" with
   with_march(team => {
     mistyped = sealed_by("2026-03-01", north_plan(["ann", "bo", "nobody"]))
     expect is_bad(publish(team.meg, march, mistyped), "seal_by")
-    expect seal_march(team.ann, 300).status() == 201
+    expect seal(team.ann, march, soap: 300).status() == 201
     for revised in [mistyped, mistyped.replace("nobody", "cy")] {
       expect is_conflict(publish(team.meg, march, revised), "plan_fixed")
     }
@@ -872,8 +868,8 @@ test "a past deadline is refused after a fixed plan, and before a bad name" with
 // Ann has sealed 300 of soap and 20 of tea, Cy 150 of soap, and Bo nothing.
 fn with_closed_month(scene: fn(Team)) {
   with_plan(team => {
-    expect seal(team.ann, soap: 300, tea: 20).status() == 201
-    expect seal(team.cy, soap: 150).status() == 201
+    expect seal(team.ann, april, soap: 300, tea: 20).status() == 201
+    expect seal(team.cy, april, soap: 150, tea: 0).status() == 201
     scene(close_april())
   })
 }
@@ -1055,7 +1051,7 @@ test "changing a password shuts out a manager who knew it, and isn't a reset" wi
   with_march(team => {
     kept_by_meg = take_over(team.meg, "ann")
     ann = log_in("ann")
-    expect seal_march(ann, 300).status() == 201
+    expect seal(ann, march, soap: 300).status() == 201
     targets = "/months/{march}/people/ann/targets"
     wrong = change_password(ann, "a wrong password", "a new password")
     expect is_forbidden(wrong, "bad_password")
@@ -1301,8 +1297,7 @@ test "a day without stock is one of as many as its month has" with scenarios {
       expect team.ann.get("{preview}{days}").int_at("reduced_target") == 0
       expect team.ann.get("{preview}{days + 1}").status() == 400
 
-      choice = `{"revision":1,"targets":{"soap":1000,"tea":0}}`
-      expect team.ann.put("/months/{month}/people/ann/targets", choice).status() == 201
+      expect seal(team.ann, month, soap: 1000, tea: 0).status() == 201
       set_clock("{month}-{days} 09:00:00")
       team = log_in_team()
       expect close(team.meg, month).status() == 204
@@ -1334,7 +1329,7 @@ test "only a manager reports a shortage, in a closed month's plan" with scenario
 // June was closed as it began, and Ann has sealed 300.
 fn with_closed_june(scene: fn(Team)) {
   with_june(soap_plan, team => {
-    expect seal_june(team.ann).status() == 201
+    expect seal(team.ann, june, soap: 300).status() == 201
     expect close_june_at("2027-06-01 00:00:00").status() == 204
     scene(log_in_team())
   })
@@ -1896,7 +1891,7 @@ fn expect_company(seals: Seals, events: [Event], other: Target) {
       expect publish(team.meg, month, plan_for(period)).status() == 200
       for person in Person.all {
         (soap, tea) = seals[Int(period)][Int(person)] else continue
-        expect seal(team.client(person), soap, tea, month: month).status() == 201
+        expect seal(team.client(person), month, soap, tea).status() == 201
         company.targets[Place { period, person, product: :soap }] = soap
         company.targets[Place { period, person, product: :tea }] = tea
       }
@@ -1949,10 +1944,7 @@ fn close_with_sales(meg: TestClient, month: Str, results: [(TestClient, Int, Int
   expect publish(meg, month, sealed_by("2100-01-01", soap_plan.replace(`["ann", "bo"]`, names)))
       .status()
     == 200
-  for (person, target, _) in results {
-    choice = `{"revision":1,"targets":{"soap":TARGET}}`.replace("TARGET", "{target}")
-    expect person.put("/months/{month}/people/{person.name}/targets", choice).status() == 201
-  }
+  for (person, target, _) in results { expect seal(person, month, soap: target).status() == 201 }
 
   expect close(meg, month).status() == 204
   for (person, _, units) in results {
@@ -2264,7 +2256,7 @@ fn with_history(scene: fn(Team)) {
     team = hire_team()
     meg = team.meg
     expect publish(meg, "2026-04", sealed_by("2100-01-01", soap_plan)).status() == 200
-    seal_one(team.ann, "2026-04", "soap", 300)
+    expect seal(team.ann, "2026-04", soap: 300).status() == 201
     expect close(meg, "2026-04").status() == 204
     sell_in(meg, "2026-04", "ann-2026-04", 280, "ann")
     sell_in(meg, "2026-04", "bo-2026-04", 40, "bo")
@@ -2272,12 +2264,6 @@ fn with_history(scene: fn(Team)) {
     for month in ["2026-04", "2026-03"] { expect settle(meg, month).status() == 204 }
     scene(team)
   })
-}
-
-fn seal_one(person: TestClient, month: Str, product: Str, target: Int) {
-  targets = json.object().put(product, target)
-  choice = json.object().put("revision", 1).object("targets", targets).finish()
-  expect person.put("/months/{month}/people/{person.name}/targets", choice).status() == 201
 }
 
 fn plan_for_ann() -> Text { sealed_by("2100-01-01", soap_plan.replace(`, "bo"`, "")) }
@@ -2336,7 +2322,7 @@ test "a history has months that are open or closed too" with scenarios {
   with_history(team => {
     Team { meg, ann, .. } = team
     expect publish(meg, "2026-05", plan_for_ann()).status() == 200
-    seal_one(ann, "2026-05", "soap", 250)
+    expect seal(ann, "2026-05", soap: 250).status() == 201
     expect ann.get(anns_soap).body == history_of(
       anns_months() + [entry("2026-05", "open", figures(250, 0, 0, 0))],
       figures(650, 400, 380, 400),
@@ -2363,7 +2349,7 @@ test "a history gives no figures for a month whose seal is kept from its reader"
         == history_of(anns_months() + [entry("2026-05", "open", figures(0, 0, 0, 0))], total)
     }
 
-    seal_one(team.ann, "2026-05", "soap", 250)
+    expect seal(team.ann, "2026-05", soap: 250).status() == 201
     withheld = history_of(anns_months() + [`{"month":"2026-05","phase":"open"}`], total)
     expect meg.get(anns_soap).body == withheld
     thief = take_over(meg, "ann")
@@ -2392,7 +2378,7 @@ test "a history has just the months whose plan has that very product" with scena
       `"tea": {"over": 0.10, "target": 0.40, "short": 2.00}`,
     )
     expect publish(meg, "2025-12", tea_plan).status() == 200
-    seal_one(ann, "2025-12", "tea", 50)
+    expect seal(ann, "2025-12", tea: 50).status() == 201
     expect close(meg, "2025-12").status() == 204
     expect sell(meg, [sale("t1", 45, product: "tea").replace("2027-04", "2025-12")]).status() == 200
 
@@ -2547,11 +2533,11 @@ fn expect_secret(make_secret: fn(Team, Bool), outsiders: fn(Team) -> List<TestCl
     with_plan(team => {
       expect publish(team.meg, february, sealed_by("2030-01-01")).status() == 200
       for person in [team.ann, team.bo] {
-        expect seal(person, soap: 100, month: february).status() == 201
+        expect seal(person, february, soap: 100, tea: 0).status() == 201
       }
 
       expect close(team.meg, february).status() == 204
-      expect seal(team.bo, soap: 300).status() == 201
+      expect seal(team.bo, april, soap: 300, tea: 0).status() == 201
       make_secret(team, is_first)
       by_ann.push(pages_seen([team.ann]))
       by_others.push(pages_seen(outsiders(team)))
@@ -2565,7 +2551,7 @@ fn expect_secret(make_secret: fn(Team, Bool), outsiders: fn(Team) -> List<TestCl
 // One of these meets the north's goal for soap, and the other its goal for tea.
 fn seal_either(team: Team, is_first: Bool) {
   (soap, tea) = if is_first { (700, 0) } else { (0, 60) }
-  expect seal(team.ann, soap, tea).status() == 201
+  expect seal(team.ann, april, soap, tea).status() == 201
 }
 
 test "before closing, no page for a manager or a colleague depends on a target" with scenarios {
@@ -2614,12 +2600,11 @@ test "before closing, no route lets a manager tell two targets apart" with scena
     tiny_plan = `{"products":{"soap":{"over":1,"target":2,"short":3}},`
       + `"territories":{"north":{"salespeople":["ann"],"goals":{"soap":2}}}}`
     expect publish(meg, april, tiny_plan).status() == 200
-    path = "/months/{april}/people/ann/targets"
     _ = worlds.secretly_either(
       owner: ann,
       outsiders: [meg],
-      () => ann.put(path, `{"revision":1,"targets":{"soap":1}}`),
-      () => ann.put(path, `{"revision":1,"targets":{"soap":2}}`),
+      () => seal(ann, april, soap: 1),
+      () => seal(ann, april, soap: 2),
     )
 
     expect sell(meg, [sale("1", 1)]).status() == 409
@@ -2646,8 +2631,7 @@ fn set_up_customer(name: Str) -> Customer {
   expect publish(meg, open_month, own_plan.replace("soap", "soap-for-{name}")).status() == 200
   expect person.get("/months/{open_month}/people/{name}/statement").status() == 200
 
-  choice = `{"revision":1,"targets":{"soap":5}}`
-  expect person.put("/months/{month}/people/{name}/targets", choice).status() == 201
+  expect seal(person, month, soap: 5).status() == 201
   expect person.get("/months/{month}/preview/soap?target=5").status() == 200
   expect close(meg, month).status() == 204
   expect sell(meg, [sale("{name}-sale", 3, name).replace("2027", "{year}")]).status() == 200
