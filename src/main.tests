@@ -621,7 +621,7 @@ fn with_march(scene: fn(Team)) {
 fn bonus_in_march(name: Str, units: Int) -> Text {
   set_clock("2027-03-20 12:00:00")
   meg = log_in("meg")
-  expect sell(meg, [sale("s1", units, name).replace("04-30", "03-20")]).status() == 200
+  expect sell(meg, [sale("s1", units, name, date: "2027-03-20")]).status() == 200
   meg.get("/months/{march}/people/{name}/statement").json_at("pay.bonus")
 }
 
@@ -874,9 +874,16 @@ fn with_closed_month(scene: fn(Team)) {
   })
 }
 
-fn sale(id: Str, units: Int, name: Str = "ann", product: Str = "soap") -> Text {
+// One entry of a batch of sales.
+fn sale(
+  id: Str,
+  units: Int,
+  name: Str = "ann",
+  product: Str = "soap",
+  date: Str = "2027-04-30",
+) -> Text {
   who = json.object().put("id", id).put("salesperson", name).put("product", product)
-  who.put("date", "2027-04-30").put("units", units).finish()
+  who.put("date", date).put("units", units).finish()
 }
 
 fn sell(by: TestClient, sales: [Text]) -> Reply {
@@ -915,8 +922,8 @@ test "one bad sale refuses its whole batch, and is named" with scenarios {
       (sale("s1", 201), 409, "id"),
       (sale("s1", 200, "bo"), 409, "id"),
       (sale("s1", 200, product: "tea"), 409, "id"),
-      (sale("s1", 200).replace("04-30", "04-29"), 409, "id"),
-      (sale("s2", 1).replace("04-30", "05-01"), 409, "date"),
+      (sale("s1", 200, date: "2027-04-29"), 409, "id"),
+      (sale("s2", 1, date: "2027-05-01"), 409, "date"),
       (sale("s2", 1, "meg"), 400, "salesperson"),
       (sale("s2", 1, product: "rice"), 400, "product"),
       (sale("s2", 0), 400, "units"),
@@ -1255,14 +1262,18 @@ test "a return comes off its sale once, and can't exceed it" with scenarios {
   })
 }
 
-fn shortage(day_of_month: Int) -> Text {
-  "/shortages/north/soap/2027-04-{day_of_month.zero_pad(2)}"
+// The path of a day without stock.
+fn shortage(date: Str, territory: Str = "north", product: Str = "soap") -> Text {
+  "/shortages/{territory}/{product}/{date}"
 }
 
 test "days without stock reduce the targets for that product and territory" with scenarios {
   with_closed_month(team => {
     expect sell(team.meg, [sale("s1", 250)]).status() == 200
-    for date in [5, 6, 7, 6] { expect team.meg.put(shortage(date), "").status() == 204 }
+    for date in [5, 6, 7, 6] {
+      expect team.meg.put(shortage("{april}-{date.zero_pad(2)}"), "").status() == 204
+    }
+
     expect statement(team.ann).json_at("products.soap.days_without_stock")
       == `["2027-04-05","2027-04-06","2027-04-07"]`
     expect statement(team.ann).int_at("products.soap.reduced_target") == 270
@@ -1270,10 +1281,16 @@ test "days without stock reduce the targets for that product and territory" with
     expect statement(team.ann).int_at("products.tea.reduced_target") == 20
     expect statement(team.cy).int_at("products.soap.reduced_target") == 150
 
-    for _ in 0..2 { expect team.meg.delete(shortage(7)).status() == 204 }
+    for _ in 0..2 {
+      expect team.meg.delete(shortage("2027-04-07")).status() == 204
+    }
+
     expect statement(team.ann).json_at("pay.bonus") == "235.00"
 
-    for date in 1..=30 { expect team.meg.put(shortage(date), "").status() == 204 }
+    for date in 1..=30 {
+      expect team.meg.put(shortage("{april}-{date.zero_pad(2)}"), "").status() == 204
+    }
+
     expect statement(team.ann).int_at("products.soap.reduced_target") == 0
     expect statement(team.ann).int_at("products.soap.counted_target") == 250
     expect statement(team.ann).json_at("pay.bonus") == "250.00"
@@ -1302,7 +1319,7 @@ test "a day without stock is one of as many as its month has" with scenarios {
       team = log_in_team()
       expect close(team.meg, month).status() == 204
       for date in reverse 1..=days {
-        expect team.meg.put("/shortages/north/soap/{month}-{date.zero_pad(2)}", "").status() == 204
+        expect team.meg.put(shortage("{month}-{date.zero_pad(2)}"), "").status() == 204
         left = team.ann.get("/months/{month}/people/ann/statement")
           .int_at("products.soap.reduced_target")
         expect left == if date == days { reduced } else { 1000 * (date - 1) / days }
@@ -1313,13 +1330,13 @@ test "a day without stock is one of as many as its month has" with scenarios {
 
 test "only a manager reports a shortage, in a closed month's plan" with scenarios {
   with_plan(in_march => {
-    expect is_conflict(in_march.meg.put(shortage(5), ""), "not_closed")
+    expect is_conflict(in_march.meg.put(shortage("2027-04-05"), ""), "not_closed")
     team = close_april()
-    expect team.ann.put(shortage(5), "").status() == 403
+    expect team.ann.put(shortage("2027-04-05"), "").status() == 403
     for path in [
-      shortage(31),
-      shortage(5).replace("north", "east"),
-      shortage(5).replace("soap", "rice"),
+      shortage("2027-04-31"),
+      shortage("2027-04-05", territory: "east"),
+      shortage("2027-04-05", product: "rice"),
     ] {
       expect team.meg.put(path, "").status() == 404
     }
@@ -1335,21 +1352,15 @@ fn with_closed_june(scene: fn(Team)) {
   })
 }
 
-fn june_sale(id: Str, units: Int, date: Int) -> Text {
-  sale(id, units).replace("04-30", "06-{date.zero_pad(2)}")
-}
-
-fn june_shortage(date: Int) -> Text { shortage(date).replace("2027-04", "2027-06") }
-
 test "a sale or a shortage may be dated tomorrow, but no later" with scenarios {
   with_closed_june(team => {
     earned = "/months/{june}/people/ann/statement"
-    batch = [june_sale("s1", 100, date: 11), june_sale("s2", 200, date: 12)]
+    batch = [sale("s1", 100, date: "2027-06-11"), sale("s2", 200, date: "2027-06-12")]
     set_clock("2027-06-10 23:59:59")
     refusal = sell(team.meg, batch)
     expect is_conflict(refusal, "too_early") and refusal.text_at("field") == "sales[1].date"
-    expect is_conflict(team.meg.put(june_shortage(12), ""), "too_early")
-    expect team.meg.put(june_shortage(11), "").status() == 204
+    expect is_conflict(team.meg.put(shortage("2027-06-12"), ""), "too_early")
+    expect team.meg.put(shortage("2027-06-11"), "").status() == 204
     expect team.ann.get(earned).int_at("products.soap.sold") == 0
     expect team.ann.get(earned).int_at("products.soap.reduced_target") == 290
 
@@ -1361,22 +1372,21 @@ test "a sale or a shortage may be dated tomorrow, but no later" with scenarios {
 
 test "any other refusal of a sale or a shortage comes before the one for its date" with scenarios {
   with_closed_june(team => {
-    expect sell(team.meg, [june_sale("s1", 1, date: 1)]).status() == 200
-    early = june_sale("s2", 1, date: 20)
+    expect sell(team.meg, [sale("s1", 1, date: "2027-06-01")]).status() == 200
     for (bad, status, field) in [
-      (june_sale("s1", 1, date: 20), 409, "id"),
-      (early.replace("ann", "cy"), 400, "salesperson"),
-      (early.replace("soap", "tea"), 400, "product"),
-      (june_sale("s2", 100_000_000, date: 20), 409, "units"),
+      (sale("s1", 1, date: "2027-06-20"), 409, "id"),
+      (sale("s2", 1, "cy", date: "2027-06-20"), 400, "salesperson"),
+      (sale("s2", 1, product: "tea", date: "2027-06-20"), 400, "product"),
+      (sale("s2", 100_000_000, date: "2027-06-20"), 409, "units"),
     ] {
       reply = sell(team.meg, [bad])
       expect reply.status() == status and reply.text_at("field") == "sales[0].{field}"
     }
 
     expect publish(team.meg, july, soap_plan).status() == 200
-    expect is_conflict(sell(team.meg, [early.replace("-06-", "-07-")]), "not_closed")
-    expect is_conflict(team.meg.put(june_shortage(20).replace("-06-", "-07-"), ""), "not_closed")
-    expect team.meg.put(june_shortage(20).replace("soap", "tea"), "").status() == 404
+    expect is_conflict(sell(team.meg, [sale("s2", 1, date: "2027-07-20")]), "not_closed")
+    expect is_conflict(team.meg.put(shortage("2027-07-20"), ""), "not_closed")
+    expect team.meg.put(shortage("2027-06-20", product: "tea"), "").status() == 404
   })
 }
 
@@ -1384,17 +1394,20 @@ test "any other refusal of a sale or a shortage comes before the one for its dat
 test "what's already recorded for a later day can be repeated, returned or withdrawn"
     with scenarios {
   with_closed_june(team => {
-    batch = [june_sale("s1", 100, date: 20)]
+    batch = [sale("s1", 100, date: "2027-06-20")]
     set_clock("2027-06-20 09:00:00")
     expect sell(team.meg, batch).int_at("recorded") == 1
-    expect team.meg.put(june_shortage(20), "").status() == 204
+    expect team.meg.put(shortage("2027-06-20"), "").status() == 204
 
     set_clock("2027-06-10 09:00:00")
     expect sell(team.meg, batch).int_at("repeated") == 1
     expect give_back(team.meg, "r1", "s1", 10).int_at("recorded") == 1
-    expect team.meg.put(june_shortage(20), "").status() == 204
-    for _ in 0..2 { expect team.meg.delete(june_shortage(20)).status() == 204 }
-    expect is_conflict(team.meg.put(june_shortage(20), ""), "too_early")
+    expect team.meg.put(shortage("2027-06-20"), "").status() == 204
+    for _ in 0..2 {
+      expect team.meg.delete(shortage("2027-06-20")).status() == 204
+    }
+
+    expect is_conflict(team.meg.put(shortage("2027-06-20"), ""), "too_early")
   })
 }
 
@@ -1431,7 +1444,7 @@ test "a late return adjusts its sale's month once, and leaves the next alone" wi
     expect publish(team.meg, may, sealed_by("2027-05-02")).status() == 200
     set_clock("2027-05-02 09:00:00")
     expect close(team.meg, may).status() == 204
-    expect sell(team.meg, [sale("s2", 100).replace("04-30", "05-01")]).status() == 200
+    expect sell(team.meg, [sale("s2", 100, date: "2027-05-01")]).status() == 200
 
     for _ in 0..2 { expect give_back(team.meg, "r1", "s1", 20).status() == 200 }
     expect settle(team.meg, april).status() == 204
@@ -1448,8 +1461,11 @@ test "a late return adjusts its sale's month once, and leaves the next alone" wi
 test "late sales and shortages are adjustments too, listed in order" with scenarios {
   with_settled_month(team => {
     expect sell(team.meg, [sale("s2", 10), sale("s3", 10, "bo")]).status() == 200
-    for _ in 0..2 { expect team.meg.put(shortage(5), "").status() == 204 }
-    expect team.meg.delete(shortage(5)).status() == 204
+    for _ in 0..2 {
+      expect team.meg.put(shortage("2027-04-05"), "").status() == 204
+    }
+
+    expect team.meg.delete(shortage("2027-04-05")).status() == 204
 
     var amounts = List<Text>(), cursor = ""
     for page_number in 1..=3 {
@@ -1500,7 +1516,7 @@ test "a mistyped `from` is refused, and doesn't list adjustments again" with sce
 data Listing { path: Text, sale_ids: List<Text>, cursors: List<Text> }
 
 fn sell_late(manager: TestClient, month: Str, name: Str, sale_ids: [Text]) -> Listing {
-  sales = sale_ids.map(id => sale(id, 1, name).replace("2027-04-30", "{month}-01"))
+  sales = sale_ids.map(id => sale(id, 1, name, date: "{month}-01"))
   expect sell(manager, sales).status() == 200
   path = "/months/{month}/people/{name}/adjustments"
   var cursors = List<Text>()
@@ -1566,7 +1582,7 @@ test "a list goes on from just the places that its own pages gave" (typos: [Typo
 test "each person is shown what a different target would have paid" with scenarios {
   with_settled_month(team => {
     expect give_back(team.meg, "r1", "s1", 50).status() == 200
-    expect team.meg.put(shortage(5), "").status() == 204
+    expect team.meg.put(shortage("2027-04-05"), "").status() == 204
     expect statement(team.ann).json_at("products.soap.bonus") == "155.00"
     expect statement(team.ann).json_at("products.soap.best_bonus") == "200.00"
 
@@ -1674,7 +1690,7 @@ fn send(manager: TestClient, report: Report) -> Reply {
     :sale(id, units) => sell(manager, [sale("s{id}", units)])
     :refund(id, sale_id, units) => give_back(manager, "r{id}", "s{sale_id}", units)
     :outage(date, is_out) =>
-      manager.call(if is_out { "PUT" } else { "DELETE" }, shortage(date + 1), "")
+      manager.call(if is_out { "PUT" } else { "DELETE" }, shortage("{april}-0{date + 1}"), "")
     :settlement => settle(manager, april)
   }
 }
@@ -1740,9 +1756,9 @@ fn plan_for(period: Period) -> Text {
 fn play(meg: TestClient, edit company: Company, event: Event) {
   match event {
     :sale(place, units) => {
-      sold = sale("s{company.sales.size}", units, place.person.name, place.product.name)
       date = "{place.period.label}-{if units % 2 == 0 { "01" } else { "{place.period.days}" }}"
-      expect sell(meg, [sold.replace("2027-04-30", date)]).status() == 200
+      sold = sale("s{company.sales.size}", units, place.person.name, place.product.name, date)
+      expect sell(meg, [sold]).status() == 200
       company.sales.push((place, units))
     }
     :refund(id, back, units) => {
@@ -1752,7 +1768,7 @@ fn play(meg: TestClient, edit company: Company, event: Event) {
     }
     :outage(Place { period, person, product }, days_before_end, is_out) => {
       date = period.days - days_before_end
-      path = "/shortages/{person.area().name}/{product.name}/{period.label}-{date}"
+      path = shortage("{period.label}-{date}", person.area().name, product.name)
       expect meg.call(if is_out { "PUT" } else { "DELETE" }, path, "").status() == 204
       out = (period, person.area(), product, date)
       if is_out {
@@ -1948,12 +1964,9 @@ fn close_with_sales(meg: TestClient, month: Str, results: [(TestClient, Int, Int
 
   expect close(meg, month).status() == 204
   for (person, _, units) in results {
-    sell_in(meg, month, "{person.name}-{month}", units, person.name)
+    sold = sale("{person.name}-{month}", units, person.name, date: "{month}-28")
+    expect sell(meg, [sold]).status() == 200
   }
-}
-
-fn sell_in(meg: TestClient, month: Str, id: Str, units: Int, name: Str) {
-  expect sell(meg, [sale(id, units, name).replace("2027-04-30", "{month}-28")]).status() == 200
 }
 
 // April 2026 is settled, with 300.00 for Ann and 220.00 for Bo.
@@ -2070,10 +2083,10 @@ test "corrections pay off a debt first, and leave earlier runs as they were" wit
     first = put_run(meg, "r1", 520)
     expect give_back(meg, "back", "ann-2026-04", 20).status() == 200
     expect put_run(meg, "r2", 0).json_at("people.ann.owes") == "30.00"
-    expect meg.put("/shortages/north/soap/2026-04-07", "").status() == 204
+    expect meg.put(shortage("2026-04-07"), "").status() == 204
     expect put_run(meg, "r3", 0, percent: 100).json_at("people")
       == `{"ann":` + payslip(`{}`, `{"2026-04":5.00}`, 30, 0, 25) + `}`
-    sell_in(meg, "2026-04", "late", 40, "ann")
+    expect sell(meg, [sale("late", 40, date: "2026-04-28")]).status() == 200
     expect put_run(meg, "r4", 10).json_at("people.ann")
       == payslip(`{}`, `{"2026-04":35.00}`, 25, 10, 0)
     expect meg.get("/pay-runs/r1").body == first.body
@@ -2090,7 +2103,7 @@ test "a month is new whenever it's settled, and a leaver is still paid" with sce
     close_with_sales(meg, "2026-03", [(team.ann, 100, 100)])
     expect settle(meg, "2026-03").status() == 204
     expect meg.delete("/people/bo").status() == 204
-    sell_in(meg, "2026-04", "late", 10, "bo")
+    expect sell(meg, [sale("late", 10, "bo", date: "2026-04-28")]).status() == 200
     run = put_run(meg, "a", 105)
     expect run.json_at("people.ann") == payslip(`{"2026-03":100.00}`, `{}`, 0, 100, 0)
     expect run.json_at("people.bo") == payslip(`{}`, `{"2026-04":5.00}`, 0, 5, 0)
@@ -2204,7 +2217,7 @@ test "a run that lists nobody still covers the months that are settled" with sce
     close_with_sales(meg, "2026-04", [(ann, 300, 100)])
     expect settle(meg, "2026-04").status() == 204
     expect put_run(meg, "r1", 0).json_at("people") == `{}`
-    sell_in(meg, "2026-04", "late", 10, "ann")
+    expect sell(meg, [sale("late", 10, date: "2026-04-28")]).status() == 200
     expect put_run(meg, "R1", 15).json_at("people.ann")
       == payslip(`{}`, `{"2026-04":15.00}`, 0, 15, 0)
   })
@@ -2218,7 +2231,7 @@ test "returning a huge mistyped sale frees its units" with scenarios {
     expect settle(meg, "2026-04").status() == 204
     expect ann.get("{own}/statement").json_at("pay.on_time") == "50000050.00"
     expect give_back(meg, "back", "ann-2026-04", 100_000_000).status() == 200
-    sell_in(meg, "2026-04", "real", 100, "ann")
+    expect sell(meg, [sale("real", 100, date: "2026-04-28")]).status() == 200
     restart()
 
     earned = ann.get("{own}/statement")
@@ -2230,11 +2243,12 @@ test "returning a huge mistyped sale frees its units" with scenarios {
     expect [0, 1].map(at => listed.json_at("adjustments.{at}.amount")) == ["-50000050.00", "100.00"]
     expect ann.get(anns_soap).int_at("months.0.net_sales") == 100
 
-    too_many = sale("more", 99_999_901).replace("2027", "2026")
+    too_many = sale("more", 99_999_901, date: "2026-04-30")
     expect is_conflict(sell(meg, [too_many]), "too_many_units")
-    sell_in(meg, "2026-04", "more", 99_999_900, "ann")
+    expect sell(meg, [sale("more", 99_999_900, date: "2026-04-28")]).status() == 200
     expect ann.get("{own}/statement").json_at("pay.bonus") == "50000050.00"
-    expect is_bad(sell(meg, [too_many.replace("99999901", "100000001")]), "sales[0].units")
+    too_large = sale("more", 100_000_001, date: "2026-04-30")
+    expect is_bad(sell(meg, [too_large]), "sales[0].units")
   })
 }
 
@@ -2258,8 +2272,8 @@ fn with_history(scene: fn(Team)) {
     expect publish(meg, "2026-04", sealed_by("2100-01-01", soap_plan)).status() == 200
     expect seal(team.ann, "2026-04", soap: 300).status() == 201
     expect close(meg, "2026-04").status() == 204
-    sell_in(meg, "2026-04", "ann-2026-04", 280, "ann")
-    sell_in(meg, "2026-04", "bo-2026-04", 40, "bo")
+    expect sell(meg, [sale("ann-2026-04", 280, date: "2026-04-28")]).status() == 200
+    expect sell(meg, [sale("bo-2026-04", 40, "bo", date: "2026-04-28")]).status() == 200
     close_with_sales(meg, "2026-03", [(team.ann, 100, 120)])
     for month in ["2026-04", "2026-03"] { expect settle(meg, month).status() == 204 }
     scene(team)
@@ -2306,7 +2320,7 @@ test "a history lists someone's months, oldest first, and totals them" with scen
 
 test "a history follows late reports, but not a pay run or a restart" with scenarios {
   with_history(team => {
-    expect team.meg.put("/shortages/north/soap/2026-04-07", "").status() == 204
+    expect team.meg.put(shortage("2026-04-07"), "").status() == 204
     expect give_back(team.meg, "back", "ann-2026-04", 20).status() == 200
     months = [anns_months()[0], entry("2026-04", "settled", figures(300, 260, 245, 260))]
     page = history_of(months, figures(400, 380, 355, 380))
@@ -2329,7 +2343,7 @@ test "a history has months that are open or closed too" with scenarios {
     )
 
     expect close(meg, "2026-05").status() == 204
-    sell_in(meg, "2026-05", "ann-2026-05", 260, "ann")
+    expect sell(meg, [sale("ann-2026-05", 260, date: "2026-05-28")]).status() == 200
     for reader in [ann, meg] {
       expect reader.get(anns_soap).body == history_of(
         anns_months() + [entry("2026-05", "closed", figures(250, 260, 255, 260))],
@@ -2380,7 +2394,7 @@ test "a history has just the months whose plan has that very product" with scena
     expect publish(meg, "2025-12", tea_plan).status() == 200
     expect seal(ann, "2025-12", tea: 50).status() == 201
     expect close(meg, "2025-12").status() == 204
-    expect sell(meg, [sale("t1", 45, product: "tea").replace("2027-04", "2025-12")]).status() == 200
+    expect sell(meg, [sale("t1", 45, product: "tea", date: "2025-12-30")]).status() == 200
 
     expect ann.get("/people/ann/history/tea").body
       == history_of([entry("2025-12", "closed", figures(50, 45, 10, 18))], figures(50, 45, 10, 18))
@@ -2427,8 +2441,7 @@ test "a history's totals may pass the limit on one month's units" with scenarios
 test "a history that races a batch of sales shows all of it or none" with scenarios {
   set_time_limit(120s)
   with_history(team => {
-    batch =
-      ["2026-03", "2026-04"].map(month => sale("late-{month}", 20).replace("2027-04", "{month}"))
+    batch = ["2026-03", "2026-04"].map(month => sale("late-{month}", 20, date: "{month}-30"))
     replies = simulate(only: [], () => tasks.map_index(2, i => {
       if i == 0 { sell(team.meg, batch) } else { team.ann.get(anns_soap) }
     }))
@@ -2565,7 +2578,7 @@ test "nor does any page for a manager who has taken the account over" with scena
 test "no page for a colleague depends on what someone has earned" with scenarios {
   expect_secret(
     (team, is_first) => {
-      sold = sale("s1", if is_first { 20 } else { 250 }).replace("04-30", "02-28")
+      sold = sale("s1", if is_first { 20 } else { 250 }, date: "2027-02-28")
       expect sell(team.meg, [sold]).status() == 200
     },
     team => [team.bo, team.cy, anonymous()],
@@ -2576,7 +2589,7 @@ test "nor on what a run has paid them" with scenarios {
   expect_secret(
     (team, is_first) => {
       (units, total) = if is_first { (100, 200_00) } else { (200, 250_00) }
-      sold = [sale("s1", units), sale("s2", 100, "bo")].map(each => each.replace("04-30", "02-28"))
+      sold = [sale("s1", units, date: "2027-02-28"), sale("s2", 100, "bo", date: "2027-02-28")]
       expect sell(team.meg, sold).status() == 200
       expect settle(team.meg, february).status() == 204
       expect put_run(team.meg, "r1", Money.units(total)).status() == 201
@@ -2610,7 +2623,9 @@ test "before closing, no route lets a manager tell two targets apart" with scena
     expect sell(meg, [sale("1", 1)]).status() == 409
     expect give_back(meg, "1", "1", 1).status() == 409
     expect settle(meg, april).status() == 409
-    for method in ["PUT", "DELETE"] { expect meg.call(method, shortage(1), "").status() == 409 }
+    for method in ["PUT", "DELETE"] {
+      expect meg.call(method, shortage("2027-04-01"), "").status() == 409
+    }
   }, except: left_out)
 }
 
@@ -2634,16 +2649,16 @@ fn set_up_customer(name: Str) -> Customer {
   expect seal(person, month, soap: 5).status() == 201
   expect person.get("/months/{month}/preview/soap?target=5").status() == 200
   expect close(meg, month).status() == 204
-  expect sell(meg, [sale("{name}-sale", 3, name).replace("2027", "{year}")]).status() == 200
-  expect meg.put("/shortages/north/soap/{year}-04-05", "").status() == 204
+  expect sell(meg, [sale("{name}-sale", 3, name, date: "{year}-04-30")]).status() == 200
+  expect meg.put(shortage("{year}-04-05"), "").status() == 204
   expect settle(meg, month).status() == 204
   expect give_back(meg, "{name}-return", "{name}-sale", 1).status() == 200
-  expect meg.delete("/shortages/north/soap/{year}-04-05").status() == 204
+  expect meg.delete(shortage("{year}-04-05")).status() == 204
   for page in ["what-if/soap", "targets", "shares", "adjustments"] {
     expect person.get("/months/{month}/people/{name}/{page}").status() == 200
   }
 
-  expect sell(meg, [sale("{name}-late", 3, name).replace("2027", "{year}")]).status() == 200
+  expect sell(meg, [sale("{name}-late", 3, name, date: "{year}-04-30")]).status() == 200
   total = meg.get("/next-pay-run").json_at("total")
   expect meg.put("/pay-runs/run-{year}", `{"total":` + total + `}`).status() == 201
   for page in ["pay", "history/soap"] { expect person.get("/people/{name}/{page}").status() == 200 }
