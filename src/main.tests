@@ -1,6 +1,6 @@
 // These tests run the real server on a simulated network, disk and clock, which starts on
 // 2027-03-01.
-import json
+import json { Json }
 import tasks
 import time
 import server/access_test { Customer }
@@ -11,7 +11,7 @@ import server/scenarios {
 }
 import server/two_worlds
 import ./company_model { Area, Company, Event, Period, Person, Place, Product, Slip, Target }
-import ./formula { Money, Rates }
+import ./formula { Money }
 
 fn with_server(scene: fn()) {
   scenarios.run(main, settings: ["MANAGER_NAME=meg", "MANAGER_PASSWORD=meg password"], scene)
@@ -174,25 +174,61 @@ const may = "2027-05"
 const june = "2027-06"
 const july = "2027-07"
 
-const plan = `
-  {
-    "products": {
-      "soap": {"over": 0.50, "target": 1.00, "short": 1.50},
-      "tea": {"over": 0.10, "target": 0.40, "short": 2.00}
-    },
-    "territories": {
-      "north": {"salespeople": ["ann", "bo"], "goals": {"soap": 601, "tea": 50}},
-      "south": {"salespeople": ["cy"], "goals": {"soap": 100}}
-    }
-  }
-  `
-
-fn sealed_by(date: Str, usual_plan: Str = plan) -> Text {
-  usual_plan.replace(`"products"`, "\"seal_by\": \"{date}T00:00:00Z\", \"products\"")
+// A plan as a manager sends it. Unlike the server's types, these can hold one that it must refuse.
+data Plan is Json {
+  products: Map<Text, Rates> = Map(),
+  territories: Map<Text, Territory> = Map(),
+  seal_by: Text? = none,
 }
 
-fn publish(by: TestClient, month: Str, new_plan: Str) -> Reply {
-  by.put("/months/{month}", new_plan)
+data Rates { over: Money, target: Money, short: Money }
+data Territory { salespeople: List<Text> = [], goals: Map<Text, Int> = Map() }
+
+// This adds the territory if it's new.
+fn Plan.territory(edit self, name: Str) -> edit Territory {
+  @territories.get_or_insert(name, Territory {})
+}
+
+fn Plan.with_product(take self, product: Str, rates: Rates) -> Plan {
+  @products[product] = rates
+  self
+}
+
+fn Plan.with_people(take self, territory: Str, names: [Text]) -> Plan {
+  @territory(territory).salespeople = names
+  self
+}
+
+fn Plan.with_goal(take self, territory: Str, product: Str, units: Int) -> Plan {
+  @territory(territory).goals[product] = units
+  self
+}
+
+fn Plan.with_deadline(take self, seal_by: Str) -> Plan { Plan { ..self, seal_by } }
+
+const soap_rates = Rates { over: 0.50, target: 1.00, short: 1.50 }
+const tea_rates = Rates { over: 0.10, target: 0.40, short: 2.00 }
+
+// With this deadline, even a month that's over can be sealed.
+const far_off = "2100-01-01T00:00:00Z"
+
+const usual_plan = Plan {}
+  .with_product("soap", soap_rates)
+  .with_product("tea", tea_rates)
+  .with_people("north", ["ann", "bo"])
+  .with_goal("north", "soap", 601)
+  .with_goal("north", "tea", 50)
+  .with_people("south", ["cy"])
+  .with_goal("south", "soap", 100)
+
+fn soap_plan(names: [Text] = ["ann", "bo"]) -> Plan {
+  Plan {}.with_product("soap", soap_rates)
+    .with_people("north", names)
+    .with_goal("north", "soap", 1_000)
+}
+
+fn publish(by: TestClient, month: Str, plan: Plan) -> Reply {
+  by.put("/months/{month}", json.encode(plan))
 }
 
 fn read_plan(by: TestClient, month: Str) -> Reply { by.get("/months/{month}") }
@@ -211,37 +247,41 @@ fn hire_team() -> Team {
   Team { meg, ann: hire(meg, "ann"), bo: hire(meg, "bo"), cy: hire(meg, "cy") }
 }
 
-fn publish_plan() -> Team {
-  team = hire_team()
-  expect publish(team.meg, april, plan).status() == 200
-  team
+// It's March 1, and April has the usual plan.
+fn with_plan(scene: fn(Team)) {
+  with_server(() => {
+    team = hire_team()
+    expect publish(team.meg, april, usual_plan).status() == 200
+    scene(team)
+  })
 }
-
-fn with_plan(scene: fn(Team)) { with_server(() => scene(publish_plan())) }
 
 test "a manager publishes rates, but only ones that reward honesty" with scenarios {
   with_plan(team => {
-    expect publish(anonymous(), april, plan).status() == 401
-    expect publish(team.ann, april, plan).status() == 403
+    expect publish(anonymous(), april, usual_plan).status() == 401
+    expect publish(team.ann, april, usual_plan).status() == 403
     expect read_plan(team.ann, april).json_at("products.soap.target") == "1.00"
+
+    // These are put in as text, since a Plan can't hold a third decimal.
     for rate in ["0.50", "0.20", "1.50", "2", "1.005"] {
-      expect publish(team.meg, april, plan.replace("1.00", rate)).status() == 400
+      body = json.encode(usual_plan).replace("1.00", rate)
+      expect team.meg.put("/months/{april}", body).status() == 400
     }
 
-    expect publish(team.meg, april, plan.replace("soap", "a/b")).status() == 400
-    expect publish(team.meg, "2027-13", plan).status() == 404
+    expect publish(team.meg, april, usual_plan.with_product("a/b", soap_rates)).status() == 400
+    expect publish(team.meg, "2027-13", usual_plan).status() == 404
   })
 }
 
 test "a plan has each salesperson once, and goals only for its products" with scenarios {
   with_plan(team => {
-    for name in [`"ann"`, `"ANN"`, `"meg"`, `"nobody"`] {
-      refusal = publish(team.meg, april, plan.replace(`"cy"`, name))
+    for name in ["ann", "ANN", "meg", "nobody"] {
+      refusal = publish(team.meg, april, usual_plan.with_people("south", [name]))
       expect is_bad(refusal, "territories.south.salespeople[0]")
     }
 
-    expect publish(team.meg, april, plan.replace(`["cy"]`, "[]")).status() == 400
-    expect publish(team.meg, april, plan.replace(`"tea": 50`, `"rice": 50`)).status() == 400
+    expect publish(team.meg, april, usual_plan.with_people("south", [])).status() == 400
+    expect publish(team.meg, april, usual_plan.with_goal("north", "rice", 50)).status() == 400
     expect read_plan(team.meg, april).int_at("revision") == 1
   })
 }
@@ -253,7 +293,7 @@ test "a revised plan replaces the old one, and a salesperson sees their own part
     expect read_plan(team.cy, april).text_at("seal_by") == "2027-04-01T00:00:00.000Z"
 
     _ = hire(team.meg, "di")
-    expect publish(team.meg, april, plan.replace("cy", "di")).int_at("revision") == 2
+    expect publish(team.meg, april, usual_plan.with_people("south", ["di"])).int_at("revision") == 2
     expect read_plan(team.cy, april).status() == 404
   })
 }
@@ -294,7 +334,7 @@ test "targets are sealed once, and then neither they nor the plan's terms can ch
   with_plan(team => {
     expect seal(team.ann, april, soap: 300, tea: 20).status() == 201
     expect is_conflict(seal(team.ann, april, soap: 200, tea: 0), "already_sealed")
-    expect is_conflict(publish(team.meg, april, plan), "plan_fixed")
+    expect is_conflict(publish(team.meg, april, usual_plan), "plan_fixed")
     expect team.ann.get("/months/{april}/people/ann/targets").json_at("targets")
       == `{"soap":300,"tea":20}`
     expect read_plan(team.meg, april).json_at("territories.north.not_sealed") == `["bo"]`
@@ -327,7 +367,10 @@ test "when a seal races a revision, nobody seals under rates they didn't see" wi
   with_plan(team => {
     statuses = simulate(only: [], () => tasks.map_index(3, i => {
       reply = if i == 0 {
-        publish(team.meg, april, plan.replace("1.00", "0.60"))
+        publish(team.meg, april, usual_plan.with_product("soap", Rates {
+          ..soap_rates,
+          target: 0.60,
+        }))
       } else {
         seal(team.ann, april, soap: i, tea: 0)
       }
@@ -398,7 +441,7 @@ test "a reset hides every open month's seal, but not one that's made afterward" 
   with_plan(team => {
     later_months = [may, june]
     for month in later_months {
-      expect publish(team.meg, month, plan).status() == 200
+      expect publish(team.meg, month, usual_plan).status() == 200
       expect seal(team.ann, month, soap: 7, tea: 0).status() == 201
     }
 
@@ -488,7 +531,8 @@ test "closing totals the targets by territory, and shares out what's missing" wi
 test "a territory's total is the sum of all that its people sealed" with scenarios {
   with_plan(team => {
     di = hire(team.meg, "di")
-    expect publish(team.meg, april, plan.replace(`"bo"`, `"bo", "di"`)).status() == 200
+    with_di = usual_plan.with_people("north", ["ann", "bo", "di"])
+    expect publish(team.meg, april, with_di).status() == 200
     for (person, soap, tea) in [
       (team.ann, 300, 30),
       (team.bo, 100, 0),
@@ -516,20 +560,13 @@ test "a closed month can't be reopened by a new plan, even if nobody sealed" wit
   with_plan(_ => {
     team = close_april()
     expect close(team.meg, april).status() == 204
-    expect is_conflict(publish(team.meg, april, plan), "plan_fixed")
+    expect is_conflict(publish(team.meg, april, usual_plan), "plan_fixed")
     expect read_plan(team.ann, april).text_at("phase") == "closed"
   })
 }
 
-const soap_plan = `
-  {
-    "products": {"soap": {"over": 0.50, "target": 1.00, "short": 1.50}},
-    "territories": {"north": {"salespeople": ["ann", "bo"], "goals": {}}}
-  }
-  `
-
 // It's January 8, and this is June's plan.
-fn with_june(june_plan: Str, scene: fn(Team)) {
+fn with_june(june_plan: Plan, scene: fn(Team)) {
   with_server(() => {
     set_clock("2027-01-08 09:00:00")
     team = hire_team()
@@ -546,7 +583,7 @@ fn close_june_at(when: Str) -> Reply {
 }
 
 test "a month can't be closed ahead of its deadline until everyone has sealed" with scenarios {
-  with_june(soap_plan, team => {
+  with_june(soap_plan(), team => {
     expect seal(team.ann, june, soap: 300).status() == 201
     expect is_conflict(close(team.meg, june), "too_early")
     expect read_plan(team.meg, june).text_at("phase") == "open"
@@ -556,7 +593,7 @@ test "a month can't be closed ahead of its deadline until everyone has sealed" w
 }
 
 test "the last seal is never lost to a closing that races it" with scenarios {
-  with_june(soap_plan, team => {
+  with_june(soap_plan(), team => {
     expect seal(team.ann, june, soap: 300).status() == 201
     statuses = simulate(only: [], () => tasks.map_index(2, i => {
       reply = if i == 0 { close(team.meg, june) } else { seal(team.bo, june, soap: 300) }
@@ -573,7 +610,7 @@ test "the last seal is never lost to a closing that races it" with scenarios {
 
 test "someone who doesn't seal keeps it open until then, even if locked out" with scenarios {
   has_left = each(false, true)
-  with_june(soap_plan, team => {
+  with_june(soap_plan(), team => {
     expect seal(team.ann, june, soap: 300).status() == 201
     if has_left { expect team.meg.delete("/people/bo").status() == 204 }
     expect is_conflict(close_june_at("2027-05-31 23:59:59"), "too_early")
@@ -583,7 +620,7 @@ test "someone who doesn't seal keeps it open until then, even if locked out" wit
 
 test "closing waits for every territory, and counts only that month's seals" with scenarios {
   with_plan(team => {
-    expect publish(team.meg, may, plan).status() == 200
+    expect publish(team.meg, may, usual_plan).status() == 200
     for person in [team.ann, team.bo, team.cy] {
       expect is_conflict(close(team.meg, april), "too_early")
       expect seal(person, may, soap: 1, tea: 0).status() == 201
@@ -596,15 +633,10 @@ test "closing waits for every territory, and counts only that month's seals" wit
 }
 
 test "a month that's over can be closed, however far off its deadline is" with scenarios {
-  with_june(sealed_by("2100-01-01", soap_plan), _ => {
+  with_june(soap_plan().with_deadline(far_off), _ => {
     expect is_conflict(close_june_at("2027-06-30 23:59:59"), "too_early")
     expect close_june_at("2027-07-01 00:00:00").status() == 204
   })
-}
-
-// Soap alone, with these people in the north and a goal of 1,000.
-fn north_plan(names: [Str] = ["ann", "bo"]) -> Text {
-  soap_plan.replace(`["ann", "bo"]`, json.encode(names)).replace(`{}`, `{"soap": 1000}`)
 }
 
 // It's noon on January 9, and March has that plan.
@@ -612,7 +644,7 @@ fn with_march(scene: fn(Team)) {
   with_server(() => {
     set_clock("2027-01-09 12:00:00")
     team = hire_team()
-    expect publish(team.meg, march, north_plan()).status() == 200
+    expect publish(team.meg, march, soap_plan()).status() == 200
     scene(team)
   })
 }
@@ -630,7 +662,7 @@ test "someone who was left out can be added after others have sealed" with scena
     Team { meg, ann, bo, cy } = team
     _ = invite(meg, "dee")
     expect seal(ann, march, soap: 300).status() == 201
-    revised = publish(meg, march, north_plan(["Ann", "bo", "cy"]))
+    revised = publish(meg, march, soap_plan(["Ann", "bo", "cy"]))
     expect revised.status() == 200 and revised.int_at("revision") == 2
     expect ann.get("/months/{march}/people/ann/targets").int_at("targets.soap") == 300
     expect is_conflict(seal(bo, march, soap: 200), "plan_revised")
@@ -645,7 +677,7 @@ test "someone who was left out can be added after others have sealed" with scena
       == `{"ann":{"target":300,"share":134},"bo":{"target":200,"share":133},`
         + `"cy":{"target":100,"share":133}}`
     expect bonus_in_march("cy", 120) == "110.00"
-    with_dee = north_plan(["ann", "bo", "cy", "dee"])
+    with_dee = soap_plan(["ann", "bo", "cy", "dee"])
     expect is_conflict(publish(log_in("meg"), march, with_dee), "plan_fixed")
   })
 }
@@ -653,22 +685,22 @@ test "someone who was left out can be added after others have sealed" with scena
 test "nothing else about a fixed plan changes, not even the deadline of a newcomer" with scenarios {
   with_march(team => {
     expect seal(team.ann, march, soap: 300).status() == 201
-    with_cy = north_plan(["ann", "bo", "cy"])
+    with_cy = soap_plan(["ann", "bo", "cy"])
     for revised in [
-      north_plan(),
-      with_cy.replace("1.50", "1.60"),
-      with_cy.replace(`"products": {`, `"products": {"tea": {"over": 1, "target": 2, "short": 3},`),
-      with_cy.replace("1000", "999"),
-      sealed_by("2027-03-02", with_cy),
-      north_plan().replace(`"north"`, `"south": {"salespeople": ["cy"], "goals": {}}, "north"`),
-      north_plan(["cy", "ann", "bo"]),
-      north_plan(["ann", "cy"]),
+      soap_plan(),
+      with_cy.with_product("soap", Rates { ..soap_rates, short: 1.60 }),
+      with_cy.with_product("tea", tea_rates),
+      with_cy.with_goal("north", "soap", 999),
+      with_cy.with_deadline("2027-03-02T00:00:00Z"),
+      soap_plan().with_people("south", ["cy"]),
+      soap_plan(["cy", "ann", "bo"]),
+      soap_plan(["ann", "cy"]),
     ] {
       expect is_conflict(publish(team.meg, march, revised), "plan_fixed")
     }
 
     for name in ["nobody", "bo"] {
-      refusal = publish(team.meg, march, north_plan(["ann", "bo", name]))
+      refusal = publish(team.meg, march, soap_plan(["ann", "bo", name]))
       expect is_bad(refusal, "territories.north.salespeople[2]")
     }
 
@@ -686,7 +718,7 @@ test "someone who's added as the month is being closed is refused, or gets to se
   with_march(team => {
     meg = team.meg
     for person in [team.ann, team.bo] { expect seal(person, march, soap: 300).status() == 201 }
-    with_cy = north_plan(["ann", "bo", "cy"])
+    with_cy = soap_plan(["ann", "bo", "cy"])
     statuses = simulate(only: [], () => tasks.map_index(2, i => {
       reply = if i == 0 { close(meg, march) } else { publish(meg, march, with_cy) }
       reply.status()
@@ -702,7 +734,7 @@ test "of two people who are added to one list at once, neither replaces the othe
     meg = team.meg
     _ = invite(meg, "dee")
     expect seal(team.ann, march, soap: 300).status() == 201
-    plans = ["cy", "dee"].map(name => north_plan(["ann", "bo", name]))
+    plans = ["cy", "dee"].map(name => soap_plan(["ann", "bo", name]))
     statuses =
       simulate(only: [], () => tasks.map_index(2, i => publish(meg, march, plans[i]).status()))
     expect (
@@ -714,16 +746,39 @@ test "of two people who are added to one list at once, neither replaces the othe
 }
 
 // What a revision of the usual plan may change, besides adding people.
-table OtherChange | from: Str     | to: Str {
-  rate            | "0.40"        | "0.41"
-  product         | `"tea"`       | `"rice"`
-  goal            | "601"         | "600"
-  dropped_goal    | `, "tea": 50` | ""
-  deadline        | `"products"`  | `"seal_by": "2027-03-31T00:00:00Z", "products"`
-  territory       | `"south"`     | `"east"`
-  order           | `"ann","bo"`  | `"bo","ann"`
-  dropped_person  | `"ann",`      | ""
-  earlier_place   | `["cy"`       | `["hal","cy"`
+type OtherChange =
+  | rate
+  | product
+  | goal
+  | dropped_goal
+  | deadline
+  | territory
+  | order
+  | dropped_person
+  | earlier_place
+
+fn changed(take plan: Plan, change: OtherChange) -> Plan {
+  match change {
+    :rate => plan.products["tea"] = Rates { ..tea_rates, target: 0.41 }
+    :product => {
+      rename_key(edit plan.products, "tea", "rice")
+      rename_key(edit plan.territory("north").goals, "tea", "rice")
+    }
+    :goal => plan.territory("north").goals["soap"] = 600
+    :dropped_goal => _ = plan.territory("north").goals.swap_remove("tea")
+    :deadline => plan.seal_by = "2027-03-31T00:00:00Z"
+    :territory => rename_key(edit plan.territories, "south", "east")
+    :order => plan.territory("north").salespeople.swap(0, 1)
+    :dropped_person => plan.territory("north").salespeople.remove(0)
+    :earlier_place => plan.territory("south").salespeople.insert(0, "hal")
+  }
+
+  plan
+}
+
+fn rename_key<T>(edit items: Map<Text, T>, from: Str, to: Str) {
+  item = items.swap_remove(from) else panic("the usual plan has {from}")
+  items[to] = item
 }
 
 type Newcomer = di | ed | fay | gus | cy | meg | nobody
@@ -734,11 +789,6 @@ type Revision =
   | adding_two(Addition, Addition)
   | also(Addition, OtherChange)
   | same
-
-// The usual plan, with these people in the north and the south.
-fn plan_with(lists: [List<Text>; 2]) -> Text {
-  plan.replace(`["ann", "bo"]`, json.encode(lists[0])).replace(`["cy"]`, json.encode(lists[1]))
-}
 
 // Returns the field of the first added name that isn't a salesperson's, or is in the plan already.
 fn bad_addition(were: [List<Text>; 2], lists: [List<Text>; 2]) -> Text? {
@@ -776,9 +826,9 @@ test "until closing anyone can be added to a fixed plan and be paid, and nothing
 
       var lists = copy listed
       for (area, newcomer) in additions { lists[Int(area)].push(newcomer.name) }
-      var body = plan_with(lists)
-      if revision is :also(_, change) { body = body.replace(change.from, change.to) }
-      reply = publish(meg, april, body)
+      var revised = usual_plan.with_people("north", lists[0]).with_people("south", lists[1])
+      if revision is :also(_, change) { revised = changed(revised, change) }
+      reply = publish(meg, april, revised)
       if revision is :also(_, _) | :same {
         expect is_conflict(reply, "plan_fixed")
       } else if bad_addition(listed, lists) is some(field) {
@@ -807,43 +857,41 @@ test "until closing anyone can be added to a fixed plan and be paid, and nothing
         == if name == "ann" { "300.00" } else { "150.00" }
     }
 
-    expect is_conflict(
-      publish(manager, april, plan_with([listed[0] + ["hal"], listed[1]])),
-      "plan_fixed",
-    )
+    with_hal = usual_plan.with_people("north", listed[0] + ["hal"]).with_people("south", listed[1])
+    expect is_conflict(publish(manager, april, with_hal), "plan_fixed")
   })
 }
 
 test "a deadline that has already come is refused, and doesn't let a month close" with scenarios {
   with_march(team => {
     meg = team.meg
-    noon = sealed_by("2027-01-09", north_plan()).replace("T00:", "T12:")
-    for revised in [sealed_by("2026-03-01", north_plan()), noon] {
+    for deadline in ["2026-03-01T00:00:00Z", "2027-01-09T12:00:00Z"] {
       set_clock("2027-01-09 12:00:00")
-      expect is_bad(publish(meg, march, revised), "seal_by")
+      expect is_bad(publish(meg, march, soap_plan().with_deadline(deadline)), "seal_by")
     }
 
     expect read_plan(meg, march).int_at("revision") == 1
     expect is_conflict(close(meg, march), "too_early")
     set_clock("2027-01-09 12:00:00")
-    expect publish(meg, march, noon.replace(":00Z", ":01Z")).status() == 200
+    expect publish(meg, march, soap_plan().with_deadline("2027-01-09T12:00:01Z")).status() == 200
 
-    expect is_bad(publish(meg, april, sealed_by("2026-04-01", north_plan())), "seal_by")
+    expect is_bad(publish(meg, april, soap_plan().with_deadline("2026-04-01T00:00:00Z")), "seal_by")
     expect read_plan(meg, april).status() == 404
-    expect publish(meg, "2026-12", north_plan()).status() == 200
+    expect publish(meg, "2026-12", soap_plan()).status() == 200
   })
 }
 
 test "a month that has begun needs a deadline of its own, which a revision may keep"
     with scenarios {
   with_march(team => {
-    expect is_bad(publish(team.meg, january, north_plan()), "seal_by")
-    expect publish(team.meg, january, sealed_by("2027-01-15", north_plan())).status() == 200
+    expect is_bad(publish(team.meg, january, soap_plan()), "seal_by")
+    expect publish(team.meg, january, soap_plan().with_deadline("2027-01-15T00:00:00Z")).status()
+      == 200
 
     set_clock("2027-01-20 12:00:00")
-    revised = north_plan().replace("1.50", "1.60")
-    expect publish(team.meg, january, sealed_by("2027-01-15", revised)).status() == 200
-    for moved in [sealed_by("2027-01-16", revised), revised] {
+    revised = soap_plan().with_product("soap", Rates { ..soap_rates, short: 1.60 })
+    expect publish(team.meg, january, revised.with_deadline("2027-01-15T00:00:00Z")).status() == 200
+    for moved in [revised.with_deadline("2027-01-16T00:00:00Z"), revised] {
       expect is_bad(publish(team.meg, january, moved), "seal_by")
     }
 
@@ -856,10 +904,10 @@ test "a month that has begun needs a deadline of its own, which a revision may k
 
 test "a past deadline is refused after a fixed plan, and before a bad name" with scenarios {
   with_march(team => {
-    mistyped = sealed_by("2026-03-01", north_plan(["ann", "bo", "nobody"]))
+    mistyped = soap_plan(["ann", "bo", "nobody"]).with_deadline("2026-03-01T00:00:00Z")
     expect is_bad(publish(team.meg, march, mistyped), "seal_by")
     expect seal(team.ann, march, soap: 300).status() == 201
-    for revised in [mistyped, mistyped.replace("nobody", "cy")] {
+    for revised in [mistyped, mistyped.with_people("north", ["ann", "bo", "cy"])] {
       expect is_conflict(publish(team.meg, march, revised), "plan_fixed")
     }
   })
@@ -1298,8 +1346,8 @@ test "days without stock reduce the targets for that product and territory" with
 }
 
 test "a day without stock is one of as many as its month has" with scenarios {
-  with_server(() => {
-    var team = publish_plan()
+  with_plan(in_march => {
+    var team = in_march
     cases = [
       ("2027-05", 31, 967),
       ("2027-06", 30, 966),
@@ -1308,7 +1356,7 @@ test "a day without stock is one of as many as its month has" with scenarios {
       ("2100-02", 28, 964),
     ]
     for (month, days, reduced) in cases {
-      expect publish(team.meg, month, plan).status() == 200
+      expect publish(team.meg, month, usual_plan).status() == 200
       preview = "/months/{month}/preview/soap?target=1000&days_without_stock="
       expect team.ann.get("{preview}1").int_at("reduced_target") == reduced
       expect team.ann.get("{preview}{days}").int_at("reduced_target") == 0
@@ -1345,7 +1393,7 @@ test "only a manager reports a shortage, in a closed month's plan" with scenario
 
 // June was closed as it began, and Ann has sealed 300.
 fn with_closed_june(scene: fn(Team)) {
-  with_june(soap_plan, team => {
+  with_june(soap_plan(), team => {
     expect seal(team.ann, june, soap: 300).status() == 201
     expect close_june_at("2027-06-01 00:00:00").status() == 204
     scene(log_in_team())
@@ -1383,7 +1431,7 @@ test "any other refusal of a sale or a shortage comes before the one for its dat
       expect reply.status() == status and reply.text_at("field") == "sales[0].{field}"
     }
 
-    expect publish(team.meg, july, soap_plan).status() == 200
+    expect publish(team.meg, july, soap_plan()).status() == 200
     expect is_conflict(sell(team.meg, [sale("s2", 1, date: "2027-07-20")]), "not_closed")
     expect is_conflict(team.meg.put(shortage("2027-07-20"), ""), "not_closed")
     expect team.meg.put(shortage("2027-06-20", product: "tea"), "").status() == 404
@@ -1441,7 +1489,7 @@ test "a month is settled only when it's closed and over" with scenarios {
 
 test "a late return adjusts its sale's month once, and leaves the next alone" with scenarios {
   with_settled_month(team => {
-    expect publish(team.meg, may, sealed_by("2027-05-02")).status() == 200
+    expect publish(team.meg, may, usual_plan.with_deadline("2027-05-02T00:00:00Z")).status() == 200
     set_clock("2027-05-02 09:00:00")
     expect close(team.meg, may).status() == 204
     expect sell(team.meg, [sale("s2", 100, date: "2027-05-01")]).status() == 200
@@ -1548,7 +1596,7 @@ test "a list goes on from just the places that its own pages gave" (typos: [Typo
   set_time_limit(120s)
   with_settled_month(team => {
     meg = team.meg
-    expect publish(meg, february, plan).status() == 200
+    expect publish(meg, february, usual_plan).status() == 200
     expect close(meg, february).status() == 204
     expect settle(meg, february).status() == 204
 
@@ -1593,7 +1641,7 @@ test "each person is shown what a different target would have paid" with scenari
       == `[{"target":300,"bonus":155.00,"difference":0.00},`
         + `{"target":0,"bonus":100.00,"difference":-55.00}]`
     expect team.bo.get(what_if).status() == 404
-    expect team.ann.get(what_if.replace("soap", "rice")).status() == 404
+    expect team.ann.get("/months/{april}/people/ann/what-if/rice").status() == 404
   })
 }
 
@@ -1731,25 +1779,18 @@ fn Team.client(self, person: Person) -> TestClient {
 }
 
 // The usual plan, at the model's rates, with time left to seal.
-fn plan_for(period: Period) -> Text {
-  var products = json.object()
+fn plan_for(period: Period) -> Plan {
+  var plan = usual_plan.with_deadline(far_off)
   for product in Product.all {
     (over, target, short) = company_model.rates(period, product)
-    rates = Rates {
+    plan.products[product.name] = Rates {
       over: Money.units(over),
       target: Money.units(target),
       short: Money.units(short),
     }
-
-    products = products.put(product.name, rates)
   }
 
-  territories = json.parse(plan).at("territories").json()
-  `{"seal_by":"2030-01-01T00:00:00Z","products":`
-    + products.finish()
-    + `,"territories":`
-    + territories
-    + "}"
+  plan
 }
 
 // Sends the event to the server and applies it to the model, which have to give the same answer.
@@ -1956,10 +1997,8 @@ test "every line of a busy company agrees with the model" with scenarios {
 // Closes a past month, in which each of these people sealed and sold so much soap. A sale's id is
 // like "ann-2026-04".
 fn close_with_sales(meg: TestClient, month: Str, results: [(TestClient, Int, Int)]) {
-  names = json.encode(results.map(each => copy each.0.name))
-  expect publish(meg, month, sealed_by("2100-01-01", soap_plan.replace(`["ann", "bo"]`, names)))
-      .status()
-    == 200
+  names = results.map(each => copy each.0.name)
+  expect publish(meg, month, soap_plan(names).with_deadline(far_off)).status() == 200
   for (person, target, _) in results { expect seal(person, month, soap: target).status() == 201 }
 
   expect close(meg, month).status() == 204
@@ -2269,7 +2308,7 @@ fn with_history(scene: fn(Team)) {
   with_server(() => {
     team = hire_team()
     meg = team.meg
-    expect publish(meg, "2026-04", sealed_by("2100-01-01", soap_plan)).status() == 200
+    expect publish(meg, "2026-04", soap_plan().with_deadline(far_off)).status() == 200
     expect seal(team.ann, "2026-04", soap: 300).status() == 201
     expect close(meg, "2026-04").status() == 204
     expect sell(meg, [sale("ann-2026-04", 280, date: "2026-04-28")]).status() == 200
@@ -2279,8 +2318,6 @@ fn with_history(scene: fn(Team)) {
     scene(team)
   })
 }
-
-fn plan_for_ann() -> Text { sealed_by("2100-01-01", soap_plan.replace(`, "bo"`, "")) }
 
 fn figures(target: Int, net_sales: Int, bonus: Money, best_bonus: Money) -> Text {
   "\"target\":{target},\"net_sales\":{net_sales},\"bonus\":{bonus},\"best_bonus\":{best_bonus}"
@@ -2335,7 +2372,7 @@ test "a history follows late reports, but not a pay run or a restart" with scena
 test "a history has months that are open or closed too" with scenarios {
   with_history(team => {
     Team { meg, ann, .. } = team
-    expect publish(meg, "2026-05", plan_for_ann()).status() == 200
+    expect publish(meg, "2026-05", soap_plan(["ann"]).with_deadline(far_off)).status() == 200
     expect seal(ann, "2026-05", soap: 250).status() == 201
     expect ann.get(anns_soap).body == history_of(
       anns_months() + [entry("2026-05", "open", figures(250, 0, 0, 0))],
@@ -2357,7 +2394,7 @@ test "a history gives no figures for a month whose seal is kept from its reader"
   with_history(team => {
     meg = team.meg
     total = figures(400, 400, 380, 400)
-    expect publish(meg, "2026-05", plan_for_ann()).status() == 200
+    expect publish(meg, "2026-05", soap_plan(["ann"]).with_deadline(far_off)).status() == 200
     for reader in [team.ann, meg] {
       expect reader.get(anns_soap).body
         == history_of(anns_months() + [entry("2026-05", "open", figures(0, 0, 0, 0))], total)
@@ -2387,10 +2424,8 @@ test "a history has a target of 0 for whoever didn't seal, and outlasts their le
 test "a history has just the months whose plan has that very product" with scenarios {
   with_history(team => {
     Team { meg, ann, .. } = team
-    tea_plan = plan_for_ann().replace(
-      `"soap": {"over": 0.50, "target": 1.00, "short": 1.50}`,
-      `"tea": {"over": 0.10, "target": 0.40, "short": 2.00}`,
-    )
+    tea_plan =
+      Plan { seal_by: far_off }.with_product("tea", tea_rates).with_people("north", ["ann"])
     expect publish(meg, "2025-12", tea_plan).status() == 200
     expect seal(ann, "2025-12", tea: 50).status() == 201
     expect close(meg, "2025-12").status() == 204
@@ -2491,7 +2526,7 @@ test "no page is sent to a caller whose session ends while they ask for it" with
   )
 
   with_closed_month(team => {
-    expect publish(team.meg, may, plan).status() == 200
+    expect publish(team.meg, may, usual_plan).status() == 200
     for path in all_pages(may) {
       reader = if name == "meg" { log_in(name) } else { take_over(team.meg, name) }
       if reader.get(path).status() == 403 { continue }  // Their role is refused before any read.
@@ -2544,7 +2579,7 @@ fn expect_secret(make_secret: fn(Team, Bool), outsiders: fn(Team) -> List<TestCl
   var by_ann = List<List<Text>>(), by_others = List<List<Text>>()
   for is_first in [true, false] {
     with_plan(team => {
-      expect publish(team.meg, february, sealed_by("2030-01-01")).status() == 200
+      expect publish(team.meg, february, usual_plan.with_deadline(far_off)).status() == 200
       for person in [team.ann, team.bo] {
         expect seal(person, february, soap: 100, tea: 0).status() == 201
       }
@@ -2598,6 +2633,12 @@ test "nor on what a run has paid them" with scenarios {
   )
 }
 
+fn tiny_plan(name: Str, product: Str, goal: Int) -> Plan {
+  Plan {}.with_product(product, Rates { over: 1, target: 2, short: 3 })
+    .with_people("north", [name])
+    .with_goal("north", product, goal)
+}
+
 // This finds every route by itself. It tries each word of the scene in each part of a path, so the
 // plan has to be tiny, and the scene reports the shortage, whose path has three parts.
 test "before closing, no route lets a manager tell two targets apart" with scenarios {
@@ -2610,9 +2651,7 @@ test "before closing, no route lets a manager tell two targets apart" with scena
   two_worlds.run(with_server, worlds => {
     meg = log_in("meg")
     ann = hire(meg, "ann")
-    tiny_plan = `{"products":{"soap":{"over":1,"target":2,"short":3}},`
-      + `"territories":{"north":{"salespeople":["ann"],"goals":{"soap":2}}}}`
-    expect publish(meg, april, tiny_plan).status() == 200
+    expect publish(meg, april, tiny_plan("ann", "soap", goal: 2)).status() == 200
     _ = worlds.secretly_either(
       owner: ann,
       outsiders: [meg],
@@ -2636,14 +2675,13 @@ fn set_up_customer(name: Str) -> Customer {
   person = hire(meg, name)
   year = if name == access_test.names[0] { 2025 } else { 2026 }
   month = "{year}-04"
-  own_plan =
-    `{"products":{"soap":{"over":1,"target":2,"short":3}},"seal_by":"2030-01-01T00:00:00Z",`
-      + `"territories":{"north":{"salespeople":["ann"],"goals":{"soap":9}}}}`.replace("ann", name)
+  own_plan = tiny_plan(name, "soap", goal: 9).with_deadline(far_off)
   for planned in [month, "{year}-05"] { expect publish(meg, planned, own_plan).status() == 200 }
 
   // A statement has only figures, so it takes a product with their name to recognize a leak of one.
   open_month = "{year}-06"
-  expect publish(meg, open_month, own_plan.replace("soap", "soap-for-{name}")).status() == 200
+  marked_plan = tiny_plan(name, "soap-for-{name}", goal: 9).with_deadline(far_off)
+  expect publish(meg, open_month, marked_plan).status() == 200
   expect person.get("/months/{open_month}/people/{name}/statement").status() == 200
 
   expect seal(person, month, soap: 5).status() == 201
