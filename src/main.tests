@@ -75,7 +75,7 @@ test "an invitation works once, and only a manager makes one" with scenarios {
   })
 }
 
-test "locking someone out also ends a code that they haven't used" with scenarios {
+test "locking someone out ends a code that they haven't used" with scenarios {
   with_server(() => {
     meg = log_in("meg")
     _ = hire(meg, "ann")
@@ -94,7 +94,7 @@ test "a new hire with a taken name doesn't get the other's account" with scenari
   })
 }
 
-test "nor do they get one whose owner has yet to use their code" with scenarios {
+test "a name is taken even while its owner has yet to use their code" with scenarios {
   with_server(() => {
     meg = log_in("meg")
     _ = hire(meg, "ann")
@@ -608,7 +608,8 @@ test "the last seal is never lost to a closing that races it" with scenarios {
   })
 }
 
-test "someone who doesn't seal keeps it open until then, even if locked out" with scenarios {
+test "someone who doesn't seal keeps a month open until its deadline, even if locked out"
+    with scenarios {
   has_left = each(false, true)
   with_june(soap_plan(), team => {
     expect seal(team.ann, june, soap: 300).status() == 201
@@ -682,7 +683,7 @@ test "someone who was left out can be added after others have sealed" with scena
   })
 }
 
-test "nothing else about a fixed plan changes, not even the deadline of a newcomer" with scenarios {
+test "a fixed plan can only gain people, and a newcomer gets no later deadline" with scenarios {
   with_march(team => {
     expect seal(team.ann, march, soap: 300).status() == 201
     with_cy = soap_plan(["ann", "bo", "cy"])
@@ -902,7 +903,8 @@ test "a month that has begun needs a deadline of its own, which a revision may k
   })
 }
 
-test "a past deadline is refused after a fixed plan, and before a bad name" with scenarios {
+test "a plan is refused for being fixed, then for a past deadline, and then for a bad name"
+    with scenarios {
   with_march(team => {
     mistyped = soap_plan(["ann", "bo", "nobody"]).with_deadline("2026-03-01T00:00:00Z")
     expect is_bad(publish(team.meg, march, mistyped), "seal_by")
@@ -1139,7 +1141,7 @@ test "a manager's new password outlasts a start with her old one" with scenarios
   })
 }
 
-test "a new password is refused just when it would be on joining" with scenarios {
+test "changing a password refuses just the passwords that joining does" with scenarios {
   password = each("", "7 chars", "8 chars!", "password", "annabelle", "é".repeat(2_049))
   with_server(() => {
     meg = log_in("meg")
@@ -1506,7 +1508,7 @@ test "a late return adjusts its sale's month once, and leaves the next alone" wi
   })
 }
 
-test "late sales and shortages are adjustments too, listed in order" with scenarios {
+test "late sales and shortages are listed as adjustments, in order" with scenarios {
   with_settled_month(team => {
     expect sell(team.meg, [sale("s2", 10), sale("s3", 10, "bo")]).status() == 200
     for _ in 0..2 {
@@ -1591,7 +1593,7 @@ fn mistype(text: Str, typo: Typo) -> Text {
   }
 }
 
-test "a list goes on from just the places that its own pages gave" (typos: [Typo; 6])
+test "a list of adjustments goes on from just the places that its own pages gave" (typos: [Typo; 6])
     with scenarios {
   set_time_limit(120s)
   with_settled_month(team => {
@@ -2369,7 +2371,7 @@ test "a history follows late reports, but not a pay run or a restart" with scena
   })
 }
 
-test "a history has months that are open or closed too" with scenarios {
+test "a history includes months that aren't settled yet" with scenarios {
   with_history(team => {
     Team { meg, ann, .. } = team
     expect publish(meg, "2026-05", soap_plan(["ann"]).with_deadline(far_off)).status() == 200
@@ -2606,7 +2608,8 @@ test "before closing, no page for a manager or a colleague depends on a target" 
   expect_secret(seal_either, team => [team.meg, team.bo, team.cy, anonymous()])
 }
 
-test "nor does any page for a manager who has taken the account over" with scenarios {
+test "before closing, no page for a manager who has taken an account over depends on its target"
+    with scenarios {
   expect_secret(seal_either, team => [take_over(team.meg, "ann")])
 }
 
@@ -2620,7 +2623,7 @@ test "no page for a colleague depends on what someone has earned" with scenarios
   )
 }
 
-test "nor on what a run has paid them" with scenarios {
+test "no page for a colleague depends on what a run has paid someone" with scenarios {
   expect_secret(
     (team, is_first) => {
       (units, total) = if is_first { (100, 200_00) } else { (200, 250_00) }
