@@ -1,67 +1,23 @@
-// These tests run the real server on a simulated network, disk and clock, which starts on
-// 2027-03-01.
-import json { Json }
+// These tests run the whole server.
+import json
 import tasks
-import time
 import server/access_test { Customer }
 import server/request_search
 import server/scenarios {
-  Reply, TestClient, anonymous, as_user, checkpoint, day, move_clock, power_loss, run_command,
-  send_sigterm, served_routes, start, wait,
+  anonymous, as_user, day, power_loss, Reply, run_command, send_sigterm, served_routes, TestClient,
+  wait,
 }
 import server/two_worlds
-import ./company_model { Area, Company, Event, Period, Person, Place, Product, Slip, Target }
 import ./formula { Money }
-
-fn with_server(scene: fn()) {
-  scenarios.run(main, settings: ["MANAGER_NAME=meg", "MANAGER_PASSWORD=meg password"], scene)
-}
-
-fn is_bad(reply: Reply, field: Str) -> Bool {
-  reply.status() == 400 and reply.text_at("field") == field
-}
-
-fn is_forbidden(reply: Reply, error: Str) -> Bool {
-  reply.status() == 403 and reply.text_at("error") == error
-}
-
-fn is_conflict(reply: Reply, error: Str) -> Bool {
-  reply.status() == 409 and reply.text_at("error") == error
-}
-
-fn try_to_log_in(name: Str) -> Reply {
-  anonymous().post("/login", "name={name}&password={name}+password", :form)
-}
-
-fn log_in(name: Str) -> TestClient { as_user(name).with_login(try_to_log_in(name)) }
-
-// `when` is in UTC, as in "2027-04-30 12:00:00". A session lasts 30 days, so it may end them all.
-fn set_clock(when: Str) {
-  moment = time.parse("{when.replace(" ", "T")}Z") else panic("{when} isn't a time")
-  move_clock(moment - Moment.from_ms(checkpoint().at))
-}
-
-fn try_to_invite(manager: TestClient, name: Str) -> Reply {
-  manager.post("/people", json.object().put("name", name).finish())
-}
-
-// Returns the code with which they join.
-fn invite(manager: TestClient, name: Str) -> Text { try_to_invite(manager, name).text_at("code") }
-
-fn try_to_reset(manager: TestClient, name: Str) -> Reply {
-  manager.post("/people/{name}/reset", "")
-}
-
-// Returns their new code.
-fn reset(manager: TestClient, name: Str) -> Text { try_to_reset(manager, name).text_at("code") }
-
-fn join(code: Str, password: Str) -> Reply {
-  anonymous().post("/join", json.object().put("code", code).put("password", password).finish())
-}
-
-fn hire(manager: TestClient, name: Str) -> TestClient {
-  expect join(invite(manager, name), "{name} password").status() == 204
-  log_in(name)
+import ./scenes/company_model { Area, Company, Event, Period, Person, Place, Product, Slip, Target }
+import ./scenes/helpers {
+  april, cents_at, change_password, close, close_april, close_june_at, close_with_sales, far_off,
+  february, give_back, hire, hire_team, invite, is_bad, is_conflict, is_forbidden, january, join,
+  july, june, log_in, log_in_team, march, may, own_pay, Plan, publish, put_run, Rates, read_plan,
+  reset, restart, sale, seal, sell, set_clock, settle, shortage, soap_plan, soap_rates, statement,
+  take_over, tea_rates, Team, try_to_invite, try_to_log_in, try_to_reset, usual_plan,
+  with_closed_month, with_june, with_march, with_new_password, with_plan, with_server,
+  with_settled_month,
 }
 
 test "an invitation works once, and only a manager makes one" with scenarios {
@@ -165,97 +121,6 @@ test "of two hires with one name at once, one gets the account" with scenarios {
   })
 }
 
-// A month is always given in this form.
-const january = "2027-01"
-const february = "2027-02"
-const march = "2027-03"
-const april = "2027-04"
-const may = "2027-05"
-const june = "2027-06"
-const july = "2027-07"
-
-// A plan as a manager sends it. Unlike the server's types, these can hold one that it must refuse.
-data Plan is Json {
-  products: Map<Text, Rates> = Map(),
-  territories: Map<Text, Territory> = Map(),
-  seal_by: Text? = none,
-}
-
-data Rates { over: Money, target: Money, short: Money }
-data Territory { salespeople: List<Text> = [], goals: Map<Text, Int> = Map() }
-
-// This adds the territory if it's new.
-fn Plan.territory(edit self, name: Str) -> edit Territory {
-  @territories.get_or_insert(name, Territory {})
-}
-
-fn Plan.with_product(take self, product: Str, rates: Rates) -> Plan {
-  @products[product] = rates
-  self
-}
-
-fn Plan.with_people(take self, territory: Str, names: [Text]) -> Plan {
-  @territory(territory).salespeople = names
-  self
-}
-
-fn Plan.with_goal(take self, territory: Str, product: Str, units: Int) -> Plan {
-  @territory(territory).goals[product] = units
-  self
-}
-
-fn Plan.with_deadline(take self, seal_by: Str) -> Plan { Plan { ..self, seal_by } }
-
-const soap_rates = Rates { over: 0.50, target: 1.00, short: 1.50 }
-const tea_rates = Rates { over: 0.10, target: 0.40, short: 2.00 }
-
-// With this deadline, even a month that's over can be sealed.
-const far_off = "2100-01-01T00:00:00Z"
-
-const usual_plan = Plan {}
-  .with_product("soap", soap_rates)
-  .with_product("tea", tea_rates)
-  .with_people("north", ["ann", "bo"])
-  .with_goal("north", "soap", 601)
-  .with_goal("north", "tea", 50)
-  .with_people("south", ["cy"])
-  .with_goal("south", "soap", 100)
-
-fn soap_plan(names: [Text] = ["ann", "bo"]) -> Plan {
-  Plan {}.with_product("soap", soap_rates)
-    .with_people("north", names)
-    .with_goal("north", "soap", 1_000)
-}
-
-fn publish(by: TestClient, month: Str, plan: Plan) -> Reply {
-  by.put("/months/{month}", json.encode(plan))
-}
-
-fn read_plan(by: TestClient, month: Str) -> Reply { by.get("/months/{month}") }
-fn close(by: TestClient, month: Str) -> Reply { by.post("/months/{month}/close", "") }
-fn settle(by: TestClient, month: Str) -> Reply { by.post("/months/{month}/settle", "") }
-
-// Meg is the manager, and the others sell.
-data Team { meg: TestClient, ann: TestClient, bo: TestClient, cy: TestClient }
-
-fn log_in_team() -> Team {
-  Team { meg: log_in("meg"), ann: log_in("ann"), bo: log_in("bo"), cy: log_in("cy") }
-}
-
-fn hire_team() -> Team {
-  meg = log_in("meg")
-  Team { meg, ann: hire(meg, "ann"), bo: hire(meg, "bo"), cy: hire(meg, "cy") }
-}
-
-// It's March 1, and April has the usual plan.
-fn with_plan(scene: fn(Team)) {
-  with_server(() => {
-    team = hire_team()
-    expect publish(team.meg, april, usual_plan).status() == 200
-    scene(team)
-  })
-}
-
 test "a manager publishes rates, but only ones that reward honesty" with scenarios {
   with_plan(team => {
     expect publish(anonymous(), april, usual_plan).status() == 401
@@ -312,21 +177,6 @@ test "a preview shows what a target would pay, beside the most that any would" w
     expect team.ann.get("/months/{april}/preview/rice?target=1").status() == 404
     expect hire(team.meg, "di").get(preview).status() == 404
   })
-}
-
-// Sends a target for just the products that are given.
-fn seal(
-  person: TestClient,
-  month: Str,
-  soap: Int? = none,
-  tea: Int? = none,
-  revision: Int = 1,
-) -> Reply {
-  var targets = json.object()
-  if soap is some(units) { targets = targets.put("soap", units) }
-  if tea is some(units) { targets = targets.put("tea", units) }
-  choice = json.object().put("revision", revision).object("targets", targets).finish()
-  person.put("/months/{month}/people/{person.name}/targets", choice)
 }
 
 test "targets are sealed once, and then neither they nor the plan's terms can change"
@@ -401,20 +251,6 @@ test "before closing, nobody else sees a sealed target" with scenarios {
 
     expect is_conflict(team.bo.get("/months/{april}/people/bo/shares"), "not_closed")
   })
-}
-
-// Closes April on its last day, so that any of its days can be reported. Everyone logs in again.
-fn close_april() -> Team {
-  set_clock("2027-04-30 09:00:00")
-  team = log_in_team()
-  expect close(team.meg, april).status() == 204
-  team
-}
-
-// Resets someone's account, and signs in with the code in their place.
-fn take_over(manager: TestClient, name: Str) -> TestClient {
-  expect join(reset(manager, name), "{name} password").status() == 204
-  log_in(name)
 }
 
 test "resetting an account hides what it has sealed until the month is closed" with scenarios {
@@ -565,23 +401,6 @@ test "a closed month can't be reopened by a new plan, even if nobody sealed" wit
   })
 }
 
-// It's January 8, and this is June's plan.
-fn with_june(june_plan: Plan, scene: fn(Team)) {
-  with_server(() => {
-    set_clock("2027-01-08 09:00:00")
-    team = hire_team()
-    expect publish(team.meg, june, june_plan).status() == 200
-    scene(team)
-  })
-}
-
-fn close_june_at(when: Str) -> Reply {
-  set_clock(when)
-  meg = log_in("meg")
-  set_clock(when)  // Logging in took time.
-  close(meg, june)
-}
-
 test "a month can't be closed ahead of its deadline until everyone has sealed" with scenarios {
   with_june(soap_plan(), team => {
     expect seal(team.ann, june, soap: 300).status() == 201
@@ -637,16 +456,6 @@ test "a month that's over can be closed, however far off its deadline is" with s
   with_june(soap_plan().with_deadline(far_off), _ => {
     expect is_conflict(close_june_at("2027-06-30 23:59:59"), "too_early")
     expect close_june_at("2027-07-01 00:00:00").status() == 204
-  })
-}
-
-// It's noon on January 9, and March has that plan.
-fn with_march(scene: fn(Team)) {
-  with_server(() => {
-    set_clock("2027-01-09 12:00:00")
-    team = hire_team()
-    expect publish(team.meg, march, soap_plan()).status() == 200
-    scene(team)
   })
 }
 
@@ -915,35 +724,6 @@ test "a plan is refused for being fixed, then for a past deadline, and then for 
   })
 }
 
-// Ann has sealed 300 of soap and 20 of tea, Cy 150 of soap, and Bo nothing.
-fn with_closed_month(scene: fn(Team)) {
-  with_plan(team => {
-    expect seal(team.ann, april, soap: 300, tea: 20).status() == 201
-    expect seal(team.cy, april, soap: 150, tea: 0).status() == 201
-    scene(close_april())
-  })
-}
-
-// One entry of a batch of sales.
-fn sale(
-  id: Str,
-  units: Int,
-  name: Str = "ann",
-  product: Str = "soap",
-  date: Str = "2027-04-30",
-) -> Text {
-  who = json.object().put("id", id).put("salesperson", name).put("product", product)
-  who.put("date", date).put("units", units).finish()
-}
-
-fn sell(by: TestClient, sales: [Text]) -> Reply {
-  by.post("/sales", `{"sales":[` + sales.join(",") + "]}")
-}
-
-fn statement(person: TestClient) -> Reply {
-  person.get("/months/{april}/people/{person.name}/statement")
-}
-
 test "sales earn a bonus for each product, and one that's resent counts once" with scenarios {
   with_closed_month(team => {
     batch = [sale("s1", 200), sale("s2", 50), sale("s1", 200), sale("s3", 30, product: "tea")]
@@ -987,15 +767,6 @@ test "one bad sale refuses its whole batch, and is named" with scenarios {
     expect sell(team.ann, [sale("s1", 200)]).status() == 403
     expect statement(team.ann).int_at("products.soap.sold") == 0
   })
-}
-
-// Starts the server again. A setting that's given as "" is the same as none.
-fn restart(adding: Str = "", locking_out: Str = "") {
-  start([
-    "MANAGER_NAME={adding}",
-    "MANAGER_PASSWORD={adding} password",
-    "LOCK_OUT_MANAGER={locking_out}",
-  ])
 }
 
 fn is_locked_out(name: Str) -> Bool { is_forbidden(try_to_log_in(name), "shut_out") }
@@ -1051,8 +822,6 @@ test "a start that's to lock out someone who isn't a manager fails, and changes 
 
 fn is_ended(code: Str) -> Bool { is_forbidden(join(code, "a thief's password"), "bad_code") }
 
-fn own_pay(person: TestClient) -> Reply { person.get("/people/{person.name}/pay") }
-
 // Stops the server, and starts it again after a start that's refused.
 fn restart_after_refusal() {
   send_sigterm()
@@ -1086,18 +855,6 @@ test "whatever fails, a manager is never locked out while an earlier code works"
     restart()
     expect is_locked_out("meg") == is_ended(code)
   })
-}
-
-fn change_password(by: TestClient, old_password: Str, password: Str) -> Reply {
-  change = json.object().put("old_password", old_password).put("password", password)
-  by.post("/password", change.finish())
-}
-
-// Changes the usual password to "a new password", and returns a client with the new token.
-fn with_new_password(person: TestClient) -> TestClient {
-  changed = change_password(person, "{person.name} password", "a new password")
-  expect changed.status() == 200
-  as_user(person.name).with_login(changed)
 }
 
 fn log_in_with(name: Str, password: Str) -> Reply {
@@ -1289,11 +1046,6 @@ test "whatever has happened, an account is opened by just the codes and tokens t
   })
 }
 
-fn give_back(by: TestClient, id: Str, sale_id: Str, units: Int) -> Reply {
-  back = json.object().put("id", id).put("sale", sale_id).put("units", units).finish()
-  by.post("/returns", `{"returns":[` + back + "]}")
-}
-
 test "a return comes off its sale once, and can't exceed it" with scenarios {
   with_closed_month(team => {
     expect sell(team.meg, [sale("s1", 100), sale("s2", 200)]).status() == 200
@@ -1310,11 +1062,6 @@ test "a return comes off its sale once, and can't exceed it" with scenarios {
     expect statement(team.ann).int_at("products.soap.returned") == 100
     expect statement(team.ann).json_at("pay.bonus") == "150.00"
   })
-}
-
-// The path of a day without stock.
-fn shortage(date: Str, territory: Str = "north", product: Str = "soap") -> Text {
-  "/shortages/{territory}/{product}/{date}"
 }
 
 test "days without stock reduce the targets for that product and territory" with scenarios {
@@ -1461,16 +1208,6 @@ test "what's already recorded for a later day can be repeated, returned or withd
   })
 }
 
-// Ann sold 250 of soap, for a bonus of 225.00, and it's now May.
-fn with_settled_month(scene: fn(Team)) {
-  with_closed_month(team => {
-    expect sell(team.meg, [sale("s1", 250)]).status() == 200
-    set_clock("2027-05-01 09:00:00")
-    expect settle(team.meg, april).status() == 204
-    scene(team)
-  })
-}
-
 fn adjustments(person: TestClient, query: Str = "") -> Reply {
   person.get("/months/{april}/people/{person.name}/adjustments{query}")
 }
@@ -1582,6 +1319,7 @@ fn sale_ids_in(page: Reply) -> List<Text> {
 }
 
 type Key = Char where it is 'a'..='z' | 'A'..='Z' | '0'..='9' | '-' | '_'
+
 type Typo = cut(at: u8) | drop(at: u8) | add(at: u8, key: Key) | miss(at: u8, key: Key)
 
 fn mistype(text: Str, typo: Typo) -> Text {
@@ -1743,10 +1481,6 @@ fn send(manager: TestClient, report: Report) -> Reply {
       manager.call(if is_out { "PUT" } else { "DELETE" }, shortage("{april}-0{date + 1}"), "")
     :settlement => settle(manager, april)
   }
-}
-
-fn cents_at(reply: Reply, path: Str) -> Int {
-  reply.json_at(path).replace(".", "").to_int() else panic("{path} isn't money")
 }
 
 test "any run of reports pays what a plain model does" (reports: [Report; 24]) with scenarios {
@@ -1924,7 +1658,8 @@ fn expect_history(team: Team, company: Company, person: Person, product: Product
 
   // The model's months are followed by April, which nobody has sealed.
   expect page.int_at("months.size") == 3
-  expect page.json_at("months.2") == entry("2027-04", "open", figures(0, 0, 0, 0))
+  expect page.json_at("months.2")
+    == `{"month":"2027-04","phase":"open","target":0,"net_sales":0,"bonus":0.00,"best_bonus":0.00}`
 
   var total = List.filled(4, 0)
   for at, period in Period.all {
@@ -1996,20 +1731,6 @@ test "every line of a busy company agrees with the model" with scenarios {
   expect_company([[(101, 83), (97, 59), none], [(61, 107), none, (89, 73)]], events, other: 103)
 }
 
-// Closes a past month, in which each of these people sealed and sold so much soap. A sale's id is
-// like "ann-2026-04".
-fn close_with_sales(meg: TestClient, month: Str, results: [(TestClient, Int, Int)]) {
-  names = results.map(each => copy each.0.name)
-  expect publish(meg, month, soap_plan(names).with_deadline(far_off)).status() == 200
-  for (person, target, _) in results { expect seal(person, month, soap: target).status() == 201 }
-
-  expect close(meg, month).status() == 204
-  for (person, _, units) in results {
-    sold = sale("{person.name}-{month}", units, person.name, date: "{month}-28")
-    expect sell(meg, [sold]).status() == 200
-  }
-}
-
 // April 2026 is settled, with 300.00 for Ann and 220.00 for Bo.
 fn with_april_to_pay(scene: fn(Team)) {
   with_server(() => {
@@ -2018,12 +1739,6 @@ fn with_april_to_pay(scene: fn(Team)) {
     expect settle(team.meg, "2026-04").status() == 204
     scene(team)
   })
-}
-
-fn put_run(by: TestClient, id: Str, total: Money, percent: Int? = none) -> Reply {
-  var approval = json.object().put("total", total)
-  if percent is some(given) { approval = approval.put("protect_percent", given) }
-  by.put("/pay-runs/{id}", approval.finish())
 }
 
 // The run r1 has paid April, and then this much of Ann's sale has come back.
@@ -2282,7 +1997,7 @@ test "returning a huge mistyped sale frees its units" with scenarios {
     listed = ann.get("{own}/adjustments")
     expect listed.int_at("adjustments.size") == 2
     expect [0, 1].map(at => listed.json_at("adjustments.{at}.amount")) == ["-50000050.00", "100.00"]
-    expect ann.get(anns_soap).int_at("months.0.net_sales") == 100
+    expect ann.get("/people/ann/history/soap").int_at("months.0.net_sales") == 100
 
     too_many = sale("more", 99_999_901, date: "2026-04-30")
     expect is_conflict(sell(meg, [too_many]), "too_many_units")
@@ -2642,8 +2357,8 @@ fn tiny_plan(name: Str, product: Str, goal: Int) -> Plan {
     .with_goal("north", product, goal)
 }
 
-// This finds every route by itself. It tries each word of the scene in each part of a path, so the
-// plan has to be tiny, and the scene reports the shortage, whose path has three parts.
+// This tries each word of the scene in each part of a path, so the plan has to be tiny, and the
+// scene reports the shortage, whose path has three parts.
 test "before closing, no route lets a manager tell two targets apart" with scenarios {
   set_time_limit(10m)
   left_out = [
@@ -2732,11 +2447,11 @@ fn set_up_customer(name: Str) -> Customer {
   }
 }
 
-// These two find every route by themselves, including any that's added later.
 test "each route keeps salespeople apart" with scenarios {
   set_time_limit(10m)
 
-  // A fresh invitation works for whoever is handed it. A scene above tests that a leaver's doesn't.
+  // A fresh invitation works for whoever is handed it. accounts.tests shows that a leaver's
+  // doesn't.
   access_test.run(with_server, set_up_customer, [
     :shared_input("POST /join", "code"),
     :outlives_removal("POST /join"),
