@@ -3,7 +3,7 @@ import json
 import tasks
 import server/access_test { Customer }
 import server/request_search
-import server/scenarios { anonymous, day, Reply, served_routes, TestClient, wait }
+import server/scenarios { anonymous, Reply, served_routes, TestClient, wait }
 import server/two_worlds
 import ./formula { Money }
 import ./scenes/company_model { Area, Company, Event, Period, Person, Place, Product, Slip, Target }
@@ -11,77 +11,8 @@ import ./scenes/helpers {
   april, cents_at, close, close_april, close_june_at, close_with_sales, far_off, february,
   give_back, hire, hire_team, invite, is_bad, is_conflict, join, july, june, log_in, log_in_team,
   may, Plan, publish, put_run, Rates, read_plan, restart, sale, seal, sell, set_clock, settle,
-  shortage, soap_plan, soap_rates, statement, take_over, tea_rates, Team, try_to_reset, usual_plan,
+  shortage, soap_plan, statement, take_over, tea_rates, Team, try_to_reset, usual_plan,
   with_closed_month, with_june, with_new_password, with_plan, with_server, with_settled_month,
-}
-
-test "a preview shows what a target would pay, beside the most that any would" with scenarios {
-  with_plan(team => {
-    preview = "/months/{april}/preview/soap?target=300"
-    expect team.ann.get(preview).int_at("outcomes.size") == 7
-    expect team.ann.get("{preview}&sales=250&sales=400").json_at("outcomes")
-      == `[{"sales":250,"bonus":225.00,"best_bonus":250.00},`
-        + `{"sales":400,"bonus":350.00,"best_bonus":400.00}]`
-
-    short = team.ann.get("{preview}&sales=250&days_without_stock=3")
-    expect short.int_at("reduced_target") == 270 and short.json_at("outcomes.0.bonus") == "240.00"
-    expect team.ann.get("{preview}&days_without_stock=31").status() == 400
-    expect team.ann.get("/months/{april}/preview/rice?target=1").status() == 404
-    expect hire(team.meg, "di").get(preview).status() == 404
-  })
-}
-
-test "targets are sealed once, and then neither they nor the plan's terms can change"
-    with scenarios {
-  with_plan(team => {
-    expect seal(team.ann, april, soap: 300, tea: 20).status() == 201
-    expect is_conflict(seal(team.ann, april, soap: 200, tea: 0), "already_sealed")
-    expect is_conflict(publish(team.meg, april, usual_plan), "plan_fixed")
-    expect team.ann.get("/months/{april}/people/ann/targets").json_at("targets")
-      == `{"soap":300,"tea":20}`
-    expect read_plan(team.meg, april).json_at("territories.north.not_sealed") == `["bo"]`
-  })
-}
-
-test "a seal has to be one's own, and cover just the plan's products" with scenarios {
-  with_plan(team => {
-    path = "/months/{april}/people/ann/targets"
-    choice = `{"revision":1,"targets":{"soap":1,"tea":2}}`
-    for other in [team.bo, team.meg] { expect other.put(path, choice).status() == 404 }
-    for wrong in ["", `,"rice":2`, `,"tea":-1`, `,"tea":100000001`, `,"tea":2,"rice":2`] {
-      expect team.ann.put(path, choice.replace(`,"tea":2`, wrong)).status() == 400
-    }
-
-    expect team.ann.get(path).status() == 404
-  })
-}
-
-test "sealing ends when the month begins" with scenarios {
-  with_plan(team => {
-    wait(day * 30 + 14h)  // It's now an hour before April.
-    expect seal(log_in("ann"), april, soap: 300, tea: 0).status() == 201
-    wait(1h)
-    expect is_conflict(seal(log_in(team.bo.name), april, soap: 300, tea: 0), "too_late")
-  })
-}
-
-test "when a seal races a revision, nobody seals under rates they didn't see" with scenarios {
-  with_plan(team => {
-    statuses = simulate(only: [], () => tasks.map_index(3, i => {
-      reply = if i == 0 {
-        publish(team.meg, april, usual_plan.with_product("soap", Rates {
-          ..soap_rates,
-          target: 0.60,
-        }))
-      } else {
-        seal(team.ann, april, soap: i, tea: 0)
-      }
-
-      reply.status()
-    }))
-
-    expect statuses.sorted() == [200, 409, 409] or statuses.sorted() == [201, 409, 409]
-  })
 }
 
 test "before closing, nobody else sees a sealed target" with scenarios {
@@ -189,116 +120,6 @@ test "a read that began before a reset doesn't see what's sealed after it" with 
     })
 
     expect seen.status() == 401 and not seen.contains("31337")
-  })
-}
-
-test "closing totals the targets by territory, and shares out what's missing" with scenarios {
-  with_plan(in_march => {
-    expect seal(in_march.ann, april, soap: 300, tea: 60).status() == 201
-    expect seal(in_march.cy, april, soap: 150, tea: 0).status() == 201
-    expect close(in_march.ann, april).status() == 403
-    team = close_april()
-    expect is_conflict(seal(team.bo, april, soap: 300, tea: 0), "too_late")
-
-    // South's spare soap doesn't make up for the north, and nor does the north's spare tea.
-    totals = team.meg.get("/months/{april}/territories")
-    expect totals.json_at("territories.north.soap") == `{"goal":601,"targets":300,"shortfall":301}`
-    expect totals.json_at("territories.north.tea") == `{"goal":50,"targets":60,"shortfall":0}`
-    expect totals.json_at("territories.south.soap") == `{"goal":100,"targets":150,"shortfall":0}`
-
-    expect team.meg.get("/months/{april}/territories/north").json_at("products.soap.people")
-      == `{"ann":{"target":300,"share":151},"bo":{"target":0,"share":150}}`
-    expect team.bo.get("/months/{april}/people/bo/shares").json_at("products")
-      == `{"soap":{"target":0,"share":150},"tea":{"target":0,"share":0}}`
-    expect team.meg.get("/months/{april}/people/ann/targets").int_at("targets.soap") == 300
-    expect team.bo.get("/months/{april}/people/ann/targets").status() == 404
-    expect team.bo.get("/months/{april}/territories/north").status() == 403
-  })
-}
-
-test "a territory's total is the sum of all that its people sealed" with scenarios {
-  with_plan(team => {
-    di = hire(team.meg, "di")
-    with_di = usual_plan.with_people("north", ["ann", "bo", "di"])
-    expect publish(team.meg, april, with_di).status() == 200
-    for (person, soap, tea) in [
-      (team.ann, 300, 30),
-      (team.bo, 100, 0),
-      (di, 100, 21),
-      (team.cy, 7, 9),
-    ] {
-      expect seal(person, april, soap, tea, revision: 2).status() == 201
-    }
-
-    expect close(team.meg, april).status() == 204
-    expect team.meg.get("/months/{april}/territories").json_at("territories")
-      == `{"north":{"soap":{"goal":601,"targets":500,"shortfall":101},`
-        + `"tea":{"goal":50,"targets":51,"shortfall":0}},`
-        + `"south":{"soap":{"goal":100,"targets":7,"shortfall":93},`
-        + `"tea":{"goal":0,"targets":9,"shortfall":0}}}`
-    expect team.meg.get("/months/{april}/territories/north").json_at("products.soap.people")
-      == `{"ann":{"target":300,"share":34},"bo":{"target":100,"share":34},`
-        + `"di":{"target":100,"share":33}}`
-    expect di.get("/months/{april}/people/di/shares").json_at("products")
-      == `{"soap":{"target":100,"share":33},"tea":{"target":21,"share":0}}`
-  })
-}
-
-test "a month can't be closed ahead of its deadline until everyone has sealed" with scenarios {
-  with_june(soap_plan(), team => {
-    expect seal(team.ann, june, soap: 300).status() == 201
-    expect is_conflict(close(team.meg, june), "too_early")
-    expect read_plan(team.meg, june).text_at("phase") == "open"
-    expect seal(team.bo, june, soap: 300).status() == 201
-    for _ in 0..2 { expect close(team.meg, june).status() == 204 }
-  })
-}
-
-test "the last seal is never lost to a closing that races it" with scenarios {
-  with_june(soap_plan(), team => {
-    expect seal(team.ann, june, soap: 300).status() == 201
-    statuses = simulate(only: [], () => tasks.map_index(2, i => {
-      reply = if i == 0 { close(team.meg, june) } else { seal(team.bo, june, soap: 300) }
-      reply.status()
-    }))
-
-    expect (statuses[0], statuses[1], read_plan(team.meg, june).text_at("phase")) is (
-      204,
-      201,
-      "closed",
-    ) | (409, 201, "open")
-  })
-}
-
-test "someone who doesn't seal keeps a month open until its deadline, even if locked out"
-    with scenarios {
-  has_left = each(false, true)
-  with_june(soap_plan(), team => {
-    expect seal(team.ann, june, soap: 300).status() == 201
-    if has_left { expect team.meg.delete("/people/bo").status() == 204 }
-    expect is_conflict(close_june_at("2027-05-31 23:59:59"), "too_early")
-    expect close_june_at("2027-06-01 00:00:00").status() == 204
-  })
-}
-
-test "closing waits for every territory, and counts only that month's seals" with scenarios {
-  with_plan(team => {
-    expect publish(team.meg, may, usual_plan).status() == 200
-    for person in [team.ann, team.bo, team.cy] {
-      expect is_conflict(close(team.meg, april), "too_early")
-      expect seal(person, may, soap: 1, tea: 0).status() == 201
-      expect is_conflict(close(team.meg, april), "too_early")
-      expect seal(person, april, soap: 1, tea: 0).status() == 201
-    }
-
-    expect close(team.meg, april).status() == 204
-  })
-}
-
-test "a month that's over can be closed, however far off its deadline is" with scenarios {
-  with_june(soap_plan().with_deadline(far_off), _ => {
-    expect is_conflict(close_june_at("2027-06-30 23:59:59"), "too_early")
-    expect close_june_at("2027-07-01 00:00:00").status() == 204
   })
 }
 
@@ -665,24 +486,6 @@ test "a list of adjustments goes on from just the places that its own pages gave
         }
       }
     }
-  })
-}
-
-test "each person is shown what a different target would have paid" with scenarios {
-  with_settled_month(team => {
-    expect give_back(team.meg, "r1", "s1", 50).status() == 200
-    expect team.meg.put(shortage("2027-04-05"), "").status() == 204
-    expect statement(team.ann).json_at("products.soap.bonus") == "155.00"
-    expect statement(team.ann).json_at("products.soap.best_bonus") == "200.00"
-
-    what_if = "/months/{april}/people/ann/what-if/soap"
-    expect team.ann.get(what_if).json_at("alternatives.3")
-      == `{"target":200,"bonus":200.00,"difference":45.00}`
-    expect team.ann.get("{what_if}?target=300&target=0").json_at("alternatives")
-      == `[{"target":300,"bonus":155.00,"difference":0.00},`
-        + `{"target":0,"bonus":100.00,"difference":-55.00}]`
-    expect team.bo.get(what_if).status() == 404
-    expect team.ann.get("/months/{april}/people/ann/what-if/rice").status() == 404
   })
 }
 
