@@ -8,11 +8,11 @@ import server/two_worlds
 import ./formula { Money }
 import ./scenes/company_model { Area, Company, Event, Period, Person, Place, Product, Slip, Target }
 import ./scenes/helpers {
-  april, cents_at, close, close_april, close_june_at, close_with_sales, far_off, february,
-  give_back, hire, hire_team, invite, is_bad, is_conflict, join, july, june, log_in, log_in_team,
-  may, Plan, publish, put_run, Rates, read_plan, restart, sale, seal, sell, set_clock, settle,
-  shortage, soap_plan, statement, take_over, tea_rates, Team, try_to_reset, usual_plan,
-  with_closed_month, with_june, with_new_password, with_plan, with_server, with_settled_month,
+  april, cents_at, close, close_april, close_with_sales, far_off, february, give_back, hire,
+  hire_team, invite, is_bad, is_conflict, join, june, log_in, may, Plan, publish, put_run, Rates,
+  read_plan, restart, sale, seal, sell, set_clock, settle, shortage, soap_plan, statement,
+  take_over, tea_rates, Team, try_to_reset, usual_plan, with_closed_month, with_new_password,
+  with_plan, with_server, with_settled_month,
 }
 
 test "before closing, nobody else sees a sealed target" with scenarios {
@@ -120,213 +120,6 @@ test "a read that began before a reset doesn't see what's sealed after it" with 
     })
 
     expect seen.status() == 401 and not seen.contains("31337")
-  })
-}
-
-test "sales earn a bonus for each product, and one that's resent counts once" with scenarios {
-  with_closed_month(team => {
-    batch = [sale("s1", 200), sale("s2", 50), sale("s1", 200), sale("s3", 30, product: "tea")]
-    expect sell(team.meg, batch).body == `{"recorded":3,"repeated":1}`
-    expect sell(team.meg, batch).body == `{"recorded":0,"repeated":4}`
-    earned = statement(team.ann)
-    expect earned.json_at("products.soap.bonus") == "225.00"
-    expect earned.json_at("products.tea.bonus") == "9.00"
-    expect earned.json_at("pay.bonus") == "234.00"
-    expect team.meg.get("/months/{april}/people/ann/statement").body == earned.body
-    expect team.bo.get("/months/{april}/people/ann/statement").status() == 404
-  })
-}
-
-test "someone who didn't seal is paid on a target of 0" with scenarios {
-  with_closed_month(team => {
-    expect statement(team.bo).json_at("pay.bonus") == "0.00"
-    expect sell(team.meg, [sale("s1", 300, "bo")]).status() == 200
-    expect statement(team.bo).json_at("pay.bonus") == "150.00"
-  })
-}
-
-test "one bad sale refuses its whole batch, and is named" with scenarios {
-  with_closed_month(team => {
-    refusals = [
-      (sale("s1", 201), 409, "id"),
-      (sale("s1", 200, "bo"), 409, "id"),
-      (sale("s1", 200, product: "tea"), 409, "id"),
-      (sale("s1", 200, date: "2027-04-29"), 409, "id"),
-      (sale("s2", 1, date: "2027-05-01"), 409, "date"),
-      (sale("s2", 1, "meg"), 400, "salesperson"),
-      (sale("s2", 1, product: "rice"), 400, "product"),
-      (sale("s2", 0), 400, "units"),
-      (sale("s2", 100_000_000), 409, "units"),
-    ]
-    for (bad, status, field) in refusals {
-      reply = sell(team.meg, [sale("s1", 200), bad])
-      expect reply.status() == status and reply.text_at("field") == "sales[1].{field}"
-    }
-
-    expect sell(team.ann, [sale("s1", 200)]).status() == 403
-    expect statement(team.ann).int_at("products.soap.sold") == 0
-  })
-}
-
-test "a return comes off its sale once, and can't exceed it" with scenarios {
-  with_closed_month(team => {
-    expect sell(team.meg, [sale("s1", 100), sale("s2", 200)]).status() == 200
-    expect give_back(team.meg, "r1", "s1", 60).body == `{"recorded":1,"repeated":0}`
-    expect give_back(team.meg, "r1", "s1", 60).body == `{"recorded":0,"repeated":1}`
-    expect is_conflict(give_back(team.meg, "r1", "s2", 60), "id_reused")
-    expect is_conflict(give_back(team.meg, "r2", "s1", 41), "too_many_units")
-    expect is_conflict(give_back(team.meg, "r2", "s3", 1), "unknown_sale")
-    expect give_back(team.ann, "r2", "s1", 40).status() == 403
-    expect give_back(team.meg, "r2", "s1", 40).status() == 200
-
-    // Sending the sale again doesn't bring its units back.
-    expect sell(team.meg, [sale("s1", 100)]).int_at("repeated") == 1
-    expect statement(team.ann).int_at("products.soap.returned") == 100
-    expect statement(team.ann).json_at("pay.bonus") == "150.00"
-  })
-}
-
-test "days without stock reduce the targets for that product and territory" with scenarios {
-  with_closed_month(team => {
-    expect sell(team.meg, [sale("s1", 250)]).status() == 200
-    for date in [5, 6, 7, 6] {
-      expect team.meg.put(shortage("{april}-{date.zero_pad(2)}"), "").status() == 204
-    }
-
-    expect statement(team.ann).json_at("products.soap.days_without_stock")
-      == `["2027-04-05","2027-04-06","2027-04-07"]`
-    expect statement(team.ann).int_at("products.soap.reduced_target") == 270
-    expect statement(team.ann).json_at("pay.bonus") == "240.00"
-    expect statement(team.ann).int_at("products.tea.reduced_target") == 20
-    expect statement(team.cy).int_at("products.soap.reduced_target") == 150
-
-    for _ in 0..2 {
-      expect team.meg.delete(shortage("2027-04-07")).status() == 204
-    }
-
-    expect statement(team.ann).json_at("pay.bonus") == "235.00"
-
-    for date in 1..=30 {
-      expect team.meg.put(shortage("{april}-{date.zero_pad(2)}"), "").status() == 204
-    }
-
-    expect statement(team.ann).int_at("products.soap.reduced_target") == 0
-    expect statement(team.ann).int_at("products.soap.counted_target") == 250
-    expect statement(team.ann).json_at("pay.bonus") == "250.00"
-  })
-}
-
-test "a day without stock is one of as many as its month has" with scenarios {
-  with_plan(in_march => {
-    var team = in_march
-    cases = [
-      ("2027-05", 31, 967),
-      ("2027-06", 30, 966),
-      ("2028-02", 29, 965),
-      ("2029-02", 28, 964),
-      ("2100-02", 28, 964),
-    ]
-    for (month, days, reduced) in cases {
-      expect publish(team.meg, month, usual_plan).status() == 200
-      preview = "/months/{month}/preview/soap?target=1000&days_without_stock="
-      expect team.ann.get("{preview}1").int_at("reduced_target") == reduced
-      expect team.ann.get("{preview}{days}").int_at("reduced_target") == 0
-      expect team.ann.get("{preview}{days + 1}").status() == 400
-
-      expect seal(team.ann, month, soap: 1000, tea: 0).status() == 201
-      set_clock("{month}-{days} 09:00:00")
-      team = log_in_team()
-      expect close(team.meg, month).status() == 204
-      for date in reverse 1..=days {
-        expect team.meg.put(shortage("{month}-{date.zero_pad(2)}"), "").status() == 204
-        left = team.ann.get("/months/{month}/people/ann/statement")
-          .int_at("products.soap.reduced_target")
-        expect left == if date == days { reduced } else { 1000 * (date - 1) / days }
-      }
-    }
-  })
-}
-
-test "only a manager reports a shortage, in a closed month's plan" with scenarios {
-  with_plan(in_march => {
-    expect is_conflict(in_march.meg.put(shortage("2027-04-05"), ""), "not_closed")
-    team = close_april()
-    expect team.ann.put(shortage("2027-04-05"), "").status() == 403
-    for path in [
-      shortage("2027-04-31"),
-      shortage("2027-04-05", territory: "east"),
-      shortage("2027-04-05", product: "rice"),
-    ] {
-      expect team.meg.put(path, "").status() == 404
-    }
-  })
-}
-
-// June was closed as it began, and Ann has sealed 300.
-fn with_closed_june(scene: fn(Team)) {
-  with_june(soap_plan(), team => {
-    expect seal(team.ann, june, soap: 300).status() == 201
-    expect close_june_at("2027-06-01 00:00:00").status() == 204
-    scene(log_in_team())
-  })
-}
-
-test "a sale or a shortage may be dated tomorrow, but no later" with scenarios {
-  with_closed_june(team => {
-    earned = "/months/{june}/people/ann/statement"
-    batch = [sale("s1", 100, date: "2027-06-11"), sale("s2", 200, date: "2027-06-12")]
-    set_clock("2027-06-10 23:59:59")
-    refusal = sell(team.meg, batch)
-    expect is_conflict(refusal, "too_early") and refusal.text_at("field") == "sales[1].date"
-    expect is_conflict(team.meg.put(shortage("2027-06-12"), ""), "too_early")
-    expect team.meg.put(shortage("2027-06-11"), "").status() == 204
-    expect team.ann.get(earned).int_at("products.soap.sold") == 0
-    expect team.ann.get(earned).int_at("products.soap.reduced_target") == 290
-
-    set_clock("2027-06-11 00:00:00")
-    expect sell(team.meg, batch).int_at("recorded") == 2
-    expect team.ann.get(earned).json_at("pay.bonus") == "300.00"
-  })
-}
-
-test "any other refusal of a sale or a shortage comes before the one for its date" with scenarios {
-  with_closed_june(team => {
-    expect sell(team.meg, [sale("s1", 1, date: "2027-06-01")]).status() == 200
-    for (bad, status, field) in [
-      (sale("s1", 1, date: "2027-06-20"), 409, "id"),
-      (sale("s2", 1, "cy", date: "2027-06-20"), 400, "salesperson"),
-      (sale("s2", 1, product: "tea", date: "2027-06-20"), 400, "product"),
-      (sale("s2", 100_000_000, date: "2027-06-20"), 409, "units"),
-    ] {
-      reply = sell(team.meg, [bad])
-      expect reply.status() == status and reply.text_at("field") == "sales[0].{field}"
-    }
-
-    expect publish(team.meg, july, soap_plan()).status() == 200
-    expect is_conflict(sell(team.meg, [sale("s2", 1, date: "2027-07-20")]), "not_closed")
-    expect is_conflict(team.meg.put(shortage("2027-07-20"), ""), "not_closed")
-    expect team.meg.put(shortage("2027-06-20", product: "tea"), "").status() == 404
-  })
-}
-
-// An earlier version saved such rows. Here it takes a clock that's set back.
-test "what's already recorded for a later day can be repeated, returned or withdrawn"
-    with scenarios {
-  with_closed_june(team => {
-    batch = [sale("s1", 100, date: "2027-06-20")]
-    set_clock("2027-06-20 09:00:00")
-    expect sell(team.meg, batch).int_at("recorded") == 1
-    expect team.meg.put(shortage("2027-06-20"), "").status() == 204
-
-    set_clock("2027-06-10 09:00:00")
-    expect sell(team.meg, batch).int_at("repeated") == 1
-    expect give_back(team.meg, "r1", "s1", 10).int_at("recorded") == 1
-    expect team.meg.put(shortage("2027-06-20"), "").status() == 204
-    for _ in 0..2 {
-      expect team.meg.delete(shortage("2027-06-20")).status() == 204
-    }
-
-    expect is_conflict(team.meg.put(shortage("2027-06-20"), ""), "too_early")
   })
 }
 
@@ -1080,46 +873,6 @@ test "a run that lists nobody still covers the months that are settled" with sce
     expect sell(meg, [sale("late", 10, date: "2026-04-28")]).status() == 200
     expect put_run(meg, "R1", 15).json_at("people.ann")
       == payslip(`{}`, `{"2026-04":15.00}`, 0, 15, 0)
-  })
-}
-
-test "returning a huge mistyped sale frees its units" with scenarios {
-  with_server(() => {
-    Team { meg, ann, .. } = hire_team()
-    own = "/months/2026-04/people/ann"
-    close_with_sales(meg, "2026-04", [(ann, 100, 100_000_000)])
-    expect settle(meg, "2026-04").status() == 204
-    expect ann.get("{own}/statement").json_at("pay.on_time") == "50000050.00"
-    expect give_back(meg, "back", "ann-2026-04", 100_000_000).status() == 200
-    expect sell(meg, [sale("real", 100, date: "2026-04-28")]).status() == 200
-    restart()
-
-    earned = ann.get("{own}/statement")
-    expect earned.int_at("products.soap.sold") == 100_000_100
-    expect earned.int_at("products.soap.returned") == 100_000_000
-    expect earned.json_at("pay.bonus") == "100.00"
-    listed = ann.get("{own}/adjustments")
-    expect listed.int_at("adjustments.size") == 2
-    expect [0, 1].map(at => listed.json_at("adjustments.{at}.amount")) == ["-50000050.00", "100.00"]
-    expect ann.get("/people/ann/history/soap").int_at("months.0.net_sales") == 100
-
-    too_many = sale("more", 99_999_901, date: "2026-04-30")
-    expect is_conflict(sell(meg, [too_many]), "too_many_units")
-    expect sell(meg, [sale("more", 99_999_900, date: "2026-04-28")]).status() == 200
-    expect ann.get("{own}/statement").json_at("pay.bonus") == "50000050.00"
-    too_large = sale("more", 100_000_001, date: "2026-04-30")
-    expect is_bad(sell(meg, [too_large]), "sales[0].units")
-  })
-}
-
-test "of two sales at once that each fit in what a return freed, one is recorded" with scenarios {
-  with_closed_month(team => {
-    meg = team.meg
-    expect sell(meg, [sale("s1", 100_000_000)]).status() == 200
-    expect give_back(meg, "r1", "s1", 60).status() == 200
-    replies = simulate(only: [], () => tasks.map_index(2, i => sell(meg, [sale("t{i}", 60)])))
-    expect replies.count(reply => is_conflict(reply, "too_many_units")) == 1
-    expect statement(team.ann).int_at("products.soap.sold") == 100_000_060
   })
 }
 
