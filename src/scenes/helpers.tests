@@ -228,6 +228,10 @@ pub fn statement(person: TestClient) -> Reply {
   person.get("/months/{april}/people/{person.name}/statement")
 }
 
+pub fn adjustments(person: TestClient, query: Str = "") -> Reply {
+  person.get("/months/{april}/people/{person.name}/adjustments{query}")
+}
+
 pub fn own_pay(person: TestClient) -> Reply { person.get("/people/{person.name}/pay") }
 
 pub fn put_run(by: TestClient, id: Str, total: Money, percent: Int? = none) -> Reply {
