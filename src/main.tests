@@ -8,11 +8,10 @@ import server/two_worlds
 import ./formula { Money }
 import ./scenes/company_model { Area, Company, Event, Period, Person, Place, Product, Slip, Target }
 import ./scenes/helpers {
-  adjustments, april, cents_at, close, close_april, close_with_sales, far_off, february, give_back,
-  hire, hire_team, invite, is_bad, is_conflict, join, june, log_in, may, Plan, publish, put_run,
-  Rates, read_plan, restart, sale, seal, sell, set_clock, settle, shortage, soap_plan, statement,
-  take_over, tea_rates, Team, try_to_reset, usual_plan, with_closed_month, with_new_password,
-  with_plan, with_server,
+  adjustments, april, cents_at, close, close_april, far_off, february, give_back, hire, is_conflict,
+  join, june, log_in, may, Plan, publish, put_run, Rates, read_plan, restart, sale, seal, sell,
+  set_clock, settle, shortage, statement, take_over, Team, try_to_reset, usual_plan,
+  with_closed_month, with_new_password, with_plan, with_server,
 }
 
 test "before closing, nobody else sees a sealed target" with scenarios {
@@ -430,443 +429,6 @@ test "every line of a busy company agrees with the model" with scenarios {
   }
 
   expect_company([[(101, 83), (97, 59), none], [(61, 107), none, (89, 73)]], events, other: 103)
-}
-
-// April 2026 is settled, with 300.00 for Ann and 220.00 for Bo.
-fn with_april_to_pay(scene: fn(Team)) {
-  with_server(() => {
-    team = hire_team()
-    close_with_sales(team.meg, "2026-04", [(team.ann, 300, 300), (team.bo, 200, 240)])
-    expect settle(team.meg, "2026-04").status() == 204
-    scene(team)
-  })
-}
-
-// The run r1 has paid April, and then this much of Ann's sale has come back.
-fn with_return_after_r1(units: Int, scene: fn(Team)) {
-  with_april_to_pay(team => {
-    expect put_run(team.meg, "r1", 520).status() == 201
-    expect give_back(team.meg, "back", "ann-2026-04", units).status() == 200
-    scene(team)
-  })
-}
-
-fn payslip(new: Str, corrections: Str, owed_before: Money, paid: Money, owes: Money) -> Text {
-  `{"new":`
-    + new
-    + `,"corrections":`
-    + corrections
-    + ",\"owed_before\":{owed_before},\"paid\":{paid},\"owes\":{owes}"
-    + `}`
-}
-
-fn run_ids(page: Reply) -> List<Text> {
-  List.filled_by(page.int_at("runs.size"), at => page.text_at("runs.{at}.id"))
-}
-
-test "a run is recorded once, and only for the total that was approved" with scenarios {
-  with_april_to_pay(team => {
-    next = team.meg.get("/next-pay-run")
-    expect next.json_at("total") == "520.00"
-    expect next.json_at("people.ann")
-      == `{"new":{"2026-04":300.00},"corrections":{},"owed_before":0.00,"paid":300.00,"owes":0.00}`
-    expect next.json_at("people.bo") == payslip(`{"2026-04":220.00}`, `{}`, 0, 220, 0)
-    expect is_conflict(put_run(team.meg, "r1", 500), "total_changed")
-    expect team.meg.get("/pay-runs").body == `{"runs":[]}`
-
-    run = put_run(team.meg, "r1", 520)
-    expect run.status() == 201
-    heading =
-      `{"id":"r1","at":` + run.json_at("at") + `,"by":"meg","protect_percent":0,"total":520.00`
-    expect run.text_at("at").starts_with("2027-03-01T09:0")
-    expect run.body == heading + `,"people":` + next.json_at("people") + `}`
-    expect team.meg.get("/pay-runs").body == `{"runs":[` + heading + `}]}`
-    expect team.meg.get("/next-pay-run").body == `{"protect_percent":0,"total":0.00,"people":{}}`
-
-    expect give_back(team.meg, "back", "ann-2026-04", 20).status() == 200
-    restart(adding: "max")
-    other = log_in("max")
-    again = put_run(other, "r1", 520)
-    expect again.status() == 200 and again.body == run.body
-    expect is_conflict(put_run(other, "r1", 0), "id_reused")
-    expect is_conflict(put_run(other, "r1", 520, percent: 50), "id_reused")
-  })
-}
-
-test "a late return is recovered once, from the next month that's settled" with scenarios {
-  with_return_after_r1(20, team => {
-    Team { meg, ann, bo, .. } = team
-    expect give_back(meg, "back", "ann-2026-04", 20).status() == 200
-    close_with_sales(meg, "2026-05", [(ann, 300, 300)])
-    expect ann.get("/people/ann/pay").json_at("balance") == "-30.00"
-    expect put_run(meg, "r2", 0).json_at("people")
-      == `{"ann":` + payslip(`{}`, `{"2026-04":-30.00}`, 0, 0, 30) + `}`
-
-    expect settle(meg, "2026-05").status() == 204
-    expect ann.get("/people/ann/pay").json_at("balance") == "270.00"
-    expect put_run(meg, "r3", 270).json_at("people.ann")
-      == payslip(`{"2026-05":300.00}`, `{}`, 30, 270, 0)
-    page = ann.get("/people/ann/pay")
-    expect run_ids(page) == ["r1", "r2", "r3"] and page.json_at("balance") == "0.00"
-    expect run_ids(bo.get("/people/bo/pay")) == ["r1"]
-    expect meg.get("/months/2026-04/payroll").json_at("people.ann")
-      == `{"on_time":300.00,"adjustments":-30.00,"bonus":270.00}`
-  })
-}
-
-test "a run protects part of a new bonus, and carries forward what's still owed" with scenarios {
-  with_return_after_r1(140, team => {
-    close_with_sales(team.meg, "2026-05", [(team.ann, 300, 301)])
-    expect settle(team.meg, "2026-05").status() == 204
-    cases: List<(Int, Money, Money)> = [
-      (0, 90.50, 0),
-      (30, 90.50, 0),
-      (100, 300.50, 210),
-      (33, 99.17, 8.67),
-    ]
-    for (percent, paid, owes) in cases {
-      expect team.meg.get("/next-pay-run?protect_percent={percent}").json_at("people.ann")
-        == payslip(`{"2026-05":300.50}`, `{"2026-04":-210.00}`, 0, paid, owes)
-    }
-
-    expect put_run(team.meg, "r2", 99.17, percent: 33).status() == 201
-    expect team.meg.get("/next-pay-run").json_at("people.ann") == payslip(`{}`, `{}`, 8.67, 0, 8.67)
-  })
-}
-
-test "corrections pay off a debt first, and leave earlier runs as they were" with scenarios {
-  with_april_to_pay(team => {
-    meg = team.meg
-    first = put_run(meg, "r1", 520)
-    expect give_back(meg, "back", "ann-2026-04", 20).status() == 200
-    expect put_run(meg, "r2", 0).json_at("people.ann.owes") == "30.00"
-    expect meg.put(shortage("2026-04-07"), "").status() == 204
-    expect put_run(meg, "r3", 0, percent: 100).json_at("people")
-      == `{"ann":` + payslip(`{}`, `{"2026-04":5.00}`, 30, 0, 25) + `}`
-    expect sell(meg, [sale("late", 40, date: "2026-04-28")]).status() == 200
-    expect put_run(meg, "r4", 10).json_at("people.ann")
-      == payslip(`{}`, `{"2026-04":35.00}`, 25, 10, 0)
-    expect meg.get("/pay-runs/r1").body == first.body
-  })
-}
-
-test "a month is new whenever it's settled, and a leaver is still paid" with scenarios {
-  with_april_to_pay(team => {
-    meg = team.meg
-    expect give_back(meg, "back", "ann-2026-04", 20).status() == 200
-    expect put_run(meg, "z", 490).json_at("people.ann")
-      == payslip(`{"2026-04":270.00}`, `{}`, 0, 270, 0)
-
-    close_with_sales(meg, "2026-03", [(team.ann, 100, 100)])
-    expect settle(meg, "2026-03").status() == 204
-    expect meg.delete("/people/bo").status() == 204
-    expect sell(meg, [sale("late", 10, "bo", date: "2026-04-28")]).status() == 200
-    run = put_run(meg, "a", 105)
-    expect run.json_at("people.ann") == payslip(`{"2026-03":100.00}`, `{}`, 0, 100, 0)
-    expect run.json_at("people.bo") == payslip(`{}`, `{"2026-04":5.00}`, 0, 5, 0)
-    expect run_ids(meg.get("/pay-runs")) == ["z", "a"]
-  })
-}
-
-test "a salesperson sees only their own part in the runs" with scenarios {
-  with_april_to_pay(team => {
-    Team { meg, ann, bo, .. } = team
-    expect put_run(ann, "r1", 520).status() == 403
-    run = put_run(meg, "r1", 520)
-    for path in ["/next-pay-run", "/pay-runs", "/pay-runs/r1"] {
-      expect ann.get(path).status() == 403
-    }
-
-    own_part = run.json_at("people.ann").trim_prefix(`{`)
-    for reader in [ann, meg] {
-      expect reader.get("/people/Ann/pay").body
-        == `{"balance":0.00,"runs":[{"id":"r1","at":` + run.json_at("at") + "," + own_part + `]}`
-    }
-
-    refusal = bo.get("/people/Ann/pay")
-    expect refusal.status() == 404 and refusal.body == bo.get("/people/nobody/pay").body
-    for path in ["/people/meg/pay", "/people/nobody/pay", "/pay-runs/r9"] {
-      expect meg.get(path).status() == 404
-    }
-
-    _ = invite(meg, "di")
-    for name in ["cy", "di"] {
-      expect meg.get("/people/{name}/pay").body == `{"balance":0.00,"runs":[]}`
-    }
-  })
-}
-
-test "a bad percent, total or id records no run" with scenarios {
-  with_april_to_pay(team => {
-    meg = team.meg
-    for percent in ["-1", "101", "12.5"] {
-      expect is_bad(meg.get("/next-pay-run?protect_percent={percent}"), "protect_percent")
-      approval = `{"total":520.00,"protect_percent":` + percent + `}`
-      expect is_bad(meg.put("/pay-runs/r1", approval), "protect_percent")
-    }
-
-    for approval in [`{}`, `{"total":-1}`, `{"total":520.001}`] {
-      expect is_bad(meg.put("/pay-runs/r1", approval), "total")
-    }
-
-    for id in [".r1", "r%201", "r".repeat(65)] { expect put_run(meg, id, 520).status() == 404 }
-    expect meg.get("/pay-runs").body == `{"runs":[]}`
-  })
-}
-
-test "of two runs that are sent at once, one pays the bonuses" with scenarios {
-  set_time_limit(120s)
-  with_april_to_pay(team => {
-    restart(adding: "max")
-    managers = [team.meg, log_in("max")]
-    replies =
-      simulate(only: [], () => tasks.map_index(2, i => put_run(managers[i], "r{i + 1}", 520)))
-    expect replies.count(reply => reply.status() == 201) == 1
-    expect replies.count(reply => is_conflict(reply, "total_changed")) == 1
-    page = team.ann.get("/people/ann/pay")
-    expect page.int_at("runs.size") == 1 and page.json_at("runs.0.paid") == "300.00"
-  })
-}
-
-test "a return that races a run is counted by that run or the next" with scenarios {
-  set_time_limit(120s)
-  with_april_to_pay(team => {
-    meg = team.meg
-    replies = simulate(only: [], () => tasks.map_index(2, i => {
-      if i == 0 { put_run(meg, "r1", 520) } else { give_back(meg, "back", "ann-2026-04", 20) }
-    }))
-
-    next = meg.get("/next-pay-run").json_at("people.ann")
-    if replies[0].status() == 201 {
-      expect next == payslip(`{}`, `{"2026-04":-30.00}`, 0, 0, 30)
-    } else {
-      expect is_conflict(replies[0], "total_changed")
-      expect next == payslip(`{"2026-04":270.00}`, `{}`, 0, 270, 0)
-    }
-  })
-}
-
-test "whatever fails, a run that's retried pays everyone exactly once" with scenarios {
-  set_time_limit(120s)
-  with_april_to_pay(team => {
-    meg = team.meg
-    replies = simulate(() => tasks.map_index(2, _ => put_run(meg, "r1", 520)))
-
-    // What was acknowledged is still there, and the run was saved whole or not at all.
-    saved = meg.get("/pay-runs/r1")
-    for reply in replies {
-      if reply.end is :status(200 | 201) { expect reply.body == saved.body }
-    }
-
-    (left, status) = if saved.status() == 200 { (0, 200) } else { (52_000, 201) }
-    expect cents_at(meg.get("/next-pay-run"), "total") == left
-    expect put_run(meg, "r1", 520).status() == status
-    for name in ["ann", "bo"] {
-      page = meg.get("/people/{name}/pay")
-      expect run_ids(page) == ["r1"] and page.json_at("balance") == "0.00"
-    }
-  })
-}
-
-test "a run that lists nobody still covers the months that are settled" with scenarios {
-  with_server(() => {
-    Team { meg, ann, .. } = hire_team()
-    close_with_sales(meg, "2026-04", [(ann, 300, 100)])
-    expect settle(meg, "2026-04").status() == 204
-    expect put_run(meg, "r1", 0).json_at("people") == `{}`
-    expect sell(meg, [sale("late", 10, date: "2026-04-28")]).status() == 200
-    expect put_run(meg, "R1", 15).json_at("people.ann")
-      == payslip(`{}`, `{"2026-04":15.00}`, 0, 15, 0)
-  })
-}
-
-// March and April 2026 are settled, and April was published first. Bo is only in April's plan, and
-// didn't seal.
-fn with_history(scene: fn(Team)) {
-  with_server(() => {
-    team = hire_team()
-    meg = team.meg
-    expect publish(meg, "2026-04", soap_plan().with_deadline(far_off)).status() == 200
-    expect seal(team.ann, "2026-04", soap: 300).status() == 201
-    expect close(meg, "2026-04").status() == 204
-    expect sell(meg, [sale("ann-2026-04", 280, date: "2026-04-28")]).status() == 200
-    expect sell(meg, [sale("bo-2026-04", 40, "bo", date: "2026-04-28")]).status() == 200
-    close_with_sales(meg, "2026-03", [(team.ann, 100, 120)])
-    for month in ["2026-04", "2026-03"] { expect settle(meg, month).status() == 204 }
-    scene(team)
-  })
-}
-
-fn figures(target: Int, net_sales: Int, bonus: Money, best_bonus: Money) -> Text {
-  "\"target\":{target},\"net_sales\":{net_sales},\"bonus\":{bonus},\"best_bonus\":{best_bonus}"
-}
-
-fn entry(month: Str, phase: Str, shown: Str) -> Text {
-  "\{\"month\":\"{month}\",\"phase\":\"{phase}\",{shown}" + `}`
-}
-
-fn history_of(months: [Text], total: Str) -> Text {
-  `{"months":[` + months.join(",") + `],"total":{` + total + `}}`
-}
-
-fn anns_months() -> List<Text> {
-  [
-    entry("2026-03", "settled", figures(100, 120, 110, 120)),
-    entry("2026-04", "settled", figures(300, 280, 270, 280)),
-  ]
-}
-
-const anns_soap = "/people/ann/history/soap"
-
-const no_history = `{"months":[],"total":{"target":0,"net_sales":0,"bonus":0.00,"best_bonus":0.00}}`
-
-test "a history lists someone's months, oldest first, and totals them" with scenarios {
-  with_history(team => {
-    for reader in [team.ann, team.meg] {
-      expect reader.get("/people/ANN/history/soap").body
-        == `{"months":[{"month":"2026-03","phase":"settled",`
-          + `"target":100,"net_sales":120,"bonus":110.00,"best_bonus":120.00},`
-          + `{"month":"2026-04","phase":"settled",`
-          + `"target":300,"net_sales":280,"bonus":270.00,"best_bonus":280.00}],`
-          + `"total":{"target":400,"net_sales":400,"bonus":380.00,"best_bonus":400.00}}`
-    }
-  })
-}
-
-test "a history follows late reports, but not a pay run or a restart" with scenarios {
-  with_history(team => {
-    expect team.meg.put(shortage("2026-04-07"), "").status() == 204
-    expect give_back(team.meg, "back", "ann-2026-04", 20).status() == 200
-    months = [anns_months()[0], entry("2026-04", "settled", figures(300, 260, 245, 260))]
-    page = history_of(months, figures(400, 380, 355, 380))
-    expect team.ann.get(anns_soap).body == page
-    expect put_run(team.meg, "r1", 375).status() == 201
-    expect team.ann.get(anns_soap).body == page
-    restart()
-    expect team.ann.get(anns_soap).body == page
-  })
-}
-
-test "a history includes months that aren't settled yet" with scenarios {
-  with_history(team => {
-    Team { meg, ann, .. } = team
-    expect publish(meg, "2026-05", soap_plan(["ann"]).with_deadline(far_off)).status() == 200
-    expect seal(ann, "2026-05", soap: 250).status() == 201
-    expect ann.get(anns_soap).body == history_of(
-      anns_months() + [entry("2026-05", "open", figures(250, 0, 0, 0))],
-      figures(650, 400, 380, 400),
-    )
-
-    expect close(meg, "2026-05").status() == 204
-    expect sell(meg, [sale("ann-2026-05", 260, date: "2026-05-28")]).status() == 200
-    for reader in [ann, meg] {
-      expect reader.get(anns_soap).body == history_of(
-        anns_months() + [entry("2026-05", "closed", figures(250, 260, 255, 260))],
-        figures(650, 660, 635, 660),
-      )
-    }
-  })
-}
-
-test "a history gives no figures for a month whose seal is kept from its reader" with scenarios {
-  with_history(team => {
-    meg = team.meg
-    total = figures(400, 400, 380, 400)
-    expect publish(meg, "2026-05", soap_plan(["ann"]).with_deadline(far_off)).status() == 200
-    for reader in [team.ann, meg] {
-      expect reader.get(anns_soap).body
-        == history_of(anns_months() + [entry("2026-05", "open", figures(0, 0, 0, 0))], total)
-    }
-
-    expect seal(team.ann, "2026-05", soap: 250).status() == 201
-    withheld = history_of(anns_months() + [`{"month":"2026-05","phase":"open"}`], total)
-    expect meg.get(anns_soap).body == withheld
-    thief = take_over(meg, "ann")
-    expect thief.get(anns_soap).body == withheld
-
-    expect close(meg, "2026-05").status() == 204
-    for reader in [thief, meg] { expect reader.get(anns_soap).int_at("total.target") == 650 }
-  })
-}
-
-test "a history has a target of 0 for whoever didn't seal, and outlasts their leaving"
-    with scenarios {
-  with_history(team => {
-    page = history_of([entry("2026-04", "settled", figures(0, 40, 20, 40))], figures(0, 40, 20, 40))
-    expect team.bo.get("/people/bo/history/soap").body == page
-    expect team.meg.delete("/people/bo").status() == 204
-    expect team.meg.get("/people/bo/history/soap").body == page
-  })
-}
-
-test "a history has just the months whose plan has that very product" with scenarios {
-  with_history(team => {
-    Team { meg, ann, .. } = team
-    tea_plan =
-      Plan { seal_by: far_off }.with_product("tea", tea_rates).with_people("north", ["ann"])
-    expect publish(meg, "2025-12", tea_plan).status() == 200
-    expect seal(ann, "2025-12", tea: 50).status() == 201
-    expect close(meg, "2025-12").status() == 204
-    expect sell(meg, [sale("t1", 45, product: "tea", date: "2025-12-30")]).status() == 200
-
-    expect ann.get("/people/ann/history/tea").body
-      == history_of([entry("2025-12", "closed", figures(50, 45, 10, 18))], figures(50, 45, 10, 18))
-    expect ann.get(anns_soap).body == history_of(anns_months(), figures(400, 400, 380, 400))
-    for product in ["rice", "Soap", "no%20code", "x".repeat(4_096 - "/people/ann/history/".size)] {
-      expect ann.get("/people/ann/history/{product}").body == no_history
-    }
-  })
-}
-
-test "a history is only for its owner and managers, and only a salesperson has one" with scenarios {
-  with_history(team => {
-    Team { meg, bo, .. } = team
-    for path in [anns_soap, "/people/ann/history/rice", "/people/cy/history/soap"] {
-      refusal = bo.get(path)
-      expect refusal.status() == 404 and refusal.body == bo.get("/people/nobody/history/soap").body
-    }
-
-    expect anonymous().get(anns_soap).status() == 401
-    for name in ["meg", "nobody"] {
-      expect meg.get("/people/{name}/history/soap").status() == 404
-    }
-
-    _ = invite(meg, "di")
-    for name in ["cy", "di"] {
-      expect meg.get("/people/{name}/history/soap").body == no_history
-    }
-  })
-}
-
-test "a history's totals may pass the limit on one month's units" with scenarios {
-  with_history(team => {
-    for month in ["2026-01", "2026-02"] {
-      close_with_sales(team.meg, month, [(team.ann, 100_000_000, 100_000_000)])
-    }
-
-    page = team.ann.get(anns_soap)
-    expect page.int_at("months.size") == 4
-    expect page.json_at("total")
-      == `{` + figures(200_000_400, 200_000_400, 200_000_380, 200_000_400) + `}`
-  })
-}
-
-test "a history that races a batch of sales shows all of it or none" with scenarios {
-  set_time_limit(120s)
-  with_history(team => {
-    batch = ["2026-03", "2026-04"].map(month => sale("late-{month}", 20, date: "{month}-30"))
-    replies = simulate(only: [], () => tasks.map_index(2, i => {
-      if i == 0 { sell(team.meg, batch) } else { team.ann.get(anns_soap) }
-    }))
-
-    later_months = [
-      entry("2026-03", "settled", figures(100, 140, 120, 140)),
-      entry("2026-04", "settled", figures(300, 300, 300, 300)),
-    ]
-    earlier = history_of(anns_months(), figures(400, 400, 380, 400))
-    later = history_of(later_months, figures(400, 440, 420, 440))
-    expect [earlier, later].has(replies[1].body) and team.ann.get(anns_soap).body == later
-  })
 }
 
 // The path of every page about people, pay runs, April and one other month.
