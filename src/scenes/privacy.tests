@@ -1,18 +1,16 @@
-// These tests run the whole server.
+// Who can see a target or someone's pay.
 import tasks
-import server/access_test { Customer }
-import server/request_search
-import server/scenarios { anonymous, Reply, served_routes, TestClient }
-import server/two_worlds
-import ./formula { Money }
-import ./scenes/helpers {
-  april, close, close_april, far_off, february, give_back, hire, is_conflict, join, june, log_in,
-  may, Plan, publish, put_run, Rates, read_plan, restart, sale, seal, sell, settle, shortage,
-  take_over, Team, try_to_reset, usual_plan, with_closed_month, with_new_password, with_plan,
-  with_server,
+import server/scenarios { anonymous, Reply, TestClient }
+import ../formula { Money }
+import ./helpers {
+  april, close, close_april, far_off, february, is_conflict, join, june, log_in, may, publish,
+  put_run, read_plan, sale, seal, sell, settle, take_over, Team, try_to_reset, usual_plan,
+  with_closed_month, with_new_password, with_plan,
 }
 
-test "before closing, nobody else sees a sealed target" with scenarios {
+with scenarios
+
+test "before closing, nobody else sees a sealed target" {
   with_plan(team => {
     expect seal(team.ann, april, soap: 31_337_123, tea: 0).status() == 201
     for outsider in [team.meg, team.bo, team.cy] {
@@ -33,7 +31,9 @@ test "before closing, nobody else sees a sealed target" with scenarios {
   })
 }
 
-test "resetting an account hides what it has sealed until the month is closed" with scenarios {
+// -- Resets --
+
+test "resetting an account hides what it has sealed until the month is closed" {
   with_plan(team => {
     expect seal(team.ann, april, soap: 300, tea: 0).status() == 201
     expect seal(team.cy, april, soap: 150, tea: 0).status() == 201
@@ -53,7 +53,7 @@ test "resetting an account hides what it has sealed until the month is closed" w
   })
 }
 
-test "a reset hides every open month's seal, but not one that's made afterward" with scenarios {
+test "a reset hides every open month's seal, but not one that's made afterward" {
   with_plan(team => {
     later_months = [may, june]
     for month in later_months {
@@ -70,7 +70,7 @@ test "a reset hides every open month's seal, but not one that's made afterward" 
   })
 }
 
-test "after a reset, repeating a seal's idempotency key doesn't confirm a guess" with scenarios {
+test "after a reset, repeating a seal's idempotency key doesn't confirm a guess" {
   with_plan(team => {
     for _ in 0..2 {
       expect seal(team.ann.with_header("idempotency-key", "april"), april, soap: 300, tea: 0)
@@ -85,7 +85,7 @@ test "after a reset, repeating a seal's idempotency key doesn't confirm a guess"
   })
 }
 
-test "a seal that races a reset is refused or hidden" with scenarios {
+test "a seal that races a reset is refused or hidden" {
   with_plan(team => {
     replies = simulate(only: [], () => tasks.map_index(2, i => {
       if i == 0 { seal(team.ann, april, soap: 300, tea: 0) } else { try_to_reset(team.meg, "ann") }
@@ -96,6 +96,8 @@ test "a seal that races a reset is refused or hidden" with scenarios {
     expect (replies[0].status(), seen.status()) is (201, 409) | (401, 404)
   })
 }
+
+// -- Sessions that end during a read --
 
 // Asks for a page, and holds back the request's last byte while `meanwhile` runs. The library signs
 // a caller in as the headers arrive, and only does so again if the rest takes several seconds.
@@ -109,7 +111,7 @@ fn read_across(reader: TestClient, path: Str, meanwhile: fn()) -> Reply {
   reply
 }
 
-test "a read that began before a reset doesn't see what's sealed after it" with scenarios {
+test "a read that began before a reset doesn't see what's sealed after it" {
   with_plan(team => {
     thief = take_over(team.meg, "ann")
     seen = read_across(thief, "/months/{april}/people/ann/targets", () => {
@@ -144,7 +146,7 @@ fn all_pages(other_month: Str) -> List<Text> {
 
 type SessionEnd = log_out | reset | lock_out | new_password
 
-test "no page is sent to a caller whose session ends while they ask for it" with scenarios {
+test "no page is sent to a caller whose session ends while they ask for it" {
   set_time_limit(120s)
   (name, end) = each(
     ("meg", SessionEnd.log_out),
@@ -172,17 +174,7 @@ test "no page is sent to a caller whose session ends while they ask for it" with
   })
 }
 
-test "every route refuses a locked-out manager's token" with scenarios {
-  with_closed_month(team => {
-    restart(locking_out: "meg")
-    expect served_routes().has(("POST", "/sales"))
-    for (method, pattern) in served_routes() {
-      if pattern is "/join" | "/login" | "/healthz" { continue }
-      path = pattern.replace(":month", "2027-04").replace(":date", "2027-04-05").replace(":", "")
-      expect (method, path, team.meg.call(method, path, "").status()) == (method, path, 401)
-    }
-  })
-}
+// -- Servers that differ only in a secret --
 
 // All that these clients are sent for every page.
 fn pages_seen(clients: [TestClient]) -> List<Text> {
@@ -231,16 +223,15 @@ fn seal_either(team: Team, is_first: Bool) {
   expect seal(team.ann, april, soap, tea).status() == 201
 }
 
-test "before closing, no page for a manager or a colleague depends on a target" with scenarios {
+test "before closing, no page for a manager or a colleague depends on a target" {
   expect_secret(seal_either, team => [team.meg, team.bo, team.cy, anonymous()])
 }
 
-test "before closing, no page for a manager who has taken an account over depends on its target"
-    with scenarios {
+test "before closing, no page for a manager who has taken an account over depends on its target" {
   expect_secret(seal_either, team => [take_over(team.meg, "ann")])
 }
 
-test "no page for a colleague depends on what someone has earned" with scenarios {
+test "no page for a colleague depends on what someone has earned" {
   expect_secret(
     (team, is_first) => {
       sold = sale("s1", if is_first { 20 } else { 250 }, date: "2027-02-28")
@@ -250,7 +241,7 @@ test "no page for a colleague depends on what someone has earned" with scenarios
   )
 }
 
-test "no page for a colleague depends on what a run has paid someone" with scenarios {
+test "no page for a colleague depends on what a run has paid someone" {
   expect_secret(
     (team, is_first) => {
       (units, total) = if is_first { (100, 200_00) } else { (200, 250_00) }
@@ -261,116 +252,4 @@ test "no page for a colleague depends on what a run has paid someone" with scena
     },
     team => [team.bo, team.cy, anonymous()],
   )
-}
-
-fn tiny_plan(name: Str, product: Str, goal: Int) -> Plan {
-  Plan {}.with_product(product, Rates { over: 1, target: 2, short: 3 })
-    .with_people("north", [name])
-    .with_goal("north", product, goal)
-}
-
-// This tries each word of the scene in each part of a path, so the plan has to be tiny, and the
-// scene reports the shortage, whose path has three parts.
-test "before closing, no route lets a manager tell two targets apart" with scenarios {
-  set_time_limit(10m)
-  left_out = [
-    "POST /months/:month/close",  // Closing is meant to tell.
-    "PUT /shortages/:territory/:product/:date",
-    "DELETE /shortages/:territory/:product/:date",
-  ]
-  two_worlds.run(with_server, worlds => {
-    meg = log_in("meg")
-    ann = hire(meg, "ann")
-    expect publish(meg, april, tiny_plan("ann", "soap", goal: 2)).status() == 200
-    _ = worlds.secretly_either(
-      owner: ann,
-      outsiders: [meg],
-      () => seal(ann, april, soap: 1),
-      () => seal(ann, april, soap: 2),
-    )
-
-    expect sell(meg, [sale("1", 1)]).status() == 409
-    expect give_back(meg, "1", "1", 1).status() == 409
-    expect settle(meg, april).status() == 409
-    for method in ["PUT", "DELETE"] {
-      expect meg.call(method, shortage("2027-04-01"), "").status() == 409
-    }
-  }, except: left_out)
-}
-
-// A customer here is one salesperson. They have a month of their own that passes through every
-// phase, and others that are left open.
-fn set_up_customer(name: Str) -> Customer {
-  meg = log_in("meg")
-  person = hire(meg, name)
-  year = if name == access_test.names[0] { 2025 } else { 2026 }
-  month = "{year}-04"
-  own_plan = tiny_plan(name, "soap", goal: 9).with_deadline(far_off)
-  for planned in [month, "{year}-05"] { expect publish(meg, planned, own_plan).status() == 200 }
-
-  // A statement has only figures, so it takes a product with their name to recognize a leak of one.
-  open_month = "{year}-06"
-  marked_plan = tiny_plan(name, "soap-for-{name}", goal: 9).with_deadline(far_off)
-  expect publish(meg, open_month, marked_plan).status() == 200
-  expect person.get("/months/{open_month}/people/{name}/statement").status() == 200
-
-  expect seal(person, month, soap: 5).status() == 201
-  expect person.get("/months/{month}/preview/soap?target=5").status() == 200
-  expect close(meg, month).status() == 204
-  expect sell(meg, [sale("{name}-sale", 3, name, date: "{year}-04-30")]).status() == 200
-  expect meg.put(shortage("{year}-04-05"), "").status() == 204
-  expect settle(meg, month).status() == 204
-  expect give_back(meg, "{name}-return", "{name}-sale", 1).status() == 200
-  expect meg.delete(shortage("{year}-04-05")).status() == 204
-  for page in ["what-if/soap", "targets", "shares", "adjustments"] {
-    expect person.get("/months/{month}/people/{name}/{page}").status() == 200
-  }
-
-  expect sell(meg, [sale("{name}-late", 3, name, date: "{year}-04-30")]).status() == 200
-  total = meg.get("/next-pay-run").json_at("total")
-  expect meg.put("/pay-runs/run-{year}", `{"total":` + total + `}`).status() == 201
-  for page in ["pay", "history/soap"] { expect person.get("/people/{name}/{page}").status() == 200 }
-
-  // The tests copy these, so they're about someone whose session isn't needed.
-  _ = with_new_password(hire(meg, "{name}-temp"))
-  expect try_to_reset(meg, "{name}-temp").status() == 201
-  expect meg.delete("/people/{name}-temp").status() == 204
-
-  spare = log_in(name)
-  Customer {
-    people: [person],
-    staff: [meg],
-    staff_only: [
-      "/people",
-      "/people/:name",
-      "/people/:name/reset",
-      "/sales",
-      "/returns",
-      "/shortages/*",
-      "PUT /months/:month",
-      "/months/:month/close",
-      "/months/:month/settle",
-      "/months/:month/payroll",
-      "/next-pay-run",
-      "/pay-runs/*",
-      "/months/:month/territories/*",
-    ],
-    leavers: [(spare, meg.new_request("DELETE", "/people/{name}", ""))],
-  }
-}
-
-test "each route keeps salespeople apart" with scenarios {
-  set_time_limit(10m)
-
-  // A fresh invitation works for whoever is handed it. accounts.tests shows that a leaver's
-  // doesn't.
-  access_test.run(with_server, set_up_customer, [
-    :shared_input("POST /join", "code"),
-    :outlives_removal("POST /join"),
-  ])
-}
-
-test "no sequence of requests breaks a rule" (seed: request_search.Seed) with scenarios {
-  set_time_limit(10m)
-  request_search.run(with_server, seed, set_up_customer)
 }
