@@ -142,7 +142,7 @@ test "one start adds a manager and locks out another, whose work stays" {
 
     other = log_in("max")
     expect other.get("/months/{april}/payroll").json_at("people.ann.bonus") == "300.00"
-    expect statement(team.ann).status() == 200
+    expect statement(team.ann, april).status() == 200
     expect try_to_reset(other, "meg").status() == 404
     expect is_conflict(try_to_invite(other, "meg"), "taken")
     expect other.delete("/people/max").status() == 404

@@ -4,8 +4,8 @@ import server/scenarios { Reply, TestClient }
 import ../formula { Money }
 import ./company_model { Area, Company, Event, Period, Person, Place, Product, Slip, Target }
 import ./helpers {
-  cents_at, close, far_off, give_back, Plan, publish, put_run, Rates, sale, seal, sell, settle,
-  shortage, Team, usual_plan, with_plan,
+  adjustments, cents_at, close, far_off, give_back, Plan, publish, put_run, Rates, sale, seal, sell,
+  settle, shortage, statement, Team, usual_plan, with_plan,
 }
 
 with scenarios
@@ -124,12 +124,12 @@ fn expect_month(team: Team, company: Company, period: Period, other: Target) {
   for person in Person.all {
     client = team.client(person)
     places = Product.all.map(product => Place { period, person, product })
-    earned = client.get("/months/{month}/people/{person.name}/statement")
+    earned = statement(client, month)
     expect_pay(earned, "pay", company, places)
     expect_pay(payroll, "people.{person.name}", company, places)
     for place in places { expect_line(client, earned, company, place, other) }
 
-    listed = client.get("/months/{month}/people/{person.name}/adjustments")
+    listed = adjustments(client, month)
     var cents = 0
     for at in 0..listed.int_at("adjustments.size") {
       cents += cents_at(listed, "adjustments.{at}.amount")

@@ -5,7 +5,7 @@ import server/scenarios { served_routes }
 import server/two_worlds
 import ./helpers {
   april, close, far_off, give_back, hire, log_in, Plan, publish, Rates, restart, sale, seal, sell,
-  settle, shortage, try_to_reset, with_closed_month, with_new_password, with_server,
+  settle, shortage, statement, try_to_reset, with_closed_month, with_new_password, with_server,
 }
 
 with scenarios
@@ -71,7 +71,7 @@ fn set_up_customer(name: Str) -> Customer {
   open_month = "{year}-06"
   marked_plan = tiny_plan(name, "soap-for-{name}", goal: 9).with_deadline(far_off)
   expect publish(meg, open_month, marked_plan).status() == 200
-  expect person.get("/months/{open_month}/people/{name}/statement").status() == 200
+  expect statement(person, open_month).status() == 200
 
   expect seal(person, month, soap: 5).status() == 201
   expect person.get("/months/{month}/preview/soap?target=5").status() == 200

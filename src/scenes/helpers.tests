@@ -224,12 +224,12 @@ pub fn shortage(date: Str, territory: Str = "north", product: Str = "soap") -> T
   "/shortages/{territory}/{product}/{date}"
 }
 
-pub fn statement(person: TestClient) -> Reply {
-  person.get("/months/{april}/people/{person.name}/statement")
+pub fn statement(person: TestClient, month: Str) -> Reply {
+  person.get("/months/{month}/people/{person.name}/statement")
 }
 
-pub fn adjustments(person: TestClient, query: Str = "") -> Reply {
-  person.get("/months/{april}/people/{person.name}/adjustments{query}")
+pub fn adjustments(person: TestClient, month: Str, query: Str = "") -> Reply {
+  person.get("/months/{month}/people/{person.name}/adjustments{query}")
 }
 
 pub fn own_pay(person: TestClient) -> Reply { person.get("/people/{person.name}/pay") }

@@ -76,12 +76,12 @@ test "any run of reports pays what a plain model does" (reports: [Report; 24]) {
     var model = Model {}
     for report in reports {
       expect send(meg, report).status() == model.apply(report)
-      earned = statement(ann)
+      earned = statement(ann, april)
       expect cents_at(earned, "pay.bonus") == model.cents()
       expect cents_at(earned, "pay.on_time") == (model.settled_cents else model.cents())
     }
 
-    listed = adjustments(ann)
+    listed = adjustments(ann, april)
     var cents = model.settled_cents else model.cents()
     for at in 0..listed.int_at("adjustments.size") {
       cents += cents_at(listed, "adjustments.{at}.amount")

@@ -3,8 +3,8 @@ import tasks
 import server/scenarios { Reply }
 import ../formula { Money }
 import ./helpers {
-  cents_at, close_with_sales, give_back, hire_team, invite, is_bad, is_conflict, log_in, put_run,
-  restart, sale, sell, settle, shortage, Team, with_server,
+  cents_at, close_with_sales, give_back, hire_team, invite, is_bad, is_conflict, log_in, own_pay,
+  put_run, restart, sale, sell, settle, shortage, Team, with_server,
 }
 
 with scenarios
@@ -75,17 +75,17 @@ test "a late return is recovered once, from the next month that's settled" {
     Team { meg, ann, bo, .. } = team
     expect give_back(meg, "back", "ann-2026-04", 20).status() == 200
     close_with_sales(meg, "2026-05", [(ann, 300, 300)])
-    expect ann.get("/people/ann/pay").json_at("balance") == "-30.00"
+    expect own_pay(ann).json_at("balance") == "-30.00"
     expect put_run(meg, "r2", 0).json_at("people")
       == `{"ann":` + payslip(`{}`, `{"2026-04":-30.00}`, 0, 0, 30) + `}`
 
     expect settle(meg, "2026-05").status() == 204
-    expect ann.get("/people/ann/pay").json_at("balance") == "270.00"
+    expect own_pay(ann).json_at("balance") == "270.00"
     expect put_run(meg, "r3", 270).json_at("people.ann")
       == payslip(`{"2026-05":300.00}`, `{}`, 30, 270, 0)
-    page = ann.get("/people/ann/pay")
+    page = own_pay(ann)
     expect run_ids(page) == ["r1", "r2", "r3"] and page.json_at("balance") == "0.00"
-    expect run_ids(bo.get("/people/bo/pay")) == ["r1"]
+    expect run_ids(own_pay(bo)) == ["r1"]
     expect meg.get("/months/2026-04/payroll").json_at("people.ann")
       == `{"on_time":300.00,"adjustments":-30.00,"bonus":270.00}`
   })
@@ -212,7 +212,7 @@ test "of two runs that are sent at once, one pays the bonuses" {
       simulate(only: [], () => tasks.map_index(2, i => put_run(managers[i], "r{i + 1}", 520)))
     expect replies.count(reply => reply.status() == 201) == 1
     expect replies.count(reply => is_conflict(reply, "total_changed")) == 1
-    page = team.ann.get("/people/ann/pay")
+    page = own_pay(team.ann)
     expect page.int_at("runs.size") == 1 and page.json_at("runs.0.paid") == "300.00"
   })
 }

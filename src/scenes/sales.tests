@@ -2,9 +2,9 @@
 import tasks
 import server/scenarios
 import ./helpers {
-  april, close_june_at, close_with_sales, give_back, hire_team, is_bad, is_conflict, july, june,
-  log_in_team, publish, restart, sale, seal, sell, set_clock, settle, shortage, soap_plan,
-  statement, Team, with_closed_month, with_june, with_server,
+  adjustments, april, close_june_at, close_with_sales, give_back, hire_team, is_bad, is_conflict,
+  july, june, log_in_team, publish, restart, sale, seal, sell, set_clock, settle, shortage,
+  soap_plan, statement, Team, with_closed_month, with_june, with_server,
 }
 
 with scenarios
@@ -14,7 +14,7 @@ test "sales earn a bonus for each product, and one that's resent counts once" {
     batch = [sale("s1", 200), sale("s2", 50), sale("s1", 200), sale("s3", 30, product: "tea")]
     expect sell(team.meg, batch).body == `{"recorded":3,"repeated":1}`
     expect sell(team.meg, batch).body == `{"recorded":0,"repeated":4}`
-    earned = statement(team.ann)
+    earned = statement(team.ann, april)
     expect earned.json_at("products.soap.bonus") == "225.00"
     expect earned.json_at("products.tea.bonus") == "9.00"
     expect earned.json_at("pay.bonus") == "234.00"
@@ -25,9 +25,9 @@ test "sales earn a bonus for each product, and one that's resent counts once" {
 
 test "someone who didn't seal is paid on a target of 0" {
   with_closed_month(team => {
-    expect statement(team.bo).json_at("pay.bonus") == "0.00"
+    expect statement(team.bo, april).json_at("pay.bonus") == "0.00"
     expect sell(team.meg, [sale("s1", 300, "bo")]).status() == 200
-    expect statement(team.bo).json_at("pay.bonus") == "150.00"
+    expect statement(team.bo, april).json_at("pay.bonus") == "150.00"
   })
 }
 
@@ -50,7 +50,7 @@ test "one bad sale refuses its whole batch, and is named" {
     }
 
     expect sell(team.ann, [sale("s1", 200)]).status() == 403
-    expect statement(team.ann).int_at("products.soap.sold") == 0
+    expect statement(team.ann, april).int_at("products.soap.sold") == 0
   })
 }
 
@@ -67,27 +67,26 @@ test "a return comes off its sale once, and can't exceed it" {
 
     // Sending the sale again doesn't bring its units back.
     expect sell(team.meg, [sale("s1", 100)]).int_at("repeated") == 1
-    expect statement(team.ann).int_at("products.soap.returned") == 100
-    expect statement(team.ann).json_at("pay.bonus") == "150.00"
+    expect statement(team.ann, april).int_at("products.soap.returned") == 100
+    expect statement(team.ann, april).json_at("pay.bonus") == "150.00"
   })
 }
 
 test "returning a huge mistyped sale frees its units" {
   with_server(() => {
     Team { meg, ann, .. } = hire_team()
-    own = "/months/2026-04/people/ann"
     close_with_sales(meg, "2026-04", [(ann, 100, 100_000_000)])
     expect settle(meg, "2026-04").status() == 204
-    expect ann.get("{own}/statement").json_at("pay.on_time") == "50000050.00"
+    expect statement(ann, "2026-04").json_at("pay.on_time") == "50000050.00"
     expect give_back(meg, "back", "ann-2026-04", 100_000_000).status() == 200
     expect sell(meg, [sale("real", 100, date: "2026-04-28")]).status() == 200
     restart()
 
-    earned = ann.get("{own}/statement")
+    earned = statement(ann, "2026-04")
     expect earned.int_at("products.soap.sold") == 100_000_100
     expect earned.int_at("products.soap.returned") == 100_000_000
     expect earned.json_at("pay.bonus") == "100.00"
-    listed = ann.get("{own}/adjustments")
+    listed = adjustments(ann, "2026-04")
     expect listed.int_at("adjustments.size") == 2
     expect [0, 1].map(at => listed.json_at("adjustments.{at}.amount")) == ["-50000050.00", "100.00"]
     expect ann.get("/people/ann/history/soap").int_at("months.0.net_sales") == 100
@@ -95,7 +94,7 @@ test "returning a huge mistyped sale frees its units" {
     too_many = sale("more", 99_999_901, date: "2026-04-30")
     expect is_conflict(sell(meg, [too_many]), "too_many_units")
     expect sell(meg, [sale("more", 99_999_900, date: "2026-04-28")]).status() == 200
-    expect ann.get("{own}/statement").json_at("pay.bonus") == "50000050.00"
+    expect statement(ann, "2026-04").json_at("pay.bonus") == "50000050.00"
     too_large = sale("more", 100_000_001, date: "2026-04-30")
     expect is_bad(sell(meg, [too_large]), "sales[0].units")
   })
@@ -108,7 +107,7 @@ test "of two sales at once that each fit in what a return freed, one is recorded
     expect give_back(meg, "r1", "s1", 60).status() == 200
     replies = simulate(only: [], () => tasks.map_index(2, i => sell(meg, [sale("t{i}", 60)])))
     expect replies.count(reply => is_conflict(reply, "too_many_units")) == 1
-    expect statement(team.ann).int_at("products.soap.sold") == 100_000_060
+    expect statement(team.ann, april).int_at("products.soap.sold") == 100_000_060
   })
 }
 
@@ -125,19 +124,18 @@ fn with_closed_june(scene: fn(Team)) {
 
 test "a sale or a shortage may be dated tomorrow, but no later" {
   with_closed_june(team => {
-    earned = "/months/{june}/people/ann/statement"
     batch = [sale("s1", 100, date: "2027-06-11"), sale("s2", 200, date: "2027-06-12")]
     set_clock("2027-06-10 23:59:59")
     refusal = sell(team.meg, batch)
     expect is_conflict(refusal, "too_early") and refusal.text_at("field") == "sales[1].date"
     expect is_conflict(team.meg.put(shortage("2027-06-12"), ""), "too_early")
     expect team.meg.put(shortage("2027-06-11"), "").status() == 204
-    expect team.ann.get(earned).int_at("products.soap.sold") == 0
-    expect team.ann.get(earned).int_at("products.soap.reduced_target") == 290
+    expect statement(team.ann, june).int_at("products.soap.sold") == 0
+    expect statement(team.ann, june).int_at("products.soap.reduced_target") == 290
 
     set_clock("2027-06-11 00:00:00")
     expect sell(team.meg, batch).int_at("recorded") == 2
-    expect team.ann.get(earned).json_at("pay.bonus") == "300.00"
+    expect statement(team.ann, june).json_at("pay.bonus") == "300.00"
   })
 }
 

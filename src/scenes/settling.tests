@@ -33,12 +33,12 @@ test "a late return adjusts its sale's month once, and leaves the next alone" {
     for _ in 0..2 { expect give_back(team.meg, "r1", "s1", 20).status() == 200 }
     expect settle(team.meg, april).status() == 204
     pay = `{"on_time":225.00,"adjustments":-30.00,"bonus":195.00}`
-    expect statement(team.ann).json_at("pay") == pay
+    expect statement(team.ann, april).json_at("pay") == pay
     expect team.meg.get("/months/{april}/payroll").json_at("people.ann") == pay
     expect team.meg.get("/months/{may}/payroll").json_at("total.bonus") == "50.00"
-    expect adjustments(team.ann).int_at("adjustments.size") == 1
-    expect adjustments(team.ann).json_at("adjustments.0.cause") == `{"returned":"r1"}`
-    expect adjustments(team.ann).json_at("adjustments.0.amount") == "-30.00"
+    expect adjustments(team.ann, april).int_at("adjustments.size") == 1
+    expect adjustments(team.ann, april).json_at("adjustments.0.cause") == `{"returned":"r1"}`
+    expect adjustments(team.ann, april).json_at("adjustments.0.amount") == "-30.00"
   })
 }
 
@@ -53,7 +53,7 @@ test "late sales and shortages are listed as adjustments, in order" {
 
     var amounts = List<Text>(), cursor = ""
     for page_number in 1..=3 {
-      page = adjustments(team.ann, "?limit=1&from={cursor}")
+      page = adjustments(team.ann, april, "?limit=1&from={cursor}")
       amounts.push(page.json_at("adjustments.0.amount"))
       if page_number < 3 {
         cursor = page.text_at("next")
@@ -77,12 +77,12 @@ test "whatever fails, a late return that's retried adjusts the bonus exactly onc
 
     // The server is running again. What it acknowledged is still there.
     for i, reply in replies {
-      if reply.end is :status(200) { expect adjustments(team.ann).contains("\"r{i % 2}\"") }
+      if reply.end is :status(200) { expect adjustments(team.ann, april).contains("\"r{i % 2}\"") }
     }
 
     for id in ["r0", "r1"] { expect give_back(team.meg, id, "s1", 10).status() == 200 }
-    expect adjustments(team.ann).int_at("adjustments.size") == 2
-    expect statement(team.ann).json_at("pay")
+    expect adjustments(team.ann, april).int_at("adjustments.size") == 2
+    expect statement(team.ann, april).json_at("pay")
       == `{"on_time":225.00,"adjustments":-30.00,"bonus":195.00}`
   })
 }
@@ -99,10 +99,11 @@ test "returns that race each other and the settlement count once" {
     }))
 
     expect statuses.sorted() == [200, 204, 409]
-    expect statement(ann).json_at("pay") == match adjustments(ann).int_at("adjustments.size") {
-      0 => `{"on_time":180.00,"adjustments":0.00,"bonus":180.00}`
-      else => `{"on_time":225.00,"adjustments":-45.00,"bonus":180.00}`
-    }
+    expect statement(ann, april).json_at("pay")
+      == match adjustments(ann, april).int_at("adjustments.size") {
+        0 => `{"on_time":180.00,"adjustments":0.00,"bonus":180.00}`
+        else => `{"on_time":225.00,"adjustments":-45.00,"bonus":180.00}`
+      }
   })
 }
 
@@ -115,22 +116,22 @@ test "a mistyped `from` is refused, and doesn't list adjustments again" {
     expect settle(team.meg, april).status() == 204
     for id in ["r1", "r2", "r3"] { expect give_back(team.meg, id, "s1", 10).status() == 200 }
 
-    first = adjustments(team.ann, "?limit=2")
+    first = adjustments(team.ann, april, "?limit=2")
     expect first.int_at("adjustments.size") == 2
     for at in 0..2 { expect first.json_at("adjustments.{at}.amount") == "-15.00" }
     next = first.text_at("next")
     for is_restarted in [false, true] {
       if is_restarted { restart() }
-      second = adjustments(team.ann, "?limit=2&from={next}")
+      second = adjustments(team.ann, april, "?limit=2&from={next}")
       expect second.int_at("adjustments.size") == 1
       expect second.text_at("adjustments.0.cause.returned") == "r3"
     }
 
     for from in [next[..next.size - 1], "junk"] {
-      expect is_bad(adjustments(team.ann, "?limit=2&from={from}"), "from")
+      expect is_bad(adjustments(team.ann, april, "?limit=2&from={from}"), "from")
     }
 
-    expect adjustments(team.ann, "?limit=2&from=").body == first.body
+    expect adjustments(team.ann, april, "?limit=2&from=").body == first.body
     expect team.bo.get("/months/{april}/people/ann/adjustments?from=junk").status() == 404
   })
 }

@@ -14,26 +14,26 @@ test "days without stock reduce the targets for that product and territory" {
       expect team.meg.put(shortage("{april}-{date.zero_pad(2)}"), "").status() == 204
     }
 
-    expect statement(team.ann).json_at("products.soap.days_without_stock")
+    expect statement(team.ann, april).json_at("products.soap.days_without_stock")
       == `["2027-04-05","2027-04-06","2027-04-07"]`
-    expect statement(team.ann).int_at("products.soap.reduced_target") == 270
-    expect statement(team.ann).json_at("pay.bonus") == "240.00"
-    expect statement(team.ann).int_at("products.tea.reduced_target") == 20
-    expect statement(team.cy).int_at("products.soap.reduced_target") == 150
+    expect statement(team.ann, april).int_at("products.soap.reduced_target") == 270
+    expect statement(team.ann, april).json_at("pay.bonus") == "240.00"
+    expect statement(team.ann, april).int_at("products.tea.reduced_target") == 20
+    expect statement(team.cy, april).int_at("products.soap.reduced_target") == 150
 
     for _ in 0..2 {
       expect team.meg.delete(shortage("2027-04-07")).status() == 204
     }
 
-    expect statement(team.ann).json_at("pay.bonus") == "235.00"
+    expect statement(team.ann, april).json_at("pay.bonus") == "235.00"
 
     for date in 1..=30 {
       expect team.meg.put(shortage("{april}-{date.zero_pad(2)}"), "").status() == 204
     }
 
-    expect statement(team.ann).int_at("products.soap.reduced_target") == 0
-    expect statement(team.ann).int_at("products.soap.counted_target") == 250
-    expect statement(team.ann).json_at("pay.bonus") == "250.00"
+    expect statement(team.ann, april).int_at("products.soap.reduced_target") == 0
+    expect statement(team.ann, april).int_at("products.soap.counted_target") == 250
+    expect statement(team.ann, april).json_at("pay.bonus") == "250.00"
   })
 }
 
@@ -60,8 +60,7 @@ test "a day without stock is one of as many as its month has" {
       expect close(team.meg, month).status() == 204
       for date in reverse 1..=days {
         expect team.meg.put(shortage("{month}-{date.zero_pad(2)}"), "").status() == 204
-        left = team.ann.get("/months/{month}/people/ann/statement")
-          .int_at("products.soap.reduced_target")
+        left = statement(team.ann, month).int_at("products.soap.reduced_target")
         expect left == if date == days { reduced } else { 1000 * (date - 1) / days }
       }
     }

@@ -80,8 +80,8 @@ test "each person is shown what a different target would have paid" {
   with_settled_month(team => {
     expect give_back(team.meg, "r1", "s1", 50).status() == 200
     expect team.meg.put(shortage("2027-04-05"), "").status() == 204
-    expect statement(team.ann).json_at("products.soap.bonus") == "155.00"
-    expect statement(team.ann).json_at("products.soap.best_bonus") == "200.00"
+    expect statement(team.ann, april).json_at("products.soap.bonus") == "155.00"
+    expect statement(team.ann, april).json_at("products.soap.best_bonus") == "200.00"
 
     what_if = "/months/{april}/people/ann/what-if/soap"
     expect team.ann.get(what_if).json_at("alternatives.3")
