@@ -8,7 +8,7 @@ import ./company_model { Person }
 import ./helpers {
   april, change_password, hire, invite, is_conflict, is_forbidden, join, log_in, march, own_pay,
   reset, restart, sale, seal, sell, statement, take_over, try_to_invite, try_to_log_in,
-  try_to_reset, with_closed_month, with_march, with_new_password, with_server,
+  try_to_reset, with_closed_month, with_march, with_new_password, with_past_month, with_server,
 }
 
 with scenarios
@@ -260,6 +260,22 @@ test "changing a password refuses just the passwords that joining does" {
     expect (joined.status(), changed.status()) == if is_refused { (400, 400) } else { (204, 200) }
     expect own_pay(ann).status() == if is_refused { 200 } else { 401 }
     expect try_to_log_in("annabelle").status() == if is_refused { 200 } else { 401 }
+  })
+}
+
+test "a new password that's too short is refused before a wrong old one" {
+  with_past_month(team => {
+    expect change_password(team.ann, "a wrong password", "short").status() == 400
+  })
+}
+
+test "changing a password to the same one only ends the earlier tokens" {
+  with_past_month(team => {
+    changed = change_password(team.ann, "ann password", "ann password")
+    expect changed.status() == 200
+    expect own_pay(team.ann).status() == 401
+    expect own_pay(as_user("ann").with_login(changed)).status() == 200
+    expect try_to_log_in("ann").status() == 200
   })
 }
 

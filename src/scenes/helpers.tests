@@ -214,9 +214,17 @@ pub fn sell(by: TestClient, sales: [Text]) -> Reply {
   by.post("/sales", `{"sales":[` + sales.join(",") + "]}")
 }
 
+// One entry of a batch of returns.
+pub fn return_of(id: Str, sale_id: Str, units: Int) -> Text {
+  json.object().put("id", id).put("sale", sale_id).put("units", units).finish()
+}
+
+pub fn give_back_all(by: TestClient, returns: [Text]) -> Reply {
+  by.post("/returns", `{"returns":[` + returns.join(",") + "]}")
+}
+
 pub fn give_back(by: TestClient, id: Str, sale_id: Str, units: Int) -> Reply {
-  back = json.object().put("id", id).put("sale", sale_id).put("units", units).finish()
-  by.post("/returns", `{"returns":[` + back + "]}")
+  give_back_all(by, [return_of(id, sale_id, units)])
 }
 
 // The path of a day without stock.
@@ -303,6 +311,16 @@ pub fn close_june_at(when: Str) -> Reply {
   meg = log_in("meg")
   set_clock(when)  // Logging in took time.
   close(meg, june)
+}
+
+// 2026-04 is over, but still open. Its plan has soap for Ann and Bo, and Ann has sealed 300.
+pub fn with_past_month(scene: fn(Team)) {
+  with_server(() => {
+    team = hire_team()
+    expect publish(team.meg, "2026-04", soap_plan().with_deadline(far_off)).status() == 200
+    expect seal(team.ann, "2026-04", soap: 300).status() == 201
+    scene(team)
+  })
 }
 
 // Closes a past month, in which each of these people sealed and sold so much soap. A sale's id is

@@ -3,8 +3,8 @@ import tasks
 import server/scenarios { Reply }
 import ../formula { Money }
 import ./helpers {
-  cents_at, close_with_sales, give_back, hire_team, invite, is_bad, is_conflict, log_in, own_pay,
-  put_run, restart, sale, sell, settle, shortage, Team, with_server,
+  cents_at, close, close_with_sales, give_back, hire_team, invite, is_bad, is_conflict, log_in,
+  own_pay, put_run, restart, sale, sell, settle, shortage, Team, with_past_month, with_server,
 }
 
 with scenarios
@@ -67,6 +67,22 @@ test "a run is recorded once, and only for the total that was approved" {
     expect again.status() == 200 and again.body == run.body
     expect is_conflict(put_run(other, "r1", 0), "id_reused")
     expect is_conflict(put_run(other, "r1", 520, percent: 50), "id_reused")
+  })
+}
+
+test "only a run's total is approved, so it pays what's due when it's recorded" {
+  with_past_month(team => {
+    meg = team.meg
+    expect close(meg, "2026-04").status() == 204
+    expect sell(meg, [sale("s1", 300, date: "2026-04-20")]).status() == 200
+    expect settle(meg, "2026-04").status() == 204
+    expect meg.get("/next-pay-run").json_at("total") == "300.00"
+
+    expect give_back(meg, "back", "s1", 20).status() == 200
+    expect sell(meg, [sale("s2", 60, "bo", date: "2026-04-20")]).status() == 200
+    run = put_run(meg, "r1", 300)
+    expect run.status() == 201
+    expect run.json_at("people.ann.paid") == "270.00" and run.json_at("people.bo.paid") == "30.00"
   })
 }
 

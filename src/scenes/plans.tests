@@ -4,9 +4,9 @@ import tasks
 import server/scenarios { anonymous }
 import ./company_model { Area }
 import ./helpers {
-  april, close, close_april, hire, invite, is_bad, is_conflict, january, log_in, march, Plan,
-  publish, Rates, read_plan, sale, seal, sell, set_clock, soap_plan, soap_rates, tea_rates, Team,
-  usual_plan, with_march, with_plan,
+  april, close, close_april, far_off, hire, hire_team, invite, is_bad, is_conflict, january, log_in,
+  march, Plan, publish, Rates, read_plan, sale, seal, sell, set_clock, soap_plan, soap_rates,
+  tea_rates, Team, usual_plan, with_march, with_past_month, with_plan, with_server,
 }
 
 with scenarios
@@ -178,6 +178,33 @@ test "a fixed plan can only gain people, and a newcomer gets no later deadline" 
     expect is_conflict(seal(log_in("cy"), march, soap: 100, revision: 2), "too_late")
     expect close(meg, march).status() == 204
     expect bonus_in_march("cy", 120) == "60.00"
+  })
+}
+
+test "adding someone may reorder products, but not add a goal of 0 or drop `seal_by`" {
+  with_server(() => {
+    Team { meg, ann, .. } = hire_team()
+    plan = soap_plan().with_product("tea", tea_rates).with_deadline(far_off)
+    expect publish(meg, "2026-04", plan).status() == 200
+    expect seal(ann, "2026-04", soap: 300, tea: 0).status() == 201
+
+    with_cy = plan.with_people("north", ["ann", "bo", "cy"])
+    for revised in [with_cy.with_goal("north", "tea", 0), Plan { ..with_cy, seal_by: none }] {
+      expect is_conflict(publish(meg, "2026-04", revised), "plan_fixed")
+    }
+
+    tea_first = Map<Text, Rates>.of_pairs([("tea", tea_rates), ("soap", soap_rates)])
+    reply = publish(meg, "2026-04", Plan { ..with_cy, products: tea_first })
+    expect reply.status() == 200 and reply.int_at("revision") == 2
+  })
+}
+
+test "a revision that adds someone may give the same deadline in another time zone" {
+  with_past_month(team => {
+    with_cy = soap_plan(["ann", "bo", "cy"]).with_deadline("2100-01-01T01:00:00+01:00")
+    reply = publish(team.meg, "2026-04", with_cy)
+    expect reply.status() == 200
+    expect reply.body == `{"revision":2,"seal_by":"2100-01-01T00:00:00.000Z"}`
   })
 }
 

@@ -2,9 +2,10 @@
 import tasks
 import server/scenarios
 import ./helpers {
-  adjustments, april, close_june_at, close_with_sales, give_back, hire_team, is_bad, is_conflict,
-  july, june, log_in_team, publish, restart, sale, seal, sell, set_clock, settle, shortage,
-  soap_plan, statement, Team, with_closed_month, with_june, with_server,
+  adjustments, april, close, close_june_at, close_with_sales, give_back, give_back_all, hire_team,
+  is_bad, is_conflict, july, june, log_in_team, publish, restart, return_of, sale, seal, sell,
+  set_clock, settle, shortage, soap_plan, statement, Team, with_closed_month, with_june,
+  with_past_month, with_server,
 }
 
 with scenarios
@@ -54,6 +55,27 @@ test "one bad sale refuses its whole batch, and is named" {
   })
 }
 
+test "a batch may be empty, but can't have over 1,000 sales" {
+  with_past_month(team => {
+    expect close(team.meg, "2026-04").status() == 204
+    for reply in [sell(team.meg, []), give_back_all(team.meg, [])] {
+      expect reply.status() == 200 and reply.body == `{"recorded":0,"repeated":0}`
+    }
+
+    too_many = List.filled_by(1_001, at => sale("s{at}", 1, date: "2026-04-20"))
+    expect is_bad(sell(team.meg, too_many), "sales")
+  })
+}
+
+test "a sale or a statement needs a name just as it was invited" {
+  with_past_month(team => {
+    expect close(team.meg, "2026-04").status() == 204
+    refusal = sell(team.meg, [sale("s1", 1, "Ann", date: "2026-04-20")])
+    expect is_bad(refusal, "sales[0].salesperson")
+    expect team.meg.get("/months/2026-04/people/Ann/statement").status() == 404
+  })
+}
+
 test "a return comes off its sale once, and can't exceed it" {
   with_closed_month(team => {
     expect sell(team.meg, [sale("s1", 100), sale("s2", 200)]).status() == 200
@@ -69,6 +91,21 @@ test "a return comes off its sale once, and can't exceed it" {
     expect sell(team.meg, [sale("s1", 100)]).int_at("repeated") == 1
     expect statement(team.ann, april).int_at("products.soap.returned") == 100
     expect statement(team.ann, april).json_at("pay.bonus") == "150.00"
+  })
+}
+
+test "a batch of returns is recorded whole or not at all, and a repeat in it counts once" {
+  with_past_month(team => {
+    Team { meg, ann, .. } = team
+    expect close(meg, "2026-04").status() == 204
+    expect sell(meg, [sale("s1", 300, date: "2026-04-20")]).status() == 200
+    refusal = give_back_all(meg, [return_of("r1", "s1", 200), return_of("r2", "s1", 101)])
+    expect is_conflict(refusal, "too_many_units") and refusal.text_at("field") == "returns[1].units"
+    expect statement(ann, "2026-04").int_at("products.soap.returned") == 0
+
+    batch = [return_of("r1", "s1", 20), return_of("r1", "s1", 20), return_of("r2", "s1", 10)]
+    expect give_back_all(meg, batch).body == `{"recorded":2,"repeated":1}`
+    expect statement(ann, "2026-04").json_at("pay.bonus") == "255.00"
   })
 }
 

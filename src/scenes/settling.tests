@@ -4,7 +4,7 @@ import server/scenarios { Reply, TestClient, wait }
 import ./helpers {
   adjustments, april, close, close_april, february, give_back, is_bad, is_conflict, log_in, may,
   publish, read_plan, restart, sale, sell, set_clock, settle, shortage, statement, Team, usual_plan,
-  with_closed_month, with_plan, with_settled_month,
+  with_closed_month, with_past_month, with_plan, with_settled_month,
 }
 
 with scenarios
@@ -66,6 +66,22 @@ test "late sales and shortages are listed as adjustments, in order" {
     expect team.meg.get("/months/{april}/payroll").json_at("total")
       == `{"on_time":225.00,"adjustments":20.00,"bonus":245.00}`
     expect team.ann.get("/months/{april}/payroll").status() == 403
+  })
+}
+
+test "a late shortage is an adjustment for everyone in its territory, even if it's for 0" {
+  with_past_month(team => {
+    meg = team.meg
+    expect close(meg, "2026-04").status() == 204
+    expect sell(meg, [sale("s1", 270, date: "2026-04-20")]).status() == 200
+    expect settle(meg, "2026-04").status() == 204
+    expect meg.put(shortage("2026-04-07"), "").status() == 204
+    for (person, amount) in [(team.ann, "5.00"), (team.bo, "0.00")] {
+      listed = adjustments(person, "2026-04")
+      expect listed.int_at("adjustments.size") == 1
+      expect listed.json_at("adjustments.0.amount") == amount
+      expect listed.json_at("adjustments.0.cause") == `{"shortage":"2026-04-07"}`
+    }
   })
 }
 
