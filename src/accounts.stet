@@ -10,7 +10,8 @@ import server/password_reset
 import server/rules
 import server/verbs { Verbs }
 import ./access
-import ./state { Code, database, manager_role }
+import ./slug { Slug }
+import ./state { database, manager_role }
 
 pub fn add_routes(edit router: http.Router<Text>) {
   router.write("POST /logout", log_out)
@@ -37,7 +38,7 @@ fn find_manager(people: Members, name: Str) -> Member? {
   if member.role >= manager_role { member } else { none }
 }
 
-data Invitation is Json { name: Code }
+data Invitation is Json { name: Slug }
 
 fn invite(manager: Staff<Text>, request: Request, invitation: Invitation) -> Response {
   code = auth.new_token()

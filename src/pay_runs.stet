@@ -12,7 +12,8 @@ import ./formula { Money }
 import ./invariants
 import ./pay_account { ByMonth, cents_in, Payslip, Percent }
 import ./refusals { clash }
-import ./state { Code, database, Payment, PayRun, State }
+import ./slug { Slug }
+import ./state { database, Payment, PayRun, State }
 
 pub fn add_routes(edit router: http.Router<Text>) {
   router.read("GET /pay-runs", list_runs)
@@ -117,7 +118,7 @@ fn next_run(state: State, manager: Staff<Text>, protect_percent: Percent) -> Nex
 type Total = Money where it >= 0
 data Approval is Json { total: Total, protect_percent: Percent = 0 }
 
-fn record(manager: Staff<Text>, request: Request, id: Code, approval: Approval) -> Response {
+fn record(manager: Staff<Text>, request: Request, id: Slug, approval: Approval) -> Response {
   database.write(request, manager, (state, tx) => {
     if state.pay_runs.find(it => it.id, id) is some((number, known)) {
       if known.total != approval.total or known.protect_percent != approval.protect_percent {
@@ -226,7 +227,7 @@ fn full_view(state: State, manager: Staff<Text>, number: Int, run: PayRun) -> Ru
   view(run, people)
 }
 
-fn show_run(manager: Staff<Text>, request: Request, id: Code) -> Response {
+fn show_run(manager: Staff<Text>, request: Request, id: Slug) -> Response {
   access.read_for(http.caller_of_staff(manager), request, state => {
     (number, run) = error.found(state.pay_runs.find(it => it.id, id))
     http.json_of(200, full_view(state, manager, number, run))

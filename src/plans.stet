@@ -11,7 +11,8 @@ import ./accounts
 import ./formula { Rates, Units }
 import ./invariants
 import ./refusals { bad_field }
-import ./state { Code, database, Month, Phase, Seat, State, Territory }
+import ./slug { Slug }
+import ./state { database, Month, Phase, Seat, State, Territory }
 
 pub fn add_routes(edit router: http.Router<Text>) {
   router.read("GET /months/:month", show)
@@ -23,11 +24,11 @@ pub fn add_routes(edit router: http.Router<Text>) {
 
 const max_salespeople = 1_000
 
-type Products = Map<Code, Rates> where 1 <= it.size <= 200, "must have 1 to 200 products"
-type Names = List<Code> where not it.is_empty(), "must have at least one salesperson"
-data NewTerritory { salespeople: Names, goals: Map<Code, Units> }
+type Products = Map<Slug, Rates> where 1 <= it.size <= 200, "must have 1 to 200 products"
+type Names = List<Slug> where not it.is_empty(), "must have at least one salesperson"
+data NewTerritory { salespeople: Names, goals: Map<Slug, Units> }
 
-type Territories = Map<Code, NewTerritory>
+type Territories = Map<Slug, NewTerritory>
   where 1 <= it.size <= 100, "must have 1 to 100 territories"
 
 data NewPlan is Json { products: Products, territories: Territories, seal_by: Moment? }
@@ -144,7 +145,7 @@ fn add_territory(
 }
 
 // Adds those of `listed` who come after the people that the territory already has.
-fn seat_newcomers(edit state: State, people: Members, month: YearMonth, name: Str, listed: [Code]) {
+fn seat_newcomers(edit state: State, people: Members, month: YearMonth, name: Str, listed: [Slug]) {
   claim if succeeds and invariants.seats_match_territories(old state) {
     invariants.seats_match_territories(state)
   }

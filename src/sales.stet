@@ -11,7 +11,8 @@ import ./formula { Units }
 import ./invariants
 import ./line { Figures }
 import ./refusals { bad_field, clash }
-import ./state { Code, database, LineKey, Quantity, Return, Sale, State }
+import ./slug { Slug }
+import ./state { database, LineKey, Quantity, Return, Sale, State }
 
 pub fn add_routes(edit router: http.Router<Text>) {
   router.with(http.Options { max_body: 1 << 20 }, group => {
@@ -21,7 +22,7 @@ pub fn add_routes(edit router: http.Router<Text>) {
 }
 
 type Id = Text where 1 <= it.size <= 100
-data NewSale { id: Id, salesperson: Code, product: Code, date: Date, units: Quantity }
+data NewSale { id: Id, salesperson: Slug, product: Slug, date: Date, units: Quantity }
 data NewSales is Json { sales: List<NewSale> where it.size <= 1_000 }
 
 data Receipt is Json { recorded: Size, repeated: Size }

@@ -8,16 +8,6 @@ import ./invariants
 import ./line { Figures, Line, Pay }
 import ./pay_account { cents_in, PayAccount, Payslip, Percent }
 
-// The name of a product or a territory. It appears in paths, so it needs no escaping.
-pub type Code = Text
-  where is_code(it), "must be 1 to 64 letters, digits, dots, dashes or underscores"
-
-fn is_code(text: Str) -> Bool {
-  1 <= text.size <= 64
-    and not text.starts_with(".")
-    and text.bytes.all(byte => byte.is_letter() or byte.is_digit() or byte is '.' | '-' | '_')
-}
-
 pub const manager_role = 1
 
 // Targets are sealed while a month is open, and revealed to managers once it's closed. Its

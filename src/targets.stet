@@ -10,7 +10,8 @@ import ./formula { Bonus, Rates, Stock, Units }
 import ./invariants
 import ./line { Line }
 import ./refusals { bad_field }
-import ./state { calendar_days, Code, database, full_stock, State }
+import ./slug { Slug }
+import ./state { calendar_days, database, full_stock, State }
 
 pub fn add_routes(edit router: http.Router<Text>) {
   router.read("GET /months/:month/preview/:product", show_preview)
@@ -77,7 +78,7 @@ spec fn follows_formula(shown: Preview, rates: Rates, target: Units, stock: Stoc
 
 // `revision` is the one that was previewed, so that nobody seals under rates that they haven't
 // seen.
-data Choice is Json { revision: Int, targets: Map<Code, Units> }
+data Choice is Json { revision: Int, targets: Map<Slug, Units> }
 
 data Sealed is Json { sealed_at: Moment, targets: Map<Text, Units> }
 
@@ -121,7 +122,7 @@ fn add_lines(
   month: YearMonth,
   name: Str,
   owner: Str,
-  targets: Map<Code, Units>,
+  targets: Map<Slug, Units>,
 ) {
   claim invariants.only_sealed(old state, state, month, name, owner)
   claim if invariants.books_balance(old state) { invariants.books_balance(state) }

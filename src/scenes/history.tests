@@ -140,7 +140,7 @@ test "a history has just the months whose plan has that very product" {
     expect ann.get("/people/ann/history/tea").body
       == history_of([entry("2025-12", "closed", figures(50, 45, 10, 18))], figures(50, 45, 10, 18))
     expect ann.get(anns_soap).body == history_of(anns_months(), figures(400, 400, 380, 400))
-    for product in ["rice", "Soap", "no%20code", "x".repeat(4_096 - "/people/ann/history/".size)] {
+    for product in ["rice", "Soap", "no%20slug", "x".repeat(4_096 - "/people/ann/history/".size)] {
       expect ann.get("/people/ann/history/{product}").body == no_history
     }
   })
