@@ -6,10 +6,11 @@ import server/http { MaybeStaff, Staff }
 import server/members { Member }
 import server/private_rows { Private, Reader }
 import server/rules
+import ./calendar { full_stock }
 import ./line { Line, Pay }
 import ./pay_account { PayAccount, Payslip }
 import ./refusals { not_closed }
-import ./state { Adjustment, database, full_stock, HiddenSeal, Month, Seat, State }
+import ./state { Adjustment, database, HiddenSeal, Month, Seat, State }
 
 // Every page reads the store through this. A session can end between sign-in and the read, and the
 // account may be someone else's by then. So the session is checked afterward, as the library does

@@ -1,14 +1,10 @@
 // The one place where reported figures reach a salesperson's line.
-import time { Date }
 import server/private_rows { Private }
 import server/saved_state { Tx }
 import ./access { Sheet }
 import ./invariants
 import ./line { Figures }
 import ./state { Adjustment, Cause, LineKey, State }
-
-// A report may be dated tomorrow in UTC, since that's already today for an office east of it.
-pub fn is_after_tomorrow(date: Date, now: Moment) -> Bool { date.start_of_day() > now + 24h }
 
 // Once the month is settled, this also saves the change in the bonus as an adjustment. It does so
 // even for a change of 0, which shows that the report wasn't overlooked.

@@ -5,6 +5,7 @@ import time { YearMonth }
 import server/http { MaybeStaff, Request, Response, Staff }
 import server/verbs { Verbs }
 import ./access
+import ./calendar
 import ./formula { Units }
 import ./sharing
 import ./state { are_distinct, database, State, Territory }
@@ -24,8 +25,9 @@ pub fn add_routes(edit router: http.Router<Text>) {
 fn close(manager: Staff<Text>, request: Request, month: YearMonth) -> Response {
   database.write(request, manager, (state, tx) => {
     var plan = error.found(state.months.get(month))
-    is_over = time.date(tx.now) > month.last_day()
-    if plan.takes_targets(tx.now) and not is_over and not state.has_everyone_sealed(month) {
+    if plan.takes_targets(tx.now)
+        and not calendar.is_over(month, tx.now)
+        and not state.has_everyone_sealed(month) {
       fail error.conflict("Someone in the plan still has time to seal.", code: "too_early")
     }
 

@@ -1,11 +1,11 @@
 // What's true of every state that the routes can save, and what the loops that edit many rows keep
 // true. The proofs in `State.rules` rest on these, and none of this runs.
 import time { YearMonth }
+import ./calendar { calendar_days, full_stock }
 import ./line { Figures }
 import ./pay_account { Percent }
 import ./state {
-  calendar_days, full_stock, keeps_territory, LineKey, returns_add_up, returns_follow_sales,
-  sales_add_up, State,
+  keeps_territory, LineKey, returns_add_up, returns_follow_sales, sales_add_up, State,
 }
 
 // Each line's on-time bonus and its adjustments add up to what the formula gives. Until its month

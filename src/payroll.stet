@@ -6,6 +6,7 @@ import time { YearMonth }
 import server/http { MaybeStaff, Request, Response, Staff }
 import server/verbs { Verbs }
 import ./access
+import ./calendar
 import ./formula { Money }
 import ./line { Pay }
 import ./refusals { bad_field, not_closed }
@@ -27,7 +28,7 @@ fn settle(manager: Staff<Text>, request: Request, month: YearMonth) -> Response 
   database.write(request, manager, (state, tx) => {
     var plan = error.found(state.months.get(month))
     if plan.phase is :open { fail not_closed() }
-    if time.date(tx.now) <= month.last_day() {
+    if not calendar.is_over(month, tx.now) {
       fail error.conflict("The month isn't over yet.", code: "too_early")
     }
 

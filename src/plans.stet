@@ -8,6 +8,7 @@ import server/members { Members }
 import server/verbs { Verbs }
 import ./access
 import ./accounts
+import ./calendar
 import ./formula { Rates, Units }
 import ./invariants
 import ./refusals { bad_field }
@@ -41,8 +42,7 @@ fn publish(manager: Staff<Text>, request: Request, month: YearMonth, plan: NewPl
   database.write(request, manager, (state, tx) => {
     current = state.months.get(month)
     if not state.is_plan_fixed(month) {
-      is_over = time.date(tx.now) > month.last_day()
-      if seal_by <= tx.now and seal_by != current?.seal_by and not is_over {
+      if seal_by <= tx.now and seal_by != current?.seal_by and not calendar.is_over(month, tx.now) {
         fail bad_field("seal_by", "has already come, so give a later one")
       }
 

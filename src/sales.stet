@@ -7,6 +7,7 @@ import server/saved_state { Tx }
 import server/verbs { Verbs }
 import ./access
 import ./books
+import ./calendar
 import ./formula { Units }
 import ./invariants
 import ./line { Figures }
@@ -102,7 +103,7 @@ fn add_sale(edit state: State, edit tx: Tx, new: NewSale, field: Str) -> Bool {
     fail clash("{field}.units", "takes the month's net sales past 100,000,000", "too_many_units")
   }
 
-  if books.is_after_tomorrow(sale.date, tx.now) {
+  if calendar.is_after_tomorrow(sale.date, tx.now) {
     fail clash("{field}.date", "is later than tomorrow", "too_early")
   }
 

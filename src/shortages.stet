@@ -7,6 +7,7 @@ import server/saved_state { Tx }
 import server/verbs { Verbs }
 import ./access
 import ./books
+import ./calendar
 import ./invariants
 import ./refusals { not_closed }
 import ./state { Cause, database, LineKey, Shortage, State }
@@ -62,7 +63,7 @@ fn mark_day(
 
   key = (month, territory, product, date)
   if state.shortages.has(key) == is_out { return }
-  if is_out and books.is_after_tomorrow(date, tx.now) {
+  if is_out and calendar.is_after_tomorrow(date, tx.now) {
     fail error.conflict("That day is later than tomorrow.", code: "too_early")
   }
 

@@ -3,6 +3,7 @@ import time { Date, YearMonth }
 import server/private_rows { Private }
 import server/saved_state { Tx }
 import server/store
+import ./calendar { full_stock }
 import ./formula { Bonus, Money, Rates, Stock, Units }
 import ./invariants
 import ./line { Figures, Line, Pay }
@@ -223,22 +224,6 @@ pub spec fn State.pays(self, pay: Pay, month: YearMonth, name: Str, products: [T
   pay.bonus.units == products.sum(product => @bonus((month, name, product)).units)
     and pay.on_time.units == products.sum(product => @on_time((month, name, product)).units)
     and pay.on_time + pay.adjustments == pay.bonus
-}
-
-pub fn full_stock(month: YearMonth) -> Stock {
-  claim result.days == calendar_days(month) and result.days_out == 0
-
-  Stock { days: month.last_day().day, days_out: 0 }
-}
-
-// The calendar is written out here, so that claims don't take the code's word for a month's length.
-pub spec fn calendar_days(month: YearMonth) -> Int {
-  is_leap_year = month.year % 4 == 0 and (month.year % 100 != 0 or month.year % 400 == 0)
-  match month.month {
-    2 => if is_leap_year { 29 } else { 28 }
-    4 | 6 | 9 | 11 => 30
-    else => 31
-  }
 }
 
 pub const database = saved_state.Database<State>.new()

@@ -6,12 +6,13 @@ import server/http { MaybeStaff, Request, Response, SignedIn }
 import server/private_rows { Private }
 import server/verbs { Verbs }
 import ./access { Viewer }
+import ./calendar { calendar_days, full_stock }
 import ./formula { Bonus, Rates, Stock, Units }
 import ./invariants
 import ./line { Line }
 import ./refusals { bad_field }
 import ./slug { Slug }
-import ./state { calendar_days, database, full_stock, State }
+import ./state { database, State }
 
 pub fn add_routes(edit router: http.Router<Text>) {
   router.read("GET /months/:month/preview/:product", show_preview)
