@@ -7,8 +7,8 @@ import server/members { Member }
 import server/private_rows { Private, Reader }
 import server/rules
 import ./calendar { full_stock }
+import ./ledger { Ledger, Payslip }
 import ./line { Line, Pay }
-import ./pay_account { PayAccount, Payslip }
 import ./refusals { not_closed }
 import ./state { Adjustment, database, HiddenSeal, Month, Seat, State }
 
@@ -227,8 +227,8 @@ fn PayFile.open<T: Copy + Owned>(self, stored: Private<T>) -> T {
 }
 
 // Someone whom no run has listed has an empty one.
-pub fn PayFile.account(self, state: State) -> PayAccount {
-  if state.pay_accounts.get(@name) is some(stored) { @open(stored) } else { PayAccount() }
+pub fn PayFile.ledger(self, state: State) -> Ledger {
+  if state.ledgers.get(@name) is some(stored) { @open(stored) } else { Ledger() }
 }
 
 // Returns none if that run doesn't list them.

@@ -2,8 +2,8 @@
 // true. The proofs in `State.rules` rest on these, and none of this runs.
 import time { YearMonth }
 import ./calendar { calendar_days, full_stock }
+import ./ledger { Percent }
 import ./line { Figures }
-import ./pay_account { Percent }
 import ./state {
   keeps_territory, LineKey, returns_add_up, returns_follow_sales, sales_add_up, State,
 }
@@ -220,17 +220,17 @@ pub spec fn only_paid(before: State, after: State, number: Int, protect_percent:
   }
 }
 
-// Each account has been paid the sum of its owner's payslips.
-pub spec fn accounts_match_payments(state: State) -> Bool {
+// Each ledger has been paid the sum of its owner's payslips.
+pub spec fn ledgers_match_payments(state: State) -> Bool {
   every name: Text {
-    (state.pay_account(name)?.paid.units else 0) == state.cents_paid(name)
+    (state.ledger(name)?.paid.units else 0) == state.cents_paid(name)
   }
 }
 
-pub proof fn a_new_store_has_paid_nothing() { claim accounts_match_payments(State {}) }
+pub proof fn a_new_store_has_paid_nothing() { claim ledgers_match_payments(State {}) }
 
-// Their account has counted just their bonus for each settled month. By PayAccount's claim, those
-// add up to what they've been paid, less what they owe.
+// Their ledger has counted just their bonus for each settled month. By Ledger's claim, those add up
+// to what they've been paid, less what they owe.
 pub spec fn is_paid_up(state: State, name: Str) -> Bool {
   every month: YearMonth {
     state.cents_counted(month, name) == state.cents_settled(month, name)

@@ -10,7 +10,7 @@ import ./access { PayFile }
 import ./accounts
 import ./formula { Money }
 import ./invariants
-import ./pay_account { ByMonth, cents_in, Payslip, Percent }
+import ./ledger { ByMonth, cents_in, Payslip, Percent }
 import ./refusals { clash }
 import ./slug { Slug }
 import ./state { database, Payment, PayRun, State }
@@ -107,8 +107,8 @@ fn next_run(state: State, manager: Staff<Text>, protect_percent: Percent) -> Nex
   terms = next_terms(state, protect_percent)
   var people = Map<Text, Payslip>()
   for file in access.all_pay_files(state, manager) {
-    var account = file.account(state)
-    slip = account.pay(bonuses(state, terms.settled, file.name), terms.covered, protect_percent)
+    var ledger = file.ledger(state)
+    slip = ledger.pay(bonuses(state, terms.settled, file.name), terms.covered, protect_percent)
     if not slip.is_blank() { people[file.name] = slip }
   }
 
@@ -165,9 +165,7 @@ fn pay_everyone(
   claim invariants.only_paid(old state, state, number, terms.protect_percent)
   claim if succeeds { invariants.everyone_is_paid_up(state) }
 
-  claim if invariants.accounts_match_payments(old state) {
-    invariants.accounts_match_payments(state)
-  }
+  claim if invariants.ledgers_match_payments(old state) { invariants.ledgers_match_payments(state) }
 
   files = access.all_pay_files(state, manager)
   var people = Map<Text, Payslip>()
@@ -187,18 +185,16 @@ fn pay(edit state: State, file: PayFile, number: Int, terms: Terms) -> Payslip {
 
   claim invariants.only_paid(old state, state, number, terms.protect_percent)
   claim if succeeds { invariants.is_paid_up(state, file.name) }
-  claim state.pay_accounts.differs_only_at((old state).pay_accounts, file.name)
-  claim if invariants.accounts_match_payments(old state) {
-    invariants.accounts_match_payments(state)
-  }
+  claim state.ledgers.differs_only_at((old state).ledgers, file.name)
+  claim if invariants.ledgers_match_payments(old state) { invariants.ledgers_match_payments(state) }
 
-  var account = file.account(state)
+  var ledger = file.ledger(state)
   earned = bonuses(state, terms.settled, file.name)
-  slip = account.pay(earned, terms.covered, terms.protect_percent)
+  slip = ledger.pay(earned, terms.covered, terms.protect_percent)
   if not slip.is_blank() {
     payment = Payment { salesperson: file.name, slip }
     state.payments.insert((number, file.name), Private(file.member(), payment))
-    state.pay_accounts.put(file.name, Private(file.member(), account))
+    state.ledgers.put(file.name, Private(file.member(), ledger))
   }
 
   slip
@@ -260,5 +256,5 @@ fn pay_page(state: State, file: PayFile) -> PayPage {
   }
 
   earned = bonuses(state, settled_months(state), file.name).values().sum()
-  PayPage { balance: earned - file.account(state).paid, runs }
+  PayPage { balance: earned - file.ledger(state).paid, runs }
 }

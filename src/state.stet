@@ -6,8 +6,8 @@ import server/store
 import ./calendar { full_stock }
 import ./formula { Bonus, Money, Rates, Stock, Units }
 import ./invariants
+import ./ledger { cents_in, Ledger, Payslip, Percent }
 import ./line { Figures, Line, Pay }
-import ./pay_account { cents_in, PayAccount, Payslip, Percent }
 
 pub const manager_role = 1
 
@@ -95,10 +95,10 @@ pub type State {
   pub adjustments: store.Table<(YearMonth, Text, Text), Private<Adjustment>> = store.Table(),
   pub pay_runs: store.Table<Int, PayRun, store.InMemory, PayRunIndexes> = store.Table(),
   pub payments: store.Table<(Int, Text), Private<Payment>> = store.Table(),
-  pub pay_accounts: store.Table<Text, Private<PayAccount>> = store.Table(),
+  pub ledgers: store.Table<Text, Private<Ledger>> = store.Table(),
 }
 
-pub State is store.Tables
+pub State is store.Tables { ledgers as "pay_accounts" }
 
 pub fn State.is_closed(self, month: YearMonth) -> Bool {
   @months.get(month) is some(plan) and plan.phase is not :open
@@ -154,14 +154,14 @@ pub spec fn State.payment(self, key: (Int, Text)) -> Payment? {
   if @payments.row(key) is some(stored) { inspect(stored) } else { none }
 }
 
-pub spec fn State.pay_account(self, name: Str) -> PayAccount? {
+pub spec fn State.ledger(self, name: Str) -> Ledger? {
   if name.size > Size.max_items() { return none }  // No real text is that long.
-  if @pay_accounts.row(name) is some(stored) { inspect(stored) } else { none }
+  if @ledgers.row(name) is some(stored) { inspect(stored) } else { none }
 }
 
 // How much of someone's bonus for a month the runs have counted.
 pub spec fn State.cents_counted(self, month: YearMonth, name: Str) -> Int {
-  if @pay_account(name) is some(account) { cents_in(account.counted, month) } else { 0 }
+  if @ledger(name) is some(ledger) { cents_in(ledger.counted, month) } else { 0 }
 }
 
 // Someone's bonus for a month, if it's settled and they're in its plan.
@@ -249,7 +249,7 @@ pub State is saved_state.Stored {
       adjustments,
       pay_runs,
       payments,
-      pay_accounts: _,
+      ledgers: _,
     } = after
 
     by_manager = rates.all_changes(before.rates, (_, _, _) => tx.role >= manager_role)
@@ -407,15 +407,15 @@ pub State is saved_state.Stored {
     is_enough_paid = tx.keeps_rule("no run pays less than 0, or than what's protected", enough_paid)
     proved require is_enough_paid
 
-    tx.guard_rule("each payment counts once, in its own account", payments_add_up(before, after))
+    tx.guard_rule("each payment counts once, in its own ledger", payments_add_up(before, after))
 
     // The rules that use `guard_rule` can't be proved from just any rows. These say the same of
     // every state that a new store can reach.
     if not tx.skips_proof {
       proved require if invariants.stock_is_true(before) { invariants.stock_is_true(after) }
       proved require if invariants.books_balance(before) { invariants.books_balance(after) }
-      proved require if invariants.accounts_match_payments(before) {
-        invariants.accounts_match_payments(after)
+      proved require if invariants.ledgers_match_payments(before) {
+        invariants.ledgers_match_payments(after)
       }
     }
   }
@@ -552,8 +552,8 @@ fn payments_add_up(before: State, after: State) -> Bool {
     before.payments,
     key: stored => inspect(stored).salesperson,
     amount: stored => inspect(stored).slip.paid.units,
-    totals: after.pay_accounts,
-    totals_before: before.pay_accounts,
+    totals: after.ledgers,
+    totals_before: before.ledgers,
     total: stored => inspect(stored).paid.units,
   )
     and after.payments.totals_match(
@@ -563,8 +563,8 @@ fn payments_add_up(before: State, after: State) -> Bool {
         slip = inspect(stored).slip
         (slip.owes - slip.owed_before).units
       },
-      totals: after.pay_accounts,
-      totals_before: before.pay_accounts,
+      totals: after.ledgers,
+      totals_before: before.ledgers,
       total: stored => inspect(stored).owes.units,
     )
 }

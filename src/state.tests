@@ -304,12 +304,12 @@ const first_run = PayRun {
 
 // Saves a run that pays Ann 300.50 for April, with her payslip as `alter` leaves it.
 fn add_run(edit state: State, alter: fn(edit Payslip)) {
-  var account = PayAccount()
-  var slip = account.pay(Map.of_pairs([(april, first_run.total)]), [], first_run.protect_percent)
+  var ledger = Ledger()
+  var slip = ledger.pay(Map.of_pairs([(april, first_run.total)]), [], first_run.protect_percent)
   alter(edit slip)
   state.pay_runs.put(1, first_run)
   state.payments.put((1, "ann"), Private("ann", Payment { salesperson: "ann", slip }))
-  state.pay_accounts.put("ann", Private("ann", account))
+  state.ledgers.put("ann", Private("ann", ledger))
 }
 
 test "only a manager records a run" {
@@ -341,7 +341,7 @@ test "no run pays less than 0, or than what's protected" {
   })).contains("less than 0")
 }
 
-test "each payment counts once, in its own account" {
+test "each payment counts once, in its own ledger" {
   expect broken_by("meg", State {}, state => add_run(edit state, slip => slip.paid = 99.17))
     .contains("counts once")
   expect broken_by("meg", State {}, state => add_run(edit state, slip => slip.owes = 1))
@@ -349,5 +349,5 @@ test "each payment counts once, in its own account" {
 
   var paid = State {}
   add_run(edit paid, _ => {})
-  expect broken_by("meg", paid, state => state.pay_accounts.remove("ann")).contains("counts once")
+  expect broken_by("meg", paid, state => state.ledgers.remove("ann")).contains("counts once")
 }

@@ -29,20 +29,20 @@ pub spec fn Payslip.protects(self, percent: Percent) -> Bool {
   @paid >= 0 and @paid.units * 100 >= @new.values().sum().units * percent
 }
 
-pub type PayAccount {
+pub type Ledger {
   pub readonly counted: ByMonth = Map(),  // Each month's bonus, as of the last run.
   pub readonly paid: Money = 0,           // By all runs together.
   pub readonly owes: Money = 0,
 }
   claim @paid - @owes == @counted.values().sum()
 
-pub PayAccount is store.Row
-pub PayAccount is Equal
+pub Ledger is store.Row
+pub Ledger is Equal
 
-pub fn PayAccount.new() -> PayAccount { PayAccount {} }
+pub fn Ledger.new() -> Ledger { Ledger {} }
 
 // `bonuses` has their bonus for each settled month, and `covered` the months of earlier runs.
-pub fn PayAccount.pay(
+pub fn Ledger.pay(
   edit self,
   bonuses: ByMonth,
   covered: [YearMonth],
