@@ -123,9 +123,14 @@ fn view(state: State, by: MaybeStaff<Text>, key: LineKey) -> MonthView {
 
   sheet = access.sheet_if_shown(state, by, month, name) else return MonthView { month, phase }
   line = sheet.line(state, product)
-  net_sales = line.figures.net_sales()
-  best_bonus = line.bonus_with(net_sales)
-  MonthView { month, phase, target: line.target, net_sales, bonus: line.bonus(), best_bonus }
+  MonthView {
+    month,
+    phase,
+    target: line.target,
+    net_sales: line.figures.net_sales(),
+    bonus: line.bonus(),
+    best_bonus: line.best_bonus(),
+  }
 }
 
 spec fn Total.is_sum_of(self, months: [MonthView]) -> Bool {

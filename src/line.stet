@@ -26,6 +26,9 @@ pub fn Line.new(rates: Rates, target: Units, stock: Stock) -> Line {
 
 pub fn Line.bonus(self) -> Bonus { @bonus_with(@target) }
 
+// What a target that matched the sales would have paid.
+pub fn Line.best_bonus(self) -> Bonus { @bonus_with(@figures.net_sales()) }
+
 // What these figures would pay with this target.
 pub fn Line.bonus_with(self, target: Units) -> Bonus {
   claim result == formula.bonus(@rates, target, @figures.stock, @figures.sold - @figures.returned)

@@ -22,7 +22,7 @@ data LineView {
   returned: Int,
   counted_target: Units,
   bonus: Bonus,
-  best_bonus: Bonus,  // What a target that matched the sales would have paid.
+  best_bonus: Bonus,
 }
 
 fn view(line: Line, take days_without_stock: List<Date>) -> LineView {
@@ -35,7 +35,7 @@ fn view(line: Line, take days_without_stock: List<Date>) -> LineView {
     returned,
     counted_target: formula.counted_target(line.target, stock, line.figures.net_sales()),
     bonus: line.bonus(),
-    best_bonus: line.bonus_with(line.figures.net_sales()),
+    best_bonus: line.best_bonus(),
   }
 }
 
