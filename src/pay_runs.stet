@@ -10,7 +10,7 @@ import ./access { PayFile }
 import ./accounts
 import ./formula { Money }
 import ./invariants
-import ./ledger { ByMonth, cents_in, Payslip, Percent }
+import ./ledger { ByMonth, cents_in, Ledger, Payslip, Percent }
 import ./refusals { clash }
 import ./slug { Slug }
 import ./state { database, Payment, PayRun, State }
@@ -81,6 +81,16 @@ fn next_terms(state: State, protect_percent: Percent) -> Terms {
   Terms { settled: settled_months(state), covered, protect_percent }
 }
 
+// Someone's part in the next run, and their ledger as that would leave it. The run that's shown and
+// the one that's recorded both come from this.
+fn next_payslip(state: State, file: PayFile, terms: Terms) -> (Payslip, Ledger) {
+  proved require lists_settled(terms.settled, state)
+
+  var ledger = file.ledger(state)
+  slip = ledger.pay(bonuses(state, terms.settled, file.name), terms.covered, terms.protect_percent)
+  (slip, ledger)
+}
+
 // One month's payroll always fits in a Money, but five of the largest don't.
 fn total_paid(people: Map<Text, Payslip>) -> Money {
   claim if succeeds { result.units == people.values().sum(slip => slip.paid.units) }
@@ -107,8 +117,7 @@ fn next_run(state: State, manager: Staff<Text>, protect_percent: Percent) -> Nex
   terms = next_terms(state, protect_percent)
   var people = Map<Text, Payslip>()
   for file in access.all_pay_files(state, manager) {
-    var ledger = file.ledger(state)
-    slip = ledger.pay(bonuses(state, terms.settled, file.name), terms.covered, protect_percent)
+    (slip, _) = next_payslip(state, file, terms)
     if not slip.is_blank() { people[file.name] = slip }
   }
 
@@ -188,9 +197,7 @@ fn pay(edit state: State, file: PayFile, number: Int, terms: Terms) -> Payslip {
   claim state.ledgers.differs_only_at((old state).ledgers, file.name)
   claim if invariants.ledgers_match_payments(old state) { invariants.ledgers_match_payments(state) }
 
-  var ledger = file.ledger(state)
-  earned = bonuses(state, terms.settled, file.name)
-  slip = ledger.pay(earned, terms.covered, terms.protect_percent)
+  (slip, ledger) = next_payslip(state, file, terms)
   if not slip.is_blank() {
     payment = Payment { salesperson: file.name, slip }
     state.payments.insert((number, file.name), Private(file.member(), payment))
