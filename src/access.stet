@@ -138,9 +138,12 @@ pub fn sheet_for(state: State, by: MaybeStaff<Text>, month: YearMonth, name: Str
 }
 
 // The same, for a page that covers many months, and so isn't refused for the sake of one. Returns
-// none if the caller has to wait until the month is closed.
+// none while the month is open, if the caller is a manager or a reset has hidden their seal.
 pub fn sheet_if_shown(state: State, by: MaybeStaff<Text>, month: YearMonth, name: Str) -> Sheet? {
-  sheet_for(state, by, month, name) catch error.Error { status: 409, .. } { return none }
+  sheet_for(state, by, month, name) catch refusal {
+    if refusal.code is "not_closed" | "hidden_by_reset" { return none }
+    fail refusal
+  }
 }
 
 pub fn Sheet.member(self) -> Str { @reader.owner }
