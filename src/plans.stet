@@ -34,36 +34,50 @@ type Territories = Map<Slug, NewTerritory>
 
 data NewPlan is Json { products: Products, territories: Territories, seal_by: Moment? }
 
+// The default is the month's start, since whoever sealed later would know some of their sales.
+fn NewPlan.deadline(self, month: YearMonth) -> Moment {
+  @seal_by else month.first_day().start_of_day()
+}
+
 data Published is Json { revision: Int, seal_by: Moment }
 
 fn publish(manager: Staff<Text>, request: Request, month: YearMonth, plan: NewPlan) -> Response {
-  // Someone who sealed during the month would already know some of their sales.
-  seal_by = plan.seal_by else month.first_day().start_of_day()
   database.write(request, manager, (state, tx) => {
-    current = state.months.get(month)
-    if not state.is_plan_fixed(month) {
-      if seal_by <= tx.now and seal_by != current?.seal_by and not calendar.is_over(month, tx.now) {
-        fail bad_field("seal_by", "has already come, so give a later one")
-      }
-
-      replace_plan(edit state, tx.members, month, plan)
-    } else if not state.is_closed(month)
-        and current?.seal_by == seal_by
-        and only_adds_people(state, tx.members, month, plan) {
+    if state.is_plan_fixed(month) {
+      check_addition(state, tx.members, month, plan)
       add_people(edit state, tx.members, month, plan)
     } else {
-      fail error.conflict("The month has sealed targets, or is closed.", code: "plan_fixed")
+      check_deadline(state, month, plan, tx.now)
+      replace_plan(edit state, tx.members, month, plan)
     }
 
-    revision = (current?.revision else 0) + 1
+    seal_by = plan.deadline(month)
+    revision = (state.months.get(month)?.revision else 0) + 1
     state.months.put(month, Month { revision, seal_by })
     http.json_of(200, Published { revision, seal_by })
   })
 }
 
-// Whether `plan` has the stored rates and territories, with more names at the end of some list.
+// Until a month is over, it can't be given a new deadline that has already come.
+fn check_deadline(state: State, month: YearMonth, plan: NewPlan, now: Moment) {
+  seal_by = plan.deadline(month)
+  is_new = seal_by != state.months.get(month)?.seal_by
+  if is_new and seal_by <= now and not calendar.is_over(month, now) {
+    fail bad_field("seal_by", "has already come, so give a later one")
+  }
+}
+
+// A fixed plan can only gain people, and only until its month is closed.
+fn check_addition(state: State, people: Members, month: YearMonth, plan: NewPlan) {
+  if state.is_closed(month) or not only_adds_people(state, people, month, plan) {
+    fail error.conflict("The month has sealed targets, or is closed.", code: "plan_fixed")
+  }
+}
+
+// Whether `plan` is the stored one, with more names at the end of some list.
 fn only_adds_people(state: State, people: Members, month: YearMonth, plan: NewPlan) -> Bool {
-  plan.products.size == state.rates.count_under(month)
+  plan.deadline(month) == state.months.get(month)?.seal_by
+    and plan.products.size == state.rates.count_under(month)
     and plan.products.all((product, rates) => state.rates.get((month, product)) == rates)
     and plan.territories.size == state.territories.count_under(month)
     and plan.territories.all((name, new) => {
@@ -89,7 +103,7 @@ fn add_people(edit state: State, people: Members, month: YearMonth, plan: NewPla
   claim invariants.only_seated(old state, state)
 
   for name, territory in plan.territories {
-    seat_newcomers(edit state, people, month, name, territory.salespeople)
+    seat_people(edit state, people, month, name, territory.salespeople)
   }
 }
 
@@ -141,11 +155,18 @@ fn add_territory(
   }
 
   state.territories.insert((month, name), territory)
-  seat_newcomers(edit state, people, month, name, new.salespeople)
+  seat_people(edit state, people, month, name, new.salespeople)
 }
 
-// Adds those of `listed` who come after the people that the territory already has.
-fn seat_newcomers(edit state: State, people: Members, month: YearMonth, name: Str, listed: [Slug]) {
+// Seats those of `listed` who come after the people that the territory already has. In a new
+// territory, that's all of them.
+fn seat_people(
+  edit state: State,
+  people: Members,
+  month: YearMonth,
+  territory_name: Str,
+  listed: [Slug],
+) {
   claim if succeeds and invariants.seats_match_territories(old state) {
     invariants.seats_match_territories(state)
   }
@@ -153,18 +174,18 @@ fn seat_newcomers(edit state: State, people: Members, month: YearMonth, name: St
   claim invariants.only_planned(old state, state, month)
   claim invariants.only_seated(old state, state)
 
-  var territory = state.territory(month, name)
-  var newcomers = List<Text>()
+  var territory = state.territory(month, territory_name)
+  var seated = List<Text>()
   for at in territory.salespeople.size..listed.size {
     invariant every key: (YearMonth, Text) {
-      if key.0 == month and newcomers.has(key.1) {
-        (old state).seats.row(key) is none and state.seats.row(key)?.territory == name
+      if key.0 == month and seated.has(key.1) {
+        (old state).seats.row(key) is none and state.seats.row(key)?.territory == territory_name
       } else {
         identical(state.seats.row(key), (old state).seats.row(key))
       }
     }
 
-    field = "territories.{name}.salespeople[{at}]"
+    field = "territories.{territory_name}.salespeople[{at}]"
     member = accounts.find_salesperson(people, listed[at])
       else fail bad_field(field, "isn't a salesperson's name")
     if state.seats.has((month, member.name)) { fail bad_field(field, "is already in the plan") }
@@ -172,12 +193,12 @@ fn seat_newcomers(edit state: State, people: Members, month: YearMonth, name: St
       fail bad_field(field, "is over the limit of 1,000 salespeople")
     }
 
-    state.seats.insert((month, member.name), Seat { member: member.id, territory: name })
-    newcomers.push(member.name)
+    state.seats.insert((month, member.name), Seat { member: member.id, territory: territory_name })
+    seated.push(member.name)
   }
 
-  territory.salespeople.append(newcomers)
-  state.territories.put((month, name), territory)
+  territory.salespeople.append(seated)
+  state.territories.put((month, territory_name), territory)
 }
 
 data TerritoryView { salespeople: List<Text>, not_sealed: List<Text>, goals: Map<Text, Units> }
