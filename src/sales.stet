@@ -25,24 +25,46 @@ pub fn add_routes(edit router: http.Router<Text>) {
 type Id = Text where 1 <= it.size <= 100
 data NewSale { id: Id, salesperson: Slug, product: Slug, date: Date, units: Quantity }
 data NewSales is Json { sales: List<NewSale> where it.size <= 1_000 }
+data NewReturn { id: Id, sale: Id, units: Quantity }
+data NewReturns is Json { returns: List<NewReturn> where it.size <= 1_000 }
+
+type Batch = sales([NewSale]) | returns([NewReturn])
 
 data Receipt is Json { recorded: Size, repeated: Size }
 
+fn add_sales(manager: Staff<Text>, request: Request, body: NewSales) -> Response {
+  add_batch(manager, request, :sales(body.sales))
+}
+
+fn add_returns(manager: Staff<Text>, request: Request, body: NewReturns) -> Response {
+  add_batch(manager, request, :returns(body.returns))
+}
+
 // A batch is saved whole or not at all.
-fn add_sales(manager: Staff<Text>, request: Request, batch: NewSales) -> Response {
+fn add_batch(manager: Staff<Text>, request: Request, batch: Batch) -> Response {
+  size = match batch {
+    :sales(sales) => sales.size
+    :returns(returns) => returns.size
+  }
+
   database.write(request, manager, (state, tx) => {
     spec start = state
     var recorded = 0
-    for at, sale in batch.sales {
+    for at in 0..size {
       invariant invariants.only_counted(start, state)
 
       spec so_far = state
-      if add_sale(edit state, edit tx, sale, "sales[{at}]") { recorded += 1 }
+      is_new = match batch {
+        :sales(sales) => add_sale(edit state, edit tx, sales[at], "sales[{at}]")
+        :returns(returns) => add_return(edit state, edit tx, returns[at], "returns[{at}]")
+      }
+
+      if is_new { recorded += 1 }
       proof invariants.counted_in_turn(start, so_far, state)
     }
 
     proof invariants.counted_units_add_up(start, state)
-    http.json_of(200, Receipt { recorded, repeated: batch.sales.size - recorded })
+    http.json_of(200, Receipt { recorded, repeated: size - recorded })
   })
 }
 
@@ -111,26 +133,6 @@ fn add_sale(edit state: State, edit tx: Tx, new: NewSale, field: Str) -> Bool {
   raised = Figures { ..figures, sold: figures.sold + sale.units }
   books.record(edit state, edit tx, sheet, product, raised, :sale(new.id))
   true
-}
-
-data NewReturn { id: Id, sale: Id, units: Quantity }
-data NewReturns is Json { returns: List<NewReturn> where it.size <= 1_000 }
-
-fn add_returns(manager: Staff<Text>, request: Request, batch: NewReturns) -> Response {
-  database.write(request, manager, (state, tx) => {
-    spec start = state
-    var recorded = 0
-    for at, back in batch.returns {
-      invariant invariants.only_counted(start, state)
-
-      spec so_far = state
-      if add_return(edit state, edit tx, back, "returns[{at}]") { recorded += 1 }
-      proof invariants.counted_in_turn(start, so_far, state)
-    }
-
-    proof invariants.counted_units_add_up(start, state)
-    http.json_of(200, Receipt { recorded, repeated: batch.returns.size - recorded })
-  })
 }
 
 // Returns false if the return was already recorded.
