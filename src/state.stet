@@ -138,3 +138,17 @@ pub fn State.territory(self, month: YearMonth, name: Str) -> Territory {
 pub fn State.days_out(self, month: YearMonth, territory: Str, product: Str) -> Int {
   @shortages.count_under((month, territory, product))
 }
+
+// The rules and the spec functions have to look inside everyone's rows. Nothing that a route calls
+// may use this, as main.stet claims.
+fn inspect<T: Copy + Owned>(stored: Private<T>) -> T {
+  claim never panics
+
+  try_inspect(stored) else panic("an owner can read their own row")
+}
+
+// This never returns none. It's for sums over a table, where a proof can't follow `inspect` because
+// of its `panic`.
+fn try_inspect<T: Copy + Owned>(stored: Private<T>) -> T? {
+  stored.read(private_rows.read_as(stored.owner))
+}

@@ -1,186 +1,38 @@
-// The rules that every change to the stored data has to pass.
+// The rules that every change to the stored data has to pass. Those with a `proved require` are
+// also proved for every route.
+//
+// They don't call the functions that the routes decide by, such as `is_plan_fixed`, `takes_targets`
+// and `calendar.is_over`, or a mistake there would change the rule along with the code.
 part of state
 
 pub State is saved_state.Stored {
   keeps_members = true
 
-  // This runs after every change, and nothing is saved if a rule is broken. Those with a `proved
-  // require` are also proved for every route.
+  // This runs after every change, and nothing is saved if a rule is broken.
   fn rules(before: State, after: State, edit tx: Tx) {
-    // A new table won't compile until it's listed here.
+    // A new table won't compile until it's listed here, as a reminder to give it rules.
     State {
-      months,
-      rates,
-      territories,
-      seats,
-      seals,
-      hidden_seals,
-      lines,
-      sales,
-      returns,
-      shortages,
-      adjustments,
-      pay_runs,
-      payments,
+      months: _,
+      rates: _,
+      territories: _,
+      seats: _,
+      seals: _,
+      hidden_seals: _,
+      lines: _,
+      sales: _,
+      returns: _,
+      shortages: _,
+      adjustments: _,
+      pay_runs: _,
+      payments: _,
       ledgers: _,
     } = after
 
-    by_manager = rates.all_changes(before.rates, (_, _, _) => tx.role >= manager_role)
-      and territories.all_changes(before.territories, (_, _, _) => tx.role >= manager_role)
-      and seats.all_changes(before.seats, (_, _, _) => tx.role >= manager_role)
-    is_by_manager = tx.keeps_rule("only a manager changes a plan", by_manager)
-    proved require is_by_manager
-
-    phases_in_order = months.all_changes(before.months, (_, was, now) => {
-      now is some(later)
-        and tx.role >= manager_role
-        and Int(later.phase) >= Int(was?.phase else Phase.open)
-    })
-
-    keeps_order = tx.keeps_rule("only a manager moves a month on, and never back", phases_in_order)
-    proved require keeps_order
-
-    nobody_cut_off = months.all_changes(before.months, (month, _, now) => {
-      now?.phase is none | some(:open)
-        or before.is_closed(month)
-        or has_had_time_to_seal(before, month, tx.now)
-    })
-
-    keeps_open = tx.keeps_rule("a month stays open for whoever may still seal", nobody_cut_off)
-    proved require keeps_open
-
-    deadlines_ahead = months.all_changes(before.months, (month, was, now) => {
-      later = now else return true
-      later.seal_by == was?.seal_by or tx.now < later.seal_by or tx.now >= end_of(month)
-    })
-
-    is_deadline_ahead =
-      tx.keeps_rule("until a month is over, a new deadline is still to come", deadlines_ahead)
-    proved require is_deadline_ahead
-
-    plan_kept = rates.all_changes(before.rates, ((month, _), _, _) => is_draft(before, month))
-      and territories.all_changes(before.territories, ((month, _), was, now) => {
-        is_draft(before, month) or (is_open(after, month) and keeps_territory(was, now))
-      })
-      and seats.all_changes(before.seats, ((month, _), was, _) => {
-        is_draft(before, month) or (is_open(after, month) and was is none)
-      })
-      and months.all_changes(before.months, (month, was, now) => {
-        is_draft(before, month) or was?.seal_by == now?.seal_by
-      })
-
-    keeps_plan = tx.keeps_rule("a fixed plan only gains people, and only until closing", plan_kept)
-    proved require keeps_plan
-
-    targets_kept = seals.all_old_rows(before.seals, _ => false)
-      and lines.all_changes(before.lines, (_, was, now) => keeps_target(was, now))
-    keeps_targets = tx.keeps_rule("a sealed target and its rates never change", targets_kept)
-    proved require keeps_targets
-
-    stays_hidden = hidden_seals.all_old_rows(before.hidden_seals, _ => false)
-    keeps_hidden = tx.keeps_rule("a seal that a reset has hidden stays hidden", stays_hidden)
-    proved require keeps_hidden
-
-    own_targets = lines.all_changes(before.lines, (key, was, now) => {
-      was is not none or (now is some(stored) and is_fair_start(before, after, tx, key, stored))
-    })
-
-    is_sealed_fairly = tx.keeps_rule(
-      "a target is sealed by its owner, once, in time, at the plan's rates",
-      own_targets,
-    )
-    proved require is_sealed_fairly
-
-    sales_kept = returns.all_old_rows(before.returns, _ => false)
-      and sales.all_changes(before.sales, (_, was, now) => keeps_sale(was, now))
-    keeps_history = tx.keeps_rule("a sale or a return is never changed or forgotten", sales_kept)
-    proved require keeps_history
-
-    dated_in_time = sales.all_changes(before.sales, (_, was, now) => {
-      was is not none or (now is some(sale) and begins_within_a_day(sale.date, tx.now))
-    })
-      and shortages.all_changes(before.shortages, ((_, _, _, date), was, _) => {
-        was is not none or begins_within_a_day(date, tx.now)
-      })
-
-    is_dated_in_time =
-      tx.keeps_rule("no new sale or shortage is dated after tomorrow", dated_in_time)
-    proved require is_dated_in_time
-
-    counts_sales_once =
-      tx.keeps_rule("each sale counts once, in its own month", sales_add_up(before, after))
-    proved require counts_sales_once
-
-    counts_returns_once = tx.keeps_rule(
-      "each return counts once, in the month of its sale",
-      returns_follow_sales(before, after) and returns_add_up(before, after),
-    )
-    proved require counts_returns_once
-
-    // With Sale's `where`, this keeps a sale's returns within its units.
-    returns_fit = returns.totals_match(
-      before.returns,
-      key: back => back.sale,
-      amount: back => back.units,
-      totals: sales,
-      totals_before: before.sales,
-      total: sale => sale.returned,
-    )
-    keeps_within_sale = tx.keeps_rule("no unit is returned twice", returns_fit)
-    proved require keeps_within_sale
-
-    stock_agrees = lines.all_changes(before.lines, (key, _, _) => has_true_stock(after, key))
-      and shortages.all_changes(before.shortages, ((month, territory, product, _), _, _) => {
-        after.territories.get((month, territory)) is some(found)
-          and found.salespeople.all(name => has_true_stock(after, (month, name, product)))
-      })
-
-    tx.guard_rule("each day without stock counts once, for its whole territory", stock_agrees)
-
-    settled_kept = adjustments.all_old_rows(before.adjustments, _ => false)
-      and lines.all_changes(before.lines, ((month, _, _), was, now) => {
-        not before.is_settled(month) or on_time_bonus(was) == on_time_bonus(now)
-      })
-
-    keeps_settled =
-      tx.keeps_rule("a settled bonus or an adjustment is never rewritten", settled_kept)
-    proved require keeps_settled
-
-    adjustments_add_up = adjustments.totals_match(
-      before.adjustments,
-      key: stored => inspect(stored).line_key,
-      amount: stored => inspect(stored).amount.units,
-      totals: lines,
-      totals_before: before.lines,
-      total: stored => inspect(stored).pay().adjustments.units,
-    )
-    tx.guard_rule(
-      "the settled bonus and its adjustments add up to the formula's",
-      adjustments_add_up,
-    )
-
-    runs_kept = pay_runs.all_old_rows(before.pay_runs, _ => false)
-      and payments.all_changes(before.payments, ((number, _), was, _) => {
-        was is none and not before.pay_runs.has(number)
-      })
-
-    keeps_runs = tx.keeps_rule("a recorded run is never changed or forgotten", runs_kept)
-    proved require keeps_runs
-
-    run_by_manager = pay_runs.all_changes(before.pay_runs, (_, _, _) => tx.role >= manager_role)
-    is_run_by_manager = tx.keeps_rule("only a manager records a run", run_by_manager)
-    proved require is_run_by_manager
-
-    enough_paid = payments.all_changes(before.payments, ((number, _), _, now) => {
-      now is some(stored)
-        and pay_runs.get(number) is some(run)
-        and pays_enough(inspect(stored).slip, run.protect_percent)
-    })
-
-    is_enough_paid = tx.keeps_rule("no run pays less than 0, or than what's protected", enough_paid)
-    proved require is_enough_paid
-
-    tx.guard_rule("each payment counts once, in its own ledger", payments_add_up(before, after))
+    check_plans(before, after, edit tx)
+    check_targets(before, after, edit tx)
+    check_reports(before, after, edit tx)
+    check_settled_bonuses(before, after, edit tx)
+    check_pay_runs(before, after, edit tx)
 
     // The rules that use `guard_rule` can't be proved from just any rows. These say the same of
     // every state that a new store can reach.
@@ -194,8 +46,64 @@ pub State is saved_state.Stored {
   }
 }
 
-// The rules don't call the functions that the routes decide by, such as `is_plan_fixed` and
-// `takes_targets`, or a mistake there would change the rule along with the code.
+// -- Plans and phases --
+
+fn check_plans(before: State, after: State, edit tx: Tx) {
+  State { months, rates, territories, seats, .. } = after
+
+  by_manager = tx.keeps_rule(
+    "only a manager changes a plan",
+    rates.all_changes(before.rates, (_, _, _) => tx.role >= manager_role)
+      and territories.all_changes(before.territories, (_, _, _) => tx.role >= manager_role)
+      and seats.all_changes(before.seats, (_, _, _) => tx.role >= manager_role),
+  )
+  proved require by_manager
+
+  phases_in_order = tx.keeps_rule(
+    "only a manager moves a month on, and never back",
+    months.all_changes(before.months, (_, was, now) => {
+      now is some(later)
+        and tx.role >= manager_role
+        and Int(later.phase) >= Int(was?.phase else Phase.open)
+    }),
+  )
+  proved require phases_in_order
+
+  nobody_cut_off = tx.keeps_rule(
+    "a month stays open for whoever may still seal",
+    months.all_changes(before.months, (month, _, now) => {
+      now?.phase is none | some(:open)
+        or before.is_closed(month)
+        or has_had_time_to_seal(before, month, tx.now)
+    }),
+  )
+  proved require nobody_cut_off
+
+  deadlines_ahead = tx.keeps_rule(
+    "until a month is over, a new deadline is still to come",
+    months.all_changes(before.months, (month, was, now) => {
+      later = now else return true
+      later.seal_by == was?.seal_by or tx.now < later.seal_by or tx.now >= end_of(month)
+    }),
+  )
+  proved require deadlines_ahead
+
+  plan_kept = tx.keeps_rule(
+    "a fixed plan only gains people, and only until closing",
+    rates.all_changes(before.rates, ((month, _), _, _) => is_draft(before, month))
+      and territories.all_changes(before.territories, ((month, _), was, now) => {
+        is_draft(before, month) or (is_open(after, month) and keeps_territory(was, now))
+      })
+      and seats.all_changes(before.seats, ((month, _), was, _) => {
+        is_draft(before, month) or (is_open(after, month) and was is none)
+      })
+      and months.all_changes(before.months, (month, was, now) => {
+        is_draft(before, month) or was?.seal_by == now?.seal_by
+      }),
+  )
+  proved require plan_kept
+}
+
 fn is_draft(state: State, month: YearMonth) -> Bool {
   is_open(state, month) and state.seals.count_under(month) == 0
 }
@@ -221,51 +129,31 @@ pub fn keeps_territory(was: Territory?, now: Territory?) -> Bool {
     and later.salespeople.first_items(earlier.salespeople.size) == earlier.salespeople
 }
 
-pub fn sales_add_up(before: State, after: State) -> Bool {
-  after.sales.totals_match(
-    before.sales,
-    key: sale => sale.line_key(),
-    amount: sale => sale.units,
-    totals: after.lines,
-    totals_before: before.lines,
-    total: units_sold,
+// -- Targets --
+
+fn check_targets(before: State, after: State, edit tx: Tx) {
+  State { seals, hidden_seals, lines, .. } = after
+
+  seals_final = tx.keeps_rule(
+    "a sealed target and its rates never change",
+    seals.all_old_rows(before.seals, _ => false)
+      and lines.all_changes(before.lines, (_, was, now) => keeps_target(was, now)),
   )
-}
+  proved require seals_final
 
-pub fn returns_add_up(before: State, after: State) -> Bool {
-  after.returns.totals_match(
-    before.returns,
-    key: back => back.line_key,
-    amount: back => back.units,
-    totals: after.lines,
-    totals_before: before.lines,
-    total: units_returned,
+  stays_hidden = tx.keeps_rule(
+    "a seal that a reset has hidden stays hidden",
+    hidden_seals.all_old_rows(before.hidden_seals, _ => false),
   )
-}
+  proved require stays_hidden
 
-pub fn returns_follow_sales(before: State, after: State) -> Bool {
-  after.returns.all_changes(before.returns, (_, _, now) => {
-    now is some(back)
-      and after.sales.get(back.sale) is some(sale)
-      and sale.line_key() == back.line_key
-  })
-}
-
-// Only for the rules, which have to look inside everyone's rows.
-fn inspect<T: Copy + Owned>(stored: Private<T>) -> T {
-  claim never panics
-
-  stored.read(private_rows.read_as(stored.owner)) else panic("an owner can read their own row")
-}
-
-// These are for `totals_match`, where a proof can't follow `inspect` because of its `panic`. An
-// owner can read their own row, so they never get to the `else`.
-fn units_sold(stored: Private<Line>) -> Int {
-  stored.read(private_rows.read_as(stored.owner))?.figures.sold else 0
-}
-
-fn units_returned(stored: Private<Line>) -> Int {
-  stored.read(private_rows.read_as(stored.owner))?.figures.returned else 0
+  own_targets = tx.keeps_rule(
+    "a target is sealed by its owner, once, in time, at the plan's rates",
+    lines.all_changes(before.lines, (key, was, now) => {
+      was is not none or (now is some(stored) and is_fair_start(before, after, tx, key, stored))
+    }),
+  )
+  proved require own_targets
 }
 
 fn keeps_target(was: Private<Line>?, now: Private<Line>?) -> Bool {
@@ -291,12 +179,102 @@ fn is_fair_start(before: State, after: State, tx: Tx, key: LineKey, stored: Priv
   is_sealed_now and tx.user_id == seat.member and tx.now < plan.seal_by
 }
 
+// -- Sales, returns and shortages --
+
+fn check_reports(before: State, after: State, edit tx: Tx) {
+  State { territories, lines, sales, returns, shortages, .. } = after
+
+  none_forgotten = tx.keeps_rule(
+    "a sale or a return is never changed or forgotten",
+    returns.all_old_rows(before.returns, _ => false)
+      and sales.all_changes(before.sales, (_, was, now) => keeps_sale(was, now)),
+  )
+  proved require none_forgotten
+
+  dated_in_time = tx.keeps_rule(
+    "no new sale or shortage is dated after tomorrow",
+    sales.all_changes(before.sales, (_, was, now) => {
+      was is not none or (now is some(sale) and begins_within_a_day(sale.date, tx.now))
+    })
+      and shortages.all_changes(before.shortages, ((_, _, _, date), was, _) => {
+        was is not none or begins_within_a_day(date, tx.now)
+      }),
+  )
+  proved require dated_in_time
+
+  counts_sales_once =
+    tx.keeps_rule("each sale counts once, in its own month", sales_add_up(before, after))
+  proved require counts_sales_once
+
+  counts_returns_once = tx.keeps_rule(
+    "each return counts once, in the month of its sale",
+    returns_follow_sales(before, after) and returns_add_up(before, after),
+  )
+  proved require counts_returns_once
+
+  // With Sale's `where`, this keeps a sale's returns within its units.
+  returns_fit = tx.keeps_rule(
+    "no unit is returned twice",
+    returns.totals_match(
+      before.returns,
+      key: back => back.sale,
+      amount: back => back.units,
+      totals: sales,
+      totals_before: before.sales,
+      total: sale => sale.returned,
+    ),
+  )
+  proved require returns_fit
+
+  tx.guard_rule(
+    "each day without stock counts once, for its whole territory",
+    lines.all_changes(before.lines, (key, _, _) => has_true_stock(after, key))
+      and shortages.all_changes(before.shortages, ((month, territory, product, _), _, _) => {
+        territories.get((month, territory)) is some(found)
+          and found.salespeople.all(name => has_true_stock(after, (month, name, product)))
+      }),
+  )
+}
+
 fn keeps_sale(was: Sale?, now: Sale?) -> Bool {
   earlier = was else return true
   now is some(later) and later == Sale { ..earlier, returned: later.returned }
 }
 
 fn begins_within_a_day(date: Date, now: Moment) -> Bool { date.start_of_day() - now <= 24h }
+
+pub fn sales_add_up(before: State, after: State) -> Bool {
+  after.sales.totals_match(
+    before.sales,
+    key: sale => sale.line_key(),
+    amount: sale => sale.units,
+    totals: after.lines,
+    totals_before: before.lines,
+    total: units_sold,
+  )
+}
+
+pub fn returns_add_up(before: State, after: State) -> Bool {
+  after.returns.totals_match(
+    before.returns,
+    key: back => back.line_key,
+    amount: back => back.units,
+    totals: after.lines,
+    totals_before: before.lines,
+    total: units_returned,
+  )
+}
+
+fn units_sold(stored: Private<Line>) -> Int { try_inspect(stored)?.figures.sold else 0 }
+fn units_returned(stored: Private<Line>) -> Int { try_inspect(stored)?.figures.returned else 0 }
+
+pub fn returns_follow_sales(before: State, after: State) -> Bool {
+  after.returns.all_changes(before.returns, (_, _, now) => {
+    now is some(back)
+      and after.sales.get(back.sale) is some(sale)
+      and sale.line_key() == back.line_key
+  })
+}
 
 fn has_true_stock(state: State, key: LineKey) -> Bool {
   (month, name, product) = key
@@ -311,8 +289,68 @@ fn has_true_stock(state: State, key: LineKey) -> Bool {
     and stock.days_out == state.days_out(month, seat.territory, product)
 }
 
+// -- Settled bonuses --
+
+fn check_settled_bonuses(before: State, after: State, edit tx: Tx) {
+  State { lines, adjustments, .. } = after
+
+  settled_kept = tx.keeps_rule(
+    "a settled bonus or an adjustment is never rewritten",
+    adjustments.all_old_rows(before.adjustments, _ => false)
+      and lines.all_changes(before.lines, ((month, _, _), was, now) => {
+        not before.is_settled(month) or on_time_bonus(was) == on_time_bonus(now)
+      }),
+  )
+  proved require settled_kept
+
+  tx.guard_rule(
+    "the settled bonus and its adjustments add up to the formula's",
+    adjustments.totals_match(
+      before.adjustments,
+      key: stored => inspect(stored).line_key,
+      amount: stored => inspect(stored).amount.units,
+      totals: lines,
+      totals_before: before.lines,
+      total: stored => inspect(stored).pay().adjustments.units,
+    ),
+  )
+}
+
 fn on_time_bonus(row: Private<Line>?) -> Money {
   if row is some(stored) { inspect(stored).on_time } else { 0 }
+}
+
+// -- Pay runs --
+
+fn check_pay_runs(before: State, after: State, edit tx: Tx) {
+  State { pay_runs, payments, .. } = after
+
+  runs_kept = tx.keeps_rule(
+    "a recorded run is never changed or forgotten",
+    pay_runs.all_old_rows(before.pay_runs, _ => false)
+      and payments.all_changes(before.payments, ((number, _), was, _) => {
+        was is none and not before.pay_runs.has(number)
+      }),
+  )
+  proved require runs_kept
+
+  by_manager = tx.keeps_rule(
+    "only a manager records a run",
+    pay_runs.all_changes(before.pay_runs, (_, _, _) => tx.role >= manager_role),
+  )
+  proved require by_manager
+
+  protected = tx.keeps_rule(
+    "no run pays less than 0, or than what's protected",
+    payments.all_changes(before.payments, ((number, _), _, now) => {
+      now is some(stored)
+        and pay_runs.get(number) is some(run)
+        and pays_enough(inspect(stored).slip, run.protect_percent)
+    }),
+  )
+  proved require protected
+
+  tx.guard_rule("each payment counts once, in its own ledger", payments_add_up(before, after))
 }
 
 fn pays_enough(slip: Payslip, protect_percent: Percent) -> Bool {
