@@ -144,11 +144,5 @@ pub fn State.days_out(self, month: YearMonth, territory: Str, product: Str) -> I
 fn inspect<T: Copy + Owned>(stored: Private<T>) -> T {
   claim never panics
 
-  try_inspect(stored) else panic("an owner can read their own row")
-}
-
-// This never returns none. It's for sums over a table, where a proof can't follow `inspect` because
-// of its `panic`.
-fn try_inspect<T: Copy + Owned>(stored: Private<T>) -> T? {
-  stored.read(private_rows.read_as(stored.owner))
+  stored.read(private_rows.read_as(stored.owner)) else panic("an owner can read their own row")
 }

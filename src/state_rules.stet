@@ -265,8 +265,8 @@ pub fn returns_add_up(before: State, after: State) -> Bool {
   )
 }
 
-fn units_sold(stored: Private<Line>) -> Int { try_inspect(stored)?.figures.sold else 0 }
-fn units_returned(stored: Private<Line>) -> Int { try_inspect(stored)?.figures.returned else 0 }
+fn units_sold(stored: Private<Line>) -> Int { inspect(stored).figures.sold }
+fn units_returned(stored: Private<Line>) -> Int { inspect(stored).figures.returned }
 
 pub fn returns_follow_sales(before: State, after: State) -> Bool {
   after.returns.all_changes(before.returns, (_, _, now) => {

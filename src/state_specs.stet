@@ -45,7 +45,7 @@ pub spec fn State.cents_paid(self, name: Str) -> Int {
 }
 
 spec fn cents_paid_to(name: Str, stored: Private<Payment>) -> Int {
-  payment = try_inspect(stored) else return 0  // A proof can't follow `inspect` through a sum.
+  payment = inspect(stored)
   if payment.salesperson == name { payment.slip.paid.units } else { 0 }
 }
 
@@ -62,7 +62,7 @@ pub spec fn State.cents_adjusted(self, key: LineKey) -> Int {
 }
 
 spec fn cents_toward(key: LineKey, stored: Private<Adjustment>) -> Int {
-  late = try_inspect(stored) else return 0  // A proof can't follow `inspect` through a sum.
+  late = inspect(stored)
   if late.line_key == key { late.amount.units } else { 0 }
 }
 
