@@ -52,6 +52,7 @@
 - A sale's id is for one product on one invoice. An id that's sent again with other details is refused. Correct a sale with a return, and a return with a new sale.
 - Every calendar day counts toward a shortage, including weekends.
 - There's no time limit on a late report. It's listed as an adjustment even if it changes the bonus by 0.
+- A `from=` that marks no place in that list of adjustments, such as another list's `next`, gets 400, once the caller is known to be allowed to read the list. An empty one gets the first page.
 
 ### Pay runs
 - A run covers a settled month for everyone, even if it lists nobody. So a bonus that was 0 then, and rises later, is a correction, and isn't protected.
